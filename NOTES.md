@@ -1,0 +1,24 @@
+# Notes
+
+## Open questions
+SPEC.md is silent on these. Each has the answer that the package gives today.
+
+- **What happens to a reserved place that its category doesn't fill?** It's offered in the open round. It goes back to the category first whenever a place comes free. No place can be held empty.
+- **What weight and categories does a party have?** Its lowest weight, and the categories that all its members share, so that a link never lends anyone a priority.
+- **Does a withdrawal take the rest of the party with it?** No, since that would cost other winners their places. The rest keep their places or their rank, and stay together. A party that wants to leave as one names all its members.
+- **Does a link have to be returned?** No. A link from either side binds both entries, so the organizer has to see that both agreed to it.
+- **What makes a party ineligible?** Only a reserved category that one of its members lacks. Someone who may not win at all isn't entered, or is withdrawn.
+
+## Rules that must always hold
+1. There are never more winners than places, in all or in any reserve.
+2. People who are linked win together or wait together.
+3. A party is passed over only when it's ineligible or doesn't fit, and no place stays empty while a waiting party fits.
+4. The order in which entries were submitted makes no difference.
+5. Nobody loses a place, or their turn in the waiting order, because someone else withdrew.
+6. Every ticket has the same chance, so twice the weight is twice the chance of being drawn next.
+7. Every entry gets a true account of its outcome, and anyone with the record can check the whole result.
+
+## Other rules
+- Ids and categories are compared byte for byte, with no trimming or change of case.
+- A link to oneself, and a repeated link or category, mean nothing.
+- A party that's larger than all the places is ranked, and waits.
