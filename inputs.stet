@@ -12,13 +12,25 @@ pub data Entry {
   links: List<Text> = [],
 }
 
-pub type DrawError = duplicate_id(Text) | unknown_link(id: Text, link: Text)
+// The draw's only source of chance. Each value has to be drawn evenly from 0 up to, but not
+// including, `below`. Each party uses one, and a few may be skipped, so supply some spares.
+pub data RandomNumbers { values: List<Int>, below: Int }
+
+pub type DrawError =
+  | duplicate_id(Text)
+  | unknown_link(id: Text, link: Text)
+  | number_out_of_range(index: Size)
+  | more_tickets_than_range
+  | too_few_numbers
 
 DrawError is Shown {
   fn text(self) -> Text {
     match self {
       :duplicate_id(id) => "two entries have the id \"{id}\""
       :unknown_link(id, link) => "entry \"{id}\" is linked to \"{link}\", which wasn't entered"
+      :number_out_of_range(index) => "the random number at index {index} is outside the given range"
+      :more_tickets_than_range => "the random numbers' range is smaller than the number of tickets"
+      :too_few_numbers => "the random numbers ran out before every party was ranked"
     }
   }
 }
