@@ -12,6 +12,11 @@ pub data Entry {
   links: List<Text> = [],
 }
 
+pub data Reserve { category: Text, places: Size }
+
+// The reserves are part of the total, and are filled in the order that they're listed.
+pub data Places { total: Size, reserves: List<Reserve> = [] }
+
 // The draw's only source of chance. Each value has to be drawn evenly from 0 up to, but not
 // including, `below`. Each party uses one, and a few may be skipped, so supply some spares.
 pub data RandomNumbers { values: List<Int>, below: Int }
@@ -19,6 +24,9 @@ pub data RandomNumbers { values: List<Int>, below: Int }
 pub type DrawError =
   | duplicate_id(Text)
   | unknown_link(id: Text, link: Text)
+  | unknown_category(id: Text, category: Text)
+  | duplicate_reserve(Text)
+  | reserves_exceed_total
   | number_out_of_range(index: Size)
   | more_tickets_than_range
   | too_few_numbers
@@ -28,9 +36,32 @@ DrawError is Shown {
     match self {
       :duplicate_id(id) => "two entries have the id \"{id}\""
       :unknown_link(id, link) => "entry \"{id}\" is linked to \"{link}\", which wasn't entered"
+      :unknown_category(id, category) =>
+        "entry \"{id}\" has the category \"{category}\", which has no reserve"
+      :duplicate_reserve(category) => "two reserves have the category \"{category}\""
+      :reserves_exceed_total => "more places are reserved than there are in total"
       :number_out_of_range(index) => "the random number at index {index} is outside the given range"
       :more_tickets_than_range => "the random numbers' range is smaller than the number of tickets"
       :too_few_numbers => "the random numbers ran out before every party was ranked"
+    }
+  }
+}
+
+// Checks that the reserves fit in the total, and that they cover the entries' categories.
+pub fn check_reserves(places: Places, entries: [Entry]) fails DrawError {
+  var categories = Set<Str>(), unreserved: Int = places.total
+  for reserve in places.reserves {
+    if categories.has(reserve.category) { fail :duplicate_reserve(reserve.category) }
+    if reserve.places > unreserved { fail :reserves_exceed_total }
+    categories.add(reserve.category)
+    unreserved -= reserve.places
+  }
+
+  // A misspelled category would otherwise silently cost its entry a chance, in a draw that can't be
+  // held again. To allow a category that has no places, give it a reserve of 0.
+  for entry in entries {
+    for category in entry.categories {
+      if not categories.has(category) { fail :unknown_category(id: entry.id, category) }
     }
   }
 }

@@ -1,0 +1,103 @@
+// Who holds the places. This is the only module that can give a place or take one back.
+
+import ./inputs { Entry, Places }
+
+// The places that a round gives out: one category's reserve, or any that are still free.
+pub type Pool = reserved(Text) | open
+
+// A party's places. `room` is how many the round could still give out when its turn came.
+pub data Award { rank: Int, ids: List<Text>, room: Int }
+
+// One pass down the ranking. `room_left` is how many more places it could have given out.
+pub data Round { pool: Pool, awards: List<Award>, room_left: Int }
+
+// The most places that a pool may give out, and how many its winners hold. The open pool's limit is
+// the total, which is how it gets the places that the reserves didn't fill.
+pub data Quota { pool: Pool, places: Int, taken: Int = 0 }
+
+// Places are held by a party and not by its members, so it can't be split. `won_in` is the index of
+// a quota.
+pub data Party { members: List<Entry>, won_in: Size? = none }
+
+// The parties are in rank order, and `quotas` are in the order of their rounds.
+pub type Seating {
+  pub readonly total: Size,
+  pub readonly free: Int,
+  pub readonly quotas: List<Quota>,
+  pub readonly parties: List<Party>,
+}
+
+pub fn Party.ids(self) -> List<Text> { @members.map(member => member.id) }
+
+pub fn Party.is_waiting(self) -> Bool { @won_in is none }
+
+// A reserved place only goes to someone in its category, and a party wins in a single round. So
+// every member has to qualify.
+pub fn is_eligible(members: [Entry], pool: Pool) -> Bool {
+  match pool {
+    :reserved(category) => members.all(member => member.categories.has(category))
+    :open => true
+  }
+}
+
+// Everyone starts out waiting.
+pub fn Seating.new(places: Places, take ranked: List<List<Entry>>) -> Seating {
+  var quotas = places.reserves.map(reserve => Quota {
+    pool: :reserved(reserve.category),
+    places: reserve.places,
+  })
+
+  quotas.push(Quota { pool: :open, places: places.total })
+
+  var parties = List<Party>()
+  for members in take ranked { parties.push(Party { members }) }
+  Seating { total: places.total, free: places.total, quotas, parties }
+}
+
+// Offers the free places to those who are waiting, in a round for each reserve and then an open
+// one.
+pub fn Seating.fill(edit self) -> List<Round> {
+  var rounds = List<Round>()
+  for quota in 0..@quotas.size { rounds.push(@hold_round(quota)) }
+  rounds
+}
+
+// Goes down the ranking, and seats each waiting party that is eligible and fits.
+fn Seating.hold_round(edit self, quota: Size) -> Round {
+  require quota < @quotas.size
+
+  pool = @quotas[quota].pool
+  var awards = List<Award>(), room = @room_in(quota)
+  for at in 0..@parties.size {
+    if room == 0 { break }
+    party = @parties[at]
+    size = party.members.size
+    if party.is_waiting() and size <= room and is_eligible(party.members, pool) {
+      awards.push(Award { rank: at + 1, ids: party.ids(), room })
+      @seat(at, quota)
+      room -= size
+    }
+  }
+
+  Round { pool, awards, room_left: room }
+}
+
+// A reserve can have less room than it has unfilled places, if open winners were given those.
+fn Seating.room_in(self, quota: Size) -> Int {
+  min(@quotas[quota].places - @quotas[quota].taken, @free)
+}
+
+fn Seating.seat(edit self, at: Size, quota: Size) {
+  size = @parties[at].members.size
+  @parties[at].won_in = quota
+  @quotas[quota].taken += size
+  @free -= size
+}
+
+pub fn Seating.winners(self) -> List<Text> {
+  @parties.filter(party => party.won_in is not none).flat_map(party => party.ids())
+}
+
+pub fn Seating.waiting(self) -> List<List<Text>> {
+  @parties.filter(party => party.is_waiting()).map(party => party.ids())
+}

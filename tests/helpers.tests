@@ -1,0 +1,17 @@
+import lottery { Entry, Lottery, Places, RandomNumbers, Reserve }
+
+// Ticket 0 is drawn every time, so the parties are ranked by their first ids.
+pub fn draw_in_id_order(places: Places, entries: [Entry]) -> Lottery {
+  lottery.draw(places, entries, RandomNumbers { values: List.filled(entries.size, 0), below: 1000 })
+}
+
+pub fn single(id: Str, take categories: List<Text> = []) -> Entry { Entry { id, categories } }
+
+pub fn linked(id: Str, link: Str, take categories: List<Text> = []) -> Entry {
+  Entry { id, categories, links: [link] }
+}
+
+// Some places, of which `reserved` are for the category "local".
+pub fn with_local(total: Size, reserved: Size) -> Places {
+  Places { total, reserves: [Reserve { category: "local", places: reserved }] }
+}
