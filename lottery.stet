@@ -17,7 +17,22 @@ pub type Reserve = inputs.Reserve
 pub type RandomNumbers = inputs.RandomNumbers
 pub type DrawError = inputs.DrawError
 
-pub type Lottery { seating: Seating }
+pub type WithdrawError = unknown_entry(Text) | already_withdrawn(Text)
+
+WithdrawError is Shown {
+  fn text(self) -> Text {
+    match self {
+      :unknown_entry(id) => "no entry has the id \"{id}\""
+      :already_withdrawn(id) => "entry \"{id}\" has already withdrawn"
+    }
+  }
+}
+
+pub type Lottery {
+  seating: Seating,
+  // Where each entry's party is in the ranking, counting from 0.
+  party_of: Map<Text, Size>,
+}
 
 // Ranks the parties, fills each reserve and then the open places, and keeps the rest waiting.
 pub fn draw(places: Places, entries: [Entry], numbers: RandomNumbers) -> Lottery fails DrawError {
@@ -25,10 +40,32 @@ pub fn draw(places: Places, entries: [Entry], numbers: RandomNumbers) -> Lottery
   inputs.check_reserves(places, sorted)
   groups = parties.form_parties(sorted)
   drawn = ranking.rank(groups.map(members => parties.party_weight(members)), numbers)
+  ranked = drawn.map(each => groups[each.party])
 
-  var seats = Seating(places, drawn.map(each => groups[each.party]))
+  var party_of = Map<Text, Size>()
+  for at, members in ranked {
+    for member in members { party_of[member.id] = at }
+  }
+
+  var seats = Seating(places, ranked)
   _ = seats.fill()
-  Lottery { seating: seats }
+  Lottery { seating: seats, party_of }
+}
+
+// Withdraws some winning or waiting entries at once, offers the free places again as the draw did,
+// and returns the ids that were promoted. The rest of a party keeps its places or its rank. If an
+// id is refused, nothing changes.
+pub fn Lottery.withdraw(edit self, ids: [Text]) -> List<Text> fails WithdrawError {
+  for id in ids {
+    at = @party_of.get(id) else fail :unknown_entry(id)
+    if not @seating.parties[at].has(id) { fail :already_withdrawn(id) }
+  }
+
+  for id in ids { @seating.remove(@party_of[id], id) }
+
+  // This is needed even if no place was freed, since a smaller party may now fit or be eligible.
+  rounds = @seating.fill()
+  rounds.flat_map(round => round.awards.flat_map(award => award.ids))
 }
 
 // The id of each entry that holds a place, in rank order.

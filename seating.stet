@@ -15,8 +15,8 @@ pub data Round { pool: Pool, awards: List<Award>, room_left: Int }
 // the total, which is how it gets the places that the reserves didn't fill.
 pub data Quota { pool: Pool, places: Int, taken: Int = 0 }
 
-// Places are held by a party and not by its members, so it can't be split. `won_in` is the index of
-// a quota.
+// Places are held by a party and not by its members, so it can't be split. `members` are those who
+// haven't withdrawn, and `won_in` is the index of a quota.
 pub data Party { members: List<Entry>, won_in: Size? = none }
 
 // The parties are in rank order, and `quotas` are in the order of their rounds.
@@ -29,7 +29,9 @@ pub type Seating {
 
 pub fn Party.ids(self) -> List<Text> { @members.map(member => member.id) }
 
-pub fn Party.is_waiting(self) -> Bool { @won_in is none }
+pub fn Party.has(self, id: Str) -> Bool { @members.any(member => member.id == id) }
+
+pub fn Party.is_waiting(self) -> Bool { @won_in is none and not @members.is_empty() }
 
 // A reserved place only goes to someone in its category, and a party wins in a single round. So
 // every member has to qualify.
@@ -92,6 +94,19 @@ fn Seating.seat(edit self, at: Size, quota: Size) {
   @parties[at].won_in = quota
   @quotas[quota].taken += size
   @free -= size
+}
+
+// Takes an entry out of its party, and frees its place if it had one. The rest of the party keeps
+// its places and its rank.
+pub fn Seating.remove(edit self, at: Size, id: Str) {
+  require at < @parties.size
+
+  member = @parties[at].members.find_where(each => each.id == id) else return
+  _ = @parties[at].members.remove(member)
+  if @parties[at].won_in is some(quota) {
+    @quotas[quota].taken -= 1
+    @free += 1
+  }
 }
 
 pub fn Seating.winners(self) -> List<Text> {
