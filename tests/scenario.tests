@@ -1,0 +1,47 @@
+// Small random lotteries, crowded enough that links, reserves and withdrawals often meet.
+
+import lottery { Entry, Places, RandomNumbers, Reserve, Weight }
+import random
+
+pub data Scenario {
+  places: Places,
+  entries: List<Entry>,
+  numbers: RandomNumbers,
+  // Each of these is one call of withdraw. In the end, everyone has left.
+  withdrawals: List<List<Text>>,
+}
+
+pub fn Scenario.new(seed: Int) -> Scenario {
+  var rng = random.new(seed)
+  var categories: List<Text> = ["local", "youth", "staff"]
+  rng.shuffle(edit categories)
+  categories.truncate(rng.below(4))
+  reserves = categories.map(category => Reserve { category, places: rng.below(4) })
+  total = reserves.sum(reserve => reserve.places) + rng.below(5)
+
+  var ids = List.filled_by(rng.below(20), n => "e{n}")
+  rng.shuffle(edit ids)
+  entries = ids.map(id => Entry {
+    id,
+    weight: Weight(1 + rng.below(4)),
+    categories: categories.filter(_ => rng.chance(0.5)),
+    links: rng.sample(ids, if rng.chance(0.3) { min(1 + rng.below(2), ids.size) } else { 0 }),
+  })
+
+  // The range is small, so that numbers are often skipped.
+  numbers = RandomNumbers { values: List.filled_by(100, _ => rng.below(100)), below: 100 }
+
+  rng.shuffle(edit ids)
+  var withdrawals = List<List<Text>>()
+  for id in ids {
+    if withdrawals.is_empty() or rng.chance(0.7) { withdrawals.push([]) }
+    withdrawals[withdrawals.size - 1].push(id)
+  }
+
+  Scenario { places: Places { total, reserves }, entries, numbers, withdrawals }
+}
+
+// Each generated seed is stretched into many scenarios, since one is cheap.
+pub fn scenarios_from(seed: u32) -> List<Scenario> {
+  List.filled_by(10, n => Scenario(Int(seed) * 10 + n))
+}
