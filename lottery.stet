@@ -5,6 +5,7 @@
 
 pub module
 
+import ./history { History }
 import ./inputs
 import ./parties
 import ./ranking
@@ -17,6 +18,13 @@ pub type Reserve = inputs.Reserve
 pub type RandomNumbers = inputs.RandomNumbers
 pub type DrawError = inputs.DrawError
 
+pub type RankedParty = history.RankedParty
+pub type Pick = ranking.Pick
+pub type Step = history.Step
+pub type Round = seating.Round
+pub type Pool = seating.Pool
+pub type Award = seating.Award
+
 pub type WithdrawError = unknown_entry(Text) | already_withdrawn(Text)
 
 WithdrawError is Shown {
@@ -28,11 +36,7 @@ WithdrawError is Shown {
   }
 }
 
-pub type Lottery {
-  seating: Seating,
-  // Where each entry's party is in the ranking, counting from 0.
-  party_of: Map<Text, Size>,
-}
+pub type Lottery { seating: Seating, history: History }
 
 // Ranks the parties, fills each reserve and then the open places, and keeps the rest waiting.
 pub fn draw(places: Places, entries: [Entry], numbers: RandomNumbers) -> Lottery fails DrawError {
@@ -40,32 +44,30 @@ pub fn draw(places: Places, entries: [Entry], numbers: RandomNumbers) -> Lottery
   inputs.check_reserves(places, sorted)
   groups = parties.form_parties(sorted)
   drawn = ranking.rank(groups.map(members => parties.party_weight(members)), numbers)
-  ranked = drawn.map(each => groups[each.party])
+  ranked = drawn.map(each => RankedParty { members: groups[each.party], pick: each.pick })
 
-  var party_of = Map<Text, Size>()
-  for at, members in ranked {
-    for member in members { party_of[member.id] = at }
-  }
-
-  var seats = Seating(places, ranked)
-  _ = seats.fill()
-  Lottery { seating: seats, party_of }
+  var seats = Seating(places, ranked.map(party => party.members))
+  rounds = seats.fill()
+  Lottery { seating: seats, history: History(ranked, rounds) }
 }
 
 // Withdraws some winning or waiting entries at once, offers the free places again as the draw did,
 // and returns the ids that were promoted. The rest of a party keeps its places or its rank. If an
 // id is refused, nothing changes.
 pub fn Lottery.withdraw(edit self, ids: [Text]) -> List<Text> fails WithdrawError {
+  if ids.is_empty() { return [] }
   for id in ids {
-    at = @party_of.get(id) else fail :unknown_entry(id)
-    if not @seating.parties[at].has(id) { fail :already_withdrawn(id) }
+    if not @history.party_of.has(id) { fail :unknown_entry(id) }
+    if @history.withdrawn_at.has(id) { fail :already_withdrawn(id) }
   }
 
-  for id in ids { @seating.remove(@party_of[id], id) }
+  for id in ids { @seating.remove(@history.party_of[id], id) }
 
   // This is needed even if no place was freed, since a smaller party may now fit or be eligible.
   rounds = @seating.fill()
-  rounds.flat_map(round => round.awards.flat_map(award => award.ids))
+  promoted = rounds.flat_map(round => round.awards.flat_map(award => award.ids))
+  @history.add_withdrawal(ids, rounds)
+  promoted
 }
 
 // The id of each entry that holds a place, in rank order.
@@ -76,3 +78,9 @@ pub fn Lottery.waiting(self) -> List<List<Text>> { @seating.waiting() }
 
 // How many places nobody holds.
 pub fn Lottery.free_places(self) -> Int { @seating.free }
+
+// The parties as they were drawn. The first has rank 1, and withdrawals change nothing here.
+pub fn Lottery.ranked(self) -> [RankedParty] { @history.ranking }
+
+// The draw and then each withdrawal, with the places that were given out in each.
+pub fn Lottery.steps(self) -> [Step] { @history.steps }

@@ -29,8 +29,6 @@ pub type Seating {
 
 pub fn Party.ids(self) -> List<Text> { @members.map(member => member.id) }
 
-pub fn Party.has(self, id: Str) -> Bool { @members.any(member => member.id == id) }
-
 pub fn Party.is_waiting(self) -> Bool { @won_in is none and not @members.is_empty() }
 
 // A reserved place only goes to someone in its category, and a party wins in a single round. So

@@ -1,0 +1,42 @@
+// What happened in a lottery, in enough detail to explain each outcome.
+
+import ./inputs { Entry }
+import ./ranking { Pick }
+import ./seating { Round }
+
+// A party as it was drawn, with any members who have withdrawn since.
+pub data RankedParty { members: List<Entry>, pick: Pick }
+
+// Step 0 is the draw, and each withdrawal adds another. `withdrawn` is in id order.
+pub data Step { withdrawn: List<Text>, rounds: List<Round> }
+
+pub type History {
+  pub readonly ranking: List<RankedParty>,
+  pub readonly steps: List<Step>,
+  // Where each entry's party is in the ranking, counting from 0.
+  pub readonly party_of: Map<Text, Size>,
+  // The step at which each entry that has withdrawn did so.
+  pub readonly withdrawn_at: Map<Text, Size> = Map(),
+}
+
+pub fn History.new(take ranking: List<RankedParty>, take draw: List<Round>) -> History {
+  var party_of = Map<Text, Size>()
+  for at, party in ranking {
+    for member in party.members { party_of[member.id] = at }
+  }
+
+  History { ranking, steps: [Step { withdrawn: [], rounds: draw }], party_of }
+}
+
+pub fn History.add_withdrawal(edit self, ids: [Text], take rounds: List<Round>) {
+  var withdrawn = ids.sorted()
+  withdrawn.dedup()
+  for id in withdrawn { @withdrawn_at[id] = @steps.size }
+  @steps.push(Step { withdrawn, rounds })
+}
+
+// Whether an entry took part in a step's rounds.
+pub fn History.was_in(self, id: Str, step: Size) -> Bool {
+  left_at = @withdrawn_at.get(id) else return true
+  step < left_at
+}
