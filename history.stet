@@ -35,8 +35,5 @@ pub fn History.add_withdrawal(edit self, ids: [Text], take rounds: List<Round>) 
   @steps.push(Step { withdrawn, rounds })
 }
 
-// Whether an entry took part in a step's rounds.
-pub fn History.was_in(self, id: Str, step: Size) -> Bool {
-  left_at = @withdrawn_at.get(id) else return true
-  step < left_at
-}
+// How many steps an entry took part in, which is all of them unless it withdrew.
+pub fn History.steps_entered(self, id: Str) -> Size { @withdrawn_at.get(id) else @steps.size }

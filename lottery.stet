@@ -5,6 +5,7 @@
 
 pub module
 
+import ./account
 import ./history { History }
 import ./inputs
 import ./parties
@@ -17,6 +18,11 @@ pub type Places = inputs.Places
 pub type Reserve = inputs.Reserve
 pub type RandomNumbers = inputs.RandomNumbers
 pub type DrawError = inputs.DrawError
+
+pub type Account = account.Account
+pub type Outcome = account.Outcome
+pub type Turn = account.Turn
+pub type Decision = account.Decision
 
 pub type RankedParty = history.RankedParty
 pub type Pick = ranking.Pick
@@ -78,6 +84,26 @@ pub fn Lottery.waiting(self) -> List<List<Text>> { @seating.waiting() }
 
 // How many places nobody holds.
 pub fn Lottery.free_places(self) -> Int { @seating.free }
+
+// Explains an entry's outcome so far, or returns none if no entry has that id.
+pub fn Lottery.account_of(self, id: Str) -> Account? {
+  at = try @history.party_of.get(id)
+  account.explain(@history, id, at, @seating.parties[..at].count(party => party.is_waiting()))
+}
+
+// Every entry's account, in rank order. This is faster than asking for each.
+pub fn Lottery.accounts(self) -> List<Account> {
+  var all = List<Account>(), waiting_ahead = 0
+  for at, party in @history.ranking {
+    for member in party.members {
+      all.push(account.explain(@history, member.id, at, waiting_ahead))
+    }
+
+    if @seating.parties[at].is_waiting() { waiting_ahead += 1 }
+  }
+
+  all
+}
 
 // The parties as they were drawn. The first has rank 1, and withdrawals change nothing here.
 pub fn Lottery.ranked(self) -> [RankedParty] { @history.ranking }

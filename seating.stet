@@ -31,14 +31,16 @@ pub fn Party.ids(self) -> List<Text> { @members.map(member => member.id) }
 
 pub fn Party.is_waiting(self) -> Bool { @won_in is none and not @members.is_empty() }
 
-// A reserved place only goes to someone in its category, and a party wins in a single round. So
-// every member has to qualify.
-pub fn is_eligible(members: [Entry], pool: Pool) -> Bool {
+pub fn qualifies(entry: Entry, pool: Pool) -> Bool {
   match pool {
-    :reserved(category) => members.all(member => member.categories.has(category))
+    :reserved(category) => entry.categories.has(category)
     :open => true
   }
 }
+
+// A reserved place only goes to someone in its category, and a party wins in a single round. So
+// every member has to qualify.
+fn Party.is_eligible(self, pool: Pool) -> Bool { @members.all(member => qualifies(member, pool)) }
 
 // Everyone starts out waiting.
 pub fn Seating.new(places: Places, take ranked: List<List<Entry>>) -> Seating {
@@ -72,7 +74,7 @@ fn Seating.hold_round(edit self, quota: Size) -> Round {
     if room == 0 { break }
     party = @parties[at]
     size = party.members.size
-    if party.is_waiting() and size <= room and is_eligible(party.members, pool) {
+    if party.is_waiting() and size <= room and party.is_eligible(pool) {
       awards.push(Award { rank: at + 1, ids: party.ids(), room })
       @seat(at, quota)
       room -= size

@@ -1,15 +1,18 @@
 // A slow lottery with paper tickets and one list of who holds a place. It calls nothing of the
 // package's.
 
-import lottery { Entry, Places, RandomNumbers }
+import lottery { Decision, Entry, Outcome, Places, Pool, RandomNumbers, Turn }
 
 pub type Model {
   places: Places,
   entries: List<Entry>,
   // The ids in each party, in rank order, without those who have withdrawn.
   ranking: List<List<Text>>,
-  // Each winner, and the category of their place if it's a reserved one.
-  pub readonly held: Map<Text, Text?> = Map(),
+  held: Map<Text, Pool> = Map(),
+  step: Size = 0,
+  left_at: Map<Text, Size> = Map(),
+  // What each entry was told when a round reached it.
+  told: Map<Text, List<Turn>> = Map(),
 }
 
 pub fn Model.new(take places: Places, take entries: List<Entry>, numbers: RandomNumbers) -> Model {
@@ -48,28 +51,50 @@ fn linked_groups(entries: [Entry]) -> List<List<Text>> {
 
 fn Model.fill(edit self) {
   for reserve in copy @places.reserves {
+    pool: Pool = :reserved(reserve.category)
     for party in @waiting() {
       members = @entries.filter(entry => party.has(entry.id))
-      in_reserve = @held.count((_, category) => category == reserve.category)
-      if members.all(member => member.categories.has(reserve.category))
-          and in_reserve + party.size <= reserve.places
-          and @held.size + party.size <= @places.total {
-        for id in party { @held[id] = reserve.category }
+      if members.all(member => member.categories.has(reserve.category)) {
+        unfilled = reserve.places - @held.count((_, each) => each == pool)
+        @offer(party, pool, min(unfilled, @places.total - @held.size))
+      } else if @step == 0 {
+        @tell(party, pool, :ineligible)
       }
     }
   }
 
-  for party in @waiting() {
-    if @held.size + party.size <= @places.total {
-      for id in party { @held[id] = none }
-    }
+  for party in @waiting() { @offer(party, :open, @places.total - @held.size) }
+}
+
+fn Model.offer(edit self, party: [Text], pool: Pool, room: Int) {
+  if party.size <= room {
+    for id in party { @held[id] = pool }
+    @tell(party, pool, :seated)
+  } else if @step == 0 or room > 0 {
+    @tell(party, pool, :no_room(needed: party.size, room))
+  }
+}
+
+fn Model.tell(edit self, party: [Text], pool: Pool, decision: Decision) {
+  for id in party {
+    @told.get_or_insert(id, []).push(Turn { step: @step, pool, decision })
   }
 }
 
 pub fn Model.withdraw(edit self, ids: [Text]) {
+  @step += 1
+  for id in ids { @left_at[id] = @step }
   @held.retain((id, _) => not ids.has(id))
   for edit party in @ranking { party.retain(id => not ids.has(id)) }
   @fill()
+}
+
+pub fn Model.turns(self, id: Str) -> [Turn] { @told[id] }
+
+pub fn Model.outcome(self, id: Str) -> Outcome {
+  if @held.get(id) is some(pool) { return :won(pool) }
+  if @waiting().find_where(party => party.has(id)) is some(at) { return :waiting(at + 1) }
+  :withdrew(@left_at[id])
 }
 
 pub fn Model.winners(self) -> List<Text> {

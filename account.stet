@@ -1,0 +1,79 @@
+// Explains one entry's outcome, from the lottery's history.
+
+import ./history { History }
+import ./ranking { Pick }
+import ./seating { Pool, Round, qualifies }
+
+pub data Account {
+  id: Text,
+  // The party as it was drawn, including this entry.
+  party: List<Text>,
+  rank: Int,
+  pick: Pick,
+  // Each round of the draw until the party won. After that, each round in which it won, or in which
+  // places reached it that it was too large for. Other rounds had no place to offer it.
+  turns: List<Turn>,
+  outcome: Outcome,
+}
+
+pub data Turn { step: Size, pool: Pool, decision: Decision }
+
+pub type Decision = seated | ineligible | no_room(needed: Int, room: Int)
+
+// A position counts parties, and the first in the waiting order has 1.
+pub type Outcome = won(Pool) | waiting(position: Int) | withdrew(step: Size)
+
+// `at` is the index of the entry's party in the ranking, and `waiting_ahead` is how many parties
+// are waiting above it.
+pub fn explain(past: History, id: Str, at: Size, waiting_ahead: Int) -> Account {
+  party = past.ranking[at]
+  turns = turns_of(past, id, at)
+  outcome: Outcome = if past.withdrawn_at.get(id) is some(step) {
+    :withdrew(step)
+  } else if turns.last() is some(turn) and turn.decision is :seated {
+    :won(turn.pool)
+  } else {
+    :waiting(waiting_ahead + 1)
+  }
+
+  ids = party.members.map(member => member.id)
+  Account { id, party: ids, rank: at + 1, pick: party.pick, turns, outcome }
+}
+
+fn turns_of(past: History, id: Str, at: Size) -> List<Turn> {
+  var turns = List<Turn>()
+  for step in 0..past.steps_entered(id) {
+    for round in past.steps[step].rounds {
+      (is_seated, room) = turn_in(round, at + 1)
+      if is_seated {
+        turns.push(Turn { step, pool: round.pool, decision: :seated })
+        return turns
+      }
+
+      if step > 0 and room == 0 { continue }
+      if is_eligible_at(past, at, step, round.pool) {
+        needed = past.ranking[at].members.count(member => step < past.steps_entered(member.id))
+        turns.push(Turn { step, pool: round.pool, decision: :no_room(needed, room) })
+      } else if step == 0 {
+        // A party can only become eligible for more, as members leave, so this is said just once.
+        turns.push(Turn { step, pool: round.pool, decision: :ineligible })
+      }
+    }
+  }
+
+  turns
+}
+
+// Whether a round seated the party with this rank, and how much room it had when it reached it.
+fn turn_in(round: Round, rank: Int) -> (Bool, Int) {
+  match round.awards.get(round.awards.partition_point(award => award.rank < rank)) {
+    some(next) => (next.rank == rank, next.room)
+    none => (false, round.room_left)
+  }
+}
+
+fn is_eligible_at(past: History, at: Size, step: Size, pool: Pool) -> Bool {
+  past.ranking[at].members.all(member => {
+    qualifies(member, pool) or step >= past.steps_entered(member.id)
+  })
+}
