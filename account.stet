@@ -77,3 +77,54 @@ fn is_eligible_at(past: History, at: Size, step: Size, pool: Pool) -> Bool {
     qualifies(member, pool) or step >= past.steps_entered(member.id)
   })
 }
+
+// A few lines of English. For other wording, use the fields.
+Account is Shown {
+  fn text(self) -> Text {
+    others = @party.filter(id => id != @id)
+    company = if others.is_empty() { "" } else { ", in a party with {others.join(", ")}" }
+
+    var lines: List<Text> = ["{@id} was ranked {@rank}{company}.", describe_pick(@pick)]
+    for turn in @turns { lines.push(describe_turn(turn)) }
+    lines.push(describe_outcome(@outcome))
+    lines.join("\n")
+  }
+}
+
+fn describe_pick(pick: Pick) -> Text {
+  last_ticket = pick.first_ticket + (pick.weight - 1)
+  held = if pick.weight == 1 {
+    "ticket {pick.first_ticket}"
+  } else {
+    "tickets {pick.first_ticket} to {last_ticket}"
+  }
+
+  "It held {held} of the {pick.tickets_left} left, and the number {pick.number} picked ticket "
+    + "{pick.ticket}."
+}
+
+fn describe_turn(turn: Turn) -> Text {
+  when = if turn.step == 0 { "At the draw" } else { "After withdrawal {turn.step}" }
+  places = match turn.pool {
+    :reserved(category) => "{category} places"
+    :open => "open places"
+  }
+
+  decision = match turn.decision {
+    :seated => "won"
+    :ineligible => "not eligible"
+    :no_room(_, 0) => "none were left"
+    :no_room(needed, room) => "needed {needed}, with only {room} left"
+  }
+
+  "{when}, for {places}: {decision}."
+}
+
+fn describe_outcome(outcome: Outcome) -> Text {
+  match outcome {
+    :won(:reserved(category)) => "It has a place that's reserved for {category}."
+    :won(:open) => "It has an open place."
+    :waiting(position) => "It's number {position} in the waiting order."
+    :withdrew(step) => "It left in withdrawal {step}."
+  }
+}

@@ -1,0 +1,51 @@
+import lottery { DrawError, Entry, Lottery, RandomNumbers, WithdrawError }
+import ./helpers { linked, single, with_local }
+
+fn told(drawn: Lottery, id: Str) -> Text {
+  "{drawn.account_of(id) else panic("the test entered {id}")}"
+}
+
+test "an account reads as a few lines of English" {
+  entries = [
+    Entry { id: "ann", weight: 3, categories: ["local"] },
+    single("bo"),
+    linked("cy", "bo"),
+    single("dee"),
+    single("eve"),
+  ]
+
+  numbers = RandomNumbers { values: [14, 33, 8, 5], below: 100 }
+  var drawn = lottery.draw(with_local(2, 1), entries, numbers)
+  expect told(drawn, "ann") == """
+    ann was ranked 1.
+    It held tickets 0 to 2 of the 6 left, and the number 14 picked ticket 2.
+    At the draw, for local places: won.
+    It has a place that's reserved for local.
+    """
+
+  _ = drawn.withdraw(["ann"])
+  expect told(drawn, "ann").ends_with("won.\nIt left in withdrawal 1.")
+  expect told(drawn, "cy") == """
+    cy was ranked 2, in a party with bo.
+    It held ticket 0 of the 3 left, and the number 33 picked ticket 0.
+    At the draw, for local places: not eligible.
+    At the draw, for open places: needed 2, with only 1 left.
+    After withdrawal 1, for open places: needed 2, with only 1 left.
+    It's number 1 in the waiting order.
+    """
+
+  expect told(drawn, "eve") == """
+    eve was ranked 4.
+    It held ticket 0 of the 1 left, and the number 5 picked ticket 0.
+    At the draw, for local places: not eligible.
+    At the draw, for open places: none were left.
+    After withdrawal 1, for open places: won.
+    It has an open place.
+    """
+}
+
+test "a refusal names what was wrong" {
+  expect "{DrawError.unknown_link("ann", "bob")}"
+    == `entry "ann" is linked to "bob", which wasn't entered`
+  expect "{WithdrawError.already_withdrawn("ann")}" == `entry "ann" has already withdrawn`
+}
