@@ -5,6 +5,8 @@
 
 pub module
 
+part audit
+
 import ./account
 import ./history { History }
 import ./inputs
@@ -42,7 +44,7 @@ WithdrawError is Shown {
   }
 }
 
-pub type Lottery { seating: Seating, history: History }
+pub type Lottery { places: Places, numbers: RandomNumbers, seating: Seating, history: History }
 
 // Ranks the parties, fills each reserve and then the open places, and keeps the rest waiting.
 pub fn draw(places: Places, entries: [Entry], numbers: RandomNumbers) -> Lottery fails DrawError {
@@ -54,7 +56,7 @@ pub fn draw(places: Places, entries: [Entry], numbers: RandomNumbers) -> Lottery
 
   var seats = Seating(places, ranked.map(party => party.members))
   rounds = seats.fill()
-  Lottery { seating: seats, history: History(ranked, rounds) }
+  Lottery { places, numbers, seating: seats, history: History(ranked, rounds) }
 }
 
 // Withdraws some winning or waiting entries at once, offers the free places again as the draw did,

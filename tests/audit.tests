@@ -1,0 +1,85 @@
+import json
+import lottery { Entry, RandomNumbers, Record, Step }
+import ./helpers { linked, single, with_local }
+import ./scenario { scenarios_from }
+
+fn sample() -> Record {
+  entries = [
+    single("d"),
+    linked("c", "b"),
+    single("b"),
+    Entry { id: "a", weight: 3, categories: ["local"] },
+  ]
+  numbers = RandomNumbers { values: [12, 33, 8], below: 100 }
+  var drawn = lottery.draw(with_local(2, 1), entries, numbers)
+  _ = drawn.withdraw(["a"])
+  drawn.record()
+}
+
+// Records like this one have been saved and published, so they have to go on passing.
+const published: Str = embed "published.json"
+
+test "a published record passes, and its lottery carries on" {
+  record = json.decode_strict<Record>(published)
+  expect record == sample()
+
+  var drawn = lottery.audit(record)
+  expect drawn.withdraw(["d"]) == ["b", "c"]
+}
+
+test "a lottery that's saved and loaded at every step is the same as one that isn't" (seed: u32) {
+  for given in scenarios_from(seed) {
+    var kept = lottery.draw(given.places, given.entries, given.numbers)
+    var saved = json.encode(kept.record())
+    for ids in given.withdrawals {
+      var loaded = lottery.audit(json.decode_strict<Record>(saved))
+      expect loaded.accounts() == kept.accounts()
+      expect loaded.withdraw(ids) == kept.withdraw(ids)
+      saved = json.encode(loaded.record())
+    }
+  }
+}
+
+fn audit_altered(alter: fn(edit Record)) {
+  var record = sample()
+  alter(edit record)
+  _ = lottery.audit(record)
+}
+
+test "an altered result is found" {
+  expect audit_altered(record => record.ranking.swap(1, 2)) fails :wrong_ranking(2)
+  expect audit_altered(record => record.ranking.truncate(2)) fails :wrong_ranking(3)
+  expect audit_altered(record => record.ranking.push(["z"])) fails :wrong_ranking(4)
+  expect audit_altered(record => record.steps[0].rounds[1].awards[0].ids = ["b"]) fails :wrong_step(
+    0
+  )
+  expect audit_altered(record => record.steps[1].rounds[1].room_left = 0) fails :wrong_step(1)
+  expect audit_altered(record => record.winners.push("b")) fails :wrong_winners
+  expect audit_altered(record => record.waiting[0].truncate(1)) fails :wrong_waiting
+}
+
+test "altered inputs that would give another result are found" {
+  expect audit_altered(record => record.numbers.values[1] = 32) fails :wrong_ranking(2)
+  expect audit_altered(record => record.entries[0].weight = 5) fails :wrong_ranking(1)
+  expect audit_altered(record => record.places.total = 3) fails :wrong_step(0)
+  expect audit_altered(record => record.entries[3].id = "a") fails :draw_refused(:duplicate_id("a"))
+}
+
+test "missing and invented steps are found" {
+  expect audit_altered(record => record.steps.clear()) fails :wrong_step(0)
+  expect audit_altered(record => record.steps.truncate(1)) fails :wrong_winners
+  expect audit_altered(record => record.steps[0].withdrawn = ["b"]) fails :wrong_step(0)
+  expect audit_altered(record => record.steps.push(Step {
+    withdrawn: [],
+    rounds: [],
+  })) fails :wrong_step(2)
+
+  expect audit_altered(record => record.steps.push(record.steps[1])) fails :withdrawal_refused(
+    2,
+    :already_withdrawn("a"),
+  )
+}
+
+test "a record with a weight of 0 can't be read" {
+  expect json.try_decode<Record>(published.replace(`"weight": 3`, `"weight": 0`)) is none
+}
