@@ -13,7 +13,14 @@ pub data Round { pool: Pool, awards: List<Award>, room_left: Int }
 
 // The most places that a pool may give out, and how many its winners hold. The open pool's limit is
 // the total, which is how it gets the places that the reserves didn't fill.
-pub data Quota { pool: Pool, places: Int, taken: Int = 0 }
+pub data Quota {
+  pool: Pool,
+  places: Int,
+  taken: Int = 0,
+  // The indexes of the parties that have a member who qualifies, in rank order. No other party can
+  // ever be eligible, so a round for a small category needn't look at the whole ranking.
+  candidates: List<Size>,
+}
 
 // Places are held by a party and not by its members, so it can't be split. `members` are those who
 // haven't withdrawn, and `won_in` is the index of a quota.
@@ -42,17 +49,22 @@ pub fn qualifies(entry: Entry, pool: Pool) -> Bool {
 // every member has to qualify.
 fn Party.is_eligible(self, pool: Pool) -> Bool { @members.all(member => qualifies(member, pool)) }
 
+fn Quota.new(take pool: Pool, places: Size, parties: [Party]) -> Quota {
+  var candidates = List<Size>()
+  for at, party in parties {
+    if party.members.any(member => qualifies(member, pool)) { candidates.push(at) }
+  }
+
+  Quota { pool, places, candidates }
+}
+
 // Everyone starts out waiting.
 pub fn Seating.new(places: Places, take ranked: List<List<Entry>>) -> Seating {
-  var quotas = places.reserves.map(reserve => Quota {
-    pool: :reserved(reserve.category),
-    places: reserve.places,
-  })
-
-  quotas.push(Quota { pool: :open, places: places.total })
-
   var parties = List<Party>()
   for members in take ranked { parties.push(Party { members }) }
+
+  var quotas = places.reserves.map(each => Quota(:reserved(each.category), each.places, parties))
+  quotas.push(Quota(:open, places.total, parties))
   Seating { total: places.total, free: places.total, quotas, parties }
 }
 
@@ -70,8 +82,9 @@ fn Seating.hold_round(edit self, quota: Size) -> Round {
 
   pool = @quotas[quota].pool
   var awards = List<Award>(), room = @room_in(quota)
-  for at in 0..@parties.size {
+  for turn in 0..@quotas[quota].candidates.size {
     if room == 0 { break }
+    at = @quotas[quota].candidates[turn]
     party = @parties[at]
     size = party.members.size
     if party.is_waiting() and size <= room and party.is_eligible(pool) {
