@@ -1,6 +1,7 @@
 // Explains one entry's outcome, from the lottery's history.
 
 import ./history { History }
+import ./inputs { Entry }
 import ./ranking { Pick }
 import ./seating { Pool, Round, qualifies }
 
@@ -41,27 +42,46 @@ pub fn explain(past: History, id: Str, at: Size, waiting_ahead: Int) -> Account 
 }
 
 fn turns_of(past: History, id: Str, at: Size) -> List<Turn> {
+  members = past.ranking[at].members
+
+  // Every step has the same pools in the same order.
+  eligible_from = past.steps[0].rounds.map(round => first_eligible_step(past, members, round.pool))
+
   var turns = List<Turn>()
   for step in 0..past.steps_entered(id) {
-    for round in past.steps[step].rounds {
+    for index, round in past.steps[step].rounds {
+      if step < eligible_from[index] {
+        if step == 0 {
+          turns.push(Turn { step, pool: round.pool, decision: :ineligible })
+        }
+
+        continue
+      }
+
       (is_seated, room) = turn_in(round, at + 1)
       if is_seated {
         turns.push(Turn { step, pool: round.pool, decision: :seated })
         return turns
       }
 
-      if step > 0 and room == 0 { continue }
-      if is_eligible_at(past, at, step, round.pool) {
-        needed = past.ranking[at].members.count(member => step < past.steps_entered(member.id))
+      if step == 0 or room > 0 {
+        needed = members.count(member => step < past.steps_entered(member.id))
         turns.push(Turn { step, pool: round.pool, decision: :no_room(needed, room) })
-      } else if step == 0 {
-        // A party can only become eligible for more, as members leave, so this is said just once.
-        turns.push(Turn { step, pool: round.pool, decision: :ineligible })
       }
     }
   }
 
   turns
+}
+
+// A party is eligible for a pool once all of its members who don't qualify have withdrawn.
+fn first_eligible_step(past: History, members: [Entry], pool: Pool) -> Size {
+  var step: Size = 0
+  for member in members {
+    if not qualifies(member, pool) { step = max(step, past.steps_entered(member.id)) }
+  }
+
+  step
 }
 
 // Whether a round seated the party with this rank, and how much room it had when it reached it.
@@ -70,12 +90,6 @@ fn turn_in(round: Round, rank: Int) -> (Bool, Int) {
     some(next) => (next.rank == rank, next.room)
     none => (false, round.room_left)
   }
-}
-
-fn is_eligible_at(past: History, at: Size, step: Size, pool: Pool) -> Bool {
-  past.ranking[at].members.all(member => {
-    qualifies(member, pool) or step >= past.steps_entered(member.id)
-  })
 }
 
 // A few lines of English. For other wording, use the fields.
