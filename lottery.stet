@@ -45,9 +45,12 @@ WithdrawError is Shown {
 }
 
 pub type Lottery { places: Places, numbers: RandomNumbers, seating: Seating, history: History }
+  claim @seating.offers(@places)
 
 // Ranks the parties, fills each reserve and then the open places, and keeps the rest waiting.
 pub fn draw(places: Places, entries: [Entry], numbers: RandomNumbers) -> Lottery fails DrawError {
+  claim if succeeds { result.places == places }
+
   sorted = parties.in_id_order(entries)
   inputs.check_reserves(places, sorted)
   groups = parties.form_parties(sorted)
@@ -63,6 +66,9 @@ pub fn draw(places: Places, entries: [Entry], numbers: RandomNumbers) -> Lottery
 // and returns the ids that were promoted. The rest of a party keeps its places or its rank. If an
 // id is refused, nothing changes.
 pub fn Lottery.withdraw(edit self, ids: [Text]) -> List<Text> fails WithdrawError {
+  claim @places == old @places
+  claim if fails { identical(self, old self) }
+
   if ids.is_empty() { return [] }
   for id in ids {
     if not @history.party_of.has(id) { fail :unknown_entry(id) }
@@ -79,7 +85,11 @@ pub fn Lottery.withdraw(edit self, ids: [Text]) -> List<Text> fails WithdrawErro
 }
 
 // The id of each entry that holds a place, in rank order.
-pub fn Lottery.winners(self) -> List<Text> { @seating.winners() }
+pub fn Lottery.winners(self) -> List<Text> {
+  claim result.size <= @places.total and result.size + @free_places() == @places.total
+
+  @seating.winners()
+}
 
 // The ids in each party that is waiting, in rank order.
 pub fn Lottery.waiting(self) -> List<List<Text>> { @seating.waiting() }

@@ -33,6 +33,23 @@ pub type Seating {
   pub readonly quotas: List<Quota>,
   pub readonly parties: List<Party>,
 }
+  // There are never more winners than places, in all or in any reserve.
+  claim @free >= 0 and @free == @total - places_held(@parties)
+  claim every index, quota in @quotas {
+    quota.taken <= quota.places and quota.taken == places_won_in(@parties, index)
+  }
+
+  // Only those who qualify for a pool hold its places.
+  claim every party in @parties {
+    if party.won_in is some(index) {
+      index < @quotas.size and party.is_eligible(@quotas[index].pool)
+    }
+  }
+
+  claim @quotas.size > 0
+    and @quotas[@quotas.size - 1].pool == :open
+    and @quotas[@quotas.size - 1].places == @total
+  claim every quota in @quotas { lists_candidates(quota.candidates, quota.pool, @parties) }
 
 pub fn Party.ids(self) -> List<Text> { @members.map(member => member.id) }
 
@@ -50,8 +67,13 @@ pub fn qualifies(entry: Entry, pool: Pool) -> Bool {
 fn Party.is_eligible(self, pool: Pool) -> Bool { @members.all(member => qualifies(member, pool)) }
 
 fn Quota.new(take pool: Pool, places: Size, parties: [Party]) -> Quota {
+  claim result.pool == old pool and result.places == places and result.taken == 0
+  claim lists_candidates(result.candidates, result.pool, parties)
+
   var candidates = List<Size>()
   for at, party in parties {
+    invariant lists_candidates(candidates, pool, parties[..at])
+
     if party.members.any(member => qualifies(member, pool)) { candidates.push(at) }
   }
 
@@ -60,6 +82,12 @@ fn Quota.new(take pool: Pool, places: Size, parties: [Party]) -> Quota {
 
 // Everyone starts out waiting.
 pub fn Seating.new(places: Places, take ranked: List<List<Entry>>) -> Seating {
+  claim result.offers(places)
+  claim result.parties.size == (old ranked).size
+  claim every at, party in result.parties {
+    party.members == (old ranked)[at] and party.won_in is none
+  }
+
   var parties = List<Party>()
   for members in take ranked { parties.push(Party { members }) }
 
@@ -71,18 +99,29 @@ pub fn Seating.new(places: Places, take ranked: List<List<Entry>>) -> Seating {
 // Offers the free places to those who are waiting, in a round for each reserve and then an open
 // one.
 pub fn Seating.fill(edit self) -> List<Round> {
+  claim @has_same_quotas(old self) and only_promotes(old @parties, @parties)
+
   var rounds = List<Round>()
-  for quota in 0..@quotas.size { rounds.push(@hold_round(quota)) }
+  for quota in 0..@quotas.size {
+    invariant @has_same_quotas(old self) and only_promotes(old @parties, @parties)
+
+    rounds.push(@hold_round(quota))
+  }
+
   rounds
 }
 
 // Goes down the ranking, and seats each waiting party that is eligible and fits.
 fn Seating.hold_round(edit self, quota: Size) -> Round {
   require quota < @quotas.size
+  claim @has_same_quotas(old self) and only_promotes(old @parties, @parties)
 
   pool = @quotas[quota].pool
   var awards = List<Award>(), room = @room_in(quota)
   for turn in 0..@quotas[quota].candidates.size {
+    invariant @has_same_quotas(old self) and only_promotes(old @parties, @parties)
+    invariant room == @room_in(quota)
+
     if room == 0 { break }
     at = @quotas[quota].candidates[turn]
     party = @parties[at]
@@ -103,6 +142,10 @@ fn Seating.room_in(self, quota: Size) -> Int {
 }
 
 fn Seating.seat(edit self, at: Size, quota: Size) {
+  proved require at < @parties.size and quota < @quotas.size
+  proved require @parties[at].is_waiting() and @parties[at].is_eligible(@quotas[quota].pool)
+  proved require @parties[at].members.size <= @room_in(quota)
+
   size = @parties[at].members.size
   @parties[at].won_in = quota
   @quotas[quota].taken += size
@@ -113,6 +156,7 @@ fn Seating.seat(edit self, at: Size, quota: Size) {
 // its places and its rank.
 pub fn Seating.remove(edit self, at: Size, id: Str) {
   require at < @parties.size
+  claim @has_same_quotas(old self)
 
   member = @parties[at].members.find_where(each => each.id == id) else return
   _ = @parties[at].members.remove(member)
@@ -123,9 +167,66 @@ pub fn Seating.remove(edit self, at: Size, id: Str) {
 }
 
 pub fn Seating.winners(self) -> List<Text> {
-  @parties.filter(party => party.won_in is not none).flat_map(party => party.ids())
+  claim result.size == @total - @free
+
+  var ids = List<Text>()
+  for at, party in @parties {
+    invariant ids.size == places_held(@parties[..at])
+
+    if party.won_in is not none { ids.append(party.ids()) }
+  }
+
+  ids
 }
 
 pub fn Seating.waiting(self) -> List<List<Text>> {
   @parties.filter(party => party.is_waiting()).map(party => party.ids())
+}
+
+// The claims above are written in these terms, which are never compiled.
+
+pub spec fn places_held(parties: [Party]) -> Int {
+  parties.sum(party => if party.won_in is none { 0 } else { party.members.size })
+}
+
+pub spec fn places_won_in(parties: [Party], quota: Int) -> Int {
+  parties.sum(party => if party.won_in is some(index) and index == quota {
+    party.members.size
+  } else {
+    0
+  })
+}
+
+// The quotas are the organizer's reserves, in order, and then the open pool.
+pub spec fn Seating.offers(self, places: Places) -> Bool {
+  @total == places.total
+    and @quotas.size == places.reserves.size + 1
+    and every index, reserve in places.reserves {
+      @quotas[index].pool == :reserved(reserve.category) and @quotas[index].places == reserve.places
+    }
+}
+
+pub spec fn Seating.has_same_quotas(self, before: Seating) -> Bool {
+  @total == before.total and @quotas.size == before.quotas.size and every index, quota in @quotas {
+    quota.pool == before.quotas[index].pool
+      and quota.places == before.quotas[index].places
+      and quota.candidates == before.quotas[index].candidates
+  }
+}
+
+// Each party has the same rank and members, and one that wasn't waiting is just as it was.
+pub spec fn only_promotes(before: [Party], after: [Party]) -> Bool {
+  after.size == before.size and every at, party in before {
+    after[at].members == party.members and (party.is_waiting() or after[at].won_in == party.won_in)
+  }
+}
+
+spec fn lists_candidates(candidates: [Size], pool: Pool, parties: [Party]) -> Bool {
+  (every at in candidates { at < parties.size })
+    and (every j in 0..candidates.size {
+      every i in 0..j { candidates[i] < candidates[j] }
+    })
+    and every at, party in parties {
+      if party.members.any(member => qualifies(member, pool)) { candidates.has(at) }
+    }
 }
