@@ -45,7 +45,7 @@ WithdrawError is Shown {
 }
 
 pub type Lottery { places: Places, numbers: RandomNumbers, seating: Seating, history: History }
-  claim @seating.offers(@places)
+  claim @seating.offers(@places) and @seating.wastes_nothing()
 
 // Ranks the parties, fills each reserve and then the open places, and keeps the rest waiting.
 pub fn draw(places: Places, entries: [Entry], numbers: RandomNumbers) -> Lottery fails DrawError {

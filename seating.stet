@@ -100,10 +100,13 @@ pub fn Seating.new(places: Places, take ranked: List<List<Entry>>) -> Seating {
 // one.
 pub fn Seating.fill(edit self) -> List<Round> {
   claim @has_same_quotas(old self) and only_promotes(old @parties, @parties)
+  claim @wastes_nothing() and @passes_over_fairly(old @parties)
 
   var rounds = List<Round>()
   for quota in 0..@quotas.size {
     invariant @has_same_quotas(old self) and only_promotes(old @parties, @parties)
+    invariant @passes_over_fairly(old @parties)
+    invariant quota < @quotas.size or @wastes_nothing()
 
     rounds.push(@hold_round(quota))
   }
@@ -115,12 +118,30 @@ pub fn Seating.fill(edit self) -> List<Round> {
 fn Seating.hold_round(edit self, quota: Size) -> Round {
   require quota < @quotas.size
   claim @has_same_quotas(old self) and only_promotes(old @parties, @parties)
+  claim every at in 0..@parties.size { @had_its_turn(old self, quota, at) }
+  claim @passes_over_fairly(old @parties)
+  claim every party in @parties {
+    if party.is_waiting() and party.is_eligible(@quotas[quota].pool) {
+      party.members.size > @room_in(quota)
+    }
+  }
 
   pool = @quotas[quota].pool
   var awards = List<Award>(), room = @room_in(quota)
   for turn in 0..@quotas[quota].candidates.size {
     invariant @has_same_quotas(old self) and only_promotes(old @parties, @parties)
     invariant room == @room_in(quota)
+    invariant every at in 0..@reached(quota, turn) { @had_its_turn(old self, quota, at) }
+    invariant every at in @reached(quota, turn)..@parties.size {
+      @parties[at].won_in == old @parties[at].won_in
+        and @room_on_reaching(old self, quota, at) == room
+    }
+
+    invariant every party in @parties[..@reached(quota, turn)] {
+      if party.is_waiting() and party.is_eligible(pool) { party.members.size > room }
+    }
+
+    invariant @passes_over_fairly(old @parties)
 
     if room == 0 { break }
     at = @quotas[quota].candidates[turn]
@@ -145,6 +166,10 @@ fn Seating.seat(edit self, at: Size, quota: Size) {
   proved require at < @parties.size and quota < @quotas.size
   proved require @parties[at].is_waiting() and @parties[at].is_eligible(@quotas[quota].pool)
   proved require @parties[at].members.size <= @room_in(quota)
+  claim every end in 0..=@parties.size {
+    places_held(@parties[..end])
+      == places_held(old @parties[..end]) + if end > at { @parties[at].members.size } else { 0 }
+  }
 
   size = @parties[at].members.size
   @parties[at].won_in = quota
@@ -219,6 +244,51 @@ pub spec fn only_promotes(before: [Party], after: [Party]) -> Bool {
   after.size == before.size and every at, party in before {
     after[at].members == party.members and (party.is_waiting() or after[at].won_in == party.won_in)
   }
+}
+
+// No place is empty that a waiting party could take.
+pub spec fn Seating.wastes_nothing(self) -> Bool {
+  every party in @parties {
+    if party.is_waiting() { party.members.size > @free }
+  }
+}
+
+// If a party has been seated from below one that's still waiting, then the higher one is larger, or
+// isn't eligible for those places.
+pub spec fn Seating.passes_over_fairly(self, before: [Party]) -> Bool {
+  before.size == @parties.size and every low, lower in @parties {
+    if lower.won_in is some(quota) and before[low].won_in is none {
+      quota < @quotas.size and every high in 0..low {
+        if @parties[high].is_waiting() and @parties[high].is_eligible(@quotas[quota].pool) {
+          @parties[high].members.size > lower.members.size
+        }
+      }
+    }
+  }
+}
+
+// A party that was waiting has won in this round exactly if it was eligible and fitted.
+spec fn Seating.had_its_turn(self, before: Seating, quota: Size, at: Int) -> Bool {
+  party = before.parties[at]
+  if not party.is_waiting() { return true }
+  fits = party.members.size <= @room_on_reaching(before, quota, at)
+  if fits and party.is_eligible(@quotas[quota].pool) {
+    @parties[at].won_in == quota
+  } else {
+    @parties[at].won_in is none
+  }
+}
+
+// The room that a round began with, less what it gave to the parties above this one.
+spec fn Seating.room_on_reaching(self, before: Seating, quota: Size, at: Int) -> Int {
+  unfilled = before.quotas[quota].places - places_won_in(before.parties, quota)
+  free = before.total - places_held(before.parties)
+  min(unfilled, free) - (places_held(@parties[..at]) - places_held(before.parties[..at]))
+}
+
+// How far down the ranking a round is, when it comes to one of its candidates.
+spec fn Seating.reached(self, quota: Size, turn: Int) -> Int {
+  @quotas[quota].candidates.get(turn) else @parties.size
 }
 
 spec fn lists_candidates(candidates: [Size], pool: Pool, parties: [Party]) -> Bool {
