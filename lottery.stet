@@ -68,6 +68,13 @@ pub fn draw(places: Places, entries: [Entry], numbers: RandomNumbers) -> Lottery
 pub fn Lottery.withdraw(edit self, ids: [Text]) -> List<Text> fails WithdrawError {
   claim @places == old @places
   claim if fails { identical(self, old self) }
+  claim fails
+    == ids.any(id => not (old @history).party_of.has(id) or (old @history).withdrawn_at.has(id))
+
+  // Nobody else loses their place or their rank, and whoever is promoted didn't jump the line.
+  claim every id in (old self).winners() { ids.has(id) or @winners().has(id) }
+  claim seating.keeps_all_but(old @seating.parties, @seating.parties, ids)
+  claim @seating.passes_over_fairly(old @seating.parties)
 
   if ids.is_empty() { return [] }
   for id in ids {
@@ -75,7 +82,15 @@ pub fn Lottery.withdraw(edit self, ids: [Text]) -> List<Text> fails WithdrawErro
     if @history.withdrawn_at.has(id) { fail :already_withdrawn(id) }
   }
 
-  for id in ids { @seating.remove(@history.party_of[id], id) }
+  for id in ids {
+    invariant @seating.offers(@places)
+    invariant seating.keeps_all_but(old @seating.parties, @seating.parties, ids)
+    invariant every at, party in @seating.parties {
+      party.won_in == old @seating.parties[at].won_in
+    }
+
+    @seating.remove(@history.party_of[id], id)
+  }
 
   // This is needed even if no place was freed, since a smaller party may now fit or be eligible.
   rounds = @seating.fill()
@@ -87,6 +102,7 @@ pub fn Lottery.withdraw(edit self, ids: [Text]) -> List<Text> fails WithdrawErro
 // The id of each entry that holds a place, in rank order.
 pub fn Lottery.winners(self) -> List<Text> {
   claim result.size <= @places.total and result.size + @free_places() == @places.total
+  claim every id: Text { result.has(id) == seating.is_winner(@seating.parties, id) }
 
   @seating.winners()
 }

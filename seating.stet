@@ -181,22 +181,29 @@ fn Seating.seat(edit self, at: Size, quota: Size) {
 // its places and its rank.
 pub fn Seating.remove(edit self, at: Size, id: Str) {
   require at < @parties.size
-  claim @has_same_quotas(old self)
+  claim @has_same_quotas(old self) and @parties.size == old @parties.size
+  claim @parties[at].won_in == old @parties[at].won_in
+  claim @parties[at].members == (old @parties[at].members).filter(member => member.id != id)
+  claim every other, party in @parties { other == at or party == old @parties[other] }
 
-  member = @parties[at].members.find_where(each => each.id == id) else return
-  _ = @parties[at].members.remove(member)
-  if @parties[at].won_in is some(quota) {
-    @quotas[quota].taken -= 1
-    @free += 1
+  edit party = @parties[at]
+  size_before = party.members.size
+  party.members.retain(member => member.id != id)
+  if party.won_in is some(quota) {
+    freed = size_before - party.members.size
+    @quotas[quota].taken -= freed
+    @free += freed
   }
 }
 
 pub fn Seating.winners(self) -> List<Text> {
   claim result.size == @total - @free
+  claim every id: Text { result.has(id) == is_winner(@parties, id) }
 
   var ids = List<Text>()
   for at, party in @parties {
     invariant ids.size == places_held(@parties[..at])
+    invariant every id: Text { ids.has(id) == is_winner(@parties[..at], id) }
 
     if party.won_in is not none { ids.append(party.ids()) }
   }
@@ -220,6 +227,24 @@ pub spec fn places_won_in(parties: [Party], quota: Int) -> Int {
   } else {
     0
   })
+}
+
+pub spec fn Party.has(self, id: Text) -> Bool {
+  any member in @members { member.id == id }
+}
+
+pub spec fn is_winner(parties: [Party], id: Text) -> Bool {
+  any party in parties { party.won_in is not none and party.has(id) }
+}
+
+// Everyone but those named is still in the party with the same rank, and no party has lost its
+// places.
+pub spec fn keeps_all_but(before: [Party], after: [Party], ids: [Text]) -> Bool {
+  after.size == before.size and every at, party in before {
+    (party.won_in is none or after[at].won_in == party.won_in)
+      and (every member in party.members { ids.has(member.id) or after[at].members.has(member) })
+      and every member in after[at].members { party.members.has(member) }
+  }
 }
 
 // The quotas are the organizer's reserves, in order, and then the open pool.
