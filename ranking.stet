@@ -21,6 +21,16 @@ pub data Drawn { party: Size, pick: Pick }
 
 // Returns every party once, in the order in which they were drawn.
 pub fn rank(weights: [Weight], numbers: RandomNumbers) -> List<Drawn> fails DrawError {
+  claim if succeeds {
+    result.size == weights.size and has_no_repeats(result, weights.size)
+  }
+
+  claim if succeeds {
+    every party in 0..weights.size {
+      any drawn in result { drawn.party == party }
+    }
+  }
+
   if numbers.values.find_where(number => not 0 <= number < numbers.below) is some(index) {
     fail :number_out_of_range(index)
   }
@@ -29,6 +39,9 @@ pub fn rank(weights: [Weight], numbers: RandomNumbers) -> List<Drawn> fails Draw
 
   var drum = Drum(weights), ranking = List<Drawn>()
   for number_index, number in numbers.values {
+    invariant has_no_repeats(ranking, weights.size)
+    invariant every drawn in ranking { drum.tickets_of(drawn.party) == 0 }
+
     tickets_left = drum.tickets_left()
     if tickets_left == 0 { break }
     ticket = ticket_for(number, numbers.below, tickets_left) else continue
@@ -38,6 +51,7 @@ pub fn rank(weights: [Weight], numbers: RandomNumbers) -> List<Drawn> fails Draw
   }
 
   if ranking.size < weights.size { fail :too_few_numbers }
+  proof pigeonhole_in_range(ranking, drawn => drawn.party, 0, weights.size)
   ranking
 }
 
@@ -58,4 +72,10 @@ fn ticket_for(number: Int, below: Int, tickets: Int) -> Int? {
   require 0 <= number < below, tickets > 0
 
   if number < below - below % tickets { number % tickets } else { none }
+}
+
+pub spec fn has_no_repeats(ranking: [Drawn], parties: Int) -> Bool {
+  every at, drawn in ranking {
+    drawn.party < parties and every earlier in 0..at { ranking[earlier].party != drawn.party }
+  }
 }
