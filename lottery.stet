@@ -46,10 +46,14 @@ WithdrawError is Shown {
 
 pub type Lottery { places: Places, numbers: RandomNumbers, seating: Seating, history: History }
   claim @seating.offers(@places) and @seating.wastes_nothing()
+  claim seating.keeps_links(@seating.parties)
 
 // Ranks the parties, fills each reserve and then the open places, and keeps the rest waiting.
 pub fn draw(places: Places, entries: [Entry], numbers: RandomNumbers) -> Lottery fails DrawError {
   claim if succeeds { result.places == places }
+  claim if succeeds {
+    every entry in entries { result.has_entry(entry) }
+  }
 
   sorted = parties.in_id_order(entries)
   inputs.check_reserves(places, sorted)
@@ -59,6 +63,12 @@ pub fn draw(places: Places, entries: [Entry], numbers: RandomNumbers) -> Lottery
 
   var seats = Seating(places, ranked.map(party => party.members))
   rounds = seats.fill()
+  prove every at, each in drawn { seats.parties[at].members == groups[each.party] }
+  prove every members in groups {
+    any party in seats.parties { party.members == members }
+  }
+
+  prove every entry in entries { sorted.has(entry) }
   Lottery { places, numbers, seating: seats, history: History(ranked, rounds) }
 }
 
@@ -138,3 +148,14 @@ pub fn Lottery.ranked(self) -> [RankedParty] { @history.ranking }
 
 // The draw and then each withdrawal, with the places that were given out in each.
 pub fn Lottery.steps(self) -> [Step] { @history.steps }
+
+// Whether an entry is in the lottery, and hasn't withdrawn.
+pub spec fn Lottery.has_entry(self, entry: Entry) -> Bool {
+  any party in @seating.parties { party.members.has(entry) }
+}
+
+// This holds after the draw, and after any withdrawals.
+pub proof fn linked_entries_share_their_outcome(drawn: Lottery, a: Entry, b: Entry) {
+  require drawn.has_entry(a), drawn.has_entry(b), a.links.has(b.id)
+  claim drawn.winners().has(a.id) == drawn.winners().has(b.id)
+}

@@ -1,6 +1,7 @@
 // Who holds the places. This is the only module that can give a place or take one back.
 
 import ./inputs { Entry, Places }
+import ./parties { are_strangers }
 
 // The places that a round gives out: one category's reserve, or any that are still free.
 pub type Pool = reserved(Text) | open
@@ -235,6 +236,13 @@ pub spec fn Party.has(self, id: Text) -> Bool {
 
 pub spec fn is_winner(parties: [Party], id: Text) -> Bool {
   any party in parties { party.won_in is not none and party.has(id) }
+}
+
+// Nobody is in two parties, or is linked to someone in another.
+pub spec fn keeps_links(ranked: [Party]) -> Bool {
+  every i, one in ranked {
+    every j, other in ranked { i == j or are_strangers(one.members, other.members) }
+  }
 }
 
 // Everyone but those named is still in the party with the same rank, and no party has lost its
