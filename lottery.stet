@@ -56,6 +56,18 @@ pub fn draw(places: Places, entries: [Entry], numbers: RandomNumbers) -> Lottery
   }
 
   sorted = parties.in_id_order(entries)
+  prove every entry in entries { sorted.has(entry) }
+  draw_sorted(places, sorted, numbers)
+}
+
+// This never sees the order of submission, so it can't depend on it.
+fn draw_sorted(places: Places, sorted: [Entry], numbers: RandomNumbers) -> Lottery fails DrawError {
+  proved require parties.has_rising_ids(sorted)
+  claim if succeeds { result.places == places }
+  claim if succeeds {
+    every entry in sorted { result.has_entry(entry) }
+  }
+
   inputs.check_reserves(places, sorted)
   groups = parties.form_parties(sorted)
   drawn = ranking.rank(groups.map(members => parties.party_weight(members)), numbers)
@@ -68,7 +80,6 @@ pub fn draw(places: Places, entries: [Entry], numbers: RandomNumbers) -> Lottery
     any party in seats.parties { party.members == members }
   }
 
-  prove every entry in entries { sorted.has(entry) }
   Lottery { places, numbers, seating: seats, history: History(ranked, rounds) }
 }
 
@@ -158,4 +169,16 @@ pub spec fn Lottery.has_entry(self, entry: Entry) -> Bool {
 pub proof fn linked_entries_share_their_outcome(drawn: Lottery, a: Entry, b: Entry) {
   require drawn.has_entry(a), drawn.has_entry(b), a.links.has(b.id)
   claim drawn.winners().has(a.id) == drawn.winners().has(b.id)
+}
+
+pub proof fn submission_order_is_ignored(
+  places: Places,
+  a: [Entry],
+  b: [Entry],
+  numbers: RandomNumbers,
+) {
+  require is_permutation(a, b)
+  claim if draw(places, a, numbers) returns one { identical(draw(places, b, numbers), one) }
+
+  parties.has_one_id_order(a, b)
 }

@@ -6,6 +6,7 @@ import ./inputs { DrawError, Entry, Weight }
 // Sorts the entries by id. Every later step works from this order.
 pub fn in_id_order(entries: [Entry]) -> List<Entry> fails DrawError {
   claim if succeeds { is_permutation(result, entries) and has_rising_ids(result) }
+  claim succeeds == entries.all_distinct(entry => entry.id)
 
   sorted = entries.sorted_by(entry => entry.id[..])
   for at in 1..sorted.size {
@@ -120,4 +121,27 @@ spec fn joins(sets: UnionFind, entries: [Entry], at: Int, links: [Text]) -> Bool
   every other, entry in entries {
     if links.has(entry.id) { sets.smallest_in_set(at) == sets.smallest_in_set(other) }
   }
+}
+
+pub proof fn has_one_id_order(a: [Entry], b: [Entry]) {
+  require is_permutation(a, b)
+  claim if in_id_order(a) returns sorted { identical(in_id_order(b), sorted) }
+
+  permutation_distinct(b, a, entry => entry.id)
+  permutation_distinct(a, b, entry => entry.id)
+  prove if in_id_order(a) returns one {
+    if in_id_order(b) returns other { identical(one, other) }
+  } by {
+    if in_id_order(a) returns one {
+      if in_id_order(b) returns other { sorts_one_way(a, b, one, other) }
+    }
+  }
+}
+
+proof fn sorts_one_way(a: [Entry], b: [Entry], one: [Entry], other: [Entry]) {
+  require is_permutation(a, b), is_permutation(one, a), is_permutation(other, b)
+  require has_rising_ids(one), has_rising_ids(other)
+  claim identical(one, other)
+
+  permutation_sorted(one, other, (x, y) => x.id < y.id)
 }
