@@ -1,6 +1,7 @@
 // What happened in a lottery, in enough detail to explain each outcome.
 
 import ./inputs { Entry }
+import ./parties { are_separate }
 import ./ranking { Pick }
 import ./seating { Round }
 
@@ -20,9 +21,26 @@ pub type History {
 }
 
 pub fn History.new(take ranking: List<RankedParty>, take draw: List<Round>) -> History {
+  proved require are_separate(ranking.map(party => party.members))
+  claim every at, party in old ranking {
+    every member in party.members { result.party_of.get(member.id) == at }
+  }
+
   var party_of = Map<Text, Size>()
   for at, party in ranking {
-    for member in party.members { party_of[member.id] = at }
+    invariant every done in 0..at {
+      every member in ranking[done].members { party_of.get(member.id) == done }
+    }
+
+    for member_at, member in party.members {
+      invariant every done in 0..at {
+        every other in ranking[done].members { party_of.get(other.id) == done }
+      }
+
+      invariant every other in party.members[..member_at] { party_of.get(other.id) == at }
+
+      party_of[member.id] = at
+    }
   }
 
   History { ranking, steps: [Step { withdrawn: [], rounds: draw }], party_of }

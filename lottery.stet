@@ -47,10 +47,16 @@ WithdrawError is Shown {
 pub type Lottery { places: Places, numbers: RandomNumbers, seating: Seating, history: History }
   claim @seating.offers(@places) and @seating.wastes_nothing()
   claim seating.keeps_links(@seating.parties)
+  claim every at, party in @seating.parties {
+    every member in party.members { @history.party_of.get(member.id) == at }
+  }
 
 // Ranks the parties, fills each reserve and then the open places, and keeps the rest waiting.
 pub fn draw(places: Places, entries: [Entry], numbers: RandomNumbers) -> Lottery fails DrawError {
-  claim if succeeds { result.places == places }
+  claim if succeeds {
+    result.places == places and result.seating.passes_over_fairly([])
+  }
+
   claim if succeeds {
     every entry in entries { result.has_entry(entry) }
   }
@@ -63,7 +69,10 @@ pub fn draw(places: Places, entries: [Entry], numbers: RandomNumbers) -> Lottery
 // This never sees the order of submission, so it can't depend on it.
 fn draw_sorted(places: Places, sorted: [Entry], numbers: RandomNumbers) -> Lottery fails DrawError {
   proved require parties.has_rising_ids(sorted)
-  claim if succeeds { result.places == places }
+  claim if succeeds {
+    result.places == places and result.seating.passes_over_fairly([])
+  }
+
   claim if succeeds {
     every entry in sorted { result.has_entry(entry) }
   }
@@ -92,6 +101,12 @@ pub fn Lottery.withdraw(edit self, ids: [Text]) -> List<Text> fails WithdrawErro
   claim fails
     == ids.any(id => not (old @history).party_of.has(id) or (old @history).withdrawn_at.has(id))
 
+  claim if succeeds {
+    every party in @seating.parties {
+      every member in party.members { not ids.has(member.id) }
+    }
+  }
+
   // Nobody else loses their place or their rank, and whoever is promoted didn't jump the line.
   claim every id in (old self).winners() { ids.has(id) or @winners().has(id) }
   claim seating.keeps_all_but(old @seating.parties, @seating.parties, ids)
@@ -103,7 +118,11 @@ pub fn Lottery.withdraw(edit self, ids: [Text]) -> List<Text> fails WithdrawErro
     if @history.withdrawn_at.has(id) { fail :already_withdrawn(id) }
   }
 
-  for id in ids {
+  for done, id in ids {
+    invariant every party in @seating.parties {
+      every member in party.members { not ids[..done].has(member.id) }
+    }
+
     invariant @seating.offers(@places)
     invariant seating.keeps_all_but(old @seating.parties, @seating.parties, ids)
     invariant every at, party in @seating.parties {

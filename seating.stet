@@ -287,10 +287,10 @@ pub spec fn Seating.wastes_nothing(self) -> Bool {
 }
 
 // If a party has been seated from below one that's still waiting, then the higher one is larger, or
-// isn't eligible for those places.
+// isn't eligible for those places. Those who had already won in `before` don't count.
 pub spec fn Seating.passes_over_fairly(self, before: [Party]) -> Bool {
-  before.size == @parties.size and every low, lower in @parties {
-    if lower.won_in is some(quota) and before[low].won_in is none {
+  every low, lower in @parties {
+    if lower.won_in is some(quota) and (low >= before.size or before[low].won_in is none) {
       quota < @quotas.size and every high in 0..low {
         if @parties[high].is_waiting() and @parties[high].is_eligible(@quotas[quota].pool) {
           @parties[high].members.size > lower.members.size
