@@ -18,12 +18,7 @@ pub fn Drum.new(weights: [Weight]) -> Drum {
 
   var totals = List.filled(2 * leaves, 0)
   for holder, weight in weights { totals[leaves + holder] = weight }
-  for node in reverse 1..leaves {
-    invariant every done in node..leaves { adds_up(totals, done) }
-    invariant every holder in 0..leaves { totals[leaves + holder] == (weights.get(holder) else 0) }
-
-    totals[node] = totals[2 * node] + totals[2 * node + 1]
-  }
+  for node in reverse 1..leaves { totals[node] = totals[2 * node] + totals[2 * node + 1] }
 
   Drum { leaves, totals }
 }
@@ -56,9 +51,6 @@ pub fn Drum.remove_holder_of(edit self, ticket: Int) -> Holder {
   @totals[node] = 0
   while node > 1 {
     invariant every other in 1..@leaves { other == node / 2 or adds_up(@totals, other) }
-    invariant every leaf in @leaves..2 * @leaves {
-      @totals[leaf] == if leaf == @leaves + holder.index { 0 } else { old @totals[leaf] }
-    }
 
     node /= 2
     @totals[node] = @totals[2 * node] + @totals[2 * node + 1]

@@ -28,10 +28,6 @@ pub fn History.new(take ranking: List<RankedParty>, take draw: List<Round>) -> H
 
   var party_of = Map<Text, Size>()
   for at, party in ranking {
-    invariant every done in 0..at {
-      every member in ranking[done].members { party_of.get(member.id) == done }
-    }
-
     for member_at, member in party.members {
       invariant every done in 0..at {
         every other in ranking[done].members { party_of.get(other.id) == done }

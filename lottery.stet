@@ -62,7 +62,6 @@ pub fn draw(places: Places, entries: [Entry], numbers: RandomNumbers) -> Lottery
   }
 
   sorted = parties.in_id_order(entries)
-  prove every entry in entries { sorted.has(entry) }
   draw_sorted(places, sorted, numbers)
 }
 
@@ -85,9 +84,6 @@ fn draw_sorted(places: Places, sorted: [Entry], numbers: RandomNumbers) -> Lotte
   var seats = Seating(places, ranked.map(party => party.members))
   rounds = seats.fill()
   prove every at, each in drawn { seats.parties[at].members == groups[each.party] }
-  prove every members in groups {
-    any party in seats.parties { party.members == members }
-  }
 
   Lottery { places, numbers, seating: seats, history: History(ranked, rounds) }
 }

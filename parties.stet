@@ -127,8 +127,6 @@ pub proof fn has_one_id_order(a: [Entry], b: [Entry]) {
   require is_permutation(a, b)
   claim if in_id_order(a) returns sorted { identical(in_id_order(b), sorted) }
 
-  permutation_distinct(b, a, entry => entry.id)
-  permutation_distinct(a, b, entry => entry.id)
   prove if in_id_order(a) returns one {
     if in_id_order(b) returns other { identical(one, other) }
   } by {

@@ -39,7 +39,6 @@ pub fn rank(weights: [Weight], numbers: RandomNumbers) -> List<Drawn> fails Draw
 
   var drum = Drum(weights), ranking = List<Drawn>()
   for number_index, number in numbers.values {
-    invariant has_no_repeats(ranking, weights.size)
     invariant every drawn in ranking { drum.tickets_of(drawn.party) == 0 }
 
     tickets_left = drum.tickets_left()

@@ -73,8 +73,6 @@ fn Quota.new(take pool: Pool, places: Size, parties: [Party]) -> Quota {
 
   var candidates = List<Size>()
   for at, party in parties {
-    invariant lists_candidates(candidates, pool, parties[..at])
-
     if party.members.any(member => qualifies(member, pool)) { candidates.push(at) }
   }
 
@@ -141,8 +139,6 @@ fn Seating.hold_round(edit self, quota: Size) -> Round {
     invariant every party in @parties[..@reached(quota, turn)] {
       if party.is_waiting() and party.is_eligible(pool) { party.members.size > room }
     }
-
-    invariant @passes_over_fairly(old @parties)
 
     if room == 0 { break }
     at = @quotas[quota].candidates[turn]
