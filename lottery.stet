@@ -46,6 +46,8 @@ WithdrawError is Shown {
 
 pub type Lottery { places: Places, numbers: RandomNumbers, seating: Seating, history: History }
   claim @seating.offers(@places) and @seating.wastes_nothing()
+
+  // No link crosses between parties, and each id leads to its own party.
   claim seating.keeps_links(@seating.parties)
   claim every at, party in @seating.parties {
     every member in party.members { @history.party_of.get(member.id) == at }
@@ -174,6 +176,8 @@ pub fn Lottery.ranked(self) -> [RankedParty] { @history.ranking }
 
 // The draw and then each withdrawal, with the places that were given out in each.
 pub fn Lottery.steps(self) -> [Step] { @history.steps }
+
+// The rest of this file is only for proofs.
 
 // Whether an entry is in the lottery, and hasn't withdrawn.
 pub spec fn Lottery.has_entry(self, entry: Entry) -> Bool {

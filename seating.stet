@@ -47,6 +47,7 @@ pub type Seating {
     }
   }
 
+  // The open round comes last, and no round overlooks a party that could be eligible.
   claim @quotas.size > 0
     and @quotas[@quotas.size - 1].pool == :open
     and @quotas[@quotas.size - 1].places == @total
@@ -65,7 +66,15 @@ pub fn qualifies(entry: Entry, pool: Pool) -> Bool {
 
 // A reserved place only goes to someone in its category, and a party wins in a single round. So
 // every member has to qualify.
-fn Party.is_eligible(self, pool: Pool) -> Bool { @members.all(member => qualifies(member, pool)) }
+fn Party.is_eligible(self, pool: Pool) -> Bool {
+  claim if pool is :reserved(category) {
+    result == every member in @members { member.categories.has(category) }
+  } else {
+    result
+  }
+
+  @members.all(member => qualifies(member, pool))
+}
 
 fn Quota.new(take pool: Pool, places: Size, parties: [Party]) -> Quota {
   claim result.pool == old pool and result.places == places and result.taken == 0
