@@ -1,4 +1,4 @@
-import lottery { DrawError, Entry, Lottery, RandomNumbers, WithdrawError }
+import lottery { AuditError, DrawError, Entry, Lottery, RandomNumbers, WithdrawError }
 import ./helpers { linked, single, with_local }
 
 fn told(drawn: Lottery, id: Str) -> Text {
@@ -44,8 +44,29 @@ test "an account reads as a few lines of English" {
     """
 }
 
-test "a refusal names what was wrong" {
-  expect "{DrawError.unknown_link("ann", "bob")}"
-    == `entry "ann" is linked to "bob", which wasn't entered`
-  expect "{WithdrawError.already_withdrawn("ann")}" == `entry "ann" has already withdrawn`
+fn draw_message(error: DrawError) -> Text { "{error}" }
+
+test draw_message {
+  :duplicate_id("ann")            => `two entries have the id "ann"`
+  :unknown_link("ann", "bob")     => `entry "ann" is linked to "bob", which wasn't entered`
+  :unknown_category("ann", "lcl") => `entry "ann" has the category "lcl", which has no reserve`
+  :duplicate_reserve("local")     => `two reserves have the category "local"`
+  :reserves_exceed_total          => "more places are reserved than there are in total"
+  :number_out_of_range(3)         => "the random number at index 3 is outside the given range"
+  :more_tickets_than_range        => "the random numbers' range is smaller than the number of tickets"
+  :too_few_numbers                => "the random numbers ran out before every party was ranked"
+}
+
+expect "{WithdrawError.already_withdrawn("ann")}" == `entry "ann" has already withdrawn`
+
+fn audit_message(error: AuditError) -> Text { "{error}" }
+
+test audit_message {
+  :draw_refused(:duplicate_id("a"))           => `the draw can't be held: two entries have the id "a"`
+  :withdrawal_refused(2, :unknown_entry("z")) => `withdrawal 2 can't be made: no entry has the id "z"`
+  :wrong_ranking(4)                           => "the ranking isn't what the numbers give, from rank 4"
+  :wrong_step(0)                              => "the draw's places weren't given out by the rules"
+  :wrong_step(2)                              => "what followed withdrawal 2 isn't what the rules give"
+  :wrong_winners                              => "the winners aren't those who hold the places"
+  :wrong_waiting                              => "the waiting order isn't what the ranking gives"
 }
