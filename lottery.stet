@@ -5,14 +5,14 @@
 
 pub module
 
-part audit
+part audit, proofs/waiting
 
 import ./account
 import ./history { History }
 import ./inputs
-import ./parties
+import ./parties { ids_of }
 import ./ranking
-import ./seating { Seating }
+import ./seating { Party, Seating, after_leaving, is_winner, staying, waiting_line }
 
 pub type Entry = inputs.Entry
 pub type Weight = inputs.Weight
@@ -48,10 +48,7 @@ pub type Lottery { places: Places, numbers: RandomNumbers, seating: Seating, his
   claim @seating.offers(@places) and @seating.wastes_nothing()
 
   // No link crosses between parties, and each id leads to its own party.
-  claim seating.keeps_links(@seating.parties)
-  claim every at, party in @seating.parties {
-    every member in party.members { @history.party_of.get(member.id) == at }
-  }
+  claim seating.keeps_links(@seating.parties) and leads_to(@history.party_of, @seating.parties)
 
 // Ranks the parties, fills each reserve and then the open places, and keeps the rest waiting.
 pub fn draw(places: Places, entries: [Entry], numbers: RandomNumbers) -> Lottery fails DrawError {
@@ -110,43 +107,73 @@ pub fn Lottery.withdraw(edit self, ids: [Text]) -> List<Text> fails WithdrawErro
   claim seating.keeps_all_but(old @seating.parties, @seating.parties, ids)
   claim @seating.passes_over_fairly(old @seating.parties)
 
-  if ids.is_empty() { return [] }
+  // The waiting order is the old one, less those who left and those who now have places.
+  claim if succeeds {
+    @waiting() == line_without((old self).waiting(), ids, @winners())
+  }
+
+  if ids.is_empty() {
+    proof nobody_leaves(@seating.parties, ids)
+    proof line_is_kept(@seating.parties, @seating.parties, ids, @winners())
+    return []
+  }
+
   for id in ids {
     if not @history.party_of.has(id) { fail :unknown_entry(id) }
     if @history.withdrawn_at.has(id) { fail :already_withdrawn(id) }
   }
 
-  for done, id in ids {
-    invariant every party in @seating.parties {
-      every member in party.members { not ids[..done].has(member.id) }
-    }
-
-    invariant @seating.offers(@places)
-    invariant seating.keeps_all_but(old @seating.parties, @seating.parties, ids)
-    invariant every at, party in @seating.parties {
-      party.won_in == old @seating.parties[at].won_in
-    }
-
-    @seating.remove(@history.party_of[id], id)
-  }
+  remove_all(edit @seating, @history.party_of, ids)
 
   // This is needed even if no place was freed, since a smaller party may now fit or be eligible.
   rounds = @seating.fill()
   promoted = rounds.flat_map(round => round.awards.flat_map(award => award.ids))
   @history.add_withdrawal(ids, rounds)
+
+  proof only_they_leave(old @seating.parties, @seating.parties, ids)
+  proof line_is_kept(old @seating.parties, @seating.parties, ids, @winners())
   promoted
+}
+
+fn remove_all(edit seats: Seating, party_of: Map<Text, Size>, ids: [Text]) {
+  proved require leads_to(party_of, seats.parties)
+  claim seats.has_same_quotas(old seats) and seats.parties == after_leaving(old seats.parties, ids)
+
+  proof nobody_leaves(seats.parties, ids[..0])
+  for done, id in ids {
+    invariant seats.has_same_quotas(old seats)
+    invariant seats.parties == after_leaving(old seats.parties, ids[..done])
+
+    spec before = seats.parties
+    seats.remove(party_of[id], id)
+    proof one_more_leaves(old seats.parties, before, seats.parties, ids[..done], id, party_of[id])
+  }
 }
 
 // The id of each entry that holds a place, in rank order.
 pub fn Lottery.winners(self) -> List<Text> {
   claim result.size <= @places.total and result.size + @free_places() == @places.total
-  claim every id: Text { result.has(id) == seating.is_winner(@seating.parties, id) }
+  claim every id: Text { result.has(id) == is_winner(@seating.parties, id) }
+  claim result == seating.winning_ids(@seating.parties)
 
   @seating.winners()
 }
 
 // The ids in each party that is waiting, in rank order.
-pub fn Lottery.waiting(self) -> List<List<Text>> { @seating.waiting() }
+pub fn Lottery.waiting(self) -> List<List<Text>> {
+  claim result == waiting_line(@seating.parties)
+
+  // Everyone who is still in the lottery either has a place or is waiting, and never both.
+  claim every id: Text {
+    result.any(party => party.has(id)) == (@has_id(id) and not @winners().has(id))
+  }
+
+  // No place is empty that one of them could take.
+  claim every party in result { party.size > @free_places() }
+
+  proof line_has_those_who_wait(@seating.parties)
+  @seating.waiting()
+}
 
 // How many places nobody holds.
 pub fn Lottery.free_places(self) -> Int { @seating.free }
@@ -182,6 +209,23 @@ pub fn Lottery.steps(self) -> [Step] { @history.steps }
 // Whether an entry is in the lottery, and hasn't withdrawn.
 pub spec fn Lottery.has_entry(self, entry: Entry) -> Bool {
   any party in @seating.parties { party.members.has(entry) }
+}
+
+pub spec fn Lottery.has_id(self, id: Text) -> Bool {
+  any party in @seating.parties { party.has(id) }
+}
+
+spec fn leads_to(party_of: Map<Text, Size>, ranked: [Party]) -> Bool {
+  every at, party in ranked {
+    every member in party.members { party_of.get(member.id) == at }
+  }
+}
+
+// A waiting order with some ids struck out. A party keeps its turn while any member is left.
+pub spec fn line_without(line: [List<Text>], left: [Text], won: [Text]) -> [List<Text>] {
+  line
+    .map(party => party.filter(id => not left.has(id) and not won.has(id)))
+    .filter(party => party.size > 0)
 }
 
 // This holds after the draw, and after any withdrawals.

@@ -98,6 +98,8 @@ pub fn party_weight(members: [Entry]) -> Weight {
   lowest
 }
 
+pub spec fn ids_of(entries: [Entry]) -> List<Text> { entries.map(entry => entry.id) }
+
 pub spec fn has_rising_ids(entries: [Entry]) -> Bool {
   every j in 0..entries.size {
     every i in 0..j { entries[i].id < entries[j].id }

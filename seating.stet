@@ -1,7 +1,7 @@
 // Who holds the places. This is the only module that can give a place or take one back.
 
 import ./inputs { Entry, Places }
-import ./parties { are_strangers }
+import ./parties { are_strangers, ids_of }
 
 // The places that a round gives out: one category's reserve, or any that are still free.
 pub type Pool = reserved(Text) | open
@@ -205,10 +205,11 @@ pub fn Seating.remove(edit self, at: Size, id: Str) {
 pub fn Seating.winners(self) -> List<Text> {
   claim result.size == @total - @free
   claim every id: Text { result.has(id) == is_winner(@parties, id) }
+  claim result == winning_ids(@parties)
 
   var ids = List<Text>()
   for at, party in @parties {
-    invariant ids.size == places_held(@parties[..at])
+    invariant ids.size == places_held(@parties[..at]) and ids == winning_ids(@parties[..at])
     invariant every id: Text { ids.has(id) == is_winner(@parties[..at], id) }
 
     if party.won_in is not none { ids.append(party.ids()) }
@@ -218,6 +219,8 @@ pub fn Seating.winners(self) -> List<Text> {
 }
 
 pub fn Seating.waiting(self) -> List<List<Text>> {
+  claim result == waiting_line(@parties)
+
   @parties.filter(party => party.is_waiting()).map(party => party.ids())
 }
 
@@ -241,6 +244,25 @@ pub spec fn Party.has(self, id: Text) -> Bool {
 
 pub spec fn is_winner(parties: [Party], id: Text) -> Bool {
   any party in parties { party.won_in is not none and party.has(id) }
+}
+
+pub spec fn Party.waits(self) -> Bool { @won_in is none and @members.size > 0 }
+
+pub spec fn winning_ids(parties: [Party]) -> [Text] {
+  parties.filter(party => party.won_in is not none).flat_map(party => ids_of(party.members))
+}
+
+pub spec fn waiting_line(parties: [Party]) -> [List<Text>] {
+  parties.filter(party => party.waits()).map(party => ids_of(party.members))
+}
+
+// The parties once some entries have left them.
+pub spec fn after_leaving(parties: [Party], ids: [Text]) -> [Party] {
+  parties.map(party => Party { ..party, members: staying(party.members, ids) })
+}
+
+pub spec fn staying(members: [Entry], ids: [Text]) -> List<Entry> {
+  members.filter(member => not ids.has(member.id))
 }
 
 // Nobody is in two parties, or is linked to someone in another.
