@@ -1,5 +1,7 @@
 // Groups entries into parties, in an order that doesn't depend on how they were submitted.
 
+part proofs/parties
+
 import graph { UnionFind }
 import ./inputs { DrawError, Entry, Weight }
 
@@ -20,18 +22,8 @@ pub fn in_id_order(entries: [Entry]) -> List<Entry> fails DrawError {
 // first members, and each keeps its members in the order that they were given.
 pub fn form_parties(entries: [Entry]) -> List<List<Entry>> fails DrawError {
   proved require has_rising_ids(entries)
-  claim if succeeds { are_separate(result) }
-  claim if succeeds {
-    every entry in entries {
-      any members in result { members.has(entry) }
-    }
-  }
-
-  claim if succeeds {
-    every members in result {
-      not members.is_empty() and every member in members { entries.has(member) }
-    }
-  }
+  claim succeeds == has_known_links(entries)
+  claim if succeeds { are_the_parties(result, entries) }
 
   labels = party_labels(entries)
   var parties = Map<Size, List<Entry>>()
@@ -46,15 +38,20 @@ pub fn form_parties(entries: [Entry]) -> List<List<Entry>> fails DrawError {
       }
     }
 
+    invariant every _, members in parties { has_rising_ids(members) }
+    invariant are_lined_up(parties.entry_list().map(each => each.value))
+
     parties.get_or_insert(labels[at], []).push(entry)
   }
 
+  proof labels_give_the_parties(entries, labels, parties, parties.values())
   parties.values()
 }
 
 // Returns a number for each entry, which is the same for those in one party.
 fn party_labels(entries: [Entry]) -> List<Size> fails DrawError {
   proved require has_rising_ids(entries)
+  claim succeeds == has_known_links(entries)
   claim if succeeds { result.size == entries.size }
   claim if succeeds {
     every i, a in entries {
@@ -64,8 +61,22 @@ fn party_labels(entries: [Entry]) -> List<Size> fails DrawError {
     }
   }
 
+  // Two entries only have the same number if they can't be parted without breaking a link.
+  claim if succeeds {
+    every side: Side {
+      if side.breaks_no_link(entries) {
+        every i, a in entries {
+          every j, b in entries {
+            if result[i] == result[j] { side.has(a) == side.has(b) }
+          }
+        }
+      }
+    }
+  }
+
   var positions = Map<Str, Size>()
   for at, entry in entries {
+    invariant every id, position in positions { position < at and entries[position].id == id }
     invariant every done in 0..at { positions.get(entries[done].id) == done }
 
     positions[entry.id] = at
@@ -74,10 +85,16 @@ fn party_labels(entries: [Entry]) -> List<Size> fails DrawError {
   var sets = UnionFind.new()
   for at, entry in entries {
     invariant every done in 0..at { joins(sets, entries, done, entries[done].links) }
+    invariant joins_only_links(sets, entries)
+    invariant every done in 0..at {
+      every link in entries[done].links { has_id(entries, link) }
+    }
 
     for link_at, link in entry.links {
       invariant every done in 0..at { joins(sets, entries, done, entries[done].links) }
       invariant joins(sets, entries, at, entry.links[..link_at])
+      invariant joins_only_links(sets, entries)
+      invariant every done in entry.links[..link_at] { has_id(entries, done) }
 
       other = positions.get(link) else fail :unknown_link(id: entry.id, link)
       _ = sets.union(at, other)
@@ -96,6 +113,68 @@ pub fn party_weight(members: [Entry]) -> Weight {
   var lowest = members[0].weight
   for member in members { lowest = min(lowest, member.weight) }
   lowest
+}
+
+// The rest of this file is only for proofs.
+
+// These are exactly the groups that links make of the entries, in the order that README.md gives.
+pub spec fn are_the_parties(parties: [List<Entry>], entries: [Entry]) -> Bool {
+  share_out(parties, entries)
+    and are_separate(parties)
+    and (every members in parties { has_rising_ids(members) and is_connected(members) })
+    and are_lined_up(parties)
+}
+
+// Every entry is in a party, and nobody else is.
+pub spec fn share_out(parties: [List<Entry>], entries: [Entry]) -> Bool {
+  (every entry in entries {
+    any members in parties { members.has(entry) }
+  })
+    and every members in parties {
+      every member in members { entries.has(member) }
+    }
+}
+
+// The parties are in the order of their first ids.
+spec fn are_lined_up(parties: [List<Entry>]) -> Bool {
+  (every members in parties { members.size > 0 }) and every j in 0..parties.size {
+    every i in 0..j { parties[i][0].id < parties[j][0].id }
+  }
+}
+
+// A chain of links joins any two members, so there's no way to part them without breaking one.
+pub spec fn is_connected(members: [Entry]) -> Bool {
+  opaque
+  every side: Side {
+    if side.breaks_no_link(members) {
+      every a in members {
+        every b in members { side.has(a) == side.has(b) }
+      }
+    }
+  }
+}
+
+// Any choice of entries, which parts them from the rest.
+pub spec data Side { entries: List<Entry> }
+
+pub spec fn Side.has(self, entry: Entry) -> Bool { @entries.has(entry) }
+
+pub spec fn Side.breaks_no_link(self, among: [Entry]) -> Bool {
+  every a in among {
+    every b in among {
+      if a.links.has(b.id) { @has(a) == @has(b) }
+    }
+  }
+}
+
+pub spec fn has_known_links(entries: [Entry]) -> Bool {
+  every entry in entries {
+    every link in entry.links { has_id(entries, link) }
+  }
+}
+
+pub spec fn has_id(entries: [Entry], id: Text) -> Bool {
+  any entry in entries { entry.id == id }
 }
 
 pub spec fn ids_of(entries: [Entry]) -> List<Text> { entries.map(entry => entry.id) }
@@ -117,31 +196,4 @@ pub spec fn are_strangers(one: [Entry], other: [Entry]) -> Bool {
   every a in one {
     every b in other { a.id != b.id and not a.links.has(b.id) }
   }
-}
-
-spec fn joins(sets: UnionFind, entries: [Entry], at: Int, links: [Text]) -> Bool {
-  every other, entry in entries {
-    if links.has(entry.id) { sets.smallest_in_set(at) == sets.smallest_in_set(other) }
-  }
-}
-
-pub proof fn has_one_id_order(a: [Entry], b: [Entry]) {
-  require is_permutation(a, b)
-  claim if in_id_order(a) returns sorted { identical(in_id_order(b), sorted) }
-
-  prove if in_id_order(a) returns one {
-    if in_id_order(b) returns other { identical(one, other) }
-  } by {
-    if in_id_order(a) returns one {
-      if in_id_order(b) returns other { sorts_one_way(a, b, one, other) }
-    }
-  }
-}
-
-proof fn sorts_one_way(a: [Entry], b: [Entry], one: [Entry], other: [Entry]) {
-  require is_permutation(a, b), is_permutation(one, a), is_permutation(other, b)
-  require has_rising_ids(one), has_rising_ids(other)
-  claim identical(one, other)
-
-  permutation_sorted(one, other, (x, y) => x.id < y.id)
 }

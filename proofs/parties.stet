@@ -1,0 +1,115 @@
+// Why the parties are exactly the linked groups, in an order that depends only on their ids.
+
+part of parties
+
+spec fn joins(sets: UnionFind, entries: [Entry], at: Int, links: [Text]) -> Bool {
+  every other, entry in entries {
+    if links.has(entry.id) { sets.smallest_in_set(at) == sets.smallest_in_set(other) }
+  }
+}
+
+pub proof fn has_one_id_order(a: [Entry], b: [Entry]) {
+  require is_permutation(a, b)
+  claim if in_id_order(a) returns sorted { identical(in_id_order(b), sorted) }
+
+  prove if in_id_order(a) returns one {
+    if in_id_order(b) returns other { identical(one, other) }
+  } by {
+    if in_id_order(a) returns one {
+      if in_id_order(b) returns other { sorts_one_way(a, b, one, other) }
+    }
+  }
+}
+
+proof fn sorts_one_way(a: [Entry], b: [Entry], one: [Entry], other: [Entry]) {
+  require is_permutation(a, b), is_permutation(one, a), is_permutation(other, b)
+  require has_rising_ids(one), has_rising_ids(other)
+  claim identical(one, other)
+
+  permutation_sorted(one, other, (x, y) => x.id < y.id)
+}
+
+spec fn joins_only_links(sets: UnionFind, entries: [Entry]) -> Bool {
+  every side: Side {
+    if side.breaks_no_link(entries) {
+      every i, a in entries {
+        every j, b in entries {
+          if sets.smallest_in_set(i) == sets.smallest_in_set(j) { side.has(a) == side.has(b) }
+        }
+      }
+    }
+  }
+}
+
+proof fn labels_give_the_parties(
+  entries: [Entry],
+  labels: [Size],
+  by_label: Map<Size, List<Entry>>,
+  parties: [List<Entry>],
+) {
+  require has_rising_ids(entries), labels.size == entries.size
+  require parties == by_label.entry_list().map(each => each.value)
+  require every i, a in entries {
+    every j, b in entries {
+      if a.links.has(b.id) { labels[i] == labels[j] }
+    }
+  }
+
+  require every side: Side {
+    if side.breaks_no_link(entries) {
+      every i, a in entries {
+        every j, b in entries {
+          if labels[i] == labels[j] { side.has(a) == side.has(b) }
+        }
+      }
+    }
+  }
+
+  require every at, entry in entries {
+    by_label.get(labels[at]) is some(members) and members.has(entry)
+  }
+
+  require every label, members in by_label {
+    every member in members {
+      any at, entry in entries { entry == member and labels[at] == label }
+    }
+  }
+
+  claim share_out(parties, entries) and are_separate(parties)
+  claim every members in parties { is_connected(members) }
+
+  prove every label, members in by_label { is_connected(members) } by {
+    prove every at, entry in entries { members.has(entry) == (labels[at] == label) }
+    connected_by_its_own_links(entries, members)
+  }
+}
+
+// A chain of links that joins two members of a closed group never leaves it.
+proof fn connected_by_its_own_links(entries: [Entry], members: [Entry]) {
+  require every member in members { entries.has(member) }
+  require Side { entries: members }.breaks_no_link(entries)
+  require every side: Side {
+    if side.breaks_no_link(entries) {
+      every a in members {
+        every b in members { side.has(a) == side.has(b) }
+      }
+    }
+  }
+
+  claim is_connected(members)
+
+  prove every side: Side {
+    if side.breaks_no_link(members) {
+      every a in members {
+        every b in members { side.has(a) == side.has(b) }
+      }
+    }
+  } by {
+    inside = Side { entries: members.filter(member => side.has(member)) }
+    prove every entry in entries {
+      inside.has(entry) == (members.has(entry) and side.has(entry))
+    }
+
+    prove inside.breaks_no_link(entries)
+  }
+}
