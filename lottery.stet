@@ -83,6 +83,9 @@ fn draw_sorted(places: Places, sorted: [Entry], numbers: RandomNumbers) -> Lotte
   var seats = Seating(places, ranked.map(party => party.members))
   rounds = seats.fill()
   prove every at, each in drawn { seats.parties[at].members == groups[each.party] }
+  prove every members in groups {
+    any party in seats.parties { party.members == members }
+  }
 
   Lottery { places, numbers, seating: seats, history: History(ranked, rounds) }
 }
