@@ -93,8 +93,47 @@ fn ticket_for(number: Int, below: Int, tickets: Int) -> Int? {
   if number < below - below % tickets { number % tickets } else { none }
 }
 
-// The rest of this file is only for proofs. It's steps 2 and 3 of README.md, with a plain list of
-// how many tickets each party has left, and it calls none of the code above.
+// The rest of this file is only for proofs.
+
+// Of all the numbers that could come next, each ticket is picked by just as many. So a party with
+// twice the tickets is twice as likely to be drawn, and one with any tickets can be.
+pub proof fn chances_follow_the_tickets(tickets: [Int], party: Int, below: Int) {
+  require every held in tickets { held >= 0 }
+  require 0 <= party < tickets.size, 0 < tickets.sum() <= below
+
+  spec each_ticket = below / tickets.sum()
+
+  claim each_ticket >= 1
+  claim range_list(0, below).count(number => party_picked(tickets, number, below) == party)
+    == tickets[party] * each_ticket
+
+  left = tickets.sum()
+  first = tickets[..party].sum()
+  prove 0 <= first and first + tickets[party] <= left
+  prove every number in 0..below {
+    (party_picked(tickets, number, below) == party)
+      == (number < each_ticket * left and first <= number % left < first + tickets[party])
+  } by {
+    if holds(tickets, party, number % left) { has_one_holder(tickets, number % left, party) }
+  }
+
+  counts_whole_laps(left, first, tickets[party], each_ticket, below)
+}
+
+// Only a number within one drumful of the top of the range can be skipped, so the numbers don't run
+// out if there's a lower one for each party.
+pub proof fn low_numbers_are_enough(weights: [Int], numbers: RandomNumbers) {
+  require every weight in weights { weight >= 1 }
+  require every number in numbers.values { 0 <= number < numbers.below }
+  require numbers.values.count(number => number <= numbers.below - weights.sum()) >= weights.size
+  claim can_rank(weights, numbers)
+
+  each_party_uses_one_number(weights, numbers, numbers.values.size)
+  low_numbers_are_used(weights, numbers, numbers.values.size)
+}
+
+// These are steps 2 and 3 of README.md, with a plain list of how many tickets each party has left.
+// They call none of the code above.
 
 // The numbers are in range, can reach every ticket, and last until every party is drawn.
 pub spec fn can_rank(weights: [Int], numbers: RandomNumbers) -> Bool {

@@ -52,3 +52,68 @@ proof fn each_party_uses_one_number(weights: [Int], numbers: RandomNumbers, coun
 
   if count > 0 { each_party_uses_one_number(weights, numbers, count - 1) }
 }
+
+// Each lap of `left` numbers has each remainder once.
+proof fn counts_whole_laps(left: Int, first: Int, held: Int, laps: Int, below: Int) {
+  require left > 0, 0 <= first, 0 <= held, first + held <= left, 0 <= laps, laps * left <= below
+  claim range_list(0, below)
+      .count(number => number < laps * left and first <= number % left < first + held)
+    == held * laps
+
+  counts_remainders(left, first, held, laps, 0)
+  prove every end in laps * left..=below {
+    range_list(0, end)
+        .count(number => number < laps * left and first <= number % left < first + held)
+      == range_list(0, laps * left).count(number => first <= number % left < first + held)
+  }
+}
+
+proof fn counts_remainders(left: Int, first: Int, held: Int, laps: Int, rest: Int) {
+  require left > 0, 0 <= first, 0 <= held, first + held <= left, 0 <= laps, 0 <= rest <= left
+  decreases (laps, rest)
+  claim range_list(0, laps * left + rest).count(number => first <= number % left < first + held)
+    == held * laps + min(max(rest - first, 0), held)
+
+  if rest > 0 {
+    counts_remainders(left, first, held, laps, rest - 1)
+    prove (laps * left + rest - 1) % left == rest - 1
+  } else {
+    if laps > 0 { counts_remainders(left, first, held, laps - 1, left) }
+  }
+}
+
+proof fn every_ticket_is_held(tickets: [Int], ticket: Int) {
+  require 0 <= ticket < tickets.sum()
+  claim any party in 0..tickets.size { holds(tickets, party, ticket) }
+
+  last = tickets.size - 1
+  if ticket < tickets[..last].sum() {
+    every_ticket_is_held(tickets[..last], ticket)
+    prove every party in 0..last {
+      holds(tickets[..last], party, ticket) == holds(tickets, party, ticket)
+    }
+  } else {
+    prove holds(tickets, last, ticket)
+  }
+}
+
+proof fn low_numbers_are_used(weights: [Int], numbers: RandomNumbers, count: Int) {
+  require 0 <= count <= numbers.values.size, every weight in weights { weight >= 1 }
+  require every number in numbers.values { 0 <= number }
+  decreases count
+  claim numbers_used(weights, numbers, count).size >= min(
+    weights.size,
+    numbers.values[..count].count(number => number <= numbers.below - weights.sum()),
+  )
+
+  if count > 0 {
+    low_numbers_are_used(weights, numbers, count - 1)
+    each_party_uses_one_number(weights, numbers, count - 1)
+    tickets = tickets_after(weights, numbers, count - 1)
+    prove tickets.sum() <= weights.sum()
+    if tickets.count(held => held > 0) > 0 {
+      prove tickets.sum() > 0
+      every_ticket_is_held(tickets, numbers.values[count - 1] % tickets.sum())
+    }
+  }
+}
