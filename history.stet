@@ -22,6 +22,7 @@ pub type History {
 
 pub fn History.new(take ranking: List<RankedParty>, take draw: List<Round>) -> History {
   proved require are_separate(ranking.map(party => party.members))
+  claim result.ranking == old ranking
   claim every at, party in old ranking {
     every member in party.members { result.party_of.get(member.id) == at }
   }

@@ -49,8 +49,17 @@ DrawError is Shown {
 
 // Checks that the reserves fit in the total, and that they cover the entries' categories.
 pub fn check_reserves(places: Places, entries: [Entry]) fails DrawError {
+  claim succeeds == has_sound_reserves(places, entries)
+
   var categories = Set<Str>(), unreserved: Int = places.total
-  for reserve in places.reserves {
+  for at, reserve in places.reserves {
+    invariant unreserved >= 0
+      and unreserved == places.total - places.reserves[..at].sum(each => each.places)
+    invariant places.reserves[..at].all_distinct(each => each.category)
+    invariant every name: Text {
+      categories.has(name) == places.reserves[..at].any(each => each.category == name)
+    }
+
     if categories.has(reserve.category) { fail :duplicate_reserve(reserve.category) }
     if reserve.places > unreserved { fail :reserves_exceed_total }
     categories.add(reserve.category)
@@ -64,4 +73,14 @@ pub fn check_reserves(places: Places, entries: [Entry]) fails DrawError {
       if not categories.has(category) { fail :unknown_category(id: entry.id, category) }
     }
   }
+}
+
+pub spec fn has_sound_reserves(places: Places, entries: [Entry]) -> Bool {
+  places.reserves.all_distinct(reserve => reserve.category)
+    and places.reserves.sum(reserve => reserve.places) <= places.total
+    and every entry in entries {
+      every category in entry.categories {
+        places.reserves.any(reserve => reserve.category == category)
+      }
+    }
 }

@@ -5,13 +5,13 @@
 
 pub module
 
-part audit, proofs/waiting
+part audit, rules, proofs/draw, proofs/waiting
 
 import ./account
 import ./history { History }
 import ./inputs
-import ./parties { ids_of }
-import ./ranking
+import ./parties { are_the_parties, ids_of, weights_of }
+import ./ranking { Drawn }
 import ./seating { Party, Seating, after_leaving, is_winner, staying, waiting_line }
 
 pub type Entry = inputs.Entry
@@ -44,7 +44,16 @@ WithdrawError is Shown {
   }
 }
 
-pub type Lottery { places: Places, numbers: RandomNumbers, seating: Seating, history: History }
+pub type Lottery {
+  places: Places,
+  // The entries that were submitted, in id order.
+  entries: ProofOnly<List<Entry>>,
+  numbers: RandomNumbers,
+  seating: Seating,
+  history: History,
+}
+  claim parties.has_rising_ids(@entries) and can_draw(@places, @entries, @numbers)
+  claim is_the_draw(@history.ranking, @entries, @numbers)
   claim @seating.offers(@places) and @seating.wastes_nothing()
 
   // No link crosses between parties, and each id leads to its own party.
@@ -52,49 +61,81 @@ pub type Lottery { places: Places, numbers: RandomNumbers, seating: Seating, his
 
 // Ranks the parties, fills each reserve and then the open places, and keeps the rest waiting.
 pub fn draw(places: Places, entries: [Entry], numbers: RandomNumbers) -> Lottery fails DrawError {
+  claim succeeds == can_draw(places, entries, numbers)
   claim if succeeds {
-    result.places == places and result.seating.passes_over_fairly([])
+    result.places == places
+      and result.numbers == numbers
+      and is_permutation(result.entries, entries)
   }
 
+  claim if succeeds { is_the_draw(result.ranked(), entries, numbers) }
+  claim if succeeds { result.seating.passes_over_fairly([]) }
+
+  // Nobody is lost, and nobody wins or waits who didn't enter.
   claim if succeeds {
     every entry in entries { result.has_entry(entry) }
   }
 
+  claim if succeeds {
+    every id: Text { result.has_id(id) == parties.has_id(entries, id) }
+  }
+
   sorted = parties.in_id_order(entries)
+  proof order_of_entries_is_ignored(places, sorted, entries, numbers)
   draw_sorted(places, sorted, numbers)
 }
 
 // This never sees the order of submission, so it can't depend on it.
 fn draw_sorted(places: Places, sorted: [Entry], numbers: RandomNumbers) -> Lottery fails DrawError {
   proved require parties.has_rising_ids(sorted)
+  claim succeeds == can_draw(places, sorted, numbers)
   claim if succeeds {
-    result.places == places and result.seating.passes_over_fairly([])
+    result.places == places and result.entries == sorted and result.numbers == numbers
   }
 
+  claim if succeeds { result.seating.passes_over_fairly([]) }
   claim if succeeds {
-    every entry in sorted { result.has_entry(entry) }
+    parties.share_out(result.seating.parties.map(party => party.members), sorted)
   }
 
   inputs.check_reserves(places, sorted)
-  groups = parties.form_parties(sorted)
-  drawn = ranking.rank(groups.map(members => parties.party_weight(members)), numbers)
-  ranked = drawn.map(each => RankedParty { members: groups[each.party], pick: each.pick })
-
+  ranked = rank_parties(sorted, numbers)
   var seats = Seating(places, ranked.map(party => party.members))
   rounds = seats.fill()
-  prove every at, each in drawn { seats.parties[at].members == groups[each.party] }
-  prove every members in groups {
-    any party in seats.parties { party.members == members }
-  }
+  prove seats.parties.map(party => party.members) == ranked.map(party => party.members)
 
-  Lottery { places, numbers, seating: seats, history: History(ranked, rounds) }
+  Lottery {
+    places,
+    entries: proof_only(sorted),
+    numbers,
+    seating: seats,
+    history: History(ranked, rounds),
+  }
+}
+
+fn rank_parties(sorted: [Entry], numbers: RandomNumbers) -> List<RankedParty> fails DrawError {
+  proved require parties.has_rising_ids(sorted)
+  claim succeeds == (parties.has_known_links(sorted) and has_enough_numbers(sorted, numbers))
+  claim if succeeds { is_the_draw(result, sorted, numbers) }
+  claim if succeeds { ranks_everyone(result, sorted) }
+
+  groups = parties.form_parties(sorted)
+  weights = groups.map(members => parties.party_weight(members))
+  prove weights == weights_of(groups)
+  proof any_lineup_decides(groups, sorted, numbers)
+
+  drawn = ranking.rank(weights, numbers)
+  ranked = drawn.map(each => RankedParty { members: groups[each.party], pick: each.pick })
+  proof shows_the_draw(ranked, groups, drawn, sorted, numbers)
+  ranked
 }
 
 // Withdraws some winning or waiting entries at once, offers the free places again as the draw did,
 // and returns the ids that were promoted. The rest of a party keeps its places or its rank. If an
 // id is refused, nothing changes.
 pub fn Lottery.withdraw(edit self, ids: [Text]) -> List<Text> fails WithdrawError {
-  claim @places == old @places
+  claim @places == old @places and @entries == old @entries and @numbers == old @numbers
+  claim @ranked() == (old self).ranked()
   claim if fails { identical(self, old self) }
   claim fails
     == ids.any(id => not (old @history).party_of.has(id) or (old @history).withdrawn_at.has(id))
@@ -206,45 +247,3 @@ pub fn Lottery.ranked(self) -> [RankedParty] { @history.ranking }
 
 // The draw and then each withdrawal, with the places that were given out in each.
 pub fn Lottery.steps(self) -> [Step] { @history.steps }
-
-// The rest of this file is only for proofs.
-
-// Whether an entry is in the lottery, and hasn't withdrawn.
-pub spec fn Lottery.has_entry(self, entry: Entry) -> Bool {
-  any party in @seating.parties { party.members.has(entry) }
-}
-
-pub spec fn Lottery.has_id(self, id: Text) -> Bool {
-  any party in @seating.parties { party.has(id) }
-}
-
-spec fn leads_to(party_of: Map<Text, Size>, ranked: [Party]) -> Bool {
-  every at, party in ranked {
-    every member in party.members { party_of.get(member.id) == at }
-  }
-}
-
-// A waiting order with some ids struck out. A party keeps its turn while any member is left.
-pub spec fn line_without(line: [List<Text>], left: [Text], won: [Text]) -> [List<Text>] {
-  line
-    .map(party => party.filter(id => not left.has(id) and not won.has(id)))
-    .filter(party => party.size > 0)
-}
-
-// This holds after the draw, and after any withdrawals.
-pub proof fn linked_entries_share_their_outcome(drawn: Lottery, a: Entry, b: Entry) {
-  require drawn.has_entry(a), drawn.has_entry(b), a.links.has(b.id)
-  claim drawn.winners().has(a.id) == drawn.winners().has(b.id)
-}
-
-pub proof fn submission_order_is_ignored(
-  places: Places,
-  a: [Entry],
-  b: [Entry],
-  numbers: RandomNumbers,
-) {
-  require is_permutation(a, b)
-  claim if draw(places, a, numbers) returns one { identical(draw(places, b, numbers), one) }
-
-  parties.has_one_id_order(a, b)
-}

@@ -109,6 +109,7 @@ pub fn party_weight(members: [Entry]) -> Weight {
   require not members.is_empty()
   claim members.any(member => member.weight == result)
     and members.all(member => result <= member.weight)
+  claim result == lowest_weight(members)
 
   var lowest = members[0].weight
   for member in members { lowest = min(lowest, member.weight) }
@@ -165,6 +166,14 @@ pub spec fn Side.breaks_no_link(self, among: [Entry]) -> Bool {
       if a.links.has(b.id) { @has(a) == @has(b) }
     }
   }
+}
+
+pub spec fn weights_of(parties: [List<Entry>]) -> [Int] {
+  parties.map(members => lowest_weight(members))
+}
+
+pub spec fn lowest_weight(members: [Entry]) -> Int {
+  members.map(member => Int(member.weight)).min() else 1
 }
 
 pub spec fn has_known_links(entries: [Entry]) -> Bool {

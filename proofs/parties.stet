@@ -113,3 +113,47 @@ proof fn connected_by_its_own_links(entries: [Entry], members: [Entry]) {
     prove inside.breaks_no_link(entries)
   }
 }
+
+// The definition of the parties allows only one answer.
+pub proof fn has_one_lineup(one: [List<Entry>], other: [List<Entry>], entries: [Entry]) {
+  require are_the_parties(one, entries), are_the_parties(other, entries)
+  claim one == other
+
+  prove every members in one { other.has(members) } by { is_in_both(members, one, other, entries) }
+  prove every members in other { one.has(members) } by { is_in_both(members, other, one, entries) }
+
+  same_members_sorted(one, other, (a, b) => a.size > 0 and b.size > 0 and a[0].id < b[0].id)
+}
+
+proof fn is_in_both(
+  members: List<Entry>,
+  one: [List<Entry>],
+  other: [List<Entry>],
+  entries: [Entry],
+) {
+  require are_the_parties(one, entries), are_the_parties(other, entries), one.has(members)
+  claim other.has(members)
+
+  prove every twin in other {
+    if twin.has(members[0]) { twin == members }
+  } by {
+    lies_within(members, twin, other, members[0])
+    lies_within(twin, members, one, members[0])
+    same_members_sorted(members, twin, (a, b) => a.id < b.id)
+  }
+}
+
+// A connected group can't be spread over separate parties.
+proof fn lies_within(group: [Entry], party: List<Entry>, parties: [List<Entry>], shared: Entry) {
+  require is_connected(group), are_separate(parties), parties.has(party)
+  require group.has(shared), party.has(shared)
+  require every member in group {
+    any members in parties { members.has(member) }
+  }
+
+  claim every member in group { party.has(member) }
+
+  prove Side { entries: party }.breaks_no_link(group)
+
+  unfold is_connected(group)
+}

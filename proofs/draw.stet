@@ -1,0 +1,52 @@
+// Why a draw is held exactly if it can be, and ranks the right parties.
+
+part of lottery
+
+proof fn order_of_entries_is_ignored(
+  places: Places,
+  a: [Entry],
+  b: [Entry],
+  numbers: RandomNumbers,
+) {
+  require is_permutation(a, b)
+  claim can_draw(places, a, numbers) == can_draw(places, b, numbers)
+  claim every ranked: List<RankedParty> {
+    is_the_draw(ranked, a, numbers) == is_the_draw(ranked, b, numbers)
+  }
+
+  permutation_distinct(a, b, entry => entry.id)
+  permutation_has_same_items(a, b)
+  prove every lineup: List<List<Entry>> { are_the_parties(lineup, a) == are_the_parties(lineup, b) }
+  prove has_enough_numbers(a, numbers) == has_enough_numbers(b, numbers)
+}
+
+proof fn any_lineup_decides(lineup: List<List<Entry>>, entries: [Entry], numbers: RandomNumbers) {
+  require are_the_parties(lineup, entries)
+  claim has_enough_numbers(entries, numbers) == ranking.can_rank(weights_of(lineup), numbers)
+
+  prove every other: List<List<Entry>> {
+    if are_the_parties(other, entries) { other == lineup }
+  } by {
+    parties.has_one_lineup(other, lineup, entries)
+  }
+}
+
+proof fn shows_the_draw(
+  ranked: [RankedParty],
+  lineup: List<List<Entry>>,
+  drawn: List<Drawn>,
+  entries: [Entry],
+  numbers: RandomNumbers,
+) {
+  require is_drawn_from(ranked, lineup, drawn, entries, numbers)
+  require ranking.has_no_repeats(drawn, lineup.size)
+  require every party in 0..lineup.size {
+    any each in drawn { each.party == party }
+  }
+
+  claim is_the_draw(ranked, entries, numbers) and ranks_everyone(ranked, entries)
+
+  prove every members in lineup {
+    any party in ranked { party.members == members }
+  }
+}

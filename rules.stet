@@ -1,0 +1,91 @@
+// The terms that a lottery's claims are written in, and the rules that compare several calls.
+// Nothing here is compiled.
+
+part of lottery
+
+// Whether a draw can be held. Each way for this to be false has its own DrawError.
+pub spec fn can_draw(places: Places, entries: [Entry], numbers: RandomNumbers) -> Bool {
+  entries.all_distinct(entry => entry.id)
+    and inputs.has_sound_reserves(places, entries)
+    and parties.has_known_links(entries)
+    and has_enough_numbers(entries, numbers)
+}
+
+spec fn has_enough_numbers(entries: [Entry], numbers: RandomNumbers) -> Bool {
+  opaque
+  any lineup: List<List<Entry>> {
+    are_the_parties(lineup, entries) and ranking.can_rank(weights_of(lineup), numbers)
+  }
+}
+
+// These are the entries' parties, each with its lowest weight, in the order that the numbers give.
+pub spec fn is_the_draw(ranked: [RankedParty], entries: [Entry], numbers: RandomNumbers) -> Bool {
+  opaque
+  any lineup: List<List<Entry>> {
+    any drawn: List<Drawn> { is_drawn_from(ranked, lineup, drawn, entries, numbers) }
+  }
+}
+
+spec fn is_drawn_from(
+  ranked: [RankedParty],
+  lineup: [List<Entry>],
+  drawn: [Drawn],
+  entries: [Entry],
+  numbers: RandomNumbers,
+) -> Bool {
+  are_the_parties(lineup, entries)
+    and ranking.can_rank(weights_of(lineup), numbers)
+    and ranking.is_the_ranking(drawn, weights_of(lineup), numbers)
+    and ranked.size == drawn.size
+    and every at, each in drawn {
+      lineup.get(each.party) == ranked[at].members and ranked[at].pick == each.pick
+    }
+}
+
+// Each entry is in one party, and no link crosses between them.
+spec fn ranks_everyone(ranked: [RankedParty], entries: [Entry]) -> Bool {
+  groups = ranked.map(party => party.members)
+  parties.share_out(groups, entries)
+    and parties.are_separate(groups)
+    and every members in groups { parties.has_rising_ids(members) }
+}
+
+// Whether an entry is in the lottery, and hasn't withdrawn.
+pub spec fn Lottery.has_entry(self, entry: Entry) -> Bool {
+  any party in @seating.parties { party.members.has(entry) }
+}
+
+pub spec fn Lottery.has_id(self, id: Text) -> Bool {
+  any party in @seating.parties { party.has(id) }
+}
+
+spec fn leads_to(party_of: Map<Text, Size>, ranked: [Party]) -> Bool {
+  every at, party in ranked {
+    every member in party.members { party_of.get(member.id) == at }
+  }
+}
+
+// A waiting order with some ids struck out. A party keeps its turn while any member is left.
+pub spec fn line_without(line: [List<Text>], left: [Text], won: [Text]) -> [List<Text>] {
+  line
+    .map(party => party.filter(id => not left.has(id) and not won.has(id)))
+    .filter(party => party.size > 0)
+}
+
+// This holds after the draw, and after any withdrawals.
+pub proof fn linked_entries_share_their_outcome(drawn: Lottery, a: Entry, b: Entry) {
+  require drawn.has_entry(a), drawn.has_entry(b), a.links.has(b.id)
+  claim drawn.winners().has(a.id) == drawn.winners().has(b.id)
+}
+
+pub proof fn submission_order_is_ignored(
+  places: Places,
+  a: [Entry],
+  b: [Entry],
+  numbers: RandomNumbers,
+) {
+  require is_permutation(a, b)
+  claim if draw(places, a, numbers) returns one { identical(draw(places, b, numbers), one) }
+
+  parties.has_one_id_order(a, b)
+}
