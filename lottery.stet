@@ -69,7 +69,9 @@ pub fn draw(places: Places, entries: [Entry], numbers: RandomNumbers) -> Lottery
   }
 
   claim if succeeds { is_the_draw(result.ranked(), entries, numbers) }
-  claim if succeeds { result.seating.passes_over_fairly([]) }
+  claim if succeeds {
+    result.seating.passes_over_fairly([]) and result.seating.puts_reserves_first([])
+  }
 
   // Nobody is lost, and nobody wins or waits who didn't enter.
   claim if succeeds {
@@ -93,7 +95,10 @@ fn draw_sorted(places: Places, sorted: [Entry], numbers: RandomNumbers) -> Lotte
     result.places == places and result.entries == sorted and result.numbers == numbers
   }
 
-  claim if succeeds { result.seating.passes_over_fairly([]) }
+  claim if succeeds {
+    result.seating.passes_over_fairly([]) and result.seating.puts_reserves_first([])
+  }
+
   claim if succeeds {
     parties.share_out(result.seating.parties.map(party => party.members), sorted)
   }
@@ -101,7 +106,9 @@ fn draw_sorted(places: Places, sorted: [Entry], numbers: RandomNumbers) -> Lotte
   inputs.check_reserves(places, sorted)
   ranked = rank_parties(sorted, numbers)
   var seats = Seating(places, ranked.map(party => party.members))
+  spec unseated = seats.parties
   rounds = seats.fill()
+  proof nobody_had_won(seats, unseated)
   prove seats.parties.map(party => party.members) == ranked.map(party => party.members)
 
   Lottery {
@@ -150,6 +157,9 @@ pub fn Lottery.withdraw(edit self, ids: [Text]) -> List<Text> fails WithdrawErro
   claim every id in (old self).winners() { ids.has(id) or @winners().has(id) }
   claim seating.keeps_all_but(old @seating.parties, @seating.parties, ids)
   claim @seating.passes_over_fairly(old @seating.parties)
+  claim if succeeds and not ids.is_empty() {
+    @seating.puts_reserves_first(after_leaving(old @seating.parties, ids))
+  }
 
   // The waiting order is the old one, less those who left and those who now have places.
   claim if succeeds {

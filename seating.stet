@@ -1,5 +1,7 @@
 // Who holds the places. This is the only module that can give a place or take one back.
 
+part rounds, proofs/seating
+
 import ./inputs { Entry, Places }
 import ./parties { are_strangers, ids_of }
 
@@ -29,6 +31,7 @@ pub data Party { members: List<Entry>, won_in: Size? = none }
 
 // The parties are in rank order, and `quotas` are in the order of their rounds.
 pub type Seating {
+  pub readonly places: ProofOnly<Places>,
   pub readonly total: Size,
   pub readonly free: Int,
   pub readonly quotas: List<Quota>,
@@ -48,6 +51,7 @@ pub type Seating {
   }
 
   // The open round comes last, and no round overlooks a party that could be eligible.
+  claim @offers(@places)
   claim @quotas.size > 0
     and @quotas[@quotas.size - 1].pool == :open
     and @quotas[@quotas.size - 1].places == @total
@@ -101,7 +105,7 @@ pub fn Seating.new(places: Places, take ranked: List<List<Entry>>) -> Seating {
 
   var quotas = places.reserves.map(each => Quota(:reserved(each.category), each.places, parties))
   quotas.push(Quota(:open, places.total, parties))
-  Seating { total: places.total, free: places.total, quotas, parties }
+  Seating { places: proof_only(places), total: places.total, free: places.total, quotas, parties }
 }
 
 // Offers the free places to those who are waiting, in a round for each reserve and then an open
@@ -109,25 +113,38 @@ pub fn Seating.new(places: Places, take ranked: List<List<Entry>>) -> Seating {
 pub fn Seating.fill(edit self) -> List<Round> {
   claim @has_same_quotas(old self) and only_promotes(old @parties, @parties)
   claim @wastes_nothing() and @passes_over_fairly(old @parties)
+  claim @puts_reserves_first(old @parties)
+  claim @parties == after_rounds(old @parties, @places, round_count(@places))
+  claim result.size == round_count(@places) and are_true_rounds(result, old @parties, @places)
 
+  proof unfold @passes_over_fairly(@parties)
   var rounds = List<Round>()
   for quota in 0..@quotas.size {
     invariant @has_same_quotas(old self) and only_promotes(old @parties, @parties)
     invariant @passes_over_fairly(old @parties)
     invariant quota < @quotas.size or @wastes_nothing()
+    invariant @parties == after_rounds(old @parties, @places, quota)
+    invariant rounds.size == quota and are_true_rounds(rounds, old @parties, @places)
 
+    spec before = self
     rounds.push(@hold_round(quota))
+    proof stays_fair(old @parties, before, self)
   }
 
+  proof open_round_comes_last(self, old @parties)
   rounds
 }
 
 // Goes down the ranking, and seats each waiting party that is eligible and fits.
 fn Seating.hold_round(edit self, quota: Size) -> Round {
   require quota < @quotas.size
+  spec offer = offer_in(old @parties, old @places, quota)
+
+  claim @parties == offer.taken_up(quota) and offer.is_recorded_in(result)
   claim @has_same_quotas(old self) and only_promotes(old @parties, @parties)
   claim every at in 0..@parties.size { @had_its_turn(old self, quota, at) }
   claim @passes_over_fairly(old @parties)
+  claim if quota == @quotas.size - 1 { @wastes_nothing() }
   claim every party in @parties {
     if party.is_waiting() and party.is_eligible(@quotas[quota].pool) {
       party.members.size > @room_in(quota)
@@ -136,21 +153,17 @@ fn Seating.hold_round(edit self, quota: Size) -> Round {
 
   pool = @quotas[quota].pool
   var awards = List<Award>(), room = @room_in(quota)
+  spec start = self
+  spec var done = 0
   for turn in 0..@quotas[quota].candidates.size {
-    invariant @has_same_quotas(old self) and only_promotes(old @parties, @parties)
-    invariant room == @room_in(quota)
-    invariant every at in 0..@reached(quota, turn) { @had_its_turn(old self, quota, at) }
-    invariant every at in @reached(quota, turn)..@parties.size {
-      @parties[at].won_in == old @parties[at].won_in
-        and @room_on_reaching(old self, quota, at) == room
-    }
-
-    invariant every party in @parties[..@reached(quota, turn)] {
-      if party.is_waiting() and party.is_eligible(pool) { party.members.size > room }
-    }
+    invariant @has_same_quotas(old self) and room == @room_in(quota)
+    invariant done == if turn == 0 { 0 } else { @quotas[quota].candidates[turn - 1] + 1 }
+    invariant room == offer.room_at(done) and offer.gives(awards, done)
+    invariant offer.has_reached(@parties, quota, done)
 
     if room == 0 { break }
     at = @quotas[quota].candidates[turn]
+    proof passes_by(offer, done, at)
     party = @parties[at]
     size = party.members.size
     if party.is_waiting() and size <= room and party.is_eligible(pool) {
@@ -158,8 +171,13 @@ fn Seating.hold_round(edit self, quota: Size) -> Round {
       @seat(at, quota)
       room -= size
     }
+
+    spec done = at + 1
   }
 
+  proof passes_by(offer, done, @parties.size)
+  proof round_is_fair(start, self, quota)
+  proof leaves_nobody_who_fits(offer, quota)
   Round { pool, awards, room_left: room }
 }
 
@@ -284,7 +302,8 @@ pub spec fn keeps_all_but(before: [Party], after: [Party], ids: [Text]) -> Bool 
 
 // The quotas are the organizer's reserves, in order, and then the open pool.
 pub spec fn Seating.offers(self, places: Places) -> Bool {
-  @total == places.total
+  @places == places
+    and @total == places.total
     and @quotas.size == places.reserves.size + 1
     and every index, reserve in places.reserves {
       @quotas[index].pool == :reserved(reserve.category) and @quotas[index].places == reserve.places
@@ -292,11 +311,14 @@ pub spec fn Seating.offers(self, places: Places) -> Bool {
 }
 
 pub spec fn Seating.has_same_quotas(self, before: Seating) -> Bool {
-  @total == before.total and @quotas.size == before.quotas.size and every index, quota in @quotas {
-    quota.pool == before.quotas[index].pool
-      and quota.places == before.quotas[index].places
-      and quota.candidates == before.quotas[index].candidates
-  }
+  @places == before.places
+    and @total == before.total
+    and @quotas.size == before.quotas.size
+    and every index, quota in @quotas {
+      quota.pool == before.quotas[index].pool
+        and quota.places == before.quotas[index].places
+        and quota.candidates == before.quotas[index].candidates
+    }
 }
 
 // Each party has the same rank and members, and one that wasn't waiting is just as it was.
@@ -316,6 +338,7 @@ pub spec fn Seating.wastes_nothing(self) -> Bool {
 // If a party has been seated from below one that's still waiting, then the higher one is larger, or
 // isn't eligible for those places. Those who had already won in `before` don't count.
 pub spec fn Seating.passes_over_fairly(self, before: [Party]) -> Bool {
+  opaque
   every low, lower in @parties {
     if lower.won_in is some(quota) and (low >= before.size or before[low].won_in is none) {
       quota < @quotas.size and every high in 0..low {
@@ -324,6 +347,18 @@ pub spec fn Seating.passes_over_fairly(self, before: [Party]) -> Bool {
         }
       }
     }
+  }
+}
+
+// The open round gave away no place that a waiting party could have had from a reserve: with all
+// that it gave since `before` taken back, there would still be none that fits.
+pub spec fn Seating.puts_reserves_first(self, before: [Party]) -> Bool {
+  opaque
+  open = @places.reserves.size
+  taken_back = places_won_in(@parties, open) - places_won_in(before, open)
+  every index, reserve in @places.reserves {
+    room = min(reserve.places - places_won_in(@parties, index), @free + taken_back)
+    every party in @parties { not party.can_take(:reserved(reserve.category), room) }
   }
 }
 
@@ -344,11 +379,6 @@ spec fn Seating.room_on_reaching(self, before: Seating, quota: Size, at: Int) ->
   unfilled = before.quotas[quota].places - places_won_in(before.parties, quota)
   free = before.total - places_held(before.parties)
   min(unfilled, free) - (places_held(@parties[..at]) - places_held(before.parties[..at]))
-}
-
-// How far down the ranking a round is, when it comes to one of its candidates.
-spec fn Seating.reached(self, quota: Size, turn: Int) -> Int {
-  @quotas[quota].candidates.get(turn) else @parties.size
 }
 
 spec fn lists_candidates(candidates: [Size], pool: Pool, parties: [Party]) -> Bool {

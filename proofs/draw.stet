@@ -50,3 +50,11 @@ proof fn shows_the_draw(
     any party in ranked { party.members == members }
   }
 }
+
+proof fn nobody_had_won(seats: Seating, before: [Party]) {
+  require every party in before { party.won_in is none }
+  require seats.passes_over_fairly(before), seats.puts_reserves_first(before)
+  claim seats.passes_over_fairly([]) and seats.puts_reserves_first([])
+
+  prove seating.places_won_in(before, seats.places.reserves.size) == 0
+}
