@@ -1,9 +1,11 @@
 // What happened in a lottery, in enough detail to explain each outcome.
 
-import ./inputs { Entry }
-import ./parties { are_separate }
+part proofs/history
+
+import ./inputs { Entry, Places }
+import ./parties { are_separate, has_id }
 import ./ranking { Pick }
-import ./seating { Round }
+import ./seating { Party, Round, after_leaving, after_rounds, round_count, staying }
 
 // A party as it was drawn, with any members who have withdrawn since.
 pub data RankedParty { members: List<Entry>, pick: Pick }
@@ -19,10 +21,20 @@ pub type History {
   // The step at which each entry that has withdrawn did so.
   pub readonly withdrawn_at: Map<Text, Size> = Map(),
 }
+  claim @steps.size > 0
+  claim every at, party in @ranking {
+    every member in party.members { @party_of.get(member.id) == at }
+  }
+
+  claim every id, at in @party_of { at < @ranking.size and has_id(@ranking[at].members, id) }
+  claim every at, step in @steps {
+    every id in step.withdrawn { @withdrawn_at.get(id) == at }
+  }
+  claim every id, at in @withdrawn_at { at < @steps.size and @steps[at].withdrawn.has(id) }
 
 pub fn History.new(take ranking: List<RankedParty>, take draw: List<Round>) -> History {
   proved require are_separate(ranking.map(party => party.members))
-  claim result.ranking == old ranking
+  claim result.ranking == old ranking and result.steps == [Step { withdrawn: [], rounds: old draw }]
   claim every at, party in old ranking {
     every member in party.members { result.party_of.get(member.id) == at }
   }
@@ -30,6 +42,10 @@ pub fn History.new(take ranking: List<RankedParty>, take draw: List<Round>) -> H
   var party_of = Map<Text, Size>()
   for at, party in ranking {
     for member_at, member in party.members {
+      invariant every id, index in party_of {
+        index < ranking.size and has_id(ranking[index].members, id)
+      }
+
       invariant every done in 0..at {
         every other in ranking[done].members { party_of.get(other.id) == done }
       }
@@ -44,11 +60,79 @@ pub fn History.new(take ranking: List<RankedParty>, take draw: List<Round>) -> H
 }
 
 pub fn History.add_withdrawal(edit self, ids: [Text], take rounds: List<Round>) {
+  proved require every id in ids { not @withdrawn_at.has(id) }
+  claim @ranking == old @ranking and identical(@party_of, old @party_of)
+  claim @steps.last() is some(step)
+    and @steps == old @steps + [step]
+    and step.rounds == old rounds
+    and lists_in_order(step.withdrawn, ids)
+
   var withdrawn = ids.sorted()
   withdrawn.dedup()
-  for id in withdrawn { @withdrawn_at[id] = @steps.size }
+  for done, id in withdrawn {
+    invariant every other: Text {
+      @withdrawn_at.get(other)
+        == if withdrawn[..done].has(other) {
+          some(@steps.size)
+        } else {
+          (old @withdrawn_at).get(other)
+        }
+    }
+
+    @withdrawn_at[id] = @steps.size
+  }
+
   @steps.push(Step { withdrawn, rounds })
 }
 
 // How many steps an entry took part in, which is all of them unless it withdrew.
 pub fn History.steps_entered(self, id: Str) -> Size { @withdrawn_at.get(id) else @steps.size }
+
+// The rest of this file is only for proofs. It's step 5 of README.md.
+
+// Who is left in each party after some steps, and who holds the places. This reads only the steps'
+// withdrawals, and works the rounds out for itself.
+pub spec fn parties_after(steps: [Step], ranked: [RankedParty], places: Places) -> [Party] {
+  claim result.size == ranked.size
+
+  last = steps.last() else return ranked.map(party => Party { members: party.members })
+  before = parties_after(steps[..steps.size - 1], ranked, places)
+  after_rounds(after_leaving(before, last.withdrawn), places, round_count(places))
+}
+
+pub spec fn are_true_steps(steps: [Step], ranked: [RankedParty], places: Places) -> Bool {
+  every at, step in steps { is_true_step(step, steps[..at], ranked, places) }
+}
+
+// Nobody leaves at the draw. At each later step some do, who were still there. Then come the
+// rounds.
+pub spec fn is_true_step(
+  step: Step,
+  earlier: [Step],
+  ranked: [RankedParty],
+  places: Places,
+) -> Bool {
+  opaque
+  before = parties_after(earlier, ranked, places)
+  (step.withdrawn.size == 0) == (earlier.size == 0)
+    and are_rising(step.withdrawn)
+    and (every id in step.withdrawn {
+      any party in before { party.has(id) }
+    })
+    and step.rounds.size == round_count(places)
+    and seating.are_true_rounds(step.rounds, after_leaving(before, step.withdrawn), places)
+}
+
+// Everyone who withdrew in these steps.
+pub spec fn withdrawn_in(steps: [Step]) -> [Text] { steps.flat_map(step => step.withdrawn) }
+
+// `listed` has each of the ids once, in order.
+pub spec fn lists_in_order(listed: [Text], ids: [Text]) -> Bool {
+  are_rising(listed) and (every id in listed { ids.has(id) }) and every id in ids { listed.has(id) }
+}
+
+pub spec fn are_rising(ids: [Text]) -> Bool {
+  every j in 0..ids.size {
+    every i in 0..j { ids[i] < ids[j] }
+  }
+}

@@ -8,7 +8,7 @@ pub module
 part audit, rules, proofs/draw, proofs/waiting
 
 import ./account
-import ./history { History }
+import ./history { History, are_true_steps, parties_after }
 import ./inputs
 import ./parties { are_the_parties, ids_of, weights_of }
 import ./ranking { Drawn }
@@ -53,7 +53,12 @@ pub type Lottery {
   history: History,
 }
   claim parties.has_rising_ids(@entries) and can_draw(@places, @entries, @numbers)
+
+  // The ranking, the steps and the winners are those that the rules give.
   claim is_the_draw(@history.ranking, @entries, @numbers)
+    and ranks_everyone(@history.ranking, @entries)
+  claim are_true_steps(@history.steps, @history.ranking, @places)
+  claim @seating.parties == parties_after(@history.steps, @history.ranking, @places)
   claim @seating.offers(@places) and @seating.wastes_nothing()
 
   // No link crosses between parties, and each id leads to its own party.
@@ -68,7 +73,10 @@ pub fn draw(places: Places, entries: [Entry], numbers: RandomNumbers) -> Lottery
       and is_permutation(result.entries, entries)
   }
 
-  claim if succeeds { is_the_draw(result.ranked(), entries, numbers) }
+  claim if succeeds {
+    is_the_draw(result.ranked(), entries, numbers) and result.steps().size == 1
+  }
+
   claim if succeeds {
     result.seating.passes_over_fairly([]) and result.seating.puts_reserves_first([])
   }
@@ -95,6 +103,7 @@ fn draw_sorted(places: Places, sorted: [Entry], numbers: RandomNumbers) -> Lotte
     result.places == places and result.entries == sorted and result.numbers == numbers
   }
 
+  claim if succeeds { result.history.steps.size == 1 }
   claim if succeeds {
     result.seating.passes_over_fairly([]) and result.seating.puts_reserves_first([])
   }
@@ -109,6 +118,7 @@ fn draw_sorted(places: Places, sorted: [Entry], numbers: RandomNumbers) -> Lotte
   spec unseated = seats.parties
   rounds = seats.fill()
   proof nobody_had_won(seats, unseated)
+  proof history.starts_truly(Step { withdrawn: [], rounds }, unseated, ranked, places)
   prove seats.parties.map(party => party.members) == ranked.map(party => party.members)
 
   Lottery {
@@ -146,6 +156,13 @@ pub fn Lottery.withdraw(edit self, ids: [Text]) -> List<Text> fails WithdrawErro
   claim if fails { identical(self, old self) }
   claim fails
     == ids.any(id => not (old @history).party_of.has(id) or (old @history).withdrawn_at.has(id))
+  claim fails == any id in ids { not (old self).has_id(id) }
+  claim if succeeds and ids.is_empty() { identical(self, old self) }
+  claim if succeeds and not ids.is_empty() {
+    @steps().last() is some(step)
+      and @steps() == (old self).steps() + [step]
+      and history.lists_in_order(step.withdrawn, ids)
+  }
 
   claim if succeeds {
     every party in @seating.parties {
@@ -172,6 +189,7 @@ pub fn Lottery.withdraw(edit self, ids: [Text]) -> List<Text> fails WithdrawErro
     return []
   }
 
+  proof history.knows_who_is_left(@history, @places)
   for id in ids {
     if not @history.party_of.has(id) { fail :unknown_entry(id) }
     if @history.withdrawn_at.has(id) { fail :already_withdrawn(id) }
@@ -184,6 +202,13 @@ pub fn Lottery.withdraw(edit self, ids: [Text]) -> List<Text> fails WithdrawErro
   promoted = rounds.flat_map(round => round.awards.flat_map(award => award.ids))
   @history.add_withdrawal(ids, rounds)
 
+  proof history.goes_on_truly(
+    old @history.steps,
+    @history.steps[@history.steps.size - 1],
+    ids,
+    @history.ranking,
+    @places,
+  )
   proof only_they_leave(old @seating.parties, @seating.parties, ids)
   proof line_is_kept(old @seating.parties, @seating.parties, ids, @winners())
   promoted

@@ -44,6 +44,7 @@ spec fn is_drawn_from(
 
 // Each entry is in one party, and no link crosses between them.
 spec fn ranks_everyone(ranked: [RankedParty], entries: [Entry]) -> Bool {
+  opaque
   groups = ranked.map(party => party.members)
   parties.share_out(groups, entries)
     and parties.are_separate(groups)
