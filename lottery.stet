@@ -5,7 +5,7 @@
 
 pub module
 
-part audit, rules, proofs/draw, proofs/waiting
+part audit, rules, proofs/draw, proofs/promoted, proofs/waiting
 
 import ./account
 import ./history { History, are_true_steps, parties_after }
@@ -178,6 +178,14 @@ pub fn Lottery.withdraw(edit self, ids: [Text]) -> List<Text> fails WithdrawErro
     @seating.puts_reserves_first(after_leaving(old @seating.parties, ids))
   }
 
+  // The result has each new winner once, and nobody else.
+  claim if succeeds { result.all_distinct(id => id) }
+  claim if succeeds {
+    every id: Text {
+      result.has(id) == (@winners().has(id) and not (old self).winners().has(id))
+    }
+  }
+
   // The waiting order is the old one, less those who left and those who now have places.
   claim if succeeds {
     @waiting() == line_without((old self).waiting(), ids, @winners())
@@ -200,6 +208,7 @@ pub fn Lottery.withdraw(edit self, ids: [Text]) -> List<Text> fails WithdrawErro
   // This is needed even if no place was freed, since a smaller party may now fit or be eligible.
   rounds = @seating.fill()
   promoted = rounds.flat_map(round => round.awards.flat_map(award => award.ids))
+  proof promotes_the_new_winners(old self, ids, @seating.parties, rounds, promoted)
   @history.add_withdrawal(ids, rounds)
 
   proof history.goes_on_truly(
@@ -233,8 +242,9 @@ fn remove_all(edit seats: Seating, party_of: Map<Text, Size>, ids: [Text]) {
 pub fn Lottery.winners(self) -> List<Text> {
   claim result.size <= @places.total and result.size + @free_places() == @places.total
   claim every id: Text { result.has(id) == is_winner(@seating.parties, id) }
-  claim result == seating.winning_ids(@seating.parties)
+  claim result == seating.winning_ids(@seating.parties) and result.all_distinct(id => id)
 
+  proof nobody_wins_twice(self)
   @seating.winners()
 }
 

@@ -1,0 +1,134 @@
+// Why a withdrawal returns just the new winners, and nobody is listed twice.
+
+part of lottery
+
+spec fn has_each_id_once(ranked: [Party]) -> Bool {
+  (every party in ranked { ids_of(party.members).all_distinct(id => id) })
+    and every j in 0..ranked.size {
+      every i in 0..j {
+        every member in ranked[i].members { not ranked[j].has(member.id) }
+      }
+    }
+}
+
+proof fn nobody_is_there_twice(drawn: Lottery, ids: [Text]) {
+  claim has_each_id_once(drawn.seating.parties)
+    and has_each_id_once(after_leaving(drawn.seating.parties, ids))
+
+  unfold ranks_everyone(drawn.history.ranking, drawn.entries)
+  history.members_are_those_left(drawn.history.steps, drawn.history.ranking, drawn.places)
+  prove every at, party in drawn.seating.parties {
+    parties.has_rising_ids(party.members) and parties.has_rising_ids(staying(party.members, ids))
+  } by {
+    stays_in_order(drawn.history.ranking[at].members, history.withdrawn_in(drawn.history.steps))
+    stays_in_order(party.members, ids)
+  }
+}
+
+proof fn stays_in_order(members: [Entry], ids: [Text]) {
+  require parties.has_rising_ids(members)
+  claim parties.has_rising_ids(staying(members, ids))
+}
+
+proof fn nobody_wins_twice(drawn: Lottery) {
+  claim seating.winning_ids(drawn.seating.parties).all_distinct(id => id)
+
+  nobody_is_there_twice(drawn, [])
+  lists_no_winner_twice(drawn.seating.parties)
+}
+
+proof fn lists_no_winner_twice(ranked: [Party]) {
+  require has_each_id_once(ranked)
+  claim seating.winning_ids(ranked).all_distinct(id => id)
+  claim every id in seating.winning_ids(ranked) {
+    any party in ranked { party.has(id) }
+  }
+
+  if ranked.size > 0 { lists_no_winner_twice(ranked[..ranked.size - 1]) }
+}
+
+proof fn joins_without_repeats<T: Exact, U: Exact>(items: [T], piece: fn(T) -> List<U>) {
+  require every item in items { piece(item).all_distinct(each => each) }
+  require every j in 0..items.size {
+    every i in 0..j {
+      every each in piece(items[i]) { not piece(items[j]).has(each) }
+    }
+  }
+
+  claim items.flat_map(piece).all_distinct(each => each)
+
+  if items.size > 0 { joins_without_repeats(items[..items.size - 1], piece) }
+}
+
+spec fn awarded_in(round: Round) -> List<Text> { round.awards.flat_map(award => award.ids) }
+
+// `ids` has each member of a party that has won since `before`, once.
+spec fn lists_new_winners(ids: [Text], before: [Party], after: [Party]) -> Bool {
+  ids.all_distinct(id => id) and every id: Text {
+    ids.has(id) == (is_winner(after, id) and not is_winner(before, id))
+  }
+}
+
+proof fn round_awards_its_winners(offer: seating.Offer, index: Size, round: Round) {
+  require offer.is_recorded_in(round), has_each_id_once(offer.parties)
+  claim lists_new_winners(awarded_in(round), offer.parties, offer.taken_up(index))
+
+  unfold offer.is_recorded_in(round)
+  joins_without_repeats(round.awards, award => award.ids)
+  prove every id: Text {
+    awarded_in(round).has(id)
+      == any at, party in offer.parties { offer.seats(at) and party.has(id) }
+  }
+}
+
+proof fn rounds_award_their_winners(rounds: [Round], before: [Party], places: Places) {
+  require rounds.size <= seating.round_count(places),
+    seating.are_true_rounds(rounds, before, places)
+  require has_each_id_once(before)
+  claim lists_new_winners(
+    rounds.flat_map(round => awarded_in(round)),
+    before,
+    seating.after_rounds(before, places, rounds.size),
+  )
+
+  if rounds.last() is some(last) {
+    index = rounds.size - 1
+    between = seating.after_rounds(before, places, index)
+    after = seating.after_rounds(before, places, rounds.size)
+    rounds_award_their_winners(rounds[..index], before, places)
+    prove has_each_id_once(between)
+    round_awards_its_winners(seating.offer_in(between, places, index), Size(index), last)
+    prove seating.only_promotes(between, after)
+    prove every id: Text {
+      if is_winner(before, id) { is_winner(between, id) }
+    }
+
+    prove every id: Text {
+      if is_winner(between, id) { is_winner(after, id) }
+    }
+  }
+}
+
+proof fn promotes_the_new_winners(
+  drawn: Lottery,
+  ids: [Text],
+  after: [Party],
+  rounds: [Round],
+  promoted: [Text],
+) {
+  spec left = after_leaving(drawn.seating.parties, ids)
+
+  require rounds.size == seating.round_count(drawn.places),
+    seating.are_true_rounds(rounds, left, drawn.places)
+  require after == seating.after_rounds(left, drawn.places, rounds.size)
+  require promoted == rounds.flat_map(round => round.awards.flat_map(award => award.ids))
+
+  claim lists_new_winners(promoted, drawn.seating.parties, after)
+
+  nobody_is_there_twice(drawn, ids)
+  rounds_award_their_winners(rounds, left, drawn.places)
+  prove promoted == rounds.flat_map(round => awarded_in(round))
+  prove every id: Text {
+    if is_winner(after, id) { is_winner(left, id) == is_winner(drawn.seating.parties, id) }
+  }
+}
