@@ -1,9 +1,12 @@
 // Explains one entry's outcome, from the lottery's history.
 
-import ./history { History }
-import ./inputs { Entry }
+part proofs/account
+
+import ./history { History, are_true_steps, parties_after }
+import ./inputs { Entry, Places }
+import ./parties { has_id, ids_of }
 import ./ranking { Pick }
-import ./seating { Pool, Round, qualifies }
+import ./seating { Offer, Pool, Round, all_qualify, belongs, pool_in, qualifies, round_count }
 
 pub data Account {
   id: Text,
@@ -26,9 +29,29 @@ pub type Outcome = won(Pool) | waiting(position: Int) | withdrew(step: Size)
 
 // `at` is the index of the entry's party in the ranking, and `waiting_ahead` is how many parties
 // are waiting above it.
-pub fn explain(past: History, id: Str, at: Size, waiting_ahead: Int) -> Account {
+pub fn explain(
+  past: History,
+  places: ProofOnly<Places>,
+  id: Str,
+  at: Size,
+  waiting_ahead: Int,
+) -> Account {
+  proved require are_true_steps(past.steps, past.ranking, places) and past.party_of.get(id) == at
+  spec won_in = parties_after(past.steps, past.ranking, places)[at].won_in
+
+  claim result.id == id and result.rank == at + 1
+  claim result.party == ids_of(past.ranking[at].members) and result.pick == past.ranking[at].pick
+  claim are_true_turns(result.turns, past, places, id, at)
+  claim match result.outcome {
+    :won(pool) =>
+      not past.withdrawn_at.has(id) and won_in is some(index) and pool == pool_in(places, index)
+    :waiting(position) =>
+      not past.withdrawn_at.has(id) and won_in is none and position == waiting_ahead + 1
+    :withdrew(step) => past.withdrawn_at.get(id) == step
+  }
+
   party = past.ranking[at]
-  turns = turns_of(past, id, at)
+  turns = turns_of(past, places, id, at)
   outcome: Outcome = if past.withdrawn_at.get(id) is some(step) {
     :withdrew(step)
   } else if turns.last() is some(turn) and turn.decision is :seated {
@@ -41,41 +64,75 @@ pub fn explain(past: History, id: Str, at: Size, waiting_ahead: Int) -> Account 
   Account { id, party: ids, rank: at + 1, pick: party.pick, turns, outcome }
 }
 
-fn turns_of(past: History, id: Str, at: Size) -> List<Turn> {
+fn turns_of(past: History, places: ProofOnly<Places>, id: Str, at: Size) -> List<Turn> {
+  proved require are_true_steps(past.steps, past.ranking, places) and past.party_of.get(id) == at
+  spec won_in = parties_after(past.steps, past.ranking, places)[at].won_in
+
+  claim are_true_turns(result, past, places, id, at)
+  claim if result.last() is some(turn) and turn.decision is :seated {
+    won_in is some(index) and turn.pool == pool_in(places, index)
+  } else {
+    won_in is none or past.withdrawn_at.has(id)
+  }
+
   members = past.ranking[at].members
 
   // Every step has the same pools in the same order.
+  proof has_every_round(past, places)
   eligible_from = past.steps[0].rounds.map(round => first_eligible_step(past, members, round.pool))
 
   var turns = List<Turn>()
+  proof nothing_is_told_yet(past, places, id, at)
   for step in 0..past.steps_entered(id) {
+    invariant is_told_up_to(turns, past, places, id, at, step, 0)
+
     for index, round in past.steps[step].rounds {
+      invariant is_told_up_to(turns, past, places, id, at, step, index)
+
+      spec offer = past.offer_at(places, step, index)
+      spec told = turns
+      proof reads_the_round(past, places, id, at, step, index, told)
+      prove (step >= eligible_from[index]) == all_qualify(offer.parties[at].members, offer.pool)
       if step < eligible_from[index] {
         if step == 0 {
           turns.push(Turn { step, pool: round.pool, decision: :ineligible })
         }
 
+        proof tells_of_a_miss(told, turns, past, places, id, at, step, index)
         continue
       }
 
-      (is_seated, room) = turn_in(round, at + 1)
+      (is_seated, room) = turn_in(round, at + 1, proof_only(offer))
       if is_seated {
         turns.push(Turn { step, pool: round.pool, decision: :seated })
+        proof tells_of_a_win(told, turns, past, places, id, at, step, index)
         return turns
       }
 
       if step == 0 or room > 0 {
         needed = members.count(member => step < past.steps_entered(member.id))
+        prove needed == members.count(member => past.takes_part(member.id, step))
         turns.push(Turn { step, pool: round.pool, decision: :no_room(needed, room) })
       }
+
+      proof tells_of_a_miss(told, turns, past, places, id, at, step, index)
     }
+
+    proof tells_of_a_step(turns, past, places, id, at, step)
   }
 
+  proof tells_of_every_step(turns, past, places, id, at, past.steps_entered(id))
   turns
 }
 
 // A party is eligible for a pool once all of its members who don't qualify have withdrawn.
 fn first_eligible_step(past: History, members: [Entry], pool: Pool) -> Size {
+  claim every step in 0..past.steps.size {
+    (step >= result) == every member in members {
+      belongs(member, pool) or not past.takes_part(member.id, step)
+    }
+  }
+
   var step: Size = 0
   for member in members {
     if not qualifies(member, pool) { step = max(step, past.steps_entered(member.id)) }
@@ -85,10 +142,20 @@ fn first_eligible_step(past: History, members: [Entry], pool: Pool) -> Size {
 }
 
 // Whether a round seated the party with this rank, and how much room it had when it reached it.
-fn turn_in(round: Round, rank: Int) -> (Bool, Int) {
+fn turn_in(round: Round, rank: Int, offer: ProofOnly<Offer>) -> (Bool, Int) {
+  proved require offer.is_recorded_in(round) and 1 <= rank <= offer.parties.size
+  claim result.0 == offer.seats(rank - 1) and result.1 == offer.room_at(rank - 1)
+
+  proof unfold offer.is_recorded_in(round)
   match round.awards.get(round.awards.partition_point(award => award.rank < rank)) {
-    some(next) => (next.rank == rank, next.room)
-    none => (false, round.room_left)
+    some(next) => {
+      proof room_is_passed_down(offer, rank - 1, next.rank - 1)
+      (next.rank == rank, next.room)
+    }
+    none => {
+      proof room_is_passed_down(offer, rank - 1, offer.parties.size)
+      (false, round.room_left)
+    }
   }
 }
 
@@ -141,4 +208,54 @@ fn describe_outcome(outcome: Outcome) -> Text {
     :waiting(position) => "It's number {position} in the waiting order."
     :withdrew(step) => "It left in withdrawal {step}."
   }
+}
+
+// The rest of this file is only for proofs.
+
+// Each turn says what the rules decided in its round, and none that an account lists is left out.
+pub spec fn are_true_turns(turns: [Turn], past: History, places: Places, id: Str, at: Int) -> Bool {
+  opaque
+  (every turn in turns { is_true_turn(turn, past, places, id, at) })
+    and every step in 0..past.steps.size {
+      every index in 0..round_count(places) {
+        if past.takes_part(id, step) and is_worth_telling(past, places, at, step, index) {
+          tells_of(turns, step, pool_in(places, index))
+        }
+      }
+    }
+}
+
+spec fn is_true_turn(turn: Turn, past: History, places: Places, id: Str, at: Int) -> Bool {
+  opaque
+  turn.step < past.steps.size
+    and past.takes_part(id, turn.step)
+    and any index in 0..round_count(places) {
+      turn.pool == pool_in(places, index)
+        and decides(past.offer_at(places, turn.step, index), at, turn.decision)
+    }
+}
+
+spec fn decides(offer: Offer, at: Int, decision: Decision) -> Bool {
+  party = offer.parties.get(at) else return false
+  is_eligible = all_qualify(party.members, offer.pool)
+  party.waits() and match decision {
+    :seated => offer.seats(at)
+    :ineligible => not is_eligible
+    :no_room(needed, room) =>
+      is_eligible and needed == party.members.size and room == offer.room_at(at) and needed > room
+  }
+}
+
+// The party was waiting, and either this was the draw or some places reached it.
+spec fn is_worth_telling(past: History, places: Places, at: Int, step: Int, index: Int) -> Bool {
+  opaque
+  if not 0 <= step < past.steps.size { return false }
+  offer = past.offer_at(places, step, index)
+  party = offer.parties.get(at) else return false
+  party.waits()
+    and (step == 0 or (all_qualify(party.members, offer.pool) and offer.room_at(at) > 0))
+}
+
+spec fn tells_of(turns: [Turn], step: Int, pool: Pool) -> Bool {
+  any turn in turns { turn.step == step and turn.pool == pool }
 }

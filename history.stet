@@ -5,7 +5,7 @@ part proofs/history
 import ./inputs { Entry, Places }
 import ./parties { are_separate, has_id }
 import ./ranking { Pick }
-import ./seating { Party, Round, after_leaving, after_rounds, round_count, staying }
+import ./seating { Offer, Party, Round, after_leaving, after_rounds, round_count, staying }
 
 // A party as it was drawn, with any members who have withdrawn since.
 pub data RankedParty { members: List<Entry>, pick: Pick }
@@ -86,7 +86,12 @@ pub fn History.add_withdrawal(edit self, ids: [Text], take rounds: List<Round>) 
 }
 
 // How many steps an entry took part in, which is all of them unless it withdrew.
-pub fn History.steps_entered(self, id: Str) -> Size { @withdrawn_at.get(id) else @steps.size }
+pub fn History.steps_entered(self, id: Str) -> Size {
+  claim result <= @steps.size
+  claim every step in 0..@steps.size { (step < result) == @takes_part(id, step) }
+
+  @withdrawn_at.get(id) else @steps.size
+}
 
 // The rest of this file is only for proofs. It's step 5 of README.md.
 
@@ -121,6 +126,19 @@ pub spec fn is_true_step(
     })
     and step.rounds.size == round_count(places)
     and seating.are_true_rounds(step.rounds, after_leaving(before, step.withdrawn), places)
+}
+
+// What one round of one step had to offer.
+pub spec fn History.offer_at(self, places: Places, step: Int, index: Int) -> Offer {
+  require 0 <= step < @steps.size
+
+  before = after_leaving(parties_after(@steps[..step], @ranking, places), @steps[step].withdrawn)
+  seating.offer_in(after_rounds(before, places, index), places, index)
+}
+
+// Whether an entry hadn't withdrawn when a step's rounds were held.
+pub spec fn History.takes_part(self, id: Str, step: Int) -> Bool {
+  every at, each in @steps { at > step or not each.withdrawn.has(id) }
 }
 
 // Everyone who withdrew in these steps.

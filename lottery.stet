@@ -270,7 +270,13 @@ pub fn Lottery.free_places(self) -> Int { @seating.free }
 // Explains an entry's outcome so far, or returns none if no entry has that id.
 pub fn Lottery.account_of(self, id: Str) -> Account? {
   at = try @history.party_of.get(id)
-  account.explain(@history, id, at, @seating.parties[..at].count(party => party.is_waiting()))
+  account.explain(
+    @history,
+    proof_only(@places),
+    id,
+    at,
+    @seating.parties[..at].count(party => party.is_waiting()),
+  )
 }
 
 // Every entry's account, in rank order. This is faster than asking for each.
@@ -278,7 +284,7 @@ pub fn Lottery.accounts(self) -> List<Account> {
   var all = List<Account>(), waiting_ahead = 0
   for at, party in @history.ranking {
     for member in party.members {
-      all.push(account.explain(@history, member.id, at, waiting_ahead))
+      all.push(account.explain(@history, proof_only(@places), member.id, at, waiting_ahead))
     }
 
     if @seating.parties[at].is_waiting() { waiting_ahead += 1 }

@@ -1,0 +1,263 @@
+// Why the turns that are read from the history are those that the rules gave.
+
+part of account
+
+spec fn is_entry_of(past: History, places: Places, id: Str, at: Int) -> Bool {
+  are_true_steps(past.steps, past.ranking, places)
+    and 0 <= at < past.ranking.size
+    and has_id(past.ranking[at].members, id)
+}
+
+// The pool that the party had won in, when a round began.
+spec fn won_by(past: History, places: Places, at: Int, step: Int, index: Int) -> Size? {
+  require 0 <= at < past.ranking.size
+
+  if 0 <= step < past.steps.size {
+    past.offer_at(places, step, index).parties[at].won_in
+  } else {
+    parties_after(past.steps, past.ranking, places)[at].won_in
+  }
+}
+
+// The party is still waiting as this round begins, and has been told of those before it.
+spec fn is_told_up_to(
+  turns: [Turn],
+  past: History,
+  places: Places,
+  id: Str,
+  at: Int,
+  step: Int,
+  index: Int,
+) -> Bool {
+  opaque
+  0 <= at < past.ranking.size
+    and won_by(past, places, at, step, index) is none
+    and (every turn in turns {
+      turn.decision is not :seated and is_true_turn(turn, past, places, id, at)
+    })
+    and every earlier in 0..=step {
+      every round in 0..round_count(places) {
+        if (earlier < step or round < index)
+            and is_worth_telling(past, places, at, earlier, round) {
+          tells_of(turns, earlier, pool_in(places, round))
+        }
+      }
+    }
+}
+
+proof fn has_every_round(past: History, places: Places) {
+  require are_true_steps(past.steps, past.ranking, places)
+  claim every step in past.steps {
+    step.rounds.size == round_count(places)
+      and every index, round in step.rounds { round.pool == pool_in(places, index) }
+  }
+
+  prove every at, step in past.steps {
+    step.rounds.size == round_count(places)
+      and every index, round in step.rounds { round.pool == pool_in(places, index) }
+  } by {
+    unfold history.is_true_step(step, past.steps[..at], past.ranking, places)
+  }
+}
+
+proof fn reads_the_round(
+  past: History,
+  places: Places,
+  id: Str,
+  at: Int,
+  step: Int,
+  index: Int,
+  turns: [Turn],
+) {
+  require is_entry_of(past, places, id, at),
+    0 <= step < past.steps.size,
+    0 <= index < round_count(places)
+  require past.takes_part(id, step), is_told_up_to(turns, past, places, id, at, step, index)
+
+  spec offer = past.offer_at(places, step, index)
+
+  claim past.steps[step].rounds.get(index) is some(round) and offer.is_recorded_in(round)
+  claim offer.parties.size == past.ranking.size and offer.pool == pool_in(places, index)
+  claim offer.parties[at].members
+    == past.ranking[at].members.filter(member => past.takes_part(member.id, step))
+  claim offer.parties[at].waits()
+
+  unfold history.is_true_step(past.steps[step], past.steps[..step], past.ranking, places)
+  unfold is_told_up_to(turns, past, places, id, at, step, index)
+  so_far = past.steps[..step + 1]
+  history.members_are_those_left(so_far, past.ranking, places)
+  prove offer.parties[at].members == parties_after(so_far, past.ranking, places)[at].members
+  filter_same(
+    past.ranking[at].members,
+    member => not history.withdrawn_in(so_far).has(member.id),
+    member => past.takes_part(member.id, step),
+  )
+}
+
+proof fn nothing_is_told_yet(past: History, places: Places, id: Str, at: Int) {
+  require 0 <= at < past.ranking.size
+  claim is_told_up_to([], past, places, id, at, 0, 0)
+}
+
+// `turns` is `told`, with a true turn for this round if it's worth telling.
+spec fn adds_a_turn(
+  told: [Turn],
+  turns: [Turn],
+  past: History,
+  places: Places,
+  at: Int,
+  step: Int,
+  index: Int,
+) -> Bool {
+  require 0 <= step < past.steps.size
+
+  turns.last() is some(turn)
+    and turns == told + [turn]
+    and turn.step == step
+    and turn.pool == pool_in(places, index)
+    and decides(past.offer_at(places, step, index), at, turn.decision)
+}
+
+proof fn tells_of_a_miss(
+  told: [Turn],
+  turns: [Turn],
+  past: History,
+  places: Places,
+  id: Str,
+  at: Int,
+  step: Int,
+  index: Int,
+) {
+  require 0 <= at < past.ranking.size, 0 <= step < past.steps.size, 0 <= index < round_count(places)
+
+  spec offer = past.offer_at(places, step, index)
+
+  require past.takes_part(id, step),
+    is_told_up_to(told, past, places, id, at, step, index),
+    not offer.seats(at)
+  require adds_a_turn(told, turns, past, places, at, step, index)
+    or (turns == told
+      and step > 0
+      and (offer.room_at(at) <= 0 or not all_qualify(offer.parties[at].members, offer.pool)))
+
+  claim is_told_up_to(turns, past, places, id, at, step, index + 1)
+
+  unfold is_told_up_to(told, past, places, id, at, step, index)
+  unfold is_told_up_to(turns, past, places, id, at, step, index + 1)
+  prove won_by(past, places, at, step, index + 1) is none
+  if turns.size > told.size {
+    prove is_true_turn(turns[told.size], past, places, id, at)
+  } else {
+    prove not is_worth_telling(past, places, at, step, index)
+  }
+}
+
+proof fn tells_of_a_win(
+  told: [Turn],
+  turns: [Turn],
+  past: History,
+  places: Places,
+  id: Str,
+  at: Int,
+  step: Int,
+  index: Int,
+) {
+  require 0 <= at < past.ranking.size, 0 <= step < past.steps.size, 0 <= index < round_count(places)
+  require past.takes_part(id, step), is_told_up_to(told, past, places, id, at, step, index)
+  require past.offer_at(places, step, index).seats(at),
+    adds_a_turn(told, turns, past, places, at, step, index)
+  claim are_true_turns(turns, past, places, id, at)
+  claim parties_after(past.steps, past.ranking, places)[at].won_in is some(won) and won == index
+
+  unfold is_told_up_to(told, past, places, id, at, step, index)
+  unfold are_true_turns(turns, past, places, id, at)
+  prove is_true_turn(turns[told.size], past, places, id, at)
+  prove won_by(past, places, at, step, index + 1) is some(won) and won == index
+  keeps_its_places(past, places, at, step, index + 1, past.steps.size, 0)
+  prove every later in step..past.steps.size {
+    every round in 0..round_count(places) {
+      if later > step or round > index { not is_worth_telling(past, places, at, later, round) }
+    }
+  } by {
+    keeps_its_places(past, places, at, step, index + 1, later, round)
+  }
+}
+
+proof fn steps_follow_on(past: History, places: Places, at: Int, step: Int) {
+  require 0 <= at < past.ranking.size, 0 <= step < past.steps.size
+  claim won_by(past, places, at, step + 1, 0) == won_by(past, places, at, step, round_count(places))
+
+  prove past.steps[..step + 1][..step] == past.steps[..step]
+  prove parties_after(past.steps[..step + 1], past.ranking, places)
+    == past.offer_at(places, step, round_count(places)).parties
+}
+
+proof fn keeps_its_places(
+  past: History,
+  places: Places,
+  at: Int,
+  step: Int,
+  index: Int,
+  later: Int,
+  round: Int,
+) {
+  require 0 <= at < past.ranking.size, 0 <= step < past.steps.size, step <= later <= past.steps.size
+  require 0 <= index <= round_count(places),
+    0 <= round <= round_count(places),
+    later > step or round >= index
+  require won_by(past, places, at, step, index) is not none
+  decreases (later, round)
+  claim won_by(past, places, at, later, round) == won_by(past, places, at, step, index)
+
+  if later > step and round == 0 {
+    keeps_its_places(past, places, at, step, index, later - 1, round_count(places))
+    steps_follow_on(past, places, at, later - 1)
+  } else {
+    if later > step or round > index {
+      keeps_its_places(past, places, at, step, index, later, round - 1)
+    }
+  }
+}
+
+proof fn tells_of_a_step(
+  turns: [Turn],
+  past: History,
+  places: Places,
+  id: Str,
+  at: Int,
+  step: Int,
+) {
+  require 0 <= at < past.ranking.size, 0 <= step < past.steps.size
+  require is_told_up_to(turns, past, places, id, at, step, round_count(places))
+  claim is_told_up_to(turns, past, places, id, at, step + 1, 0)
+
+  steps_follow_on(past, places, at, step)
+}
+
+proof fn tells_of_every_step(
+  turns: [Turn],
+  past: History,
+  places: Places,
+  id: Str,
+  at: Int,
+  entered: Int,
+) {
+  require 0 <= at < past.ranking.size,
+    0 <= entered,
+    is_told_up_to(turns, past, places, id, at, entered, 0)
+  require every step in entered..past.steps.size { not past.takes_part(id, step) }
+  claim are_true_turns(turns, past, places, id, at)
+    and every turn in turns { turn.decision is not :seated }
+  claim entered != past.steps.size
+    or parties_after(past.steps, past.ranking, places)[at].won_in is none
+
+  unfold is_told_up_to(turns, past, places, id, at, entered, 0)
+}
+
+proof fn room_is_passed_down(offer: Offer, from: Int, to: Int) {
+  require 0 <= from <= to <= offer.parties.size, every at in from..to { not offer.seats(at) }
+  decreases to
+  claim offer.room_at(to) == offer.room_at(from)
+
+  if from < to { room_is_passed_down(offer, from, to - 1) }
+}
