@@ -5,7 +5,7 @@
 
 pub module
 
-part audit, rules, proofs/draw, proofs/promoted, proofs/waiting
+part audit, rules, proofs/draw, proofs/outcome, proofs/promoted, proofs/waiting
 
 import ./account
 import ./history { History, are_true_steps, parties_after }
@@ -269,22 +269,35 @@ pub fn Lottery.free_places(self) -> Int { @seating.free }
 
 // Explains an entry's outcome so far, or returns none if no entry has that id.
 pub fn Lottery.account_of(self, id: Str) -> Account? {
+  claim (result is not none) == parties.has_id(@entries, id)
+  claim if result is some(told) { told.id == id and @bears_out(told) }
+
+  proof knows_every_entry(self, id)
   at = try @history.party_of.get(id)
-  account.explain(
-    @history,
-    proof_only(@places),
-    id,
-    at,
-    @seating.parties[..at].count(party => party.is_waiting()),
-  )
+  waiting_ahead = @seating.parties[..at].count(party => party.is_waiting())
+  told = account.explain(@history, proof_only(@places), id, at, waiting_ahead)
+  proof outcome_is_true(self, told, at)
+  told
 }
 
 // Every entry's account, in rank order. This is faster than asking for each.
 pub fn Lottery.accounts(self) -> List<Account> {
+  claim result.map(told => told.id) == @ranked().flat_map(party => ids_of(party.members))
+  claim every told in result { @bears_out(told) }
+
   var all = List<Account>(), waiting_ahead = 0
   for at, party in @history.ranking {
-    for member in party.members {
+    spec above = @history.ranking[..at].flat_map(each => ids_of(each.members))
+
+    invariant waiting_ahead == @seating.parties[..at].count(each => each.waits())
+    invariant all.map(told => told.id) == above and every told in all { @bears_out(told) }
+
+    for done, member in party.members {
+      invariant all.map(told => told.id) == above + ids_of(party.members[..done])
+      invariant every told in all { @bears_out(told) }
+
       all.push(account.explain(@history, proof_only(@places), member.id, at, waiting_ahead))
+      proof outcome_is_true(self, all[all.size - 1], at)
     }
 
     if @seating.parties[at].is_waiting() { waiting_ahead += 1 }

@@ -60,6 +60,32 @@ pub spec fn Lottery.has_id(self, id: Text) -> Bool {
   any party in @seating.parties { party.has(id) }
 }
 
+// An account names the entry's own party and pick, and its turns and its outcome are true.
+pub spec fn Lottery.bears_out(self, told: Account) -> Bool {
+  opaque
+  @history.ranking.get(told.rank - 1) is some(party)
+    and told.party == ids_of(party.members)
+    and told.party.has(told.id)
+    and told.pick == party.pick
+    and account.are_true_turns(told.turns, @history, @places, told.id, told.rank - 1)
+    and @has_outcome(told.id, told.outcome)
+}
+
+// `winners` is what winners() returns, and `line` is what waiting() does.
+pub spec fn Lottery.has_outcome(self, id: Text, outcome: Outcome) -> Bool {
+  winners = seating.winning_ids(@seating.parties)
+  line = waiting_line(@seating.parties)
+  (outcome is :won(_)) == winners.has(id)
+    and (outcome is :waiting(_)) == line.any(party => party.has(id))
+    and match outcome {
+      :won(pool) => any party in @seating.parties {
+        party.has(id) and party.won_in is some(index) and pool == seating.pool_in(@places, index)
+      }
+      :waiting(position) => line.get(position - 1) is some(party) and party.has(id)
+      :withdrew(step) => @history.steps.get(step) is some(left) and left.withdrawn.has(id)
+    }
+}
+
 spec fn leads_to(party_of: Map<Text, Size>, ranked: [Party]) -> Bool {
   every at, party in ranked {
     every member in party.members { party_of.get(member.id) == at }

@@ -1,0 +1,53 @@
+// Why an outcome that's read from the history agrees with the winners and the waiting order.
+
+part of lottery
+
+proof fn knows_every_entry(drawn: Lottery, id: Text) {
+  claim drawn.history.party_of.has(id) == parties.has_id(drawn.entries, id)
+
+  unfold ranks_everyone(drawn.history.ranking, drawn.entries)
+}
+
+proof fn outcome_is_true(drawn: Lottery, told: Account, at: Int) {
+  require drawn.history.party_of.get(told.id) == at, told.rank == at + 1
+
+  spec past = drawn.history
+  spec won_in = drawn.seating.parties[at].won_in
+
+  require told.party == ids_of(past.ranking[at].members), told.pick == past.ranking[at].pick
+  require account.are_true_turns(told.turns, past, drawn.places, told.id, at)
+  require match told.outcome {
+    :won(pool) => not past.withdrawn_at.has(told.id)
+      and won_in is some(index)
+      and pool == seating.pool_in(drawn.places, index)
+    :waiting(position) => not past.withdrawn_at.has(told.id)
+      and won_in is none
+      and position == drawn.seating.parties[..at].count(party => party.waits()) + 1
+    :withdrew(step) => past.withdrawn_at.get(told.id) == step
+  }
+
+  claim drawn.bears_out(told)
+
+  ranked = drawn.seating.parties
+  history.knows_who_is_left(past, drawn.places)
+  prove every other, party in ranked {
+    party.has(told.id) == (other == at and not past.withdrawn_at.has(told.id))
+  }
+
+  line_has_those_who_wait(ranked)
+  winning_ids_has_the_winners(ranked)
+  if ranked[at].waits() { position_counts_those_ahead(ranked, at) }
+  prove drawn.has_outcome(told.id, told.outcome)
+}
+
+proof fn winning_ids_has_the_winners(ranked: [Party]) {
+  claim every id: Text { seating.winning_ids(ranked).has(id) == is_winner(ranked, id) }
+}
+
+proof fn position_counts_those_ahead(ranked: [Party], at: Int) {
+  require 0 <= at < ranked.size, ranked[at].waits()
+  claim waiting_line(ranked).get(ranked[..at].count(party => party.waits())) is some(ids)
+    and ids == ids_of(ranked[at].members)
+
+  filter_join(ranked[..at + 1], ranked[at + 1..], party => party.waits())
+}
