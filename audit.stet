@@ -39,50 +39,148 @@ AuditError is Shown {
 }
 
 pub fn Lottery.record(self) -> Record {
-  Record {
+  claim @is_recorded_in(result) and result.entries == @entries and result.is_true()
+
+  entries = @ranked().flat_map(party => party.members).sorted_by(entry => entry.id[..])
+  proof sorts_back(self, @history.ranking.flat_map(party => party.members), entries)
+  record = Record {
     places: @places,
-    entries: @ranked().flat_map(party => party.members).sorted_by(entry => entry.id[..]),
+    entries,
     numbers: @numbers,
     ranking: @ranked_ids(),
     steps: @steps(),
     winners: @winners(),
     waiting: @waiting(),
   }
+
+  proof record_is_true(self, record)
+  record
 }
 
 fn Lottery.ranked_ids(self) -> List<List<Text>> {
+  claim result == ids_by_rank(@history.ranking)
+
   @ranked().map(party => party.members.map(member => member.id))
 }
 
 // Holds the draw and makes each withdrawal again, and fails unless all of the record's results come
 // out. This is also how to load a saved lottery, which can then take more withdrawals.
 pub fn audit(record: Record) -> Lottery fails AuditError {
+  claim succeeds == record.is_true()
+  claim if succeeds { result.is_recorded_in(record) }
+
   var drawn = draw(record.places, record.entries, record.numbers) catch reason {
     fail :draw_refused(reason)
   }
 
+  spec start = drawn
+  proof the_ranking_decides(record, start.history.ranking)
   if first_difference(drawn.ranked_ids(), record.ranking) is some(at) {
     fail :wrong_ranking(rank: at + 1)
   }
 
   if record.steps.is_empty() { fail :wrong_step(0) }
   for step, recorded in record.steps {
+    invariant drawn.places == start.places
+      and drawn.entries == start.entries
+      and drawn.numbers == start.numbers
+    invariant drawn.history.ranking == start.history.ranking
+    invariant drawn.history.steps.size == max(step, 1)
+      and drawn.history.steps[..step] == record.steps[..step]
+
     if step > 0 {
+      proof true_step_can_be_made(drawn, record.steps, step)
       _ = drawn.withdraw(recorded.withdrawn) catch reason { fail :withdrawal_refused(step, reason) }
     }
 
+    proof true_step_comes_out(drawn, record.steps, step)
     if drawn.steps().get(step) != recorded { fail :wrong_step(step) }
   }
 
+  prove drawn.history.steps == record.steps
   if drawn.winners() != record.winners { fail :wrong_winners }
   if drawn.waiting() != record.waiting { fail :wrong_waiting }
   drawn
 }
 
 fn first_difference(a: [List<Text>], b: [List<Text>]) -> Size? {
+  claim (result is none) == (a == b)
+
   for at in 0..max(a.size, b.size) {
+    invariant at <= min(a.size, b.size) and a[..at] == b[..at]
+
     if a.get(at) != b.get(at) { return at }
   }
 
   none
+}
+
+// The rest of this file is only for proofs.
+
+// The results are the ones that the rules give for the record's own inputs and withdrawals.
+pub spec fn Record.is_true(self) -> Bool {
+  can_draw(@places, @entries, @numbers) and @has_true_results()
+}
+
+spec fn Record.has_true_results(self) -> Bool {
+  opaque
+  any ranked: List<RankedParty> {
+    is_the_draw(ranked, @entries, @numbers) and @follows_from(ranked)
+  }
+}
+
+spec fn Record.follows_from(self, ranked: [RankedParty]) -> Bool {
+  last = parties_after(@steps, ranked, @places)
+  @ranking == ids_by_rank(ranked)
+    and @steps.size > 0
+    and are_true_steps(@steps, ranked, @places)
+    and @winners == seating.winning_ids(last)
+    and @waiting == waiting_line(last)
+}
+
+// The record has this lottery's inputs and results. Its entries may be in any order.
+pub spec fn Lottery.is_recorded_in(self, record: Record) -> Bool {
+  record.places == @places
+    and is_permutation(@entries, record.entries)
+    and record.numbers == @numbers
+    and record.ranking == ids_by_rank(@history.ranking)
+    and record.steps == @history.steps
+    and record.winners == seating.winning_ids(@seating.parties)
+    and record.waiting == waiting_line(@seating.parties)
+}
+
+spec fn ids_by_rank(ranked: [RankedParty]) -> [List<Text>] {
+  ranked.map(party => ids_of(party.members))
+}
+
+// A lottery that's loaded from a record is in the state that was saved, down to each party's pick
+// and the pool that it won in. That the audit passes follows from the claims of `record`.
+pub proof fn loads_what_was_saved(drawn: Lottery, saved: Record) {
+  require drawn.is_recorded_in(saved)
+  claim if audit(saved) returns loaded {
+    loaded.is_recorded_in(saved)
+      and loaded.history.ranking == drawn.history.ranking
+      and loaded.seating.parties == drawn.seating.parties
+  }
+
+  if audit(saved) returns loaded {
+    order_of_entries_is_ignored(saved.places, drawn.entries, saved.entries, saved.numbers)
+    order_of_entries_is_ignored(saved.places, loaded.entries, saved.entries, saved.numbers)
+    has_one_draw(loaded.history.ranking, drawn.history.ranking, saved.entries, saved.numbers)
+  }
+}
+
+// Two records with the same inputs and withdrawals can't both pass, unless all of their results are
+// the same too. So a record with an altered result is refused.
+pub proof fn only_one_result_passes(a: Record, b: Record) {
+  require a.places == b.places, is_permutation(a.entries, b.entries), a.numbers == b.numbers
+  require a.steps.map(step => step.withdrawn) == b.steps.map(step => step.withdrawn)
+  claim if audit(a) returns _ and audit(b) returns _ {
+    a.ranking == b.ranking
+      and a.steps == b.steps
+      and a.winners == b.winners
+      and a.waiting == b.waiting
+  }
+
+  if a.is_true() and b.is_true() { has_one_true_result(a, b) }
 }

@@ -5,7 +5,7 @@
 
 pub module
 
-part audit, rules, proofs/draw, proofs/outcome, proofs/promoted, proofs/waiting
+part audit, rules, proofs/audit, proofs/draw, proofs/outcome, proofs/promoted, proofs/waiting
 
 import ./account
 import ./history { History, are_true_steps, parties_after }

@@ -89,3 +89,47 @@ proof fn order_of_ids_is_ignored(members: [Entry], ids: [Text], listed: [Text]) 
 
   filter_same(members, member => not ids.has(member.id), member => not listed.has(member.id))
 }
+
+pub proof fn has_one_true_step(
+  one: Step,
+  other: Step,
+  earlier: [Step],
+  ranked: [RankedParty],
+  places: Places,
+) {
+  require is_true_step(one, earlier, ranked, places), is_true_step(other, earlier, ranked, places)
+  require earlier.size == 0
+    or one.withdrawn == other.withdrawn
+    or lists_in_order(one.withdrawn, other.withdrawn)
+  claim one == other
+
+  unfold is_true_step(one, earlier, ranked, places)
+  unfold is_true_step(other, earlier, ranked, places)
+  same_members_sorted(one.withdrawn, other.withdrawn, (a, b) => a < b)
+  before = after_leaving(parties_after(earlier, ranked, places), one.withdrawn)
+  prove every index, round in one.rounds { round == other.rounds[index] } by {
+    offer = seating.offer_in(after_rounds(before, places, index), places, index)
+    seating.has_one_record(offer, round, other.rounds[index])
+  }
+}
+
+pub proof fn has_one_true_course(
+  one: [Step],
+  other: [Step],
+  ranked: [RankedParty],
+  places: Places,
+) {
+  require are_true_steps(one, ranked, places), are_true_steps(other, ranked, places)
+  require one.size == other.size, every at, step in one { step.withdrawn == other[at].withdrawn }
+  claim one == other
+
+  if one.size > 0 {
+    last = one.size - 1
+    prove every at in 0..last {
+      one[..last][..at] == one[..at] and other[..last][..at] == other[..at]
+    }
+
+    has_one_true_course(one[..last], other[..last], ranked, places)
+    has_one_true_step(one[last], other[last], one[..last], ranked, places)
+  }
+}

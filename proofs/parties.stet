@@ -157,3 +157,33 @@ proof fn lies_within(group: [Entry], party: List<Entry>, parties: [List<Entry>],
 
   unfold is_connected(group)
 }
+
+pub proof fn joins_up_again(parties: [List<Entry>], entries: [Entry]) {
+  require has_rising_ids(entries), share_out(parties, entries), are_separate(parties)
+  require every members in parties { has_rising_ids(members) }
+  claim is_permutation(parties.flat_map(members => members), entries)
+
+  joined = parties.flat_map(members => members)
+  prove every entry in joined + entries { joined.count_of(entry) == entries.count_of(entry) } by {
+    is_in_one_party(parties, entry)
+    is_listed_once(entries, entry)
+  }
+}
+
+proof fn is_listed_once(entries: [Entry], entry: Entry) {
+  require has_rising_ids(entries)
+  claim entries.count_of(entry) == if entries.has(entry) { 1 } else { 0 }
+
+  if entries.size > 0 { is_listed_once(entries[..entries.size - 1], entry) }
+}
+
+proof fn is_in_one_party(parties: [List<Entry>], entry: Entry) {
+  require are_separate(parties), every members in parties { has_rising_ids(members) }
+  claim parties.flat_map(members => members).count_of(entry)
+    == if parties.any(members => members.has(entry)) { 1 } else { 0 }
+
+  if parties.last() is some(last) {
+    is_in_one_party(parties[..parties.size - 1], entry)
+    is_listed_once(last, entry)
+  }
+}

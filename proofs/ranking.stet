@@ -117,3 +117,11 @@ proof fn low_numbers_are_used(weights: [Int], numbers: RandomNumbers, count: Int
     }
   }
 }
+
+pub proof fn has_one_ranking(one: [Drawn], other: [Drawn], weights: [Int], numbers: RandomNumbers) {
+  require is_the_ranking(one, weights, numbers), is_the_ranking(other, weights, numbers)
+  claim one == other
+
+  prove one.size == other.size
+  prove every at, drawn in one { drawn.pick.number_index == other[at].pick.number_index }
+}

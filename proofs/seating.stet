@@ -142,3 +142,14 @@ proof fn open_round_comes_last(seats: Seating, before: [Party]) {
 
   unfold seats.puts_reserves_first(before)
 }
+
+pub proof fn has_one_record(offer: Offer, one: Round, other: Round) {
+  require offer.is_recorded_in(one), offer.is_recorded_in(other)
+  claim one == other
+
+  unfold offer.is_recorded_in(one)
+  unfold offer.is_recorded_in(other)
+  prove every award in one.awards { other.awards.has(award) }
+  prove every award in other.awards { one.awards.has(award) }
+  same_members_sorted(one.awards, other.awards, (a, b) => a.rank < b.rank)
+}
