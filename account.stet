@@ -34,7 +34,7 @@ pub fn explain(
   places: ProofOnly<Places>,
   id: Str,
   at: Size,
-  waiting_ahead: Int,
+  waiting_ahead: Size,
 ) -> Account {
   proved require are_true_steps(past.steps, past.ranking, places) and past.party_of.get(id) == at
   spec won_in = parties_after(past.steps, past.ranking, places)[at].won_in
@@ -173,7 +173,8 @@ Account is Shown {
 }
 
 fn describe_pick(pick: Pick) -> Text {
-  last_ticket = pick.first_ticket + (pick.weight - 1)
+  // A caller can print an Account of their own making, whose numbers needn't add up to an Int.
+  last_ticket = i128(pick.first_ticket) + (pick.weight - 1)
   held = if pick.weight == 1 {
     "ticket {pick.first_ticket}"
   } else {

@@ -9,8 +9,8 @@ pub type Drum { leaves: Size, totals: List<Int> }
   claim @leaves >= 1 and @totals.size == 2 * @leaves and every total in @totals { total >= 0 }
   claim is_power_of_two(@leaves) and every node in 1..@leaves { adds_up(@totals, node) }
 
-// The weights have to add up to an Int.
 pub fn Drum.new(weights: [Weight]) -> Drum {
+  proved require weights.sum() <= Int.max_value()
   claim every holder: Int { result.tickets_of(holder) == (weights.get(holder) else 0) }
   claim result.tickets().size >= weights.size
 
@@ -23,7 +23,14 @@ pub fn Drum.new(weights: [Weight]) -> Drum {
 
   var totals = List.filled(2 * leaves, 0)
   for holder, weight in weights { totals[leaves + holder] = weight }
-  for node in reverse 1..leaves { totals[node] = totals[2 * node] + totals[2 * node + 1] }
+  prove totals[leaves..leaves + weights.size] == weights
+  prove totals[leaves + weights.size..].sum() == 0
+  for node in reverse 1..leaves {
+    // The nodes that have no parent yet hold all of the tickets between them.
+    invariant totals[node..2 * node].sum() == weights.sum()
+
+    totals[node] = totals[2 * node] + totals[2 * node + 1]
+  }
 
   Drum { leaves, totals }
 }
@@ -71,6 +78,7 @@ pub fn Drum.remove_holder_of(edit self, ticket: Int) -> Holder {
   @totals[node] = 0
   while node > 1 {
     invariant every other in 1..@leaves { other == node / 2 or adds_up(@totals, other) }
+    invariant every other, total in @totals { total <= old @totals[other] }
 
     node /= 2
     @totals[node] = @totals[2 * node] + @totals[2 * node + 1]

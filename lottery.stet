@@ -5,6 +5,10 @@
 
 pub module
 
+// Claims only cover the calls that return, so this rules out an overflow or a bad index in any
+// call.
+must only panic explicitly
+
 part audit, rules, proofs/audit, proofs/draw, proofs/outcome, proofs/promoted, proofs/waiting
 
 import ./account
@@ -225,6 +229,7 @@ pub fn Lottery.withdraw(edit self, ids: [Text]) -> List<Text> fails WithdrawErro
 
 fn remove_all(edit seats: Seating, party_of: Map<Text, Size>, ids: [Text]) {
   proved require leads_to(party_of, seats.parties)
+  proved require every id in ids { party_of.get(id) is some(at) and at < seats.parties.size }
   claim seats.has_same_quotas(old seats) and seats.parties == after_leaving(old seats.parties, ids)
 
   proof nobody_leaves(seats.parties, ids[..0])
@@ -285,7 +290,7 @@ pub fn Lottery.accounts(self) -> List<Account> {
   claim result.map(told => told.id) == @ranked().flat_map(party => ids_of(party.members))
   claim every told in result { @bears_out(told) }
 
-  var all = List<Account>(), waiting_ahead = 0
+  var all = List<Account>(), waiting_ahead: Size = 0
   for at, party in @history.ranking {
     spec above = @history.ranking[..at].flat_map(each => ids_of(each.members))
 

@@ -76,6 +76,7 @@ fn party_labels(entries: [Entry]) -> List<Size> fails DrawError {
 
   var positions = Map<Str, Size>()
   for at, entry in entries {
+    invariant positions.size == at
     invariant every id, position in positions { position < at and entries[position].id == id }
     invariant every done in 0..at { positions.get(entries[done].id) == done }
 

@@ -183,6 +183,8 @@ fn Seating.hold_round(edit self, quota: Size) -> Round {
 
 // A reserve can have less room than it has unfilled places, if open winners were given those.
 fn Seating.room_in(self, quota: Size) -> Int {
+  require quota < @quotas.size
+
   min(@quotas[quota].places - @quotas[quota].taken, @free)
 }
 

@@ -1,5 +1,5 @@
 import lottery { AuditError, DrawError, Entry, Lottery, RandomNumbers, WithdrawError }
-import ./helpers { linked, single, with_local }
+import ./helpers { draw_in_id_order, linked, single, with_local }
 
 fn told(drawn: Lottery, id: Str) -> Text {
   "{drawn.account_of(id) else panic("the test entered {id}")}"
@@ -42,6 +42,13 @@ test "an account reads as a few lines of English" {
     After withdrawal 1, for open places: won.
     It has an open place.
     """
+}
+
+test "an account with impossible numbers can still be printed" {
+  drawn = draw_in_id_order(with_local(1, 0), [Entry { id: "ann", weight: 2 }])
+  var account = drawn.account_of("ann") else panic("ann was entered")
+  account.pick.first_ticket = Int.max_value()
+  expect "{account}".contains("tickets 9223372036854775807 to 9223372036854775808 ")
 }
 
 fn draw_message(error: DrawError) -> Text { "{error}" }
