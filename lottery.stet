@@ -71,6 +71,7 @@ pub type Lottery {
 // Ranks the parties, fills each reserve and then the open places, and keeps the rest waiting.
 pub fn draw(places: Places, entries: [Entry], numbers: RandomNumbers) -> Lottery fails DrawError {
   claim succeeds == can_draw(places, entries, numbers)
+  claim if are_sound(places, entries) and has_low_numbers(entries, numbers) { succeeds }
   claim if succeeds {
     result.places == places
       and result.numbers == numbers
@@ -103,6 +104,7 @@ pub fn draw(places: Places, entries: [Entry], numbers: RandomNumbers) -> Lottery
 fn draw_sorted(places: Places, sorted: [Entry], numbers: RandomNumbers) -> Lottery fails DrawError {
   proved require parties.has_rising_ids(sorted)
   claim succeeds == can_draw(places, sorted, numbers)
+  claim if are_sound(places, sorted) and has_low_numbers(sorted, numbers) { succeeds }
   claim if succeeds {
     result.places == places and result.entries == sorted and result.numbers == numbers
   }
@@ -137,6 +139,7 @@ fn draw_sorted(places: Places, sorted: [Entry], numbers: RandomNumbers) -> Lotte
 fn rank_parties(sorted: [Entry], numbers: RandomNumbers) -> List<RankedParty> fails DrawError {
   proved require parties.has_rising_ids(sorted)
   claim succeeds == (parties.has_known_links(sorted) and has_enough_numbers(sorted, numbers))
+  claim if parties.has_known_links(sorted) and has_low_numbers(sorted, numbers) { succeeds }
   claim if succeeds { is_the_draw(result, sorted, numbers) }
   claim if succeeds { ranks_everyone(result, sorted) }
 
@@ -144,6 +147,7 @@ fn rank_parties(sorted: [Entry], numbers: RandomNumbers) -> List<RankedParty> fa
   weights = groups.map(members => parties.party_weight(members))
   prove weights == weights_of(groups)
   proof any_lineup_decides(groups, sorted, numbers)
+  proof low_numbers_rank_the_parties(groups, sorted, numbers)
 
   drawn = ranking.rank(weights, numbers)
   ranked = drawn.map(each => RankedParty { members: groups[each.party], pick: each.pick })

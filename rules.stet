@@ -5,10 +5,20 @@ part of lottery
 
 // Whether a draw can be held. Each way for this to be false has its own DrawError.
 pub spec fn can_draw(places: Places, entries: [Entry], numbers: RandomNumbers) -> Bool {
+  are_sound(places, entries) and has_enough_numbers(entries, numbers)
+}
+
+pub spec fn are_sound(places: Places, entries: [Entry]) -> Bool {
   entries.all_distinct(entry => entry.id)
     and inputs.has_sound_reserves(places, entries)
     and parties.has_known_links(entries)
-    and has_enough_numbers(entries, numbers)
+}
+
+// The numbers are in range, and for each entry there's one that's too low ever to be skipped.
+pub spec fn has_low_numbers(entries: [Entry], numbers: RandomNumbers) -> Bool {
+  tickets = entries.sum(entry => entry.weight)
+  (every number in numbers.values { 0 <= number < numbers.below })
+    and numbers.values.count(number => number <= numbers.below - tickets) >= entries.size
 }
 
 spec fn has_enough_numbers(entries: [Entry], numbers: RandomNumbers) -> Bool {

@@ -10,6 +10,8 @@ proof fn order_of_entries_is_ignored(
 ) {
   require is_permutation(a, b)
   claim can_draw(places, a, numbers) == can_draw(places, b, numbers)
+  claim are_sound(places, a) == are_sound(places, b)
+  claim has_low_numbers(a, numbers) == has_low_numbers(b, numbers)
   claim every ranked: List<RankedParty> {
     is_the_draw(ranked, a, numbers) == is_the_draw(ranked, b, numbers)
   }
@@ -57,4 +59,36 @@ proof fn nobody_had_won(seats: Seating, before: [Party]) {
   claim seats.passes_over_fairly([]) and seats.puts_reserves_first([])
 
   prove seating.places_won_in(before, seats.places.reserves.size) == 0
+}
+
+proof fn low_numbers_rank_the_parties(
+  lineup: [List<Entry>],
+  entries: [Entry],
+  numbers: RandomNumbers,
+) {
+  require parties.has_rising_ids(entries), are_the_parties(lineup, entries)
+  claim if has_low_numbers(entries, numbers) { ranking.can_rank(weights_of(lineup), numbers) }
+
+  if has_low_numbers(entries, numbers) {
+    parties.joins_up_again(lineup, entries)
+    linking_adds_no_tickets(lineup)
+    permutation_sum(lineup.flat_map(members => members), entries, entry => entry.weight)
+    prove weights_of(lineup).sum() <= entries.sum(entry => entry.weight)
+      and lineup.size <= entries.size
+    ranking.low_numbers_are_enough(weights_of(lineup), numbers)
+  }
+}
+
+proof fn linking_adds_no_tickets(lineup: [List<Entry>]) {
+  require every members in lineup { members.size > 0 }
+
+  spec everyone = lineup.flat_map(members => members)
+
+  claim lineup.size <= everyone.size
+    and weights_of(lineup).sum() <= everyone.sum(entry => entry.weight)
+
+  if lineup.last() is some(last) {
+    linking_adds_no_tickets(lineup[..lineup.size - 1])
+    prove parties.lowest_weight(last) <= last[0].weight <= last.sum(entry => entry.weight)
+  }
 }
