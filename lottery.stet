@@ -252,8 +252,10 @@ pub fn Lottery.winners(self) -> List<Text> {
   claim result.size <= @places.total and result.size + @free_places() == @places.total
   claim every id: Text { result.has(id) == is_winner(@seating.parties, id) }
   claim result == seating.winning_ids(@seating.parties) and result.all_distinct(id => id)
+  claim every id in result { parties.has_id(@entries, id) }
 
   proof nobody_wins_twice(self)
+  proof only_withdrawal_removes_an_entry(self)
   @seating.winners()
 }
 

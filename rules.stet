@@ -109,6 +109,18 @@ pub spec fn line_without(line: [List<Text>], left: [Text], won: [Text]) -> [List
     .filter(party => party.size > 0)
 }
 
+// Those who win or wait are exactly those who entered and haven't withdrawn.
+pub proof fn only_withdrawal_removes_an_entry(drawn: Lottery) {
+  claim every id: Text {
+    drawn.has_id(id)
+      == (parties.has_id(drawn.entries, id)
+        and not history.withdrawn_in(drawn.history.steps).has(id))
+  }
+
+  unfold ranks_everyone(drawn.history.ranking, drawn.entries)
+  history.members_are_those_left(drawn.history.steps, drawn.history.ranking, drawn.places)
+}
+
 // This holds after the draw, and after any withdrawals.
 pub proof fn linked_entries_share_their_outcome(drawn: Lottery, a: Entry, b: Entry) {
   require drawn.has_entry(a), drawn.has_entry(b), a.links.has(b.id)
