@@ -82,7 +82,6 @@ fn turns_of(past: History, places: ProofOnly<Places>, id: Str, at: Size) -> List
   eligible_from = past.steps[0].rounds.map(round => first_eligible_step(past, members, round.pool))
 
   var turns = List<Turn>()
-  proof nothing_is_told_yet(past, places, id, at)
   for step in 0..past.steps_entered(id) {
     invariant is_told_up_to(turns, past, places, id, at, step, 0)
 
@@ -117,11 +116,8 @@ fn turns_of(past: History, places: ProofOnly<Places>, id: Str, at: Size) -> List
 
       proof tells_of_a_miss(told, turns, past, places, id, at, step, index)
     }
-
-    proof tells_of_a_step(turns, past, places, id, at, step)
   }
 
-  proof tells_of_every_step(turns, past, places, id, at, past.steps_entered(id))
   turns
 }
 
@@ -152,10 +148,7 @@ fn turn_in(round: Round, rank: Int, offer: ProofOnly<Offer>) -> (Bool, Int) {
       proof room_is_passed_down(offer, rank - 1, next.rank - 1)
       (next.rank == rank, next.room)
     }
-    none => {
-      proof room_is_passed_down(offer, rank - 1, offer.parties.size)
-      (false, round.room_left)
-    }
+    none => (false, round.room_left)
   }
 }
 

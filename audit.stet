@@ -43,7 +43,7 @@ pub fn Lottery.record(self) -> Record {
 
   entries = @ranked().flat_map(party => party.members).sorted_by(entry => entry.id[..])
   proof sorts_back(self, @history.ranking.flat_map(party => party.members), entries)
-  record = Record {
+  Record {
     places: @places,
     entries,
     numbers: @numbers,
@@ -52,9 +52,6 @@ pub fn Lottery.record(self) -> Record {
     winners: @winners(),
     waiting: @waiting(),
   }
-
-  proof record_is_true(self, record)
-  record
 }
 
 fn Lottery.ranked_ids(self) -> List<List<Text>> {
@@ -81,10 +78,7 @@ pub fn audit(record: Record) -> Lottery fails AuditError {
 
   if record.steps.is_empty() { fail :wrong_step(0) }
   for step, recorded in record.steps {
-    invariant drawn.places == start.places
-      and drawn.entries == start.entries
-      and drawn.numbers == start.numbers
-    invariant drawn.history.ranking == start.history.ranking
+    // The lottery has taken just the recorded steps so far, and step 0 is the draw itself.
     invariant drawn.history.steps.size == max(step, 1)
       and drawn.history.steps[..step] == record.steps[..step]
 

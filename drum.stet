@@ -15,16 +15,11 @@ pub fn Drum.new(weights: [Weight]) -> Drum {
   claim result.tickets().size >= weights.size
 
   var leaves = 1
-  while leaves < weights.size {
-    invariant is_power_of_two(leaves)
-
-    leaves *= 2
-  }
+  while leaves < weights.size { leaves *= 2 }
 
   var totals = List.filled(2 * leaves, 0)
   for holder, weight in weights { totals[leaves + holder] = weight }
   prove totals[leaves..leaves + weights.size] == weights
-  prove totals[leaves + weights.size..].sum() == 0
   for node in reverse 1..leaves {
     // The nodes that have no parent yet hold all of the tickets between them.
     invariant totals[node..2 * node].sum() == weights.sum()

@@ -125,7 +125,6 @@ fn draw_sorted(places: Places, sorted: [Entry], numbers: RandomNumbers) -> Lotte
   rounds = seats.fill()
   proof nobody_had_won(seats, unseated)
   proof history.starts_truly(Step { withdrawn: [], rounds }, unseated, ranked, places)
-  prove seats.parties.map(party => party.members) == ranked.map(party => party.members)
 
   Lottery {
     places,
@@ -145,7 +144,6 @@ fn rank_parties(sorted: [Entry], numbers: RandomNumbers) -> List<RankedParty> fa
 
   groups = parties.form_parties(sorted)
   weights = groups.map(members => parties.party_weight(members))
-  prove weights == weights_of(groups)
   proof any_lineup_decides(groups, sorted, numbers)
   proof low_numbers_rank_the_parties(groups, sorted, numbers)
 
@@ -200,7 +198,6 @@ pub fn Lottery.withdraw(edit self, ids: [Text]) -> List<Text> fails WithdrawErro
   }
 
   if ids.is_empty() {
-    proof nobody_leaves(@seating.parties, ids)
     proof line_is_kept(@seating.parties, @seating.parties, ids, @winners())
     return []
   }
@@ -238,7 +235,7 @@ fn remove_all(edit seats: Seating, party_of: Map<Text, Size>, ids: [Text]) {
 
   proof nobody_leaves(seats.parties, ids[..0])
   for done, id in ids {
-    invariant seats.has_same_quotas(old seats)
+    // Taking them out one at a time comes to the same as all of them leaving at once.
     invariant seats.parties == after_leaving(old seats.parties, ids[..done])
 
     spec before = seats.parties
@@ -305,7 +302,6 @@ pub fn Lottery.accounts(self) -> List<Account> {
 
     for done, member in party.members {
       invariant all.map(told => told.id) == above + ids_of(party.members[..done])
-      invariant every told in all { @bears_out(told) }
 
       all.push(account.explain(@history, proof_only(@places), member.id, at, waiting_ahead))
       proof outcome_is_true(self, all[all.size - 1], at)

@@ -47,7 +47,6 @@ pub fn rank(weights: [Weight], numbers: RandomNumbers) -> List<Drawn> fails Draw
     invariant has_tickets(drum, tickets_after(weights, numbers, number_index))
     invariant ranking.map(drawn => Int(drawn.pick.number_index))
       == numbers_used(weights, numbers, number_index)
-    invariant every drawn in ranking { is_true_pick(drawn, weights, numbers) }
 
     spec tickets = tickets_after(weights, numbers, number_index)
     proof padding_adds_nothing(drum.tickets(), tickets)
@@ -64,7 +63,6 @@ pub fn rank(weights: [Weight], numbers: RandomNumbers) -> List<Drawn> fails Draw
     ranking.push(Drawn { party, pick })
   }
 
-  proof each_party_uses_one_number(weights, numbers, numbers.values.size)
   if ranking.size < weights.size { fail :too_few_numbers }
   proof pigeonhole_in_range(ranking, drawn => drawn.party, 0, weights.size)
   ranking
@@ -75,9 +73,7 @@ fn has_number_for_each_ticket(weights: [Weight], below: Int) -> Bool {
   claim result == (weights.size == 0 or weights.sum() <= below)
 
   var spare = below
-  for at, weight in weights {
-    invariant spare == below - weights[..at].sum() and (at == 0 or spare >= 0)
-
+  for weight in weights {
     if weight > spare { return false }
     spare -= weight
   }
@@ -109,7 +105,6 @@ pub proof fn chances_follow_the_tickets(tickets: [Int], party: Int, below: Int) 
 
   left = tickets.sum()
   first = tickets[..party].sum()
-  prove 0 <= first and first + tickets[party] <= left
   prove every number in 0..below {
     (party_picked(tickets, number, below) == party)
       == (number < each_ticket * left and first <= number % left < first + tickets[party])

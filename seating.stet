@@ -117,18 +117,16 @@ pub fn Seating.fill(edit self) -> List<Round> {
   claim @parties == after_rounds(old @parties, @places, round_count(@places))
   claim result.size == round_count(@places) and are_true_rounds(result, old @parties, @places)
 
-  proof unfold @passes_over_fairly(@parties)
   var rounds = List<Round>()
   for quota in 0..@quotas.size {
-    invariant @has_same_quotas(old self) and only_promotes(old @parties, @parties)
     invariant @passes_over_fairly(old @parties)
     invariant quota < @quotas.size or @wastes_nothing()
+
+    // The rounds are held in the rules' order, and each one is recorded as it went.
     invariant @parties == after_rounds(old @parties, @places, quota)
     invariant rounds.size == quota and are_true_rounds(rounds, old @parties, @places)
 
-    spec before = self
     rounds.push(@hold_round(quota))
-    proof stays_fair(old @parties, before, self)
   }
 
   proof open_round_comes_last(self, old @parties)

@@ -51,13 +51,6 @@ proof fn has_every_round(past: History, places: Places) {
     step.rounds.size == round_count(places)
       and every index, round in step.rounds { round.pool == pool_in(places, index) }
   }
-
-  prove every at, step in past.steps {
-    step.rounds.size == round_count(places)
-      and every index, round in step.rounds { round.pool == pool_in(places, index) }
-  } by {
-    unfold history.is_true_step(step, past.steps[..at], past.ranking, places)
-  }
 }
 
 proof fn reads_the_round(
@@ -92,11 +85,6 @@ proof fn reads_the_round(
     member => not history.withdrawn_in(so_far).has(member.id),
     member => past.takes_part(member.id, step),
   )
-}
-
-proof fn nothing_is_told_yet(past: History, places: Places, id: Str, at: Int) {
-  require 0 <= at < past.ranking.size
-  claim is_told_up_to([], past, places, id, at, 0, 0)
 }
 
 // `turns` is `told`, with a true turn for this round if it's worth telling.
@@ -141,15 +129,6 @@ proof fn tells_of_a_miss(
       and (offer.room_at(at) <= 0 or not all_qualify(offer.parties[at].members, offer.pool)))
 
   claim is_told_up_to(turns, past, places, id, at, step, index + 1)
-
-  unfold is_told_up_to(told, past, places, id, at, step, index)
-  unfold is_told_up_to(turns, past, places, id, at, step, index + 1)
-  prove won_by(past, places, at, step, index + 1) is none
-  if turns.size > told.size {
-    prove is_true_turn(turns[told.size], past, places, id, at)
-  } else {
-    prove not is_worth_telling(past, places, at, step, index)
-  }
 }
 
 proof fn tells_of_a_win(
@@ -169,10 +148,6 @@ proof fn tells_of_a_win(
   claim are_true_turns(turns, past, places, id, at)
   claim parties_after(past.steps, past.ranking, places)[at].won_in is some(won) and won == index
 
-  unfold is_told_up_to(told, past, places, id, at, step, index)
-  unfold are_true_turns(turns, past, places, id, at)
-  prove is_true_turn(turns[told.size], past, places, id, at)
-  prove won_by(past, places, at, step, index + 1) is some(won) and won == index
   keeps_its_places(past, places, at, step, index + 1, past.steps.size, 0)
   prove every later in step..past.steps.size {
     every round in 0..round_count(places) {
@@ -186,10 +161,6 @@ proof fn tells_of_a_win(
 proof fn steps_follow_on(past: History, places: Places, at: Int, step: Int) {
   require 0 <= at < past.ranking.size, 0 <= step < past.steps.size
   claim won_by(past, places, at, step + 1, 0) == won_by(past, places, at, step, round_count(places))
-
-  prove past.steps[..step + 1][..step] == past.steps[..step]
-  prove parties_after(past.steps[..step + 1], past.ranking, places)
-    == past.offer_at(places, step, round_count(places)).parties
 }
 
 proof fn keeps_its_places(
@@ -217,41 +188,6 @@ proof fn keeps_its_places(
       keeps_its_places(past, places, at, step, index, later, round - 1)
     }
   }
-}
-
-proof fn tells_of_a_step(
-  turns: [Turn],
-  past: History,
-  places: Places,
-  id: Str,
-  at: Int,
-  step: Int,
-) {
-  require 0 <= at < past.ranking.size, 0 <= step < past.steps.size
-  require is_told_up_to(turns, past, places, id, at, step, round_count(places))
-  claim is_told_up_to(turns, past, places, id, at, step + 1, 0)
-
-  steps_follow_on(past, places, at, step)
-}
-
-proof fn tells_of_every_step(
-  turns: [Turn],
-  past: History,
-  places: Places,
-  id: Str,
-  at: Int,
-  entered: Int,
-) {
-  require 0 <= at < past.ranking.size,
-    0 <= entered,
-    is_told_up_to(turns, past, places, id, at, entered, 0)
-  require every step in entered..past.steps.size { not past.takes_part(id, step) }
-  claim are_true_turns(turns, past, places, id, at)
-    and every turn in turns { turn.decision is not :seated }
-  claim entered != past.steps.size
-    or parties_after(past.steps, past.ranking, places)[at].won_in is none
-
-  unfold is_told_up_to(turns, past, places, id, at, entered, 0)
 }
 
 proof fn room_is_passed_down(offer: Offer, from: Int, to: Int) {

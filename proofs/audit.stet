@@ -2,14 +2,6 @@
 
 part of lottery
 
-proof fn record_is_true(drawn: Lottery, record: Record) {
-  require drawn.is_recorded_in(record)
-  claim record.is_true()
-
-  order_of_entries_is_ignored(record.places, drawn.entries, record.entries, record.numbers)
-  prove record.follows_from(drawn.history.ranking)
-}
-
 proof fn sorts_back(drawn: Lottery, members: [Entry], sorted: [Entry]) {
   require members == drawn.history.ranking.flat_map(party => party.members)
   require is_permutation(sorted, members)
@@ -19,11 +11,9 @@ proof fn sorts_back(drawn: Lottery, members: [Entry], sorted: [Entry]) {
 
   claim sorted == drawn.entries
 
-  unfold ranks_everyone(drawn.history.ranking, drawn.entries)
   groups = drawn.history.ranking.map(party => party.members)
   flat_map_same(drawn.history.ranking, party => party.members, groups, group => group)
   parties.joins_up_again(groups, drawn.entries)
-  permutation_transitive(sorted, members, drawn.entries)
   permutation_sorted(sorted, drawn.entries, (a, b) => a.id < b.id)
 }
 
@@ -36,8 +26,6 @@ proof fn has_one_draw(
   require is_the_draw(one, entries, numbers), is_the_draw(other, entries, numbers)
   claim one == other
 
-  unfold is_the_draw(one, entries, numbers)
-  unfold is_the_draw(other, entries, numbers)
   prove every lineup: List<List<Entry>> {
     every drawn: List<Drawn> {
       if is_drawn_from(one, lineup, drawn, entries, numbers) { one == other }
@@ -58,14 +46,12 @@ proof fn is_the_only_draw(
   require is_drawn_from(one, lineup, drawn, entries, numbers), is_the_draw(other, entries, numbers)
   claim one == other
 
-  unfold is_the_draw(other, entries, numbers)
   prove every other_lineup: List<List<Entry>> {
     every other_drawn: List<Drawn> {
       if is_drawn_from(other, other_lineup, other_drawn, entries, numbers) { one == other }
     }
   } by {
     parties.has_one_lineup(lineup, other_lineup, entries)
-    ranking.has_one_ranking(drawn, other_drawn, weights_of(lineup), numbers)
   }
 }
 
@@ -78,8 +64,6 @@ proof fn the_ranking_decides(record: Record, ranked: List<RankedParty>) {
   } by {
     has_one_draw(other, ranked, record.entries, record.numbers)
   }
-
-  unfold record.has_true_results()
 }
 
 proof fn true_step_can_be_made(drawn: Lottery, steps: [Step], at: Int) {
@@ -87,8 +71,6 @@ proof fn true_step_can_be_made(drawn: Lottery, steps: [Step], at: Int) {
   claim if are_true_steps(steps, drawn.history.ranking, drawn.places) {
     steps[at].withdrawn.size > 0 and every id in steps[at].withdrawn { drawn.has_id(id) }
   }
-
-  unfold history.is_true_step(steps[at], steps[..at], drawn.history.ranking, drawn.places)
 }
 
 proof fn true_step_comes_out(drawn: Lottery, steps: [Step], at: Int) {
@@ -130,6 +112,4 @@ proof fn has_one_true_result(a: Record, b: Record) {
     the_ranking_decides(b, ranked)
     history.has_one_true_course(a.steps, b.steps, ranked, a.places)
   }
-
-  unfold a.has_true_results()
 }

@@ -17,9 +17,7 @@ proof fn order_of_entries_is_ignored(
   }
 
   permutation_distinct(a, b, entry => entry.id)
-  permutation_has_same_items(a, b)
   prove every lineup: List<List<Entry>> { are_the_parties(lineup, a) == are_the_parties(lineup, b) }
-  prove has_enough_numbers(a, numbers) == has_enough_numbers(b, numbers)
 }
 
 proof fn any_lineup_decides(lineup: List<List<Entry>>, entries: [Entry], numbers: RandomNumbers) {
@@ -57,8 +55,6 @@ proof fn nobody_had_won(seats: Seating, before: [Party]) {
   require every party in before { party.won_in is none }
   require seats.passes_over_fairly(before), seats.puts_reserves_first(before)
   claim seats.passes_over_fairly([]) and seats.puts_reserves_first([])
-
-  prove seating.places_won_in(before, seats.places.reserves.size) == 0
 }
 
 proof fn low_numbers_rank_the_parties(

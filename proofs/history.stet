@@ -10,9 +10,7 @@ pub proof fn starts_truly(step: Step, before: [Party], ranked: [RankedParty], pl
   claim are_true_steps([step], ranked, places)
   claim parties_after([step], ranked, places) == after_rounds(before, places, round_count(places))
 
-  prove parties_after([], ranked, places) == before
   prove after_leaving(before, step.withdrawn) == before
-  prove is_true_step(step, [], ranked, places)
 }
 
 pub proof fn goes_on_truly(
@@ -45,7 +43,6 @@ pub proof fn goes_on_truly(
 
   prove after_leaving(before, ids) == after_leaving(before, step.withdrawn)
   prove is_true_step(step, earlier, ranked, places)
-  prove every at in 0..=earlier.size { (earlier + [step])[..at] == earlier[..at] }
 }
 
 pub proof fn members_are_those_left(steps: [Step], ranked: [RankedParty], places: Places) {
@@ -86,8 +83,6 @@ pub proof fn knows_who_is_left(past: History, places: Places) {
 proof fn order_of_ids_is_ignored(members: [Entry], ids: [Text], listed: [Text]) {
   require lists_in_order(listed, ids)
   claim staying(members, ids) == staying(members, listed)
-
-  filter_same(members, member => not ids.has(member.id), member => not listed.has(member.id))
 }
 
 pub proof fn has_one_true_step(
@@ -103,8 +98,6 @@ pub proof fn has_one_true_step(
     or lists_in_order(one.withdrawn, other.withdrawn)
   claim one == other
 
-  unfold is_true_step(one, earlier, ranked, places)
-  unfold is_true_step(other, earlier, ranked, places)
   same_members_sorted(one.withdrawn, other.withdrawn, (a, b) => a < b)
   before = after_leaving(parties_after(earlier, ranked, places), one.withdrawn)
   prove every index, round in one.rounds { round == other.rounds[index] } by {
@@ -125,9 +118,6 @@ pub proof fn has_one_true_course(
 
   if one.size > 0 {
     last = one.size - 1
-    prove every at in 0..last {
-      one[..last][..at] == one[..at] and other[..last][..at] == other[..at]
-    }
 
     has_one_true_course(one[..last], other[..last], ranked, places)
     has_one_true_step(one[last], other[last], one[..last], ranked, places)

@@ -48,6 +48,4 @@ proof fn position_counts_those_ahead(ranked: [Party], at: Int) {
   require 0 <= at < ranked.size, ranked[at].waits()
   claim waiting_line(ranked).get(ranked[..at].count(party => party.waits())) is some(ids)
     and ids == ids_of(ranked[at].members)
-
-  filter_join(ranked[..at + 1], ranked[at + 1..], party => party.waits())
 }

@@ -120,7 +120,6 @@ pub proof fn has_one_lineup(one: [List<Entry>], other: [List<Entry>], entries: [
   claim one == other
 
   prove every members in one { other.has(members) } by { is_in_both(members, one, other, entries) }
-  prove every members in other { one.has(members) } by { is_in_both(members, other, one, entries) }
 
   same_members_sorted(one, other, (a, b) => a.size > 0 and b.size > 0 and a[0].id < b[0].id)
 }
@@ -154,8 +153,6 @@ proof fn lies_within(group: [Entry], party: List<Entry>, parties: [List<Entry>],
   claim every member in group { party.has(member) }
 
   prove Side { entries: party }.breaks_no_link(group)
-
-  unfold is_connected(group)
 }
 
 pub proof fn joins_up_again(parties: [List<Entry>], entries: [Entry]) {
@@ -166,7 +163,6 @@ pub proof fn joins_up_again(parties: [List<Entry>], entries: [Entry]) {
   joined = parties.flat_map(members => members)
   prove every entry in joined + entries { joined.count_of(entry) == entries.count_of(entry) } by {
     is_in_one_party(parties, entry)
-    is_listed_once(entries, entry)
   }
 }
 

@@ -15,13 +15,11 @@ proof fn nobody_is_there_twice(drawn: Lottery, ids: [Text]) {
   claim has_each_id_once(drawn.seating.parties)
     and has_each_id_once(after_leaving(drawn.seating.parties, ids))
 
-  unfold ranks_everyone(drawn.history.ranking, drawn.entries)
   history.members_are_those_left(drawn.history.steps, drawn.history.ranking, drawn.places)
   prove every at, party in drawn.seating.parties {
     parties.has_rising_ids(party.members) and parties.has_rising_ids(staying(party.members, ids))
   } by {
     stays_in_order(drawn.history.ranking[at].members, history.withdrawn_in(drawn.history.steps))
-    stays_in_order(party.members, ids)
   }
 }
 
@@ -127,7 +125,6 @@ proof fn promotes_the_new_winners(
 
   nobody_is_there_twice(drawn, ids)
   rounds_award_their_winners(rounds, left, drawn.places)
-  prove promoted == rounds.flat_map(round => awarded_in(round))
   prove every id: Text {
     if is_winner(after, id) { is_winner(left, id) == is_winner(drawn.seating.parties, id) }
   }

@@ -13,8 +13,6 @@ proof fn padding_adds_nothing(padded: [Int], tickets: [Int]) {
   require is_padded(padded, tickets)
   claim padded[..tickets.size] == tickets and padded.sum() == tickets.sum()
   claim every end in 0..=tickets.size { padded[..end] == tickets[..end] }
-
-  sum_bounds(padded[tickets.size..], held => held, 0, 0)
 }
 
 proof fn has_one_holder(tickets: [Int], ticket: Int, party: Int) {
@@ -76,7 +74,6 @@ proof fn counts_remainders(left: Int, first: Int, held: Int, laps: Int, rest: In
 
   if rest > 0 {
     counts_remainders(left, first, held, laps, rest - 1)
-    prove (laps * left + rest - 1) % left == rest - 1
   } else {
     if laps > 0 { counts_remainders(left, first, held, laps - 1, left) }
   }
@@ -87,14 +84,7 @@ proof fn every_ticket_is_held(tickets: [Int], ticket: Int) {
   claim any party in 0..tickets.size { holds(tickets, party, ticket) }
 
   last = tickets.size - 1
-  if ticket < tickets[..last].sum() {
-    every_ticket_is_held(tickets[..last], ticket)
-    prove every party in 0..last {
-      holds(tickets[..last], party, ticket) == holds(tickets, party, ticket)
-    }
-  } else {
-    prove holds(tickets, last, ticket)
-  }
+  if ticket < tickets[..last].sum() { every_ticket_is_held(tickets[..last], ticket) }
 }
 
 proof fn low_numbers_are_used(weights: [Int], numbers: RandomNumbers, count: Int) {
@@ -112,7 +102,6 @@ proof fn low_numbers_are_used(weights: [Int], numbers: RandomNumbers, count: Int
     tickets = tickets_after(weights, numbers, count - 1)
     prove tickets.sum() <= weights.sum()
     if tickets.count(held => held > 0) > 0 {
-      prove tickets.sum() > 0
       every_ticket_is_held(tickets, numbers.values[count - 1] % tickets.sum())
     }
   }
@@ -121,7 +110,4 @@ proof fn low_numbers_are_used(weights: [Int], numbers: RandomNumbers, count: Int
 pub proof fn has_one_ranking(one: [Drawn], other: [Drawn], weights: [Int], numbers: RandomNumbers) {
   require is_the_ranking(one, weights, numbers), is_the_ranking(other, weights, numbers)
   claim one == other
-
-  prove one.size == other.size
-  prove every at, drawn in one { drawn.pick.number_index == other[at].pick.number_index }
 }

@@ -22,14 +22,6 @@ proof fn passes_by(offer: Offer, from: Int, to: Int) {
   if from < to { passes_by(offer, from, to - 1) }
 }
 
-proof fn room_never_grows(offer: Offer, from: Int, to: Int) {
-  require 0 <= from <= to <= offer.parties.size
-  decreases to
-  claim offer.room_at(to) <= offer.room_at(from)
-
-  if from < to { room_never_grows(offer, from, to - 1) }
-}
-
 proof fn room_goes_to_winners(offer: Offer, index: Size, end: Int) {
   require 0 <= end <= offer.parties.size
   decreases end
@@ -58,32 +50,16 @@ proof fn round_is_fair(before: Seating, after: Seating, quota: Size) {
 
   prove every at in 0..after.parties.size {
     after.room_on_reaching(before, quota, at) == offer.room_at(at)
-  } by {
-    room_goes_to_winners(offer, quota, at)
   }
 
   prove every low in 0..=after.parties.size {
     every high in 0..low { offer.room_at(low) <= offer.room_at(high) }
-  } by {
-    room_never_grows(offer, high, low)
   }
-}
-
-proof fn stays_fair(start: [Party], before: Seating, after: Seating) {
-  require before.passes_over_fairly(start), after.passes_over_fairly(before.parties)
-  require after.has_same_quotas(before), only_promotes(before.parties, after.parties)
-  claim after.passes_over_fairly(start)
 }
 
 proof fn leaves_nobody_who_fits(offer: Offer, index: Size) {
   claim every party in offer.taken_up(index) {
     not party.can_take(offer.pool, offer.room_at(offer.parties.size))
-  }
-
-  prove every at in 0..offer.parties.size {
-    offer.room_at(offer.parties.size) <= offer.room_at(at)
-  } by {
-    room_never_grows(offer, at, offer.parties.size)
   }
 }
 
@@ -99,7 +75,6 @@ proof fn reserve_stays_settled(parties: [Party], places: Places, index: Int, cou
   }
 
   offer = offer_in(after_rounds(parties, places, count - 1), places, count - 1)
-  prove after == offer.taken_up(Size(count - 1))
   room_goes_to_winners(offer, Size(count - 1), parties.size)
   if index == count - 1 {
     leaves_nobody_who_fits(offer, Size(index))
@@ -139,17 +114,11 @@ proof fn open_round_comes_last(seats: Seating, before: [Party]) {
   } by {
     reserve_stays_settled(before, places, index, open)
   }
-
-  unfold seats.puts_reserves_first(before)
 }
 
 pub proof fn has_one_record(offer: Offer, one: Round, other: Round) {
   require offer.is_recorded_in(one), offer.is_recorded_in(other)
   claim one == other
 
-  unfold offer.is_recorded_in(one)
-  unfold offer.is_recorded_in(other)
-  prove every award in one.awards { other.awards.has(award) }
-  prove every award in other.awards { one.awards.has(award) }
   same_members_sorted(one.awards, other.awards, (a, b) => a.rank < b.rank)
 }
