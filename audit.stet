@@ -63,6 +63,7 @@ fn Lottery.ranked_ids(self) -> List<List<Text>> {
 // Holds the draw and makes each withdrawal again, and fails unless all of the record's results come
 // out. This is also how to load a saved lottery, which can then take more withdrawals.
 pub fn audit(record: Record) -> Lottery fails AuditError {
+  claim terminates
   claim succeeds == record.is_true()
   claim if succeeds { result.is_recorded_in(record) }
 

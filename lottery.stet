@@ -70,6 +70,7 @@ pub type Lottery {
 
 // Ranks the parties, fills each reserve and then the open places, and keeps the rest waiting.
 pub fn draw(places: Places, entries: [Entry], numbers: RandomNumbers) -> Lottery fails DrawError {
+  claim terminates
   claim succeeds == can_draw(places, entries, numbers)
   claim if are_sound(places, entries) and has_low_numbers(entries, numbers) { succeeds }
   claim if succeeds {
@@ -149,7 +150,7 @@ fn rank_parties(sorted: [Entry], numbers: RandomNumbers) -> List<RankedParty> fa
 
   drawn = ranking.rank(weights, numbers)
   ranked = drawn.map(each => RankedParty { members: groups[each.party], pick: each.pick })
-  proof shows_the_draw(ranked, groups, drawn, sorted, numbers)
+  proof shows_the_draw(ranked, Drawing { lineup: groups, drawn }, sorted, numbers)
   ranked
 }
 
@@ -157,6 +158,7 @@ fn rank_parties(sorted: [Entry], numbers: RandomNumbers) -> List<RankedParty> fa
 // and returns the ids that were promoted. The rest of a party keeps its places or its rank. If an
 // id is refused, nothing changes.
 pub fn Lottery.withdraw(edit self, ids: [Text]) -> List<Text> fails WithdrawError {
+  claim terminates
   claim @places == old @places and @entries == old @entries and @numbers == old @numbers
   claim @ranked() == (old self).ranked()
   claim if fails { identical(self, old self) }

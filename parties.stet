@@ -174,7 +174,15 @@ pub spec fn weights_of(parties: [List<Entry>]) -> [Int] {
 }
 
 pub spec fn lowest_weight(members: [Entry]) -> Int {
-  members.map(member => Int(member.weight)).min() else 1
+  claim every member in members { result <= member.weight }
+  claim members.size == 0 or any member in members { result == member.weight }
+
+  last = members.last() else return 1
+  if members.size == 1 {
+    last.weight
+  } else {
+    min(lowest_weight(members[..members.size - 1]), last.weight)
+  }
 }
 
 pub spec fn has_known_links(entries: [Entry]) -> Bool {

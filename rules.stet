@@ -23,32 +23,36 @@ pub spec fn has_low_numbers(entries: [Entry], numbers: RandomNumbers) -> Bool {
 
 spec fn has_enough_numbers(entries: [Entry], numbers: RandomNumbers) -> Bool {
   opaque
-  any lineup: List<List<Entry>> {
-    are_the_parties(lineup, entries) and ranking.can_rank(weights_of(lineup), numbers)
+  any lineup: Lineup {
+    are_the_parties(lineup.parties, entries)
+      and ranking.can_rank(weights_of(lineup.parties), numbers)
   }
 }
+
+// Unlike a plain list, this can be of any length where `any` or `every` goes over it.
+spec data Lineup { parties: List<List<Entry>> }
 
 // These are the entries' parties, each with its lowest weight, in the order that the numbers give.
 pub spec fn is_the_draw(ranked: [RankedParty], entries: [Entry], numbers: RandomNumbers) -> Bool {
   opaque
-  any lineup: List<List<Entry>> {
-    any drawn: List<Drawn> { is_drawn_from(ranked, lineup, drawn, entries, numbers) }
-  }
+  any way: Drawing { way.gives(ranked, entries, numbers) }
 }
 
-spec fn is_drawn_from(
+// The parties in id order, and the order in which they came out.
+spec data Drawing { lineup: List<List<Entry>>, drawn: List<Drawn> }
+
+spec fn Drawing.gives(
+  self,
   ranked: [RankedParty],
-  lineup: [List<Entry>],
-  drawn: [Drawn],
   entries: [Entry],
   numbers: RandomNumbers,
 ) -> Bool {
-  are_the_parties(lineup, entries)
-    and ranking.can_rank(weights_of(lineup), numbers)
-    and ranking.is_the_ranking(drawn, weights_of(lineup), numbers)
-    and ranked.size == drawn.size
-    and every at, each in drawn {
-      lineup.get(each.party) == ranked[at].members and ranked[at].pick == each.pick
+  are_the_parties(@lineup, entries)
+    and ranking.can_rank(weights_of(@lineup), numbers)
+    and ranking.is_the_ranking(@drawn, weights_of(@lineup), numbers)
+    and ranked.size == @drawn.size
+    and every at, each in @drawn {
+      @lineup.get(each.party) == ranked[at].members and ranked[at].pick == each.pick
     }
 }
 

@@ -26,32 +26,15 @@ proof fn has_one_draw(
   require is_the_draw(one, entries, numbers), is_the_draw(other, entries, numbers)
   claim one == other
 
-  prove every lineup: List<List<Entry>> {
-    every drawn: List<Drawn> {
-      if is_drawn_from(one, lineup, drawn, entries, numbers) { one == other }
+  prove every way: Drawing {
+    every other_way: Drawing {
+      if way.gives(one, entries, numbers) and other_way.gives(other, entries, numbers) {
+        one == other
+      }
     }
   } by {
-    is_the_only_draw(one, lineup, drawn, other, entries, numbers)
-  }
-}
-
-proof fn is_the_only_draw(
-  one: [RankedParty],
-  lineup: [List<Entry>],
-  drawn: [Drawn],
-  other: [RankedParty],
-  entries: [Entry],
-  numbers: RandomNumbers,
-) {
-  require is_drawn_from(one, lineup, drawn, entries, numbers), is_the_draw(other, entries, numbers)
-  claim one == other
-
-  prove every other_lineup: List<List<Entry>> {
-    every other_drawn: List<Drawn> {
-      if is_drawn_from(other, other_lineup, other_drawn, entries, numbers) { one == other }
-    }
-  } by {
-    parties.has_one_lineup(lineup, other_lineup, entries)
+    parties.has_one_lineup(way.lineup, other_way.lineup, entries)
+    ranking.has_one_ranking(way.drawn, other_way.drawn, weights_of(way.lineup), numbers)
   }
 }
 

@@ -17,36 +17,41 @@ proof fn order_of_entries_is_ignored(
   }
 
   permutation_distinct(a, b, entry => entry.id)
-  prove every lineup: List<List<Entry>> { are_the_parties(lineup, a) == are_the_parties(lineup, b) }
+  prove every lineup: Lineup {
+    are_the_parties(lineup.parties, a) == are_the_parties(lineup.parties, b)
+  }
+
+  prove every way: Drawing {
+    are_the_parties(way.lineup, a) == are_the_parties(way.lineup, b)
+  }
 }
 
 proof fn any_lineup_decides(lineup: List<List<Entry>>, entries: [Entry], numbers: RandomNumbers) {
   require are_the_parties(lineup, entries)
   claim has_enough_numbers(entries, numbers) == ranking.can_rank(weights_of(lineup), numbers)
 
-  prove every other: List<List<Entry>> {
-    if are_the_parties(other, entries) { other == lineup }
+  prove are_the_parties(Lineup { parties: lineup }.parties, entries)
+  prove every other: Lineup {
+    if are_the_parties(other.parties, entries) { other.parties == lineup }
   } by {
-    parties.has_one_lineup(other, lineup, entries)
+    parties.has_one_lineup(other.parties, lineup, entries)
   }
 }
 
 proof fn shows_the_draw(
   ranked: [RankedParty],
-  lineup: List<List<Entry>>,
-  drawn: List<Drawn>,
+  way: Drawing,
   entries: [Entry],
   numbers: RandomNumbers,
 ) {
-  require is_drawn_from(ranked, lineup, drawn, entries, numbers)
-  require ranking.has_no_repeats(drawn, lineup.size)
-  require every party in 0..lineup.size {
-    any each in drawn { each.party == party }
+  require way.gives(ranked, entries, numbers), ranking.has_no_repeats(way.drawn, way.lineup.size)
+  require every party in 0..way.lineup.size {
+    any each in way.drawn { each.party == party }
   }
 
   claim is_the_draw(ranked, entries, numbers) and ranks_everyone(ranked, entries)
 
-  prove every members in lineup {
+  prove every members in way.lineup {
     any party in ranked { party.members == members }
   }
 }

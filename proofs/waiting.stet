@@ -87,6 +87,26 @@ proof fn each_keeps_its_turn(before: [Party], after: [Party], ids: [Text], won: 
   claim waiting_line(after) == line_without(waiting_line(before), ids, won)
 
   if before.size > 0 {
-    each_keeps_its_turn(before[..before.size - 1], after[..after.size - 1], ids, won)
+    last = before.size - 1
+    each_keeps_its_turn(before[..last], after[..last], ids, won)
+    line_grows_at_the_end(before)
+    line_grows_at_the_end(after)
+    striking_out_one_more(waiting_line(before[..last]), ids_of(before[last].members), ids, won)
   }
+}
+
+proof fn line_grows_at_the_end(ranked: [Party]) {
+  require ranked.size > 0
+
+  spec last = ranked[ranked.size - 1]
+  spec above = waiting_line(ranked[..ranked.size - 1])
+
+  claim waiting_line(ranked) == if last.waits() { above + [ids_of(last.members)] } else { above }
+}
+
+proof fn striking_out_one_more(line: [List<Text>], party: List<Text>, ids: [Text], won: [Text]) {
+  spec rest = party.filter(id => not ids.has(id) and not won.has(id))
+  spec above = line_without(line, ids, won)
+
+  claim line_without(line + [party], ids, won) == if rest.size > 0 { above + [rest] } else { above }
 }
