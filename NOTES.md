@@ -25,3 +25,5 @@ SPEC.md is silent on these. Each has the answer that the package gives today.
 - A category that has no reserve is refused, as a likely misspelling. A reserve of 0 places allows it.
 - A winner stays in the pool where they won. An open winner isn't moved into a reserved place that comes free.
 - Withdrawing someone who is unknown or has already withdrawn is refused, along with everyone else in that call. Naming someone twice in one call counts once.
+- A withdrawal that names nobody changes nothing, and isn't a step.
+- An audit accepts a record's entries in any order.

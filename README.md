@@ -63,20 +63,53 @@ An account is a record with fields, and prints like this one from demo/main.stet
 An audit shows that the results follow from the record's own inputs and withdrawals. It can't show that those are genuine. So publish the places and entries first, and then take the numbers from a source that nobody controls, as ids and weights that are chosen after the numbers are known can steer the draw. A record shows everyone's categories and links, so use ids that don't identify people.
 
 ## What's proved
-These hold for any draw that isn't refused, and after any withdrawals:
-- Winners never exceed the places, in all or in any reserve, and a reserved place is only held by someone in its category.
-- No entry is lost in the draw. Two linked entries that haven't withdrawn both win, or neither does.
-- A round seats a waiting party exactly if it's eligible and fits in the room that those above it left. If a party is seated from below one that's left waiting, the higher one is larger or isn't eligible for those places. No place stays empty while a waiting party would fit in the empty ones.
+The five steps above are written out a second time, as definitions that call none of the code. Every `Lottery` is proved to have exactly the ranking, the steps and the winners that they give, after the draw and after any withdrawals. The claims are in lottery.stet and audit.stet, and their terms begin in rules.stet.
+
+**The draw**
+- It's refused exactly if an id or a reserve is repeated, a link or a category is unknown, the reserves exceed the total, or the numbers are out of range, can't reach every ticket or run out. They never run out if there's one for each entry that's at most `below` minus the sum of the weights.
+- Two entries are in one party exactly if a chain of links joins them.
+- Each rank and pick is the one that the numbers and the parties' lowest weights give. Of all the numbers that could come next, each ticket is picked by just as many.
 - The same entries in any order give the same lottery.
-- A withdrawal removes those it names. Every other winner keeps their place, and everyone else keeps their party and rank. A refused one changes nothing.
+
+**The places**
+- Winners never exceed the places, in all or in any reserve, and a reserved place is only held by someone in its category.
+- Everyone who entered and hasn't withdrawn is in `winners()` or `waiting()`, and never both. Nobody else is in either, and both are in rank order. Two linked entries that haven't withdrawn both win, or neither does.
+- The reserves' rounds come in the order listed, and before the open one. The open round never gives away a place that a party it leaves waiting could have had from a reserve.
+- A round seats a waiting party exactly if it's eligible and fits in the room that those above it left, and `steps()` records just that. If a party is seated from below one that's left waiting, the higher one is larger or isn't eligible for those places. No place stays empty while a waiting party would fit in the empty ones.
+
+**Withdrawals**
+- One is refused exactly if it names someone who never entered or has already withdrawn, and then it changes nothing.
+- It removes those it names, and every other winner keeps their place. `waiting()` is then what it was before, in the same order, less those who left and those who were promoted.
+- The list that it returns has each new winner once, and nobody else.
+
+**Accounts**
+- Every entry has one, and no other id does. It has the entry's own party, rank and pick.
+- It says "won" exactly for those in `winners()`, with the pool that they won in, and "waiting" exactly for those in `waiting()`, with their position there. For the rest it names the step in which they withdrew.
+- Each turn in it is what that round decided. It has a turn for each round of the draw that the party waited for, and for each later one in which places that it was eligible for reached it.
+
+**Audits**
+- A record passes exactly if its ranking, steps, winners and waiting order are those that the rules give for its own inputs and withdrawals. So two records with the same inputs and withdrawals can't both pass with different results.
+- What `record()` returns always passes, and the lottery that's loaded from it has the same inputs, ranking, steps and seats.
+
+No call has an index out of range or a sum that overflows, and `draw`, `withdraw` and `audit` always end.
+
+### Where the proofs stop
+- The odds are only fair if the numbers are drawn evenly, after the entries close. Nothing here can check that, or that a record's inputs and withdrawals are genuine.
+- They're about a `Record` and an `Account` as values, and not about the JSON or the English that's made of them.
+- They say nothing of time or memory, and take the claims of Stet's own libraries as given.
+
+No rule depends on a check at run time.
 
 ## What's only tested
-- That the ranking follows the steps above, and that each ticket has the same chance. Small cases are counted over all possible numbers.
-- That entries with no chain of links between them are in different parties, and that the rounds come in the order above.
-- Which draws and withdrawals are refused, and that no input causes a panic.
-- The accounts, the steps, the list that `withdraw` returns, saving and the audit.
+- Which reason a refused draw, withdrawal or audit gives, and the id, rank or step that it names.
+- That an account's turns are in order, with no repeats and no others.
+- The wording of accounts and errors.
+- That a record reads back from its JSON, and that one which was published earlier still passes.
+- That the order of an entry's own links and categories makes no difference.
 
-Random lotteries are compared at every step with a slow model that uses paper tickets (tests/model.tests).
+Random lotteries are also compared at every step with a slow model that uses paper tickets (tests/model.tests), which would catch a slip that the code and its definitions shared.
 
 ## Speed
 With 100,000 entries, bench/main.stet took 0.2 s to draw, 0.1 s for 5,000 withdrawals and 0.3 s to audit. With a million it took 2 s to draw, and 1.6 GB in all. `accounts()` takes time for each waiting entry and each withdrawal, which came to 5 s in the first case. Each account lists its whole party, so parties of many thousands are slow.
+
+A project that imports the package proves some of its claims again, which added about a minute to its first `stet prove`.

@@ -3,7 +3,7 @@
 
 part of lottery
 
-// Whether a draw can be held. Each way for this to be false has its own DrawError.
+// Whether a draw can be held.
 pub spec fn can_draw(places: Places, entries: [Entry], numbers: RandomNumbers) -> Bool {
   are_sound(places, entries) and has_enough_numbers(entries, numbers)
 }
