@@ -68,7 +68,7 @@ The five steps above are written out a second time, as definitions that call non
 **The draw**
 - It's refused exactly if an id or a reserve is repeated, a link or a category is unknown, the reserves exceed the total, or the numbers are out of range, can't reach every ticket or run out. They never run out if there's one for each entry that's at most `below` minus the sum of the weights.
 - Two entries are in one party exactly if a chain of links joins them.
-- Each rank and pick is the one that the numbers and the parties' lowest weights give. Of all the numbers that could come next, each ticket is picked by just as many.
+- Each rank and pick is the one that the numbers and the parties' lowest weights give. Of all the numbers that could come next, those that pick a party are exactly in proportion to its tickets.
 - The same entries in any order give the same lottery.
 
 **The places**

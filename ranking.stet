@@ -91,8 +91,8 @@ fn ticket_for(number: Int, below: Int, tickets: Int) -> Int? {
 
 // The rest of this file is only for proofs.
 
-// Of all the numbers that could come next, each ticket is picked by just as many. So a party with
-// twice the tickets is twice as likely to be drawn, and one with any tickets can be.
+// Of all the numbers that could come next, those that pick a party are in proportion to its
+// tickets. So twice the tickets is twice the chance, and a party with any tickets can be drawn.
 pub proof fn chances_follow_the_tickets(tickets: [Int], party: Int, below: Int) {
   require every held in tickets { held >= 0 }
   require 0 <= party < tickets.size, 0 < tickets.sum() <= below
