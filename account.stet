@@ -144,10 +144,7 @@ fn turn_in(round: Round, rank: Int, offer: ProofOnly<Offer>) -> (Bool, Int) {
 
   proof unfold offer.is_recorded_in(round)
   match round.awards.get(round.awards.partition_point(award => award.rank < rank)) {
-    some(next) => {
-      proof room_is_passed_down(offer, rank - 1, next.rank - 1)
-      (next.rank == rank, next.room)
-    }
+    some(next) => (next.rank == rank, next.room)
     none => (false, round.room_left)
   }
 }

@@ -235,7 +235,6 @@ fn remove_all(edit seats: Seating, party_of: Map<Text, Size>, ids: [Text]) {
   proved require every id in ids { party_of.get(id) is some(at) and at < seats.parties.size }
   claim seats.has_same_quotas(old seats) and seats.parties == after_leaving(old seats.parties, ids)
 
-  proof nobody_leaves(seats.parties, ids[..0])
   for done, id in ids {
     // Taking them out one at a time comes to the same as all of them leaving at once.
     invariant seats.parties == after_leaving(old seats.parties, ids[..done])

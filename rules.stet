@@ -121,7 +121,6 @@ pub proof fn only_withdrawal_removes_an_entry(drawn: Lottery) {
         and not history.withdrawn_in(drawn.history.steps).has(id))
   }
 
-  unfold ranks_everyone(drawn.history.ranking, drawn.entries)
   history.members_are_those_left(drawn.history.steps, drawn.history.ranking, drawn.places)
 }
 

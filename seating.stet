@@ -122,8 +122,10 @@ pub fn Seating.fill(edit self) -> List<Round> {
     invariant @passes_over_fairly(old @parties)
     invariant quota < @quotas.size or @wastes_nothing()
 
-    // The rounds are held in the rules' order, and each one is recorded as it went.
+    // The rounds are held in the rules' order.
     invariant @parties == after_rounds(old @parties, @places, quota)
+
+    // Each one is recorded as it went.
     invariant rounds.size == quota and are_true_rounds(rounds, old @parties, @places)
 
     rounds.push(@hold_round(quota))

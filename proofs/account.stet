@@ -189,11 +189,3 @@ proof fn keeps_its_places(
     }
   }
 }
-
-proof fn room_is_passed_down(offer: Offer, from: Int, to: Int) {
-  require 0 <= from <= to <= offer.parties.size, every at in from..to { not offer.seats(at) }
-  decreases to
-  claim offer.room_at(to) == offer.room_at(from)
-
-  if from < to { room_is_passed_down(offer, from, to - 1) }
-}

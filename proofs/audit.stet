@@ -34,7 +34,6 @@ proof fn has_one_draw(
     }
   } by {
     parties.has_one_lineup(way.lineup, other_way.lineup, entries)
-    ranking.has_one_ranking(way.drawn, other_way.drawn, weights_of(way.lineup), numbers)
   }
 }
 

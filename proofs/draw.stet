@@ -16,13 +16,8 @@ proof fn order_of_entries_is_ignored(
     is_the_draw(ranked, a, numbers) == is_the_draw(ranked, b, numbers)
   }
 
-  permutation_distinct(a, b, entry => entry.id)
   prove every lineup: Lineup {
     are_the_parties(lineup.parties, a) == are_the_parties(lineup.parties, b)
-  }
-
-  prove every way: Drawing {
-    are_the_parties(way.lineup, a) == are_the_parties(way.lineup, b)
   }
 }
 
@@ -30,7 +25,6 @@ proof fn any_lineup_decides(lineup: List<List<Entry>>, entries: [Entry], numbers
   require are_the_parties(lineup, entries)
   claim has_enough_numbers(entries, numbers) == ranking.can_rank(weights_of(lineup), numbers)
 
-  prove are_the_parties(Lineup { parties: lineup }.parties, entries)
   prove every other: Lineup {
     if are_the_parties(other.parties, entries) { other.parties == lineup }
   } by {
@@ -73,9 +67,6 @@ proof fn low_numbers_rank_the_parties(
   if has_low_numbers(entries, numbers) {
     parties.joins_up_again(lineup, entries)
     linking_adds_no_tickets(lineup)
-    permutation_sum(lineup.flat_map(members => members), entries, entry => entry.weight)
-    prove weights_of(lineup).sum() <= entries.sum(entry => entry.weight)
-      and lineup.size <= entries.size
     ranking.low_numbers_are_enough(weights_of(lineup), numbers)
   }
 }
@@ -88,8 +79,5 @@ proof fn linking_adds_no_tickets(lineup: [List<Entry>]) {
   claim lineup.size <= everyone.size
     and weights_of(lineup).sum() <= everyone.sum(entry => entry.weight)
 
-  if lineup.last() is some(last) {
-    linking_adds_no_tickets(lineup[..lineup.size - 1])
-    prove parties.lowest_weight(last) <= last[0].weight <= last.sum(entry => entry.weight)
-  }
+  if lineup.last() is some(last) { linking_adds_no_tickets(lineup[..lineup.size - 1]) }
 }

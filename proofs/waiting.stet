@@ -9,11 +9,6 @@ proof fn line_has_those_who_wait(ranked: [Party]) {
   }
 }
 
-proof fn nobody_leaves(ranked: [Party], ids: [Text]) {
-  require ids.size == 0
-  claim after_leaving(ranked, ids) == ranked
-}
-
 proof fn only_they_leave(before: [Party], after: [Party], ids: [Text]) {
   require seating.only_promotes(after_leaving(before, ids), after)
   claim seating.keeps_all_but(before, after, ids)
@@ -89,8 +84,14 @@ proof fn each_keeps_its_turn(before: [Party], after: [Party], ids: [Text], won: 
   if before.size > 0 {
     last = before.size - 1
     each_keeps_its_turn(before[..last], after[..last], ids, won)
+
+    // The last party can only add to the end of the old line.
     line_grows_at_the_end(before)
+
+    // The same goes for the new one.
     line_grows_at_the_end(after)
+
+    // Striking ids out of that party leaves those above it alone.
     striking_out_one_more(waiting_line(before[..last]), ids_of(before[last].members), ids, won)
   }
 }
