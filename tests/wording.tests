@@ -1,4 +1,6 @@
-import lottery { AuditError, DrawError, Entry, Lottery, RandomNumbers, WithdrawError }
+import lottery {
+  AuditError, DrawError, Entry, Lottery, Places, RandomNumbers, Reserve, WithdrawError,
+}
 import ./helpers { draw_in_id_order, linked, single, with_local }
 
 fn told(drawn: Lottery, id: Str) -> Text {
@@ -42,6 +44,13 @@ test "an account reads as a few lines of English" {
     After withdrawal 1, for open places: won.
     It has an open place.
     """
+}
+
+test "someone outside a category called open isn't told that they can't have open places" {
+  places = Places { total: 2, reserves: [Reserve { category: "open", places: 1 }] }
+  text = told(draw_in_id_order(places, [single("ann"), single("bo", ["open"])]), "ann")
+  expect text.contains("for open places: won")
+  expect not text.contains("for open places: not eligible")
 }
 
 test "an account with impossible numbers can still be printed" {
