@@ -1,5 +1,6 @@
 import lottery {
-  AuditError, DrawError, Entry, Lottery, Places, RandomNumbers, Reserve, WithdrawError,
+  Account, AuditError, DrawError, Entry, Lottery, Places, Pool, RandomNumbers, Reserve, Turn,
+  WithdrawError,
 }
 import ./helpers { draw_in_id_order, linked, single, with_local }
 
@@ -51,6 +52,32 @@ test "someone outside a category called open isn't told that they can't have ope
   text = told(draw_in_id_order(places, [single("ann"), single("bo", ["open"])]), "ann")
   expect text.contains("for open places: won")
   expect not text.contains("for open places: not eligible")
+}
+
+// Each run of up to three words in a text.
+fn phrases_in(text: Str) -> List<Text> {
+  words = text.replace(":", "").replace(".", "").words().list()
+  var phrases = Set<Text>()
+  for from in 0..words.size {
+    for count in 1..=3 { phrases.add(words[from..].first_items(count).join(" ")) }
+  }
+
+  phrases.keys()
+}
+
+test "no two pools read alike, even if categories are named in an account's own words" {
+  drawn = draw_in_id_order(with_local(2, 1), [single("ann")])
+  account = drawn.account_of("ann") else panic("ann was entered")
+  var pools: List<Pool> = [:open]
+  for category in phrases_in("{account}") { pools.push(:reserved(category)) }
+
+  var in_turns = Set<Text>(), in_outcomes = Set<Text>()
+  for pool in pools {
+    in_turns.add("{Account { ..account, turns: [Turn { step: 0, pool, decision: :seated }] }}")
+    in_outcomes.add("{Account { ..account, outcome: :won(pool) }}")
+  }
+
+  expect in_turns.size == pools.size and in_outcomes.size == pools.size
 }
 
 test "an account with impossible numbers can still be printed" {
