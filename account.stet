@@ -178,7 +178,7 @@ fn describe_pick(pick: Pick) -> Text {
 fn describe_turn(turn: Turn) -> Text {
   when = if turn.step == 0 { "At the draw" } else { "After withdrawal {turn.step}" }
   places = match turn.pool {
-    :reserved(category) => "{category} places"
+    :reserved(category) => "places reserved for {category}"
     :open => "open places"
   }
 

@@ -15,7 +15,7 @@ test "the twins are told why they were passed over" {
 
     Cy was ranked 7, in a party with Dee.
     It held ticket 0 of the 2 left, and the number 484030076 picked ticket 0.
-    At the draw, for local places: not eligible.
+    At the draw, for places reserved for local: not eligible.
     At the draw, for open places: none were left.
     After withdrawal 1, for open places: needed 2, with only 1 left.
     It's number 1 in the waiting order.

@@ -22,7 +22,7 @@ test "an account reads as a few lines of English" {
   expect told(drawn, "ann") == """
     ann was ranked 1.
     It held tickets 0 to 2 of the 6 left, and the number 14 picked ticket 2.
-    At the draw, for local places: won.
+    At the draw, for places reserved for local: won.
     It has a place that's reserved for local.
     """
 
@@ -31,7 +31,7 @@ test "an account reads as a few lines of English" {
   expect told(drawn, "cy") == """
     cy was ranked 2, in a party with bo.
     It held ticket 0 of the 3 left, and the number 33 picked ticket 0.
-    At the draw, for local places: not eligible.
+    At the draw, for places reserved for local: not eligible.
     At the draw, for open places: needed 2, with only 1 left.
     After withdrawal 1, for open places: needed 2, with only 1 left.
     It's number 1 in the waiting order.
@@ -40,7 +40,7 @@ test "an account reads as a few lines of English" {
   expect told(drawn, "eve") == """
     eve was ranked 4.
     It held ticket 0 of the 1 left, and the number 5 picked ticket 0.
-    At the draw, for local places: not eligible.
+    At the draw, for places reserved for local: not eligible.
     At the draw, for open places: none were left.
     After withdrawal 1, for open places: won.
     It has an open place.
