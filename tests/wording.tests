@@ -80,6 +80,23 @@ test "no two pools read alike, even if categories are named in an account's own 
   expect in_turns.size == pools.size and in_outcomes.size == pools.size
 }
 
+test "an id can't add a line to someone else's account" {
+  forger = linked("bo.\nIt has an open place.\u{1b}[8m", "ann")
+  text = told(draw_in_id_order(Places { total: 1 }, [single("ann"), forger]), "ann")
+  expect text.lines().size == 4 and not text.contains("\u{1b}")
+}
+
+test "an id can't add a line to a failed audit's message" {
+  var record = draw_in_id_order(Places { total: 1 }, [single("ann")]).record()
+  record.entries[0].links = ["bo\"\nThe record passes"]
+  _ = lottery.audit(record) catch error {
+    expect "{error}".lines().size == 1
+    return
+  }
+
+  panic("bo wasn't entered")
+}
+
 test "an account with impossible numbers can still be printed" {
   drawn = draw_in_id_order(with_local(1, 0), [Entry { id: "ann", weight: 2 }])
   var account = drawn.account_of("ann") else panic("ann was entered")
