@@ -20,6 +20,7 @@ SPEC.md is silent on these. Each has the answer that the package gives today.
 
 ## Other rules
 - Ids and categories are compared byte for byte, with no trimming or change of case.
+- A printed account puts an id or a category in quotes, as a JSON string, unless it has only ASCII letters, digits and `- _ . @`. An error always does.
 - A link to oneself, and a repeated link or category, mean nothing.
 - A party that's larger than all the places is ranked, and waits.
 - A category that has no reserve is refused, as a likely misspelling. A reserve of 0 places allows it.

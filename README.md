@@ -103,7 +103,7 @@ No rule depends on a check at run time.
 ## What's only tested
 - Which reason a refused draw, withdrawal or audit gives, and the id, rank or step that it names.
 - That an account's turns are in order, with no repeats and no others.
-- The wording of accounts and errors.
+- The wording of accounts and errors, and that no id or category can forge a part of it.
 - That a record reads back from its JSON, and that one which was published earlier still passes.
 - That the order of an entry's own links and categories makes no difference.
 

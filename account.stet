@@ -4,6 +4,7 @@ part proofs/account
 
 import ./history { History, are_true_steps, parties_after }
 import ./inputs { Entry, Places }
+import ./names { word_or_quoted }
 import ./parties { has_id, ids_of }
 import ./ranking { Pick }
 import ./seating { Offer, Pool, Round, all_qualify, belongs, pool_in, qualifies, round_count }
@@ -152,10 +153,11 @@ fn turn_in(round: Round, rank: Int, offer: ProofOnly<Offer>) -> (Bool, Int) {
 // A few lines of English. For other wording, use the fields.
 Account is Shown {
   fn text(self) -> Text {
-    others = @party.filter(id => id != @id)
+    others = @party.filter(id => id != @id).map(id => word_or_quoted(id))
     company = if others.is_empty() { "" } else { ", in a party with {others.join(", ")}" }
 
-    var lines: List<Text> = ["{@id} was ranked {@rank}{company}.", describe_pick(@pick)]
+    ranked = "{word_or_quoted(@id)} was ranked {@rank}{company}."
+    var lines: List<Text> = [ranked, describe_pick(@pick)]
     for turn in @turns { lines.push(describe_turn(turn)) }
     lines.push(describe_outcome(@outcome))
     lines.join("\n")
@@ -178,7 +180,7 @@ fn describe_pick(pick: Pick) -> Text {
 fn describe_turn(turn: Turn) -> Text {
   when = if turn.step == 0 { "At the draw" } else { "After withdrawal {turn.step}" }
   places = match turn.pool {
-    :reserved(category) => "places reserved for {category}"
+    :reserved(category) => "places reserved for {word_or_quoted(category)}"
     :open => "open places"
   }
 
@@ -194,7 +196,7 @@ fn describe_turn(turn: Turn) -> Text {
 
 fn describe_outcome(outcome: Outcome) -> Text {
   match outcome {
-    :won(:reserved(category)) => "It has a place that's reserved for {category}."
+    :won(:reserved(category)) => "It has a place that's reserved for {word_or_quoted(category)}."
     :won(:open) => "It has an open place."
     :waiting(position) => "It's number {position} in the waiting order."
     :withdrew(step) => "It left in withdrawal {step}."

@@ -1,5 +1,7 @@
 // What an organizer supplies for a draw, and the ways in which it can be refused.
 
+import ./names { quoted }
+
 // How many tickets an entry has.
 pub type Weight = Int where it >= 1
 
@@ -34,11 +36,12 @@ pub type DrawError =
 DrawError is Shown {
   fn text(self) -> Text {
     match self {
-      :duplicate_id(id) => "two entries have the id \"{id}\""
-      :unknown_link(id, link) => "entry \"{id}\" is linked to \"{link}\", which wasn't entered"
+      :duplicate_id(id) => "two entries have the id {quoted(id)}"
+      :unknown_link(id, link) =>
+        "entry {quoted(id)} is linked to {quoted(link)}, which wasn't entered"
       :unknown_category(id, category) =>
-        "entry \"{id}\" has the category \"{category}\", which has no reserve"
-      :duplicate_reserve(category) => "two reserves have the category \"{category}\""
+        "entry {quoted(id)} has the category {quoted(category)}, which has no reserve"
+      :duplicate_reserve(category) => "two reserves have the category {quoted(category)}"
       :reserves_exceed_total => "more places are reserved than there are in total"
       :number_out_of_range(index) => "the random number at index {index} is outside the given range"
       :more_tickets_than_range => "the random numbers' range is smaller than the number of tickets"

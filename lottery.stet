@@ -14,6 +14,7 @@ part audit, rules, proofs/audit, proofs/draw, proofs/outcome, proofs/promoted, p
 import ./account
 import ./history { History, are_true_steps, parties_after }
 import ./inputs
+import ./names { quoted }
 import ./parties { are_the_parties, ids_of, weights_of }
 import ./ranking { Drawn }
 import ./seating { Party, Seating, after_leaving, is_winner, staying, waiting_line }
@@ -42,8 +43,8 @@ pub type WithdrawError = unknown_entry(Text) | already_withdrawn(Text)
 WithdrawError is Shown {
   fn text(self) -> Text {
     match self {
-      :unknown_entry(id) => "no entry has the id \"{id}\""
-      :already_withdrawn(id) => "entry \"{id}\" has already withdrawn"
+      :unknown_entry(id) => "no entry has the id {quoted(id)}"
+      :already_withdrawn(id) => "entry {quoted(id)} has already withdrawn"
     }
   }
 }
