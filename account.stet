@@ -7,6 +7,7 @@ import ./inputs { Entry, Places }
 import ./names { word_or_quoted }
 import ./parties { has_id, ids_of }
 import ./ranking { Pick }
+import ./reach { Reach, reaches }
 import ./seating { Offer, Pool, Round, all_qualify, belongs, pool_in, qualifies, round_count }
 
 pub data Account {
@@ -36,8 +37,10 @@ pub fn explain(
   id: Str,
   at: Size,
   waiting_ahead: Size,
+  reach: Reach,
 ) -> Account {
   proved require are_true_steps(past.steps, past.ranking, places) and past.party_of.get(id) == at
+  proved require reach.holds_for(past, at)
   spec won_in = parties_after(past.steps, past.ranking, places)[at].won_in
 
   claim result.id == id and result.rank == at + 1
@@ -52,7 +55,7 @@ pub fn explain(
   }
 
   party = past.ranking[at]
-  turns = turns_of(past, places, id, at)
+  turns = turns_of(past, places, id, at, reach)
   outcome: Outcome = if past.withdrawn_at.get(id) is some(step) {
     :withdrew(step)
   } else if turns.last() is some(turn) and turn.decision is :seated {
@@ -65,8 +68,15 @@ pub fn explain(
   Account { id, party: ids, rank: at + 1, pick: party.pick, turns, outcome }
 }
 
-fn turns_of(past: History, places: ProofOnly<Places>, id: Str, at: Size) -> List<Turn> {
+fn turns_of(
+  past: History,
+  places: ProofOnly<Places>,
+  id: Str,
+  at: Size,
+  reach: Reach,
+) -> List<Turn> {
   proved require are_true_steps(past.steps, past.ranking, places) and past.party_of.get(id) == at
+  proved require reach.holds_for(past, at)
   spec won_in = parties_after(past.steps, past.ranking, places)[at].won_in
 
   claim are_true_turns(result, past, places, id, at)
@@ -82,9 +92,15 @@ fn turns_of(past: History, places: ProofOnly<Places>, id: Str, at: Size) -> List
   proof has_every_round(past, places)
   eligible_from = past.steps[0].rounds.map(round => first_eligible_step(past, members, round.pool))
 
-  var turns = List<Turn>()
-  for step in 0..past.steps_entered(id) {
-    invariant is_told_up_to(turns, past, places, id, at, step, 0)
+  // After the draw there's nothing to tell, until some places reach the party that it could take.
+  end = past.steps_entered(id)
+  first_offer = reach.first_offer(eligible_from, end)
+  prove every later in 1..first_offer { past.takes_part(id, later) and is_quiet(past, at, later) }
+
+  var turns = List<Turn>(), step: Size = 0
+  while step < end {
+    decreases end - step
+    invariant step <= end and is_told_up_to(turns, past, places, id, at, step, 0)
 
     for index, round in past.steps[step].rounds {
       invariant is_told_up_to(turns, past, places, id, at, step, index)
@@ -117,6 +133,9 @@ fn turns_of(past: History, places: ProofOnly<Places>, id: Str, at: Size) -> List
 
       proof tells_of_a_miss(told, turns, past, places, id, at, step, index)
     }
+
+    proof passes_quiet_steps(turns, past, places, id, at, step + 1, max(step + 1, first_offer))
+    step = max(step + 1, first_offer)
   }
 
   turns

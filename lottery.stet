@@ -17,6 +17,7 @@ import ./inputs
 import ./names { quoted }
 import ./parties { are_the_parties, ids_of, weights_of }
 import ./ranking { Drawn }
+import ./reach { Reach }
 import ./seating { Party, Seating, after_leaving, is_winner, staying, waiting_line }
 
 pub type Entry = inputs.Entry
@@ -285,7 +286,7 @@ pub fn Lottery.account_of(self, id: Str) -> Account? {
   proof knows_every_entry(self, id)
   at = try @history.party_of.get(id)
   waiting_ahead = @seating.parties[..at].count(party => party.is_waiting())
-  told = account.explain(@history, proof_only(@places), id, at, waiting_ahead)
+  told = account.explain(@history, proof_only(@places), id, at, waiting_ahead, Reach(@history))
   proof outcome_is_true(self, told, at)
   told
 }
@@ -295,17 +296,19 @@ pub fn Lottery.accounts(self) -> List<Account> {
   claim result.map(told => told.id) == @ranked().flat_map(party => ids_of(party.members))
   claim every told in result { @bears_out(told) }
 
-  var all = List<Account>(), waiting_ahead: Size = 0
+  var all = List<Account>(), waiting_ahead: Size = 0, reach = Reach(@history)
   for at, party in @history.ranking {
     spec above = @history.ranking[..at].flat_map(each => ids_of(each.members))
 
     invariant waiting_ahead == @seating.parties[..at].count(each => each.waits())
     invariant all.map(told => told.id) == above and every told in all { @bears_out(told) }
+    invariant every lower in at..@history.ranking.size { reach.holds_for(@history, lower) }
 
+    reach.move_down_to(@history, at)
     for done, member in party.members {
       invariant all.map(told => told.id) == above + ids_of(party.members[..done])
 
-      all.push(account.explain(@history, proof_only(@places), member.id, at, waiting_ahead))
+      all.push(account.explain(@history, proof_only(@places), member.id, at, waiting_ahead, reach))
       proof outcome_is_true(self, all[all.size - 1], at)
     }
 

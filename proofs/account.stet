@@ -131,6 +131,75 @@ proof fn tells_of_a_miss(
   claim is_told_up_to(turns, past, places, id, at, step, index + 1)
 }
 
+// An account that's told up to one step is told up to a later one, if no places that the party
+// could take reached it in between.
+proof fn passes_quiet_steps(
+  turns: [Turn],
+  past: History,
+  places: Places,
+  id: Str,
+  at: Int,
+  from: Int,
+  to: Int,
+) {
+  require is_entry_of(past, places, id, at), 0 < from <= to <= past.steps.size
+  require is_told_up_to(turns, past, places, id, at, from, 0)
+  require every step in from..to { past.takes_part(id, step) and is_quiet(past, at, step) }
+  decreases to
+  claim is_told_up_to(turns, past, places, id, at, to, 0)
+
+  if from < to {
+    passes_quiet_steps(turns, past, places, id, at, from, to - 1)
+    passes_quiet_rounds(turns, past, places, id, at, to - 1, round_count(places))
+    steps_follow_on(past, places, at, to - 1)
+  }
+}
+
+proof fn passes_quiet_rounds(
+  turns: [Turn],
+  past: History,
+  places: Places,
+  id: Str,
+  at: Int,
+  step: Int,
+  count: Int,
+) {
+  require is_entry_of(past, places, id, at), 0 < step < past.steps.size
+  require 0 <= count <= round_count(places), is_told_up_to(turns, past, places, id, at, step, 0)
+  require past.takes_part(id, step), is_quiet(past, at, step)
+  decreases count
+  claim is_told_up_to(turns, past, places, id, at, step, count)
+
+  if count > 0 {
+    index = count - 1
+    passes_quiet_rounds(turns, past, places, id, at, step, index)
+    reads_the_round(past, places, id, at, step, index, turns)
+    round = past.steps[step].rounds[index]
+    offer = past.offer_at(places, step, index)
+    unfold offer.is_recorded_in(round)
+    if not reaches(round, at) { has_no_room(round, offer, at) }
+    tells_of_a_miss(turns, turns, past, places, id, at, step, index)
+  }
+}
+
+// Each of a step's rounds ran out above the party, or was for places that it wasn't eligible for.
+spec fn is_quiet(past: History, at: Int, step: Int) -> Bool {
+  require 0 <= at < past.ranking.size, 0 <= step < past.steps.size
+
+  every round in past.steps[step].rounds {
+    not reaches(round, at) or any member in past.ranking[at].members {
+      past.takes_part(member.id, step) and not belongs(member, round.pool)
+    }
+  }
+}
+
+proof fn has_no_room(round: Round, offer: Offer, at: Int) {
+  require offer.is_recorded_in(round), 0 <= at < offer.parties.size, not reaches(round, at)
+  claim offer.room_at(at) <= 0 and not offer.seats(at)
+
+  unfold offer.is_recorded_in(round)
+}
+
 proof fn tells_of_a_win(
   told: [Turn],
   turns: [Turn],
