@@ -103,6 +103,7 @@ fn turns_of(
     invariant step <= end and is_told_up_to(turns, past, places, id, at, step, 0)
 
     for index, round in past.steps[step].rounds {
+      // The party is still waiting, and has been told of each round so far.
       invariant is_told_up_to(turns, past, places, id, at, step, index)
 
       spec offer = past.offer_at(places, step, index)
@@ -162,7 +163,6 @@ fn turn_in(round: Round, rank: Int, offer: ProofOnly<Offer>) -> (Bool, Int) {
   proved require offer.is_recorded_in(round) and 1 <= rank <= offer.parties.size
   claim result.0 == offer.seats(rank - 1) and result.1 == offer.room_at(rank - 1)
 
-  proof unfold offer.is_recorded_in(round)
   match round.awards.get(round.awards.partition_point(award => award.rank < rank)) {
     some(next) => (next.rank == rank, next.room)
     none => (false, round.room_left)

@@ -151,7 +151,6 @@ proof fn passes_quiet_steps(
   if from < to {
     passes_quiet_steps(turns, past, places, id, at, from, to - 1)
     passes_quiet_rounds(turns, past, places, id, at, to - 1, round_count(places))
-    steps_follow_on(past, places, at, to - 1)
   }
 }
 
@@ -176,7 +175,6 @@ proof fn passes_quiet_rounds(
     reads_the_round(past, places, id, at, step, index, turns)
     round = past.steps[step].rounds[index]
     offer = past.offer_at(places, step, index)
-    unfold offer.is_recorded_in(round)
     if not reaches(round, at) { has_no_room(round, offer, at) }
     tells_of_a_miss(turns, turns, past, places, id, at, step, index)
   }
@@ -196,8 +194,6 @@ spec fn is_quiet(past: History, at: Int, step: Int) -> Bool {
 proof fn has_no_room(round: Round, offer: Offer, at: Int) {
   require offer.is_recorded_in(round), 0 <= at < offer.parties.size, not reaches(round, at)
   claim offer.room_at(at) <= 0 and not offer.seats(at)
-
-  unfold offer.is_recorded_in(round)
 }
 
 proof fn tells_of_a_win(
