@@ -23,7 +23,11 @@ pub fn Reach.move_down_to(edit self, past: History, at: Size) {
   claim every lower in at..past.ranking.size { @holds_for(past, lower) }
 
   for index, edit step in @first_steps {
-    while step < past.steps.size and not reaches(past.steps[step].rounds[index], at) { step += 1 }
+    while step < past.steps.size and not reaches(past.steps[step].rounds[index], at) {
+      decreases past.steps.size - step
+
+      step += 1
+    }
   }
 }
 
