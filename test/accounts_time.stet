@@ -23,10 +23,10 @@ fn entry_for(kind: Kind, n: Int) -> Entry {
   entry
 }
 
-// The best of three runs, since other work on the machine can only add time.
+// The best of ten runs, since other work on the machine can only add time.
 fn seconds_per_turn(drawn: Lottery) -> F64 {
   var best = F64.infinity()
-  for _ in 0..3 {
+  for _ in 0..10 {
     start = Clock.monotonic()
     turns = drawn.accounts().sum(account => account.turns.size)
     best = min(best, (Clock.monotonic() - start).float_seconds() / F64(turns))
