@@ -47,6 +47,18 @@ test "an account reads as a few lines of English" {
     """
 }
 
+test "an account prints its own position, withdrawal and party size" {
+  entries = [single("a"), single("b"), single("c"), linked("d", "c"), linked("e", "c"), single("f")]
+  var drawn = draw_in_id_order(Places { total: 1 }, entries)
+  expect told(drawn, "f").ends_with("It's number 3 in the waiting order.")
+
+  _ = drawn.withdraw(["b"])
+  _ = drawn.withdraw(["a"])
+  expect told(drawn, "a").ends_with("It left in withdrawal 2.")
+  expect told(drawn, "d").starts_with("d was ranked 3, in a party with c, e.")
+  expect told(drawn, "d").contains("After withdrawal 2, for open places: needed 3, with only 1")
+}
+
 test "someone outside a category called open isn't told that they can't have open places" {
   places = Places { total: 2, reserves: [Reserve { category: "open", places: 1 }] }
   text = told(draw_in_id_order(places, [single("ann"), single("bo", ["open"])]), "ann")
