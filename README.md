@@ -72,7 +72,7 @@ The five steps above are written out a second time, as definitions that call non
 - The same entries in any order give the same lottery.
 
 **The places**
-- Winners never exceed the places, in all or in any reserve, and a reserved place is only held by someone in its category.
+- Winners never exceed the places, in all or in any reserve, and a reserve's round only seats people in its category. That doesn't promise a category all its places, since any that its round leaves unfilled can go to others.
 - Everyone who entered and hasn't withdrawn is in `winners()` or `waiting()`, and never both. Nobody else is in either, and both are in rank order. Two linked entries that haven't withdrawn both win, or neither does.
 - The reserves' rounds come in the order listed, and before the open one. The open round never gives away a place that a party it leaves waiting could have had from a reserve.
 - A round seats a waiting party exactly if it's eligible and fits in the room that those above it left, and `steps()` records just that. If a party is seated from below one that's left waiting, the higher one is larger or isn't eligible for those places. No place stays empty while a waiting party would fit in the empty ones.
@@ -95,6 +95,7 @@ No call has an index out of range or a sum that overflows, and `draw`, `withdraw
 
 ### Where the proofs stop
 - The odds are only fair if the numbers are drawn evenly, after the entries close. Nothing here can check that, or that a record's inputs and withdrawals are genuine.
+- An audit can't tell whether a record is the latest, so one from before the last withdrawal passes too.
 - They're about a `Record` and an `Account` as values, and not about the JSON or the English that's made of them.
 - They say nothing of time or memory, and take the claims of Stet's own libraries as given.
 
@@ -110,6 +111,9 @@ No rule depends on a check at run time.
 Random lotteries are also compared at every step with a slow model that uses paper tickets (tests/model.tests), which would catch a slip that the code and its definitions shared.
 
 ## Speed
-With 100,000 entries, bench/main.stet took 0.2 s to draw, 0.1 s for 5,000 withdrawals and 0.3 s to audit. With a million it took 2 s to draw, and 1.6 GB in all. `accounts()` takes time for each waiting entry and each withdrawal, which came to 5 s in the first case. Each account lists its whole party, so parties of many thousands are slow.
+With 100,000 entries, bench/main.stet took 0.1 s to draw, 0.1 s for 5,000 withdrawals, 0.1 s for the accounts and 0.2 s to audit. With a million it took 1.5 s to draw, and 1.7 GB in all. Three things grow faster than the input:
+- **Accounts of parties that are passed over again and again.** Each time adds a turn to each member's account. If everyone is in a pair and one place is left over, every withdrawal passes over everyone who's waiting. With 40,000 such entries and 2,000 withdrawals, `accounts()` took 4.4 GB. Call `account_of` for one entry at a time instead.
+- **Withdrawals, when there are very many places.** Each goes down the ranking past the winners, and an audit repeats them all. With 500,000 places, 10,000 withdrawals took 10 s.
+- **Parties of many thousands.** Each account lists its whole party, and each member who withdraws is looked for among the rest.
 
 A project that imports the package proves some of its claims again, which added about a minute to its first `stet prove`.
