@@ -4,8 +4,8 @@
 import ./history { History }
 import ./seating { Round }
 
-// For each round, the first withdrawal after which it had any places left on reaching some party.
-// That's the number of steps if there was none.
+// For each round, the first withdrawal whose places may have reached the party that's being
+// explained. That's the number of steps if none did.
 pub type Reach { pub readonly first_steps: List<Size> }
 
 // This holds for any party, as it rules out no withdrawal.
