@@ -3,14 +3,7 @@
 ## Open questions
 SPEC.md is silent on these. Each has the answer that the package gives today.
 
-- **What happens to a reserved place that its category doesn't fill?** It's offered in the open round. It goes back to the category first whenever a place comes free. No place can be held empty.
-- **Can one category take a place that another's winner gave up?** Yes, if its reserve is listed earlier and is short. The later category is then short instead, even with someone waiting. The alternative is to offer a freed place to its own reserve first.
-- **Which reserve does someone in two categories use?** The first that's listed, even if that leaves the second unfilled when another choice would have filled both.
-- **Is a freed place kept for a party that needs more?** No. If two local winners leave one at a time, both places can go to outsiders while a local pair waits.
-- **What weight and categories does a party have?** Its lowest weight, and the categories that all its members share, so that a link never lends anyone a priority.
-- **Does a withdrawal take the rest of the party with it?** No, since that would cost other winners their places. The rest keep their places or their rank, and stay together. A party that wants to leave as one names all its members.
 - **Does a link have to be returned?** No. A link from either side binds both entries, so the organizer has to see that both agreed to it. Otherwise one entrant can link to rivals until their party is too large to win, and withdrawing that entrant doesn't part them. The alternative is to refuse a link that isn't returned.
-- **What makes a party ineligible?** Only a reserved category that one of its members lacks. Someone who may not win at all isn't entered, or is withdrawn.
 - **Should an account list every time that its party was passed over?** It does, which can be thousands of lines, and gigabytes for `accounts()` (see Speed in README.md). The alternative is to give the first time, the last and a count.
 
 ## Rules that must always hold
@@ -23,6 +16,13 @@ SPEC.md is silent on these. Each has the answer that the package gives today.
 7. Every entry gets a true account of its outcome, and anyone with the record can check the whole result.
 
 ## Other rules
+- A reserved place that its category doesn't fill is offered to all, in the open round. It goes back to the category first whenever a place comes free.
+- A freed place goes to the reserves in their listed order, whichever one gave it up. So a later category can be left short, even with someone waiting.
+- Someone in two categories uses the first reserve that's listed, even if another choice would have filled both.
+- No place is saved up for a large party. If two local winners leave one at a time, both places can go to outsiders while a local pair waits.
+- A party has its lowest weight, and the categories that all its members share.
+- A withdrawal takes only those named. The rest of their party keep their places or their rank, and stay together.
+- A party is ineligible only if one of its members lacks a reserve's category. Someone who may not win at all isn't entered, or is withdrawn.
 - Ids and categories are compared byte for byte, with no trimming or change of case.
 - A printed account puts an id or a category in quotes, as a JSON string, unless it has only ASCII letters, digits and `- _ . @`. An error always does.
 - A link to oneself, and a repeated link or category, mean nothing.
