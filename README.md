@@ -14,7 +14,7 @@ fn main() {
     Entry { id: "ann", categories: ["local"] },
     Entry { id: "bo", weight: 3 },
     Entry { id: "cy", links: ["dee"] },
-    Entry { id: "dee" },
+    Entry { id: "dee", links: ["cy"] },
     Entry { id: "eve" },
   ]
 

@@ -5,13 +5,14 @@ import json
 import lottery { Entry, Places, RandomNumbers, Record, Reserve, Weight }
 import random
 
-// One entry in ten is linked to the one before. Few are staff, so that reserve stays short, which
+// Two entries in ten are a pair. Few are staff, so that reserve stays short, which
 // is the slowest case for a withdrawal.
 fn make_entries(count: Size, edit rng: random.Rng) -> List<Entry> {
   List.filled_by(count, n => {
     var entry = Entry { id: "entry-{n}", weight: Weight(1 + rng.below(8)) }
     if rng.chance(0.3) { entry.categories.push("local") }
     if rng.chance(0.001) { entry.categories.push("staff") }
+    if n % 10 == 0 and n + 1 < count { entry.links.push("entry-{n + 1}") }
     if n % 10 == 1 { entry.links.push("entry-{n - 1}") }
     entry
   })

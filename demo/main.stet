@@ -10,7 +10,7 @@ fn applicants() -> List<Entry> {
     Entry { id: "Ann", categories: ["local"] },
     Entry { id: "Bo", weight: 3 },       // Bo has missed out twice before.
     Entry { id: "Cy", links: ["Dee"] },  // Cy and Dee are twins.
-    Entry { id: "Dee" },
+    Entry { id: "Dee", links: ["Cy"] },
     Entry { id: "Eve", weight: 2, categories: ["local"] },
     Entry { id: "Finn", categories: ["local"] },
     Entry { id: "Gus" },

@@ -16,7 +16,7 @@ fn entry_for(kind: Kind, n: Int) -> Entry {
   match kind {
     :full_reserve => if n % 2 == 0 { entry.categories.push("local") }
     :short_reserve => if n % 1000 == 0 { entry.categories.push("local") }
-    :some_pairs => if n % 100 == 1 { entry.links.push("entry-{n - 1}") }
+    :some_pairs => if n % 100 < 2 { entry.links.push("entry-{n ^ 1}") }
     :plain | :waiting_leave => {}
   }
 

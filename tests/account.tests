@@ -4,7 +4,13 @@ import ./model { Model }
 import ./scenario { Scenario, scenarios_from }
 
 test "an account says why a party was passed over, and when it won" {
-  entries = [single("a"), single("b"), linked("c", "b"), single("d", ["local"]), single("e")]
+  entries = [
+    single("a"),
+    linked("b", ["c"]),
+    linked("c", ["b"]),
+    single("d", ["local"]),
+    single("e"),
+  ]
   var drawn = draw_in_id_order(with_local(3, 1), entries)
   expect drawn.account_of("c")?.outcome == :waiting(1)
 
@@ -21,7 +27,7 @@ test "an account says why a party was passed over, and when it won" {
 }
 
 test "someone who left a party isn't told that they won with it" {
-  var drawn = draw_in_id_order(Places { total: 1 }, [single("a"), linked("b", "a")])
+  var drawn = draw_in_id_order(Places { total: 1 }, [linked("a", ["b"]), linked("b", ["a"])])
   _ = drawn.withdraw(["a"])
   expect drawn.account_of("a")?.outcome == :withdrew(1)
   expect drawn.account_of("a")?.turns.size == 1

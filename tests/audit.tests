@@ -1,13 +1,14 @@
 import json
 import lottery { Entry, RandomNumbers, Record, Step }
 import ./helpers { linked, single, with_local }
+import ./model { Model }
 import ./scenario { scenarios_from }
 
 fn sample() -> Record {
   entries = [
     single("d"),
-    linked("c", "b"),
-    single("b"),
+    linked("c", ["b"]),
+    linked("b", ["c"]),
     Entry { id: "a", weight: 3, categories: ["local"] },
   ]
   numbers = RandomNumbers { values: [12, 33, 8], below: 100 }
@@ -20,11 +21,33 @@ fn sample() -> Record {
 const published: Str = embed "published.json"
 
 test "a published record passes, and its lottery carries on" {
+  // It's the sample, except that b doesn't return c's link.
   record = json.decode_strict<Record>(published)
-  expect record == sample()
+  var expected = sample()
+  expected.entries[1].links.clear()
+  expect record == expected
 
   var drawn = lottery.audit(record)
   expect drawn.withdraw(["d"]) == ["b", "c"]
+}
+
+test "a record with one-sided links passes, and carries on as the paper lottery does" (seed: u32) {
+  for given in scenarios_from(seed) {
+    var record = lottery.draw(given.places, given.entries, given.numbers).record()
+    record.entries = given.one_sided.sorted_by(entry => entry.id[..])
+    var paper = Model(given.places, given.one_sided, given.numbers)
+    for ids in given.withdrawals {
+      var loaded = lottery.audit(record)
+      expect loaded.record() == record
+      expect loaded.winners() == paper.winners() and loaded.waiting() == paper.waiting()
+
+      _ = loaded.withdraw(ids)
+      paper.withdraw(ids)
+      record = loaded.record()
+    }
+
+    expect lottery.audit(record) succeeds
+  }
 }
 
 test "a lottery that's saved and loaded at every step is the same as one that isn't" (seed: u32) {

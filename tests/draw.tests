@@ -35,18 +35,18 @@ test "reserves are filled in the order that they're listed" {
 }
 
 test "a party that doesn't fit waits together, and the next one that fits wins" {
-  entries = [single("a"), single("b"), linked("c", "b"), single("d")]
+  entries = [single("a"), linked("b", ["c"]), linked("c", ["b"]), single("d")]
   drawn = draw_in_id_order(Places { total: 2 }, entries)
   expect drawn.winners() == ["a", "d"] and drawn.waiting() == [["b", "c"]]
 }
 
 test "a party needs every member to qualify for a reserve" {
-  entries = [single("a"), single("b"), single("c", ["local"]), linked("d", "c")]
+  entries = [single("a"), single("b"), linked("c", ["d"], ["local"]), linked("d", ["c"])]
   expect draw_in_id_order(with_local(2, 2), entries).winners() == ["a", "b"]
 }
 
 test "a party that's too large for its reserve can use that place in the open round" {
-  entries = [single("a", ["local"]), linked("b", "a", ["local"]), single("c")]
+  entries = [linked("a", ["b"], ["local"]), linked("b", ["a"], ["local"]), single("c")]
   expect draw_in_id_order(with_local(2, 1), entries).winners() == ["a", "b"]
 }
 
@@ -54,7 +54,9 @@ test "there may be no places, no entries, or places to spare" {
   expect draw_in_id_order(Places { total: 0 }, [single("a")]).waiting() == [["a"]]
   expect draw_in_id_order(with_local(3, 1), []).free_places() == 3
   expect draw_in_id_order(with_local(3, 1), [single("a")]).free_places() == 2
-  expect draw_in_id_order(Places { total: 1 }, [single("a"), linked("b", "a")]).free_places() == 1
+
+  pair = [linked("a", ["b"]), linked("b", ["a"])]
+  expect draw_in_id_order(Places { total: 1 }, pair).free_places() == 1
 }
 
 test "reserves that can't be honored are refused" {

@@ -7,8 +7,8 @@ pub fn draw_in_id_order(places: Places, entries: [Entry]) -> Lottery {
 
 pub fn single(id: Str, take categories: List<Text> = []) -> Entry { Entry { id, categories } }
 
-pub fn linked(id: Str, link: Str, take categories: List<Text> = []) -> Entry {
-  Entry { id, categories, links: [link] }
+pub fn linked(id: Str, take links: List<Text>, take categories: List<Text> = []) -> Entry {
+  Entry { id, categories, links }
 }
 
 // Some places, of which `reserved` are for the category "local".

@@ -2,7 +2,13 @@ import lottery { Award, Places, Round, Step }
 import ./helpers { draw_in_id_order, linked, single, with_local }
 
 test "the steps say who was given places, and how much room there was" {
-  entries = [single("a"), single("b"), linked("c", "b"), single("d", ["local"]), single("e")]
+  entries = [
+    single("a"),
+    linked("b", ["c"]),
+    linked("c", ["b"]),
+    single("d", ["local"]),
+    single("e"),
+  ]
   var drawn = draw_in_id_order(with_local(3, 1), entries)
   _ = drawn.withdraw(["e", "d", "e"])
 
@@ -28,7 +34,8 @@ test "the steps say who was given places, and how much room there was" {
 }
 
 test "the ranking keeps those who have withdrawn" {
-  var drawn = draw_in_id_order(Places { total: 1 }, [single("a"), single("b"), linked("c", "b")])
+  var drawn =
+    draw_in_id_order(Places { total: 1 }, [single("a"), linked("b", ["c"]), linked("c", ["b"])])
   before = copy drawn.ranked()
   _ = drawn.withdraw(["a", "b"])
   expect drawn.ranked() == before

@@ -4,7 +4,7 @@ import ./model { Model }
 import ./scenario { Scenario, scenarios_from }
 
 test "the lottery agrees with one that's held with paper tickets" (seed: u32) {
-  for Scenario { places, entries, numbers, withdrawals } in scenarios_from(seed) {
+  for Scenario { places, entries, numbers, withdrawals, .. } in scenarios_from(seed) {
     var drawn = lottery.draw(places, entries, numbers), paper = Model(places, entries, numbers)
     expect drawn.winners() == paper.winners() and drawn.waiting() == paper.waiting()
 

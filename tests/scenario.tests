@@ -5,6 +5,8 @@ import random
 
 pub data Scenario {
   places: Places,
+  // The same entries twice, with their links as they were first made, and with each one returned.
+  one_sided: List<Entry>,
   entries: List<Entry>,
   numbers: RandomNumbers,
   // Each of these is one call of withdraw. In the end, everyone has left.
@@ -21,12 +23,19 @@ pub fn Scenario.new(seed: Int) -> Scenario {
 
   var ids = List.filled_by(rng.below(20), n => "e{n}")
   rng.shuffle(edit ids)
-  entries = ids.map(id => Entry {
+  one_sided = ids.map(id => Entry {
     id,
     weight: Weight(1 + rng.below(4)),
     categories: categories.filter(_ => rng.chance(0.5)),
     links: rng.sample(ids, if rng.chance(0.3) { min(1 + rng.below(2), ids.size) } else { 0 }),
   })
+
+  var entries = copy one_sided
+  for edit entry in entries {
+    for other in one_sided {
+      if other.links.has(entry.id) { entry.links.push_unique(other.id) }
+    }
+  }
 
   // The range is small, so that numbers are often skipped.
   numbers = RandomNumbers { values: List.filled_by(100, _ => rng.below(100)), below: 100 }
@@ -38,7 +47,7 @@ pub fn Scenario.new(seed: Int) -> Scenario {
     withdrawals[withdrawals.size - 1].push(id)
   }
 
-  Scenario { places: Places { total, reserves }, entries, numbers, withdrawals }
+  Scenario { places: Places { total, reserves }, one_sided, entries, numbers, withdrawals }
 }
 
 // Each generated seed is stretched into many scenarios, since one is cheap.

@@ -27,40 +27,48 @@ test "an open place isn't kept for a category whose reserve is full" {
 }
 
 test "a reserve gets back a place that it lent, but only once one is free" {
-  entries = [single("a"), single("b"), single("c", ["local"]), linked("d", "c")]
+  entries = [single("a"), single("b"), linked("c", ["d"], ["local"]), linked("d", ["c"])]
   var drawn = draw_in_id_order(with_local(1, 1), entries)
   expect drawn.withdraw(["d"]) == [] and drawn.winners() == ["a"]
   expect drawn.withdraw(["a"]) == ["c"]
 }
 
 test "the rest of a winning party keeps its places" {
-  entries = [single("a"), linked("b", "a"), linked("c", "b"), single("d")]
+  entries = [linked("a", ["b"]), linked("b", ["a", "c"]), linked("c", ["b"]), single("d")]
   var drawn = draw_in_id_order(Places { total: 3 }, entries)
   expect drawn.withdraw(["b"]) == ["d"]
   expect drawn.winners() == ["a", "c", "d"]
 }
 
 test "a party stays together when the member who joined it up withdraws" {
-  entries = [single("a"), single("b"), linked("c", "b"), linked("d", "c")]
+  entries = [single("a"), linked("b", ["c"]), linked("c", ["b", "d"]), linked("d", ["c"])]
   var drawn = draw_in_id_order(Places { total: 1 }, entries)
   expect drawn.withdraw(["a", "c"]) == [] and drawn.waiting() == [["b", "d"]]
 }
 
 test "a waiting party that shrinks may fit" {
-  var drawn = draw_in_id_order(Places { total: 2 }, [single("a"), single("b"), linked("c", "b")])
+  var drawn =
+    draw_in_id_order(Places { total: 2 }, [single("a"), linked("b", ["c"]), linked("c", ["b"])])
   expect drawn.withdraw(["b"]) == ["c"]
 }
 
 // Drawing again without a would seat b and c, and take d's place.
 test "a party that was passed over never pushes out a winner" {
-  entries = [single("a"), single("b"), linked("c", "b"), single("d")]
+  entries = [single("a"), linked("b", ["c"]), linked("c", ["b"]), single("d")]
   var drawn = draw_in_id_order(Places { total: 2 }, entries)
   expect drawn.withdraw(["a"]) == [] and drawn.winners() == ["d"]
   expect drawn.withdraw(["d"]) == ["b", "c"]
 }
 
 test "places that are freed together can go to a party, and one by one they can't" {
-  entries = [single("a"), single("b"), single("c"), linked("d", "c"), single("e"), single("f")]
+  entries = [
+    single("a"),
+    single("b"),
+    linked("c", ["d"]),
+    linked("d", ["c"]),
+    single("e"),
+    single("f"),
+  ]
   var together = draw_in_id_order(Places { total: 2 }, entries)
   expect together.withdraw(["a", "b"]) == ["c", "d"]
 

@@ -11,8 +11,8 @@ fn told(drawn: Lottery, id: Str) -> Text {
 test "an account reads as a few lines of English" {
   entries = [
     Entry { id: "ann", weight: 3, categories: ["local"] },
-    single("bo"),
-    linked("cy", "bo"),
+    linked("bo", ["cy"]),
+    linked("cy", ["bo"]),
     single("dee"),
     single("eve"),
   ]
@@ -48,7 +48,14 @@ test "an account reads as a few lines of English" {
 }
 
 test "an account prints its own position, withdrawal and party size" {
-  entries = [single("a"), single("b"), single("c"), linked("d", "c"), linked("e", "c"), single("f")]
+  entries = [
+    single("a"),
+    single("b"),
+    linked("c", ["d", "e"]),
+    linked("d", ["c"]),
+    linked("e", ["c"]),
+    single("f"),
+  ]
   var drawn = draw_in_id_order(Places { total: 1 }, entries)
   expect told(drawn, "f").ends_with("It's number 3 in the waiting order.")
 
@@ -93,8 +100,8 @@ test "no two pools read alike, even if categories are named in an account's own 
 }
 
 test "an id can't add a line to someone else's account" {
-  forger = linked("bo.\nIt has an open place.\u{1b}[8m", "ann")
-  text = told(draw_in_id_order(Places { total: 1 }, [single("ann"), forger]), "ann")
+  forger = linked("bo.\nIt has an open place.\u{1b}[8m", ["ann"])
+  text = told(draw_in_id_order(Places { total: 1 }, [linked("ann", [forger.id]), forger]), "ann")
   expect text.lines().size == 4 and not text.contains("\u{1b}")
 }
 
