@@ -89,6 +89,11 @@ pub fn draw(places: Places, entries: [Entry], numbers: RandomNumbers) -> Lottery
     result.seating.passes_over_fairly([]) and result.seating.puts_reserves_first([])
   }
 
+  // Nobody is put in a party with others unless they named one of them.
+  claim if succeeds {
+    every party in result.ranked() { parties.is_by_choice(party.members) }
+  }
+
   // Nobody is lost, and nobody wins or waits who didn't enter.
   claim if succeeds {
     every entry in entries { result.has_entry(entry) }

@@ -156,6 +156,13 @@ pub spec fn is_connected(members: [Entry]) -> Bool {
   }
 }
 
+// Each member is alone, or named one of the others.
+pub spec fn is_by_choice(members: [Entry]) -> Bool {
+  members.size == 1 or every member in members {
+    any other in members { other.id != member.id and member.links.has(other.id) }
+  }
+}
+
 // Any choice of entries, which parts them from the rest.
 pub spec data Side { entries: List<Entry> }
 
