@@ -3,7 +3,6 @@
 ## Open questions
 SPEC.md is silent on these. Each has the answer that the package gives today.
 
-- **Does a link have to be returned?** No. A link from either side binds both entries, so the organizer has to see that both agreed to it. Otherwise one entrant can link to rivals until their party is too large to win, and withdrawing that entrant doesn't part them. The alternative is to refuse a link that isn't returned.
 - **Should an account list every time that its party was passed over?** It does, which can be thousands of lines, and gigabytes for `accounts()` (see Speed in README.md). The alternative is to give the first time, the last and a count.
 
 ## Rules that must always hold
@@ -14,6 +13,8 @@ SPEC.md is silent on these. Each has the answer that the package gives today.
 5. Nobody loses a place, or their turn in the waiting order, because someone else withdrew.
 6. Every ticket has the same chance, so twice the weight is twice the chance of being drawn next.
 7. Every entry gets a true account of its outcome, and anyone with the record can check the whole result.
+8. In a new draw, nobody is in a party with others unless they named one of them.
+9. Every record that passed its audit before still passes, even if it has one-sided links.
 
 ## Other rules
 - A reserved place that its category doesn't fill is offered to all, in the open round. It goes back to the category first whenever a place comes free.
@@ -26,6 +27,7 @@ SPEC.md is silent on these. Each has the answer that the package gives today.
 - Ids and categories are compared byte for byte, with no trimming or change of case.
 - A printed account puts an id or a category in quotes, as a JSON string, unless it has only ASCII letters, digits and `- _ . @`. An error always does.
 - A link to oneself, and a repeated link or category, mean nothing.
+- A repeated id, a fault in the reserves or the categories, and a link to an unknown id are each reported before any unreturned links.
 - A party that's larger than all the places is ranked, and waits.
 - A category that has no reserve is refused, as a likely misspelling. A reserve of 0 places allows it.
 - A winner stays in the pool where they won. An open winner isn't moved into a reserved place that comes free.

@@ -53,14 +53,23 @@ An account is a record with fields, and prints like this one from demo/main.stet
 | `record()` | The inputs and results as plain data, which can be written as JSON. |
 | `audit(record)` | Holds the recorded lottery again and returns it, or fails with an `AuditError` at the first difference. |
 
+### Finding unreturned links before the draw
+Before you publish the entries or draw any numbers, call `draw` with no numbers:
+
+    lottery.draw(places, entries, RandomNumbers { values: [], below })
+
+If any links aren't returned, it fails with `:unreturned_links(links)`. That has each of them once, as a `Link { from, to }`, sorted by `from` and then `to`, byte by byte. It prints as `these links aren't returned: "mal" to "ann", "mal" to "bo"`. Have each one returned or dropped, and call it again. A repeated id, an unknown link or category, or a fault in the reserves is reported first. Once it fails with `:too_few_numbers`, only the numbers are missing.
+
 ## How the draw works
-1. **Parties.** Entries that are joined by any chain of links form a party. A link from one side binds both, so check that both agreed. A party has its members' lowest weight, and the categories that they all share.
+1. **Parties.** Entries that are joined by any chain of links form a party. Every link has to be returned: if ann names bo, then bo has to name ann, or the draw is refused. A partner's own returned links still bring others into your party, though you never named them. A party has its members' lowest weight, and the categories that they all share.
 2. **Tickets.** The parties line up by their lowest id, compared byte by byte. Each holds as many tickets as its weight, and the tickets are numbered from 0.
 3. **Ranking.** With `T` tickets left, the next random number `n` picks ticket `n % T`. Its party takes the next rank and leaves the line, and the tickets are numbered again. If `n >= below - below % T`, it's skipped, since it would favor the first tickets. Make `below` far larger than the number of tickets, and that will hardly ever happen.
 4. **Rounds.** There's a round for each reserve, in the order listed, and then an open round for all the places that are still free, including reserved ones that weren't filled. A round goes down the ranking, and seats each waiting party that is eligible and fits. A party wins all its places in one round.
 5. **Withdrawals.** Those named leave, and the rest of their parties keep their places or their rank. Then the rounds are held again for the free places, with the same ranking. No place is saved up for a large party, so if several people leave together, name them in one call.
 
 An audit shows that the results follow from the record's own inputs and withdrawals. It can't show that those are genuine. So publish the places and entries first, and then take the numbers from a source that nobody controls, as ids and weights that are chosen after the numbers are known can steer the draw. A record shows everyone's categories and links, so use ids that don't identify people.
+
+An audit doesn't check that links were returned, since records with one-sided links have been published. In a record, a link from one side binds both, and the lottery that's loaded from it can take withdrawals like any other.
 
 ## What's proved
 The five steps above are written out a second time, as definitions that call none of the code. Every `Lottery` is proved to have exactly the ranking, the steps and the winners that they give, after the draw and after any withdrawals. The claims are in lottery.stet and audit.stet, and their terms begin in rules.stet.

@@ -67,9 +67,7 @@ pub fn audit(record: Record) -> Lottery fails AuditError {
   claim succeeds == record.is_true()
   claim if succeeds { result.is_recorded_in(record) }
 
-  var drawn = draw(record.places, record.entries, record.numbers) catch reason {
-    fail :draw_refused(reason)
-  }
+  var drawn = replay_draw(record) catch reason { fail :draw_refused(reason) }
 
   spec start = drawn
   proof the_ranking_decides(record, start.history.ranking)
@@ -98,6 +96,23 @@ pub fn audit(record: Record) -> Lottery fails AuditError {
   drawn
 }
 
+fn replay_draw(record: Record) -> Lottery fails DrawError {
+  claim succeeds == can_replay(record.places, record.entries, record.numbers)
+  claim if succeeds {
+    result.places == record.places
+      and result.numbers == record.numbers
+      and is_permutation(result.entries, record.entries)
+  }
+
+  claim if succeeds {
+    is_the_draw(result.ranked(), record.entries, record.numbers) and result.steps().size == 1
+  }
+
+  sorted = parties.in_id_order(record.entries)
+  proof order_of_entries_is_ignored(record.places, sorted, record.entries, record.numbers)
+  draw_sorted(record.places, sorted, record.numbers, :binding)
+}
+
 fn first_difference(a: [List<Text>], b: [List<Text>]) -> Size? {
   claim (result is none) == (a == b)
 
@@ -114,7 +129,7 @@ fn first_difference(a: [List<Text>], b: [List<Text>]) -> Size? {
 
 // The results are the ones that the rules give for the record's own inputs and withdrawals.
 pub spec fn Record.is_true(self) -> Bool {
-  can_draw(@places, @entries, @numbers) and @has_true_results()
+  can_replay(@places, @entries, @numbers) and @has_true_results()
 }
 
 spec fn Record.has_true_results(self) -> Bool {

@@ -10,9 +10,12 @@ pub data Entry {
   weight: Weight = 1,
   // The categories whose reserved places this entry qualifies for.
   categories: List<Text> = [],
-  // The ids of entries that win or lose with this one. A link binds both sides, and links chain.
+  // The ids of entries that win or lose with this one. Each has to name it too, and links chain.
   links: List<Text> = [],
 }
+
+// The entry with the id `from` names the one with the id `to`.
+pub data Link is Ordered { from: Text, to: Text }
 
 pub data Reserve { category: Text, places: Size }
 
@@ -26,6 +29,8 @@ pub data RandomNumbers { values: List<Int>, below: Int }
 pub type DrawError =
   | duplicate_id(Text)
   | unknown_link(id: Text, link: Text)
+  // Every link that isn't returned, once each, in the order of `from` and then `to`.
+  | unreturned_links(List<Link>)
   | unknown_category(id: Text, category: Text)
   | duplicate_reserve(Text)
   | reserves_exceed_total
@@ -39,6 +44,10 @@ DrawError is Shown {
       :duplicate_id(id) => "two entries have the id {quoted(id)}"
       :unknown_link(id, link) =>
         "entry {quoted(id)} is linked to {quoted(link)}, which wasn't entered"
+      :unreturned_links(links) => {
+        listed = links.map(link => "{quoted(link.from)} to {quoted(link.to)}")
+        "these links aren't returned: {listed.join(", ")}"
+      }
       :unknown_category(id, category) =>
         "entry {quoted(id)} has the category {quoted(category)}, which has no reserve"
       :duplicate_reserve(category) => "two reserves have the category {quoted(category)}"

@@ -15,12 +15,13 @@ import ./account
 import ./history { History, are_true_steps, parties_after }
 import ./inputs
 import ./names { quoted }
-import ./parties { are_the_parties, ids_of, weights_of }
+import ./parties { are_the_parties, has_returned_links, ids_of, weights_of }
 import ./ranking { Drawn }
 import ./reach { Reach }
 import ./seating { Party, Seating, after_leaving, is_winner, staying, waiting_line }
 
 pub type Entry = inputs.Entry
+pub type Link = inputs.Link
 pub type Weight = inputs.Weight
 pub type Places = inputs.Places
 pub type Reserve = inputs.Reserve
@@ -58,7 +59,7 @@ pub type Lottery {
   seating: Seating,
   history: History,
 }
-  claim parties.has_rising_ids(@entries) and can_draw(@places, @entries, @numbers)
+  claim parties.has_rising_ids(@entries) and can_replay(@places, @entries, @numbers)
 
   // The ranking, the steps and the winners are those that the rules give.
   claim is_the_draw(@history.ranking, @entries, @numbers)
@@ -74,7 +75,15 @@ pub type Lottery {
 pub fn draw(places: Places, entries: [Entry], numbers: RandomNumbers) -> Lottery fails DrawError {
   claim terminates
   claim succeeds == can_draw(places, entries, numbers)
-  claim if are_sound(places, entries) and has_low_numbers(entries, numbers) { succeeds }
+  claim if are_sound(places, entries) and has_low_numbers(entries, numbers) {
+    succeeds == has_returned_links(entries)
+  }
+
+  // Whatever the numbers are, the organizer is told of every link that isn't returned.
+  claim if are_sound(places, entries) and not has_returned_links(entries) {
+    fails :unreturned_links(links) and parties.are_the_unreturned(links, entries)
+  }
+
   claim if succeeds {
     result.places == places
       and result.numbers == numbers
@@ -105,14 +114,29 @@ pub fn draw(places: Places, entries: [Entry], numbers: RandomNumbers) -> Lottery
 
   sorted = parties.in_id_order(entries)
   proof order_of_entries_is_ignored(places, sorted, entries, numbers)
-  draw_sorted(places, sorted, numbers)
+  draw_sorted(places, sorted, numbers, :refused)
 }
 
+// What becomes of a link that isn't returned. Records have been published with such links, so an
+// audit has to let them bind both entries.
+type OneSided = refused | binding
+
 // This never sees the order of submission, so it can't depend on it.
-fn draw_sorted(places: Places, sorted: [Entry], numbers: RandomNumbers) -> Lottery fails DrawError {
+fn draw_sorted(
+  places: Places,
+  sorted: [Entry],
+  numbers: RandomNumbers,
+  one_sided: OneSided,
+) -> Lottery fails DrawError {
   proved require parties.has_rising_ids(sorted)
-  claim succeeds == can_draw(places, sorted, numbers)
-  claim if are_sound(places, sorted) and has_low_numbers(sorted, numbers) { succeeds }
+  spec links_pass = one_sided is :binding or has_returned_links(sorted)
+
+  claim succeeds == (links_pass and can_replay(places, sorted, numbers))
+  claim if are_sound(places, sorted) and has_low_numbers(sorted, numbers) { succeeds == links_pass }
+  claim if are_sound(places, sorted) and not links_pass {
+    fails :unreturned_links(links) and parties.are_the_unreturned(links, sorted)
+  }
+
   claim if succeeds {
     result.places == places and result.entries == sorted and result.numbers == numbers
   }
@@ -127,7 +151,10 @@ fn draw_sorted(places: Places, sorted: [Entry], numbers: RandomNumbers) -> Lotte
   }
 
   inputs.check_reserves(places, sorted)
-  ranked = rank_parties(sorted, numbers)
+  groups = parties.form_parties(sorted)
+  if one_sided is :refused { parties.check_links_are_returned(sorted) }
+
+  ranked = rank_parties(groups, proof_only(sorted), numbers)
   var seats = Seating(places, ranked.map(party => party.members))
   spec unseated = seats.parties
   rounds = seats.fill()
@@ -143,14 +170,17 @@ fn draw_sorted(places: Places, sorted: [Entry], numbers: RandomNumbers) -> Lotte
   }
 }
 
-fn rank_parties(sorted: [Entry], numbers: RandomNumbers) -> List<RankedParty> fails DrawError {
-  proved require parties.has_rising_ids(sorted)
-  claim succeeds == (parties.has_known_links(sorted) and has_enough_numbers(sorted, numbers))
-  claim if parties.has_known_links(sorted) and has_low_numbers(sorted, numbers) { succeeds }
+fn rank_parties(
+  groups: List<List<Entry>>,
+  sorted: ProofOnly<List<Entry>>,
+  numbers: RandomNumbers,
+) -> List<RankedParty> fails DrawError {
+  proved require parties.has_rising_ids(sorted) and are_the_parties(groups, sorted)
+  claim succeeds == has_enough_numbers(sorted, numbers)
+  claim if has_low_numbers(sorted, numbers) { succeeds }
   claim if succeeds { is_the_draw(result, sorted, numbers) }
   claim if succeeds { ranks_everyone(result, sorted) }
 
-  groups = parties.form_parties(sorted)
   weights = groups.map(members => parties.party_weight(members))
   proof any_lineup_decides(groups, sorted, numbers)
   proof low_numbers_rank_the_parties(groups, sorted, numbers)

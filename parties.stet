@@ -3,7 +3,7 @@
 part proofs/parties
 
 import graph { UnionFind }
-import ./inputs { DrawError, Entry, Weight }
+import ./inputs { DrawError, Entry, Link, Weight }
 
 // Sorts the entries by id. Every later step works from this order.
 pub fn in_id_order(entries: [Entry]) -> List<Entry> fails DrawError {
@@ -105,6 +105,24 @@ fn party_labels(entries: [Entry]) -> List<Size> fails DrawError {
   sets.labels(entries.size)
 }
 
+// Checks that whoever an entry names also names it.
+pub fn check_links_are_returned(entries: [Entry]) fails DrawError {
+  claim succeeds == has_returned_links(entries)
+  claim succeeds or (fails :unreturned_links(links) and are_the_unreturned(links, entries))
+
+  var named = Set<(Str, Str)>()
+  for entry in entries {
+    for link in entry.links { named.add((entry.id, link)) }
+  }
+
+  var unreturned = List<Link>()
+  for (from, to) in named {
+    if not named.has((to, from)) { unreturned.push(Link { from, to }) }
+  }
+
+  if not unreturned.is_empty() { fail :unreturned_links(unreturned.sorted()) }
+}
+
 // A party is drawn with its lowest weight, so that nobody gains tickets by linking.
 pub fn party_weight(members: [Entry]) -> Weight {
   require not members.is_empty()
@@ -196,6 +214,27 @@ pub spec fn has_known_links(entries: [Entry]) -> Bool {
   every entry in entries {
     every link in entry.links { has_id(entries, link) }
   }
+}
+
+pub spec fn has_returned_links(entries: [Entry]) -> Bool {
+  every entry in entries {
+    every link in entry.links { names(entries, link, entry.id) }
+  }
+}
+
+// These are all the links that aren't returned and no others, once each and in order.
+pub spec fn are_the_unreturned(links: [Link], entries: [Entry]) -> Bool {
+  (every link: Link {
+    links.has(link)
+      == (names(entries, link.from, link.to) and not names(entries, link.to, link.from))
+  })
+    and every j in 0..links.size {
+      every i in 0..j { (links[i].from, links[i].to) < (links[j].from, links[j].to) }
+    }
+}
+
+spec fn names(entries: [Entry], from: Text, to: Text) -> Bool {
+  any entry in entries { entry.id == from and entry.links.has(to) }
 }
 
 pub spec fn has_id(entries: [Entry], id: Text) -> Bool {

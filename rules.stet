@@ -3,8 +3,13 @@
 
 part of lottery
 
-// Whether a draw can be held.
+// Whether a new draw can be held.
 pub spec fn can_draw(places: Places, entries: [Entry], numbers: RandomNumbers) -> Bool {
+  can_replay(places, entries, numbers) and has_returned_links(entries)
+}
+
+// Whether a recorded draw can be held again. Its links needn't be returned.
+pub spec fn can_replay(places: Places, entries: [Entry], numbers: RandomNumbers) -> Bool {
   are_sound(places, entries) and has_enough_numbers(entries, numbers)
 }
 

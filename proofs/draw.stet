@@ -9,7 +9,7 @@ proof fn order_of_entries_is_ignored(
   numbers: RandomNumbers,
 ) {
   require is_permutation(a, b)
-  claim can_draw(places, a, numbers) == can_draw(places, b, numbers)
+  claim can_replay(places, a, numbers) == can_replay(places, b, numbers)
   claim are_sound(places, a) == are_sound(places, b)
   claim has_low_numbers(a, numbers) == has_low_numbers(b, numbers)
   claim every ranked: List<RankedParty> {

@@ -1,5 +1,5 @@
 import json
-import lottery { Entry, RandomNumbers, Record, Step }
+import lottery { Entry, Link, RandomNumbers, Record, Step }
 import ./helpers { linked, single, with_local }
 import ./model { Model }
 import ./scenario { scenarios_from }
@@ -29,6 +29,14 @@ test "a published record passes, and its lottery carries on" {
 
   var drawn = lottery.audit(record)
   expect drawn.withdraw(["d"]) == ["b", "c"]
+  expect lottery.audit(drawn.record()).winners() == ["b", "c"]
+}
+
+test "a published record's one-sided link is refused in a new draw" {
+  Record { places, entries, numbers, .. } = json.decode_strict<Record>(published)
+  expect lottery.draw(places, entries, numbers) fails :unreturned_links([
+    Link { from: "c", to: "b" },
+  ])
 }
 
 test "a record with one-sided links passes, and carries on as the paper lottery does" (seed: u32) {

@@ -1,7 +1,7 @@
 // A slow lottery with paper tickets and one list of who holds a place. It calls nothing of the
 // package's.
 
-import lottery { Decision, Entry, Outcome, Places, Pool, RandomNumbers, Turn }
+import lottery { Decision, Entry, Link, Outcome, Places, Pool, RandomNumbers, Turn }
 
 pub type Model {
   places: Places,
@@ -34,6 +34,19 @@ pub fn Model.new(take places: Places, take entries: List<Entry>, numbers: Random
   var model = Model { places, entries, ranking }
   model.fill()
   model
+}
+
+// A new draw is refused if there are any of these.
+pub fn unreturned_links(entries: [Entry]) -> List<Link> {
+  in_order = entries.sorted_by(entry => entry.id[..])
+  var links = List<Link>()
+  for a in in_order {
+    for b in in_order {
+      if a.links.has(b.id) and not b.links.has(a.id) { links.push(Link { from: a.id, to: b.id }) }
+    }
+  }
+
+  links
 }
 
 fn linked_groups(entries: [Entry]) -> List<List<Text>> {

@@ -1,7 +1,7 @@
 // Ids and categories may be any text, and are chosen by people with a stake in the result.
 
 import json
-import lottery { Account, AuditError, DrawError, Places, Turn, WithdrawError }
+import lottery { Account, AuditError, DrawError, Link, Places, Turn, WithdrawError }
 import ./helpers { draw_in_id_order, single }
 
 // Each way that a name is printed.
@@ -17,6 +17,8 @@ fn texts_naming(name: Text) -> List<Text> {
     "{DrawError.duplicate_id(name)}",
     "{DrawError.unknown_link(name, "bo")}",
     "{DrawError.unknown_link("bo", name)}",
+    "{DrawError.unreturned_links([Link { from: name, to: "bo" }])}",
+    "{DrawError.unreturned_links([Link { from: "bo", to: name }])}",
     "{DrawError.unknown_category(name, "local")}",
     "{DrawError.unknown_category("bo", name)}",
     "{DrawError.duplicate_reserve(name)}",

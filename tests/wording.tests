@@ -1,5 +1,5 @@
 import lottery {
-  Account, AuditError, DrawError, Entry, Lottery, Places, Pool, RandomNumbers, Reserve, Turn,
+  Account, AuditError, DrawError, Entry, Link, Lottery, Places, Pool, RandomNumbers, Reserve, Turn,
   WithdrawError,
 }
 import ./helpers { draw_in_id_order, linked, single, with_local }
@@ -134,6 +134,12 @@ test draw_message {
   :number_out_of_range(3)         => "the random number at index 3 is outside the given range"
   :more_tickets_than_range        => "the random numbers' range is smaller than the number of tickets"
   :too_few_numbers                => "the random numbers ran out before every party was ranked"
+}
+
+test "a refusal's message lists every unreturned link" {
+  links: List<Link> = [Link { from: "mal", to: "ann" }, Link { from: "mal", to: "bo" }]
+  expect draw_message(:unreturned_links(links))
+    == `these links aren't returned: "mal" to "ann", "mal" to "bo"`
 }
 
 expect "{WithdrawError.already_withdrawn("ann")}" == `entry "ann" has already withdrawn`
