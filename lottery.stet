@@ -114,7 +114,9 @@ pub fn draw(places: Places, entries: [Entry], numbers: RandomNumbers) -> Lottery
 
   sorted = parties.in_id_order(entries)
   proof order_of_entries_is_ignored(places, sorted, entries, numbers)
-  draw_sorted(places, sorted, numbers, :refused)
+  drawn = draw_sorted(places, sorted, numbers, :refused)
+  proof returned_links_leave_no_strangers(drawn.history.ranking, sorted, numbers)
+  drawn
 }
 
 // What becomes of a link that isn't returned. Records have been published with such links, so an

@@ -111,12 +111,40 @@ pub fn check_links_are_returned(entries: [Entry]) fails DrawError {
   claim succeeds or (fails :unreturned_links(links) and are_the_unreturned(links, entries))
 
   var named = Set<(Str, Str)>()
-  for entry in entries {
-    for link in entry.links { named.add((entry.id, link)) }
+  for at, entry in entries {
+    invariant every (from, to) in named { names(entries, from, to) }
+    invariant every earlier in entries[..at] {
+      every to in earlier.links { named.has((earlier.id, to)) }
+    }
+
+    for done, link in entry.links {
+      invariant every (from, to) in named { names(entries, from, to) }
+      invariant every earlier in entries[..at] {
+        every to in earlier.links { named.has((earlier.id, to)) }
+      }
+
+      invariant every to in entry.links[..done] { named.has((entry.id, to)) }
+
+      named.add((entry.id, link))
+    }
   }
 
   var unreturned = List<Link>()
   for (from, to) in named {
+    invariant every link in unreturned {
+      named.has((link.from, link.to))
+        and not _rest.has((link.from, link.to))
+        and not named.has((link.to, link.from))
+    }
+
+    invariant every pair in named {
+      _rest.has(pair)
+        or named.has((pair.1, pair.0))
+        or any link in unreturned { link.from == pair.0 and link.to == pair.1 }
+    }
+
+    invariant unreturned.all_distinct(link => link)
+
     if not named.has((to, from)) { unreturned.push(Link { from, to }) }
   }
 

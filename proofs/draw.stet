@@ -81,3 +81,22 @@ proof fn linking_adds_no_tickets(lineup: [List<Entry>]) {
 
   if lineup.last() is some(last) { linking_adds_no_tickets(lineup[..lineup.size - 1]) }
 }
+
+proof fn returned_links_leave_no_strangers(
+  ranked: [RankedParty],
+  entries: [Entry],
+  numbers: RandomNumbers,
+) {
+  require is_the_draw(ranked, entries, numbers),
+    parties.has_rising_ids(entries),
+    has_returned_links(entries)
+  claim every party in ranked { parties.is_by_choice(party.members) }
+
+  prove every way: Drawing {
+    if way.gives(ranked, entries, numbers) {
+      every party in ranked { parties.is_by_choice(party.members) }
+    }
+  } by {
+    parties.are_all_by_choice(way.lineup, entries)
+  }
+}

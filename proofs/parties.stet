@@ -183,3 +183,29 @@ proof fn is_in_one_party(parties: [List<Entry>], entry: Entry) {
     is_listed_once(last, entry)
   }
 }
+
+// Some link joins a member to the rest of their party, and if it isn't theirs, they returned it.
+pub proof fn are_all_by_choice(parties: [List<Entry>], entries: [Entry]) {
+  require are_the_parties(parties, entries), has_rising_ids(entries), has_returned_links(entries)
+  claim every members in parties { is_by_choice(members) }
+
+  prove every members in parties {
+    every member in members {
+      members.size == 1
+        or any other in members { other.id != member.id and member.links.has(other.id) }
+    }
+  } by {
+    if members.size > 1 { is_linked_to_another(members, member) }
+  }
+}
+
+proof fn is_linked_to_another(members: [Entry], member: Entry) {
+  require is_connected(members), has_rising_ids(members), members.has(member), members.size > 1
+  claim any other in members {
+    other.id != member.id and (member.links.has(other.id) or other.links.has(member.id))
+  }
+
+  alone = Side { entries: [member] }
+  prove not (alone.has(members[0]) and alone.has(members[1]))
+  prove not alone.breaks_no_link(members)
+}
