@@ -1,0 +1,26 @@
+// A party can be passed over in the same way at every withdrawal, and is told so once.
+
+import lottery { Entry, Lottery, Places, RandomNumbers }
+import ./helpers { linked }
+
+// An account's lines, after its rank and its ticket.
+fn turns_told(drawn: Lottery, id: Str) -> Text {
+  "{drawn.account_of(id) else panic("the test entered {id}")}".lines()[2..].join("\n")
+}
+
+fn numbered(n: Int) -> Text { "c{n.zero_pad(6)}" }
+
+test "a pair that's passed over 500 times is told so in one line" {
+  entries = List.filled_by(2400, n => linked(numbered(n), [numbered(n ^ 1)]))
+  numbers = RandomNumbers { values: List.filled(entries.size, 0), below: 1_000_000 }
+  var drawn = lottery.draw(Places { total: 1001 }, entries, numbers)
+  for pair in 0..500 {
+    _ = drawn.withdraw([numbered(2 * pair), numbered(2 * pair + 1)])
+  }
+
+  expect turns_told(drawn, "c002399") == """
+    At the draw, for open places: needed 2, with only 1 left.
+    After withdrawals 1 to 500 (500 times), for open places: needed 2, with only 1 left.
+    It's number 200 in the waiting order.
+    """
+}
