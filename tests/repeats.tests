@@ -2,6 +2,7 @@
 
 import lottery { Entry, Lottery, Places, RandomNumbers }
 import ./helpers { linked }
+import ./scenario { scenarios_from }
 
 // An account's lines, after its rank and its ticket.
 fn turns_told(drawn: Lottery, id: Str) -> Text {
@@ -23,4 +24,15 @@ test "a pair that's passed over 500 times is told so in one line" {
     After withdrawals 1 to 500 (500 times), for open places: needed 2, with only 1 left.
     It's number 200 in the waiting order.
     """
+}
+
+test "after the draw, no account says the same thing twice" (seed: u32) {
+  for given in scenarios_from(seed) {
+    var drawn = lottery.draw(given.places, given.entries, given.numbers)
+    for ids in given.withdrawals { _ = drawn.withdraw(ids) }
+    for account in drawn.accounts() {
+      said = account.turns.filter(turn => turn.step > 0).map(turn => (turn.pool, turn.decision))
+      expect Set.of(said).size == said.size
+    }
+  }
 }
