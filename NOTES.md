@@ -1,9 +1,7 @@
 # Notes
 
 ## Open questions
-SPEC.md is silent on these. Each has the answer that the package gives today.
-
-- **Should an account list every time that its party was passed over?** It does, which can be thousands of lines, and gigabytes for `accounts()` (see Speed in README.md). The alternative is to give the first time, the last and a count.
+None.
 
 ## Rules that must always hold
 1. There are never more winners than places, in all or in any reserve.
@@ -15,6 +13,7 @@ SPEC.md is silent on these. Each has the answer that the package gives today.
 7. Every entry gets a true account of its outcome, and anyone with the record can check the whole result.
 8. In a new draw, nobody is in a party with others unless they named one of them.
 9. Every record that passed its audit before still passes, even if it has one-sided links.
+10. An account is complete. It counts each round of the draw that its party waited for, and each later one in which places that it was eligible for reached it, exactly once, and no other.
 
 ## Other rules
 - A reserved place that its category doesn't fill is offered to all, in the open round. It goes back to the category first whenever a place comes free.

@@ -43,6 +43,12 @@ An account is a record with fields, and prints like this one from demo/main.stet
     After withdrawal 1, for open places: needed 2, with only 1 left.
     It's number 1 in the waiting order.
 
+After the draw, all the times that a party was passed over for the same places, with the same need and the same room, are told in one turn, whether or not they were consecutive:
+
+    After withdrawals 1 to 4 (3 times), for open places: needed 2, with only 1 left.
+
+That turn's `step` is the first of those withdrawals, and its `repeated` has the `last_step` and the number of `times`. A single time has no `repeated`, and `last_step()` and `times()` read either kind. The turns are in the order of their first times.
+
 | Call | What it does |
 |-|-|
 | `draw(places, entries, numbers)` | Holds the draw and returns a `Lottery`, or fails with a `DrawError`. |

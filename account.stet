@@ -9,6 +9,7 @@ import ./parties { has_id, ids_of }
 import ./ranking { Pick }
 import ./reach { Reach, reaches }
 import ./seating { Offer, Pool, Round, all_qualify, belongs, pool_in, qualifies, round_count }
+import ./turns { Decision, Tally, Turn }
 
 pub data Account {
   id: Text,
@@ -17,14 +18,11 @@ pub data Account {
   rank: Int,
   pick: Pick,
   // Each round of the draw until the party won. After that, each round in which it won, or in which
-  // places reached it that it was too large for. Other rounds had no place to offer it.
+  // places reached it that it was too large for. Other rounds had no place to offer it. Those
+  // with the same pool, need and room share one turn, which stands where the first of them would.
   turns: List<Turn>,
   outcome: Outcome,
 }
-
-pub data Turn { step: Size, pool: Pool, decision: Decision }
-
-pub type Decision = seated | ineligible | no_room(needed: Int, room: Int)
 
 // A position counts parties, and the first in the waiting order has 1.
 pub type Outcome = won(Pool) | waiting(position: Int) | withdrew(step: Size)
@@ -87,6 +85,7 @@ fn turns_of(
   }
 
   members = past.ranking[at].members
+  steps_entered = members.map(member => past.steps_entered(member.id))
 
   // Every step has the same pools in the same order.
   proof has_every_round(past, places)
@@ -97,49 +96,54 @@ fn turns_of(
   first_offer = reach.first_offer(eligible_from, end)
   prove every later in 1..first_offer { past.takes_part(id, later) and is_quiet(past, at, later) }
 
-  var turns = List<Turn>(), step: Size = 0
+  var tally = Tally(), step: Size = 0
   while step < end {
     decreases end - step
-    invariant step <= end and is_told_up_to(turns, past, places, id, at, step, 0)
+    invariant step <= end and is_told_up_to(tally.times, past, places, id, at, step, 0)
 
     for index, round in past.steps[step].rounds {
       // The party is still waiting, and has been told of each round so far.
-      invariant is_told_up_to(turns, past, places, id, at, step, index)
+      invariant is_told_up_to(tally.times, past, places, id, at, step, index)
 
       spec offer = past.offer_at(places, step, index)
-      spec told = turns
+      spec told = tally.times
       proof reads_the_round(past, places, id, at, step, index, told)
       prove (step >= eligible_from[index]) == all_qualify(offer.parties[at].members, offer.pool)
       if step < eligible_from[index] {
-        if step == 0 {
-          turns.push(Turn { step, pool: round.pool, decision: :ineligible })
-        }
-
-        proof tells_of_a_miss(told, turns, past, places, id, at, step, index)
+        if step == 0 { tally.add(step, round.pool, :ineligible) }
+        proof tells_of_a_miss(told, tally.times, past, places, id, at, step, index)
         continue
       }
 
       (is_seated, room) = turn_in(round, at + 1, proof_only(offer))
       if is_seated {
-        turns.push(Turn { step, pool: round.pool, decision: :seated })
-        proof tells_of_a_win(told, turns, past, places, id, at, step, index)
-        return turns
+        tally.add(step, round.pool, :seated)
+        proof tells_of_a_win(told, tally.times, past, places, id, at, step, index)
+        return tally.into_turns()
       }
 
       if step == 0 or room > 0 {
-        needed = members.count(member => step < past.steps_entered(member.id))
+        needed = steps_entered.count(steps => step < steps)
         prove needed == members.count(member => past.takes_part(member.id, step))
-        turns.push(Turn { step, pool: round.pool, decision: :no_room(needed, room) })
+        tally.add(step, round.pool, :no_room(needed, room))
       }
 
-      proof tells_of_a_miss(told, turns, past, places, id, at, step, index)
+      proof tells_of_a_miss(told, tally.times, past, places, id, at, step, index)
     }
 
-    proof passes_quiet_steps(turns, past, places, id, at, step + 1, max(step + 1, first_offer))
+    proof passes_quiet_steps(
+      tally.times,
+      past,
+      places,
+      id,
+      at,
+      step + 1,
+      max(step + 1, first_offer),
+    )
     step = max(step + 1, first_offer)
   }
 
-  turns
+  tally.into_turns()
 }
 
 // A party is eligible for a pool once all of its members who don't qualify have withdrawn.
@@ -197,7 +201,12 @@ fn describe_pick(pick: Pick) -> Text {
 }
 
 fn describe_turn(turn: Turn) -> Text {
-  when = if turn.step == 0 { "At the draw" } else { "After withdrawal {turn.step}" }
+  when = match turn.repeated {
+    some(repeated) =>
+      "After withdrawals {turn.step} to {repeated.last_step} ({repeated.times} times)"
+    none => if turn.step == 0 { "At the draw" } else { "After withdrawal {turn.step}" }
+  }
+
   places = match turn.pool {
     :reserved(category) => "places reserved for {word_or_quoted(category)}"
     :open => "open places"

@@ -19,6 +19,7 @@ import ./parties { are_the_parties, has_returned_links, ids_of, weights_of }
 import ./ranking { Drawn }
 import ./reach { Reach }
 import ./seating { Party, Seating, after_leaving, is_winner, staying, waiting_line }
+import ./turns
 
 pub type Entry = inputs.Entry
 pub type Link = inputs.Link
@@ -30,8 +31,9 @@ pub type DrawError = inputs.DrawError
 
 pub type Account = account.Account
 pub type Outcome = account.Outcome
-pub type Turn = account.Turn
-pub type Decision = account.Decision
+pub type Turn = turns.Turn
+pub type Repeated = turns.Repeated
+pub type Decision = turns.Decision
 
 pub type RankedParty = history.RankedParty
 pub type Pick = ranking.Pick

@@ -12,7 +12,9 @@ fn main() -> u8 {
   entries = List.filled_by(count, n => Entry { id: numbered(n), links: [numbered(n ^ 1)] })
   numbers = RandomNumbers { values: List.filled(count, 0), below: 1_000_000 }
   var drawn = lottery.draw(Places { total: 1001 }, entries, numbers)
-  for pair in 0..withdrawals { _ = drawn.withdraw([numbered(2 * pair), numbered(2 * pair + 1)]) }
+  for pair in 0..withdrawals {
+    _ = drawn.withdraw([numbered(2 * pair), numbered(2 * pair + 1)])
+  }
 
   start = Clock.monotonic()
   accounts = drawn.accounts()

@@ -23,12 +23,13 @@ fn entry_for(kind: Kind, n: Int) -> Entry {
   entry
 }
 
-// The best of ten runs, since other work on the machine can only add time.
+// The best of ten runs, since other work on the machine can only add time. A repeated turn counts
+// once for each of its times.
 fn seconds_per_turn(drawn: Lottery) -> F64 {
   var best = F64.infinity()
   for _ in 0..10 {
     start = Clock.monotonic()
-    turns = drawn.accounts().sum(account => account.turns.size)
+    turns = drawn.accounts().sum(account => account.turns.sum(turn => turn.times()))
     best = min(best, (Clock.monotonic() - start).float_seconds() / F64(turns))
   }
 

@@ -1,7 +1,7 @@
 // A slow lottery with paper tickets and one list of who holds a place. It calls nothing of the
 // package's.
 
-import lottery { Decision, Entry, Link, Outcome, Places, Pool, RandomNumbers, Turn }
+import lottery { Decision, Entry, Link, Outcome, Places, Pool, RandomNumbers, Repeated, Turn }
 
 pub type Model {
   places: Places,
@@ -102,7 +102,22 @@ pub fn Model.withdraw(edit self, ids: [Text]) {
   @fill()
 }
 
-pub fn Model.turns(self, id: Str) -> [Turn] { @told[id] }
+// After the draw, all the times with the same places, need and room are told with the first.
+pub fn Model.turns(self, id: Str) -> List<Turn> {
+  var turns = @told[id].filter(time => time.step == 0)
+  later = @told[id].filter(time => time.step > 0)
+  for time in later {
+    alike = later.filter(other => other.pool == time.pool and other.decision == time.decision)
+    if alike.size == 1 {
+      turns.push(time)
+    } else if time == alike[0] {
+      repeated = Repeated { last_step: alike[alike.size - 1].step, times: alike.size }
+      turns.push(Turn { ..time, repeated })
+    }
+  }
+
+  turns
+}
 
 pub fn Model.outcome(self, id: Str) -> Outcome {
   if @held.get(id) is some(pool) { return :won(pool) }

@@ -1,7 +1,7 @@
 // A party can be passed over in the same way at every withdrawal, and is told so once.
 
-import lottery { Entry, Lottery, Places, RandomNumbers }
-import ./helpers { linked }
+import lottery { Entry, Lottery, Places, RandomNumbers, Repeated, Turn }
+import ./helpers { draw_in_id_order, linked, single, with_local }
 import ./scenario { scenarios_from }
 
 // An account's lines, after its rank and its ticket.
@@ -23,6 +23,52 @@ test "a pair that's passed over 500 times is told so in one line" {
     At the draw, for open places: needed 2, with only 1 left.
     After withdrawals 1 to 500 (500 times), for open places: needed 2, with only 1 left.
     It's number 200 in the waiting order.
+    """
+}
+
+test "the times needn't be consecutive, and a win has its own line" {
+  entries = "a b c f g h".words().map(id => single(id)) + [linked("d", ["e"]), linked("e", ["d"])]
+  var drawn = draw_in_id_order(Places { total: 3 }, entries)
+  for id in ["a", "h", "b", "c", "f"] { _ = drawn.withdraw([id]) }
+
+  expect turns_told(drawn, "d") == """
+    At the draw, for open places: none were left.
+    After withdrawals 1 to 4 (3 times), for open places: needed 2, with only 1 left.
+    After withdrawal 5, for open places: won.
+    It has an open place.
+    """
+
+  turns = copy drawn.account_of("d")?.turns else panic("d was entered")
+  repeated = Repeated { last_step: 4, times: 3 }
+  expect turns[1] == Turn { step: 1, pool: :open, decision: :no_room(needed: 2, room: 1), repeated }
+  expect turns.map(turn => (turn.step, turn.last_step(), turn.times()))
+    == [(0, 0, 1), (1, 4, 3), (5, 5, 1)]
+}
+
+test "other places, another need or other room get another line, in the order of its first time" {
+  party = [
+    linked("p", ["q"], ["local"]),
+    linked("q", ["p", "r"], ["local"]),
+    linked("r", ["q"], ["local"]),
+  ]
+  entries = "a b c d t u v w x y z".words().map(id => single(id)) + party
+  var drawn = draw_in_id_order(with_local(4, 1), entries)
+  for ids in ["a", "b c", "d", "r", "t"] { _ = drawn.withdraw(ids.words().map(id => "{id}")) }
+
+  before_r_left = """
+    At the draw, for places reserved for local: needed 3, with only 1 left.
+    At the draw, for open places: none were left.
+    After withdrawals 1 to 3 (3 times), for places reserved for local: needed 3, with only 1 left.
+    After withdrawals 1 to 3 (2 times), for open places: needed 3, with only 1 left.
+    After withdrawal 2, for open places: needed 3, with only 2 left.
+    """
+
+  expect turns_told(drawn, "r") == "{before_r_left}\nIt left in withdrawal 4."
+  expect turns_told(drawn, "p") == """
+    {before_r_left}
+    After withdrawal 5, for places reserved for local: needed 2, with only 1 left.
+    After withdrawal 5, for open places: needed 2, with only 1 left.
+    It's number 1 in the waiting order.
     """
 }
 
