@@ -9,7 +9,7 @@ import ./parties { has_id, ids_of }
 import ./ranking { Pick }
 import ./reach { Reach, reaches }
 import ./seating { Offer, Pool, Round, all_qualify, belongs, pool_in, qualifies, round_count }
-import ./turns { Decision, Tally, Turn }
+import ./turns { Decision, Tally, Turn, sums_up }
 
 pub data Account {
   id: Text,
@@ -38,7 +38,7 @@ pub fn explain(
   reach: Reach,
 ) -> Account {
   proved require are_true_steps(past.steps, past.ranking, places) and past.party_of.get(id) == at
-  proved require reach.holds_for(past, at)
+  proved require reach.holds_for(past, at) and has_distinct_pools(places)
   spec won_in = parties_after(past.steps, past.ranking, places)[at].won_in
 
   claim result.id == id and result.rank == at + 1
@@ -74,7 +74,7 @@ fn turns_of(
   reach: Reach,
 ) -> List<Turn> {
   proved require are_true_steps(past.steps, past.ranking, places) and past.party_of.get(id) == at
-  proved require reach.holds_for(past, at)
+  proved require reach.holds_for(past, at) and has_distinct_pools(places)
   spec won_in = parties_after(past.steps, past.ranking, places)[at].won_in
 
   claim are_true_turns(result, past, places, id, at)
@@ -119,6 +119,7 @@ fn turns_of(
       if is_seated {
         tally.add(step, round.pool, :seated)
         proof tells_of_a_win(told, tally.times, past, places, id, at, step, index)
+        proof shows_true_turns(tally.turns, Times { all: tally.times }, past, places, id, at)
         return tally.into_turns()
       }
 
@@ -143,6 +144,8 @@ fn turns_of(
     step = max(step + 1, first_offer)
   }
 
+  proof shows_true_turns(tally.turns, Times { all: tally.times }, past, places, id, at)
+  proof turns.has_only_its_times(tally.turns, tally.times)
   tally.into_turns()
 }
 
@@ -233,27 +236,61 @@ fn describe_outcome(outcome: Outcome) -> Text {
 
 // The rest of this file is only for proofs.
 
-// Each turn says what the rules decided in its round, and none that an account lists is left out.
+// The turns count each time that the entry should be told of exactly once, and no other.
 pub spec fn are_true_turns(turns: [Turn], past: History, places: Places, id: Str, at: Int) -> Bool {
   opaque
-  (every turn in turns { is_true_turn(turn, past, places, id, at) })
+  any times: Times {
+    are_the_times(times.all, past, places, id, at) and sums_up(turns, times.all)
+  }
+}
+
+// Unlike a plain list, this can be of any length where `any` goes over it.
+spec data Times { all: List<Turn> }
+
+// There's one for each round that's worth telling, in order, and it says what the rules decided.
+spec fn are_the_times(times: [Turn], past: History, places: Places, id: Str, at: Int) -> Bool {
+  opaque
+  (every time in times { is_true_time(time, past, places, id, at) })
+    and are_in_order(times, places)
     and every step in 0..past.steps.size {
       every index in 0..round_count(places) {
         if past.takes_part(id, step) and is_worth_telling(past, places, at, step, index) {
-          tells_of(turns, step, pool_in(places, index))
+          tells_of(times, step, pool_in(places, index))
         }
       }
     }
 }
 
-spec fn is_true_turn(turn: Turn, past: History, places: Places, id: Str, at: Int) -> Bool {
+spec fn is_true_time(time: Turn, past: History, places: Places, id: Str, at: Int) -> Bool {
   opaque
-  turn.step < past.steps.size
-    and past.takes_part(id, turn.step)
+  time.step < past.steps.size
+    and past.takes_part(id, time.step)
     and any index in 0..round_count(places) {
-      turn.pool == pool_in(places, index)
-        and decides(past.offer_at(places, turn.step, index), at, turn.decision)
+      time.pool == pool_in(places, index)
+        and is_worth_telling(past, places, at, time.step, index)
+        and decides(past.offer_at(places, time.step, index), at, time.decision)
     }
+}
+
+spec fn are_in_order(times: [Turn], places: Places) -> Bool {
+  every j in 0..times.size {
+    every i in 0..j {
+      is_before(times[i], places, times[j].step, round_of(times[j].pool, places))
+    }
+  }
+}
+
+spec fn is_before(time: Turn, places: Places, step: Int, index: Int) -> Bool {
+  time.step < step or (time.step == step and round_of(time.pool, places) < index)
+}
+
+spec fn round_of(pool: Pool, places: Places) -> Int {
+  places.reserves.find_where(reserve => pool == :reserved(reserve.category))
+    else places.reserves.size
+}
+
+pub spec fn has_distinct_pools(places: Places) -> Bool {
+  places.reserves.all_distinct(reserve => reserve.category)
 }
 
 spec fn decides(offer: Offer, at: Int, decision: Decision) -> Bool {
@@ -277,6 +314,6 @@ spec fn is_worth_telling(past: History, places: Places, at: Int, step: Int, inde
     and (step == 0 or (all_qualify(party.members, offer.pool) and offer.room_at(at) > 0))
 }
 
-spec fn tells_of(turns: [Turn], step: Int, pool: Pool) -> Bool {
-  any turn in turns { turn.step == step and turn.pool == pool }
+spec fn tells_of(times: [Turn], step: Int, pool: Pool) -> Bool {
+  any time in times { time.step == step and time.pool == pool }
 }

@@ -1,6 +1,8 @@
 // The turns of an account, in which the times that a party was passed over in one way are told
 // once.
 
+part proofs/turns
+
 import ./seating { Pool }
 
 // `step` is 0 for the draw, and otherwise a withdrawal. If the turn is repeated, it's the first.
@@ -23,15 +25,38 @@ pub type Tally {
   // Where each turn that could be repeated is in `turns`.
   positions: Map<(Pool, Decision), Size> = Map(),
 }
+  claim sums_up(@turns, @times)
+  claim every key, at in @positions {
+    @turns.get(at) is some(turn) and can_repeat(turn) and key == (turn.pool, turn.decision)
+  }
 
-pub fn Tally.new() -> Tally { Tally {} }
+  claim every at, turn in @turns {
+    if can_repeat(turn) { @positions.get((turn.pool, turn.decision)) == at }
+  }
+
+  // A pool has one round in each step, so a count can't overflow.
+  claim every turn in @turns {
+    turn.times() <= turn.last_step() + 1
+      and any time in @times { time.step == turn.last_step() and time.pool == turn.pool }
+  }
+
+pub fn Tally.new() -> Tally {
+  claim result.times.size == 0
+
+  Tally {}
+}
 
 pub fn Tally.add(edit self, step: Size, pool: Pool, decision: Decision) {
+  proved require every time in @times { time.step < step or time.pool != pool }
+  claim @times == old @times + [Turn { step, pool, decision }]
+  claim if decision is :seated { @turns.last() == Turn { step, pool, decision } }
+
   @times = proof_only(@times + [Turn { step, pool, decision }])
   if step > 0 and decision is :no_room(_, _) {
     key = (pool, decision)
     if @positions.get(key) is some(at) {
       @turns[at].repeated = Repeated { last_step: step, times: @turns[at].times() + 1 }
+      proof counts_one_more(old @turns, old @times, @turns, Turn { step, pool, decision }, at)
       return
     }
 
@@ -39,6 +64,50 @@ pub fn Tally.add(edit self, step: Size, pool: Pool, decision: Decision) {
   }
 
   @turns.push(Turn { step, pool, decision })
+  proof starts_a_turn(old @turns, old @times, Turn { step, pool, decision })
 }
 
-pub fn Tally.into_turns(take self) -> List<Turn> { take @turns }
+pub fn Tally.into_turns(take self) -> List<Turn> {
+  claim result == old @turns
+
+  take @turns
+}
+
+// The rest of this file is only for proofs.
+
+// There's a turn for each time that isn't like an earlier one, in the same order, and it counts
+// those that are like it. So each time is counted once, and no two turns say the same thing.
+pub spec fn sums_up(turns: [Turn], times: [Turn]) -> Bool {
+  opaque
+  turns.map(turn => Turn { ..turn, repeated: none }) == first_of_each(times)
+    and (every turn in turns { counts_its_times(turn, times) })
+    and every j in 0..turns.size {
+      every i in 0..j { not are_alike(turns[i], turns[j]) }
+    }
+}
+
+spec fn first_of_each(times: [Turn]) -> [Turn] {
+  claim every first in result { times.has(first) }
+  claim every time in times {
+    any first in result { first == time or are_alike(first, time) }
+  }
+
+  last = times.last() else return []
+  earlier = times[..times.size - 1]
+  first_of_each(earlier) + if earlier.any(time => are_alike(time, last)) { [] } else { [last] }
+}
+
+spec fn counts_its_times(turn: Turn, times: [Turn]) -> Bool {
+  alike = times.filter(time => are_alike(time, turn))
+  repeated = turn.repeated else return alike.size <= 1
+  alike.size > 1
+    and repeated.times == alike.size
+    and repeated.last_step == alike[alike.size - 1].step
+}
+
+// Both are after the draw, and passed the party over for the same places, need and room.
+spec fn are_alike(a: Turn, b: Turn) -> Bool {
+  can_repeat(a) and can_repeat(b) and a.pool == b.pool and a.decision == b.decision
+}
+
+spec fn can_repeat(turn: Turn) -> Bool { turn.step > 0 and turn.decision is :no_room(_, _) }

@@ -31,9 +31,13 @@ spec fn is_told_up_to(
 ) -> Bool {
   opaque
   0 <= at < past.ranking.size
+    and has_distinct_pools(places)
     and won_by(past, places, at, step, index) is none
+    and are_in_order(turns, places)
     and (every turn in turns {
-      turn.decision is not :seated and is_true_turn(turn, past, places, id, at)
+      turn.decision is not :seated
+        and is_true_time(turn, past, places, id, at)
+        and is_before(turn, places, step, index)
     })
     and every earlier in 0..=step {
       every round in 0..round_count(places) {
@@ -51,6 +55,23 @@ proof fn has_every_round(past: History, places: Places) {
     step.rounds.size == round_count(places)
       and every index, round in step.rounds { round.pool == pool_in(places, index) }
   }
+}
+
+proof fn pool_has_one_round(places: Places, index: Int) {
+  require has_distinct_pools(places), 0 <= index < round_count(places)
+  claim round_of(pool_in(places, index), places) == index
+}
+
+proof fn shows_true_turns(
+  turns: [Turn],
+  times: Times,
+  past: History,
+  places: Places,
+  id: Str,
+  at: Int,
+) {
+  require are_the_times(times.all, past, places, id, at), sums_up(turns, times.all)
+  claim are_true_turns(turns, past, places, id, at)
 }
 
 proof fn reads_the_round(
@@ -74,9 +95,13 @@ proof fn reads_the_round(
   claim offer.parties[at].members
     == past.ranking[at].members.filter(member => past.takes_part(member.id, step))
   claim offer.parties[at].waits()
+  claim is_worth_telling(past, places, at, step, index)
+    == (step == 0 or (all_qualify(offer.parties[at].members, offer.pool) and offer.room_at(at) > 0))
+  claim every turn in turns { turn.step < step or turn.pool != offer.pool }
 
   unfold history.is_true_step(past.steps[step], past.steps[..step], past.ranking, places)
   unfold is_told_up_to(turns, past, places, id, at, step, index)
+  pool_has_one_round(places, index)
   so_far = past.steps[..step + 1]
   history.members_are_those_left(so_far, past.ranking, places)
   prove offer.parties[at].members == parties_after(so_far, past.ranking, places)[at].members
@@ -103,6 +128,7 @@ spec fn adds_a_turn(
     and turns == told + [turn]
     and turn.step == step
     and turn.pool == pool_in(places, index)
+    and is_worth_telling(past, places, at, step, index)
     and decides(past.offer_at(places, step, index), at, turn.decision)
 }
 
@@ -129,6 +155,8 @@ proof fn tells_of_a_miss(
       and (offer.room_at(at) <= 0 or not all_qualify(offer.parties[at].members, offer.pool)))
 
   claim is_told_up_to(turns, past, places, id, at, step, index + 1)
+
+  pool_has_one_round(places, index)
 }
 
 // An account that's told up to one step is told up to a later one, if no places that the party
@@ -210,9 +238,10 @@ proof fn tells_of_a_win(
   require past.takes_part(id, step), is_told_up_to(told, past, places, id, at, step, index)
   require past.offer_at(places, step, index).seats(at),
     adds_a_turn(told, turns, past, places, at, step, index)
-  claim are_true_turns(turns, past, places, id, at)
+  claim are_the_times(turns, past, places, id, at)
   claim parties_after(past.steps, past.ranking, places)[at].won_in is some(won) and won == index
 
+  pool_has_one_round(places, index)
   keeps_its_places(past, places, at, step, index + 1, past.steps.size, 0)
   prove every later in step..past.steps.size {
     every round in 0..round_count(places) {
