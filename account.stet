@@ -94,7 +94,6 @@ fn turns_of(
   // After the draw there's nothing to tell, until some places reach the party that it could take.
   end = past.steps_entered(id)
   first_offer = reach.first_offer(eligible_from, end)
-  prove every later in 1..first_offer { past.takes_part(id, later) and is_quiet(past, at, later) }
 
   var tally = Tally(), step: Size = 0
   while step < end {
@@ -145,7 +144,6 @@ fn turns_of(
   }
 
   proof shows_true_turns(tally.turns, Times { all: tally.times }, past, places, id, at)
-  proof turns.has_only_its_times(tally.turns, tally.times)
   tally.into_turns()
 }
 

@@ -112,6 +112,7 @@ pub fn check_links_are_returned(entries: [Entry]) fails DrawError {
 
   var named = Set<(Str, Str)>()
   for at, entry in entries {
+    // The set has only real links, and has all of those that have been read.
     invariant every (from, to) in named { names(entries, from, to) }
     invariant every earlier in entries[..at] {
       every to in earlier.links { named.has((earlier.id, to)) }
@@ -131,6 +132,7 @@ pub fn check_links_are_returned(entries: [Entry]) fails DrawError {
 
   var unreturned = List<Link>()
   for (from, to) in named {
+    // So far, the list has each link that was visited and isn't returned, once, and no other.
     invariant every link in unreturned {
       named.has((link.from, link.to))
         and not _rest.has((link.from, link.to))

@@ -99,12 +99,8 @@ proof fn reads_the_round(
     == (step == 0 or (all_qualify(offer.parties[at].members, offer.pool) and offer.room_at(at) > 0))
   claim every turn in turns { turn.step < step or turn.pool != offer.pool }
 
-  unfold history.is_true_step(past.steps[step], past.steps[..step], past.ranking, places)
-  unfold is_told_up_to(turns, past, places, id, at, step, index)
-  pool_has_one_round(places, index)
   so_far = past.steps[..step + 1]
   history.members_are_those_left(so_far, past.ranking, places)
-  prove offer.parties[at].members == parties_after(so_far, past.ranking, places)[at].members
   filter_same(
     past.ranking[at].members,
     member => not history.withdrawn_in(so_far).has(member.id),
@@ -155,8 +151,6 @@ proof fn tells_of_a_miss(
       and (offer.room_at(at) <= 0 or not all_qualify(offer.parties[at].members, offer.pool)))
 
   claim is_told_up_to(turns, past, places, id, at, step, index + 1)
-
-  pool_has_one_round(places, index)
 }
 
 // An account that's told up to one step is told up to a later one, if no places that the party
