@@ -21,7 +21,7 @@ None.
 - Someone in two categories uses the first reserve that's listed, even if another choice would have filled both.
 - No place is saved up for a large party. If two local winners leave one at a time, both places can go to outsiders while a local pair waits.
 - A party has its lowest weight, and the categories that all its members share.
-- A withdrawal takes only those named. The rest of their party keep their places or their rank, and stay together.
+- A withdrawal takes only those named. The rest of their party keep their places or their rank, and stay together, even if the one who left was all that joined them.
 - A party is ineligible only if one of its members lacks a reserve's category. Someone who may not win at all isn't entered, or is withdrawn.
 - Ids and categories are compared byte for byte, with no trimming or change of case.
 - A printed account puts an id or a category in quotes, as a JSON string, unless it has only ASCII letters, digits and `- _ . @`. An error always does.

@@ -81,8 +81,9 @@ An audit doesn't check that links were returned, since records with one-sided li
 The five steps above are written out a second time, as definitions that call none of the code. Every `Lottery` is proved to have exactly the ranking, the steps and the winners that they give, after the draw and after any withdrawals. The claims are in lottery.stet and audit.stet, and their terms begin in rules.stet.
 
 **The draw**
-- It's refused exactly if an id or a reserve is repeated, a link or a category is unknown, the reserves exceed the total, or the numbers are out of range, can't reach every ticket or run out. They never run out if there's one for each entry that's at most `below` minus the sum of the weights.
-- Two entries are in one party exactly if a chain of links joins them.
+- It's refused exactly if an id or a reserve is repeated, a link or a category is unknown, a link isn't returned, the reserves exceed the total, or the numbers are out of range, can't reach every ticket or run out. They never run out if there's one for each entry that's at most `below` minus the sum of the weights.
+- If a link isn't returned, and nothing else is wrong with the entries or the reserves, the refusal lists exactly the unreturned links, once each and in order, whatever the numbers are.
+- Two entries are in one party exactly if a chain of links joins them. In a new draw, nobody is in a party with others unless they named one of them. If that one withdraws, the rest still stay together.
 - Each rank and pick is the one that the numbers and the parties' lowest weights give. Of all the numbers that could come next, those that pick a party are exactly in proportion to its tickets.
 - The same entries in any order give the same lottery.
 
@@ -100,10 +101,11 @@ The five steps above are written out a second time, as definitions that call non
 **Accounts**
 - Every entry has one, and no other id does. It has the entry's own party, rank and pick.
 - It says "won" exactly for those in `winners()`, with the pool that they won in, and "waiting" exactly for those in `waiting()`, with their position there. For the rest it names the step in which they withdrew.
-- Each turn in it is what that round decided. It has a turn for each round of the draw that the party waited for, and for each later one in which places that it was eligible for reached it.
+- It tells what was decided in each round of the draw that the party waited for, and in each later one in which places that it was eligible for reached it, until the entry withdrew. Each of those times is counted exactly once, and no other is.
+- After the draw, the times with the same places, need and room share one turn, which has the first, the last and how many there were. The turns are in the order of their first times.
 
 **Audits**
-- A record passes exactly if its ranking, steps, winners and waiting order are those that the rules give for its own inputs and withdrawals. So two records with the same inputs and withdrawals can't both pass with different results.
+- A record passes exactly if its ranking, steps, winners and waiting order are those that the rules give for its own inputs and withdrawals, whether or not its links were returned. So two records with the same inputs and withdrawals can't both pass with different results.
 - What `record()` returns always passes, and the lottery that's loaded from it has the same inputs, ranking, steps and seats.
 
 No call has an index out of range or a sum that overflows, and `draw`, `withdraw` and `audit` always end.
@@ -117,8 +119,7 @@ No call has an index out of range or a sum that overflows, and `draw`, `withdraw
 No rule depends on a check at run time.
 
 ## What's only tested
-- Which reason a refused draw, withdrawal or audit gives, and the id, rank or step that it names.
-- That an account's turns are in order, with no repeats and no others.
+- Which reason a refused draw, withdrawal or audit gives, and the id, rank or step that it names, apart from the list of unreturned links.
 - The wording of accounts and errors, and that no id or category can forge a part of it.
 - That a record reads back from its JSON, and that one which was published earlier still passes.
 - That the order of an entry's own links and categories makes no difference.
@@ -127,7 +128,7 @@ Random lotteries are also compared at every step with a slow model that uses pap
 
 ## Speed
 With 100,000 entries, bench/main.stet took 0.1 s to draw, 0.1 s for 5,000 withdrawals, 0.1 s for the accounts and 0.2 s to audit. With a million it took 1.5 s to draw, and 1.7 GB in all. Three things grow faster than the input:
-- **Accounts of parties that are passed over again and again.** Each time adds a turn to each member's account. If everyone is in a pair and one place is left over, every withdrawal passes over everyone who's waiting. With 40,000 such entries and 2,000 withdrawals, `accounts()` took 4.4 GB. Call `account_of` for one entry at a time instead.
+- **Accounts of parties that are passed over again and again.** The accounts stay short, but each time has to be counted for each member. If everyone is in a pair and one place is left over, every withdrawal passes over everyone who's waiting. With 40,000 such entries and 2,000 withdrawals, `accounts()` took 1.3 s, and the whole program 36 MB (test/accounts_size.stet).
 - **Withdrawals, when there are very many places.** Each goes down the ranking past the winners, and an audit repeats them all. With 500,000 places, 10,000 withdrawals took 10 s.
 - **Parties of many thousands.** Each account lists its whole party, and each member who withdraws is looked for among the rest.
 
