@@ -1,7 +1,7 @@
 #!/bin/sh
 # Adds the package to a new project, and runs and proves README.md's example there. An importer
 # proves some of the claims again, more strictly and without proofs/found/, so a proof that passes
-# here can still fail for them. Run this from the package's folder. It takes about two minutes.
+# here can still fail for them. Run this from the package's folder. It takes a few minutes.
 set -e
 package=$PWD
 work=$(mktemp -d)
