@@ -4,16 +4,18 @@
 None.
 
 ## Rules that must always hold
-1. There are never more winners than places, in all or in any reserve.
+1. There are never more winners than places, in all or in any reserve, counting those that are still to close. No round takes the winners above the numbers that were last set.
 2. People who are linked win together or wait together.
 3. A party is passed over only when it's ineligible or doesn't fit, and no place stays empty while a waiting party fits.
-4. The order in which entries were submitted makes no difference.
+4. The order in which entries were submitted makes no difference, in the draw or in a late batch.
 5. Nobody loses a place, or their turn in the waiting order, because someone else withdrew.
-6. Every ticket has the same chance, so twice the weight is twice the chance of being drawn next.
+6. Every ticket in a draw or a late batch has the same chance, so twice the weight is twice the chance of being drawn next.
 7. Every entry gets a true account of its outcome, and anyone with the record can check the whole result.
-8. In a new draw, nobody is in a party with others unless they named one of them.
+8. In a new draw or any late batch, nobody is in a party with others unless they named one of them.
 9. Every record that passed its audit before still passes, even if it has one-sided links.
-10. An account is complete. It counts each round of the draw that its party waited for, and each later one in which places that it was eligible for reached it, exactly once, and no other.
+10. An account is complete. It counts each round that its party waited for in the step in which it entered, and each later one in which places that it was eligible for reached it, exactly once, and no other.
+11. Late entries change no earlier entry's rank, place or waiting position.
+12. A change of places costs no winner their place.
 
 ## Other rules
 - A reserved place that its category doesn't fill is offered to all, in the open round. It goes back to the category first whenever a place comes free.
@@ -32,4 +34,13 @@ None.
 - A winner stays in the pool where they won. An open winner isn't moved into a reserved place that comes free.
 - Withdrawing someone who is unknown or has already withdrawn is refused, along with everyone else in that call. Naming someone twice in one call counts once.
 - A withdrawal that names nobody changes nothing, and isn't a step.
-- An audit accepts a record's entries in any order.
+- An audit accepts a record's entries in any order, and a late batch's too.
+- A late local can take a reserved place while an earlier outsider waits. A late entry can also take an empty place that an earlier party is too large for.
+- If a late batch repeats several ids, its own or earlier ones, the lowest is reported.
+- A late link to someone who has withdrawn is a link to an earlier entry.
+- An empty batch isn't a step, but like an empty draw, it's refused if one of its numbers is out of range.
+- If new reserves both exceed the total and have other categories, the excess is reported.
+- The places that are still to close are those above the total. A cut in a reserve alone adds none, since its places become open ones as they come free.
+- A reserve that's raised gets its places only as they come free, and moves no winner.
+- What a late entry is told on entering is never counted in a repeated turn.
+- A record's ranking has the late parties too. An audit checks their ranks at the step in which they entered.
