@@ -4,7 +4,8 @@ part of lottery
 
 import json { Json }
 
-// All that was supplied, and all that came of it. The entries are in id order.
+// All that was supplied, and all that came of it. The places, entries and numbers are the draw's
+// own, and the entries are in id order. What was supplied later is in the steps.
 pub data Record is Json {
   places: Places,
   entries: List<Entry>,
@@ -19,8 +20,11 @@ pub data Record is Json {
 pub type AuditError =
   | draw_refused(DrawError)
   | withdrawal_refused(step: Size, reason: WithdrawError)
+  | change_refused(step: Size, reason: PlacesError)
   | wrong_ranking(rank: Int)
+  // The draw's results, or a withdrawal's.
   | wrong_step(Size)
+  | wrong_change(step: Size)
   | wrong_winners
   | wrong_waiting
 
@@ -29,9 +33,11 @@ AuditError is Shown {
     match self {
       :draw_refused(reason) => "the draw can't be held: {reason}"
       :withdrawal_refused(step, reason) => "withdrawal {step} can't be made: {reason}"
+      :change_refused(step, reason) => "the places can't be changed in step {step}: {reason}"
       :wrong_ranking(rank) => "the ranking isn't what the numbers give, from rank {rank}"
       :wrong_step(0) => "the draw's places weren't given out by the rules"
       :wrong_step(step) => "what followed withdrawal {step} isn't what the rules give"
+      :wrong_change(step) => "what followed step {step} (places changed) isn't what the rules give"
       :wrong_winners => "the winners aren't those who hold the places"
       :wrong_waiting => "the waiting order isn't what the ranking gives"
     }
@@ -60,8 +66,8 @@ fn Lottery.ranked_ids(self) -> List<List<Text>> {
   @ranked().map(party => party.members.map(member => member.id))
 }
 
-// Holds the draw and makes each withdrawal again, and fails unless all of the record's results come
-// out. This is also how to load a saved lottery, which can then take more withdrawals.
+// Holds the draw and takes each later step again, and fails unless all of the record's results come
+// out. This is also how to load a saved lottery, which can then take more steps.
 pub fn audit(record: Record) -> Lottery fails AuditError {
   claim terminates
   claim succeeds == record.is_true()
@@ -83,11 +89,11 @@ pub fn audit(record: Record) -> Lottery fails AuditError {
 
     if step > 0 {
       proof true_step_can_be_made(drawn, record.steps, step)
-      _ = drawn.withdraw(recorded.withdrawn) catch reason { fail :withdrawal_refused(step, reason) }
+      drawn.repeat(step, recorded)
     }
 
     proof true_step_comes_out(drawn, record.steps, step)
-    if drawn.steps().get(step) != recorded { fail :wrong_step(step) }
+    if drawn.steps().get(step) != recorded { fail wrong_results(step, recorded) }
   }
 
   prove drawn.history.steps == record.steps
@@ -111,6 +117,18 @@ fn replay_draw(record: Record) -> Lottery fails DrawError {
   sorted = parties.in_id_order(record.entries)
   proof order_of_entries_is_ignored(record.places, sorted, record.entries, record.numbers)
   draw_sorted(record.places, sorted, record.numbers, :binding)
+}
+
+fn Lottery.repeat(edit self, step: Size, recorded: Step) fails AuditError {
+  if recorded.places is some(places) {
+    _ = @change_places(places) catch reason { fail :change_refused(step, reason) }
+  } else {
+    _ = @withdraw(recorded.withdrawn) catch reason { fail :withdrawal_refused(step, reason) }
+  }
+}
+
+fn wrong_results(step: Size, recorded: Step) -> AuditError {
+  if step > 0 and recorded.places is not none { :wrong_change(step) } else { :wrong_step(step) }
 }
 
 fn first_difference(a: [List<Text>], b: [List<Text>]) -> Size? {

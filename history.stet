@@ -10,8 +10,14 @@ import ./seating { Offer, Party, Round, after_leaving, after_rounds, round_count
 // A party as it was drawn, with any members who have withdrawn since.
 pub data RankedParty { members: List<Entry>, pick: Pick }
 
-// Step 0 is the draw, and each withdrawal adds another. `withdrawn` is in id order.
-pub data Step { withdrawn: List<Text>, rounds: List<Round> }
+// Step 0 is the draw. Each later one has what was supplied for it, in just one of these fields, and
+// the rounds that followed.
+pub data Step {
+  // In id order.
+  withdrawn: List<Text>,
+  places: Places? = none,
+  rounds: List<Round>,
+}
 
 pub type History {
   pub readonly ranking: List<RankedParty>,
@@ -83,6 +89,10 @@ pub fn History.add_withdrawal(edit self, ids: [Text], take rounds: List<Round>) 
   }
 
   @steps.push(Step { withdrawn, rounds })
+}
+
+pub fn History.add_change(edit self, take places: Places, take rounds: List<Round>) {
+  @steps.push(Step { withdrawn: [], places, rounds })
 }
 
 // How many steps an entry took part in, which is all of them unless it withdrew.

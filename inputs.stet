@@ -1,4 +1,4 @@
-// What an organizer supplies for a draw, and the ways in which it can be refused.
+// What an organizer supplies for a draw or a later step, and the ways in which it can be refused.
 
 import ./names { quoted }
 
@@ -59,6 +59,36 @@ DrawError is Shown {
   }
 }
 
+pub type PlacesError = reserves_exceed_total | different_categories
+
+PlacesError is Shown {
+  fn text(self) -> Text {
+    match self {
+      :reserves_exceed_total => "{DrawError.reserves_exceed_total}"
+      :different_categories => "the reserves aren't for the draw's categories, in the same order"
+    }
+  }
+}
+
+// Checks that the new reserves fit in their total, and differ from the draw's only in their
+// numbers.
+pub fn check_new_places(places: Places, at_draw: Places) fails PlacesError {
+  claim succeeds == can_replace(places, at_draw)
+
+  var unreserved: Int = places.total
+  for at, reserve in places.reserves {
+    invariant unreserved >= 0
+      and unreserved == places.total - places.reserves[..at].sum(each => each.places)
+
+    if reserve.places > unreserved { fail :reserves_exceed_total }
+    unreserved -= reserve.places
+  }
+
+  if places.reserves.map(each => each.category) != at_draw.reserves.map(each => each.category) {
+    fail :different_categories
+  }
+}
+
 // Checks that the reserves fit in the total, and that they cover the entries' categories.
 pub fn check_reserves(places: Places, entries: [Entry]) fails DrawError {
   claim succeeds == has_sound_reserves(places, entries)
@@ -95,4 +125,14 @@ pub spec fn has_sound_reserves(places: Places, entries: [Entry]) -> Bool {
         places.reserves.any(reserve => reserve.category == category)
       }
     }
+}
+
+pub spec fn can_replace(places: Places, at_draw: Places) -> Bool {
+  places.reserves.sum(reserve => reserve.places) <= places.total
+    and has_same_categories(places, at_draw)
+}
+
+pub spec fn has_same_categories(one: Places, other: Places) -> Bool {
+  one.reserves.size == other.reserves.size
+    and every index, reserve in one.reserves { reserve.category == other.reserves[index].category }
 }

@@ -9,7 +9,14 @@ pub module
 // call.
 must only panic explicitly
 
-part audit, rules, proofs/audit, proofs/draw, proofs/outcome, proofs/promoted, proofs/waiting
+part audit
+part changes
+part rules
+part proofs/audit
+part proofs/draw
+part proofs/outcome
+part proofs/promoted
+part proofs/waiting
 
 import ./account
 import ./history { History, are_true_steps, parties_after }
@@ -28,6 +35,7 @@ pub type Places = inputs.Places
 pub type Reserve = inputs.Reserve
 pub type RandomNumbers = inputs.RandomNumbers
 pub type DrawError = inputs.DrawError
+pub type PlacesError = inputs.PlacesError
 
 pub type Account = account.Account
 pub type Outcome = account.Outcome
@@ -54,6 +62,7 @@ WithdrawError is Shown {
 }
 
 pub type Lottery {
+  // The draw's own places. `seating` has those that were last set.
   places: Places,
   // The entries that were submitted, in id order.
   entries: ProofOnly<List<Entry>>,
@@ -68,7 +77,7 @@ pub type Lottery {
     and ranks_everyone(@history.ranking, @entries)
   claim are_true_steps(@history.steps, @history.ranking, @places)
   claim @seating.parties == parties_after(@history.steps, @history.ranking, @places)
-  claim @seating.offers(@places) and @seating.wastes_nothing()
+  claim inputs.can_replace(@seating.places, @places) and @seating.wastes_nothing()
 
   // No link crosses between parties, and each id leads to its own party.
   claim seating.keeps_links(@seating.parties) and leads_to(@history.party_of, @seating.parties)
@@ -255,7 +264,7 @@ pub fn Lottery.withdraw(edit self, ids: [Text]) -> List<Text> fails WithdrawErro
 
   // This is needed even if no place was freed, since a smaller party may now fit or be eligible.
   rounds = @seating.fill()
-  promoted = rounds.flat_map(round => round.awards.flat_map(award => award.ids))
+  promoted = winners_in(rounds)
   proof promotes_the_new_winners(old self, ids, @seating.parties, rounds, promoted)
   @history.add_withdrawal(ids, rounds)
 
@@ -269,6 +278,10 @@ pub fn Lottery.withdraw(edit self, ids: [Text]) -> List<Text> fails WithdrawErro
   proof only_they_leave(old @seating.parties, @seating.parties, ids)
   proof line_is_kept(old @seating.parties, @seating.parties, ids, @winners())
   promoted
+}
+
+fn winners_in(rounds: [Round]) -> List<Text> {
+  rounds.flat_map(round => round.awards.flat_map(award => award.ids))
 }
 
 fn remove_all(edit seats: Seating, party_of: Map<Text, Size>, ids: [Text]) {
@@ -288,7 +301,7 @@ fn remove_all(edit seats: Seating, party_of: Map<Text, Size>, ids: [Text]) {
 
 // The id of each entry that holds a place, in rank order.
 pub fn Lottery.winners(self) -> List<Text> {
-  claim result.size <= @places.total and result.size + @free_places() == @places.total
+  claim result.size + @free_places() == @seating.places.total + @places_to_close()
   claim every id: Text { result.has(id) == is_winner(@seating.parties, id) }
   claim result == seating.winning_ids(@seating.parties) and result.all_distinct(id => id)
   claim every id in result { parties.has_id(@entries, id) }
@@ -315,7 +328,11 @@ pub fn Lottery.waiting(self) -> List<List<Text>> {
 }
 
 // How many places nobody holds.
-pub fn Lottery.free_places(self) -> Int { @seating.free }
+pub fn Lottery.free_places(self) -> Int { @seating.free() }
+
+// How many more winners there are than the total that was last set. That many places close as they
+// come free, before anyone is promoted.
+pub fn Lottery.places_to_close(self) -> Int { @seating.to_close() }
 
 // Explains an entry's outcome so far, or returns none if no entry has that id.
 pub fn Lottery.account_of(self, id: Str) -> Account? {
@@ -360,5 +377,5 @@ pub fn Lottery.accounts(self) -> List<Account> {
 // The parties as they were drawn. The first has rank 1, and withdrawals change nothing here.
 pub fn Lottery.ranked(self) -> [RankedParty] { @history.ranking }
 
-// The draw and then each withdrawal, with the places that were given out in each.
+// The draw and then each later step, with the places that were given out in each.
 pub fn Lottery.steps(self) -> [Step] { @history.steps }

@@ -7,13 +7,13 @@ part of seating
 pub spec fn round_count(places: Places) -> Int { places.reserves.size + 1 }
 
 // What the round at `index` has to offer. A reserve offers its unfilled places, as far as they're
-// free, and the open round offers all that are free.
+// free, and the open round offers all that are free. After a cut, there may be none of either.
 pub spec fn offer_in(parties: [Party], places: Places, index: Int) -> Offer {
   claim result.parties == parties and result.pool == pool_in(places, index)
 
-  free = places.total - places_held(parties)
+  free = max(places.total - places_held(parties), 0)
   reserve = places.reserves.get(index) else return Offer { parties, pool: :open, room: free }
-  unfilled = reserve.places - places_won_in(parties, index)
+  unfilled = max(reserve.places - places_won_in(parties, index), 0)
   Offer { parties, pool: :reserved(reserve.category), room: min(unfilled, free) }
 }
 

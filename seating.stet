@@ -15,11 +15,12 @@ pub data Award { rank: Int, ids: List<Text>, room: Int }
 pub data Round { pool: Pool, awards: List<Award>, room_left: Int }
 
 // The most places that a pool may give out, and how many its winners hold. The open pool's limit is
-// the total, which is how it gets the places that the reserves didn't fill.
+// the total, which is how it gets the places that the reserves didn't fill. After a cut, its
+// winners may hold more than its limit.
 pub data Quota {
   pool: Pool,
-  places: Int,
-  taken: Int = 0,
+  places: Size,
+  taken: Size = 0,
   // The indexes of the parties that have a member who qualifies, in rank order. No other party can
   // ever be eligible, so a round for a small category needn't look at the whole ranking.
   candidates: List<Size>,
@@ -31,17 +32,14 @@ pub data Party { members: List<Entry>, won_in: Size? = none }
 
 // The parties are in rank order, and `quotas` are in the order of their rounds.
 pub type Seating {
-  pub readonly places: ProofOnly<Places>,
-  pub readonly total: Size,
-  pub readonly free: Int,
+  // The numbers that were last set.
+  pub readonly places: Places,
+  pub readonly held: Size,
   pub readonly quotas: List<Quota>,
   pub readonly parties: List<Party>,
 }
-  // There are never more winners than places, in all or in any reserve.
-  claim @free >= 0 and @free == @total - places_held(@parties)
-  claim every index, quota in @quotas {
-    quota.taken <= quota.places and quota.taken == places_won_in(@parties, index)
-  }
+  claim @held == places_held(@parties)
+  claim every index, quota in @quotas { quota.taken == places_won_in(@parties, index) }
 
   // Only those who qualify for a pool hold its places.
   claim every party in @parties {
@@ -54,7 +52,7 @@ pub type Seating {
   claim @offers(@places)
   claim @quotas.size > 0
     and @quotas[@quotas.size - 1].pool == :open
-    and @quotas[@quotas.size - 1].places == @total
+    and @quotas[@quotas.size - 1].places == @places.total
   claim every quota in @quotas { lists_candidates(quota.candidates, quota.pool, @parties) }
 
 pub fn Party.ids(self) -> List<Text> { @members.map(member => member.id) }
@@ -105,8 +103,25 @@ pub fn Seating.new(places: Places, take ranked: List<List<Entry>>) -> Seating {
 
   var quotas = places.reserves.map(each => Quota(:reserved(each.category), each.places, parties))
   quotas.push(Quota(:open, places.total, parties))
-  Seating { places: proof_only(places), total: places.total, free: places.total, quotas, parties }
+  Seating { places, held: 0, quotas, parties }
 }
+
+// Sets the numbers that later rounds keep to. It takes nobody's place, even if they're lower.
+pub fn Seating.set_places(edit self, places: Places) {
+  proved require inputs.has_same_categories(places, @places)
+  claim @places == places and @parties == old @parties
+
+  for index, edit quota in @quotas {
+    quota.places = places.reserves.get(index)?.places else places.total
+  }
+
+  @places = places
+}
+
+pub fn Seating.free(self) -> Int { max(@places.total - @held, 0) }
+
+// How many of the places that are held won't be offered again, since the total has been cut.
+pub fn Seating.to_close(self) -> Int { max(@held - @places.total, 0) }
 
 // Offers the free places to those who are waiting, in a round for each reserve and then an open
 // one.
@@ -181,11 +196,12 @@ fn Seating.hold_round(edit self, quota: Size) -> Round {
   Round { pool, awards, room_left: room }
 }
 
-// A reserve can have less room than it has unfilled places, if open winners were given those.
+// A reserve can have less room than it has unfilled places, if open winners were given those. One
+// that's been cut has none until it holds fewer than its new number.
 fn Seating.room_in(self, quota: Size) -> Int {
   require quota < @quotas.size
 
-  min(@quotas[quota].places - @quotas[quota].taken, @free)
+  min(max(@quotas[quota].places - @quotas[quota].taken, 0), @free())
 }
 
 fn Seating.seat(edit self, at: Size, quota: Size) {
@@ -200,7 +216,7 @@ fn Seating.seat(edit self, at: Size, quota: Size) {
   size = @parties[at].members.size
   @parties[at].won_in = quota
   @quotas[quota].taken += size
-  @free -= size
+  @held += size
 }
 
 // Takes an entry out of its party, and frees its place if it had one. The rest of the party keeps
@@ -218,12 +234,12 @@ pub fn Seating.remove(edit self, at: Size, id: Str) {
   if party.won_in is some(quota) {
     freed = size_before - party.members.size
     @quotas[quota].taken -= freed
-    @free += freed
+    @held -= freed
   }
 }
 
 pub fn Seating.winners(self) -> List<Text> {
-  claim result.size == @total - @free
+  claim result.size == @held
   claim every id: Text { result.has(id) == is_winner(@parties, id) }
   claim result == winning_ids(@parties)
 
@@ -305,7 +321,6 @@ pub spec fn keeps_all_but(before: [Party], after: [Party], ids: [Text]) -> Bool 
 // The quotas are the organizer's reserves, in order, and then the open pool.
 pub spec fn Seating.offers(self, places: Places) -> Bool {
   @places == places
-    and @total == places.total
     and @quotas.size == places.reserves.size + 1
     and every index, reserve in places.reserves {
       @quotas[index].pool == :reserved(reserve.category) and @quotas[index].places == reserve.places
@@ -314,7 +329,6 @@ pub spec fn Seating.offers(self, places: Places) -> Bool {
 
 pub spec fn Seating.has_same_quotas(self, before: Seating) -> Bool {
   @places == before.places
-    and @total == before.total
     and @quotas.size == before.quotas.size
     and every index, quota in @quotas {
       quota.pool == before.quotas[index].pool
@@ -333,7 +347,7 @@ pub spec fn only_promotes(before: [Party], after: [Party]) -> Bool {
 // No place is empty that a waiting party could take.
 pub spec fn Seating.wastes_nothing(self) -> Bool {
   every party in @parties {
-    if party.is_waiting() { party.members.size > @free }
+    if party.is_waiting() { party.members.size > @free() }
   }
 }
 
@@ -359,7 +373,7 @@ pub spec fn Seating.puts_reserves_first(self, before: [Party]) -> Bool {
   open = @places.reserves.size
   taken_back = places_won_in(@parties, open) - places_won_in(before, open)
   every index, reserve in @places.reserves {
-    room = min(reserve.places - places_won_in(@parties, index), @free + taken_back)
+    room = min(reserve.places - places_won_in(@parties, index), @places.total - @held + taken_back)
     every party in @parties { not party.can_take(:reserved(reserve.category), room) }
   }
 }
@@ -379,8 +393,8 @@ spec fn Seating.had_its_turn(self, before: Seating, quota: Size, at: Int) -> Boo
 // The room that a round began with, less what it gave to the parties above this one.
 spec fn Seating.room_on_reaching(self, before: Seating, quota: Size, at: Int) -> Int {
   unfilled = before.quotas[quota].places - places_won_in(before.parties, quota)
-  free = before.total - places_held(before.parties)
-  min(unfilled, free) - (places_held(@parties[..at]) - places_held(before.parties[..at]))
+  free = before.places.total - places_held(before.parties)
+  max(min(unfilled, free), 0) - (places_held(@parties[..at]) - places_held(before.parties[..at]))
 }
 
 spec fn lists_candidates(candidates: [Size], pool: Pool, parties: [Party]) -> Bool {

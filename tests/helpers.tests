@@ -7,6 +7,9 @@ pub fn draw_in_id_order(places: Places, entries: [Entry]) -> Lottery {
 
 pub fn single(id: Str, take categories: List<Text> = []) -> Entry { Entry { id, categories } }
 
+// An entry for each word, with no links or categories.
+pub fn singles(ids: Str) -> List<Entry> { ids.words().map(id => single(id)) }
+
 pub fn linked(id: Str, take links: List<Text>, take categories: List<Text> = []) -> Entry {
   Entry { id, categories, links }
 }
