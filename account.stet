@@ -2,14 +2,14 @@
 
 part proofs/account
 
-import ./history { History, are_true_steps, parties_after }
+import ./history { History, Step, are_true_steps, parties_after }
 import ./inputs { Entry, Places }
 import ./names { word_or_quoted }
 import ./parties { has_id, ids_of }
 import ./ranking { Pick }
 import ./reach { Reach, reaches }
 import ./seating { Offer, Pool, Round, all_qualify, belongs, pool_in, qualifies, round_count }
-import ./turns { Decision, Tally, Turn, sums_up }
+import ./turns { Decision, Occasion, Tally, Turn, sums_up }
 
 pub data Account {
   id: Text,
@@ -100,6 +100,7 @@ fn turns_of(
     decreases end - step
     invariant step <= end and is_told_up_to(tally.times, past, places, id, at, step, 0)
 
+    occasion = occasion_of(past.steps[step])
     for index, round in past.steps[step].rounds {
       // The party is still waiting, and has been told of each round so far.
       invariant is_told_up_to(tally.times, past, places, id, at, step, index)
@@ -109,14 +110,14 @@ fn turns_of(
       proof reads_the_round(past, places, id, at, step, index, told)
       prove (step >= eligible_from[index]) == all_qualify(offer.parties[at].members, offer.pool)
       if step < eligible_from[index] {
-        if step == 0 { tally.add(step, round.pool, :ineligible) }
+        if step == 0 { tally.add(step, occasion, round.pool, :ineligible) }
         proof tells_of_a_miss(told, tally.times, past, places, id, at, step, index)
         continue
       }
 
       (is_seated, room) = turn_in(round, at + 1, proof_only(offer))
       if is_seated {
-        tally.add(step, round.pool, :seated)
+        tally.add(step, occasion, round.pool, :seated)
         proof tells_of_a_win(told, tally.times, past, places, id, at, step, index)
         proof shows_true_turns(tally.turns, Times { all: tally.times }, past, places, id, at)
         return tally.into_turns()
@@ -125,7 +126,7 @@ fn turns_of(
       if step == 0 or room > 0 {
         needed = steps_entered.count(steps => step < steps)
         prove needed == members.count(member => past.takes_part(member.id, step))
-        tally.add(step, round.pool, :no_room(needed, room))
+        tally.add(step, occasion, round.pool, :no_room(needed, room))
       }
 
       proof tells_of_a_miss(told, tally.times, past, places, id, at, step, index)
@@ -145,6 +146,10 @@ fn turns_of(
 
   proof shows_true_turns(tally.turns, Times { all: tally.times }, past, places, id, at)
   tally.into_turns()
+}
+
+fn occasion_of(step: Step) -> Occasion {
+  if step.places is not none { :places_changed } else { :draw_or_withdrawal }
 }
 
 // A party is eligible for a pool once all of its members who don't qualify have withdrawn.
@@ -202,12 +207,6 @@ fn describe_pick(pick: Pick) -> Text {
 }
 
 fn describe_turn(turn: Turn) -> Text {
-  when = match turn.repeated {
-    some(repeated) =>
-      "After withdrawals {turn.step} to {repeated.last_step} ({repeated.times} times)"
-    none => if turn.step == 0 { "At the draw" } else { "After withdrawal {turn.step}" }
-  }
-
   places = match turn.pool {
     :reserved(category) => "places reserved for {word_or_quoted(category)}"
     :open => "open places"
@@ -220,7 +219,23 @@ fn describe_turn(turn: Turn) -> Text {
     :no_room(needed, room) => "needed {needed}, with only {room} left"
   }
 
-  "{when}, for {places}: {decision}."
+  "{describe_when(turn)}, for {places}: {decision}."
+}
+
+fn describe_when(turn: Turn) -> Text {
+  if turn.repeated is some(repeated) {
+    steps = if repeated.are_all_withdrawals { "withdrawals" } else { "steps" }
+    return "After {steps} {turn.step} to {repeated.last_step} ({repeated.times} times)"
+  }
+
+  match turn.occasion {
+    :draw_or_withdrawal => if turn.step == 0 {
+      "At the draw"
+    } else {
+      "After withdrawal {turn.step}"
+    }
+    :places_changed => "After step {turn.step} (places changed)"
+  }
 }
 
 fn describe_outcome(outcome: Outcome) -> Text {

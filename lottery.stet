@@ -40,6 +40,7 @@ pub type PlacesError = inputs.PlacesError
 pub type Account = account.Account
 pub type Outcome = account.Outcome
 pub type Turn = turns.Turn
+pub type Occasion = turns.Occasion
 pub type Repeated = turns.Repeated
 pub type Decision = turns.Decision
 

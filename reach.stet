@@ -1,14 +1,14 @@
-// How far down the ranking the withdrawals' places went. Most never get near a given party, so its
+// How far down the ranking the later steps' places went. Most never get near a given party, so its
 // account can begin with the first that did.
 
 import ./history { History }
 import ./seating { Round }
 
-// For each round, the first withdrawal whose places may have reached the party that's being
+// For each round, the first later step whose places may have reached the party that's being
 // explained. That's the number of steps if none did.
 pub type Reach { pub readonly first_steps: List<Size> }
 
-// This holds for any party, as it rules out no withdrawal.
+// This holds for any party, as it rules out no step.
 pub fn Reach.new(past: History) -> Reach {
   claim every at: Size { result.holds_for(past, at) }
 
@@ -48,7 +48,7 @@ pub fn reaches(round: Round, at: Int) -> Bool {
   round.room_left > 0 or (round.awards.last() is some(award) and award.rank > at)
 }
 
-// No withdrawal before a round's first step brought that round's places to this party.
+// No step between the draw and a round's first step brought that round's places to this party.
 pub spec fn Reach.holds_for(self, past: History, at: Int) -> Bool {
   @first_steps.size == past.steps[0].rounds.size and every index, first in @first_steps {
     every step in 1..first {

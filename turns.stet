@@ -5,17 +5,30 @@ part proofs/turns
 
 import ./seating { Pool }
 
-// `step` is 0 for the draw, and otherwise a withdrawal. If the turn is repeated, it's the first.
-pub data Turn { step: Size, pool: Pool, decision: Decision, repeated: Repeated? = none }
+// `step` is 0 for the draw. If the turn is repeated, `step` and `occasion` are its first time's.
+pub data Turn {
+  step: Size,
+  occasion: Occasion = :draw_or_withdrawal,
+  pool: Pool,
+  decision: Decision,
+  repeated: Repeated? = none,
+}
+
+// What kind of step a turn came in.
+pub type Occasion = draw_or_withdrawal | places_changed
 
 pub type Decision = seated | ineligible | no_room(needed: Int, room: Int)
 
-// `times` includes the first and the last. They needn't have been at consecutive withdrawals.
-pub data Repeated { last_step: Size, times: Int }
+// `times` includes the first and the last. They needn't have been at consecutive steps.
+pub data Repeated { last_step: Size, times: Int, are_all_withdrawals: Bool = true }
 
 pub fn Turn.last_step(self) -> Size { @repeated?.last_step else @step }
 
 pub fn Turn.times(self) -> Int { @repeated?.times else 1 }
+
+fn Turn.is_only_of_withdrawals(self) -> Bool {
+  @repeated?.are_all_withdrawals else (@occasion is :draw_or_withdrawal)
+}
 
 // An account's turns so far.
 pub type Tally {
@@ -46,25 +59,37 @@ pub fn Tally.new() -> Tally {
   Tally {}
 }
 
-pub fn Tally.add(edit self, step: Size, pool: Pool, decision: Decision) {
+pub fn Tally.add(edit self, step: Size, occasion: Occasion, pool: Pool, decision: Decision) {
   proved require every time in @times { time.step < step or time.pool != pool }
-  claim @times == old @times + [Turn { step, pool, decision }]
-  claim if decision is :seated { @turns.last() == Turn { step, pool, decision } }
+  claim @times == old @times + [Turn { step, occasion, pool, decision }]
+  claim if decision is :seated { @turns.last() == Turn { step, occasion, pool, decision } }
 
-  @times = proof_only(@times + [Turn { step, pool, decision }])
+  @times = proof_only(@times + [Turn { step, occasion, pool, decision }])
   if step > 0 and decision is :no_room(_, _) {
     key = (pool, decision)
     if @positions.get(key) is some(at) {
-      @turns[at].repeated = Repeated { last_step: step, times: @turns[at].times() + 1 }
-      proof counts_one_more(old @turns, old @times, @turns, Turn { step, pool, decision }, at)
+      @turns[at].repeated = Repeated {
+        last_step: step,
+        times: @turns[at].times() + 1,
+        are_all_withdrawals: occasion is :draw_or_withdrawal
+          and @turns[at].is_only_of_withdrawals(),
+      }
+
+      proof counts_one_more(
+        old @turns,
+        old @times,
+        @turns,
+        Turn { step, occasion, pool, decision },
+        at,
+      )
       return
     }
 
     @positions[key] = @turns.size
   }
 
-  @turns.push(Turn { step, pool, decision })
-  proof starts_a_turn(old @turns, old @times, Turn { step, pool, decision })
+  @turns.push(Turn { step, occasion, pool, decision })
+  proof starts_a_turn(old @turns, old @times, Turn { step, occasion, pool, decision })
 }
 
 pub fn Tally.into_turns(take self) -> List<Turn> {

@@ -18,3 +18,8 @@ pub fn linked(id: Str, take links: List<Text>, take categories: List<Text> = [])
 pub fn with_local(total: Size, reserved: Size) -> Places {
   Places { total, reserves: [Reserve { category: "local", places: reserved }] }
 }
+
+// An account's lines, after its rank and its ticket.
+pub fn turns_told(drawn: Lottery, id: Str) -> Text {
+  "{drawn.account_of(id) else panic("the test entered {id}")}".lines()[2..].join("\n")
+}

@@ -1,6 +1,6 @@
 import json
 import lottery { AuditError, Lottery, Places, PlacesError, Record, Reserve }
-import ./helpers { draw_in_id_order, linked, single, singles, with_local }
+import ./helpers { draw_in_id_order, linked, single, singles, turns_told, with_local }
 
 test "added places are offered at once" {
   entries = singles("a d e") + [linked("b", ["c"]), linked("c", ["b"])]
@@ -55,6 +55,19 @@ test "a reserve that's raised moves no winner, and gets the next place that come
   expect drawn.change_places(with_local(2, 2)) == []
   expect drawn.account_of("a")?.outcome == :won(:open)
   expect drawn.withdraw(["b"]) == ["d"]
+}
+
+test "while places are still to close, none reach those who wait" {
+  var drawn = cut_from_4_to_2()
+  _ = drawn.withdraw(["a"])
+  _ = drawn.change_places(Places { total: 4 })
+  _ = drawn.withdraw(["b"])
+  expect drawn.account_of("e")?.turns.last()?.occasion == :places_changed
+  expect turns_told(drawn, "f") == """
+    At the draw, for open places: none were left.
+    After withdrawal 4, for open places: won.
+    It has an open place.
+    """
 }
 
 test "refused numbers, and those that were last set, leave the record as it was" {

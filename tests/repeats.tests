@@ -1,13 +1,8 @@
 // A party can be passed over in the same way at every withdrawal, and is told so once.
 
-import lottery { Entry, Lottery, Places, RandomNumbers, Repeated, Turn }
-import ./helpers { draw_in_id_order, linked, single, with_local }
+import lottery { Entry, Places, RandomNumbers, Repeated, Turn }
+import ./helpers { draw_in_id_order, linked, single, singles, turns_told, with_local }
 import ./scenario { scenarios_from }
-
-// An account's lines, after its rank and its ticket.
-fn turns_told(drawn: Lottery, id: Str) -> Text {
-  "{drawn.account_of(id) else panic("the test entered {id}")}".lines()[2..].join("\n")
-}
 
 fn numbered(n: Int) -> Text { "c{n.zero_pad(6)}" }
 
@@ -70,6 +65,43 @@ test "other places, another need or other room get another line, in the order of
     After withdrawal 5, for open places: needed 2, with only 1 left.
     It's number 1 in the waiting order.
     """
+}
+
+test "a turn only says withdrawals if all of its times were" {
+  entries = singles("a x y z") + [linked("b", ["c"]), linked("c", ["b"])]
+  var drawn = draw_in_id_order(with_local(1, 0), entries)
+  _ = drawn.withdraw(["x", "y"])
+  _ = drawn.withdraw(["a"])
+  _ = drawn.withdraw(["z"])
+  expect turns_told(drawn, "b").contains("After withdrawals 2 to 3 (2 times), for open places")
+
+  _ = drawn.change_places(with_local(1, 1))
+  _ = drawn.change_places(with_local(2, 1))
+  expect turns_told(drawn, "b") == """
+    At the draw, for places reserved for local: not eligible.
+    At the draw, for open places: none were left.
+    After steps 2 to 4 (3 times), for open places: needed 2, with only 1 left.
+    After step 5 (places changed), for open places: won.
+    It has an open place.
+    """
+}
+
+test "a turn says steps, wherever among its times the places changed" {
+  entries = singles("x y") + [linked("b", ["c", "d"]), linked("c", ["b"]), linked("d", ["b"])]
+  var drawn = draw_in_id_order(with_local(2, 0), entries + singles("p q r s"))
+  var leaving = drawn.winners().reversed()
+  changed_at = each(1..=3)
+  for step in 1..=3 {
+    if step == changed_at {
+      _ = drawn.change_places(with_local(3, 0))
+    } else {
+      _ = drawn.withdraw([leaving.pop() else panic("there were two winners")])
+    }
+  }
+
+  turns = copy drawn.account_of("b")?.turns else panic("b was entered")
+  expect turns.last()?.repeated == Repeated { last_step: 3, times: 3, are_all_withdrawals: false }
+  expect turns_told(drawn, "b").contains("After steps 1 to 3 (3 times)")
 }
 
 test "after the draw, no account says the same thing twice" (seed: u32) {
