@@ -20,10 +20,12 @@ pub data Record is Json {
 pub type AuditError =
   | draw_refused(DrawError)
   | withdrawal_refused(step: Size, reason: WithdrawError)
+  | batch_refused(step: Size, reason: DrawError)
   | change_refused(step: Size, reason: PlacesError)
   | wrong_ranking(rank: Int)
   // The draw's results, or a withdrawal's.
   | wrong_step(Size)
+  | wrong_batch(step: Size)
   | wrong_change(step: Size)
   | wrong_winners
   | wrong_waiting
@@ -33,10 +35,12 @@ AuditError is Shown {
     match self {
       :draw_refused(reason) => "the draw can't be held: {reason}"
       :withdrawal_refused(step, reason) => "withdrawal {step} can't be made: {reason}"
+      :batch_refused(step, reason) => "the late entries can't be added in step {step}: {reason}"
       :change_refused(step, reason) => "the places can't be changed in step {step}: {reason}"
       :wrong_ranking(rank) => "the ranking isn't what the numbers give, from rank {rank}"
       :wrong_step(0) => "the draw's places weren't given out by the rules"
       :wrong_step(step) => "what followed withdrawal {step} isn't what the rules give"
+      :wrong_batch(step) => "what followed step {step} (late entries) isn't what the rules give"
       :wrong_change(step) => "what followed step {step} (places changed) isn't what the rules give"
       :wrong_winners => "the winners aren't those who hold the places"
       :wrong_waiting => "the waiting order isn't what the ranking gives"
@@ -47,7 +51,7 @@ AuditError is Shown {
 pub fn Lottery.record(self) -> Record {
   claim @is_recorded_in(result) and result.entries == @entries and result.is_true()
 
-  entries = @ranked().flat_map(party => party.members).sorted_by(entry => entry.id[..])
+  entries = @history.drawn_first().flat_map(party => party.members).sorted_by(entry => entry.id[..])
   proof sorts_back(self, @history.ranking.flat_map(party => party.members), entries)
   Record {
     places: @places,
@@ -77,9 +81,8 @@ pub fn audit(record: Record) -> Lottery fails AuditError {
 
   spec start = drawn
   proof the_ranking_decides(record, start.history.ranking)
-  if first_difference(drawn.ranked_ids(), record.ranking) is some(at) {
-    fail :wrong_ranking(rank: at + 1)
-  }
+  last_batch = record.steps.find_last_where(step => step.late is not none) else 0
+  check_ranks(drawn.ranked(), record.ranking, 0, is_whole: last_batch == 0)
 
   if record.steps.is_empty() { fail :wrong_step(0) }
   for step, recorded in record.steps {
@@ -89,11 +92,15 @@ pub fn audit(record: Record) -> Lottery fails AuditError {
 
     if step > 0 {
       proof true_step_can_be_made(drawn, record.steps, step)
+      checked = drawn.ranked().size
       drawn.repeat(step, recorded)
+      check_ranks(drawn.ranked(), record.ranking, checked, is_whole: step >= last_batch)
     }
 
     proof true_step_comes_out(drawn, record.steps, step)
-    if drawn.steps().get(step) != recorded { fail wrong_results(step, recorded) }
+    if not (drawn.steps().get(step) is some(made) and came_out_as(made, recorded)) {
+      fail wrong_results(step, recorded)
+    }
   }
 
   prove drawn.history.steps == record.steps
@@ -120,27 +127,42 @@ fn replay_draw(record: Record) -> Lottery fails DrawError {
 }
 
 fn Lottery.repeat(edit self, step: Size, recorded: Step) fails AuditError {
-  if recorded.places is some(places) {
+  if recorded.late is some(batch) {
+    _ = @add_late_entries(batch.entries, batch.numbers) catch reason {
+      fail :batch_refused(step, reason)
+    }
+  } else if recorded.places is some(places) {
     _ = @change_places(places) catch reason { fail :change_refused(step, reason) }
   } else {
     _ = @withdraw(recorded.withdrawn) catch reason { fail :withdrawal_refused(step, reason) }
   }
 }
 
-fn wrong_results(step: Size, recorded: Step) -> AuditError {
-  if step > 0 and recorded.places is not none { :wrong_change(step) } else { :wrong_step(step) }
+// A batch's entries aren't compared, since they came from the record, where they may be in any
+// order.
+fn came_out_as(made: Step, recorded: Step) -> Bool {
+  made.withdrawn == recorded.withdrawn
+    and (made.late is none) == (recorded.late is none)
+    and made.places == recorded.places
+    and made.rounds == recorded.rounds
 }
 
-fn first_difference(a: [List<Text>], b: [List<Text>]) -> Size? {
-  claim (result is none) == (a == b)
+fn wrong_results(step: Size, recorded: Step) -> AuditError {
+  if step > 0 and recorded.late is not none { return :wrong_batch(step) }
+  if step > 0 and recorded.places is not none { return :wrong_change(step) }
+  :wrong_step(step)
+}
 
-  for at in 0..max(a.size, b.size) {
-    invariant at <= min(a.size, b.size) and a[..at] == b[..at]
-
-    if a.get(at) != b.get(at) { return at }
+// Checks the ranks from this index down. Until the ranking is whole, the record may have more.
+fn check_ranks(ranked: [RankedParty], recorded: [List<Text>], from: Size, is_whole: Bool)
+    fails AuditError {
+  for at in from..ranked.size {
+    if recorded.get(at) != ranked[at].members.map(member => member.id) {
+      fail :wrong_ranking(rank: at + 1)
+    }
   }
 
-  none
+  if is_whole and recorded.size > ranked.size { fail :wrong_ranking(rank: ranked.size + 1) }
 }
 
 // The rest of this file is only for proofs.

@@ -2,7 +2,7 @@
 
 part proofs/history
 
-import ./inputs { Entry, Places }
+import ./inputs { Batch, Entry, Places }
 import ./parties { are_separate, has_id }
 import ./ranking { Pick }
 import ./seating { Offer, Party, Round, after_leaving, after_rounds, round_count, staying }
@@ -15,6 +15,8 @@ pub data RankedParty { members: List<Entry>, pick: Pick }
 pub data Step {
   // In id order.
   withdrawn: List<Text>,
+  // Its entries are in id order too.
+  late: Batch? = none,
   places: Places? = none,
   rounds: List<Round>,
 }
@@ -22,6 +24,8 @@ pub data Step {
 pub type History {
   pub readonly ranking: List<RankedParty>,
   pub readonly steps: List<Step>,
+  // The step in which each party in the ranking entered.
+  pub readonly entered_at: List<Size>,
   // Where each entry's party is in the ranking, counting from 0.
   pub readonly party_of: Map<Text, Size>,
   // The step at which each entry that has withdrawn did so.
@@ -46,23 +50,16 @@ pub fn History.new(take ranking: List<RankedParty>, take draw: List<Round>) -> H
   }
 
   var party_of = Map<Text, Size>()
-  for at, party in ranking {
-    for member_at, member in party.members {
-      invariant every id, index in party_of {
-        index < ranking.size and has_id(ranking[index].members, id)
-      }
+  note_parties(edit party_of, ranking, 0)
+  entered_at = List.filled(ranking.size, Size(0))
+  History { ranking, steps: [Step { withdrawn: [], rounds: draw }], entered_at, party_of }
+}
 
-      invariant every done in 0..at {
-        every other in ranking[done].members { party_of.get(other.id) == done }
-      }
-
-      invariant every other in party.members[..member_at] { party_of.get(other.id) == at }
-
-      party_of[member.id] = at
-    }
+// Notes where the members of each party are, from this index of the ranking down.
+fn note_parties(edit party_of: Map<Text, Size>, ranking: [RankedParty], from: Size) {
+  for at in from..ranking.size {
+    for member in ranking[at].members { party_of[member.id] = at }
   }
-
-  History { ranking, steps: [Step { withdrawn: [], rounds: draw }], party_of }
 }
 
 pub fn History.add_withdrawal(edit self, ids: [Text], take rounds: List<Round>) {
@@ -91,8 +88,26 @@ pub fn History.add_withdrawal(edit self, ids: [Text], take rounds: List<Round>) 
   @steps.push(Step { withdrawn, rounds })
 }
 
+pub fn History.add_batch(
+  edit self,
+  take late: Batch,
+  take ranked: List<RankedParty>,
+  take rounds: List<Round>,
+) {
+  from = @ranking.size
+  @entered_at.grow_by(ranked.size, @steps.size)
+  @ranking.append(ranked)
+  note_parties(edit @party_of, @ranking, from)
+  @steps.push(Step { withdrawn: [], late, rounds })
+}
+
 pub fn History.add_change(edit self, take places: Places, take rounds: List<Round>) {
   @steps.push(Step { withdrawn: [], places, rounds })
+}
+
+// The parties of the draw itself, which are at the top of the ranking.
+pub fn History.drawn_first(self) -> [RankedParty] {
+  @ranking[..@entered_at.find_where(step => step > 0) else @ranking.size]
 }
 
 // How many steps an entry took part in, which is all of them unless it withdrew.

@@ -26,9 +26,15 @@ pub data Places { total: Size, reserves: List<Reserve> = [] }
 // including, `below`. Each party uses one, and a few may be skipped, so supply some spares.
 pub data RandomNumbers { values: List<Int>, below: Int }
 
+// Entries that came after the draw, and the numbers that rank them among themselves.
+pub data Batch { entries: List<Entry>, numbers: RandomNumbers }
+
+// Why a draw or a late batch is refused.
 pub type DrawError =
   | duplicate_id(Text)
   | unknown_link(id: Text, link: Text)
+  // Only a late batch can have this.
+  | link_to_earlier_entry(id: Text, link: Text)
   // Every link that isn't returned, once each, in the order of `from` and then `to`.
   | unreturned_links(List<Link>)
   | unknown_category(id: Text, category: Text)
@@ -44,6 +50,8 @@ DrawError is Shown {
       :duplicate_id(id) => "two entries have the id {quoted(id)}"
       :unknown_link(id, link) =>
         "entry {quoted(id)} is linked to {quoted(link)}, which wasn't entered"
+      :link_to_earlier_entry(id, link) =>
+        "entry {quoted(id)} is linked to {quoted(link)}, which was entered earlier"
       :unreturned_links(links) => {
         listed = links.map(link => "{quoted(link.from)} to {quoted(link.to)}")
         "these links aren't returned: {listed.join(", ")}"

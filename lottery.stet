@@ -34,6 +34,7 @@ pub type Weight = inputs.Weight
 pub type Places = inputs.Places
 pub type Reserve = inputs.Reserve
 pub type RandomNumbers = inputs.RandomNumbers
+pub type Batch = inputs.Batch
 pub type DrawError = inputs.DrawError
 pub type PlacesError = inputs.PlacesError
 
@@ -164,11 +165,7 @@ fn draw_sorted(
     parties.share_out(result.seating.parties.map(party => party.members), sorted)
   }
 
-  inputs.check_reserves(places, sorted)
-  groups = parties.form_parties(sorted)
-  if one_sided is :refused { parties.check_links_are_returned(sorted) }
-
-  ranked = rank_parties(groups, proof_only(sorted), numbers)
+  ranked = rank_entries(places, sorted, numbers, one_sided)
   var seats = Seating(places, ranked.map(party => party.members))
   spec unseated = seats.parties
   rounds = seats.fill()
@@ -182,6 +179,21 @@ fn draw_sorted(
     seating: seats,
     history: History(ranked, rounds),
   }
+}
+
+// Checks a draw's entries or a late batch's, and forms and ranks their parties.
+fn rank_entries(
+  places: Places,
+  sorted: [Entry],
+  numbers: RandomNumbers,
+  one_sided: OneSided,
+) -> List<RankedParty> fails DrawError {
+  proved require parties.has_rising_ids(sorted)
+
+  inputs.check_reserves(places, sorted)
+  groups = parties.form_parties(sorted)
+  if one_sided is :refused { parties.check_links_are_returned(sorted) }
+  rank_parties(groups, proof_only(sorted), numbers)
 }
 
 fn rank_parties(
@@ -375,7 +387,8 @@ pub fn Lottery.accounts(self) -> List<Account> {
   all
 }
 
-// The parties as they were drawn. The first has rank 1, and withdrawals change nothing here.
+// The parties as they were drawn, with each late batch's below the earlier ones. The first has rank
+// 1, and withdrawals change nothing here.
 pub fn Lottery.ranked(self) -> [RankedParty] { @history.ranking }
 
 // The draw and then each later step, with the places that were given out in each.

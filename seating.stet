@@ -106,6 +106,17 @@ pub fn Seating.new(places: Places, take ranked: List<List<Entry>>) -> Seating {
   Seating { places, held: 0, quotas, parties }
 }
 
+// Puts a party at the bottom of the ranking, to wait.
+pub fn Seating.add(edit self, take members: List<Entry>) {
+  claim @places == old @places and @parties == old @parties + [Party { members: old members }]
+
+  for edit quota in @quotas {
+    if members.any(member => qualifies(member, quota.pool)) { quota.candidates.push(@parties.size) }
+  }
+
+  @parties.push(Party { members })
+}
+
 // Sets the numbers that later rounds keep to. It takes nobody's place, even if they're lower.
 pub fn Seating.set_places(edit self, places: Places) {
   proved require inputs.has_same_categories(places, @places)

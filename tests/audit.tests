@@ -1,6 +1,6 @@
 import json
-import lottery { Entry, Link, RandomNumbers, Record, Step }
-import ./helpers { linked, single, with_local }
+import lottery { Batch, Entry, Link, Lottery, RandomNumbers, Record, Step }
+import ./helpers { add_in_id_order, linked, single, singles, with_local, zeros }
 import ./model { Model }
 import ./scenario { scenarios_from }
 
@@ -113,4 +113,75 @@ test "missing and invented steps are found" {
 
 test "a record with a weight of 0 can't be read" {
   expect json.try_decode<Record>(published.replace(`"weight": 3`, `"weight": 0`)) is none
+}
+
+fn published_and_changed() -> Lottery {
+  var drawn = lottery.audit(json.decode_strict<Record>(published))
+  expect add_in_id_order(edit drawn, singles("e")) == ["e"]
+  expect drawn.change_places(with_local(4, 1)) == ["b", "c"]
+  drawn
+}
+
+test "a published lottery takes any step, and its new record passes" {
+  drawn = published_and_changed()
+  record = drawn.record()
+  expect record.steps[2].late == Batch { entries: singles("e"), numbers: zeros(1) }
+  expect record.ranking[3] == ["e"]
+
+  before = json.decode_strict<Record>(published)
+  expect record.places == before.places and record.entries == before.entries
+  expect record.numbers == before.numbers
+
+  loaded = lottery.audit(json.decode_strict<Record>(json.encode(record)))
+  expect loaded.record() == record and loaded.accounts() == drawn.accounts()
+}
+
+test "a record with only withdrawals is written as it always was" {
+  written = json.encode(lottery.audit(json.decode_strict<Record>(published)).record())
+  expect written == published.words().list().join("")
+}
+
+// Alters the record of that lottery, once x and y have entered late too, in step 4.
+fn audit_changed(alter: fn(edit Record)) -> Record {
+  var drawn = published_and_changed()
+  _ = add_in_id_order(edit drawn, singles("x y"))
+  var record = drawn.record()
+  alter(edit record)
+  lottery.audit(record).record()
+}
+
+fn audit_with_batch(step: Size, take entries: List<Entry>) -> Record {
+  audit_changed(record => record.steps[step].late = Batch { entries, numbers: zeros(2) })
+}
+
+test "an audit fails at a batch that would have been refused" {
+  expect audit_with_batch(2, [linked("e", ["d"])]) fails :batch_refused(
+    2,
+    :link_to_earlier_entry("e", "d"),
+  )
+  expect audit_with_batch(4, singles("e")) fails :batch_refused(4, :duplicate_id("e"))
+  expect audit_with_batch(4, [linked("x", ["y"]), single("y")]) fails :batch_refused(
+    4,
+    :unreturned_links(_),
+  )
+}
+
+test "an audit fails at a later step whose results differ" {
+  expect audit_changed(record => record.steps[3].places = with_local(3, 1)) fails :wrong_change(3)
+  expect audit_changed(record => record.steps[2].rounds[1].awards.clear()) fails :wrong_batch(2)
+  expect audit_changed(record => record.ranking.swap(4, 5)) fails :wrong_ranking(5)
+  expect audit_changed(record => record.ranking.truncate(3)) fails :wrong_ranking(4)
+  expect audit_changed(record => record.ranking.push(["z"])) fails :wrong_ranking(7)
+  expect audit_changed(record => record.steps.truncate(4)) fails :wrong_ranking(5)
+}
+
+test "a step can't be empty, or of two kinds at once" {
+  expect audit_with_batch(2, []) fails :wrong_batch(2)
+  expect audit_with_batch(0, singles("z")) fails :wrong_step(0)
+  expect audit_changed(record => record.steps[2].withdrawn = ["d"]) fails :wrong_batch(2)
+  expect audit_changed(record => record.steps[2].places = with_local(2, 1)) fails :wrong_batch(2)
+}
+
+test "a batch's entries may be recorded in any order" {
+  expect audit_with_batch(4, singles("y x")) == audit_changed(_ => {})
 }

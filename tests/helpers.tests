@@ -5,6 +5,15 @@ pub fn draw_in_id_order(places: Places, entries: [Entry]) -> Lottery {
   lottery.draw(places, entries, RandomNumbers { values: List.filled(entries.size, 0), below: 1000 })
 }
 
+// The same for a late batch.
+pub fn add_in_id_order(edit drawn: Lottery, entries: [Entry]) -> List<Text> {
+  drawn.add_late_entries(entries, zeros(entries.size))
+}
+
+pub fn zeros(count: Size) -> RandomNumbers {
+  RandomNumbers { values: List.filled(count, 0), below: 100 }
+}
+
 pub fn single(id: Str, take categories: List<Text> = []) -> Entry { Entry { id, categories } }
 
 // An entry for each word, with no links or categories.

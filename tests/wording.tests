@@ -126,14 +126,15 @@ test "an account with impossible numbers can still be printed" {
 fn draw_message(error: DrawError) -> Text { "{error}" }
 
 test draw_message {
-  :duplicate_id("ann")            => `two entries have the id "ann"`
-  :unknown_link("ann", "bob")     => `entry "ann" is linked to "bob", which wasn't entered`
-  :unknown_category("ann", "lcl") => `entry "ann" has the category "lcl", which has no reserve`
-  :duplicate_reserve("local")     => `two reserves have the category "local"`
-  :reserves_exceed_total          => "more places are reserved than there are in total"
-  :number_out_of_range(3)         => "the random number at index 3 is outside the given range"
-  :more_tickets_than_range        => "the random numbers' range is smaller than the number of tickets"
-  :too_few_numbers                => "the random numbers ran out before every party was ranked"
+  :duplicate_id("ann")             => `two entries have the id "ann"`
+  :unknown_link("ann", "bob")      => `entry "ann" is linked to "bob", which wasn't entered`
+  :link_to_earlier_entry("x", "b") => `entry "x" is linked to "b", which was entered earlier`
+  :unknown_category("ann", "lcl")  => `entry "ann" has the category "lcl", which has no reserve`
+  :duplicate_reserve("local")      => `two reserves have the category "local"`
+  :reserves_exceed_total           => "more places are reserved than there are in total"
+  :number_out_of_range(3)          => "the random number at index 3 is outside the given range"
+  :more_tickets_than_range         => "the random numbers' range is smaller than the number of tickets"
+  :too_few_numbers                 => "the random numbers ran out before every party was ranked"
 }
 
 test "a refusal's message lists every unreturned link" {
@@ -152,6 +153,8 @@ test audit_message {
   :wrong_ranking(4)                           => "the ranking isn't what the numbers give, from rank 4"
   :wrong_step(0)                              => "the draw's places weren't given out by the rules"
   :wrong_step(2)                              => "what followed withdrawal 2 isn't what the rules give"
+  :batch_refused(2, :duplicate_id("a"))       => `the late entries can't be added in step 2: two entries have the id "a"`
+  :wrong_batch(2)                             => "what followed step 2 (late entries) isn't what the rules give"
   :wrong_winners                              => "the winners aren't those who hold the places"
   :wrong_waiting                              => "the waiting order isn't what the ranking gives"
 }

@@ -1,0 +1,85 @@
+import lottery { Batch, Entry, Link, Lottery, Places, RandomNumbers }
+import ./helpers { add_in_id_order, draw_in_id_order, linked, single, singles, with_local, zeros }
+
+const zed = Entry { id: "zed" }
+const amy = Entry { id: "amy", weight: 3 }
+const picks_zed = RandomNumbers { values: [3, 0], below: 100 }
+
+test "a batch is ranked among itself, below everyone else, whatever its order" {
+  var drawn = draw_in_id_order(Places { total: 2 }, singles("b c d"))
+  batch: List<Entry> = each([zed, amy], [amy, zed])
+  expect drawn.add_late_entries(batch, picks_zed) == []
+  expect drawn.waiting() == [["d"], ["zed"], ["amy"]]
+  expect drawn.steps()[1].late == Batch { entries: [amy, zed], numbers: picks_zed }
+  expect drawn.withdraw(["b", "c"]) == ["d", "zed"]
+}
+
+test "a late entry takes an empty place that an earlier party is too large for" {
+  entries = singles("a b e") + [linked("c", ["d"]), linked("d", ["c"])]
+  var drawn = draw_in_id_order(Places { total: 3 }, entries)
+  expect drawn.winners() == ["a", "b", "e"] and drawn.withdraw(["e"]) == []
+  expect add_in_id_order(edit drawn, singles("f")) == ["f"]
+  expect drawn.change_places(Places { total: 5 }) == ["c", "d"]
+}
+
+test "a late local takes a reserved place while an earlier outsider waits" {
+  var drawn = draw_in_id_order(with_local(2, 1), singles("a b c"))
+  expect add_in_id_order(edit drawn, [single("p", ["local"]), single("q")]) == []
+  expect drawn.waiting() == [["c"], ["p"], ["q"]]
+  expect drawn.withdraw(["a"]) == ["p"] and drawn.account_of("c")?.outcome == :waiting(1)
+}
+
+test "a late party wins together, and its members can withdraw" {
+  var drawn = draw_in_id_order(Places { total: 1 }, [])
+  expect add_in_id_order(edit drawn, [linked("x", ["y"]), linked("y", ["x"])]) == []
+  expect drawn.withdraw(["x"]) == ["y"]
+}
+
+fn after_a_left() -> Lottery {
+  var drawn = draw_in_id_order(with_local(2, 1), singles("a b c"))
+  _ = drawn.withdraw(["a"])
+  drawn
+}
+
+// Adds a batch, and checks that it changes nothing, whether or not it's refused.
+fn offer(entries: [Entry], numbers: RandomNumbers) {
+  var drawn = after_a_left()
+  won = drawn.add_late_entries(entries, numbers) catch reason {
+    expect drawn.record() == after_a_left().record()
+    fail reason
+  }
+
+  expect won == [] and drawn.record() == after_a_left().record()
+}
+
+test "a refused batch leaves the record as it was" {
+  expect offer(singles("a"), zeros(1)) fails :duplicate_id("a")
+  expect offer([linked("x", ["b"])], zeros(1)) fails :link_to_earlier_entry("x", "b")
+  expect offer([linked("x", ["a"])], zeros(1)) fails :link_to_earlier_entry("x", "a")
+  expect offer([linked("x", ["z"])], zeros(1)) fails :unknown_link("x", "z")
+  expect offer([linked("x", ["y"]), single("y")], zeros(0)) fails :unreturned_links([
+    Link { from: "x", to: "y" },
+  ])
+  expect offer([single("x", ["staff"])], zeros(1)) fails :unknown_category("x", "staff")
+  expect offer(singles("x"), zeros(0)) fails :too_few_numbers
+  expect offer([Entry { id: "x", weight: 101 }], zeros(1)) fails :more_tickets_than_range
+}
+
+test "an empty batch isn't a step, though its numbers are checked as an empty draw's are" {
+  expect offer([], zeros(each(0, 3))) succeeds
+  expect offer([], RandomNumbers { values: [100], below: 100 }) fails :number_out_of_range(0)
+}
+
+test "a batch's faults are reported in a draw's order" {
+  expect offer(singles("z z b"), zeros(0)) fails :duplicate_id("b")
+  expect offer(singles("b A A"), zeros(0)) fails :duplicate_id("A")
+
+  one_sided = linked("u", ["w"])
+  to_earlier = linked("w", ["b"])
+  staff = single("y", ["staff"])
+  expect offer([one_sided, to_earlier, staff, single("c")], zeros(0)) fails :duplicate_id("c")
+  expect offer([one_sided, to_earlier, staff], zeros(0)) fails :unknown_category("y", "staff")
+  expect offer([one_sided, to_earlier], zeros(0)) fails :link_to_earlier_entry("w", "b")
+  expect offer([to_earlier, linked("v", ["z"])], zeros(0)) fails :unknown_link("v", "z")
+  expect offer([to_earlier, linked("x", ["z"])], zeros(0)) fails :link_to_earlier_entry("w", "b")
+}
