@@ -15,11 +15,15 @@ pub data Account {
   id: Text,
   // The party as it was drawn, including this entry.
   party: List<Text>,
+  // The step in which it entered, which is 0 unless it was late.
+  entered_at: Size = 0,
   rank: Int,
+  // A late entry's is from its own batch.
   pick: Pick,
-  // Each round of the draw until the party won. After that, each round in which it won, or in which
-  // places reached it that it was too large for. Other rounds had no place to offer it. Those
-  // with the same pool, need and room share one turn, which stands where the first of them would.
+  // Each round of the step in which the party entered, until it won. After that, each round in
+  // which it won, or in which places reached it that it was too large for. Other rounds had no
+  // place to offer it. Those with the same pool, need and room share one turn, which stands where
+  // the first of them would.
   turns: List<Turn>,
   outcome: Outcome,
 }
@@ -63,7 +67,15 @@ pub fn explain(
   }
 
   ids = party.members.map(member => member.id)
-  Account { id, party: ids, rank: at + 1, pick: party.pick, turns, outcome }
+  Account {
+    id,
+    party: ids,
+    entered_at: past.entered_at[at],
+    rank: at + 1,
+    pick: party.pick,
+    turns,
+    outcome,
+  }
 }
 
 fn turns_of(
@@ -91,16 +103,18 @@ fn turns_of(
   proof has_every_round(past, places)
   eligible_from = past.steps[0].rounds.map(round => first_eligible_step(past, members, round.pool))
 
-  // After the draw there's nothing to tell, until some places reach the party that it could take.
+  // Once the party has entered there's nothing to tell, until some places reach it that it could
+  // take.
+  start = past.entered_at[at]
   end = past.steps_entered(id)
   first_offer = reach.first_offer(eligible_from, end)
 
-  var tally = Tally(), step: Size = 0
+  var tally = Tally(), step = start
   while step < end {
     decreases end - step
     invariant step <= end and is_told_up_to(tally.times, past, places, id, at, step, 0)
 
-    occasion = occasion_of(past.steps[step])
+    occasion = occasion_of(past.steps[step], is_own: step == start)
     for index, round in past.steps[step].rounds {
       // The party is still waiting, and has been told of each round so far.
       invariant is_told_up_to(tally.times, past, places, id, at, step, index)
@@ -110,7 +124,7 @@ fn turns_of(
       proof reads_the_round(past, places, id, at, step, index, told)
       prove (step >= eligible_from[index]) == all_qualify(offer.parties[at].members, offer.pool)
       if step < eligible_from[index] {
-        if step == 0 { tally.add(step, occasion, round.pool, :ineligible) }
+        if step == start { tally.add(step, occasion, round.pool, :ineligible) }
         proof tells_of_a_miss(told, tally.times, past, places, id, at, step, index)
         continue
       }
@@ -123,7 +137,7 @@ fn turns_of(
         return tally.into_turns()
       }
 
-      if step == 0 or room > 0 {
+      if step == start or room > 0 {
         needed = steps_entered.count(steps => step < steps)
         prove needed == members.count(member => past.takes_part(member.id, step))
         tally.add(step, occasion, round.pool, :no_room(needed, room))
@@ -148,7 +162,12 @@ fn turns_of(
   tally.into_turns()
 }
 
-fn occasion_of(step: Step) -> Occasion {
+// `is_own` says that the party entered in this step.
+fn occasion_of(step: Step, is_own: Bool) -> Occasion {
+  if step.late is not none {
+    return if is_own { :entering } else { :late_entries }
+  }
+
   if step.places is not none { :places_changed } else { :draw_or_withdrawal }
 }
 
@@ -185,7 +204,8 @@ Account is Shown {
     others = @party.filter(id => id != @id).map(id => word_or_quoted(id))
     company = if others.is_empty() { "" } else { ", in a party with {others.join(", ")}" }
 
-    ranked = "{word_or_quoted(@id)} was ranked {@rank}{company}."
+    late = if @entered_at == 0 { "" } else { " entered late, in step {@entered_at}, and" }
+    ranked = "{word_or_quoted(@id)}{late} was ranked {@rank}{company}."
     var lines: List<Text> = [ranked, describe_pick(@pick)]
     for turn in @turns { lines.push(describe_turn(turn)) }
     lines.push(describe_outcome(@outcome))
@@ -234,6 +254,8 @@ fn describe_when(turn: Turn) -> Text {
     } else {
       "After withdrawal {turn.step}"
     }
+    :entering => "On entering"
+    :late_entries => "After step {turn.step} (late entries)"
     :places_changed => "After step {turn.step} (places changed)"
   }
 }

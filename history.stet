@@ -110,7 +110,7 @@ pub fn History.drawn_first(self) -> [RankedParty] {
   @ranking[..@entered_at.find_where(step => step > 0) else @ranking.size]
 }
 
-// How many steps an entry took part in, which is all of them unless it withdrew.
+// The step in which an entry withdrew, or the number of steps if it hasn't.
 pub fn History.steps_entered(self, id: Str) -> Size {
   claim result <= @steps.size
   claim every step in 0..@steps.size { (step < result) == @takes_part(id, step) }

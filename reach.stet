@@ -15,15 +15,17 @@ pub fn Reach.new(past: History) -> Reach {
   Reach { first_steps: List.filled(past.steps[0].rounds.size, 1) }
 }
 
-// Places that didn't reach one party didn't reach those below it. So a walk down the whole ranking
-// passes each step just once.
+// Places that didn't reach one party didn't reach those below it, and nobody below it entered
+// sooner. So a walk down the whole ranking passes each step just once.
 pub fn Reach.move_down_to(edit self, past: History, at: Size) {
   proved require @holds_for(past, at)
   proved require every step in past.steps { step.rounds.size == @first_steps.size }
   claim every lower in at..past.ranking.size { @holds_for(past, lower) }
 
+  entered_at = past.entered_at[at]
   for index, edit step in @first_steps {
-    while step < past.steps.size and not reaches(past.steps[step].rounds[index], at) {
+    while step < past.steps.size
+        and (step <= entered_at or not reaches(past.steps[step].rounds[index], at)) {
       decreases past.steps.size - step
 
       step += 1

@@ -14,8 +14,9 @@ pub data Turn {
   repeated: Repeated? = none,
 }
 
-// What kind of step a turn came in.
-pub type Occasion = draw_or_withdrawal | places_changed
+// What kind of step a turn came in. A batch is `entering` to its own entries, and `late_entries` to
+// earlier ones.
+pub type Occasion = draw_or_withdrawal | entering | late_entries | places_changed
 
 pub type Decision = seated | ineligible | no_room(needed: Int, room: Int)
 
@@ -65,7 +66,7 @@ pub fn Tally.add(edit self, step: Size, occasion: Occasion, pool: Pool, decision
   claim if decision is :seated { @turns.last() == Turn { step, occasion, pool, decision } }
 
   @times = proof_only(@times + [Turn { step, occasion, pool, decision }])
-  if step > 0 and decision is :no_room(_, _) {
+  if step > 0 and occasion is not :entering and decision is :no_room(_, _) {
     key = (pool, decision)
     if @positions.get(key) is some(at) {
       @turns[at].repeated = Repeated {
@@ -130,9 +131,11 @@ spec fn counts_its_times(turn: Turn, times: [Turn]) -> Bool {
     and repeated.last_step == alike[alike.size - 1].step
 }
 
-// Both are after the draw, and passed the party over for the same places, need and room.
+// Both are after the party entered, and passed the party over for the same places, need and room.
 spec fn are_alike(a: Turn, b: Turn) -> Bool {
   can_repeat(a) and can_repeat(b) and a.pool == b.pool and a.decision == b.decision
 }
 
-spec fn can_repeat(turn: Turn) -> Bool { turn.step > 0 and turn.decision is :no_room(_, _) }
+spec fn can_repeat(turn: Turn) -> Bool {
+  turn.step > 0 and turn.occasion is not :entering and turn.decision is :no_room(_, _)
+}

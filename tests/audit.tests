@@ -127,6 +127,7 @@ test "a published lottery takes any step, and its new record passes" {
   record = drawn.record()
   expect record.steps[2].late == Batch { entries: singles("e"), numbers: zeros(1) }
   expect record.ranking[3] == ["e"]
+  expect drawn.account_of("e")?.entered_at == 2 and drawn.account_of("e")?.rank == 4
 
   before = json.decode_strict<Record>(published)
   expect record.places == before.places and record.entries == before.entries

@@ -1,5 +1,7 @@
-import lottery { Batch, Entry, Link, Lottery, Places, RandomNumbers }
-import ./helpers { add_in_id_order, draw_in_id_order, linked, single, singles, with_local, zeros }
+import lottery { Batch, Entry, Link, Lottery, Places, RandomNumbers, Turn }
+import ./helpers {
+  add_in_id_order, draw_in_id_order, linked, single, singles, turns_told, with_local, zeros,
+}
 
 const zed = Entry { id: "zed" }
 const amy = Entry { id: "amy", weight: 3 }
@@ -12,6 +14,16 @@ test "a batch is ranked among itself, below everyone else, whatever its order" {
   expect drawn.waiting() == [["d"], ["zed"], ["amy"]]
   expect drawn.steps()[1].late == Batch { entries: [amy, zed], numbers: picks_zed }
   expect drawn.withdraw(["b", "c"]) == ["d", "zed"]
+
+  account = drawn.account_of("zed") else panic("zed was entered")
+  expect account.entered_at == 1
+  expect "{account}" == """
+    zed entered late, in step 1, and was ranked 4.
+    It held ticket 3 of the 4 left, and the number 3 picked ticket 3.
+    On entering, for open places: none were left.
+    After withdrawal 2, for open places: won.
+    It has an open place.
+    """
 }
 
 test "a late entry takes an empty place that an earlier party is too large for" {
@@ -20,6 +32,16 @@ test "a late entry takes an empty place that an earlier party is too large for" 
   expect drawn.winners() == ["a", "b", "e"] and drawn.withdraw(["e"]) == []
   expect add_in_id_order(edit drawn, singles("f")) == ["f"]
   expect drawn.change_places(Places { total: 5 }) == ["c", "d"]
+
+  expect drawn.account_of("f")?.turns
+    == [Turn { step: 2, occasion: :entering, pool: :open, decision: :seated }]
+  expect turns_told(drawn, "f") == "On entering, for open places: won.\nIt has an open place."
+  expect turns_told(drawn, "c") == """
+    At the draw, for open places: needed 2, with only 1 left.
+    After steps 1 to 2 (2 times), for open places: needed 2, with only 1 left.
+    After step 3 (places changed), for open places: won.
+    It has an open place.
+    """
 }
 
 test "a late local takes a reserved place while an earlier outsider waits" {
@@ -27,12 +49,31 @@ test "a late local takes a reserved place while an earlier outsider waits" {
   expect add_in_id_order(edit drawn, [single("p", ["local"]), single("q")]) == []
   expect drawn.waiting() == [["c"], ["p"], ["q"]]
   expect drawn.withdraw(["a"]) == ["p"] and drawn.account_of("c")?.outcome == :waiting(1)
+  expect turns_told(drawn, "q") == """
+    On entering, for places reserved for local: not eligible.
+    On entering, for open places: none were left.
+    It's number 2 in the waiting order.
+    """
 }
 
 test "a late party wins together, and its members can withdraw" {
   var drawn = draw_in_id_order(Places { total: 1 }, [])
   expect add_in_id_order(edit drawn, [linked("x", ["y"]), linked("y", ["x"])]) == []
   expect drawn.withdraw(["x"]) == ["y"]
+}
+
+test "a late party is told nothing earlier, and its entering isn't counted with later times" {
+  var drawn = draw_in_id_order(Places { total: 1 }, singles("a"))
+  _ = drawn.withdraw(["a"])
+  _ = add_in_id_order(edit drawn, [linked("x", ["y"]), linked("y", ["x"])])
+  _ = add_in_id_order(edit drawn, singles("z"))
+  expect "{drawn.account_of("x") else panic("x was entered")}" == """
+    x entered late, in step 2, and was ranked 2, in a party with y.
+    It held ticket 0 of the 1 left, and the number 0 picked ticket 0.
+    On entering, for open places: needed 2, with only 1 left.
+    After step 3 (late entries), for open places: needed 2, with only 1 left.
+    It's number 1 in the waiting order.
+    """
 }
 
 fn after_a_left() -> Lottery {
