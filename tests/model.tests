@@ -1,39 +1,48 @@
 // A slow lottery with paper tickets and one list of who holds a place. It calls nothing of the
 // package's.
 
-import lottery { Decision, Entry, Link, Outcome, Places, Pool, RandomNumbers, Repeated, Turn }
+import lottery {
+  Decision, Entry, Link, Occasion, Outcome, Places, Pool, RandomNumbers, Repeated, Turn,
+}
 
 pub type Model {
   places: Places,
-  entries: List<Entry>,
+  entries: List<Entry> = [],
   // The ids in each party, in rank order, without those who have withdrawn.
-  ranking: List<List<Text>>,
+  ranking: List<List<Text>> = [],
   held: Map<Text, Pool> = Map(),
   step: Size = 0,
+  occasion: Occasion = :draw_or_withdrawal,
+  pub readonly came_at: Map<Text, Size> = Map(),
   left_at: Map<Text, Size> = Map(),
   // What each entry was told when a round reached it.
   told: Map<Text, List<Turn>> = Map(),
 }
 
-pub fn Model.new(take places: Places, take entries: List<Entry>, numbers: RandomNumbers) -> Model {
+pub fn Model.new(take places: Places, entries: [Entry], numbers: RandomNumbers) -> Model {
+  var model = Model { places }
+  model.enter(entries, numbers)
+  model
+}
+
+fn Model.enter(edit self, entries: [Entry], numbers: RandomNumbers) {
   var tickets = List<List<Text>>()
   for party in linked_groups(entries) {
     weights = entries.filter(entry => party.has(entry.id)).map(entry => Int(entry.weight))
     tickets.grow_by(weights.sorted()[0], party)
   }
 
-  var ranking = List<List<Text>>()
   for number in numbers.values {
     if tickets.is_empty() { break }
     if number / tickets.size == numbers.below / tickets.size { continue }
     party = copy tickets[number % tickets.size]
     tickets.retain(ticket => ticket != party)
-    ranking.push(party)
+    @ranking.push(party)
   }
 
-  var model = Model { places, entries, ranking }
-  model.fill()
-  model
+  @entries.extend(entries)
+  for entry in entries { @came_at[entry.id] = @step }
+  @fill()
 }
 
 // A new draw is refused if there are any of these.
@@ -70,7 +79,7 @@ fn Model.fill(edit self) {
       if members.all(member => member.categories.has(reserve.category)) {
         unfilled = reserve.places - @held.count((_, each) => each == pool)
         @offer(party, pool, min(unfilled, @places.total - @held.size))
-      } else if @step == 0 {
+      } else if @is_new(party) {
         @tell(party, pool, :ineligible)
       }
     }
@@ -83,35 +92,60 @@ fn Model.offer(edit self, party: [Text], pool: Pool, room: Int) {
   if party.size <= room {
     for id in party { @held[id] = pool }
     @tell(party, pool, :seated)
-  } else if @step == 0 or room > 0 {
-    @tell(party, pool, :no_room(needed: party.size, room))
+  } else if @is_new(party) or room > 0 {
+    @tell(party, pool, :no_room(needed: party.size, room: max(room, 0)))
   }
 }
 
+fn Model.is_new(self, party: [Text]) -> Bool { @came_at[party[0]] == @step }
+
 fn Model.tell(edit self, party: [Text], pool: Pool, decision: Decision) {
+  occasion: Occasion = if @step > 0 and @is_new(party) { :entering } else { @occasion }
   for id in party {
-    @told.get_or_insert(id, []).push(Turn { step: @step, pool, decision })
+    @told.get_or_insert(id, []).push(Turn { step: @step, occasion, pool, decision })
   }
 }
 
 pub fn Model.withdraw(edit self, ids: [Text]) {
   @step += 1
+  @occasion = :draw_or_withdrawal
   for id in ids { @left_at[id] = @step }
   @held.retain((id, _) => not ids.has(id))
   for edit party in @ranking { party.retain(id => not ids.has(id)) }
   @fill()
 }
 
-// After the draw, all the times with the same places, need and room are told with the first.
+pub fn Model.add_late_entries(edit self, entries: [Entry], numbers: RandomNumbers) {
+  if entries.is_empty() { return }
+  @step += 1
+  @occasion = :late_entries
+  @enter(entries, numbers)
+}
+
+pub fn Model.change_places(edit self, places: Places) {
+  if places == @places { return }
+  @step += 1
+  @occasion = :places_changed
+  @places = places
+  @fill()
+}
+
+// After an entry's first step, all the times with the same places, need and room are told with the
+// first.
 pub fn Model.turns(self, id: Str) -> List<Turn> {
-  var turns = @told[id].filter(time => time.step == 0)
-  later = @told[id].filter(time => time.step > 0)
+  var turns = @told[id].filter(time => time.step == @came_at[id])
+  later = @told[id].filter(time => time.step > @came_at[id])
   for time in later {
     alike = later.filter(other => other.pool == time.pool and other.decision == time.decision)
     if alike.size == 1 {
       turns.push(time)
     } else if time == alike[0] {
-      repeated = Repeated { last_step: alike[alike.size - 1].step, times: alike.size }
+      repeated = Repeated {
+        last_step: alike[alike.size - 1].step,
+        times: alike.size,
+        are_all_withdrawals: alike.all(other => other.occasion is :draw_or_withdrawal),
+      }
+
       turns.push(Turn { ..time, repeated })
     }
   }

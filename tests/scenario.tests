@@ -1,6 +1,6 @@
 // Small random lotteries, crowded enough that links, reserves and withdrawals often meet.
 
-import lottery { Entry, Places, RandomNumbers, Reserve, Weight }
+import lottery { Batch, Entry, Places, RandomNumbers, Reserve, Weight }
 import random
 
 pub data Scenario {
@@ -12,6 +12,8 @@ pub data Scenario {
   // Each of these is one call of withdraw. In the end, everyone has left.
   withdrawals: List<List<Text>>,
 }
+
+pub type Call = withdraw(List<Text>) | add_late_entries(Batch) | change_places(Places)
 
 pub fn Scenario.new(seed: Int) -> Scenario {
   var rng = random.new(seed)
@@ -53,4 +55,47 @@ pub fn Scenario.new(seed: Int) -> Scenario {
 // Each generated seed is stretched into many scenarios, since one is cheap.
 pub fn scenarios_from(seed: u32) -> List<Scenario> {
   List.filled_by(10, n => Scenario(Int(seed) * 10 + n))
+}
+
+// Calls of every kind to follow the scenario's draw, none of which should be refused.
+pub fn Scenario.mixed_calls(self, edit rng: random.Rng) -> List<Call> {
+  categories = @places.reserves.map(reserve => reserve.category)
+  var present = @entries.map(entry => entry.id), calls = List<Call>()
+  for call in 0..15 {
+    if rng.chance(0.25) {
+      batch =
+        random_batch(if rng.chance(0.5) { "a{call}" } else { "z{call}" }, categories, edit rng)
+      present.append(batch.entries.map(entry => entry.id))
+      calls.push(:add_late_entries(batch))
+    } else if present.is_empty() or rng.chance(0.35) {
+      reserves = categories.map(category => Reserve { category, places: rng.below(4) })
+      total = reserves.sum(reserve => reserve.places) + rng.below(5)
+      calls.push(:change_places(Places { total, reserves }))
+    } else {
+      leaving = rng.sample(present, min(1 + rng.below(3), present.size))
+      present.retain(id => not leaving.has(id))
+      calls.push(:withdraw(leaving))
+    }
+  }
+
+  calls
+}
+
+fn random_batch(prefix: Str, categories: [Text], edit rng: random.Rng) -> Batch {
+  var entries = List.filled_by(rng.below(6), n => Entry {
+    id: "{prefix}-{n}",
+    weight: Weight(1 + rng.below(4)),
+    categories: categories.filter(_ => rng.chance(0.6)),
+  })
+
+  rng.shuffle(edit entries)
+  for at in 1..entries.size {
+    if rng.chance(0.4) {
+      entries[at].links.push(entries[at - 1].id)
+      entries[at - 1].links.push(entries[at].id)
+    }
+  }
+
+  numbers = RandomNumbers { values: List.filled_by(50, _ => rng.below(100)), below: 100 }
+  Batch { entries, numbers }
 }
