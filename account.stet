@@ -41,11 +41,11 @@ pub fn explain(
   waiting_ahead: Size,
   reach: Reach,
 ) -> Account {
-  proved require are_true_steps(past.steps, past.ranking, places) and past.party_of.get(id) == at
+  proved require are_true_steps(past.course, places) and past.party_of.get(id) == at
   proved require reach.holds_for(past, at) and has_distinct_pools(places)
-  spec won_in = parties_after(past.steps, past.ranking, places)[at].won_in
+  spec won_in = parties_after(past.course)[at].won_in
 
-  claim result.id == id and result.rank == at + 1
+  claim result.id == id and result.rank == at + 1 and result.entered_at == past.entered_at[at]
   claim result.party == ids_of(past.ranking[at].members) and result.pick == past.ranking[at].pick
   claim are_true_turns(result.turns, past, places, id, at)
   claim match result.outcome {
@@ -85,9 +85,9 @@ fn turns_of(
   at: Size,
   reach: Reach,
 ) -> List<Turn> {
-  proved require are_true_steps(past.steps, past.ranking, places) and past.party_of.get(id) == at
+  proved require are_true_steps(past.course, places) and past.party_of.get(id) == at
   proved require reach.holds_for(past, at) and has_distinct_pools(places)
-  spec won_in = parties_after(past.steps, past.ranking, places)[at].won_in
+  spec won_in = parties_after(past.course)[at].won_in
 
   claim are_true_turns(result, past, places, id, at)
   claim if result.last() is some(turn) and turn.decision is :seated {
@@ -109,17 +109,20 @@ fn turns_of(
   end = past.steps_entered(id)
   first_offer = reach.first_offer(eligible_from, end)
 
+  proof history.leaves_after_entering(past, places, id, at)
+  proof starts_untold(past, places, id, at)
   var tally = Tally(), step = start
   while step < end {
     decreases end - step
-    invariant step <= end and is_told_up_to(tally.times, past, places, id, at, step, 0)
+    invariant start <= step <= end and is_told_up_to(tally.times, past, places, id, at, step, 0)
 
     occasion = occasion_of(past.steps[step], is_own: step == start)
+    prove occasion == occasion_for(past, at, step)
     for index, round in past.steps[step].rounds {
       // The party is still waiting, and has been told of each round so far.
       invariant is_told_up_to(tally.times, past, places, id, at, step, index)
 
-      spec offer = past.offer_at(places, step, index)
+      spec offer = past.offer_at(step, index)
       spec told = tally.times
       proof reads_the_round(past, places, id, at, step, index, told)
       prove (step >= eligible_from[index]) == all_qualify(offer.parties[at].members, offer.pool)
@@ -146,6 +149,7 @@ fn turns_of(
       proof tells_of_a_miss(told, tally.times, past, places, id, at, step, index)
     }
 
+    proof goes_to_the_next_step(tally.times, past, places, id, at, step)
     proof passes_quiet_steps(
       tally.times,
       past,
@@ -289,7 +293,7 @@ spec fn are_the_times(times: [Turn], past: History, places: Places, id: Str, at:
     and are_in_order(times, places)
     and every step in 0..past.steps.size {
       every index in 0..round_count(places) {
-        if past.takes_part(id, step) and is_worth_telling(past, places, at, step, index) {
+        if past.takes_part(id, step) and is_worth_telling(past, at, step, index) {
           tells_of(times, step, pool_in(places, index))
         }
       }
@@ -300,11 +304,28 @@ spec fn is_true_time(time: Turn, past: History, places: Places, id: Str, at: Int
   opaque
   time.step < past.steps.size
     and past.takes_part(id, time.step)
+    and time.occasion == occasion_for(past, at, time.step)
     and any index in 0..round_count(places) {
       time.pool == pool_in(places, index)
-        and is_worth_telling(past, places, at, time.step, index)
-        and decides(past.offer_at(places, time.step, index), at, time.decision)
+        and is_worth_telling(past, at, time.step, index)
+        and decides(past.offer_at(time.step, index), at, time.decision)
     }
+}
+
+spec fn occasion_for(past: History, at: Int, step: Int) -> Occasion {
+  require 0 <= step < past.steps.size
+
+  if past.steps[step].late is not none {
+    if is_first_step(past, at, step) { :entering } else { :late_entries }
+  } else if past.steps[step].places is not none {
+    :places_changed
+  } else {
+    :draw_or_withdrawal
+  }
+}
+
+spec fn is_first_step(past: History, at: Int, step: Int) -> Bool {
+  past.entered_at.get(at) is some(first) and first == step
 }
 
 spec fn are_in_order(times: [Turn], places: Places) -> Bool {
@@ -339,14 +360,15 @@ spec fn decides(offer: Offer, at: Int, decision: Decision) -> Bool {
   }
 }
 
-// The party was waiting, and either this was the draw or some places reached it.
-spec fn is_worth_telling(past: History, places: Places, at: Int, step: Int, index: Int) -> Bool {
+// The party was waiting, and either it entered in this step or some places reached it.
+spec fn is_worth_telling(past: History, at: Int, step: Int, index: Int) -> Bool {
   opaque
   if not 0 <= step < past.steps.size { return false }
-  offer = past.offer_at(places, step, index)
+  offer = past.offer_at(step, index)
   party = offer.parties.get(at) else return false
   party.waits()
-    and (step == 0 or (all_qualify(party.members, offer.pool) and offer.room_at(at) > 0))
+    and (is_first_step(past, at, step)
+      or (all_qualify(party.members, offer.pool) and offer.room_at(at) > 0))
 }
 
 spec fn tells_of(times: [Turn], step: Int, pool: Pool) -> Bool {

@@ -49,11 +49,12 @@ AuditError is Shown {
 }
 
 pub fn Lottery.record(self) -> Record {
-  claim @is_recorded_in(result) and result.entries == @entries and result.is_true()
+  claim @is_recorded_in(result) and result.entries == @entries and result.steps == @steps()
+  claim result.is_true()
 
   entries = @history.drawn_first().flat_map(party => party.members).sorted_by(entry => entry.id[..])
-  proof sorts_back(self, @history.ranking.flat_map(party => party.members), entries)
-  Record {
+  proof sorts_back(self, @history.course[0].arrivals.flat_map(party => party.members), entries)
+  record = Record {
     places: @places,
     entries,
     numbers: @numbers,
@@ -62,6 +63,9 @@ pub fn Lottery.record(self) -> Record {
     winners: @winners(),
     waiting: @waiting(),
   }
+
+  proof is_true_if_it_follows(record, Course { stages: @history.course })
+  record
 }
 
 fn Lottery.ranked_ids(self) -> List<List<Text>> {
@@ -79,31 +83,36 @@ pub fn audit(record: Record) -> Lottery fails AuditError {
 
   var drawn = replay_draw(record) catch reason { fail :draw_refused(reason) }
 
-  spec start = drawn
-  proof the_ranking_decides(record, start.history.ranking)
   last_batch = record.steps.find_last_where(step => step.late is not none) else 0
+  proof true_draw_comes_out(drawn, record)
+  proof true_ranks_come_out(drawn, record, last_batch)
   check_ranks(drawn.ranked(), record.ranking, 0, is_whole: last_batch == 0)
 
   if record.steps.is_empty() { fail :wrong_step(0) }
   for step, recorded in record.steps {
     // The lottery has taken just the recorded steps so far, and step 0 is the draw itself.
-    invariant drawn.history.steps.size == max(step, 1)
-      and drawn.history.steps[..step] == record.steps[..step]
+    invariant drawn.history.steps.size == max(step, 1) and drawn.has_the_inputs_of(record)
+    invariant every at in 0..step { is_same_step(drawn.history.steps[at], record.steps[at]) }
+    invariant lists_ranks(record.ranking, drawn.history.ranking, max(step, 1) > last_batch)
+    invariant if record.is_true() { drawn.has_followed(record) }
 
     if step > 0 {
-      proof true_step_can_be_made(drawn, record.steps, step)
       checked = drawn.ranked().size
+      spec before = drawn
+      proof true_step_can_be_made(drawn, record)
       drawn.repeat(step, recorded)
+      proof true_step_is_followed(before, drawn, record)
+      proof true_ranks_come_out(drawn, record, last_batch)
       check_ranks(drawn.ranked(), record.ranking, checked, is_whole: step >= last_batch)
     }
 
-    proof true_step_comes_out(drawn, record.steps, step)
+    proof true_steps_come_out(drawn, record)
     if not (drawn.steps().get(step) is some(made) and came_out_as(made, recorded)) {
       fail wrong_results(step, recorded)
     }
   }
 
-  prove drawn.history.steps == record.steps
+  proof the_winners_decide(drawn, record)
   if drawn.winners() != record.winners { fail :wrong_winners }
   if drawn.waiting() != record.waiting { fail :wrong_waiting }
   drawn
@@ -127,6 +136,14 @@ fn replay_draw(record: Record) -> Lottery fails DrawError {
 }
 
 fn Lottery.repeat(edit self, step: Size, recorded: Step) fails AuditError {
+  claim @places == old @places and @entries == old @entries and @numbers == old @numbers
+  claim (old @history.ranking).is_prefix_of(@history.ranking)
+  claim if succeeds {
+    identical(self, old self) or @has_repeated(old self, recorded)
+  }
+
+  claim if (old self).can_repeat(recorded) { succeeds and @has_repeated(old self, recorded) }
+
   if recorded.late is some(batch) {
     _ = @add_late_entries(batch.entries, batch.numbers) catch reason {
       fail :batch_refused(step, reason)
@@ -156,7 +173,12 @@ fn wrong_results(step: Size, recorded: Step) -> AuditError {
 // Checks the ranks from this index down. Until the ranking is whole, the record may have more.
 fn check_ranks(ranked: [RankedParty], recorded: [List<Text>], from: Size, is_whole: Bool)
     fails AuditError {
+  proved require from <= ranked.size and lists_ranks(recorded, ranked[..from], false)
+  claim succeeds == lists_ranks(recorded, ranked, is_whole)
+
   for at in from..ranked.size {
+    invariant every done in 0..at { recorded.get(done) == ids_of(ranked[done].members) }
+
     if recorded.get(at) != ranked[at].members.map(member => member.id) {
       fail :wrong_ranking(rank: at + 1)
     }
@@ -167,25 +189,47 @@ fn check_ranks(ranked: [RankedParty], recorded: [List<Text>], from: Size, is_who
 
 // The rest of this file is only for proofs.
 
-// The results are the ones that the rules give for the record's own inputs and withdrawals.
+// The results are the ones that the rules give for the record's own inputs, at the draw and at each
+// step.
 pub spec fn Record.is_true(self) -> Bool {
   can_replay(@places, @entries, @numbers) and @has_true_results()
 }
 
 spec fn Record.has_true_results(self) -> Bool {
   opaque
-  any ranked: List<RankedParty> {
-    is_the_draw(ranked, @entries, @numbers) and @follows_from(ranked)
-  }
+  any course: Course { @follows(course.stages) }
 }
 
-spec fn Record.follows_from(self, ranked: [RankedParty]) -> Bool {
-  last = parties_after(@steps, ranked, @places)
-  @ranking == ids_by_rank(ranked)
-    and @steps.size > 0
-    and are_true_steps(@steps, ranked, @places)
-    and @winners == seating.winning_ids(last)
-    and @waiting == waiting_line(last)
+// Unlike a plain list, this can be of any length where `any` goes over it.
+spec data Course { stages: List<Stage> }
+
+spec fn Record.follows(self, course: [Stage]) -> Bool {
+  is_the_course(course, @places, @entries, @numbers)
+    and course.size == @steps.size
+    and (every at, stage in course { is_same_step(stage.step, @steps[at]) })
+    and @ranking == ids_by_rank(ranking_in(course))
+    and @winners == seating.winning_ids(parties_after(course))
+    and @waiting == waiting_line(parties_after(course))
+}
+
+// The same was supplied for both steps. A batch's entries may be in any order.
+pub spec fn has_same_inputs(one: Step, other: Step) -> Bool {
+  one.withdrawn == other.withdrawn and one.places == other.places and has_same_batch(one, other)
+}
+
+spec fn has_same_batch(one: Step, other: Step) -> Bool {
+  batch = one.late else return other.late is none
+  other.late is some(twin)
+    and is_permutation(batch.entries, twin.entries)
+    and batch.numbers == twin.numbers
+}
+
+pub spec fn is_same_step(one: Step, other: Step) -> Bool {
+  has_same_inputs(one, other) and one.rounds == other.rounds
+}
+
+pub spec fn are_same_steps(one: [Step], other: [Step]) -> Bool {
+  one.size == other.size and every at, step in one { is_same_step(step, other[at]) }
 }
 
 // The record has this lottery's inputs and results. Its entries may be in any order.
@@ -194,7 +238,7 @@ pub spec fn Lottery.is_recorded_in(self, record: Record) -> Bool {
     and is_permutation(@entries, record.entries)
     and record.numbers == @numbers
     and record.ranking == ids_by_rank(@history.ranking)
-    and record.steps == @history.steps
+    and are_same_steps(@history.steps, record.steps)
     and record.winners == seating.winning_ids(@seating.parties)
     and record.waiting == waiting_line(@seating.parties)
 }
@@ -210,24 +254,27 @@ pub proof fn loads_what_was_saved(drawn: Lottery, saved: Record) {
   claim if audit(saved) returns loaded {
     loaded.is_recorded_in(saved)
       and loaded.history.ranking == drawn.history.ranking
+      and loaded.history.steps == drawn.history.steps
+      and loaded.seating.places == drawn.seating.places
       and loaded.seating.parties == drawn.seating.parties
   }
 
   if audit(saved) returns loaded {
     order_of_entries_is_ignored(saved.places, drawn.entries, saved.entries, saved.numbers)
     order_of_entries_is_ignored(saved.places, loaded.entries, saved.entries, saved.numbers)
-    has_one_draw(loaded.history.ranking, drawn.history.ranking, saved.entries, saved.numbers)
+    has_one_true_course(loaded.history.course, drawn.history.course, saved)
   }
 }
 
-// Two records with the same inputs and withdrawals can't both pass, unless all of their results are
+// Two records with the same inputs at every step can't both pass, unless all of their results are
 // the same too. So a record with an altered result is refused.
 pub proof fn only_one_result_passes(a: Record, b: Record) {
   require a.places == b.places, is_permutation(a.entries, b.entries), a.numbers == b.numbers
-  require a.steps.map(step => step.withdrawn) == b.steps.map(step => step.withdrawn)
+  require a.steps.size == b.steps.size,
+    every at, step in a.steps { has_same_inputs(step, b.steps[at]) }
   claim if audit(a) returns _ and audit(b) returns _ {
     a.ranking == b.ranking
-      and a.steps == b.steps
+      and are_same_steps(a.steps, b.steps)
       and a.winners == b.winners
       and a.waiting == b.waiting
   }

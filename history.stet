@@ -2,7 +2,7 @@
 
 part proofs/history
 
-import ./inputs { Batch, Entry, Places }
+import ./inputs { Batch, Entry, Places, can_replace }
 import ./parties { are_separate, has_id }
 import ./ranking { Pick }
 import ./seating { Offer, Party, Round, after_leaving, after_rounds, round_count, staying }
@@ -30,8 +30,12 @@ pub type History {
   pub readonly party_of: Map<Text, Size>,
   // The step at which each entry that has withdrawn did so.
   pub readonly withdrawn_at: Map<Text, Size> = Map(),
+  pub readonly course: ProofOnly<List<Stage>>,
 }
-  claim @steps.size > 0
+  claim @steps.size > 0 and @course.size == @steps.size
+  claim every at, stage in @course { stage.step == @steps[at] }
+  claim @ranking == ranking_in(@course) and @entered_at.size == @ranking.size
+  claim every at, first in @entered_at { first < @steps.size and enters_in(@course, at, first) }
   claim every at, party in @ranking {
     every member in party.members { @party_of.get(member.id) == at }
   }
@@ -42,40 +46,62 @@ pub type History {
   }
   claim every id, at in @withdrawn_at { at < @steps.size and @steps[at].withdrawn.has(id) }
 
-pub fn History.new(take ranking: List<RankedParty>, take draw: List<Round>) -> History {
+pub fn History.new(
+  places: ProofOnly<Places>,
+  take ranking: List<RankedParty>,
+  take draw: List<Round>,
+) -> History {
   proved require are_separate(ranking.map(party => party.members))
-  claim result.ranking == old ranking and result.steps == [Step { withdrawn: [], rounds: old draw }]
-  claim every at, party in old ranking {
-    every member in party.members { result.party_of.get(member.id) == at }
-  }
+  claim result.course
+    == [Stage { step: Step { withdrawn: [], rounds: old draw }, arrivals: old ranking, places }]
+  claim result.ranking == old ranking
 
   var party_of = Map<Text, Size>()
   note_parties(edit party_of, ranking, 0)
   entered_at = List.filled(ranking.size, Size(0))
-  History { ranking, steps: [Step { withdrawn: [], rounds: draw }], entered_at, party_of }
+  step = Step { withdrawn: [], rounds: draw }
+  spec stage = Stage { step, arrivals: ranking, places }
+  History { ranking, steps: [step], entered_at, party_of, course: proof_only([stage]) }
 }
 
 // Notes where the members of each party are, from this index of the ranking down.
 fn note_parties(edit party_of: Map<Text, Size>, ranking: [RankedParty], from: Size) {
+  proved require from <= ranking.size and are_separate(ranking.map(party => party.members))
+  proved require finds_parties(party_of, ranking, from)
+  claim finds_parties(party_of, ranking, ranking.size)
+
   for at in from..ranking.size {
-    for member in ranking[at].members { party_of[member.id] = at }
+    invariant finds_parties(party_of, ranking, at)
+
+    for member_at, member in ranking[at].members {
+      invariant finds_parties(party_of, ranking, at)
+      invariant every other in ranking[at].members[..member_at] { party_of.get(other.id) == at }
+
+      party_of[member.id] = at
+    }
   }
 }
 
-pub fn History.add_withdrawal(edit self, ids: [Text], take rounds: List<Round>) {
-  proved require every id in ids { not @withdrawn_at.has(id) }
-  claim @ranking == old @ranking and identical(@party_of, old @party_of)
-  claim @steps.last() is some(step)
-    and @steps == old @steps + [step]
-    and step.rounds == old rounds
-    and lists_in_order(step.withdrawn, ids)
+// `arrivals` are the parties that entered in this step, in rank order.
+pub fn History.add(edit self, take step: Step, take arrivals: List<RankedParty> = []) {
+  proved require every id in step.withdrawn { not @withdrawn_at.has(id) }
+  proved require are_separate((@ranking + arrivals).map(party => party.members))
+  claim @ranking == old @ranking + old arrivals and @steps == old @steps + [old step]
+  claim @course == old @course + [next_stage(old @course, old step, old arrivals)]
 
-  var withdrawn = ids.sorted()
-  withdrawn.dedup()
-  for done, id in withdrawn {
+  spec stage = next_stage(@course, step, arrivals)
+  proof enters_as_before(@course, stage, @entered_at)
+  @course = proof_only(@course + [stage])
+
+  from = @ranking.size
+  @entered_at.grow_by(arrivals.size, @steps.size)
+  @ranking.append(arrivals)
+  note_parties(edit @party_of, @ranking, from)
+
+  for done, id in step.withdrawn {
     invariant every other: Text {
       @withdrawn_at.get(other)
-        == if withdrawn[..done].has(other) {
+        == if step.withdrawn[..done].has(other) {
           some(@steps.size)
         } else {
           (old @withdrawn_at).get(other)
@@ -85,28 +111,23 @@ pub fn History.add_withdrawal(edit self, ids: [Text], take rounds: List<Round>) 
     @withdrawn_at[id] = @steps.size
   }
 
-  @steps.push(Step { withdrawn, rounds })
+  @steps.push(step)
 }
 
-pub fn History.add_batch(
-  edit self,
-  take late: Batch,
-  take ranked: List<RankedParty>,
-  take rounds: List<Round>,
-) {
-  from = @ranking.size
-  @entered_at.grow_by(ranked.size, @steps.size)
-  @ranking.append(ranked)
-  note_parties(edit @party_of, @ranking, from)
-  @steps.push(Step { withdrawn: [], late, rounds })
-}
+// The ids of a withdrawal, as its step has them.
+pub fn in_order(ids: [Text]) -> List<Text> {
+  claim lists_in_order(result, ids)
 
-pub fn History.add_change(edit self, take places: Places, take rounds: List<Round>) {
-  @steps.push(Step { withdrawn: [], places, rounds })
+  var listed = ids.sorted()
+  listed.dedup()
+  listed
 }
 
 // The parties of the draw itself, which are at the top of the ranking.
 pub fn History.drawn_first(self) -> [RankedParty] {
+  claim result == @course[0].arrivals
+
+  proof draw_is_at_the_top(self)
   @ranking[..@entered_at.find_where(step => step > 0) else @ranking.size]
 }
 
@@ -118,47 +139,115 @@ pub fn History.steps_entered(self, id: Str) -> Size {
   @withdrawn_at.get(id) else @steps.size
 }
 
-// The rest of this file is only for proofs. It's step 5 of README.md.
+// The rest of this file is only for proofs. It's steps 5 to 7 of README.md.
 
-// Who is left in each party after some steps, and who holds the places. This reads only the steps'
-// withdrawals, and works the rounds out for itself.
-pub spec fn parties_after(steps: [Step], ranked: [RankedParty], places: Places) -> [Party] {
-  claim result.size == ranked.size
+// A step, the parties that entered in it, and the numbers that its rounds kept to. A lottery's
+// course has one for each step.
+pub spec data Stage { step: Step, arrivals: List<RankedParty>, places: Places }
 
-  last = steps.last() else return ranked.map(party => Party { members: party.members })
-  before = parties_after(steps[..steps.size - 1], ranked, places)
-  after_rounds(after_leaving(before, last.withdrawn), places, round_count(places))
+pub spec fn next_stage(course: [Stage], step: Step, arrivals: [RankedParty]) -> Stage {
+  require course.size > 0
+
+  Stage { step, arrivals, places: step.places else course[course.size - 1].places }
 }
 
-pub spec fn are_true_steps(steps: [Step], ranked: [RankedParty], places: Places) -> Bool {
-  every at, step in steps { is_true_step(step, steps[..at], ranked, places) }
+// Each step's parties rank below all the earlier ones.
+pub spec fn ranking_in(course: [Stage]) -> [RankedParty] {
+  course.flat_map(stage => stage.arrivals)
 }
 
-// Nobody leaves at the draw. At each later step some do, who were still there. Then come the
-// rounds.
-pub spec fn is_true_step(
-  step: Step,
-  earlier: [Step],
-  ranked: [RankedParty],
-  places: Places,
-) -> Bool {
+// The party at this index of the ranking is there from the step `first` on.
+pub spec fn enters_in(course: [Stage], at: Int, first: Int) -> Bool {
+  every end in 0..=course.size { (first < end) == (at < ranking_in(course[..end]).size) }
+}
+
+// Who is left in each party after some steps, and who holds the places. This doesn't read the
+// steps' rounds, but works them out for itself.
+pub spec fn parties_after(course: [Stage]) -> [Party] {
+  claim result.size == ranking_in(course).size
+
+  last = course.last() else return []
+  start = last.lines_up(parties_after(course[..course.size - 1]))
+  after_rounds(start, last.places, round_count(last.places))
+}
+
+// The parties as a step's rounds begin.
+pub spec fn Stage.lines_up(self, before: [Party]) -> [Party] {
+  after_leaving(before, @step.withdrawn) + all_waiting(@arrivals)
+}
+
+pub spec fn all_waiting(ranked: [RankedParty]) -> [Party] {
+  ranked.map(party => Party { members: party.members })
+}
+
+// `places` are the draw's.
+pub spec fn are_true_steps(course: [Stage], places: Places) -> Bool {
+  every at, stage in course {
+    can_replace(stage.places, places) and is_true_step(stage, course[..at], places)
+  }
+}
+
+// What was supplied for the step is allowed. Then come the rounds.
+pub spec fn is_true_step(stage: Stage, earlier: [Stage], places: Places) -> Bool {
   opaque
-  before = parties_after(earlier, ranked, places)
-  (step.withdrawn.size == 0) == (earlier.size == 0)
-    and are_rising(step.withdrawn)
-    and (every id in step.withdrawn {
-      any party in before { party.has(id) }
-    })
-    and step.rounds.size == round_count(places)
-    and seating.are_true_rounds(step.rounds, after_leaving(before, step.withdrawn), places)
+  is_allowed(stage, earlier, places)
+    and stage.step.rounds.size == round_count(stage.places)
+    and seating.are_true_rounds(
+      stage.step.rounds,
+      stage.lines_up(parties_after(earlier)),
+      stage.places,
+    )
+}
+
+// After the draw, each step does one thing: some parties enter who never had before, the places get
+// other numbers, or some entries leave who were still there.
+pub spec fn is_allowed(stage: Stage, earlier: [Stage], places: Places) -> Bool {
+  step = stage.step
+  last = earlier.last()
+    else return step.withdrawn.size == 0
+      and step.late is none
+      and step.places is none
+      and stage.places == places
+
+  if step.late is not none {
+    step.withdrawn.size == 0
+      and step.places is none
+      and stage.places == last.places
+      and stage.arrivals.size > 0
+      and are_new(stage.arrivals, ranking_in(earlier))
+  } else if step.places is some(changed) {
+    step.withdrawn.size == 0
+      and stage.arrivals.size == 0
+      and stage.places == changed
+      and changed != last.places
+  } else {
+    stage.arrivals.size == 0
+      and stage.places == last.places
+      and step.withdrawn.size > 0
+      and are_rising(step.withdrawn)
+      and every id in step.withdrawn {
+        any party in parties_after(earlier) { party.has(id) }
+      }
+  }
+}
+
+pub spec fn are_new(arrivals: [RankedParty], ranked: [RankedParty]) -> Bool {
+  every party in arrivals {
+    every member in party.members { not is_ranked(ranked, member.id) }
+  }
+}
+
+pub spec fn is_ranked(ranked: [RankedParty], id: Text) -> Bool {
+  any party in ranked { has_id(party.members, id) }
 }
 
 // What one round of one step had to offer.
-pub spec fn History.offer_at(self, places: Places, step: Int, index: Int) -> Offer {
+pub spec fn History.offer_at(self, step: Int, index: Int) -> Offer {
   require 0 <= step < @steps.size
 
-  before = after_leaving(parties_after(@steps[..step], @ranking, places), @steps[step].withdrawn)
-  seating.offer_in(after_rounds(before, places, index), places, index)
+  stage = @course[step]
+  start = stage.lines_up(parties_after(@course[..step]))
+  seating.offer_in(after_rounds(start, stage.places, index), stage.places, index)
 }
 
 // Whether an entry hadn't withdrawn when a step's rounds were held.
@@ -167,7 +256,9 @@ pub spec fn History.takes_part(self, id: Str, step: Int) -> Bool {
 }
 
 // Everyone who withdrew in these steps.
-pub spec fn withdrawn_in(steps: [Step]) -> [Text] { steps.flat_map(step => step.withdrawn) }
+pub spec fn withdrawn_in(course: [Stage]) -> [Text] {
+  course.flat_map(stage => stage.step.withdrawn)
+}
 
 // `listed` has each of the ids once, in order.
 pub spec fn lists_in_order(listed: [Text], ids: [Text]) -> Bool {

@@ -13,13 +13,14 @@ part audit
 part changes
 part rules
 part proofs/audit
+part proofs/changes
 part proofs/draw
 part proofs/outcome
 part proofs/promoted
 part proofs/waiting
 
 import ./account
-import ./history { History, are_true_steps, parties_after }
+import ./history { History, Stage, are_true_steps, parties_after, ranking_in }
 import ./inputs
 import ./names { quoted }
 import ./parties { are_the_parties, has_returned_links, ids_of, weights_of }
@@ -66,7 +67,7 @@ WithdrawError is Shown {
 pub type Lottery {
   // The draw's own places. `seating` has those that were last set.
   places: Places,
-  // The entries that were submitted, in id order.
+  // The draw's own entries, in id order.
   entries: ProofOnly<List<Entry>>,
   numbers: RandomNumbers,
   seating: Seating,
@@ -75,11 +76,15 @@ pub type Lottery {
   claim parties.has_rising_ids(@entries) and can_replay(@places, @entries, @numbers)
 
   // The ranking, the steps and the winners are those that the rules give.
-  claim is_the_draw(@history.ranking, @entries, @numbers)
-    and ranks_everyone(@history.ranking, @entries)
-  claim are_true_steps(@history.steps, @history.ranking, @places)
-  claim @seating.parties == parties_after(@history.steps, @history.ranking, @places)
-  claim inputs.can_replace(@seating.places, @places) and @seating.wastes_nothing()
+  claim is_the_course(@history.course, @places, @entries, @numbers)
+  claim @seating.parties == parties_after(@history.course)
+  claim @seating.places == @history.course[@history.course.size - 1].places
+  claim @seating.wastes_nothing()
+
+  // Everyone who entered is ranked, and the draw's own entries are at the top.
+  claim ranks_everyone(@history.course[0].arrivals, @entries)
+  claim ranks_everyone(@history.ranking, everyone_in(@history.course, @entries))
+    and parties.has_known_links(everyone_in(@history.course, @entries))
 
   // No link crosses between parties, and each id leads to its own party.
   claim seating.keeps_links(@seating.parties) and leads_to(@history.party_of, @seating.parties)
@@ -109,6 +114,10 @@ pub fn draw(places: Places, entries: [Entry], numbers: RandomNumbers) -> Lottery
 
   claim if succeeds {
     result.seating.passes_over_fairly([]) and result.seating.puts_reserves_first([])
+  }
+
+  claim if succeeds {
+    result.seating.places == places and seating.keeps_within([], result.seating.parties, places)
   }
 
   // Nobody is put in a party with others unless they named one of them.
@@ -162,6 +171,10 @@ fn draw_sorted(
   }
 
   claim if succeeds {
+    result.seating.places == places and seating.keeps_within([], result.seating.parties, places)
+  }
+
+  claim if succeeds {
     parties.share_out(result.seating.parties.map(party => party.members), sorted)
   }
 
@@ -170,14 +183,19 @@ fn draw_sorted(
   spec unseated = seats.parties
   rounds = seats.fill()
   proof nobody_had_won(seats, unseated)
-  proof history.starts_truly(Step { withdrawn: [], rounds }, unseated, ranked, places)
+  proof starts_the_course(
+    Stage { step: Step { withdrawn: [], rounds }, arrivals: ranked, places },
+    unseated,
+    sorted,
+    numbers,
+  )
 
   Lottery {
     places,
     entries: proof_only(sorted),
     numbers,
     seating: seats,
-    history: History(ranked, rounds),
+    history: History(proof_only(places), ranked, rounds),
   }
 }
 
@@ -189,6 +207,17 @@ fn rank_entries(
   one_sided: OneSided,
 ) -> List<RankedParty> fails DrawError {
   proved require parties.has_rising_ids(sorted)
+  spec links_pass = one_sided is :binding or has_returned_links(sorted)
+
+  claim succeeds == (links_pass and can_replay(places, sorted, numbers))
+  claim if are_sound(places, sorted) and has_low_numbers(sorted, numbers) { succeeds == links_pass }
+  claim if are_sound(places, sorted) and not links_pass {
+    fails :unreturned_links(links) and parties.are_the_unreturned(links, sorted)
+  }
+
+  claim if succeeds {
+    is_the_draw(result, sorted, numbers) and ranks_everyone(result, sorted)
+  }
 
   inputs.check_reserves(places, sorted)
   groups = parties.form_parties(sorted)
@@ -223,7 +252,7 @@ fn rank_parties(
 pub fn Lottery.withdraw(edit self, ids: [Text]) -> List<Text> fails WithdrawError {
   claim terminates
   claim @places == old @places and @entries == old @entries and @numbers == old @numbers
-  claim @ranked() == (old self).ranked()
+  claim @ranked() == (old self).ranked() and @seating.places == old @seating.places
   claim if fails { identical(self, old self) }
   claim fails
     == ids.any(id => not (old @history).party_of.has(id) or (old @history).withdrawn_at.has(id))
@@ -233,6 +262,8 @@ pub fn Lottery.withdraw(edit self, ids: [Text]) -> List<Text> fails WithdrawErro
     @steps().last() is some(step)
       and @steps() == (old self).steps() + [step]
       and history.lists_in_order(step.withdrawn, ids)
+      and step.late is none
+      and step.places is none
   }
 
   claim if succeeds {
@@ -247,6 +278,11 @@ pub fn Lottery.withdraw(edit self, ids: [Text]) -> List<Text> fails WithdrawErro
   claim @seating.passes_over_fairly(old @seating.parties)
   claim if succeeds and not ids.is_empty() {
     @seating.puts_reserves_first(after_leaving(old @seating.parties, ids))
+      and seating.keeps_within(
+        after_leaving(old @seating.parties, ids),
+        @seating.parties,
+        @seating.places,
+      )
   }
 
   // The result has each new winner once, and nobody else.
@@ -267,7 +303,7 @@ pub fn Lottery.withdraw(edit self, ids: [Text]) -> List<Text> fails WithdrawErro
     return []
   }
 
-  proof history.knows_who_is_left(@history, @places)
+  proof knows_who_can_withdraw(self, ids)
   for id in ids {
     if not @history.party_of.has(id) { fail :unknown_entry(id) }
     if @history.withdrawn_at.has(id) { fail :already_withdrawn(id) }
@@ -279,15 +315,11 @@ pub fn Lottery.withdraw(edit self, ids: [Text]) -> List<Text> fails WithdrawErro
   rounds = @seating.fill()
   promoted = winners_in(rounds)
   proof promotes_the_new_winners(old self, ids, @seating.parties, rounds, promoted)
-  @history.add_withdrawal(ids, rounds)
+  step = Step { withdrawn: history.in_order(ids), rounds }
+  proof takes_a_withdrawal(old self, ids, step)
+  @history.add(step)
 
-  proof history.goes_on_truly(
-    old @history.steps,
-    @history.steps[@history.steps.size - 1],
-    ids,
-    @history.ranking,
-    @places,
-  )
+  proof parties_follow_the_ranking(@history, @places, everyone_in(@history.course, @entries))
   proof only_they_leave(old @seating.parties, @seating.parties, ids)
   proof line_is_kept(old @seating.parties, @seating.parties, ids, @winners())
   promoted
@@ -317,7 +349,7 @@ pub fn Lottery.winners(self) -> List<Text> {
   claim result.size + @free_places() == @seating.places.total + @places_to_close()
   claim every id: Text { result.has(id) == is_winner(@seating.parties, id) }
   claim result == seating.winning_ids(@seating.parties) and result.all_distinct(id => id)
-  claim every id in result { parties.has_id(@entries, id) }
+  claim every id in result { @was_entered(id) }
 
   proof nobody_wins_twice(self)
   proof only_withdrawal_removes_an_entry(self)
@@ -341,15 +373,23 @@ pub fn Lottery.waiting(self) -> List<List<Text>> {
 }
 
 // How many places nobody holds.
-pub fn Lottery.free_places(self) -> Int { @seating.free() }
+pub fn Lottery.free_places(self) -> Int {
+  claim result == max(@seating.places.total - seating.places_held(@seating.parties), 0)
+
+  @seating.free()
+}
 
 // How many more winners there are than the total that was last set. That many places close as they
 // come free, before anyone is promoted.
-pub fn Lottery.places_to_close(self) -> Int { @seating.to_close() }
+pub fn Lottery.places_to_close(self) -> Int {
+  claim result == max(seating.places_held(@seating.parties) - @seating.places.total, 0)
+
+  @seating.to_close()
+}
 
 // Explains an entry's outcome so far, or returns none if no entry has that id.
 pub fn Lottery.account_of(self, id: Str) -> Account? {
-  claim (result is not none) == parties.has_id(@entries, id)
+  claim (result is not none) == @was_entered(id)
   claim if result is some(told) { told.id == id and @bears_out(told) }
 
   proof knows_every_entry(self, id)

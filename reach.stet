@@ -18,10 +18,11 @@ pub fn Reach.new(past: History) -> Reach {
 // Places that didn't reach one party didn't reach those below it, and nobody below it entered
 // sooner. So a walk down the whole ranking passes each step just once.
 pub fn Reach.move_down_to(edit self, past: History, at: Size) {
-  proved require @holds_for(past, at)
+  proved require at < past.ranking.size and @holds_for(past, at)
   proved require every step in past.steps { step.rounds.size == @first_steps.size }
   claim every lower in at..past.ranking.size { @holds_for(past, lower) }
 
+  proof history.lower_parties_enter_no_sooner(past, at)
   entered_at = past.entered_at[at]
   for index, edit step in @first_steps {
     while step < past.steps.size
@@ -50,11 +51,12 @@ pub fn reaches(round: Round, at: Int) -> Bool {
   round.room_left > 0 or (round.awards.last() is some(award) and award.rank > at)
 }
 
-// No step between the draw and a round's first step brought that round's places to this party.
+// From when this party entered until a round's first step, that round brought it no places.
 pub spec fn Reach.holds_for(self, past: History, at: Int) -> Bool {
   @first_steps.size == past.steps[0].rounds.size and every index, first in @first_steps {
     every step in 1..first {
-      past.steps.get(step)?.rounds.get(index) is some(round) and not reaches(round, at)
+      (past.entered_at.get(at) is some(entered) and step <= entered)
+        or (past.steps.get(step)?.rounds.get(index) is some(round) and not reaches(round, at))
     }
   }
 }

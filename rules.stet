@@ -70,6 +70,43 @@ spec fn ranks_everyone(ranked: [RankedParty], entries: [Entry]) -> Bool {
     and every members in groups { parties.has_rising_ids(members) }
 }
 
+// The draw and each later step are what the rules give for what was supplied.
+spec fn is_the_course(
+  course: [Stage],
+  places: Places,
+  entries: [Entry],
+  numbers: RandomNumbers,
+) -> Bool {
+  course.size > 0
+    and is_the_draw(course[0].arrivals, entries, numbers)
+    and are_true_steps(course, places)
+    and every stage in course { ranks_its_batch(stage, places) }
+}
+
+// A late batch has to be fit for a new draw, and its parties are ranked as that draw's would be.
+spec fn ranks_its_batch(stage: Stage, places: Places) -> Bool {
+  opaque
+  if stage.step.late is some(batch) {
+    parties.has_rising_ids(batch.entries)
+      and can_draw(places, batch.entries, batch.numbers)
+      and is_the_draw(stage.arrivals, batch.entries, batch.numbers)
+  }
+}
+
+// The draw's entries, and then all the late ones.
+spec fn everyone_in(course: [Stage], entries: [Entry]) -> [Entry] {
+  entries + course.flat_map(stage => late_entries_of(stage.step))
+}
+
+spec fn late_entries_of(step: Step) -> List<Entry> {
+  if step.late is some(batch) { batch.entries } else { [] }
+}
+
+// Whether an id was ever entered, even if it has withdrawn.
+pub spec fn Lottery.was_entered(self, id: Text) -> Bool {
+  parties.has_id(everyone_in(@history.course, @entries), id)
+}
+
 // Whether an entry is in the lottery, and hasn't withdrawn.
 pub spec fn Lottery.has_entry(self, entry: Entry) -> Bool {
   any party in @seating.parties { party.members.has(entry) }
@@ -86,6 +123,7 @@ pub spec fn Lottery.bears_out(self, told: Account) -> Bool {
     and told.party == ids_of(party.members)
     and told.party.has(told.id)
     and told.pick == party.pick
+    and told.entered_at == @history.entered_at[told.rank - 1]
     and account.are_true_turns(told.turns, @history, @places, told.id, told.rank - 1)
     and @has_outcome(told.id, told.outcome)
 }
@@ -111,6 +149,13 @@ spec fn leads_to(party_of: Map<Text, Size>, ranked: [Party]) -> Bool {
   }
 }
 
+// `ids` has each member of a party that has won since `before`, once.
+spec fn lists_new_winners(ids: [Text], before: [Party], after: [Party]) -> Bool {
+  ids.all_distinct(id => id) and every id: Text {
+    ids.has(id) == (is_winner(after, id) and not is_winner(before, id))
+  }
+}
+
 // A waiting order with some ids struck out. A party keeps its turn while any member is left.
 pub spec fn line_without(line: [List<Text>], left: [Text], won: [Text]) -> [List<Text>] {
   line
@@ -122,14 +167,45 @@ pub spec fn line_without(line: [List<Text>], left: [Text], won: [Text]) -> [List
 pub proof fn only_withdrawal_removes_an_entry(drawn: Lottery) {
   claim every id: Text {
     drawn.has_id(id)
-      == (parties.has_id(drawn.entries, id)
-        and not history.withdrawn_in(drawn.history.steps).has(id))
+      == (drawn.was_entered(id) and not history.withdrawn_in(drawn.history.course).has(id))
   }
 
-  history.members_are_those_left(drawn.history.steps, drawn.history.ranking, drawn.places)
+  history.knows_who_is_left(drawn.history, drawn.places)
+  prove every id: Text { drawn.history.party_of.has(id) == drawn.was_entered(id) } by {
+    knows_every_entry(drawn, id)
+  }
+
+  prove every id: Text {
+    history.withdrawn_in(drawn.history.course).has(id) == drawn.history.withdrawn_at.has(id)
+  }
 }
 
-// This holds after the draw, and after any withdrawals.
+// There are never more winners than places that were set at some step, in all or in any reserve. So
+// only a cut can leave more winners than places.
+pub proof fn every_place_was_given(drawn: Lottery) {
+  claim any stage in drawn.history.course {
+    seating.places_held(drawn.seating.parties) <= stage.places.total
+  }
+
+  claim every index in 0..drawn.places.reserves.size {
+    any stage in drawn.history.course {
+      stage.places.reserves.get(index) is some(reserve)
+        and seating.places_won_in(drawn.seating.parties, index) <= reserve.places
+    }
+  }
+
+  total_was_set(drawn.history.course)
+  prove every index in 0..drawn.places.reserves.size {
+    any stage in drawn.history.course {
+      stage.places.reserves.get(index) is some(reserve)
+        and seating.places_won_in(drawn.seating.parties, index) <= reserve.places
+    }
+  } by {
+    reserve_was_set(drawn.history.course, index)
+  }
+}
+
+// This holds after the draw, and after any later steps.
 pub proof fn linked_entries_share_their_outcome(drawn: Lottery, a: Entry, b: Entry) {
   require drawn.has_entry(a), drawn.has_entry(b), a.links.has(b.id)
   claim drawn.winners().has(a.id) == drawn.winners().has(b.id)

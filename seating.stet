@@ -139,7 +139,7 @@ pub fn Seating.to_close(self) -> Int { max(@held - @places.total, 0) }
 pub fn Seating.fill(edit self) -> List<Round> {
   claim @has_same_quotas(old self) and only_promotes(old @parties, @parties)
   claim @wastes_nothing() and @passes_over_fairly(old @parties)
-  claim @puts_reserves_first(old @parties)
+  claim @puts_reserves_first(old @parties) and keeps_within(old @parties, @parties, @places)
   claim @parties == after_rounds(old @parties, @places, round_count(@places))
   claim result.size == round_count(@places) and are_true_rounds(result, old @parties, @places)
 
@@ -158,6 +158,7 @@ pub fn Seating.fill(edit self) -> List<Round> {
   }
 
   proof open_round_comes_last(self, old @parties)
+  proof rounds_keep_within(old @parties, @places, round_count(@places))
   rounds
 }
 
@@ -355,6 +356,16 @@ pub spec fn only_promotes(before: [Party], after: [Party]) -> Bool {
   }
 }
 
+// The winners haven't been taken above these numbers, in all or in any reserve. If they were above
+// one before, nobody has been added to them.
+pub spec fn keeps_within(before: [Party], after: [Party], places: Places) -> Bool {
+  opaque
+  places_held(after) <= max(places.total, places_held(before))
+    and every index, reserve in places.reserves {
+      places_won_in(after, index) <= max(reserve.places, places_won_in(before, index))
+    }
+}
+
 // No place is empty that a waiting party could take.
 pub spec fn Seating.wastes_nothing(self) -> Bool {
   every party in @parties {
@@ -387,6 +398,13 @@ pub spec fn Seating.puts_reserves_first(self, before: [Party]) -> Bool {
     room = min(reserve.places - places_won_in(@parties, index), @places.total - @held + taken_back)
     every party in @parties { not party.can_take(:reserved(reserve.category), room) }
   }
+}
+
+// All that a step's rounds have to keep to, if nobody left in it.
+pub spec fn Seating.has_filled_fairly(self, before: [Party]) -> Bool {
+  @passes_over_fairly(before)
+    and @puts_reserves_first(before)
+    and keeps_within(before, @parties, @places)
 }
 
 // A party that was waiting has won in this round exactly if it was eligible and fitted.

@@ -129,6 +129,7 @@ spec fn counts_its_times(turn: Turn, times: [Turn]) -> Bool {
   alike.size > 1
     and repeated.times == alike.size
     and repeated.last_step == alike[alike.size - 1].step
+    and repeated.are_all_withdrawals == alike.all(time => time.occasion is :draw_or_withdrawal)
 }
 
 // Both are after the party entered, and passed the party over for the same places, need and room.

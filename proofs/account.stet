@@ -3,19 +3,19 @@
 part of account
 
 spec fn is_entry_of(past: History, places: Places, id: Str, at: Int) -> Bool {
-  are_true_steps(past.steps, past.ranking, places)
+  are_true_steps(past.course, places)
     and 0 <= at < past.ranking.size
     and has_id(past.ranking[at].members, id)
 }
 
 // The pool that the party had won in, when a round began.
-spec fn won_by(past: History, places: Places, at: Int, step: Int, index: Int) -> Size? {
+spec fn won_by(past: History, at: Int, step: Int, index: Int) -> Size? {
   require 0 <= at < past.ranking.size
 
   if 0 <= step < past.steps.size {
-    past.offer_at(places, step, index).parties[at].won_in
+    past.offer_at(step, index).parties.get(at)?.won_in
   } else {
-    parties_after(past.steps, past.ranking, places)[at].won_in
+    parties_after(past.course)[at].won_in
   }
 }
 
@@ -31,8 +31,10 @@ spec fn is_told_up_to(
 ) -> Bool {
   opaque
   0 <= at < past.ranking.size
+    and past.entered_at[at] <= step
+    and are_true_steps(past.course, places)
     and has_distinct_pools(places)
-    and won_by(past, places, at, step, index) is none
+    and won_by(past, at, step, index) is none
     and are_in_order(turns, places)
     and (every turn in turns {
       turn.decision is not :seated
@@ -41,8 +43,7 @@ spec fn is_told_up_to(
     })
     and every earlier in 0..=step {
       every round in 0..round_count(places) {
-        if (earlier < step or round < index)
-            and is_worth_telling(past, places, at, earlier, round) {
+        if (earlier < step or round < index) and is_worth_telling(past, at, earlier, round) {
           tells_of(turns, earlier, pool_in(places, round))
         }
       }
@@ -50,10 +51,54 @@ spec fn is_told_up_to(
 }
 
 proof fn has_every_round(past: History, places: Places) {
-  require are_true_steps(past.steps, past.ranking, places)
+  require are_true_steps(past.course, places)
   claim every step in past.steps {
     step.rounds.size == round_count(places)
       and every index, round in step.rounds { round.pool == pool_in(places, index) }
+  }
+
+  prove every at, step in past.steps {
+    step.rounds.size == round_count(places)
+      and every index, round in step.rounds { round.pool == pool_in(places, index) }
+  } by {
+    has_its_rounds(past, places, at)
+  }
+}
+
+proof fn has_its_rounds(past: History, places: Places, step: Int) {
+  require are_true_steps(past.course, places), 0 <= step < past.steps.size
+  claim round_count(past.course[step].places) == round_count(places)
+  claim past.steps[step].rounds.size == round_count(places)
+  claim every index, round in past.steps[step].rounds {
+    past.offer_at(step, index).is_recorded_in(round)
+      and past.offer_at(step, index).pool == pool_in(places, index)
+      and round.pool == pool_in(places, index)
+  }
+
+  prove history.is_true_step(past.course[step], past.course[..step], places)
+}
+
+// A round has the parties that had entered by its step.
+proof fn has_those_who_entered(past: History, at: Int, step: Int, index: Int) {
+  require 0 <= at < past.ranking.size, 0 <= step < past.steps.size
+  claim past.offer_at(step, index).parties.size == history.ranking_in(past.course[..step + 1]).size
+  claim (at < past.offer_at(step, index).parties.size) == (past.entered_at[at] <= step)
+
+  prove past.course[..step + 1] == past.course[..step] + [past.course[step]]
+}
+
+proof fn starts_untold(past: History, places: Places, id: Str, at: Int) {
+  require is_entry_of(past, places, id, at), has_distinct_pools(places)
+  claim is_told_up_to([], past, places, id, at, past.entered_at[at], 0)
+
+  first = past.entered_at[at]
+  has_those_who_entered(past, at, first, 0)
+  prove at >= parties_after(past.course[..first]).size
+  prove won_by(past, at, first, 0) is none
+  prove every step in 0..first {
+    every index in 0..round_count(places) { not is_worth_telling(past, at, step, index) }
+  } by {
+    has_those_who_entered(past, at, step, index)
   }
 }
 
@@ -88,19 +133,30 @@ proof fn reads_the_round(
     0 <= index < round_count(places)
   require past.takes_part(id, step), is_told_up_to(turns, past, places, id, at, step, index)
 
-  spec offer = past.offer_at(places, step, index)
+  spec offer = past.offer_at(step, index)
 
   claim past.steps[step].rounds.get(index) is some(round) and offer.is_recorded_in(round)
-  claim offer.parties.size == past.ranking.size and offer.pool == pool_in(places, index)
+  claim at < offer.parties.size and offer.pool == pool_in(places, index)
   claim offer.parties[at].members
     == past.ranking[at].members.filter(member => past.takes_part(member.id, step))
   claim offer.parties[at].waits()
-  claim is_worth_telling(past, places, at, step, index)
-    == (step == 0 or (all_qualify(offer.parties[at].members, offer.pool) and offer.room_at(at) > 0))
+  claim is_worth_telling(past, at, step, index)
+    == (step == past.entered_at[at]
+      or (all_qualify(offer.parties[at].members, offer.pool) and offer.room_at(at) > 0))
   claim every turn in turns { turn.step < step or turn.pool != offer.pool }
 
-  so_far = past.steps[..step + 1]
-  history.members_are_those_left(so_far, past.ranking, places)
+  so_far = past.course[..step + 1]
+  has_its_rounds(past, places, step)
+  has_those_who_entered(past, at, step, index)
+  history.starts_truly(past.course, step + 1, places)
+  history.members_are_those_left(so_far, places)
+  history.ranking_only_grows(past.course, step + 1)
+  prove so_far[..step] == past.course[..step]
+  prove offer.parties[at].members == parties_after(so_far)[at].members
+  prove every other: Text {
+    history.withdrawn_in(so_far).has(other) == not past.takes_part(other, step)
+  }
+
   filter_same(
     past.ranking[at].members,
     member => not history.withdrawn_in(so_far).has(member.id),
@@ -123,9 +179,10 @@ spec fn adds_a_turn(
   turns.last() is some(turn)
     and turns == told + [turn]
     and turn.step == step
+    and turn.occasion == occasion_for(past, at, step)
     and turn.pool == pool_in(places, index)
-    and is_worth_telling(past, places, at, step, index)
-    and decides(past.offer_at(places, step, index), at, turn.decision)
+    and is_worth_telling(past, at, step, index)
+    and decides(past.offer_at(step, index), at, turn.decision)
 }
 
 proof fn tells_of_a_miss(
@@ -140,17 +197,21 @@ proof fn tells_of_a_miss(
 ) {
   require 0 <= at < past.ranking.size, 0 <= step < past.steps.size, 0 <= index < round_count(places)
 
-  spec offer = past.offer_at(places, step, index)
+  spec offer = past.offer_at(step, index)
 
   require past.takes_part(id, step),
     is_told_up_to(told, past, places, id, at, step, index),
     not offer.seats(at)
   require adds_a_turn(told, turns, past, places, at, step, index)
     or (turns == told
-      and step > 0
+      and step > past.entered_at[at]
       and (offer.room_at(at) <= 0 or not all_qualify(offer.parties[at].members, offer.pool)))
 
   claim is_told_up_to(turns, past, places, id, at, step, index + 1)
+
+  has_its_rounds(past, places, step)
+  has_those_who_entered(past, at, step, index)
+  pool_has_one_round(places, index)
 }
 
 // An account that's told up to one step is told up to a later one, if no places that the party
@@ -164,7 +225,7 @@ proof fn passes_quiet_steps(
   from: Int,
   to: Int,
 ) {
-  require is_entry_of(past, places, id, at), 0 < from <= to <= past.steps.size
+  require is_entry_of(past, places, id, at), past.entered_at[at] < from <= to <= past.steps.size
   require is_told_up_to(turns, past, places, id, at, from, 0)
   require every step in from..to { past.takes_part(id, step) and is_quiet(past, at, step) }
   decreases to
@@ -173,7 +234,23 @@ proof fn passes_quiet_steps(
   if from < to {
     passes_quiet_steps(turns, past, places, id, at, from, to - 1)
     passes_quiet_rounds(turns, past, places, id, at, to - 1, round_count(places))
+    goes_to_the_next_step(turns, past, places, id, at, to - 1)
   }
+}
+
+proof fn goes_to_the_next_step(
+  turns: [Turn],
+  past: History,
+  places: Places,
+  id: Str,
+  at: Int,
+  step: Int,
+) {
+  require 0 <= step < past.steps.size,
+    is_told_up_to(turns, past, places, id, at, step, round_count(places))
+  claim is_told_up_to(turns, past, places, id, at, step + 1, 0)
+
+  steps_follow_on(past, places, at, step)
 }
 
 proof fn passes_quiet_rounds(
@@ -185,7 +262,7 @@ proof fn passes_quiet_rounds(
   step: Int,
   count: Int,
 ) {
-  require is_entry_of(past, places, id, at), 0 < step < past.steps.size
+  require is_entry_of(past, places, id, at), past.entered_at[at] < step < past.steps.size
   require 0 <= count <= round_count(places), is_told_up_to(turns, past, places, id, at, step, 0)
   require past.takes_part(id, step), is_quiet(past, at, step)
   decreases count
@@ -196,7 +273,7 @@ proof fn passes_quiet_rounds(
     passes_quiet_rounds(turns, past, places, id, at, step, index)
     reads_the_round(past, places, id, at, step, index, turns)
     round = past.steps[step].rounds[index]
-    offer = past.offer_at(places, step, index)
+    offer = past.offer_at(step, index)
     if not reaches(round, at) { has_no_room(round, offer, at) }
     tells_of_a_miss(turns, turns, past, places, id, at, step, index)
   }
@@ -230,16 +307,17 @@ proof fn tells_of_a_win(
 ) {
   require 0 <= at < past.ranking.size, 0 <= step < past.steps.size, 0 <= index < round_count(places)
   require past.takes_part(id, step), is_told_up_to(told, past, places, id, at, step, index)
-  require past.offer_at(places, step, index).seats(at),
+  require past.offer_at(step, index).seats(at),
     adds_a_turn(told, turns, past, places, at, step, index)
   claim are_the_times(turns, past, places, id, at)
-  claim parties_after(past.steps, past.ranking, places)[at].won_in is some(won) and won == index
+  claim parties_after(past.course)[at].won_in is some(won) and won == index
 
   pool_has_one_round(places, index)
+  has_its_rounds(past, places, step)
   keeps_its_places(past, places, at, step, index + 1, past.steps.size, 0)
   prove every later in step..past.steps.size {
     every round in 0..round_count(places) {
-      if later > step or round > index { not is_worth_telling(past, places, at, later, round) }
+      if later > step or round > index { not is_worth_telling(past, at, later, round) }
     }
   } by {
     keeps_its_places(past, places, at, step, index + 1, later, round)
@@ -247,8 +325,14 @@ proof fn tells_of_a_win(
 }
 
 proof fn steps_follow_on(past: History, places: Places, at: Int, step: Int) {
-  require 0 <= at < past.ranking.size, 0 <= step < past.steps.size
-  claim won_by(past, places, at, step + 1, 0) == won_by(past, places, at, step, round_count(places))
+  require are_true_steps(past.course, places),
+    0 <= at < past.ranking.size,
+    past.entered_at[at] <= step < past.steps.size
+  claim won_by(past, at, step + 1, 0) == won_by(past, at, step, round_count(places))
+
+  has_those_who_entered(past, at, step, round_count(places))
+  prove past.course[..step + 1][..step] == past.course[..step]
+  prove past.offer_at(step, round_count(places)).parties == parties_after(past.course[..step + 1])
 }
 
 proof fn keeps_its_places(
@@ -260,13 +344,14 @@ proof fn keeps_its_places(
   later: Int,
   round: Int,
 ) {
-  require 0 <= at < past.ranking.size, 0 <= step < past.steps.size, step <= later <= past.steps.size
+  require are_true_steps(past.course, places), 0 <= at < past.ranking.size
+  require past.entered_at[at] <= step < past.steps.size, step <= later <= past.steps.size
   require 0 <= index <= round_count(places),
     0 <= round <= round_count(places),
     later > step or round >= index
-  require won_by(past, places, at, step, index) is not none
+  require won_by(past, at, step, index) is not none
   decreases (later, round)
-  claim won_by(past, places, at, later, round) == won_by(past, places, at, step, index)
+  claim won_by(past, at, later, round) == won_by(past, at, step, index)
 
   if later > step and round == 0 {
     keeps_its_places(past, places, at, step, index, later - 1, round_count(places))

@@ -16,6 +16,10 @@ proof fn order_of_entries_is_ignored(
     is_the_draw(ranked, a, numbers) == is_the_draw(ranked, b, numbers)
   }
 
+  claim every stage: Stage {
+    is_the_draw(stage.arrivals, a, numbers) == is_the_draw(stage.arrivals, b, numbers)
+  }
+
   prove every lineup: Lineup {
     are_the_parties(lineup.parties, a) == are_the_parties(lineup.parties, b)
   }
@@ -53,7 +57,28 @@ proof fn shows_the_draw(
 proof fn nobody_had_won(seats: Seating, before: [Party]) {
   require every party in before { party.won_in is none }
   require seats.passes_over_fairly(before), seats.puts_reserves_first(before)
-  claim seats.passes_over_fairly([]) and seats.puts_reserves_first([])
+  require seating.keeps_within(before, seats.parties, seats.places)
+  claim seats.has_filled_fairly([])
+}
+
+proof fn starts_the_course(stage: Stage, start: [Party], entries: [Entry], numbers: RandomNumbers) {
+  spec places = stage.places
+
+  require stage.step.withdrawn == [], stage.step.late is none, stage.step.places is none
+  require is_the_draw(stage.arrivals, entries, numbers), inputs.has_sound_reserves(places, entries)
+  require start.size == stage.arrivals.size
+  require every at, party in start {
+    party.members == stage.arrivals[at].members and party.won_in is none
+  }
+
+  require stage.step.rounds.size == seating.round_count(places),
+    seating.are_true_rounds(stage.step.rounds, start, places)
+
+  claim is_the_course([stage], places, entries, numbers)
+    and everyone_in([stage], entries) == entries
+  claim parties_after([stage]) == seating.after_rounds(start, places, seating.round_count(places))
+
+  history.goes_on_truly([], stage, start, places)
 }
 
 proof fn low_numbers_rank_the_parties(
@@ -98,5 +123,26 @@ proof fn returned_links_leave_no_strangers(
     }
   } by {
     parties.are_all_by_choice(way.lineup, entries)
+  }
+}
+
+proof fn draw_has_its_entries(ranked: [RankedParty], entries: [Entry], numbers: RandomNumbers) {
+  spec has_them = (ranked.size == 0 or entries.size > 0) and every entry in entries {
+    any party in ranked { party.members.has(entry) }
+  }
+
+  require is_the_draw(ranked, entries, numbers)
+
+  claim has_them
+
+  prove every way: Drawing {
+    if way.gives(ranked, entries, numbers) { has_them }
+  } by {
+    ranking.draws_every_party(way.drawn, weights_of(way.lineup), numbers)
+    prove every members in way.lineup {
+      any party in ranked { party.members == members }
+    }
+
+    if ranked.size > 0 { prove entries.has(way.lineup[0][0]) }
   }
 }

@@ -2,64 +2,164 @@
 
 part of history
 
-pub proof fn starts_truly(step: Step, before: [Party], ranked: [RankedParty], places: Places) {
-  require before.size == ranked.size
-  require every at, party in before { party.members == ranked[at].members and party.won_in is none }
-  require step.withdrawn == [], step.rounds.size == round_count(places)
-  require seating.are_true_rounds(step.rounds, before, places)
-  claim are_true_steps([step], ranked, places)
-  claim parties_after([step], ranked, places) == after_rounds(before, places, round_count(places))
-
-  prove after_leaving(before, step.withdrawn) == before
+// Each id in the map is in the party that it leads to, and it has those of the parties above `end`.
+spec fn finds_parties(party_of: Map<Text, Size>, ranking: [RankedParty], end: Int) -> Bool {
+  (every id, at in party_of { at < ranking.size and has_id(ranking[at].members, id) })
+    and every at, party in ranking {
+      at >= end or every member in party.members { party_of.get(member.id) == at }
+    }
 }
 
-pub proof fn goes_on_truly(
-  earlier: [Step],
-  step: Step,
-  ids: [Text],
-  ranked: [RankedParty],
-  places: Places,
-) {
-  spec before = parties_after(earlier, ranked, places)
+pub proof fn ranking_only_grows(course: [Stage], end: Int) {
+  require 0 <= end <= course.size
+  claim ranking_in(course) == ranking_in(course[..end]) + ranking_in(course[end..])
 
-  require earlier.size > 0, are_true_steps(earlier, ranked, places)
-  require ids.size > 0, lists_in_order(step.withdrawn, ids)
-  require every id in ids {
+  prove course == course[..end] + course[end..]
+}
+
+proof fn enters_as_before(course: [Stage], stage: Stage, entered_at: [Size]) {
+  require entered_at.size == ranking_in(course).size
+  require every at, first in entered_at { first < course.size and enters_in(course, at, first) }
+  claim ranking_in(course + [stage]) == ranking_in(course) + stage.arrivals
+  claim every at, first in entered_at { enters_in(course + [stage], at, first) }
+  claim every at in entered_at.size..entered_at.size + stage.arrivals.size {
+    enters_in(course + [stage], at, course.size)
+  }
+
+  prove every end in 0..=course.size {
+    (course + [stage])[..end] == course[..end] and ranking_in(course[..end]).size <= entered_at.size
+  } by {
+    ranking_only_grows(course, end)
+  }
+}
+
+proof fn draw_is_at_the_top(past: History) {
+  spec drawn = past.course[0].arrivals
+
+  claim drawn.size <= past.ranking.size and past.ranking[..drawn.size] == drawn
+  claim every at, first in past.entered_at { (first == 0) == (at < drawn.size) }
+
+  ranking_only_grows(past.course, 1)
+  prove ranking_in(past.course[..1]) == drawn
+}
+
+pub proof fn lower_parties_enter_no_sooner(past: History, at: Int) {
+  require 0 <= at < past.ranking.size
+  claim every lower in at..past.ranking.size { past.entered_at[at] <= past.entered_at[lower] }
+
+  prove every lower in at..past.ranking.size { past.entered_at[at] <= past.entered_at[lower] } by {
+    prove lower < ranking_in(past.course[..past.entered_at[lower] + 1]).size
+  }
+}
+
+// `start` is the parties as the new step's rounds began.
+pub proof fn goes_on_truly(earlier: [Stage], stage: Stage, start: [Party], places: Places) {
+  require are_true_steps(earlier, places),
+    is_allowed(stage, earlier, places),
+    can_replace(stage.places, places)
+  require start == stage.lines_up(parties_after(earlier))
+  require stage.step.rounds.size == round_count(stage.places)
+  require seating.are_true_rounds(stage.step.rounds, start, stage.places)
+  claim are_true_steps(earlier + [stage], places)
+  claim parties_after(earlier + [stage])
+    == after_rounds(start, stage.places, round_count(stage.places))
+
+  prove is_true_step(stage, earlier, places)
+  prove every end in 0..=earlier.size { (earlier + [stage])[..end] == earlier[..end] }
+}
+
+pub proof fn starts_truly(course: [Stage], end: Int, places: Places) {
+  require are_true_steps(course, places), 0 <= end <= course.size
+  claim are_true_steps(course[..end], places)
+
+  prove every at in 0..end { course[..end][..at] == course[..at] }
+}
+
+pub proof fn leave_in_any_order(before: [Party], ids: [Text], listed: [Text]) {
+  require lists_in_order(listed, ids)
+  claim after_leaving(before, ids) == after_leaving(before, listed)
+
+  prove every party in before {
+    staying(party.members, ids) == staying(party.members, listed)
+  } by {
+    order_of_ids_is_ignored(party.members, ids, listed)
+  }
+}
+
+pub proof fn nobody_leaves(before: [Party]) { claim after_leaving(before, []) == before }
+
+pub proof fn members_are_those_left(course: [Stage], places: Places) {
+  require are_true_steps(course, places)
+  claim every at, party in parties_after(course) {
+    party.members == staying(ranking_in(course)[at].members, withdrawn_in(course))
+  }
+
+  claim every id in withdrawn_in(course) { is_ranked(ranking_in(course), id) }
+
+  if course.last() is some(last) {
+    earlier = course[..course.size - 1]
+    starts_truly(course, course.size - 1, places)
+    members_are_those_left(earlier, places)
+    prove is_true_step(last, earlier, places)
+    prove is_allowed(last, earlier, places)
+    prove ranking_in(course) == ranking_in(earlier) + last.arrivals
+    prove withdrawn_in(course) == withdrawn_in(earlier) + last.step.withdrawn
+    prove last.arrivals.size == 0 or last.step.withdrawn.size == 0
+    prove are_new(last.arrivals, ranking_in(earlier))
+    prove every id in last.step.withdrawn {
+      any party in parties_after(earlier) { party.has(id) }
+    }
+
+    one_more_step_leaves_them(
+      parties_after(earlier),
+      ranking_in(earlier),
+      withdrawn_in(earlier),
+      last,
+    )
+    prove seating.only_promotes(last.lines_up(parties_after(earlier)), parties_after(course))
+  }
+}
+
+proof fn one_more_step_leaves_them(
+  before: [Party],
+  ranked: [RankedParty],
+  gone: [Text],
+  stage: Stage,
+) {
+  spec leaving = stage.step.withdrawn
+
+  require before.size == ranked.size,
+    every at, party in before { party.members == staying(ranked[at].members, gone) }
+  require every id in gone { is_ranked(ranked, id) }
+  require every id in leaving {
     any party in before { party.has(id) }
   }
 
-  require step.rounds.size == round_count(places)
-  require seating.are_true_rounds(step.rounds, after_leaving(before, ids), places)
+  require are_new(stage.arrivals, ranked)
 
-  claim are_true_steps(earlier + [step], ranked, places)
-  claim parties_after(earlier + [step], ranked, places)
-    == after_rounds(after_leaving(before, ids), places, round_count(places))
-
-  prove every party in before {
-    staying(party.members, ids) == staying(party.members, step.withdrawn)
-  } by {
-    order_of_ids_is_ignored(party.members, ids, step.withdrawn)
+  claim every at, party in stage.lines_up(before) {
+    party.members == staying((ranked + stage.arrivals)[at].members, gone + leaving)
   }
 
-  prove after_leaving(before, ids) == after_leaving(before, step.withdrawn)
-  prove is_true_step(step, earlier, ranked, places)
+  claim every id in gone + leaving { is_ranked(ranked + stage.arrivals, id) }
+
+  prove every id in gone + leaving { is_ranked(ranked, id) }
+  prove every party in ranked {
+    staying(staying(party.members, gone), leaving) == staying(party.members, gone + leaving)
+  } by {
+    leaves_in_two_goes(party.members, gone, leaving)
+  }
+
+  prove every party in stage.arrivals {
+    staying(party.members, gone + leaving) == party.members
+  } by {
+    all_stay(party.members, gone + leaving)
+  }
 }
 
-pub proof fn members_are_those_left(steps: [Step], ranked: [RankedParty], places: Places) {
-  claim every at, party in parties_after(steps, ranked, places) {
-    party.members == staying(ranked[at].members, withdrawn_in(steps))
-  }
-
-  if steps.last() is some(last) {
-    earlier = steps[..steps.size - 1]
-    members_are_those_left(earlier, ranked, places)
-    prove every party in ranked {
-      staying(staying(party.members, withdrawn_in(earlier)), last.withdrawn)
-        == staying(party.members, withdrawn_in(steps))
-    } by {
-      leaves_in_two_goes(party.members, withdrawn_in(earlier), last.withdrawn)
-    }
-  }
+proof fn all_stay(members: [Entry], ids: [Text]) {
+  require every member in members { not ids.has(member.id) }
+  claim staying(members, ids) == members
 }
 
 proof fn leaves_in_two_goes(members: [Entry], first: [Text], second: [Text]) {
@@ -68,15 +168,36 @@ proof fn leaves_in_two_goes(members: [Entry], first: [Text], second: [Text]) {
 
 // An id is still in its party exactly if it was entered and hasn't withdrawn.
 pub proof fn knows_who_is_left(past: History, places: Places) {
+  require are_true_steps(past.course, places)
   claim every id: Text {
-    every at, party in parties_after(past.steps, past.ranking, places) {
+    every at, party in parties_after(past.course) {
       party.has(id) == (past.party_of.get(id) == at and not past.withdrawn_at.has(id))
     }
   }
 
-  members_are_those_left(past.steps, past.ranking, places)
+  members_are_those_left(past.course, places)
   prove every id: Text {
-    withdrawn_in(past.steps).has(id) == past.withdrawn_at.has(id)
+    withdrawn_in(past.course).has(id) == past.withdrawn_at.has(id)
+  }
+}
+
+// Nobody withdraws before they've entered, or in the same step.
+pub proof fn leaves_after_entering(past: History, places: Places, id: Text, at: Int) {
+  require are_true_steps(past.course, places), past.party_of.get(id) == at
+  claim past.takes_part(id, past.entered_at[at])
+
+  if past.withdrawn_at.get(id) is some(step) {
+    earlier = past.course[..step]
+    starts_truly(past.course, step, places)
+    members_are_those_left(earlier, places)
+    ranking_only_grows(past.course, step)
+    prove is_true_step(past.course[step], earlier, places)
+    prove any party in parties_after(earlier) { party.has(id) }
+    prove every other, party in parties_after(earlier) {
+      if party.has(id) { other == at }
+    }
+
+    prove at < ranking_in(earlier).size
   }
 }
 
@@ -85,41 +206,19 @@ proof fn order_of_ids_is_ignored(members: [Entry], ids: [Text], listed: [Text]) 
   claim staying(members, ids) == staying(members, listed)
 }
 
-pub proof fn has_one_true_step(
-  one: Step,
-  other: Step,
-  earlier: [Step],
-  ranked: [RankedParty],
-  places: Places,
-) {
-  require is_true_step(one, earlier, ranked, places), is_true_step(other, earlier, ranked, places)
-  require earlier.size == 0
-    or one.withdrawn == other.withdrawn
-    or lists_in_order(one.withdrawn, other.withdrawn)
+pub proof fn has_one_true_step(one: Stage, other: Stage, earlier: [Stage], places: Places) {
+  require is_true_step(one, earlier, places), is_true_step(other, earlier, places)
+  require one.step.withdrawn == other.step.withdrawn,
+    one.step.late == other.step.late,
+    one.step.places == other.step.places
+  require one.arrivals == other.arrivals
   claim one == other
 
-  same_members_sorted(one.withdrawn, other.withdrawn, (a, b) => a < b)
-  before = after_leaving(parties_after(earlier, ranked, places), one.withdrawn)
-  prove every index, round in one.rounds { round == other.rounds[index] } by {
-    offer = seating.offer_in(after_rounds(before, places, index), places, index)
-    seating.has_one_record(offer, round, other.rounds[index])
-  }
-}
+  prove one.places == other.places
 
-pub proof fn has_one_true_course(
-  one: [Step],
-  other: [Step],
-  ranked: [RankedParty],
-  places: Places,
-) {
-  require are_true_steps(one, ranked, places), are_true_steps(other, ranked, places)
-  require one.size == other.size, every at, step in one { step.withdrawn == other[at].withdrawn }
-  claim one == other
-
-  if one.size > 0 {
-    last = one.size - 1
-
-    has_one_true_course(one[..last], other[..last], ranked, places)
-    has_one_true_step(one[last], other[last], one[..last], ranked, places)
+  start = one.lines_up(parties_after(earlier))
+  prove every index, round in one.step.rounds { round == other.step.rounds[index] } by {
+    offer = seating.offer_in(after_rounds(start, one.places, index), one.places, index)
+    seating.has_one_record(offer, round, other.step.rounds[index])
   }
 }

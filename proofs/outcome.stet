@@ -3,9 +3,9 @@
 part of lottery
 
 proof fn knows_every_entry(drawn: Lottery, id: Text) {
-  claim drawn.history.party_of.has(id) == parties.has_id(drawn.entries, id)
+  claim drawn.history.party_of.has(id) == drawn.was_entered(id)
 
-  unfold ranks_everyone(drawn.history.ranking, drawn.entries)
+  unfold ranks_everyone(drawn.history.ranking, everyone_in(drawn.history.course, drawn.entries))
 }
 
 proof fn outcome_is_true(drawn: Lottery, told: Account, at: Int) {
@@ -15,6 +15,7 @@ proof fn outcome_is_true(drawn: Lottery, told: Account, at: Int) {
   spec won_in = drawn.seating.parties[at].won_in
 
   require told.party == ids_of(past.ranking[at].members), told.pick == past.ranking[at].pick
+  require told.entered_at == past.entered_at[at]
   require account.are_true_turns(told.turns, past, drawn.places, told.id, at)
   require match told.outcome {
     :won(pool) => not past.withdrawn_at.has(told.id)

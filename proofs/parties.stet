@@ -209,3 +209,22 @@ proof fn is_linked_to_another(members: [Entry], member: Entry) {
   prove not (alone.has(members[0]) and alone.has(members[1]))
   prove not alone.breaks_no_link(members)
 }
+
+// If two sets of entries share no id, and link only among themselves, their parties stay apart.
+pub proof fn join_as_strangers(
+  one: [List<Entry>],
+  entries: [Entry],
+  other: [List<Entry>],
+  late: [Entry],
+) {
+  require share_out(one, entries), are_separate(one), has_known_links(entries)
+  require share_out(other, late), are_separate(other), has_known_links(late)
+  require every entry in late { not has_id(entries, entry.id) }
+  claim share_out(one + other, entries + late) and are_separate(one + other)
+  claim has_known_links(entries + late)
+
+  prove are_strangers(entries, late) and are_strangers(late, entries)
+  prove every a in one {
+    every b in other { are_strangers(a, b) and are_strangers(b, a) }
+  }
+}

@@ -1,4 +1,4 @@
-// Why a withdrawal returns just the new winners, and nobody is listed twice.
+// Why a step returns just the new winners, and nobody is listed twice.
 
 part of lottery
 
@@ -15,11 +15,36 @@ proof fn nobody_is_there_twice(drawn: Lottery, ids: [Text]) {
   claim has_each_id_once(drawn.seating.parties)
     and has_each_id_once(after_leaving(drawn.seating.parties, ids))
 
-  history.members_are_those_left(drawn.history.steps, drawn.history.ranking, drawn.places)
-  prove every at, party in drawn.seating.parties {
-    parties.has_rising_ids(party.members) and parties.has_rising_ids(staying(party.members, ids))
-  } by {
-    stays_in_order(drawn.history.ranking[at].members, history.withdrawn_in(drawn.history.steps))
+  course_has_each_id_once(
+    drawn.history.course,
+    drawn.places,
+    everyone_in(drawn.history.course, drawn.entries),
+  )
+  leaving_repeats_nobody(drawn.seating.parties, ids)
+}
+
+proof fn course_has_each_id_once(course: [Stage], places: Places, everyone: [Entry]) {
+  require are_true_steps(course, places), ranks_everyone(ranking_in(course), everyone)
+  claim has_each_id_once(parties_after(course))
+  claim every party in parties_after(course) { parties.has_rising_ids(party.members) }
+
+  history.members_are_those_left(course, places)
+  unfold ranks_everyone(ranking_in(course), everyone)
+  prove every at, party in parties_after(course) { parties.has_rising_ids(party.members) } by {
+    stays_in_order(ranking_in(course)[at].members, history.withdrawn_in(course))
+  }
+
+  prove every at, party in parties_after(course) {
+    every member in party.members { ranking_in(course)[at].members.has(member) }
+  }
+}
+
+proof fn leaving_repeats_nobody(ranked: [Party], ids: [Text]) {
+  require has_each_id_once(ranked), every party in ranked { parties.has_rising_ids(party.members) }
+  claim has_each_id_once(after_leaving(ranked, ids))
+
+  prove every party in ranked { parties.has_rising_ids(staying(party.members, ids)) } by {
+    stays_in_order(party.members, ids)
   }
 }
 
@@ -59,13 +84,6 @@ proof fn joins_without_repeats<T: Exact, U: Exact>(items: [T], piece: fn(T) -> L
 }
 
 spec fn awarded_in(round: Round) -> List<Text> { round.awards.flat_map(award => award.ids) }
-
-// `ids` has each member of a party that has won since `before`, once.
-spec fn lists_new_winners(ids: [Text], before: [Party], after: [Party]) -> Bool {
-  ids.all_distinct(id => id) and every id: Text {
-    ids.has(id) == (is_winner(after, id) and not is_winner(before, id))
-  }
-}
 
 proof fn round_awards_its_winners(offer: seating.Offer, index: Size, round: Round) {
   require offer.is_recorded_in(round), has_each_id_once(offer.parties)
@@ -116,15 +134,15 @@ proof fn promotes_the_new_winners(
 ) {
   spec left = after_leaving(drawn.seating.parties, ids)
 
-  require rounds.size == seating.round_count(drawn.places),
-    seating.are_true_rounds(rounds, left, drawn.places)
-  require after == seating.after_rounds(left, drawn.places, rounds.size)
+  require rounds.size == seating.round_count(drawn.seating.places),
+    seating.are_true_rounds(rounds, left, drawn.seating.places)
+  require after == seating.after_rounds(left, drawn.seating.places, rounds.size)
   require promoted == rounds.flat_map(round => round.awards.flat_map(award => award.ids))
 
   claim lists_new_winners(promoted, drawn.seating.parties, after)
 
   nobody_is_there_twice(drawn, ids)
-  rounds_award_their_winners(rounds, left, drawn.places)
+  rounds_award_their_winners(rounds, left, drawn.seating.places)
   prove every id: Text {
     if is_winner(after, id) { is_winner(left, id) == is_winner(drawn.seating.parties, id) }
   }

@@ -111,3 +111,35 @@ pub proof fn has_one_ranking(one: [Drawn], other: [Drawn], weights: [Int], numbe
   require is_the_ranking(one, weights, numbers), is_the_ranking(other, weights, numbers)
   claim one == other
 }
+
+pub proof fn draws_every_party(ranking: [Drawn], weights: [Int], numbers: RandomNumbers) {
+  require every weight in weights { weight >= 1 }
+  require can_rank(weights, numbers), is_the_ranking(ranking, weights, numbers)
+  claim ranking.size == weights.size
+  claim every party in 0..weights.size {
+    any drawn in ranking { drawn.party == party }
+  }
+
+  count = numbers.values.size
+  each_party_uses_one_number(weights, numbers, count)
+  prove every party in 0..weights.size {
+    any drawn in ranking { drawn.party == party }
+  } by {
+    prove tickets_after(weights, numbers, count)[party] == 0
+    was_picked(weights, numbers, count, party)
+  }
+}
+
+proof fn was_picked(weights: [Int], numbers: RandomNumbers, count: Int, party: Int) {
+  require 0 <= count <= numbers.values.size, 0 <= party < weights.size
+  require tickets_after(weights, numbers, count)[party] != weights[party]
+  decreases count
+  claim any index in numbers_used(weights, numbers, count) {
+    numbers.values.get(index) is some(number)
+      and party_picked(tickets_after(weights, numbers, index), number, numbers.below) == party
+  }
+
+  if count > 0 and tickets_after(weights, numbers, count - 1)[party] != weights[party] {
+    was_picked(weights, numbers, count - 1, party)
+  }
+}

@@ -22,7 +22,7 @@ proof fn passes_by(offer: Offer, from: Int, to: Int) {
   if from < to { passes_by(offer, from, to - 1) }
 }
 
-proof fn room_goes_to_winners(offer: Offer, index: Size, end: Int) {
+pub proof fn room_goes_to_winners(offer: Offer, index: Size, end: Int) {
   require 0 <= end <= offer.parties.size
   decreases end
 
@@ -98,6 +98,18 @@ proof fn reserves_give_no_open_place(parties: [Party], places: Places, count: In
   }
 }
 
+pub proof fn rounds_keep_within(parties: [Party], places: Places, count: Int) {
+  require 0 <= count <= round_count(places)
+  decreases count
+  claim keeps_within(parties, after_rounds(parties, places, count), places)
+
+  if count > 0 {
+    rounds_keep_within(parties, places, count - 1)
+    offer = offer_in(after_rounds(parties, places, count - 1), places, count - 1)
+    room_goes_to_winners(offer, Size(count - 1), parties.size)
+  }
+}
+
 proof fn open_round_comes_last(seats: Seating, before: [Party]) {
   require seats.parties == after_rounds(before, seats.places, round_count(seats.places))
   claim seats.puts_reserves_first(before)
@@ -121,4 +133,19 @@ pub proof fn has_one_record(offer: Offer, one: Round, other: Round) {
   claim one == other
 
   same_members_sorted(one.awards, other.awards, (a, b) => a.rank < b.rank)
+}
+
+pub proof fn adds_no_winners(earlier: [Party], late: [Party]) {
+  require every party in late { party.won_in is none }
+  claim places_held(earlier + late) == places_held(earlier)
+  claim every index: Int {
+    places_won_in(earlier + late, index) == places_won_in(earlier, index)
+  }
+}
+
+pub proof fn leaving_adds_no_winners(before: [Party], ids: [Text]) {
+  claim places_held(after_leaving(before, ids)) <= places_held(before)
+  claim every index: Int {
+    places_won_in(after_leaving(before, ids), index) <= places_won_in(before, index)
+  }
 }

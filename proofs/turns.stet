@@ -18,6 +18,8 @@ proof fn counts_one_more(before: [Turn], times: [Turn], after: [Turn], time: Tur
   require after[at].repeated is some(repeated)
     and repeated.last_step == time.step
     and repeated.times == before[at].times() + 1
+    and repeated.are_all_withdrawals
+      == (time.occasion is :draw_or_withdrawal and before[at].is_only_of_withdrawals())
   claim sums_up(after, times + [time])
 
   prove times.any(earlier => are_alike(earlier, time))

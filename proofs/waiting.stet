@@ -16,7 +16,9 @@ proof fn only_they_leave(before: [Party], after: [Party], ids: [Text]) {
     every member in party.members { not ids.has(member.id) }
   }
 
-  claim if seating.keeps_links(before) { seating.keeps_links(after) }
+  claim every id: Text {
+    if is_winner(before, id) { ids.has(id) or is_winner(after, id) }
+  }
 }
 
 proof fn one_more_leaves(

@@ -1,0 +1,293 @@
+// Why a lottery still follows the rules after each kind of step, and why late entries harm nobody.
+
+part of lottery
+
+// The rounds of `step` are those that the rules give for these parties and numbers.
+spec fn holds_rounds(step: Step, start: [Party], places: Places) -> Bool {
+  step.rounds.size == seating.round_count(places)
+    and seating.are_true_rounds(step.rounds, start, places)
+}
+
+spec fn when_filled(start: [Party], places: Places) -> [Party] {
+  seating.after_rounds(start, places, seating.round_count(places))
+}
+
+// The lottery's course is still true with this stage at its end, and leads to these parties.
+spec fn Lottery.goes_on_to(self, stage: Stage, after: [Party]) -> Bool {
+  course = @history.course + [stage]
+  is_the_course(course, @places, @entries, @numbers)
+    and parties_after(course) == after
+    and everyone_in(course, @entries)
+      == everyone_in(@history.course, @entries) + late_entries_of(stage.step)
+}
+
+proof fn takes_a_step(drawn: Lottery, stage: Stage, start: [Party]) {
+  require history.is_allowed(stage, drawn.history.course, drawn.places),
+    ranks_its_batch(stage, drawn.places)
+  require inputs.can_replace(stage.places, drawn.places)
+  require start == stage.lines_up(drawn.seating.parties),
+    holds_rounds(stage.step, start, stage.places)
+  claim drawn.goes_on_to(stage, when_filled(start, stage.places))
+
+  history.goes_on_truly(drawn.history.course, stage, start, drawn.places)
+}
+
+proof fn knows_who_can_withdraw(drawn: Lottery, ids: [Text]) {
+  spec past = drawn.history
+
+  claim every id in ids {
+    drawn.has_id(id) == (past.party_of.has(id) and not past.withdrawn_at.has(id))
+  }
+
+  history.knows_who_is_left(past, drawn.places)
+  prove every id in ids {
+    drawn.has_id(id) == (past.party_of.has(id) and not past.withdrawn_at.has(id))
+  } by {
+    if past.party_of.get(id) is some(at) {
+      prove drawn.seating.parties[at].has(id) == not past.withdrawn_at.has(id)
+    }
+  }
+}
+
+proof fn takes_a_withdrawal(drawn: Lottery, ids: [Text], step: Step) {
+  spec start = after_leaving(drawn.seating.parties, ids)
+  spec stage = history.next_stage(drawn.history.course, step, [])
+
+  require ids.size > 0, every id in ids { drawn.has_id(id) }
+  require history.lists_in_order(step.withdrawn, ids), step.late is none, step.places is none
+  require holds_rounds(step, start, drawn.seating.places)
+
+  claim drawn.goes_on_to(stage, when_filled(start, drawn.seating.places))
+  claim parties.are_separate(drawn.history.ranking.map(party => party.members))
+
+  history.leave_in_any_order(drawn.seating.parties, ids, step.withdrawn)
+  takes_a_step(drawn, stage, start)
+}
+
+proof fn takes_a_change(drawn: Lottery, step: Step, places: Places) {
+  spec start = drawn.seating.parties
+  spec stage = history.next_stage(drawn.history.course, step, [])
+
+  require step.withdrawn == [], step.late is none, step.places == places
+  require inputs.can_replace(places, drawn.places), places != drawn.seating.places
+  require holds_rounds(step, start, places)
+
+  claim drawn.goes_on_to(stage, when_filled(start, places))
+  claim parties.are_separate(drawn.history.ranking.map(party => party.members))
+  claim lists_new_winners(
+    step.rounds.flat_map(round => awarded_in(round)),
+    start,
+    when_filled(start, places),
+  )
+
+  history.nobody_leaves(start)
+  takes_a_step(drawn, stage, start)
+  nobody_is_there_twice(drawn, [])
+  rounds_award_their_winners(step.rounds, start, places)
+}
+
+proof fn repeats_are_found(drawn: Lottery, entries: [Entry], repeats: [Entry]) {
+  require repeats == entries.filter(entry => drawn.history.party_of.has(entry.id))
+  claim if every entry in entries { not drawn.was_entered(entry.id) } {
+    entries + repeats == entries
+  } else {
+    not (entries + repeats).all_distinct(entry => entry.id)
+  }
+
+  prove every entry in entries {
+    drawn.history.party_of.has(entry.id) == drawn.was_entered(entry.id)
+  } by {
+    knows_every_entry(drawn, entry.id)
+  }
+
+  if repeats.size > 0 {
+    prove entries.has(repeats[0]) and (entries + repeats)[entries.size] == repeats[0]
+    prove not (entries + repeats).all_distinct(entry => entry.id)
+  }
+}
+
+// A batch is fit to be added, and these are its parties.
+spec fn Lottery.can_take(self, batch: Batch, ranked: [RankedParty]) -> Bool {
+  parties.has_rising_ids(batch.entries)
+    and can_draw(@places, batch.entries, batch.numbers)
+    and is_the_draw(ranked, batch.entries, batch.numbers)
+    and ranks_everyone(ranked, batch.entries)
+    and every entry in batch.entries { not @was_entered(entry.id) }
+}
+
+proof fn takes_a_batch(
+  drawn: Lottery,
+  step: Step,
+  ranked: List<RankedParty>,
+  start: [Party],
+  seats: Seating,
+) {
+  spec earlier = drawn.seating.parties
+  spec stage = history.next_stage(drawn.history.course, step, ranked)
+  spec everyone = everyone_in(drawn.history.course, drawn.entries) + late_entries_of(step)
+
+  require step.withdrawn == [], step.places is none
+  require step.late is some(batch) and batch.entries.size > 0 and drawn.can_take(batch, ranked)
+  require start == earlier + history.all_waiting(ranked), holds_rounds(step, start, seats.places)
+  require seats.places == drawn.seating.places, seats.parties == when_filled(start, seats.places)
+  require seats.has_filled_fairly(start)
+
+  claim drawn.goes_on_to(stage, seats.parties)
+  claim ranks_everyone(drawn.history.ranking + ranked, everyone)
+    and parties.has_known_links(everyone)
+  claim parties.are_separate((drawn.history.ranking + ranked).map(party => party.members))
+  claim earlier.is_prefix_of(seats.parties) and seats.has_filled_fairly(earlier)
+  claim seating.winning_ids(earlier).is_prefix_of(seating.winning_ids(seats.parties))
+  claim waiting_line(earlier).is_prefix_of(waiting_line(seats.parties))
+  claim lists_new_winners(step.rounds.flat_map(round => awarded_in(round)), earlier, seats.parties)
+
+  before = everyone_in(drawn.history.course, drawn.entries)
+  batches_join(drawn.history.ranking, before, ranked, late_entries_of(step))
+  history.nobody_leaves(earlier)
+  takes_a_step(drawn, stage, start)
+
+  waiting_parties_hold_nothing(seats, earlier, history.all_waiting(ranked))
+  earlier_parties_stay(
+    earlier,
+    history.all_waiting(ranked),
+    seats.places,
+    seating.round_count(seats.places),
+  )
+  lists_only_grow(earlier, seats.parties)
+
+  prove ranking_in(drawn.history.course + [stage]) == drawn.history.ranking + ranked
+  course_has_each_id_once(drawn.history.course + [stage], drawn.places, everyone)
+  prove seating.only_promotes(start, seats.parties)
+  prove has_each_id_once(start)
+  rounds_award_their_winners(step.rounds, start, seats.places)
+}
+
+// Neither batch has an id of the other's, or a link to one.
+proof fn batches_join(
+  ranked: [RankedParty],
+  entries: [Entry],
+  below: [RankedParty],
+  late: [Entry],
+) {
+  require ranks_everyone(ranked, entries), parties.has_known_links(entries)
+  require ranks_everyone(below, late), parties.has_known_links(late)
+  require every entry in late { not parties.has_id(entries, entry.id) }
+  claim ranks_everyone(ranked + below, entries + late) and parties.has_known_links(entries + late)
+  claim parties.are_separate((ranked + below).map(party => party.members))
+  claim history.are_new(below, ranked) and (late.size == 0 or below.size > 0)
+
+  one = ranked.map(party => party.members)
+  other = below.map(party => party.members)
+  unfold ranks_everyone(ranked, entries)
+  unfold ranks_everyone(below, late)
+  prove (ranked + below).map(party => party.members) == one + other
+  parties.join_as_strangers(one, entries, other, late)
+  prove late.size == 0 or any members in other { members.has(late[0]) }
+}
+
+proof fn waiting_parties_hold_nothing(seats: Seating, earlier: [Party], late: [Party]) {
+  require every party in late { party.won_in is none }
+  require seats.has_filled_fairly(earlier + late)
+  claim seats.has_filled_fairly(earlier)
+  claim every id: Text { is_winner(earlier + late, id) == is_winner(earlier, id) }
+
+  seating.adds_no_winners(earlier, late)
+}
+
+// No earlier party fitted in the empty places, and late entries free none.
+proof fn earlier_parties_stay(earlier: [Party], late: [Party], places: Places, count: Int) {
+  spec after = seating.after_rounds(earlier + late, places, count)
+
+  require every party in late { party.won_in is none }
+  require every party in earlier {
+    if party.waits() {
+      party.members.size > places.total - seating.places_held(earlier)
+    }
+  }
+
+  require 0 <= count <= seating.round_count(places)
+  decreases count
+
+  claim every at, party in earlier { after[at] == party }
+  claim seating.places_held(after) >= seating.places_held(earlier)
+
+  if count > 0 {
+    earlier_parties_stay(earlier, late, places, count - 1)
+    offer =
+      seating.offer_in(seating.after_rounds(earlier + late, places, count - 1), places, count - 1)
+    seating.room_goes_to_winners(offer, Size(count - 1), offer.parties.size)
+    prove every at in 0..earlier.size { not offer.seats(at) }
+  } else {
+    seating.adds_no_winners(earlier, late)
+  }
+}
+
+proof fn lists_only_grow(earlier: [Party], after: [Party]) {
+  require earlier.size <= after.size, every at, party in earlier { after[at] == party }
+  claim earlier.is_prefix_of(after)
+  claim seating.winning_ids(earlier).is_prefix_of(seating.winning_ids(after))
+  claim waiting_line(earlier).is_prefix_of(waiting_line(after))
+
+  late = after[earlier.size..]
+  prove after == earlier + late
+  prove seating.winning_ids(earlier + late)
+    == seating.winning_ids(earlier) + seating.winning_ids(late)
+  prove waiting_line(earlier + late) == waiting_line(earlier) + waiting_line(late)
+}
+
+proof fn parties_follow_the_ranking(past: History, places: Places, everyone: [Entry]) {
+  require are_true_steps(past.course, places), ranks_everyone(past.ranking, everyone)
+  claim seating.keeps_links(parties_after(past.course))
+    and leads_to(past.party_of, parties_after(past.course))
+
+  history.members_are_those_left(past.course, places)
+  unfold ranks_everyone(past.ranking, everyone)
+  prove every at, party in parties_after(past.course) {
+    every member in party.members { past.ranking[at].members.has(member) }
+  }
+}
+
+proof fn total_was_set(course: [Stage]) {
+  require course.size > 0
+  claim any stage in course {
+    seating.places_held(parties_after(course)) <= stage.places.total
+  }
+
+  last = course[course.size - 1]
+  earlier = course[..course.size - 1]
+  step_keeps_within(last, parties_after(earlier))
+  if earlier.size > 0 { total_was_set(earlier) }
+}
+
+proof fn reserve_was_set(course: [Stage], index: Int) {
+  require course.size > 0, every stage in course { 0 <= index < stage.places.reserves.size }
+  claim any stage in course {
+    stage.places.reserves.get(index) is some(reserve)
+      and seating.places_won_in(parties_after(course), index) <= reserve.places
+  }
+
+  last = course[course.size - 1]
+  earlier = course[..course.size - 1]
+  step_keeps_within(last, parties_after(earlier))
+  unfold seating.keeps_within(parties_after(earlier), parties_after(course), last.places)
+  if earlier.size > 0 { reserve_was_set(earlier, index) }
+}
+
+proof fn step_keeps_within(stage: Stage, before: [Party]) {
+  claim seating.keeps_within(
+    before,
+    when_filled(stage.lines_up(before), stage.places),
+    stage.places,
+  )
+
+  seating.leaving_adds_no_winners(before, stage.step.withdrawn)
+  seating.adds_no_winners(
+    after_leaving(before, stage.step.withdrawn),
+    history.all_waiting(stage.arrivals),
+  )
+  seating.rounds_keep_within(
+    stage.lines_up(before),
+    stage.places,
+    seating.round_count(stage.places),
+  )
+}
