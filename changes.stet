@@ -140,6 +140,7 @@ pub fn Lottery.change_places(edit self, places: Places) -> List<Text> fails Plac
   proof takes_a_change(old self, step, places)
   @history.add(step)
 
+  proof parties_follow_the_ranking(@history, @places, everyone_in(@history.course, @entries))
   proof only_they_leave(old @seating.parties, @seating.parties, [])
   proof line_is_kept(old @seating.parties, @seating.parties, [], @winners())
   promoted

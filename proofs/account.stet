@@ -148,7 +148,7 @@ proof fn reads_the_round(
   so_far = past.course[..step + 1]
   has_its_rounds(past, places, step)
   has_those_who_entered(past, at, step, index)
-  history.starts_truly(past.course, step + 1, places)
+  history.first_steps_are_true(past.course, step + 1, places)
   history.members_are_those_left(so_far, places)
   history.ranking_only_grows(past.course, step + 1)
   prove so_far[..step] == past.course[..step]

@@ -61,6 +61,8 @@ proof fn takes_a_withdrawal(drawn: Lottery, ids: [Text], step: Step) {
   claim parties.are_separate(drawn.history.ranking.map(party => party.members))
 
   history.leave_in_any_order(drawn.seating.parties, ids, step.withdrawn)
+  prove every id in step.withdrawn { drawn.has_id(id) }
+  prove history.is_allowed(stage, drawn.history.course, drawn.places)
   takes_a_step(drawn, stage, start)
 }
 

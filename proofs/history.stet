@@ -68,7 +68,7 @@ pub proof fn goes_on_truly(earlier: [Stage], stage: Stage, start: [Party], place
   prove every end in 0..=earlier.size { (earlier + [stage])[..end] == earlier[..end] }
 }
 
-pub proof fn starts_truly(course: [Stage], end: Int, places: Places) {
+pub proof fn first_steps_are_true(course: [Stage], end: Int, places: Places) {
   require are_true_steps(course, places), 0 <= end <= course.size
   claim are_true_steps(course[..end], places)
 
@@ -98,7 +98,7 @@ pub proof fn members_are_those_left(course: [Stage], places: Places) {
 
   if course.last() is some(last) {
     earlier = course[..course.size - 1]
-    starts_truly(course, course.size - 1, places)
+    first_steps_are_true(course, course.size - 1, places)
     members_are_those_left(earlier, places)
     prove is_true_step(last, earlier, places)
     prove is_allowed(last, earlier, places)
@@ -188,7 +188,7 @@ pub proof fn leaves_after_entering(past: History, places: Places, id: Text, at: 
 
   if past.withdrawn_at.get(id) is some(step) {
     earlier = past.course[..step]
-    starts_truly(past.course, step, places)
+    first_steps_are_true(past.course, step, places)
     members_are_those_left(earlier, places)
     ranking_only_grows(past.course, step)
     prove is_true_step(past.course[step], earlier, places)

@@ -23,6 +23,11 @@ proof fn counts_one_more(before: [Turn], times: [Turn], after: [Turn], time: Tur
   claim sums_up(after, times + [time])
 
   prove times.any(earlier => are_alike(earlier, time))
+
+  alike = times.filter(earlier => are_alike(earlier, before[at]))
+  prove counts_its_times(before[at], times) and alike.has(Turn { ..before[at], repeated: none })
+  prove before[at].is_only_of_withdrawals()
+    == alike.all(each => each.occasion is :draw_or_withdrawal)
   prove counts_its_times(after[at], times + [time])
   prove every other in 0..after.size {
     if other != at { counts_its_times(after[other], times + [time]) }
