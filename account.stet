@@ -145,7 +145,6 @@ fn turns_of(
         prove needed == members.count(member => past.takes_part(member.id, step))
         prove decides(offer, at, :no_room(needed, room))
         tally.add(step, occasion, round.pool, :no_room(needed, room))
-        prove adds_a_turn(told, tally.times, past, places, at, step, index)
       }
 
       proof tells_of_a_miss(told, tally.times, past, places, id, at, step, index)

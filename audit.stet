@@ -64,7 +64,6 @@ pub fn Lottery.record(self) -> Record {
     waiting: @waiting(),
   }
 
-  proof is_true_if_it_follows(record, Course { stages: @history.course })
   record
 }
 
@@ -93,6 +92,8 @@ pub fn audit(record: Record) -> Lottery fails AuditError {
     // The lottery has taken just the recorded steps so far, and step 0 is the draw itself.
     invariant drawn.history.steps.size == max(step, 1) and drawn.has_the_inputs_of(record)
     invariant every at in 0..step { is_same_step(drawn.history.steps[at], record.steps[at]) }
+
+    // The ranks so far have been checked, and a true record never leads it astray.
     invariant lists_ranks(record.ranking, drawn.history.ranking, max(step, 1) > last_batch)
     invariant if record.is_true() { drawn.has_followed(record) }
 
@@ -177,8 +178,6 @@ fn check_ranks(ranked: [RankedParty], recorded: [List<Text>], from: Size, is_who
   claim succeeds == lists_ranks(recorded, ranked, is_whole)
 
   for at in from..ranked.size {
-    invariant every done in 0..at { recorded.get(done) == ids_of(ranked[done].members) }
-
     if recorded.get(at) != ranked[at].members.map(member => member.id) {
       fail :wrong_ranking(rank: at + 1)
     }

@@ -71,8 +71,6 @@ fn note_parties(edit party_of: Map<Text, Size>, ranking: [RankedParty], from: Si
   claim finds_parties(party_of, ranking, ranking.size)
 
   for at in from..ranking.size {
-    invariant finds_parties(party_of, ranking, at)
-
     for member_at, member in ranking[at].members {
       invariant finds_parties(party_of, ranking, at)
       invariant every other in ranking[at].members[..member_at] { party_of.get(other.id) == at }

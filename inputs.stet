@@ -84,10 +84,7 @@ pub fn check_new_places(places: Places, at_draw: Places) fails PlacesError {
   claim succeeds == can_replace(places, at_draw)
 
   var unreserved: Int = places.total
-  for at, reserve in places.reserves {
-    invariant unreserved >= 0
-      and unreserved == places.total - places.reserves[..at].sum(each => each.places)
-
+  for reserve in places.reserves {
     if reserve.places > unreserved { fail :reserves_exceed_total }
     unreserved -= reserve.places
   }

@@ -22,6 +22,7 @@ pub fn Reach.move_down_to(edit self, past: History, at: Size) {
   proved require every step in past.steps { step.rounds.size == @first_steps.size }
   claim every lower in at..past.ranking.size { @holds_for(past, lower) }
 
+  // A step that's passed over for being too early is too early for lower parties too.
   proof history.lower_parties_enter_no_sooner(past, at)
   entered_at = past.entered_at[at]
   for index, edit step in @first_steps {

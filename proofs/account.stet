@@ -74,8 +74,6 @@ proof fn has_its_rounds(past: History, places: Places, step: Int) {
       and past.offer_at(step, index).pool == pool_in(places, index)
       and round.pool == pool_in(places, index)
   }
-
-  prove history.is_true_step(past.course[step], past.course[..step], places)
 }
 
 // A round has the parties that had entered by its step.
@@ -83,8 +81,6 @@ proof fn has_those_who_entered(past: History, at: Int, step: Int, index: Int) {
   require 0 <= at < past.ranking.size, 0 <= step < past.steps.size
   claim past.offer_at(step, index).parties.size == history.ranking_in(past.course[..step + 1]).size
   claim (at < past.offer_at(step, index).parties.size) == (past.entered_at[at] <= step)
-
-  prove past.course[..step + 1] == past.course[..step] + [past.course[step]]
 }
 
 proof fn starts_untold(past: History, places: Places, id: Str, at: Int) {
@@ -95,11 +91,6 @@ proof fn starts_untold(past: History, places: Places, id: Str, at: Int) {
   has_those_who_entered(past, at, first, 0)
   prove at >= parties_after(past.course[..first]).size
   prove won_by(past, at, first, 0) is none
-  prove every step in 0..first {
-    every index in 0..round_count(places) { not is_worth_telling(past, at, step, index) }
-  } by {
-    has_those_who_entered(past, at, step, index)
-  }
 }
 
 proof fn pool_has_one_round(places: Places, index: Int) {
@@ -148,11 +139,8 @@ proof fn reads_the_round(
   so_far = past.course[..step + 1]
   has_its_rounds(past, places, step)
   has_those_who_entered(past, at, step, index)
-  history.first_steps_are_true(past.course, step + 1, places)
   history.members_are_those_left(so_far, places)
   history.ranking_only_grows(past.course, step + 1)
-  prove so_far[..step] == past.course[..step]
-  prove offer.parties[at].members == parties_after(so_far)[at].members
   prove every other: Text {
     history.withdrawn_in(so_far).has(other) == not past.takes_part(other, step)
   }
@@ -234,7 +222,6 @@ proof fn passes_quiet_steps(
   if from < to {
     passes_quiet_steps(turns, past, places, id, at, from, to - 1)
     passes_quiet_rounds(turns, past, places, id, at, to - 1, round_count(places))
-    goes_to_the_next_step(turns, past, places, id, at, to - 1)
   }
 }
 
@@ -249,8 +236,6 @@ proof fn goes_to_the_next_step(
   require 0 <= step < past.steps.size,
     is_told_up_to(turns, past, places, id, at, step, round_count(places))
   claim is_told_up_to(turns, past, places, id, at, step + 1, 0)
-
-  steps_follow_on(past, places, at, step)
 }
 
 proof fn passes_quiet_rounds(
@@ -275,7 +260,6 @@ proof fn passes_quiet_rounds(
     round = past.steps[step].rounds[index]
     offer = past.offer_at(step, index)
     if not reaches(round, at) { has_no_room(round, offer, at) }
-    tells_of_a_miss(turns, turns, past, places, id, at, step, index)
   }
 }
 
@@ -324,17 +308,6 @@ proof fn tells_of_a_win(
   }
 }
 
-proof fn steps_follow_on(past: History, places: Places, at: Int, step: Int) {
-  require are_true_steps(past.course, places),
-    0 <= at < past.ranking.size,
-    past.entered_at[at] <= step < past.steps.size
-  claim won_by(past, at, step + 1, 0) == won_by(past, at, step, round_count(places))
-
-  has_those_who_entered(past, at, step, round_count(places))
-  prove past.course[..step + 1][..step] == past.course[..step]
-  prove past.offer_at(step, round_count(places)).parties == parties_after(past.course[..step + 1])
-}
-
 proof fn keeps_its_places(
   past: History,
   places: Places,
@@ -355,7 +328,6 @@ proof fn keeps_its_places(
 
   if later > step and round == 0 {
     keeps_its_places(past, places, at, step, index, later - 1, round_count(places))
-    steps_follow_on(past, places, at, later - 1)
   } else {
     if later > step or round > index {
       keeps_its_places(past, places, at, step, index, later, round - 1)

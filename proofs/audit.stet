@@ -121,7 +121,6 @@ proof fn true_draw_comes_out(drawn: Lottery, record: Record) {
   claim if record.is_true() { drawn.has_followed(record) }
   claim drawn.history.steps[0].late is none
 
-  prove history.is_true_step(drawn.history.course[0], [], drawn.places)
   prove every course: Course {
     if record.follows(course.stages) { drawn.has_followed(record) }
   } by {
@@ -161,9 +160,7 @@ proof fn nobody_else_enters(course: [Stage], end: Int, places: Places) {
   require every at in end..course.size { course[at].step.late is none }
   claim ranking_in(course[end..]).size == 0
 
-  prove every at in end..course.size { course[at].arrivals.size == 0 } by {
-    prove history.is_true_step(course[at], course[..at], places)
-  }
+  prove every at in end..course.size { course[at].arrivals.size == 0 }
 }
 
 // What's recorded for a step is of one kind, changes something, and wouldn't be refused.
@@ -226,10 +223,8 @@ proof fn true_stage_can_be_made(drawn: Lottery, stage: Stage, recorded: Step) {
     draw_has_its_entries(stage.arrivals, batch.entries, batch.numbers)
     prove every entry in batch.entries { not drawn.was_entered(entry.id) } by {
       knows_every_entry(drawn, entry.id)
-      prove not history.is_ranked(drawn.history.ranking, entry.id)
     }
 
-    prove every entry in twin.entries { batch.entries.has(entry) }
     prove has_returned_links(twin.entries)
   }
 }
@@ -249,12 +244,9 @@ proof fn true_step_is_followed(before: Lottery, drawn: Lottery, record: Record) 
   if record.is_true() {
     made = drawn.history.steps[at]
     prove history.is_true_step(drawn.history.course[at], drawn.history.course[..at], drawn.places)
-    prove history.is_allowed(drawn.history.course[at], drawn.history.course[..at], drawn.places)
     if made.late is none and made.places is none {
       same_members_sorted(made.withdrawn, record.steps[at].withdrawn, (a, b) => a < b)
     }
-
-    prove has_same_inputs(made, record.steps[at])
   }
 }
 
@@ -284,7 +276,6 @@ proof fn the_winners_decide(drawn: Lottery, record: Record) {
   claim record.is_true() == has_the_winners
 
   order_of_entries_is_ignored(record.places, drawn.entries, record.entries, record.numbers)
-  prove record.ranking == ids_by_rank(drawn.history.ranking)
   if has_the_winners {
     is_true_if_it_follows(record, Course { stages: drawn.history.course })
   }
@@ -293,7 +284,6 @@ proof fn the_winners_decide(drawn: Lottery, record: Record) {
     if record.follows(course.stages) { has_the_winners }
   } by {
     is_on_the_true_course(drawn, record, course.stages)
-    prove course.stages == drawn.history.course
   }
 }
 
@@ -317,6 +307,5 @@ proof fn has_one_true_result(a: Record, b: Record) {
     }
   } by {
     has_one_true_course(one.stages, other.stages, b)
-    prove one.stages == other.stages
   }
 }

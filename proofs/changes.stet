@@ -29,6 +29,7 @@ proof fn takes_a_step(drawn: Lottery, stage: Stage, start: [Party]) {
     holds_rounds(stage.step, start, stage.places)
   claim drawn.goes_on_to(stage, when_filled(start, stage.places))
 
+  // The earlier stages don't depend on the new one.
   history.goes_on_truly(drawn.history.course, stage, start, drawn.places)
 }
 
@@ -63,6 +64,8 @@ proof fn takes_a_withdrawal(drawn: Lottery, ids: [Text], step: Step) {
   history.leave_in_any_order(drawn.seating.parties, ids, step.withdrawn)
   prove every id in step.withdrawn { drawn.has_id(id) }
   prove history.is_allowed(stage, drawn.history.course, drawn.places)
+
+  // From here it's like any other step.
   takes_a_step(drawn, stage, start)
 }
 
@@ -100,11 +103,6 @@ proof fn repeats_are_found(drawn: Lottery, entries: [Entry], repeats: [Entry]) {
     drawn.history.party_of.has(entry.id) == drawn.was_entered(entry.id)
   } by {
     knows_every_entry(drawn, entry.id)
-  }
-
-  if repeats.size > 0 {
-    prove entries.has(repeats[0]) and (entries + repeats)[entries.size] == repeats[0]
-    prove not (entries + repeats).all_distinct(entry => entry.id)
   }
 }
 
@@ -180,11 +178,7 @@ proof fn batches_join(
 
   one = ranked.map(party => party.members)
   other = below.map(party => party.members)
-  unfold ranks_everyone(ranked, entries)
-  unfold ranks_everyone(below, late)
-  prove (ranked + below).map(party => party.members) == one + other
   parties.join_as_strangers(one, entries, other, late)
-  prove late.size == 0 or any members in other { members.has(late[0]) }
 }
 
 proof fn waiting_parties_hold_nothing(seats: Seating, earlier: [Party], late: [Party]) {
@@ -215,12 +209,11 @@ proof fn earlier_parties_stay(earlier: [Party], late: [Party], places: Places, c
 
   if count > 0 {
     earlier_parties_stay(earlier, late, places, count - 1)
+
+    // Each round can only leave less room than there was before the batch.
     offer =
       seating.offer_in(seating.after_rounds(earlier + late, places, count - 1), places, count - 1)
     seating.room_goes_to_winners(offer, Size(count - 1), offer.parties.size)
-    prove every at in 0..earlier.size { not offer.seats(at) }
-  } else {
-    seating.adds_no_winners(earlier, late)
   }
 }
 
@@ -229,12 +222,6 @@ proof fn lists_only_grow(earlier: [Party], after: [Party]) {
   claim earlier.is_prefix_of(after)
   claim seating.winning_ids(earlier).is_prefix_of(seating.winning_ids(after))
   claim waiting_line(earlier).is_prefix_of(waiting_line(after))
-
-  late = after[earlier.size..]
-  prove after == earlier + late
-  prove seating.winning_ids(earlier + late)
-    == seating.winning_ids(earlier) + seating.winning_ids(late)
-  prove waiting_line(earlier + late) == waiting_line(earlier) + waiting_line(late)
 }
 
 proof fn parties_follow_the_ranking(past: History, places: Places, everyone: [Entry]) {
@@ -244,9 +231,6 @@ proof fn parties_follow_the_ranking(past: History, places: Places, everyone: [En
 
   history.members_are_those_left(past.course, places)
   unfold ranks_everyone(past.ranking, everyone)
-  prove every at, party in parties_after(past.course) {
-    every member in party.members { past.ranking[at].members.has(member) }
-  }
 }
 
 proof fn total_was_set(course: [Stage]) {
@@ -271,7 +255,6 @@ proof fn reserve_was_set(course: [Stage], index: Int) {
   last = course[course.size - 1]
   earlier = course[..course.size - 1]
   step_keeps_within(last, parties_after(earlier))
-  unfold seating.keeps_within(parties_after(earlier), parties_after(course), last.places)
   if earlier.size > 0 { reserve_was_set(earlier, index) }
 }
 

@@ -13,8 +13,6 @@ spec fn finds_parties(party_of: Map<Text, Size>, ranking: [RankedParty], end: In
 pub proof fn ranking_only_grows(course: [Stage], end: Int) {
   require 0 <= end <= course.size
   claim ranking_in(course) == ranking_in(course[..end]) + ranking_in(course[end..])
-
-  prove course == course[..end] + course[end..]
 }
 
 proof fn enters_as_before(course: [Stage], stage: Stage, entered_at: [Size]) {
@@ -25,12 +23,6 @@ proof fn enters_as_before(course: [Stage], stage: Stage, entered_at: [Size]) {
   claim every at in entered_at.size..entered_at.size + stage.arrivals.size {
     enters_in(course + [stage], at, course.size)
   }
-
-  prove every end in 0..=course.size {
-    (course + [stage])[..end] == course[..end] and ranking_in(course[..end]).size <= entered_at.size
-  } by {
-    ranking_only_grows(course, end)
-  }
 }
 
 proof fn draw_is_at_the_top(past: History) {
@@ -40,7 +32,6 @@ proof fn draw_is_at_the_top(past: History) {
   claim every at, first in past.entered_at { (first == 0) == (at < drawn.size) }
 
   ranking_only_grows(past.course, 1)
-  prove ranking_in(past.course[..1]) == drawn
 }
 
 pub proof fn lower_parties_enter_no_sooner(past: History, at: Int) {
@@ -63,16 +54,11 @@ pub proof fn goes_on_truly(earlier: [Stage], stage: Stage, start: [Party], place
   claim are_true_steps(earlier + [stage], places)
   claim parties_after(earlier + [stage])
     == after_rounds(start, stage.places, round_count(stage.places))
-
-  prove is_true_step(stage, earlier, places)
-  prove every end in 0..=earlier.size { (earlier + [stage])[..end] == earlier[..end] }
 }
 
 pub proof fn first_steps_are_true(course: [Stage], end: Int, places: Places) {
   require are_true_steps(course, places), 0 <= end <= course.size
   claim are_true_steps(course[..end], places)
-
-  prove every at in 0..end { course[..end][..at] == course[..at] }
 }
 
 pub proof fn leave_in_any_order(before: [Party], ids: [Text], listed: [Text]) {
@@ -98,17 +84,7 @@ pub proof fn members_are_those_left(course: [Stage], places: Places) {
 
   if course.last() is some(last) {
     earlier = course[..course.size - 1]
-    first_steps_are_true(course, course.size - 1, places)
     members_are_those_left(earlier, places)
-    prove is_true_step(last, earlier, places)
-    prove is_allowed(last, earlier, places)
-    prove ranking_in(course) == ranking_in(earlier) + last.arrivals
-    prove withdrawn_in(course) == withdrawn_in(earlier) + last.step.withdrawn
-    prove last.arrivals.size == 0 or last.step.withdrawn.size == 0
-    prove are_new(last.arrivals, ranking_in(earlier))
-    prove every id in last.step.withdrawn {
-      any party in parties_after(earlier) { party.has(id) }
-    }
 
     one_more_step_leaves_them(
       parties_after(earlier),
@@ -116,7 +92,6 @@ pub proof fn members_are_those_left(course: [Stage], places: Places) {
       withdrawn_in(earlier),
       last,
     )
-    prove seating.only_promotes(last.lines_up(parties_after(earlier)), parties_after(course))
   }
 }
 
@@ -149,17 +124,6 @@ proof fn one_more_step_leaves_them(
   } by {
     leaves_in_two_goes(party.members, gone, leaving)
   }
-
-  prove every party in stage.arrivals {
-    staying(party.members, gone + leaving) == party.members
-  } by {
-    all_stay(party.members, gone + leaving)
-  }
-}
-
-proof fn all_stay(members: [Entry], ids: [Text]) {
-  require every member in members { not ids.has(member.id) }
-  claim staying(members, ids) == members
 }
 
 proof fn leaves_in_two_goes(members: [Entry], first: [Text], second: [Text]) {
@@ -188,16 +152,11 @@ pub proof fn leaves_after_entering(past: History, places: Places, id: Text, at: 
 
   if past.withdrawn_at.get(id) is some(step) {
     earlier = past.course[..step]
-    first_steps_are_true(past.course, step, places)
     members_are_those_left(earlier, places)
-    ranking_only_grows(past.course, step)
     prove is_true_step(past.course[step], earlier, places)
-    prove any party in parties_after(earlier) { party.has(id) }
     prove every other, party in parties_after(earlier) {
       if party.has(id) { other == at }
     }
-
-    prove at < ranking_in(earlier).size
   }
 }
 
@@ -213,8 +172,6 @@ pub proof fn has_one_true_step(one: Stage, other: Stage, earlier: [Stage], place
     one.step.places == other.step.places
   require one.arrivals == other.arrivals
   claim one == other
-
-  prove one.places == other.places
 
   start = one.lines_up(parties_after(earlier))
   prove every index, round in one.step.rounds { round == other.step.rounds[index] } by {

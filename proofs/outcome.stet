@@ -6,15 +6,12 @@ proof fn knows_every_entry(drawn: Lottery, id: Text) {
   claim drawn.history.party_of.has(id) == drawn.was_entered(id)
 
   everyone = everyone_in(drawn.history.course, drawn.entries)
-  prove drawn.history.party_of.has(id) == history.is_ranked(drawn.history.ranking, id)
   ranks_each_id(drawn.history.ranking, everyone, id)
 }
 
 proof fn ranks_each_id(ranked: [RankedParty], entries: [Entry], id: Text) {
   require ranks_everyone(ranked, entries)
   claim history.is_ranked(ranked, id) == parties.has_id(entries, id)
-
-  unfold ranks_everyone(ranked, entries)
 }
 
 proof fn outcome_is_true(drawn: Lottery, told: Account, at: Int) {

@@ -222,9 +222,4 @@ pub proof fn join_as_strangers(
   require every entry in late { not has_id(entries, entry.id) }
   claim share_out(one + other, entries + late) and are_separate(one + other)
   claim has_known_links(entries + late)
-
-  prove are_strangers(entries, late) and are_strangers(late, entries)
-  prove every a in one {
-    every b in other { are_strangers(a, b) and are_strangers(b, a) }
-  }
 }

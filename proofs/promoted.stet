@@ -43,9 +43,7 @@ proof fn leaving_repeats_nobody(ranked: [Party], ids: [Text]) {
   require has_each_id_once(ranked), every party in ranked { parties.has_rising_ids(party.members) }
   claim has_each_id_once(after_leaving(ranked, ids))
 
-  prove every party in ranked { parties.has_rising_ids(staying(party.members, ids)) } by {
-    stays_in_order(party.members, ids)
-  }
+  prove every party in ranked { parties.has_rising_ids(staying(party.members, ids)) }
 }
 
 proof fn stays_in_order(members: [Entry], ids: [Text]) {

@@ -125,7 +125,6 @@ pub proof fn draws_every_party(ranking: [Drawn], weights: [Int], numbers: Random
   prove every party in 0..weights.size {
     any drawn in ranking { drawn.party == party }
   } by {
-    prove tickets_after(weights, numbers, count)[party] == 0
     was_picked(weights, numbers, count, party)
   }
 }
