@@ -1,5 +1,5 @@
 # lottery
-A Stet package that draws winners for limited places from weighted entries, with reserved categories, linked parties and a waiting order. Withdrawals bring promotions, every entry gets an account of its outcome, and anyone can audit the published record. You supply the random numbers, and the package reaches nothing outside itself.
+A Stet package that draws winners for limited places from weighted entries, with reserved categories, linked parties and a waiting order. Withdrawals bring promotions, people can enter late, and the places can change. Every entry gets an account of its outcome, and anyone can audit the published record. You supply the random numbers, and the package reaches nothing outside itself.
 
 ## Using it
 Add it to your project with `stet add PATH_TO_THIS_FOLDER community/lottery`.
@@ -25,6 +25,15 @@ fn main() {
 
   promoted = camp.withdraw(["ann"])
   Console.print("promoted {promoted}, winners {camp.winners()}, waiting {camp.waiting()}")
+
+  // Publish a late batch first, and only then draw fresh numbers for it.
+  late = [Entry { id: "fay", categories: ["local"] }, Entry { id: "gus" }]
+  fresh = List.filled_by(late.size + 10, _ => Random.below(below))
+  seated = camp.add_late_entries(late, RandomNumbers { values: fresh, below })
+
+  // Another class opens.
+  added = camp.change_places(Places { total: 5, reserves: [Reserve { category: "local", places: 2 }] })
+  Console.print("late winners {seated}, then {added}, {camp.places_to_close()} still to close")
   for account in camp.accounts() { Console.print("\n{account}") }
 
   // Save or publish the record. An audit checks it, and returns a lottery that can carry on.
@@ -43,20 +52,34 @@ An account is a record with fields, and prints like this one from demo/main.stet
     After withdrawal 1, for open places: needed 2, with only 1 left.
     It's number 1 in the waiting order.
 
-After the draw, all the times that a party was passed over for the same places, with the same need and the same room, are told in one turn, whether or not they were consecutive:
+After it has entered, all the times that a party was passed over for the same places, with the same need and the same room, are told in one turn, whether or not they were consecutive:
 
     After withdrawals 1 to 4 (3 times), for open places: needed 2, with only 1 left.
 
 That turn's `step` is the first of those withdrawals, and its `repeated` has the `last_step` and the number of `times`. A single time has no `repeated`, and `last_step()` and `times()` read either kind. The turns are in the order of their first times.
+
+Withdrawals, late batches and changes of places are steps, which are numbered in one sequence. A late entry's account begins with the step in which it entered. That step is told in full, as the draw is for others, and its pick is from its own batch:
+
+    zed entered late, in step 1, and was ranked 4, in a party with zoe.
+    It held ticket 0 of the 1 left, and the number 7 picked ticket 0.
+    On entering, for open places: needed 2, with only 1 left.
+    After steps 2 to 3 (2 times), for open places: needed 2, with only 1 left.
+    After step 4 (places changed), for open places: won.
+    It has an open place.
+
+As data, that's the account's `entered_at`, which is 0 for the draw, and each turn's `occasion`: `:draw_or_withdrawal`, `:entering`, `:late_entries` or `:places_changed`. A repeated turn has the occasion of its first time, and its `repeated` says whether its times `are_all_withdrawals`.
 
 | Call | What it does |
 |-|-|
 | `draw(places, entries, numbers)` | Holds the draw and returns a `Lottery`, or fails with a `DrawError`. |
 | `winners()`, `waiting()`, `free_places()` | The winners' ids and the waiting parties, in rank order, and how many places are empty. |
 | `withdraw(ids)` | Withdraws those entries at once and returns the ids that were promoted, or fails with a `WithdrawError`. |
+| `add_late_entries(entries, numbers)` | Ranks a batch below everyone earlier and returns the ids that won places, or fails with a `DrawError`. |
+| `change_places(places)` | Sets a new total and new numbers for the reserves, and returns the ids that were promoted, or fails with a `PlacesError`. |
+| `places_to_close()` | How many more winners there are than the total, after a cut. |
 | `account_of(id)`, `accounts()` | Explain one entry's outcome, or everyone's. |
-| `ranked()`, `steps()` | The ranking, and the places that were given out at the draw and at each withdrawal. |
-| `record()` | The inputs and results as plain data, which can be written as JSON. |
+| `ranked()`, `steps()` | The ranking, and the draw and each later step, with what was supplied for it (`withdrawn`, `late` or `places`) and the places that were given out. |
+| `record()` | The inputs and results as plain data, which can be written as JSON. Its `places`, `entries` and `numbers` are the draw's own. |
 | `audit(record)` | Holds the recorded lottery again and returns it, or fails with an `AuditError` at the first difference. |
 
 ### Finding unreturned links before the draw
@@ -64,7 +87,7 @@ Before you publish the entries or draw any numbers, call `draw` with no numbers:
 
     lottery.draw(places, entries, RandomNumbers { values: [], below })
 
-If any links aren't returned, it fails with `:unreturned_links(links)`. That has each of them once, as a `Link { from, to }`, sorted by `from` and then `to`, byte by byte. It prints as `these links aren't returned: "mal" to "ann", "mal" to "bo"`. Have each one returned or dropped, and call it again. A repeated id, an unknown link or category, or a fault in the reserves is reported first. Once it fails with `:too_few_numbers`, only the numbers are missing.
+If any links aren't returned, it fails with `:unreturned_links(links)`. That has each of them once, as a `Link { from, to }`, sorted by `from` and then `to`, byte by byte. It prints as `these links aren't returned: "mal" to "ann", "mal" to "bo"`. Have each one returned or dropped, and call it again. A repeated id, an unknown link or category, or a fault in the reserves is reported first. Once it fails with `:too_few_numbers`, only the numbers are missing. `add_late_entries` checks a batch in the same way.
 
 ## How the draw works
 1. **Parties.** Entries that are joined by any chain of links form a party. Every link has to be returned: if ann names bo, then bo has to name ann, or the draw is refused. A partner's own returned links still bring others into your party, though you never named them. A party has its members' lowest weight, and the categories that they all share.
@@ -72,13 +95,15 @@ If any links aren't returned, it fails with `:unreturned_links(links)`. That has
 3. **Ranking.** With `T` tickets left, the next random number `n` picks ticket `n % T`. Its party takes the next rank and leaves the line, and the tickets are numbered again. If `n >= below - below % T`, it's skipped, since it would favor the first tickets. Make `below` far larger than the number of tickets, and that will hardly ever happen.
 4. **Rounds.** There's a round for each reserve, in the order listed, and then an open round for all the places that are still free, including reserved ones that weren't filled. A round goes down the ranking, and seats each waiting party that is eligible and fits. A party wins all its places in one round.
 5. **Withdrawals.** Those named leave, and the rest of their parties keep their places or their rank. Then the rounds are held again for the free places, with the same ranking. No place is saved up for a large party, so if several people leave together, name them in one call.
+6. **Late entries.** A batch's parties are formed and ranked among themselves by steps 1 to 3, with fresh numbers, and take the next ranks. Then the rounds are held again, and from then on they're like any other party. A batch is refused for a draw's reasons. An id that was ever entered is a repeated id, even if it has withdrawn, and a link to one is refused with `:link_to_earlier_entry`. An empty batch isn't a step.
+7. **Changing the places.** The new reserves have to fit in the new total, and be for the same categories in the same order. Then the rounds are held again, so added places are offered at once. No winner is moved. A cut closes empty places at once and held ones as they come free, so no round has room until there are fewer winners than the total, nor a reserve's until it holds fewer than its number. A later change replaces an earlier one, and giving the numbers that were last set isn't a step.
 
-An audit shows that the results follow from the record's own inputs and withdrawals. It can't show that those are genuine. So publish the places and entries first, and then take the numbers from a source that nobody controls, as ids and weights that are chosen after the numbers are known can steer the draw. A record shows everyone's categories and links, so use ids that don't identify people.
+An audit shows that the results follow from the record's own inputs, at the draw and at each step. It can't show that those are genuine. So publish the places and entries first, and then take the numbers from a source that nobody controls, as ids and weights that are chosen after the numbers are known can steer the draw. Likewise, publish each late batch before its numbers are drawn. A record shows everyone's categories and links, so use ids that don't identify people.
 
-An audit doesn't check that links were returned, since records with one-sided links have been published. In a record, a link from one side binds both, and the lottery that's loaded from it can take withdrawals like any other.
+An audit checks that a late batch's links were returned, but not the draw's, since records with one-sided links have been published. In a recorded draw, a link from one side binds both, and the lottery that's loaded from it can take any step.
 
 ## What's proved
-The five steps above are written out a second time, as definitions that call none of the code. Every `Lottery` is proved to have exactly the ranking, the steps and the winners that they give, after the draw and after any withdrawals. The claims are in lottery.stet and audit.stet, and their terms begin in rules.stet.
+The seven steps above are written out a second time, as definitions that call none of the code. Every `Lottery` is proved to have exactly the ranking, the steps and the winners that they give, after the draw and after any mix of later steps. The claims are in lottery.stet, changes.stet and audit.stet, and their terms begin in rules.stet.
 
 **The draw**
 - It's refused exactly if an id or a reserve is repeated, a link or a category is unknown, a link isn't returned, the reserves exceed the total, or the numbers are out of range, can't reach every ticket or run out. They never run out if there's one for each entry that's at most `below` minus the sum of the weights.
@@ -88,7 +113,8 @@ The five steps above are written out a second time, as definitions that call non
 - The same entries in any order give the same lottery.
 
 **The places**
-- Winners never exceed the places, in all or in any reserve, and a reserve's round only seats people in its category. That doesn't promise a category all its places, since any that its round leaves unfilled can go to others.
+- No round takes the winners above the numbers that were last set, in all or in its reserve, so only a cut can leave more winners than places. `free_places()` is how far the winners are below the total, and `places_to_close()` how far above it, and neither is ever negative.
+- A reserve's round only seats people in its category. That doesn't promise a category all its places, since any that its round leaves unfilled can go to others.
 - Everyone who entered and hasn't withdrawn is in `winners()` or `waiting()`, and never both. Nobody else is in either, and both are in rank order. Two linked entries that haven't withdrawn both win, or neither does.
 - The reserves' rounds come in the order listed, and before the open one. The open round never gives away a place that a party it leaves waiting could have had from a reserve.
 - A round seats a waiting party exactly if it's eligible and fits in the room that those above it left, and `steps()` records just that. If a party is seated from below one that's left waiting, the higher one is larger or isn't eligible for those places. No place stays empty while a waiting party would fit in the empty ones.
@@ -98,38 +124,49 @@ The five steps above are written out a second time, as definitions that call non
 - It removes those it names, and every other winner keeps their place. `waiting()` is then what it was before, in the same order, less those who left and those who were promoted.
 - The list that it returns has each new winner once, and nobody else.
 
+**Late entries**
+- A batch is refused exactly if a draw of it would be, or one of its ids was ever entered. If unreturned links are the only fault in its entries, the refusal lists exactly those. A refused or empty batch changes nothing.
+- Its parties take the next ranks, with the order and the picks that a draw of it would give, and nobody is in one with others unless they named one of them.
+- No earlier entry's rank, place or waiting position changes, whatever the weights and the numbers.
+- The list that the call returns has each new winner once, and nobody else.
+
+**Changing the places**
+- A change is refused exactly if the reserves exceed the total, or aren't the draw's categories in the same order. Then it changes nothing, and nor does giving the numbers that were last set.
+- Every winner keeps their place, in the same pool. `waiting()` is what it was before, in the same order, less those who were promoted.
+- The list that it returns has each new winner once, and nobody else.
+
 **Accounts**
-- Every entry has one, and no other id does. It has the entry's own party, rank and pick.
+- Every entry has one, and no other id does. It has the entry's own party, rank and pick, and the step in which it entered.
 - It says "won" exactly for those in `winners()`, with the pool that they won in, and "waiting" exactly for those in `waiting()`, with their position there. For the rest it names the step in which they withdrew.
-- It tells what was decided in each round of the draw that the party waited for, and in each later one in which places that it was eligible for reached it, until the entry withdrew. Each of those times is counted exactly once, and no other is.
-- After the draw, the times with the same places, need and room share one turn, which has the first, the last and how many there were. The turns are in the order of their first times.
+- It tells what was decided in each round that the party waited for in the step in which it entered, and in each later one in which places that it was eligible for reached it, until the entry withdrew. Each of those times is counted exactly once, and no other is. Each turn has the right occasion.
+- After the step in which it entered, the times with the same places, need and room share one turn, which has the first, the last, how many there were and whether all were withdrawals. The turns are in the order of their first times.
 
 **Audits**
-- A record passes exactly if its ranking, steps, winners and waiting order are those that the rules give for its own inputs and withdrawals, whether or not its links were returned. So two records with the same inputs and withdrawals can't both pass with different results.
-- What `record()` returns always passes, and the lottery that's loaded from it has the same inputs, ranking, steps and seats.
+- A record passes exactly if its ranking, steps, winners and waiting order are those that the rules give for what it says was supplied, and none of its steps would have been refused. The draw's own links needn't have been returned. So two records with the same inputs at every step can't both pass with different results.
+- What `record()` returns always passes, and the lottery that's loaded from it has the same inputs, ranking, steps, places and seats.
 
-No call has an index out of range or a sum that overflows, and `draw`, `withdraw` and `audit` always end.
+No call has an index out of range or a sum that overflows, and `draw`, `withdraw`, `add_late_entries`, `change_places` and `audit` always end.
 
 ### Where the proofs stop
-- The odds are only fair if the numbers are drawn evenly, after the entries close. Nothing here can check that, or that a record's inputs and withdrawals are genuine.
-- An audit can't tell whether a record is the latest, so one from before the last withdrawal passes too.
+- The odds are only fair if the numbers are drawn evenly, after the entries or the batch close. Nothing here can check that, or that a record's inputs and steps are genuine.
+- An audit can't tell whether a record is the latest, so one from before the last step passes too.
 - They're about a `Record` and an `Account` as values, and not about the JSON or the English that's made of them.
 - They say nothing of time or memory, and take the claims of Stet's own libraries as given.
 
 No rule depends on a check at run time.
 
 ## What's only tested
-- Which reason a refused draw, withdrawal or audit gives, and the id, rank or step that it names, apart from the list of unreturned links.
+- Which reason a refused draw, step or audit gives, and the id, rank or step that it names, apart from the list of unreturned links.
 - The wording of accounts and errors, and that no id or category can forge a part of it.
 - That a record reads back from its JSON, and that one which was published earlier still passes.
 - That the order of an entry's own links and categories makes no difference.
 
-Random lotteries are also compared at every step with a slow model that uses paper tickets (tests/model.tests), which would catch a slip that the code and its definitions shared.
+Random lotteries, with all three kinds of step, are also compared at every step with a slow model that uses paper tickets (tests/model.tests), which would catch a slip that the code and its definitions shared.
 
 ## Speed
-With 100,000 entries, bench/main.stet took 0.1 s to draw, 0.1 s for 5,000 withdrawals, 0.1 s for the accounts and 0.2 s to audit. With a million it took 1.5 s to draw, and 1.7 GB in all. Three things grow faster than the input:
+With 100,000 entries, bench/main.stet took 0.1 s to draw, 0.1 s for 5,000 withdrawals, 0.1 s for the accounts and 0.2 s to audit. With a million it took 1.5 s to draw, and 1.7 GB in all. 100,000 entries, followed by 1,000 late ones and 1,000 changes of places, took 0.4 s with their accounts and an audit (test/late_time.stet). Three things grow faster than the input:
 - **Accounts of parties that are passed over again and again.** The accounts stay short, but each time has to be counted for each member. If everyone is in a pair and one place is left over, every withdrawal passes over everyone who's waiting. With 40,000 such entries and 2,000 withdrawals, `accounts()` took 1.3 s, and the whole program 36 MB (test/accounts_size.stet).
-- **Withdrawals, when there are very many places.** Each goes down the ranking past the winners, and an audit repeats them all. With 500,000 places, 10,000 withdrawals took 10 s.
+- **Steps, when there are very many places.** Each that has a place to offer goes down the ranking past the winners, and an audit repeats them all. With 500,000 places, 10,000 withdrawals took 10 s.
 - **Parties of many thousands.** Each account lists its whole party, and each member who withdraws is looked for among the rest.
 
 A project that imports the package proves some of its claims again, which added about a minute to its first `stet prove`.
