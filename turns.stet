@@ -65,10 +65,9 @@ pub fn Tally.add(edit self, step: Size, occasion: Occasion, pool: Pool, decision
   claim @times == old @times + [Turn { step, occasion, pool, decision }]
   claim if decision is :seated { @turns.last() == Turn { step, occasion, pool, decision } }
 
-  @times = proof_only(@times + [Turn { step, occasion, pool, decision }])
   if step > 0 and occasion is not :entering and decision is :no_room(_, _) {
-    key = (pool, decision)
-    if @positions.get(key) is some(at) {
+    if @position_of(pool, decision) is some(at) {
+      @times = proof_only(@times + [Turn { step, occasion, pool, decision }])
       @turns[at].repeated = Repeated {
         last_step: step,
         times: @turns[at].times() + 1,
@@ -86,11 +85,26 @@ pub fn Tally.add(edit self, step: Size, occasion: Occasion, pool: Pool, decision
       return
     }
 
-    @positions[key] = @turns.size
+    @positions[(pool, decision)] = @turns.size
   }
 
+  @times = proof_only(@times + [Turn { step, occasion, pool, decision }])
   @turns.push(Turn { step, occasion, pool, decision })
   proof starts_a_turn(old @turns, old @times, Turn { step, occasion, pool, decision })
+}
+
+// It's usually the latest turn that's repeated, which is quicker to test than to look up.
+fn Tally.position_of(self, pool: Pool, decision: Decision) -> Size? {
+  claim result == @positions.get((pool, decision))
+
+  if @turns.last() is some(last)
+      and last.repeated is not none
+      and last.decision == decision
+      and last.pool == pool {
+    return @turns.size - 1
+  }
+
+  @positions.get((pool, decision))
 }
 
 pub fn Tally.into_turns(take self) -> List<Turn> {
