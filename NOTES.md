@@ -1,7 +1,7 @@
 # Notes
 
 ## Open questions
-None.
+- Should someone be able to come back while the rest of their party holds places? The ticket has them come back waiting, in their own party, and lets no winner lose a place, which would break rule 2. So that call is refused. It's refused even if a place is empty, since a party wins all its places in one round and from one pool. The organizer can withdraw the rest and reinstate them all together, but their places may go to others in between.
 
 ## Rules that must always hold
 1. There are never more winners than places, in all or in any reserve, counting those that are still to close. No round takes the winners above the numbers that were last set.
@@ -13,9 +13,10 @@ None.
 7. Every entry gets a true account of its outcome, and anyone with the record can check the whole result.
 8. In a new draw or any late batch, nobody is in a party with others unless they named one of them.
 9. Every record that passed its audit before still passes, even if it has one-sided links.
-10. An account is complete. It counts each round that its party waited for in the step in which it entered, and each later one in which places that it was eligible for reached it, exactly once, and no other.
+10. An account is complete. It counts each round that its party waited for in the step in which it entered, and each later one in which places that it was eligible for reached it, exactly once, and no other. The rounds that were held while the entry was withdrawn aren't among them.
 11. Late entries change no earlier entry's rank, place or waiting position.
 12. A change of places costs no winner their place.
+13. Reinstating someone costs no winner their place, and changes no party's rank.
 
 ## Other rules
 - A reserved place that its category doesn't fill is offered to all, in the open round. It goes back to the category first whenever a place comes free.
@@ -44,3 +45,7 @@ None.
 - A reserve that's raised gets its places only as they come free, and moves no winner.
 - What a late entry is told on entering is never counted in a repeated turn.
 - A record's ranking has the late parties too. An audit checks their ranks at the step in which they entered.
+- Someone who comes back can move those below them down the waiting order, and can make their own party too large for a place, or ineligible for a reserve.
+- Once all of a winning party have withdrawn, any of them can come back, and the party waits again.
+- A refused reinstatement reports the first id in the call that can't come back.
+- A repeated turn counts its times on both sides of an absence, so that absence's line comes after it.
