@@ -18,6 +18,8 @@ pub data Step {
   // Its entries are in id order too.
   late: Batch? = none,
   places: Places? = none,
+  // In id order. It's optional so that the other kinds of step are written without it.
+  reinstated: List<Text>? = none,
   rounds: List<Round>,
 }
 
@@ -28,7 +30,7 @@ pub type History {
   pub readonly entered_at: List<Size>,
   // Where each entry's party is in the ranking, counting from 0.
   pub readonly party_of: Map<Text, Size>,
-  // The step at which each entry that has withdrawn did so.
+  // The step at which each entry that's now withdrawn last left.
   pub readonly withdrawn_at: Map<Text, Size> = Map(),
   pub readonly course: ProofOnly<List<Stage>>,
 }
@@ -109,10 +111,14 @@ pub fn History.add(edit self, take step: Step, take arrivals: List<RankedParty> 
     @withdrawn_at[id] = @steps.size
   }
 
+  if step.reinstated is some(ids) {
+    for id in ids { @withdrawn_at.swap_remove(id) }
+  }
+
   @steps.push(step)
 }
 
-// The ids of a withdrawal, as its step has them.
+// The ids of a withdrawal or a reinstatement, as its step has them.
 pub fn in_order(ids: [Text]) -> List<Text> {
   claim lists_in_order(result, ids)
 

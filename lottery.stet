@@ -11,6 +11,7 @@ must only panic explicitly
 
 part audit
 part changes
+part reinstate
 part rules
 part proofs/audit
 part proofs/changes

@@ -59,6 +59,8 @@ pub fn Party.ids(self) -> List<Text> { @members.map(member => member.id) }
 
 pub fn Party.is_waiting(self) -> Bool { @won_in is none and not @members.is_empty() }
 
+pub fn Party.has_places(self) -> Bool { @won_in is not none and not @members.is_empty() }
+
 pub fn qualifies(entry: Entry, pool: Pool) -> Bool {
   match pool {
     :reserved(category) => entry.categories.has(category)
@@ -248,6 +250,14 @@ pub fn Seating.remove(edit self, at: Size, id: Str) {
     @quotas[quota].taken -= freed
     @held -= freed
   }
+}
+
+// Sets who is in a party that some have come back to. It holds no places, and waits even if it once
+// had some.
+pub fn Seating.restore(edit self, at: Size, take members: List<Entry>) {
+  require at < @parties.size
+
+  @parties[at] = Party { members }
 }
 
 pub fn Seating.winners(self) -> List<Text> {

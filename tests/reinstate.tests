@@ -1,0 +1,94 @@
+import lottery { Lottery, Places, ReinstateError }
+import ./helpers { add_in_id_order, draw_in_id_order, linked, single, singles, with_local }
+
+test "a winner comes back waiting, at its own rank" {
+  var drawn = draw_in_id_order(Places { total: 2 }, singles("a b c d"))
+  expect drawn.withdraw(["a"]) == ["c"]
+  expect drawn.reinstate(["a"]) == []
+  expect drawn.winners() == ["b", "c"] and drawn.waiting() == [["a"], ["d"]]
+  expect drawn.withdraw(["b"]) == ["a"]
+}
+
+test "an entry that came back can withdraw, and come back, again" {
+  var drawn = draw_in_id_order(Places { total: 1 }, singles("a b c d"))
+  _ = drawn.withdraw(["b"])
+  expect drawn.withdraw(["a"]) == ["c"]
+  expect drawn.reinstate(["b"]) == [] and drawn.waiting() == [["b"], ["d"]]
+  expect drawn.withdraw(["b"]) == [] and drawn.waiting() == [["d"]]
+  expect drawn.reinstate(["b"]) == [] and drawn.waiting() == [["b"], ["d"]]
+}
+
+test "an entry that comes back is offered an empty place at once" {
+  entries = singles("a b") + [linked("c", ["d"]), linked("d", ["c"])]
+  var drawn = draw_in_id_order(Places { total: 2 }, entries)
+  expect drawn.withdraw(["a"]) == []
+  expect drawn.reinstate(["a"]) == ["a"]
+}
+
+fn with_b_and_c_linked(total: Size) -> Lottery {
+  draw_in_id_order(Places { total }, singles("a d") + [linked("b", ["c"]), linked("c", ["b"])])
+}
+
+test "an entry goes back into its own party" {
+  var drawn = with_b_and_c_linked(1)
+  id: Text = each("b", "c")
+  _ = drawn.withdraw([id])
+  expect drawn.reinstate([id]) == [] and drawn.waiting() == [["b", "c"], ["d"]]
+  expect drawn.withdraw(["a"]) == ["d"]
+}
+
+test "an entry that came back is eligible for its reserve" {
+  entries = singles("b c") + ["a", "d"].map(id => single(id, ["local"]))
+  var drawn = draw_in_id_order(with_local(2, 1), entries)
+  _ = drawn.withdraw(["d"])
+  _ = drawn.reinstate(["d"])
+  expect drawn.withdraw(["a"]) == ["d"] and drawn.waiting() == [["c"]]
+  expect drawn.account_of("d")?.outcome == :won(:reserved("local"))
+}
+
+test "a refused or empty call isn't a step, and naming someone twice counts once" {
+  var drawn = draw_in_id_order(Places { total: 1 }, singles("a b c"))
+  _ = drawn.withdraw(["b", "c"])
+  before = drawn.record()
+  expect drawn.reinstate(["b", "x"]) fails :unknown_entry("x")
+  expect drawn.reinstate(["a", "b"]) fails :not_withdrawn("a")
+  expect drawn.reinstate([]) == []
+  expect drawn.record() == before
+
+  expect drawn.reinstate(["c", "b", "c"]) == [] and drawn.waiting() == [["b"], ["c"]]
+  expect drawn.steps().size == 3 and drawn.steps()[2].reinstated == ["b", "c"]
+}
+
+test "nobody comes back to wait while others in their party have places" {
+  var drawn = with_b_and_c_linked(each(3, 4, 9))
+  _ = drawn.withdraw(["c"])
+  expect drawn.winners().has("b")
+
+  _ = drawn.withdraw(["a"])
+  before = drawn.record()
+  expect drawn.reinstate(["a", "c"]) fails :party_has_places("c")
+  expect drawn.record() == before
+}
+
+test "once all of a winning party have left, they can come back one at a time" {
+  var drawn = with_b_and_c_linked(3)
+  _ = add_in_id_order(edit drawn, singles("e"))
+  expect drawn.withdraw(["b", "c"]) == ["d", "e"]
+  expect drawn.reinstate(["c"]) == [] and drawn.waiting() == [["c"]]
+  expect drawn.reinstate(["b"]) == [] and drawn.waiting() == [["b", "c"]]
+}
+
+test "a party that comes back in one call wins together or not at all" {
+  var drawn = with_b_and_c_linked(3)
+  expect drawn.withdraw(["b", "c"]) == ["d"]
+  expect drawn.reinstate(["b", "c"]) == [] and drawn.free_places() == 1
+  expect drawn.withdraw(["a"]) == ["b", "c"]
+}
+
+fn message(error: ReinstateError) -> Text { "{error}" }
+
+test message {
+  :unknown_entry("x")    => `no entry has the id "x"`
+  :not_withdrawn("a")    => `entry "a" isn't withdrawn`
+  :party_has_places("c") => `entry "c" can't come back to wait while others in its party have places`
+}
