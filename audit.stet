@@ -22,11 +22,13 @@ pub type AuditError =
   | withdrawal_refused(step: Size, reason: WithdrawError)
   | batch_refused(step: Size, reason: DrawError)
   | change_refused(step: Size, reason: PlacesError)
+  | reinstatement_refused(step: Size, reason: ReinstateError)
   | wrong_ranking(rank: Int)
   // The draw's results, or a withdrawal's.
   | wrong_step(Size)
   | wrong_batch(step: Size)
   | wrong_change(step: Size)
+  | wrong_reinstatement(step: Size)
   | wrong_winners
   | wrong_waiting
 
@@ -37,11 +39,15 @@ AuditError is Shown {
       :withdrawal_refused(step, reason) => "withdrawal {step} can't be made: {reason}"
       :batch_refused(step, reason) => "the late entries can't be added in step {step}: {reason}"
       :change_refused(step, reason) => "the places can't be changed in step {step}: {reason}"
+      :reinstatement_refused(step, reason) =>
+        "the entries can't be reinstated in step {step}: {reason}"
       :wrong_ranking(rank) => "the ranking isn't what the numbers give, from rank {rank}"
       :wrong_step(0) => "the draw's places weren't given out by the rules"
       :wrong_step(step) => "what followed withdrawal {step} isn't what the rules give"
       :wrong_batch(step) => "what followed step {step} (late entries) isn't what the rules give"
       :wrong_change(step) => "what followed step {step} (places changed) isn't what the rules give"
+      :wrong_reinstatement(step) =>
+        "what followed step {step} (reinstatement) isn't what the rules give"
       :wrong_winners => "the winners aren't those who hold the places"
       :wrong_waiting => "the waiting order isn't what the ranking gives"
     }
@@ -151,6 +157,8 @@ fn Lottery.repeat(edit self, step: Size, recorded: Step) fails AuditError {
     }
   } else if recorded.places is some(places) {
     _ = @change_places(places) catch reason { fail :change_refused(step, reason) }
+  } else if recorded.reinstated is some(ids) {
+    _ = @reinstate(ids) catch reason { fail :reinstatement_refused(step, reason) }
   } else {
     _ = @withdraw(recorded.withdrawn) catch reason { fail :withdrawal_refused(step, reason) }
   }
@@ -162,12 +170,14 @@ fn came_out_as(made: Step, recorded: Step) -> Bool {
   made.withdrawn == recorded.withdrawn
     and (made.late is none) == (recorded.late is none)
     and made.places == recorded.places
+    and made.reinstated == recorded.reinstated
     and made.rounds == recorded.rounds
 }
 
 fn wrong_results(step: Size, recorded: Step) -> AuditError {
   if step > 0 and recorded.late is not none { return :wrong_batch(step) }
   if step > 0 and recorded.places is not none { return :wrong_change(step) }
+  if step > 0 and recorded.reinstated is not none { return :wrong_reinstatement(step) }
   :wrong_step(step)
 }
 

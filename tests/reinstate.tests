@@ -1,4 +1,5 @@
-import lottery { Lottery, Places, ReinstateError }
+import json
+import lottery { AuditError, Lottery, Places, Record, ReinstateError }
 import ./helpers { add_in_id_order, draw_in_id_order, linked, single, singles, with_local }
 
 test "a winner comes back waiting, at its own rank" {
@@ -84,6 +85,56 @@ test "a party that comes back in one call wins together or not at all" {
   expect drawn.reinstate(["b", "c"]) == [] and drawn.free_places() == 1
   expect drawn.withdraw(["a"]) == ["b", "c"]
 }
+
+fn back_after_a_cut() -> Lottery {
+  var drawn = draw_in_id_order(Places { total: 2 }, singles("a b"))
+  _ = add_in_id_order(edit drawn, singles("y z"))
+  _ = drawn.withdraw(["y"])
+  _ = drawn.change_places(Places { total: 1 })
+  expect drawn.reinstate(["y"]) == []
+  drawn
+}
+
+test "a record keeps a late entry's return, and an audit repeats it" {
+  drawn = back_after_a_cut()
+  expect drawn.steps().size == 5 and drawn.steps()[4].reinstated == ["y"]
+  expect drawn.waiting() == [["y"], ["z"]] and drawn.places_to_close() == 1
+
+  loaded = lottery.audit(json.decode_strict<Record>(json.encode(drawn.record())))
+  expect loaded.record() == drawn.record() and loaded.accounts() == drawn.accounts()
+}
+
+fn audit_altered(alter: fn(edit Record)) {
+  var record = back_after_a_cut().record()
+  alter(edit record)
+  _ = lottery.audit(record)
+}
+
+fn audit_reinstating(step: Size, ids: List<Text>) {
+  audit_altered(record => record.steps[step].reinstated = ids)
+}
+
+test "an audit fails at a reinstatement that would be refused, isn't a step or has other results" {
+  expect audit_reinstating(4, ["z"]) fails :reinstatement_refused(4, :not_withdrawn("z"))
+  expect audit_reinstating(4, []) fails :wrong_reinstatement(4)
+  expect audit_reinstating(4, ["y", "y"]) fails :wrong_reinstatement(4)
+  expect audit_altered(each => each.steps[4].rounds[0].room_left = 1) fails :wrong_reinstatement(4)
+  expect audit_altered(each => each.steps.truncate(4)) fails :wrong_waiting
+}
+
+test "no other kind of step can reinstate anyone" {
+  ids: List<Text> = each(["y"], [])
+  expect audit_reinstating(0, ids) fails :wrong_step(0)
+  expect audit_reinstating(1, ids) fails :wrong_batch(1)
+  expect audit_reinstating(3, ids) fails :wrong_change(3)
+  expect audit_altered(each => each.steps[4].withdrawn = ["z"]) fails :wrong_reinstatement(4)
+}
+
+expect "{AuditError.reinstatement_refused(4, :not_withdrawn("z"))}"
+  == `the entries can't be reinstated in step 4: entry "z" isn't withdrawn`
+
+expect "{AuditError.wrong_reinstatement(4)}"
+  == "what followed step 4 (reinstatement) isn't what the rules give"
 
 fn message(error: ReinstateError) -> Text { "{error}" }
 
