@@ -2,7 +2,7 @@
 
 part proofs/account
 
-import ./history { History, Step, are_true_steps, parties_after }
+import ./history { Absence, History, Step, are_true_steps, parties_after }
 import ./inputs { Entry, Places }
 import ./names { word_or_quoted }
 import ./parties { has_id, ids_of }
@@ -25,6 +25,8 @@ pub data Account {
   // place to offer it. Those with the same pool, need and room share one turn, which stands where
   // the first of them would.
   turns: List<Turn>,
+  // Each time that it withdrew and came back, in order. It has no turn for the rounds in between.
+  absences: List<Absence> = [],
   outcome: Outcome,
 }
 
@@ -74,6 +76,7 @@ pub fn explain(
     rank: at + 1,
     pick: party.pick,
     turns,
+    absences: past.absences_of(id),
     outcome,
   }
 }
@@ -212,7 +215,17 @@ Account is Shown {
     late = if @entered_at == 0 { "" } else { " entered late, in step {@entered_at}, and" }
     ranked = "{word_or_quoted(@id)}{late} was ranked {@rank}{company}."
     var lines: List<Text> = [ranked, describe_pick(@pick)]
-    for turn in @turns { lines.push(describe_turn(turn)) }
+    var untold = @absences[..]
+    for turn in @turns {
+      while untold.first() is some(absence) and absence.returned_at <= turn.step {
+        lines.push(describe_absence(absence))
+        untold = untold[1..]
+      }
+
+      lines.push(describe_turn(turn))
+    }
+
+    for absence in untold { lines.push(describe_absence(absence)) }
     lines.push(describe_outcome(@outcome))
     lines.join("\n")
   }
@@ -263,6 +276,10 @@ fn describe_when(turn: Turn) -> Text {
     :late_entries => "After step {turn.step} (late entries)"
     :places_changed => "After step {turn.step} (places changed)"
   }
+}
+
+fn describe_absence(absence: Absence) -> Text {
+  "It left in withdrawal {absence.left_at}, and came back in step {absence.returned_at}."
 }
 
 fn describe_outcome(outcome: Outcome) -> Text {

@@ -23,6 +23,9 @@ pub data Step {
   rounds: List<Round>,
 }
 
+// The step in which an entry withdrew, and the one in which it then came back.
+pub data Absence { left_at: Size, returned_at: Size }
+
 pub type History {
   pub readonly ranking: List<RankedParty>,
   pub readonly steps: List<Step>,
@@ -32,6 +35,8 @@ pub type History {
   pub readonly party_of: Map<Text, Size>,
   // The step at which each entry that's now withdrawn last left.
   pub readonly withdrawn_at: Map<Text, Size> = Map(),
+  // The absences that have ended, in order, for each entry that has any.
+  pub readonly absences: Map<Text, List<Absence>> = Map(),
   pub readonly course: ProofOnly<List<Stage>>,
 }
   claim @steps.size > 0 and @course.size == @steps.size
@@ -112,10 +117,22 @@ pub fn History.add(edit self, take step: Step, take arrivals: List<RankedParty> 
   }
 
   if step.reinstated is some(ids) {
-    for id in ids { @withdrawn_at.swap_remove(id) }
+    note_returns(edit @withdrawn_at, edit @absences, ids, @steps.size)
   }
 
   @steps.push(step)
+}
+
+fn note_returns(
+  edit withdrawn_at: Map<Text, Size>,
+  edit absences: Map<Text, List<Absence>>,
+  ids: [Text],
+  step: Size,
+) {
+  for id in ids {
+    absences.get_or_insert(id, []).push(Absence { left_at: withdrawn_at[id], returned_at: step })
+    withdrawn_at.swap_remove(id)
+  }
 }
 
 // The ids of a withdrawal or a reinstatement, as its step has them.
@@ -133,6 +150,11 @@ pub fn History.drawn_first(self) -> [RankedParty] {
 
   proof draw_is_at_the_top(self)
   @ranking[..@entered_at.find_where(step => step > 0) else @ranking.size]
+}
+
+pub fn History.absences_of(self, id: Str) -> [Absence] {
+  ended = @absences.get(id) else return []
+  ended
 }
 
 // The step in which an entry withdrew, or the number of steps if it hasn't.

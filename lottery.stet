@@ -41,6 +41,7 @@ pub type DrawError = inputs.DrawError
 pub type PlacesError = inputs.PlacesError
 
 pub type Account = account.Account
+pub type Absence = history.Absence
 pub type Outcome = account.Outcome
 pub type Turn = turns.Turn
 pub type Occasion = turns.Occasion

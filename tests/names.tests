@@ -48,9 +48,10 @@ test "a name is printed as one word or as a JSON string, and changes nothing aro
   }
 }
 
-test "any account has a line for each turn, and three more" (account: Account) {
+test "any account has a line for each turn and each absence, and three more" (account: Account) {
   lines = "{account}".split('\n').list()
-  expect lines.size == account.turns.size + 3 and lines.all(line => is_safe_line(line))
+  expect lines.size == account.turns.size + account.absences.size + 3
+    and lines.all(line => is_safe_line(line))
 }
 
 // An AuditError may hold either of the other errors.
