@@ -2,6 +2,7 @@
 
 part proofs/account
 
+import ./attendance { Attendance, Roll }
 import ./history { Absence, History, Step, are_true_steps, parties_after }
 import ./inputs { Entry, Places }
 import ./names { word_or_quoted }
@@ -59,11 +60,11 @@ pub fn explain(
   }
 
   party = past.ranking[at]
-  turns = turns_of(past, places, id, at, reach)
+  (turns, won) = turns_of(past, places, id, at, reach)
   outcome: Outcome = if past.withdrawn_at.get(id) is some(step) {
     :withdrew(step)
-  } else if turns.last() is some(turn) and turn.decision is :seated {
-    :won(turn.pool)
+  } else if won is some(pool) {
+    :won(pool)
   } else {
     :waiting(waiting_ahead + 1)
   }
@@ -81,93 +82,69 @@ pub fn explain(
   }
 }
 
+// An entry's turns, and the pool that it won in since it entered or last came back, if it did.
 fn turns_of(
   past: History,
   places: ProofOnly<Places>,
   id: Str,
   at: Size,
   reach: Reach,
-) -> List<Turn> {
-  proved require are_true_steps(past.course, places) and past.party_of.get(id) == at
-  proved require reach.holds_for(past, at) and has_distinct_pools(places)
-  spec won_in = parties_after(past.course)[at].won_in
-
-  claim are_true_turns(result, past, places, id, at)
-  claim if result.last() is some(turn) and turn.decision is :seated {
-    won_in is some(index) and turn.pool == pool_in(places, index)
-  } else {
-    won_in is none or past.withdrawn_at.has(id)
+) -> (List<Turn>, Pool?) {
+  roll = Roll(past, at)
+  own = Attendance(past, id)
+  var tally = Tally(), from = past.entered_at[at]
+  for absence in own.absences {
+    _ = tell_of_stay(edit tally, past, at, roll, reach, from, absence.left_at)
+    from = absence.returned_at
   }
 
-  members = past.ranking[at].members
-  steps_entered = members.map(member => past.steps_entered(member.id))
+  won = tell_of_stay(edit tally, past, at, roll, reach, from, own.until)
+  (tally.into_turns(), won)
+}
 
-  // Every step has the same pools in the same order.
-  proof has_every_round(past, places)
-  eligible_from = past.steps[0].rounds.map(round => first_eligible_step(past, members, round.pool))
-
+// Adds the turns from a step in which an entry entered or came back, until it wins or reaches
+// `end`. Returns the pool that it won in, if it did.
+fn tell_of_stay(
+  edit tally: Tally,
+  past: History,
+  at: Size,
+  roll: Roll,
+  reach: Reach,
+  from: Size,
+  end: Size,
+) -> Pool? {
   // Once the party has entered there's nothing to tell, until some places reach it that it could
   // take.
   start = past.entered_at[at]
-  end = past.steps_entered(id)
-  first_offer = reach.first_offer(eligible_from, end)
+  first_offer = reach.first_offer(roll.eligible_from, end)
 
-  proof history.leaves_after_entering(past, places, id, at)
-  proof starts_untold(past, places, id, at)
-  var tally = Tally(), step = start
+  var step = from
   while step < end {
     decreases end - step
-    invariant start <= step <= end and is_told_up_to(tally.times, past, places, id, at, step, 0)
 
     occasion = occasion_of(past.steps[step], is_own: step == start)
-    prove occasion == occasion_for(past, at, step)
     for index, round in past.steps[step].rounds {
-      // The party is still waiting, and has been told of each round so far.
-      invariant is_told_up_to(tally.times, past, places, id, at, step, index)
-
       spec offer = past.offer_at(step, index)
-      spec told = tally.times
-      proof reads_the_round(past, places, id, at, step, index, told)
-      prove (step >= eligible_from[index]) == all_qualify(offer.parties[at].members, offer.pool)
-      if step < eligible_from[index] {
+      if not roll.is_eligible(step, index, round.pool) {
         if step == start { tally.add(step, occasion, round.pool, :ineligible) }
-        proof tells_of_a_miss(told, tally.times, past, places, id, at, step, index)
         continue
       }
 
       (is_seated, room) = turn_in(round, at + 1, proof_only(offer))
       if is_seated {
         tally.add(step, occasion, round.pool, :seated)
-        proof tells_of_a_win(told, tally.times, past, places, id, at, step, index)
-        proof shows_true_turns(tally.turns, Times { all: tally.times }, past, places, id, at)
-        return tally.into_turns()
+        return round.pool
       }
 
       if step == start or room > 0 {
-        needed = steps_entered.count(steps => step < steps)
-        prove needed == members.count(member => past.takes_part(member.id, step))
-        prove decides(offer, at, :no_room(needed, room))
-        tally.add(step, occasion, round.pool, :no_room(needed, room))
+        tally.add(step, occasion, round.pool, :no_room(roll.size_at(step), room))
       }
-
-      proof tells_of_a_miss(told, tally.times, past, places, id, at, step, index)
     }
 
-    proof goes_to_the_next_step(tally.times, past, places, id, at, step)
-    proof passes_quiet_steps(
-      tally.times,
-      past,
-      places,
-      id,
-      at,
-      step + 1,
-      max(step + 1, first_offer),
-    )
     step = max(step + 1, first_offer)
   }
 
-  proof shows_true_turns(tally.turns, Times { all: tally.times }, past, places, id, at)
-  tally.into_turns()
+  none
 }
 
 // `is_own` says that the party entered in this step.
@@ -176,23 +153,8 @@ fn occasion_of(step: Step, is_own: Bool) -> Occasion {
     return if is_own { :entering } else { :late_entries }
   }
 
-  if step.places is not none { :places_changed } else { :draw_or_withdrawal }
-}
-
-// A party is eligible for a pool once all of its members who don't qualify have withdrawn.
-fn first_eligible_step(past: History, members: [Entry], pool: Pool) -> Size {
-  claim every step in 0..past.steps.size {
-    (step >= result) == every member in members {
-      belongs(member, pool) or not past.takes_part(member.id, step)
-    }
-  }
-
-  var step: Size = 0
-  for member in members {
-    if not qualifies(member, pool) { step = max(step, past.steps_entered(member.id)) }
-  }
-
-  step
+  if step.places is not none { return :places_changed }
+  if step.reinstated is not none { :reinstatement } else { :draw_or_withdrawal }
 }
 
 // Whether a round seated the party with this rank, and how much room it had when it reached it.
@@ -275,6 +237,7 @@ fn describe_when(turn: Turn) -> Text {
     :entering => "On entering"
     :late_entries => "After step {turn.step} (late entries)"
     :places_changed => "After step {turn.step} (places changed)"
+    :reinstatement => "After step {turn.step} (reinstatement)"
   }
 }
 

@@ -157,14 +157,6 @@ pub fn History.absences_of(self, id: Str) -> [Absence] {
   ended
 }
 
-// The step in which an entry withdrew, or the number of steps if it hasn't.
-pub fn History.steps_entered(self, id: Str) -> Size {
-  claim result <= @steps.size
-  claim every step in 0..@steps.size { (step < result) == @takes_part(id, step) }
-
-  @withdrawn_at.get(id) else @steps.size
-}
-
 // The rest of this file is only for proofs. It's steps 5 to 7 of README.md.
 
 // A step, the parties that entered in it, and the numbers that its rounds kept to. A lottery's

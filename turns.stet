@@ -16,7 +16,7 @@ pub data Turn {
 
 // What kind of step a turn came in. A batch is `entering` to its own entries, and `late_entries` to
 // earlier ones.
-pub type Occasion = draw_or_withdrawal | entering | late_entries | places_changed
+pub type Occasion = draw_or_withdrawal | entering | late_entries | places_changed | reinstatement
 
 pub type Decision = seated | ineligible | no_room(needed: Int, room: Int)
 
