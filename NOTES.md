@@ -48,4 +48,4 @@
 - Someone who comes back can move those below them down the waiting order, and can make their own party too large for a place, or ineligible for a reserve.
 - Once all of a winning party have withdrawn, any of them can come back, and the party waits again.
 - A refused reinstatement reports the first id in the call that can't come back.
-- A repeated turn counts its times on both sides of an absence, so that absence's line comes after it.
+- A repeated turn counts its times on both sides of an absence, so that absence's line comes after it. Each win has its own turn.

@@ -1,28 +1,18 @@
-// Random lotteries in which withdrawals, late entries and changes of places come in any order.
+// Random lotteries in which steps of every kind come in any order.
 
 import json
 import lottery { Lottery, Places, Pool, Record }
 import random
 import ./model { Model }
-import ./scenario { Call, scenarios_from }
+import ./scenario { Call, make_on_paper, scenarios_from }
 
 fn make(call: Call, edit drawn: Lottery) -> List<Text> {
   match call {
     :withdraw(ids) => drawn.withdraw(ids)
     :add_late_entries(batch) => drawn.add_late_entries(batch.entries, batch.numbers)
     :change_places(places) => drawn.change_places(places)
+    :reinstate(ids) => drawn.reinstate(ids)
   }
-}
-
-fn make_on_paper(call: Call, edit paper: Model) -> List<Text> {
-  before = paper.winners()
-  match call {
-    :withdraw(ids) => paper.withdraw(ids)
-    :add_late_entries(batch) => paper.add_late_entries(batch.entries, batch.numbers)
-    :change_places(places) => paper.change_places(places)
-  }
-
-  paper.winners().filter(id => not before.has(id))
 }
 
 test "after any steps, the results and the accounts are the paper lottery's" (seed: u32) {
@@ -40,6 +30,30 @@ test "after any steps, the results and the accounts are the paper lottery's" (se
         id = account.id
         expect drawn.account_of(id) == account and account.entered_at == paper.came_at[id]
         expect account.outcome == paper.outcome(id) and account.turns == paper.turns(id)
+        expect account.absences == paper.absences[id]
+      }
+    }
+  }
+}
+
+test "after any steps, just those can come back who could on paper" (seed: u32) {
+  var rng = random.new(seed)
+  for given in scenarios_from(seed).first_items(5) {
+    var drawn = lottery.draw(given.places, given.entries, given.numbers)
+    var paper = Model(given.places, given.entries, given.numbers)
+    for call in given.mixed_calls(edit rng) {
+      _ = make(call, edit drawn)
+      _ = make_on_paper(call, edit paper)
+    }
+
+    for id in paper.came_at.keys() {
+      var tried = copy drawn
+      if paper.can_come_back(id) {
+        expect tried.reinstate([id]) succeeds
+      } else if paper.outcome(id) is :withdrew(_) {
+        expect tried.reinstate([id]) fails :party_has_places(_)
+      } else {
+        expect tried.reinstate([id]) fails :not_withdrawn(_)
       }
     }
   }
@@ -60,6 +74,15 @@ fn expect_no_overbooking(before: Lottery, after: Lottery, places: Places, won: [
   }
 }
 
+fn expect_no_split(drawn: Lottery) {
+  winners = drawn.winners()
+  waiting = drawn.waiting().flat_map(party => party)
+  for party in drawn.ranked() {
+    ids = party.members.map(member => member.id)
+    expect not (ids.any(id => winners.has(id)) and ids.any(id => waiting.has(id)))
+  }
+}
+
 test "no step overbooks or wastes a place, or costs anyone else theirs" (seed: u32) {
   var rng = random.new(seed)
   for given in scenarios_from(seed).first_items(5) {
@@ -70,6 +93,7 @@ test "no step overbooks or wastes a place, or costs anyone else theirs" (seed: u
       if call is :change_places(changed) { places = changed }
       expect_no_overbooking(before, drawn, places, won)
       expect drawn.waiting().all(party => party.size > drawn.free_places())
+      expect_no_split(drawn)
 
       earlier = before.accounts()
       for at, now in drawn.accounts()[..earlier.size] {

@@ -2,7 +2,7 @@
 // package's.
 
 import lottery {
-  Decision, Entry, Link, Occasion, Outcome, Places, Pool, RandomNumbers, Repeated, Turn,
+  Absence, Decision, Entry, Link, Occasion, Outcome, Places, Pool, RandomNumbers, Repeated, Turn,
 }
 
 pub type Model {
@@ -10,11 +10,13 @@ pub type Model {
   entries: List<Entry> = [],
   // The ids in each party, in rank order, without those who have withdrawn.
   ranking: List<List<Text>> = [],
+  party_of: Map<Text, Size> = Map(),
   held: Map<Text, Pool> = Map(),
   step: Size = 0,
   occasion: Occasion = :draw_or_withdrawal,
   pub readonly came_at: Map<Text, Size> = Map(),
   left_at: Map<Text, Size> = Map(),
+  pub readonly absences: Map<Text, List<Absence>> = Map(),
   // What each entry was told when a round reached it.
   told: Map<Text, List<Turn>> = Map(),
 }
@@ -37,11 +39,16 @@ fn Model.enter(edit self, entries: [Entry], numbers: RandomNumbers) {
     if number / tickets.size == numbers.below / tickets.size { continue }
     party = copy tickets[number % tickets.size]
     tickets.retain(ticket => ticket != party)
+    for id in party { @party_of[id] = @ranking.size }
     @ranking.push(party)
   }
 
   @entries.extend(entries)
-  for entry in entries { @came_at[entry.id] = @step }
+  for entry in entries {
+    @came_at[entry.id] = @step
+    @absences[entry.id] = []
+  }
+
   @fill()
 }
 
@@ -130,14 +137,32 @@ pub fn Model.change_places(edit self, places: Places) {
   @fill()
 }
 
+// It has withdrawn, and wouldn't be left waiting beside a partner who has won.
+pub fn Model.can_come_back(self, id: Str) -> Bool {
+  @ranking[@party_of[id]].all(other => other != id and not @held.has(other))
+}
+
+pub fn Model.reinstate(edit self, ids: [Text]) {
+  @step += 1
+  @occasion = :reinstatement
+  for id in ids {
+    @absences[id].push(Absence { left_at: @left_at[id], returned_at: @step })
+    edit party = @ranking[@party_of[id]]
+    party.push(id)
+    party.sort()
+  }
+
+  @fill()
+}
+
 // After an entry's first step, all the times with the same places, need and room are told with the
-// first.
+// first. Each win is told on its own.
 pub fn Model.turns(self, id: Str) -> List<Turn> {
   var turns = @told[id].filter(time => time.step == @came_at[id])
   later = @told[id].filter(time => time.step > @came_at[id])
   for time in later {
     alike = later.filter(other => other.pool == time.pool and other.decision == time.decision)
-    if alike.size == 1 {
+    if alike.size == 1 or time.decision is :seated {
       turns.push(time)
     } else if time == alike[0] {
       repeated = Repeated {

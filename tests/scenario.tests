@@ -2,6 +2,7 @@
 
 import lottery { Batch, Entry, Places, RandomNumbers, Reserve, Weight }
 import random
+import ./model { Model }
 
 pub data Scenario {
   places: Places,
@@ -13,7 +14,24 @@ pub data Scenario {
   withdrawals: List<List<Text>>,
 }
 
-pub type Call = withdraw(List<Text>) | add_late_entries(Batch) | change_places(Places)
+pub type Call =
+  | withdraw(List<Text>)
+  | add_late_entries(Batch)
+  | change_places(Places)
+  | reinstate(List<Text>)
+
+// Returns the ids that won places.
+pub fn make_on_paper(call: Call, edit paper: Model) -> List<Text> {
+  before = paper.winners()
+  match call {
+    :withdraw(ids) => paper.withdraw(ids)
+    :add_late_entries(batch) => paper.add_late_entries(batch.entries, batch.numbers)
+    :change_places(places) => paper.change_places(places)
+    :reinstate(ids) => paper.reinstate(ids)
+  }
+
+  paper.winners().filter(id => not before.has(id))
+}
 
 pub fn Scenario.new(seed: Int) -> Scenario {
   var rng = random.new(seed)
@@ -61,8 +79,14 @@ pub fn scenarios_from(seed: u32) -> List<Scenario> {
 pub fn Scenario.mixed_calls(self, edit rng: random.Rng) -> List<Call> {
   categories = @places.reserves.map(reserve => reserve.category)
   var present = @entries.map(entry => entry.id), calls = List<Call>()
-  for call in 0..15 {
-    if rng.chance(0.25) {
+  var paper = Model(@places, @entries, @numbers)
+  for call in 0..22 {
+    away = paper.came_at.keys().filter(id => paper.can_come_back(id))
+    if not away.is_empty() and rng.chance(0.35) {
+      returning = rng.sample(away, min(1 + rng.below(3), away.size))
+      present.extend(returning)
+      calls.push(:reinstate(returning))
+    } else if rng.chance(0.25) {
       batch =
         random_batch(if rng.chance(0.5) { "a{call}" } else { "z{call}" }, categories, edit rng)
       present.append(batch.entries.map(entry => entry.id))
@@ -76,6 +100,8 @@ pub fn Scenario.mixed_calls(self, edit rng: random.Rng) -> List<Call> {
       present.retain(id => not leaving.has(id))
       calls.push(:withdraw(leaving))
     }
+
+    _ = make_on_paper(calls[call], edit paper)
   }
 
   calls
