@@ -19,6 +19,7 @@ pub fn Attendance.new(past: History, id: Str) -> Attendance {
 
 // Whether the entry wasn't withdrawn when a step's rounds were held.
 fn Attendance.covers(self, step: Size) -> Bool {
+  if @absences.is_empty() { return step < @until }
   next = @absences.get(@absences.partition_point(absence => absence.returned_at <= step))
   step < (next?.left_at else @until)
 }
@@ -29,6 +30,8 @@ fn Attendance.first_left_at(self) -> Size { @absences.first()?.left_at else @unt
 pub type Roll {
   members: [Entry],
   attendance: List<Attendance>,
+  // The first step in which a member withdrew, or the number of steps if none has.
+  whole_until: Size,
   has_returns: Bool,
   // For each round, the step by which each member who doesn't qualify had withdrawn at least once.
   // The party isn't eligible before that, and stays eligible after it unless someone comes back.
@@ -41,12 +44,14 @@ pub fn Roll.new(past: History, at: Size) -> Roll {
 
   members = past.ranking[at].members[..]
   attendance = members.map(member => Attendance(past, member.id))
+  whole_until =
+    attendance.min_by(each => each.first_left_at())?.first_left_at() else past.steps.size
   has_returns = attendance.any(each => not each.absences.is_empty())
 
   // Every step has the same pools in the same order.
   eligible_from =
     past.steps[0].rounds.map(round => first_eligible_step(members, attendance, round.pool))
-  Roll { members, attendance, has_returns, eligible_from }
+  Roll { members, attendance, whole_until, has_returns, eligible_from }
 }
 
 fn first_eligible_step(members: [Entry], attendance: [Attendance], pool: Pool) -> Size {
@@ -58,7 +63,9 @@ fn first_eligible_step(members: [Entry], attendance: [Attendance], pool: Pool) -
   step
 }
 
-pub fn Roll.size_at(self, step: Size) -> Int { @attendance.count(each => each.covers(step)) }
+pub fn Roll.size_at(self, step: Size) -> Int {
+  if step < @whole_until { @members.size } else { @attendance.count(each => each.covers(step)) }
+}
 
 // Whether everyone who was there in a step qualified for the round at `index`, which is for `pool`.
 pub fn Roll.is_eligible(self, step: Size, index: Size, pool: Pool) -> Bool {
