@@ -2,7 +2,7 @@
 
 part proofs/account
 
-import ./attendance { Attendance, Roll }
+import ./attendance { Attendance, Roll, all_there_belong }
 import ./history { Absence, History, Step, are_true_steps, parties_after }
 import ./inputs { Entry, Places }
 import ./names { word_or_quoted }
@@ -51,6 +51,7 @@ pub fn explain(
   claim result.id == id and result.rank == at + 1 and result.entered_at == past.entered_at[at]
   claim result.party == ids_of(past.ranking[at].members) and result.pick == past.ranking[at].pick
   claim are_true_turns(result.turns, past, places, id, at)
+  claim result.absences == past.absences_of(id)
   claim match result.outcome {
     :won(pool) =>
       not past.withdrawn_at.has(id) and won_in is some(index) and pool == pool_in(places, index)
@@ -90,15 +91,39 @@ fn turns_of(
   at: Size,
   reach: Reach,
 ) -> (List<Turn>, Pool?) {
+  proved require are_true_steps(past.course, places) and past.party_of.get(id) == at
+  proved require reach.holds_for(past, at) and has_distinct_pools(places)
+  claim are_true_turns(result.0, past, places, id, at)
+  claim past.withdrawn_at.has(id)
+    or is_pool_of(result.1, parties_after(past.course)[at].won_in, places)
+
   roll = Roll(past, at)
   own = Attendance(past, id)
   var tally = Tally(), from = past.entered_at[at]
-  for absence in own.absences {
-    _ = tell_of_stay(edit tally, past, at, roll, reach, from, absence.left_at)
+  proof starts_untold(past, places, id, at)
+  for done, absence in own.absences {
+    invariant from == start_of_stay(past, at, own.absences, done)
+    invariant is_told_before(tally.times, past, places, id, at, from)
+
+    proof finds_a_stay(past, places, id, at, own, done)
+    _ = tell_of_stay(
+      edit tally,
+      past,
+      places,
+      proof_only(id),
+      at,
+      roll,
+      reach,
+      from,
+      absence.left_at,
+    )
+    proof passes_an_absence(tally.times, past, places, id, at, absence)
     from = absence.returned_at
   }
 
-  won = tell_of_stay(edit tally, past, at, roll, reach, from, own.until)
+  proof finds_a_stay(past, places, id, at, own, own.absences.size)
+  won = tell_of_stay(edit tally, past, places, proof_only(id), at, roll, reach, from, own.until)
+  proof shows_true_turns(tally.turns, Times { all: tally.times }, past, places, id, at, own.until)
   (tally.into_turns(), won)
 }
 
@@ -107,43 +132,79 @@ fn turns_of(
 fn tell_of_stay(
   edit tally: Tally,
   past: History,
+  places: ProofOnly<Places>,
+  id: ProofOnly<Text>,
   at: Size,
   roll: Roll,
   reach: Reach,
   from: Size,
   end: Size,
 ) -> Pool? {
+  proved require is_entry_of(past, places, id, at) and is_a_stay(past, id, at, from, end)
+  proved require roll.members == past.ranking[at].members and roll.holds_for(past)
+  proved require reach.holds_for(past, at)
+    and is_told_before(tally.times, past, places, id, at, from)
+  claim is_told_before(tally.times, past, places, id, at, end)
+  claim is_pool_of(result, won_by(past, at, end, 0), places)
+
   // Once the party has entered there's nothing to tell, until some places reach it that it could
   // take.
   start = past.entered_at[at]
   first_offer = reach.first_offer(roll.eligible_from, end)
 
+  proof has_every_round(past, places)
+  proof is_quiet_until(first_offer, past, places, at, roll, reach)
+  proof starts_a_stay(tally.times, past, places, id, at, from)
   var step = from
   while step < end {
     decreases end - step
+    invariant from <= step <= end and is_told_up_to(tally.times, past, places, id, at, step, 0)
 
     occasion = occasion_of(past.steps[step], is_own: step == start)
+    prove occasion == occasion_for(past, at, step)
     for index, round in past.steps[step].rounds {
+      // The party is still waiting, and has been told of each round so far.
+      invariant is_told_up_to(tally.times, past, places, id, at, step, index)
+
       spec offer = past.offer_at(step, index)
-      if not roll.is_eligible(step, index, round.pool) {
+      spec told = tally.times
+      proof reads_the_round(past, places, id, at, step, index, told)
+      if not roll.is_eligible(proof_only(past), step, index, round.pool) {
         if step == start { tally.add(step, occasion, round.pool, :ineligible) }
+        proof tells_of_a_miss(told, tally.times, past, places, id, at, step, index)
         continue
       }
 
       (is_seated, room) = turn_in(round, at + 1, proof_only(offer))
       if is_seated {
         tally.add(step, occasion, round.pool, :seated)
+        proof tells_of_a_win(told, tally.times, past, places, id, at, step, index, end)
         return round.pool
       }
 
       if step == start or room > 0 {
-        tally.add(step, occasion, round.pool, :no_room(roll.size_at(step), room))
+        needed = roll.size_at(proof_only(past), step)
+        prove decides(offer, at, :no_room(needed, room))
+        tally.add(step, occasion, round.pool, :no_room(needed, room))
       }
+
+      proof tells_of_a_miss(told, tally.times, past, places, id, at, step, index)
     }
 
+    proof goes_to_the_next_step(tally.times, past, places, id, at, step)
+    proof passes_quiet_steps(
+      tally.times,
+      past,
+      places,
+      id,
+      at,
+      step + 1,
+      max(step + 1, first_offer),
+    )
     step = max(step + 1, first_offer)
   }
 
+  proof ends_a_stay(tally.times, past, places, id, at, end)
   none
 }
 
@@ -300,6 +361,8 @@ spec fn occasion_for(past: History, at: Int, step: Int) -> Occasion {
     if is_first_step(past, at, step) { :entering } else { :late_entries }
   } else if past.steps[step].places is not none {
     :places_changed
+  } else if past.steps[step].reinstated is not none {
+    :reinstatement
   } else {
     :draw_or_withdrawal
   }

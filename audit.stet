@@ -223,7 +223,10 @@ spec fn Record.follows(self, course: [Stage]) -> Bool {
 
 // The same was supplied for both steps. A batch's entries may be in any order.
 pub spec fn has_same_inputs(one: Step, other: Step) -> Bool {
-  one.withdrawn == other.withdrawn and one.places == other.places and has_same_batch(one, other)
+  one.withdrawn == other.withdrawn
+    and one.places == other.places
+    and one.reinstated == other.reinstated
+    and has_same_batch(one, other)
 }
 
 spec fn has_same_batch(one: Step, other: Step) -> Bool {

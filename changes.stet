@@ -46,6 +46,7 @@ pub fn Lottery.add_late_entries(edit self, entries: [Entry], numbers: RandomNumb
 
   for done, party in ranked {
     invariant @seating.places == old @seating.places
+    invariant @seating.entered == old @seating.entered + ranked[..done].map(each => each.members)
     invariant @seating.parties == earlier + history.all_waiting(ranked[..done])
 
     @seating.add(party.members)

@@ -1,6 +1,6 @@
 // What happened in a lottery, in enough detail to explain each outcome.
 
-part proofs/history
+part proofs/absences, proofs/history
 
 import ./inputs { Batch, Entry, Places, can_replace }
 import ./parties { are_separate, has_id }
@@ -48,10 +48,7 @@ pub type History {
   }
 
   claim every id, at in @party_of { at < @ranking.size and has_id(@ranking[at].members, id) }
-  claim every at, step in @steps {
-    every id in step.withdrawn { @withdrawn_at.get(id) == at }
-  }
-  claim every id, at in @withdrawn_at { at < @steps.size and @steps[at].withdrawn.has(id) }
+  claim has_true_absences(@absences, @withdrawn_at, @steps)
 
 pub fn History.new(
   places: ProofOnly<Places>,
@@ -90,6 +87,8 @@ fn note_parties(edit party_of: Map<Text, Size>, ranking: [RankedParty], from: Si
 // `arrivals` are the parties that entered in this step, in rank order.
 pub fn History.add(edit self, take step: Step, take arrivals: List<RankedParty> = []) {
   proved require every id in step.withdrawn { not @withdrawn_at.has(id) }
+  proved require are_rising(step.returning())
+  proved require every id in step.returning() { @withdrawn_at.has(id) }
   proved require are_separate((@ranking + arrivals).map(party => party.members))
   claim @ranking == old @ranking + old arrivals and @steps == old @steps + [old step]
   claim @course == old @course + [next_stage(old @course, old step, old arrivals)]
@@ -103,24 +102,28 @@ pub fn History.add(edit self, take step: Step, take arrivals: List<RankedParty> 
   @ranking.append(arrivals)
   note_parties(edit @party_of, @ranking, from)
 
-  for done, id in step.withdrawn {
-    invariant every other: Text {
-      @withdrawn_at.get(other)
-        == if step.withdrawn[..done].has(other) {
-          some(@steps.size)
-        } else {
-          (old @withdrawn_at).get(other)
-        }
-    }
-
-    @withdrawn_at[id] = @steps.size
-  }
-
+  note_withdrawals(edit @withdrawn_at, step.withdrawn, @steps.size)
   if step.reinstated is some(ids) {
     note_returns(edit @withdrawn_at, edit @absences, ids, @steps.size)
   }
 
+  proof absences_stay_true(old self, step, @absences, @withdrawn_at)
   @steps.push(step)
+}
+
+fn note_withdrawals(edit withdrawn_at: Map<Text, Size>, ids: [Text], step: Size) {
+  claim every id: Text {
+    withdrawn_at.get(id) == if ids.has(id) { some(step) } else { (old withdrawn_at).get(id) }
+  }
+
+  for done, id in ids {
+    invariant every other: Text {
+      withdrawn_at.get(other)
+        == if ids[..done].has(other) { some(step) } else { (old withdrawn_at).get(other) }
+    }
+
+    withdrawn_at[id] = step
+  }
 }
 
 fn note_returns(
@@ -129,7 +132,27 @@ fn note_returns(
   ids: [Text],
   step: Size,
 ) {
-  for id in ids {
+  proved require are_rising(ids) and every id in ids { withdrawn_at.has(id) }
+  claim every id: Text {
+    withdrawn_at.get(id) == if ids.has(id) { none } else { (old withdrawn_at).get(id) }
+  }
+
+  claim every id: Text {
+    listed_for(absences, id)
+      == listed_for(old absences, id) + ended_by(ids, step, old withdrawn_at, id)
+  }
+
+  for done, id in ids {
+    invariant every other: Text {
+      withdrawn_at.get(other)
+        == if ids[..done].has(other) { none } else { (old withdrawn_at).get(other) }
+    }
+
+    invariant every other: Text {
+      listed_for(absences, other)
+        == listed_for(old absences, other) + ended_by(ids[..done], step, old withdrawn_at, other)
+    }
+
     absences.get_or_insert(id, []).push(Absence { left_at: withdrawn_at[id], returned_at: step })
     withdrawn_at.swap_remove(id)
   }
@@ -153,11 +176,13 @@ pub fn History.drawn_first(self) -> [RankedParty] {
 }
 
 pub fn History.absences_of(self, id: Str) -> [Absence] {
+  claim result == listed_for(@absences, id)
+
   ended = @absences.get(id) else return []
   ended
 }
 
-// The rest of this file is only for proofs. It's steps 5 to 7 of README.md.
+// The rest of this file is only for proofs. It's steps 5 to 8 of README.md.
 
 // A step, the parties that entered in it, and the numbers that its rounds kept to. A lottery's
 // course has one for each step.
@@ -185,13 +210,45 @@ pub spec fn parties_after(course: [Stage]) -> [Party] {
   claim result.size == ranking_in(course).size
 
   last = course.last() else return []
-  start = last.lines_up(parties_after(course[..course.size - 1]))
+  earlier = course[..course.size - 1]
+  start = last.lines_up(parties_after(earlier), ranking_in(earlier))
   after_rounds(start, last.places, round_count(last.places))
 }
 
-// The parties as a step's rounds begin.
-pub spec fn Stage.lines_up(self, before: [Party]) -> [Party] {
-  after_leaving(before, @step.withdrawn) + all_waiting(@arrivals)
+// The parties as a step's rounds begin. `ranked` has those in `before`, as they were drawn.
+pub spec fn Stage.lines_up(self, before: [Party], ranked: [RankedParty]) -> [Party] {
+  claim result.size == before.size + @arrivals.size
+
+  earlier = if @step.reinstated is some(ids) {
+    after_returning(before, ranked, ids)
+  } else {
+    after_leaving(before, @step.withdrawn)
+  }
+
+  earlier + all_waiting(@arrivals)
+}
+
+// The parties once some entries have come back to them.
+pub spec fn after_returning(before: [Party], ranked: [RankedParty], ids: [Text]) -> [Party] {
+  opaque
+
+  claim result.size == before.size
+  claim every at, party in before { result[at] == rejoined(party, ranked.get(at), ids) }
+
+  range_list(0, before.size).map(at => rejoined(before[at], ranked.get(at), ids))
+}
+
+// A party that anyone comes back to is waiting, and has its members in the order that it first did.
+pub spec fn rejoined(party: Party, drawn: RankedParty?, ids: [Text]) -> Party {
+  if drawn is some(whole) and whole.members.any(member => ids.has(member.id)) {
+    Party { members: whole.members.filter(member => ids.has(member.id) or party.has(member.id)) }
+  } else {
+    party
+  }
+}
+
+pub spec fn Step.returning(self) -> [Text] {
+  if @reinstated is some(ids) { ids } else { [] }
 }
 
 pub spec fn all_waiting(ranked: [RankedParty]) -> [Party] {
@@ -212,32 +269,42 @@ pub spec fn is_true_step(stage: Stage, earlier: [Stage], places: Places) -> Bool
     and stage.step.rounds.size == round_count(stage.places)
     and seating.are_true_rounds(
       stage.step.rounds,
-      stage.lines_up(parties_after(earlier)),
+      stage.lines_up(parties_after(earlier), ranking_in(earlier)),
       stage.places,
     )
 }
 
 // After the draw, each step does one thing: some parties enter who never had before, the places get
-// other numbers, or some entries leave who were still there.
+// other numbers, some entries come back who can, or some entries leave who were still there.
 pub spec fn is_allowed(stage: Stage, earlier: [Stage], places: Places) -> Bool {
   step = stage.step
   last = earlier.last()
     else return step.withdrawn.size == 0
       and step.late is none
       and step.places is none
+      and step.reinstated is none
       and stage.places == places
 
   if step.late is not none {
     step.withdrawn.size == 0
       and step.places is none
+      and step.reinstated is none
       and stage.places == last.places
       and stage.arrivals.size > 0
       and are_new(stage.arrivals, ranking_in(earlier))
   } else if step.places is some(changed) {
     step.withdrawn.size == 0
+      and step.reinstated is none
       and stage.arrivals.size == 0
       and stage.places == changed
       and changed != last.places
+  } else if step.reinstated is some(ids) {
+    step.withdrawn.size == 0
+      and stage.arrivals.size == 0
+      and stage.places == last.places
+      and ids.size > 0
+      and are_rising(ids)
+      and every id in ids { can_return(parties_after(earlier), ranking_in(earlier), id) }
   } else {
     stage.arrivals.size == 0
       and stage.places == last.places
@@ -245,6 +312,17 @@ pub spec fn is_allowed(stage: Stage, earlier: [Stage], places: Places) -> Bool {
       and are_rising(step.withdrawn)
       and every id in step.withdrawn {
         any party in parties_after(earlier) { party.has(id) }
+      }
+  }
+}
+
+// The id was entered and has withdrawn, and nobody in its party holds a place.
+pub spec fn can_return(now: [Party], ranked: [RankedParty], id: Text) -> Bool {
+  opaque
+  is_ranked(ranked, id) and every at, party in now {
+    not party.has(id)
+      and if ranked.get(at) is some(drawn) and has_id(drawn.members, id) {
+        not party.holds_places()
       }
   }
 }
@@ -264,18 +342,47 @@ pub spec fn History.offer_at(self, step: Int, index: Int) -> Offer {
   require 0 <= step < @steps.size
 
   stage = @course[step]
-  start = stage.lines_up(parties_after(@course[..step]))
+  start = stage.lines_up(parties_after(@course[..step]), ranking_in(@course[..step]))
   seating.offer_in(after_rounds(start, stage.places, index), stage.places, index)
 }
 
-// Whether an entry hadn't withdrawn when a step's rounds were held.
+// Whether an entry wasn't withdrawn when a step's rounds were held.
 pub spec fn History.takes_part(self, id: Str, step: Int) -> Bool {
-  every at, each in @steps { at > step or not each.withdrawn.has(id) }
+  opaque
+  0 <= step < @steps.size and not withdrawn_in(@course[..step + 1]).has(id)
 }
 
-// Everyone who withdrew in these steps.
+// Everyone who withdrew in these steps, and hasn't come back since.
 pub spec fn withdrawn_in(course: [Stage]) -> [Text] {
-  course.flat_map(stage => stage.step.withdrawn)
+  last = course.last() else return []
+  withdrawn_in(course[..course.size - 1]).filter(id => not last.step.returning().has(id))
+    + last.step.withdrawn
+}
+
+// An entry's absences have each step in which it left or came back, and no other. `away_since` is
+// the start of one that hasn't ended.
+pub spec fn are_true_absences(
+  ended: [Absence],
+  away_since: Size?,
+  steps: [Step],
+  id: Text,
+) -> Bool {
+  opaque
+  until: Int = away_since else steps.size
+  are_apart(ended, until)
+    and (away_since is none or until < steps.size)
+    and every at, step in steps {
+      step.withdrawn.has(id) == (at == until or any absence in ended { absence.left_at == at })
+        and step.returning().has(id) == any absence in ended { absence.returned_at == at }
+    }
+}
+
+// Each absence ends after it began, before the next begins, and before the step `until`.
+pub spec fn are_apart(ended: [Absence], until: Int) -> Bool {
+  (every absence in ended { absence.left_at < absence.returned_at < until })
+    and every j in 0..ended.size {
+      every i in 0..j { ended[i].returned_at < ended[j].left_at }
+    }
 }
 
 // `listed` has each of the ids once, in order.

@@ -18,10 +18,11 @@ part proofs/changes
 part proofs/draw
 part proofs/outcome
 part proofs/promoted
+part proofs/reinstate
 part proofs/waiting
 
 import ./account
-import ./history { History, Stage, are_true_steps, parties_after, ranking_in }
+import ./history { History, Stage, after_returning, are_true_steps, parties_after, ranking_in }
 import ./inputs
 import ./names { quoted }
 import ./parties { are_the_parties, has_returned_links, ids_of, weights_of }
@@ -82,6 +83,7 @@ pub type Lottery {
   claim @seating.parties == parties_after(@history.course)
   claim @seating.places == @history.course[@history.course.size - 1].places
   claim @seating.wastes_nothing()
+  claim @seating.entered == @history.ranking.map(party => party.members)
 
   // Everyone who entered is ranked, and the draw's own entries are at the top.
   claim ranks_everyone(@history.course[0].arrivals, @entries)
@@ -266,6 +268,7 @@ pub fn Lottery.withdraw(edit self, ids: [Text]) -> List<Text> fails WithdrawErro
       and history.lists_in_order(step.withdrawn, ids)
       and step.late is none
       and step.places is none
+      and step.reinstated is none
   }
 
   claim if succeeds {

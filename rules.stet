@@ -116,7 +116,12 @@ pub spec fn Lottery.has_id(self, id: Text) -> Bool {
   any party in @seating.parties { party.has(id) }
 }
 
-// An account names the entry's own party and pick, and its turns and its outcome are true.
+// Whether an id was entered and has withdrawn, and nobody in its party holds a place.
+pub spec fn Lottery.can_reinstate(self, id: Text) -> Bool {
+  history.can_return(@seating.parties, @history.ranking, id)
+}
+
+// An account names the entry's own party and pick, and its turns, absences and outcome are true.
 pub spec fn Lottery.bears_out(self, told: Account) -> Bool {
   opaque
   @history.ranking.get(told.rank - 1) is some(party)
@@ -125,7 +130,12 @@ pub spec fn Lottery.bears_out(self, told: Account) -> Bool {
     and told.pick == party.pick
     and told.entered_at == @history.entered_at[told.rank - 1]
     and account.are_true_turns(told.turns, @history, @places, told.id, told.rank - 1)
+    and history.are_true_absences(told.absences, away_since(told.outcome), @history.steps, told.id)
     and @has_outcome(told.id, told.outcome)
+}
+
+spec fn away_since(outcome: Outcome) -> Size? {
+  if outcome is :withdrew(step) { step } else { none }
 }
 
 // `winners` is what winners() returns, and `line` is what waiting() does.
@@ -163,7 +173,7 @@ pub spec fn line_without(line: [List<Text>], left: [Text], won: [Text]) -> [List
     .filter(party => party.size > 0)
 }
 
-// Those who win or wait are exactly those who entered and haven't withdrawn.
+// Those who win or wait are exactly those who entered and haven't withdrawn, or have come back.
 pub proof fn only_withdrawal_removes_an_entry(drawn: Lottery) {
   claim every id: Text {
     drawn.has_id(id)
@@ -175,9 +185,7 @@ pub proof fn only_withdrawal_removes_an_entry(drawn: Lottery) {
     knows_every_entry(drawn, id)
   }
 
-  prove every id: Text {
-    history.withdrawn_in(drawn.history.course).has(id) == drawn.history.withdrawn_at.has(id)
-  }
+  history.knows_who_is_away(drawn.history)
 }
 
 // There are never more winners than places that were set at some step, in all or in any reserve. So

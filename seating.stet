@@ -21,8 +21,8 @@ pub data Quota {
   pool: Pool,
   places: Size,
   taken: Size = 0,
-  // The indexes of the parties that have a member who qualifies, in rank order. No other party can
-  // ever be eligible, so a round for a small category needn't look at the whole ranking.
+  // The indexes of the parties that entered with a member who qualifies, in rank order. No other
+  // party can ever be eligible, so a round for a small category needn't look at the whole ranking.
   candidates: List<Size>,
 }
 
@@ -37,6 +37,8 @@ pub type Seating {
   pub readonly held: Size,
   pub readonly quotas: List<Quota>,
   pub readonly parties: List<Party>,
+  // Each party's members when it entered.
+  pub readonly entered: ProofOnly<List<List<Entry>>>,
 }
   claim @held == places_held(@parties)
   claim every index, quota in @quotas { quota.taken == places_won_in(@parties, index) }
@@ -54,6 +56,12 @@ pub type Seating {
     and @quotas[@quotas.size - 1].pool == :open
     and @quotas[@quotas.size - 1].places == @places.total
   claim every quota in @quotas { lists_candidates(quota.candidates, quota.pool, @parties) }
+
+  // A party stays a candidate when its members withdraw, since they may come back.
+  claim @entered.size == @parties.size
+  claim every quota in @quotas {
+    lists_all_who_entered(quota.candidates, quota.pool, @entered)
+  }
 
 pub fn Party.ids(self) -> List<Text> { @members.map(member => member.id) }
 
@@ -94,7 +102,7 @@ fn Quota.new(take pool: Pool, places: Size, parties: [Party]) -> Quota {
 
 // Everyone starts out waiting.
 pub fn Seating.new(places: Places, take ranked: List<List<Entry>>) -> Seating {
-  claim result.offers(places)
+  claim result.offers(places) and result.entered == old ranked
   claim result.parties.size == (old ranked).size
   claim every at, party in result.parties {
     party.members == (old ranked)[at] and party.won_in is none
@@ -105,24 +113,26 @@ pub fn Seating.new(places: Places, take ranked: List<List<Entry>>) -> Seating {
 
   var quotas = places.reserves.map(each => Quota(:reserved(each.category), each.places, parties))
   quotas.push(Quota(:open, places.total, parties))
-  Seating { places, held: 0, quotas, parties }
+  Seating { places, held: 0, quotas, parties, entered: proof_only(old ranked) }
 }
 
 // Puts a party at the bottom of the ranking, to wait.
 pub fn Seating.add(edit self, take members: List<Entry>) {
   claim @places == old @places and @parties == old @parties + [Party { members: old members }]
+  claim @entered == old @entered + [old members]
 
   for edit quota in @quotas {
     if members.any(member => qualifies(member, quota.pool)) { quota.candidates.push(@parties.size) }
   }
 
+  @entered = proof_only(@entered + [members])
   @parties.push(Party { members })
 }
 
 // Sets the numbers that later rounds keep to. It takes nobody's place, even if they're lower.
 pub fn Seating.set_places(edit self, places: Places) {
   proved require inputs.has_same_categories(places, @places)
-  claim @places == places and @parties == old @parties
+  claim @places == places and @parties == old @parties and @entered == old @entered
 
   for index, edit quota in @quotas {
     quota.places = places.reserves.get(index)?.places else places.total
@@ -256,6 +266,10 @@ pub fn Seating.remove(edit self, at: Size, id: Str) {
 // had some.
 pub fn Seating.restore(edit self, at: Size, take members: List<Entry>) {
   require at < @parties.size
+  proved require not @parties[at].holds_places()
+  proved require every member in members { @entered[at].has(member) }
+  claim @has_same_quotas(old self)
+  claim @parties == (old @parties).with_item_at(at, Party { members: old members })
 
   @parties[at] = Party { members }
 }
@@ -306,6 +320,8 @@ pub spec fn is_winner(parties: [Party], id: Text) -> Bool {
 
 pub spec fn Party.waits(self) -> Bool { @won_in is none and @members.size > 0 }
 
+pub spec fn Party.holds_places(self) -> Bool { @won_in is not none and @members.size > 0 }
+
 pub spec fn winning_ids(parties: [Party]) -> [Text] {
   parties.filter(party => party.won_in is not none).flat_map(party => ids_of(party.members))
 }
@@ -351,6 +367,7 @@ pub spec fn Seating.offers(self, places: Places) -> Bool {
 
 pub spec fn Seating.has_same_quotas(self, before: Seating) -> Bool {
   @places == before.places
+    and @entered == before.entered
     and @quotas.size == before.quotas.size
     and every index, quota in @quotas {
       quota.pool == before.quotas[index].pool
@@ -444,4 +461,13 @@ spec fn lists_candidates(candidates: [Size], pool: Pool, parties: [Party]) -> Bo
     and every at, party in parties {
       if party.members.any(member => qualifies(member, pool)) { candidates.has(at) }
     }
+}
+
+spec fn lists_all_who_entered(candidates: [Size], pool: Pool, entered: [List<Entry>]) -> Bool {
+  opaque
+  every at, members in entered {
+    if members.any(member => qualifies(member, pool)) {
+      any each in candidates { each == at }
+    }
+  }
 }

@@ -30,20 +30,45 @@ spec fn is_told_up_to(
   index: Int,
 ) -> Bool {
   opaque
+  tells_all_before(turns, past, places, id, at, step, index)
+    and won_by(past, at, step, index) is none
+}
+
+// The entry has been told of the steps before this one, whether or not it's waiting.
+spec fn is_told_before(
+  turns: [Turn],
+  past: History,
+  places: Places,
+  id: Str,
+  at: Int,
+  step: Int,
+) -> Bool {
+  opaque
+  tells_all_before(turns, past, places, id, at, step, 0)
+}
+
+spec fn tells_all_before(
+  turns: [Turn],
+  past: History,
+  places: Places,
+  id: Str,
+  at: Int,
+  step: Int,
+  index: Int,
+) -> Bool {
   0 <= at < past.ranking.size
     and past.entered_at[at] <= step
     and are_true_steps(past.course, places)
     and has_distinct_pools(places)
-    and won_by(past, at, step, index) is none
     and are_in_order(turns, places)
     and (every turn in turns {
-      turn.decision is not :seated
-        and is_true_time(turn, past, places, id, at)
-        and is_before(turn, places, step, index)
+      is_true_time(turn, past, places, id, at) and is_before(turn, places, step, index)
     })
     and every earlier in 0..=step {
       every round in 0..round_count(places) {
-        if (earlier < step or round < index) and is_worth_telling(past, at, earlier, round) {
+        if (earlier < step or round < index)
+            and past.takes_part(id, earlier)
+            and is_worth_telling(past, at, earlier, round) {
           tells_of(turns, earlier, pool_in(places, round))
         }
       }
@@ -85,12 +110,103 @@ proof fn has_those_who_entered(past: History, at: Int, step: Int, index: Int) {
 
 proof fn starts_untold(past: History, places: Places, id: Str, at: Int) {
   require is_entry_of(past, places, id, at), has_distinct_pools(places)
-  claim is_told_up_to([], past, places, id, at, past.entered_at[at], 0)
+  claim is_told_before([], past, places, id, at, past.entered_at[at])
+
+  prove every step in 0..past.entered_at[at] {
+    every index in 0..round_count(places) { not is_worth_telling(past, at, step, index) }
+  } by {
+    has_those_who_entered(past, at, step, index)
+  }
+}
+
+spec fn is_pool_of(won: Pool?, won_in: Size?, places: Places) -> Bool {
+  if won_in is some(index) { won == pool_in(places, index) } else { won is none }
+}
+
+// The entry took part in all of these steps, and was waiting as the first began.
+spec fn is_a_stay(past: History, id: Str, at: Int, from: Int, end: Int) -> Bool {
+  0 <= at < past.ranking.size
+    and past.entered_at[at] <= from <= end <= past.steps.size
+    and won_by(past, at, from, 0) is none
+    and every step in from..end { past.takes_part(id, step) }
+}
+
+// Where the stay begins that follows the first `count` absences.
+spec fn start_of_stay(past: History, at: Int, absences: [Absence], count: Int) -> Int {
+  require 0 <= at < past.ranking.size
+
+  absences.get(count - 1)?.returned_at else past.entered_at[at]
+}
+
+proof fn finds_a_stay(
+  past: History,
+  places: Places,
+  id: Str,
+  at: Int,
+  own: Attendance,
+  count: Int,
+) {
+  require are_true_steps(past.course, places), past.party_of.get(id) == at
+  require own.absences == past.absences_of(id), own.is_of(past, id), 0 <= count <= own.absences.size
+  require own.until == (past.withdrawn_at.get(id) else past.steps.size)
+
+  spec from = start_of_stay(past, at, own.absences, count)
+
+  claim is_a_stay(past, id, at, from, own.absences.get(count)?.left_at else own.until)
+  claim own.until <= past.steps.size
+
+  history.knows_the_absences(past, id)
+  unfold history.are_true_absences(past.absences_of(id), past.withdrawn_at.get(id), past.steps, id)
+  first_left_at = own.absences.first()?.left_at else own.until
+  if first_left_at < past.steps.size {
+    history.leaves_after_entering(past, places, id, at, first_left_at)
+  }
+
+  if count == 0 { enters_waiting(past, at) } else { comes_back_waiting(past, id, at, from) }
+}
+
+proof fn enters_waiting(past: History, at: Int) {
+  require 0 <= at < past.ranking.size
+  claim won_by(past, at, past.entered_at[at], 0) is none
 
   first = past.entered_at[at]
   has_those_who_entered(past, at, first, 0)
   prove at >= parties_after(past.course[..first]).size
-  prove won_by(past, at, first, 0) is none
+}
+
+proof fn comes_back_waiting(past: History, id: Str, at: Int, step: Int) {
+  require past.party_of.get(id) == at, past.entered_at[at] < step < past.steps.size
+  require past.steps[step].returning().has(id)
+  claim won_by(past, at, step, 0) is none
+
+  history.ranking_only_grows(past.course, step)
+  prove history.ranking_in(past.course[..step]).get(at) == past.ranking[at]
+  prove past.ranking[at].members.any(member => past.steps[step].returning().has(member.id))
+}
+
+proof fn starts_a_stay(turns: [Turn], past: History, places: Places, id: Str, at: Int, step: Int) {
+  require 0 <= at < past.ranking.size
+  require is_told_before(turns, past, places, id, at, step), won_by(past, at, step, 0) is none
+  claim is_told_up_to(turns, past, places, id, at, step, 0)
+}
+
+proof fn ends_a_stay(turns: [Turn], past: History, places: Places, id: Str, at: Int, step: Int) {
+  require 0 <= at < past.ranking.size, is_told_up_to(turns, past, places, id, at, step, 0)
+  claim is_told_before(turns, past, places, id, at, step) and won_by(past, at, step, 0) is none
+}
+
+proof fn passes_an_absence(
+  turns: [Turn],
+  past: History,
+  places: Places,
+  id: Str,
+  at: Int,
+  absence: Absence,
+) {
+  require is_told_before(turns, past, places, id, at, absence.left_at),
+    absence.left_at < absence.returned_at
+  require every step in absence.left_at..absence.returned_at { not past.takes_part(id, step) }
+  claim is_told_before(turns, past, places, id, at, absence.returned_at)
 }
 
 proof fn pool_has_one_round(places: Places, index: Int) {
@@ -105,9 +221,13 @@ proof fn shows_true_turns(
   places: Places,
   id: Str,
   at: Int,
+  until: Int,
 ) {
-  require are_the_times(times.all, past, places, id, at), sums_up(turns, times.all)
+  require is_told_before(times.all, past, places, id, at, until), sums_up(turns, times.all)
+  require every step in until..past.steps.size { not past.takes_part(id, step) }
   claim are_true_turns(turns, past, places, id, at)
+
+  prove are_the_times(times.all, past, places, id, at)
 }
 
 proof fn reads_the_round(
@@ -131,6 +251,8 @@ proof fn reads_the_round(
   claim offer.parties[at].members
     == past.ranking[at].members.filter(member => past.takes_part(member.id, step))
   claim offer.parties[at].waits()
+  claim all_qualify(offer.parties[at].members, offer.pool)
+    == all_there_belong(past.ranking[at].members, past, step, offer.pool)
   claim is_worth_telling(past, at, step, index)
     == (step == past.entered_at[at]
       or (all_qualify(offer.parties[at].members, offer.pool) and offer.room_at(at) > 0))
@@ -268,9 +390,30 @@ spec fn is_quiet(past: History, at: Int, step: Int) -> Bool {
   require 0 <= at < past.ranking.size, 0 <= step < past.steps.size
 
   every round in past.steps[step].rounds {
-    not reaches(round, at) or any member in past.ranking[at].members {
-      past.takes_part(member.id, step) and not belongs(member, round.pool)
+    not reaches(round, at) or not all_there_belong(past.ranking[at].members, past, step, round.pool)
+  }
+}
+
+proof fn is_quiet_until(
+  first: Int,
+  past: History,
+  places: Places,
+  at: Int,
+  roll: Roll,
+  reach: Reach,
+) {
+  require are_true_steps(past.course, places), 0 <= at < past.ranking.size, first <= past.steps.size
+  require roll.members == past.ranking[at].members, roll.holds_for(past), reach.holds_for(past, at)
+  require every index, step in reach.first_steps { first <= max(step, roll.eligible_from[index]) }
+  claim every step in past.entered_at[at] + 1..first { is_quiet(past, at, step) }
+
+  has_every_round(past, places)
+  prove every step in past.entered_at[at] + 1..first {
+    every index, round in past.steps[step].rounds {
+      not reaches(round, at) or not all_there_belong(roll.members, past, step, round.pool)
     }
+  } by {
+    attendance.eligible_from_is_true(roll, past, step, index)
   }
 }
 
@@ -288,49 +431,75 @@ proof fn tells_of_a_win(
   at: Int,
   step: Int,
   index: Int,
+  end: Int,
 ) {
-  require 0 <= at < past.ranking.size, 0 <= step < past.steps.size, 0 <= index < round_count(places)
-  require past.takes_part(id, step), is_told_up_to(told, past, places, id, at, step, index)
+  require is_entry_of(past, places, id, at),
+    0 <= step < end <= past.steps.size,
+    0 <= index < round_count(places)
+  require every later in step..end { past.takes_part(id, later) }
+  require is_told_up_to(told, past, places, id, at, step, index)
   require past.offer_at(step, index).seats(at),
     adds_a_turn(told, turns, past, places, at, step, index)
-  claim are_the_times(turns, past, places, id, at)
-  claim parties_after(past.course)[at].won_in is some(won) and won == index
+  claim is_told_before(turns, past, places, id, at, end)
+  claim won_by(past, at, end, 0) is some(won) and won == index
 
   pool_has_one_round(places, index)
   has_its_rounds(past, places, step)
-  keeps_its_places(past, places, at, step, index + 1, past.steps.size, 0)
-  prove every later in step..past.steps.size {
+  keeps_its_places(past, places, id, at, step, index + 1, end, 0)
+  prove is_true_time(turns[turns.size - 1], past, places, id, at)
+  prove every later in step..end {
     every round in 0..round_count(places) {
       if later > step or round > index { not is_worth_telling(past, at, later, round) }
     }
   } by {
-    keeps_its_places(past, places, at, step, index + 1, later, round)
+    keeps_its_places(past, places, id, at, step, index + 1, later, round)
   }
 }
 
 proof fn keeps_its_places(
   past: History,
   places: Places,
+  id: Str,
   at: Int,
   step: Int,
   index: Int,
   later: Int,
   round: Int,
 ) {
-  require are_true_steps(past.course, places), 0 <= at < past.ranking.size
+  require is_entry_of(past, places, id, at)
   require past.entered_at[at] <= step < past.steps.size, step <= later <= past.steps.size
   require 0 <= index <= round_count(places),
     0 <= round <= round_count(places),
     later > step or round >= index
   require won_by(past, at, step, index) is not none
+  require every between in step..later { past.takes_part(id, between) }
   decreases (later, round)
   claim won_by(past, at, later, round) == won_by(past, at, step, index)
 
   if later > step and round == 0 {
-    keeps_its_places(past, places, at, step, index, later - 1, round_count(places))
+    keeps_its_places(past, places, id, at, step, index, later - 1, round_count(places))
+    nobody_rejoins_a_winner(past, places, id, at, later - 1)
   } else {
     if later > step or round > index {
-      keeps_its_places(past, places, at, step, index, later, round - 1)
+      keeps_its_places(past, places, id, at, step, index, later, round - 1)
     }
+  }
+}
+
+// While this entry holds a place, nobody can come back to its party and set it waiting again.
+proof fn nobody_rejoins_a_winner(past: History, places: Places, id: Str, at: Int, step: Int) {
+  require is_entry_of(past, places, id, at), past.entered_at[at] <= step < past.steps.size
+  require past.takes_part(id, step), won_by(past, at, step, round_count(places)) is not none
+  claim won_by(past, at, step + 1, 0) == won_by(past, at, step, round_count(places))
+
+  so_far = past.course[..step + 1]
+  has_its_rounds(past, places, step)
+  prove past.offer_at(step, round_count(places)).parties == parties_after(so_far)
+  history.members_are_those_left(so_far, places)
+  history.ranking_only_grows(past.course, step + 1)
+  prove not history.withdrawn_in(so_far).has(id)
+  prove parties_after(so_far)[at].holds_places()
+  if step + 1 < past.steps.size {
+    history.winners_keep_their_pool(past.course[step + 1], so_far, places, at)
   }
 }

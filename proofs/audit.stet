@@ -168,13 +168,20 @@ spec fn Lottery.can_repeat(self, recorded: Step) -> Bool {
   if recorded.late is some(batch) {
     recorded.withdrawn.size == 0
       and recorded.places is none
+      and recorded.reinstated is none
       and batch.entries.size > 0
       and can_draw(@places, batch.entries, batch.numbers)
       and every entry in batch.entries { not @was_entered(entry.id) }
   } else if recorded.places is some(places) {
     recorded.withdrawn.size == 0
+      and recorded.reinstated is none
       and inputs.can_replace(places, @places)
       and places != @seating.places
+  } else if recorded.reinstated is some(ids) {
+    recorded.withdrawn.size == 0
+      and ids.size > 0
+      and history.are_rising(ids)
+      and every id in ids { @can_reinstate(id) }
   } else {
     recorded.withdrawn.size > 0
       and history.are_rising(recorded.withdrawn)
@@ -189,8 +196,15 @@ spec fn Lottery.has_repeated(self, before: Lottery, recorded: Step) -> Bool {
     and has_same_batch(made, recorded)
     and (recorded.late is not none
       or (made.places == recorded.places
-        and (recorded.places is not none
-          or history.lists_in_order(made.withdrawn, recorded.withdrawn))))
+        and (recorded.places is not none or names_the_same(made, recorded))))
+}
+
+spec fn names_the_same(made: Step, recorded: Step) -> Bool {
+  if recorded.reinstated is some(ids) {
+    made.reinstated is some(listed) and history.lists_in_order(listed, ids)
+  } else {
+    made.reinstated is none and history.lists_in_order(made.withdrawn, recorded.withdrawn)
+  }
 }
 
 proof fn true_step_can_be_made(drawn: Lottery, record: Record) {
@@ -246,6 +260,7 @@ proof fn true_step_is_followed(before: Lottery, drawn: Lottery, record: Record) 
     prove history.is_true_step(drawn.history.course[at], drawn.history.course[..at], drawn.places)
     if made.late is none and made.places is none {
       same_members_sorted(made.withdrawn, record.steps[at].withdrawn, (a, b) => a < b)
+      same_members_sorted(made.returning(), record.steps[at].returning(), (a, b) => a < b)
     }
   }
 }

@@ -25,7 +25,7 @@ proof fn takes_a_step(drawn: Lottery, stage: Stage, start: [Party]) {
   require history.is_allowed(stage, drawn.history.course, drawn.places),
     ranks_its_batch(stage, drawn.places)
   require inputs.can_replace(stage.places, drawn.places)
-  require start == stage.lines_up(drawn.seating.parties),
+  require start == stage.lines_up(drawn.seating.parties, drawn.history.ranking),
     holds_rounds(stage.step, start, stage.places)
   claim drawn.goes_on_to(stage, when_filled(start, stage.places))
 
@@ -56,6 +56,7 @@ proof fn takes_a_withdrawal(drawn: Lottery, ids: [Text], step: Step) {
 
   require ids.size > 0, every id in ids { drawn.has_id(id) }
   require history.lists_in_order(step.withdrawn, ids), step.late is none, step.places is none
+  require step.reinstated is none
   require holds_rounds(step, start, drawn.seating.places)
 
   claim drawn.goes_on_to(stage, when_filled(start, drawn.seating.places))
@@ -73,7 +74,7 @@ proof fn takes_a_change(drawn: Lottery, step: Step, places: Places) {
   spec start = drawn.seating.parties
   spec stage = history.next_stage(drawn.history.course, step, [])
 
-  require step.withdrawn == [], step.late is none, step.places == places
+  require step.withdrawn == [], step.late is none, step.places == places, step.reinstated is none
   require inputs.can_replace(places, drawn.places), places != drawn.seating.places
   require holds_rounds(step, start, places)
 
@@ -126,7 +127,7 @@ proof fn takes_a_batch(
   spec stage = history.next_stage(drawn.history.course, step, ranked)
   spec everyone = everyone_in(drawn.history.course, drawn.entries) + late_entries_of(step)
 
-  require step.withdrawn == [], step.places is none
+  require step.withdrawn == [], step.places is none, step.reinstated is none
   require step.late is some(batch) and batch.entries.size > 0 and drawn.can_take(batch, ranked)
   require start == earlier + history.all_waiting(ranked), holds_rounds(step, start, seats.places)
   require seats.places == drawn.seating.places, seats.parties == when_filled(start, seats.places)
@@ -241,7 +242,7 @@ proof fn total_was_set(course: [Stage]) {
 
   last = course[course.size - 1]
   earlier = course[..course.size - 1]
-  step_keeps_within(last, parties_after(earlier))
+  step_keeps_within(last, parties_after(earlier), ranking_in(earlier))
   if earlier.size > 0 { total_was_set(earlier) }
 }
 
@@ -254,25 +255,23 @@ proof fn reserve_was_set(course: [Stage], index: Int) {
 
   last = course[course.size - 1]
   earlier = course[..course.size - 1]
-  step_keeps_within(last, parties_after(earlier))
+  step_keeps_within(last, parties_after(earlier), ranking_in(earlier))
   if earlier.size > 0 { reserve_was_set(earlier, index) }
 }
 
-proof fn step_keeps_within(stage: Stage, before: [Party]) {
-  claim seating.keeps_within(
-    before,
-    when_filled(stage.lines_up(before), stage.places),
-    stage.places,
-  )
+proof fn step_keeps_within(stage: Stage, before: [Party], ranked: [RankedParty]) {
+  spec start = stage.lines_up(before, ranked)
 
-  seating.leaving_adds_no_winners(before, stage.step.withdrawn)
-  seating.adds_no_winners(
-    after_leaving(before, stage.step.withdrawn),
-    history.all_waiting(stage.arrivals),
-  )
-  seating.rounds_keep_within(
-    stage.lines_up(before),
-    stage.places,
-    seating.round_count(stage.places),
-  )
+  claim seating.keeps_within(before, when_filled(start, stage.places), stage.places)
+
+  late = history.all_waiting(stage.arrivals)
+  if stage.step.reinstated is some(ids) {
+    history.returning_adds_no_winners(before, ranked, ids)
+    seating.adds_no_winners(after_returning(before, ranked, ids), late)
+  } else {
+    seating.leaving_adds_no_winners(before, stage.step.withdrawn)
+    seating.adds_no_winners(after_leaving(before, stage.step.withdrawn), late)
+  }
+
+  seating.rounds_keep_within(start, stage.places, seating.round_count(stage.places))
 }

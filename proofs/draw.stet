@@ -65,6 +65,7 @@ proof fn starts_the_course(stage: Stage, start: [Party], entries: [Entry], numbe
   spec places = stage.places
 
   require stage.step.withdrawn == [], stage.step.late is none, stage.step.places is none
+  require stage.step.reinstated is none
   require is_the_draw(stage.arrivals, entries, numbers), inputs.has_sound_reserves(places, entries)
   require start.size == stage.arrivals.size
   require every at, party in start {

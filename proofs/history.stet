@@ -48,7 +48,7 @@ pub proof fn goes_on_truly(earlier: [Stage], stage: Stage, start: [Party], place
   require are_true_steps(earlier, places),
     is_allowed(stage, earlier, places),
     can_replace(stage.places, places)
-  require start == stage.lines_up(parties_after(earlier))
+  require start == stage.lines_up(parties_after(earlier), ranking_in(earlier))
   require stage.step.rounds.size == round_count(stage.places)
   require seating.are_true_rounds(stage.step.rounds, start, stage.places)
   claim are_true_steps(earlier + [stage], places)
@@ -86,12 +86,64 @@ pub proof fn members_are_those_left(course: [Stage], places: Places) {
     earlier = course[..course.size - 1]
     members_are_those_left(earlier, places)
 
-    one_more_step_leaves_them(
-      parties_after(earlier),
-      ranking_in(earlier),
-      withdrawn_in(earlier),
-      last,
+    before = parties_after(earlier)
+    gone = withdrawn_in(earlier)
+    prove is_true_step(last, earlier, places)
+    prove is_allowed(last, earlier, places)
+    prove ranking_in(course) == ranking_in(earlier) + last.arrivals
+    if last.step.reinstated is some(ids) {
+      prove withdrawn_in(course) == gone.filter(id => not ids.has(id))
+      prove ranking_in(course) == ranking_in(earlier)
+      a_return_leaves_the_rest(before, ranking_in(earlier), gone, ids, withdrawn_in(course))
+    } else {
+      filter_all(gone, id => not last.step.returning().has(id))
+      prove withdrawn_in(course) == gone + last.step.withdrawn
+      one_more_step_leaves_them(before, ranking_in(earlier), gone, last)
+    }
+  }
+}
+
+proof fn a_return_leaves_the_rest(
+  before: [Party],
+  ranked: [RankedParty],
+  gone: [Text],
+  ids: [Text],
+  rest: [Text],
+) {
+  require before.size == ranked.size,
+    every at, party in before { party.members == staying(ranked[at].members, gone) }
+  require rest == gone.filter(id => not ids.has(id))
+  claim every at, party in after_returning(before, ranked, ids) {
+    party.members == staying(ranked[at].members, rest)
+  }
+
+  prove every at, party in before {
+    rejoined(party, ranked[at], ids).members == staying(ranked[at].members, rest)
+  } by {
+    rejoins_those_left(party, ranked[at], gone, ids, rest)
+  }
+}
+
+proof fn rejoins_those_left(
+  party: Party,
+  drawn: RankedParty,
+  gone: [Text],
+  ids: [Text],
+  rest: [Text],
+) {
+  require party.members == staying(drawn.members, gone), rest == gone.filter(id => not ids.has(id))
+  claim rejoined(party, drawn, ids).members == staying(drawn.members, rest)
+
+  prove every member in drawn.members { party.has(member.id) == not gone.has(member.id) }
+
+  if drawn.members.any(member => ids.has(member.id)) {
+    filter_same(
+      drawn.members,
+      member => ids.has(member.id) or party.has(member.id),
+      member => not rest.has(member.id),
     )
+  } else {
+    filter_same(drawn.members, member => not gone.has(member.id), member => not rest.has(member.id))
   }
 }
 
@@ -110,9 +162,9 @@ proof fn one_more_step_leaves_them(
     any party in before { party.has(id) }
   }
 
-  require are_new(stage.arrivals, ranked)
+  require are_new(stage.arrivals, ranked), stage.step.reinstated is none
 
-  claim every at, party in stage.lines_up(before) {
+  claim every at, party in stage.lines_up(before, ranked) {
     party.members == staying((ranked + stage.arrivals)[at].members, gone + leaving)
   }
 
@@ -140,24 +192,7 @@ pub proof fn knows_who_is_left(past: History, places: Places) {
   }
 
   members_are_those_left(past.course, places)
-  prove every id: Text {
-    withdrawn_in(past.course).has(id) == past.withdrawn_at.has(id)
-  }
-}
-
-// Nobody withdraws before they've entered, or in the same step.
-pub proof fn leaves_after_entering(past: History, places: Places, id: Text, at: Int) {
-  require are_true_steps(past.course, places), past.party_of.get(id) == at
-  claim past.takes_part(id, past.entered_at[at])
-
-  if past.withdrawn_at.get(id) is some(step) {
-    earlier = past.course[..step]
-    members_are_those_left(earlier, places)
-    prove is_true_step(past.course[step], earlier, places)
-    prove every other, party in parties_after(earlier) {
-      if party.has(id) { other == at }
-    }
-  }
+  knows_who_is_away(past)
 }
 
 proof fn order_of_ids_is_ignored(members: [Entry], ids: [Text], listed: [Text]) {
@@ -169,13 +204,68 @@ pub proof fn has_one_true_step(one: Stage, other: Stage, earlier: [Stage], place
   require is_true_step(one, earlier, places), is_true_step(other, earlier, places)
   require one.step.withdrawn == other.step.withdrawn,
     one.step.late == other.step.late,
+    one.step.reinstated == other.step.reinstated,
     one.step.places == other.step.places
   require one.arrivals == other.arrivals
   claim one == other
 
-  start = one.lines_up(parties_after(earlier))
+  start = one.lines_up(parties_after(earlier), ranking_in(earlier))
   prove every index, round in one.step.rounds { round == other.step.rounds[index] } by {
     offer = seating.offer_in(after_rounds(start, one.places, index), one.places, index)
     seating.has_one_record(offer, round, other.step.rounds[index])
+  }
+}
+
+pub proof fn winners_keep_their_pool(stage: Stage, earlier: [Stage], places: Places, at: Int) {
+  spec before = parties_after(earlier)
+
+  require is_true_step(stage, earlier, places), 0 <= at < before.size, before[at].holds_places()
+
+  claim stage.lines_up(before, ranking_in(earlier))[at].won_in == before[at].won_in
+
+  prove is_allowed(stage, earlier, places)
+  if stage.step.reinstated is some(ids) {
+    returning_moves_no_winner(before, ranking_in(earlier), ids)
+  }
+}
+
+pub proof fn returning_moves_no_winner(before: [Party], ranked: [RankedParty], ids: [Text]) {
+  spec after = after_returning(before, ranked, ids)
+
+  require every id in ids { can_return(before, ranked, id) }
+
+  claim every at, party in before {
+    if party.holds_places() or after[at].holds_places() { after[at] == party }
+  }
+}
+
+pub proof fn returning_adds_no_winners(before: [Party], ranked: [RankedParty], ids: [Text]) {
+  spec after = after_returning(before, ranked, ids)
+
+  claim seating.places_held(after) <= seating.places_held(before)
+  claim every index: Int {
+    seating.places_won_in(after, index) <= seating.places_won_in(before, index)
+  }
+
+  seating.waiting_again_adds_no_winners(before, after)
+}
+
+pub proof fn return_in_any_order(
+  before: [Party],
+  ranked: [RankedParty],
+  ids: [Text],
+  listed: [Text],
+) {
+  require lists_in_order(listed, ids), before.size == ranked.size
+  claim after_returning(before, ranked, ids) == after_returning(before, ranked, listed)
+
+  prove every at, party in before {
+    rejoined(party, ranked[at], ids) == rejoined(party, ranked[at], listed)
+  } by {
+    filter_same(
+      ranked[at].members,
+      member => ids.has(member.id) or party.has(member.id),
+      member => listed.has(member.id) or party.has(member.id),
+    )
   }
 }

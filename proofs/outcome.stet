@@ -21,7 +21,7 @@ proof fn outcome_is_true(drawn: Lottery, told: Account, at: Int) {
   spec won_in = drawn.seating.parties[at].won_in
 
   require told.party == ids_of(past.ranking[at].members), told.pick == past.ranking[at].pick
-  require told.entered_at == past.entered_at[at]
+  require told.entered_at == past.entered_at[at], told.absences == past.absences_of(told.id)
   require account.are_true_turns(told.turns, past, drawn.places, told.id, at)
   require match told.outcome {
     :won(pool) => not past.withdrawn_at.has(told.id)
@@ -36,6 +36,7 @@ proof fn outcome_is_true(drawn: Lottery, told: Account, at: Int) {
   claim drawn.bears_out(told)
 
   ranked = drawn.seating.parties
+  history.knows_the_absences(past, told.id)
   history.knows_who_is_left(past, drawn.places)
   prove every other, party in ranked {
     party.has(told.id) == (other == at and not past.withdrawn_at.has(told.id))
