@@ -103,6 +103,8 @@ fn turns_of(
   proof starts_untold(past, places, id, at)
   for done, absence in own.absences {
     invariant from == start_of_stay(past, at, own.absences, done)
+
+    // The earlier stays have been told, and there's nothing to tell of the absences between them.
     invariant is_told_before(tally.times, past, places, id, at, from)
 
     proof finds_a_stay(past, places, id, at, own, done)
@@ -154,7 +156,6 @@ fn tell_of_stay(
 
   proof has_every_round(past, places)
   proof is_quiet_until(first_offer, past, places, at, roll, reach)
-  proof starts_a_stay(tally.times, past, places, id, at, from)
   var step = from
   while step < end {
     decreases end - step
@@ -204,7 +205,6 @@ fn tell_of_stay(
     step = max(step + 1, first_offer)
   }
 
-  proof ends_a_stay(tally.times, past, places, id, at, end)
   none
 }
 

@@ -15,7 +15,6 @@ pub fn Attendance.new(past: History, id: Str) -> Attendance {
   claim result.absences == past.absences_of(id) and result.is_of(past, id)
   claim result.until == (past.withdrawn_at.get(id) else past.steps.size)
 
-  proof history.knows_the_absences(past, id)
   prove every step in 0..past.steps.size {
     past.takes_part(id, step)
       == is_there(past.absences_of(id), past.withdrawn_at.get(id) else past.steps.size, step)
@@ -75,8 +74,6 @@ fn first_eligible_step(members: [Entry], attendance: [Attendance], pool: Pool) -
 
   var step: Size = 0
   for at, member in members {
-    invariant is_first_eligible_step(step, members[..at], attendance, pool)
-
     if not qualifies(member, pool) { step = max(step, attendance[at].first_left_at()) }
   }
 
@@ -87,7 +84,6 @@ pub fn Roll.size_at(self, past: ProofOnly<History>, step: Size) -> Int {
   proved require @holds_for(past) and step < past.steps.size
   claim result == @members.count(member => past.takes_part(member.id, step))
 
-  proof counts_those_there(@members, @attendance, past, step)
   if step < @whole_until { @members.size } else { @attendance.count(each => each.covers(step)) }
 }
 
@@ -103,7 +99,6 @@ pub fn Roll.is_eligible(
   proved require past.steps[0].rounds.get(index)?.pool == pool
   claim result == all_there_belong(@members, past, step, pool)
 
-  proof eligible_from_is_true(self, past, step, index)
   if step < @eligible_from[index] { return false }
   not @has_returns
     or every at, member in @members { qualifies(member, pool) or not @attendance[at].covers(step) }
@@ -168,18 +163,5 @@ pub proof fn eligible_from_is_true(roll: Roll, past: History, step: Int, index: 
     not is_eligible
   } else {
     is_eligible or roll.has_returns
-  }
-
-  unfold roll.holds_for(past)
-}
-
-proof fn counts_those_there(members: [Entry], attendance: [Attendance], past: History, step: Size) {
-  require attendance.size == members.size, step < past.steps.size
-  require every at, member in members { attendance[at].is_of(past, member.id) }
-  claim attendance.count(each => is_there(each.absences, each.until, step))
-    == members.count(member => past.takes_part(member.id, step))
-
-  if members.size > 0 {
-    counts_those_there(members[..members.size - 1], attendance[..members.size - 1], past, step)
   }
 }

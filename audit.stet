@@ -99,8 +99,10 @@ pub fn audit(record: Record) -> Lottery fails AuditError {
     invariant drawn.history.steps.size == max(step, 1) and drawn.has_the_inputs_of(record)
     invariant every at in 0..step { is_same_step(drawn.history.steps[at], record.steps[at]) }
 
-    // The ranks so far have been checked, and a true record never leads it astray.
+    // The ranks so far have been checked.
     invariant lists_ranks(record.ranking, drawn.history.ranking, max(step, 1) > last_batch)
+
+    // A true record never leads it astray.
     invariant if record.is_true() { drawn.has_followed(record) }
 
     if step > 0 {

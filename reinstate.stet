@@ -79,7 +79,6 @@ fn Lottery.parties_to_rejoin(self, ids: [Text]) -> Set<Size> fails ReinstateErro
 
   var rejoined = Set<Size>()
   for done, id in ids {
-    invariant every earlier in ids[..done] { @can_reinstate(earlier) }
     invariant are_parties_of(rejoined, ids[..done], @history, @seating.parties)
 
     proof knows_who_can_return(self, id)

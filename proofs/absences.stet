@@ -53,50 +53,6 @@ proof fn absences_stay_true(
   }
 
   claim has_true_absences(absences, withdrawn_at, past.steps + [step])
-
-  prove every id: Text {
-    are_true_absences(listed_for(absences, id), withdrawn_at.get(id), past.steps + [step], id)
-  } by {
-    ended = listed_for(past.absences, id)
-    prove are_true_absences(ended, past.withdrawn_at.get(id), past.steps, id)
-    if step.returning().has(id) {
-      ends_an_absence(
-        ended,
-        Absence { left_at: past.withdrawn_at[id], returned_at: now },
-        past.steps,
-        step,
-        id,
-      )
-    } else if step.withdrawn.has(id) {
-      begins_an_absence(ended, now, past.steps, step, id)
-    } else {
-      keeps_its_absences(ended, past.withdrawn_at.get(id), past.steps, step, id)
-    }
-  }
-}
-
-proof fn ends_an_absence(ended: [Absence], last: Absence, steps: [Step], step: Step, id: Text) {
-  require are_true_absences(ended, last.left_at, steps, id), last.returned_at == steps.size
-  require step.returning().has(id), not step.withdrawn.has(id)
-  claim are_true_absences(ended + [last], none, steps + [step], id)
-}
-
-proof fn begins_an_absence(ended: [Absence], now: Size, steps: [Step], step: Step, id: Text) {
-  require are_true_absences(ended, none, steps, id), now == steps.size
-  require not step.returning().has(id), step.withdrawn.has(id)
-  claim are_true_absences(ended, now, steps + [step], id)
-}
-
-proof fn keeps_its_absences(
-  ended: [Absence],
-  away_since: Size?,
-  steps: [Step],
-  step: Step,
-  id: Text,
-) {
-  require are_true_absences(ended, away_since, steps, id)
-  require not step.returning().has(id), not step.withdrawn.has(id)
-  claim are_true_absences(ended, away_since, steps + [step], id)
 }
 
 pub proof fn knows_the_absences(past: History, id: Text) {
@@ -106,8 +62,6 @@ pub proof fn knows_the_absences(past: History, id: Text) {
   }
 
   claim are_apart(past.absences_of(id), past.withdrawn_at.get(id) else past.steps.size)
-
-  prove are_true_absences(past.absences_of(id), past.withdrawn_at.get(id), past.steps, id)
 }
 
 proof fn is_away_when_absent(past: History, id: Text, end: Int) {
@@ -118,21 +72,7 @@ proof fn is_away_when_absent(past: History, id: Text, end: Int) {
       or any absence in past.absences_of(id) { absence.left_at < end <= absence.returned_at })
 
   knows_the_absences(past, id)
-  if end > 0 {
-    is_away_when_absent(past, id, end - 1)
-    who_is_away_next(past.course, end - 1, id)
-    unfold are_true_absences(past.absences_of(id), past.withdrawn_at.get(id), past.steps, id)
-    prove past.course[end - 1].step == past.steps[end - 1]
-  }
-}
-
-proof fn who_is_away_next(course: [Stage], at: Int, id: Text) {
-  require 0 <= at < course.size
-  claim withdrawn_in(course[..at + 1]).has(id)
-    == (course[at].step.withdrawn.has(id)
-      or (withdrawn_in(course[..at]).has(id) and not course[at].step.returning().has(id)))
-
-  prove course[..at + 1][..at] == course[..at]
+  if end > 0 { is_away_when_absent(past, id, end - 1) }
 }
 
 pub proof fn knows_who_is_away(past: History) {
@@ -143,7 +83,6 @@ pub proof fn knows_who_is_away(past: History) {
   prove every id: Text {
     withdrawn_in(past.course).has(id) == past.withdrawn_at.has(id)
   } by {
-    knows_the_absences(past, id)
     is_away_when_absent(past, id, past.steps.size)
   }
 }
@@ -155,7 +94,6 @@ pub proof fn takes_part_unless_absent(past: History, id: Text, step: Int) {
         step < absence.left_at or step >= absence.returned_at
       })
 
-  knows_the_absences(past, id)
   if 0 <= step < past.steps.size { is_away_when_absent(past, id, step + 1) }
 }
 

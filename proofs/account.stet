@@ -114,8 +114,6 @@ proof fn starts_untold(past: History, places: Places, id: Str, at: Int) {
 
   prove every step in 0..past.entered_at[at] {
     every index in 0..round_count(places) { not is_worth_telling(past, at, step, index) }
-  } by {
-    has_those_who_entered(past, at, step, index)
   }
 }
 
@@ -156,7 +154,6 @@ proof fn finds_a_stay(
   claim own.until <= past.steps.size
 
   history.knows_the_absences(past, id)
-  unfold history.are_true_absences(past.absences_of(id), past.withdrawn_at.get(id), past.steps, id)
   first_left_at = own.absences.first()?.left_at else own.until
   if first_left_at < past.steps.size {
     history.leaves_after_entering(past, places, id, at, first_left_at)
@@ -168,31 +165,12 @@ proof fn finds_a_stay(
 proof fn enters_waiting(past: History, at: Int) {
   require 0 <= at < past.ranking.size
   claim won_by(past, at, past.entered_at[at], 0) is none
-
-  first = past.entered_at[at]
-  has_those_who_entered(past, at, first, 0)
-  prove at >= parties_after(past.course[..first]).size
 }
 
 proof fn comes_back_waiting(past: History, id: Str, at: Int, step: Int) {
   require past.party_of.get(id) == at, past.entered_at[at] < step < past.steps.size
   require past.steps[step].returning().has(id)
   claim won_by(past, at, step, 0) is none
-
-  history.ranking_only_grows(past.course, step)
-  prove history.ranking_in(past.course[..step]).get(at) == past.ranking[at]
-  prove past.ranking[at].members.any(member => past.steps[step].returning().has(member.id))
-}
-
-proof fn starts_a_stay(turns: [Turn], past: History, places: Places, id: Str, at: Int, step: Int) {
-  require 0 <= at < past.ranking.size
-  require is_told_before(turns, past, places, id, at, step), won_by(past, at, step, 0) is none
-  claim is_told_up_to(turns, past, places, id, at, step, 0)
-}
-
-proof fn ends_a_stay(turns: [Turn], past: History, places: Places, id: Str, at: Int, step: Int) {
-  require 0 <= at < past.ranking.size, is_told_up_to(turns, past, places, id, at, step, 0)
-  claim is_told_before(turns, past, places, id, at, step) and won_by(past, at, step, 0) is none
 }
 
 proof fn passes_an_absence(
@@ -226,8 +204,6 @@ proof fn shows_true_turns(
   require is_told_before(times.all, past, places, id, at, until), sums_up(turns, times.all)
   require every step in until..past.steps.size { not past.takes_part(id, step) }
   claim are_true_turns(turns, past, places, id, at)
-
-  prove are_the_times(times.all, past, places, id, at)
 }
 
 proof fn reads_the_round(
@@ -263,9 +239,6 @@ proof fn reads_the_round(
   has_those_who_entered(past, at, step, index)
   history.members_are_those_left(so_far, places)
   history.ranking_only_grows(past.course, step + 1)
-  prove every other: Text {
-    history.withdrawn_in(so_far).has(other) == not past.takes_part(other, step)
-  }
 
   filter_same(
     past.ranking[at].members,
@@ -494,11 +467,7 @@ proof fn nobody_rejoins_a_winner(past: History, places: Places, id: Str, at: Int
 
   so_far = past.course[..step + 1]
   has_its_rounds(past, places, step)
-  prove past.offer_at(step, round_count(places)).parties == parties_after(so_far)
   history.members_are_those_left(so_far, places)
-  history.ranking_only_grows(past.course, step + 1)
-  prove not history.withdrawn_in(so_far).has(id)
-  prove parties_after(so_far)[at].holds_places()
   if step + 1 < past.steps.size {
     history.winners_keep_their_pool(past.course[step + 1], so_far, places, at)
   }

@@ -87,7 +87,6 @@ proof fn takes_a_change(drawn: Lottery, step: Step, places: Places) {
   )
 
   history.nobody_leaves(start)
-  takes_a_step(drawn, stage, start)
   nobody_is_there_twice(drawn, [])
   rounds_award_their_winners(step.rounds, start, places)
 }
@@ -211,9 +210,10 @@ proof fn earlier_parties_stay(earlier: [Party], late: [Party], places: Places, c
   if count > 0 {
     earlier_parties_stay(earlier, late, places, count - 1)
 
-    // Each round can only leave less room than there was before the batch.
     offer =
       seating.offer_in(seating.after_rounds(earlier + late, places, count - 1), places, count - 1)
+
+    // Each round can only leave less room than there was before the batch.
     seating.room_goes_to_winners(offer, Size(count - 1), offer.parties.size)
   }
 }

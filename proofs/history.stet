@@ -88,16 +88,11 @@ pub proof fn members_are_those_left(course: [Stage], places: Places) {
 
     before = parties_after(earlier)
     gone = withdrawn_in(earlier)
-    prove is_true_step(last, earlier, places)
     prove is_allowed(last, earlier, places)
-    prove ranking_in(course) == ranking_in(earlier) + last.arrivals
     if last.step.reinstated is some(ids) {
-      prove withdrawn_in(course) == gone.filter(id => not ids.has(id))
-      prove ranking_in(course) == ranking_in(earlier)
       a_return_leaves_the_rest(before, ranking_in(earlier), gone, ids, withdrawn_in(course))
     } else {
       filter_all(gone, id => not last.step.returning().has(id))
-      prove withdrawn_in(course) == gone + last.step.withdrawn
       one_more_step_leaves_them(before, ranking_in(earlier), gone, last)
     }
   }
@@ -133,8 +128,6 @@ proof fn rejoins_those_left(
 ) {
   require party.members == staying(drawn.members, gone), rest == gone.filter(id => not ids.has(id))
   claim rejoined(party, drawn, ids).members == staying(drawn.members, rest)
-
-  prove every member in drawn.members { party.has(member.id) == not gone.has(member.id) }
 
   if drawn.members.any(member => ids.has(member.id)) {
     filter_same(
@@ -223,7 +216,6 @@ pub proof fn winners_keep_their_pool(stage: Stage, earlier: [Stage], places: Pla
 
   claim stage.lines_up(before, ranking_in(earlier))[at].won_in == before[at].won_in
 
-  prove is_allowed(stage, earlier, places)
   if stage.step.reinstated is some(ids) {
     returning_moves_no_winner(before, ranking_in(earlier), ids)
   }
@@ -246,8 +238,6 @@ pub proof fn returning_adds_no_winners(before: [Party], ranked: [RankedParty], i
   claim every index: Int {
     seating.places_won_in(after, index) <= seating.places_won_in(before, index)
   }
-
-  seating.waiting_again_adds_no_winners(before, after)
 }
 
 pub proof fn return_in_any_order(

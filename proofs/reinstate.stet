@@ -11,10 +11,6 @@ proof fn knows_who_can_return(drawn: Lottery, id: Text) {
       and not drawn.seating.parties[at].holds_places())
 
   history.knows_who_is_left(past, drawn.places)
-  unfold history.can_return(drawn.seating.parties, past.ranking, id)
-  if past.party_of.get(id) is some(at) {
-    prove drawn.seating.parties[at].has(id) == not past.withdrawn_at.has(id)
-  }
 }
 
 // These are the indexes of the entries' parties, none of which holds a place.
@@ -59,13 +55,6 @@ proof fn rejoins_its_party(
       member => returning.has(member.id) or not past.withdrawn_at.has(member.id)
     ),
   }
-
-  prove drawn.any(member => ids.has(member.id))
-  filter_same(
-    drawn,
-    member => ids.has(member.id) or before[at].has(member.id),
-    member => returning.has(member.id) or not past.withdrawn_at.has(member.id),
-  )
 }
 
 proof fn takes_a_reinstatement(drawn: Lottery, ids: [Text], step: Step) {
@@ -92,13 +81,11 @@ proof fn takes_a_reinstatement(drawn: Lottery, ids: [Text], step: Step) {
   }
 
   prove step.returning().has(ids[0])
-  prove history.is_allowed(stage, drawn.history.course, drawn.places)
 
   // From here it's like any other step.
   takes_a_step(drawn, stage, start)
 
   course = drawn.history.course + [stage]
-  prove ranking_in(course) == drawn.history.ranking
   course_has_each_id_once(course, drawn.places, everyone_in(drawn.history.course, drawn.entries))
   promoting_hides_no_repeat(start, after)
   rounds_award_their_winners(step.rounds, start, drawn.seating.places)
@@ -145,9 +132,6 @@ proof fn only_they_return(drawn: Lottery, after: [Party], ids: [Text]) {
   } by {
     knows_who_can_return(drawn, id)
     goes_to_its_own_party(before, after, drawn.history, ids, id)
-    if drawn.history.party_of.get(id) is some(at) {
-      prove after[at].has(id) == (before[at].has(id) or ids.has(id))
-    }
   }
 }
 

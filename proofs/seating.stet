@@ -149,14 +149,3 @@ pub proof fn leaving_adds_no_winners(before: [Party], ids: [Text]) {
     places_won_in(after_leaving(before, ids), index) <= places_won_in(before, index)
   }
 }
-
-pub proof fn waiting_again_adds_no_winners(before: [Party], after: [Party]) {
-  require after.size == before.size,
-    every at, party in after { party == before[at] or party.won_in is none }
-  claim places_held(after) <= places_held(before)
-  claim every index: Int { places_won_in(after, index) <= places_won_in(before, index) }
-
-  if before.size > 0 {
-    waiting_again_adds_no_winners(before[..before.size - 1], after[..before.size - 1])
-  }
-}
