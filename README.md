@@ -1,5 +1,5 @@
 # lottery
-A Stet package that draws winners for limited places from weighted entries, with reserved categories, linked parties and a waiting order. Withdrawals bring promotions, people can enter late, and the places can change. Every entry gets an account of its outcome, and anyone can audit the published record. You supply the random numbers, and the package reaches nothing outside itself.
+A Stet package that draws winners for limited places from weighted entries, with reserved categories, linked parties and a waiting order. Withdrawals bring promotions, people can come back or enter late, and the places can change. Every entry gets an account of its outcome, and anyone can audit the published record. You supply the random numbers, and the package reaches nothing outside itself.
 
 ## Using it
 Add it to your project with `stet add PATH_TO_THIS_FOLDER community/lottery`.
@@ -25,6 +25,10 @@ fn main() {
 
   promoted = camp.withdraw(["ann"])
   Console.print("promoted {promoted}, winners {camp.winners()}, waiting {camp.waiting()}")
+
+  // That was a mistake. She comes back waiting, at her own rank, and wins only if a place is free.
+  won = camp.reinstate(["ann"])
+  Console.print("won {won}, waiting {camp.waiting()}")
 
   // Publish a late batch first, and only then draw fresh numbers for it.
   late = [Entry { id: "fay", categories: ["local"] }, Entry { id: "gus" }]
@@ -58,7 +62,7 @@ After it has entered, all the times that a party was passed over for the same pl
 
 That turn's `step` is the first of those withdrawals, and its `repeated` has the `last_step` and the number of `times`. A single time has no `repeated`, and `last_step()` and `times()` read either kind. The turns are in the order of their first times.
 
-Withdrawals, late batches and changes of places are steps, which are numbered in one sequence. A late entry's account begins with the step in which it entered. That step is told in full, as the draw is for others, and its pick is from its own batch:
+Withdrawals, late batches, changes of places and reinstatements are steps, which are numbered in one sequence. A late entry's account begins with the step in which it entered. That step is told in full, as the draw is for others, and its pick is from its own batch:
 
     zed entered late, in step 1, and was ranked 4, in a party with zoe.
     It held ticket 0 of the 1 left, and the number 7 picked ticket 0.
@@ -67,18 +71,28 @@ Withdrawals, late batches and changes of places are steps, which are numbered in
     After step 4 (places changed), for open places: won.
     It has an open place.
 
-As data, that's the account's `entered_at`, which is 0 for the draw, and each turn's `occasion`: `:draw_or_withdrawal`, `:entering`, `:late_entries` or `:places_changed`. A repeated turn has the occasion of its first time, and its `repeated` says whether its times `are_all_withdrawals`.
+As data, that's the account's `entered_at`, which is 0 for the draw, and each turn's `occasion`: `:draw_or_withdrawal`, `:entering`, `:late_entries`, `:places_changed` or `:reinstatement`. A repeated turn has the occasion of its first time, and its `repeated` says whether its times `are_all_withdrawals`.
+
+An entry that came back is told nothing of the rounds that it missed. Each absence that has ended has a line, just before the first turn that begins at or after the return, or else before the last line:
+
+    At the draw, for open places: won.
+    It left in withdrawal 1, and came back in step 2.
+    After step 2 (reinstatement), for open places: won.
+    It has an open place.
+
+As data, that's the account's `absences`, each an `Absence { left_at, returned_at }`.
 
 | Call | What it does |
 |-|-|
 | `draw(places, entries, numbers)` | Holds the draw and returns a `Lottery`, or fails with a `DrawError`. |
 | `winners()`, `waiting()`, `free_places()` | The winners' ids and the waiting parties, in rank order, and how many places are empty. |
 | `withdraw(ids)` | Withdraws those entries at once and returns the ids that were promoted, or fails with a `WithdrawError`. |
+| `reinstate(ids)` | Puts those withdrawn entries back in their parties to wait and returns the ids that won places, or fails with a `ReinstateError`. |
 | `add_late_entries(entries, numbers)` | Ranks a batch below everyone earlier and returns the ids that won places, or fails with a `DrawError`. |
 | `change_places(places)` | Sets a new total and new numbers for the reserves, and returns the ids that were promoted, or fails with a `PlacesError`. |
 | `places_to_close()` | How many more winners there are than the total, after a cut. |
 | `account_of(id)`, `accounts()` | Explain one entry's outcome, or everyone's. |
-| `ranked()`, `steps()` | The ranking, and the draw and each later step, with what was supplied for it (`withdrawn`, `late` or `places`) and the places that were given out. |
+| `ranked()`, `steps()` | The ranking, and the draw and each later step, with what was supplied for it (`withdrawn`, `late`, `places` or `reinstated`) and the places that were given out. |
 | `record()` | The inputs and results as plain data, which can be written as JSON. Its `places`, `entries` and `numbers` are the draw's own. |
 | `audit(record)` | Holds the recorded lottery again and returns it, or fails with an `AuditError` at the first difference. |
 
@@ -97,13 +111,14 @@ If any links aren't returned, it fails with `:unreturned_links(links)`. That has
 5. **Withdrawals.** Those named leave, and the rest of their parties keep their places or their rank. Then the rounds are held again for the free places, with the same ranking. No place is saved up for a large party, so if several people leave together, name them in one call.
 6. **Late entries.** A batch's parties are formed and ranked among themselves by steps 1 to 3, with fresh numbers, and take the next ranks. Then the rounds are held again, and from then on they're like any other party. A batch is refused for a draw's reasons. An id that was ever entered is a repeated id, even if it has withdrawn, and a link to one is refused with `:link_to_earlier_entry`. An empty batch isn't a step.
 7. **Changing the places.** The new reserves have to fit in the new total, and be for the same categories in the same order. Then the rounds are held again, so added places are offered at once. No winner is moved. A cut closes empty places at once and held ones as they come free, so no round has room until there are fewer winners than the total, nor a reserve's until it holds fewer than its number. A later change replaces an earlier one, and giving the numbers that were last set isn't a step.
+8. **Reinstating.** Those named go back into their own parties, at those parties' ranks, and wait, even if they once had places. Then the rounds are held again. A call is refused if it names someone who never entered or isn't withdrawn. It's also refused, with `:party_has_places`, if others in an entry's party hold places, since one of them waiting would split the party. Naming nobody isn't a step.
 
 An audit shows that the results follow from the record's own inputs, at the draw and at each step. It can't show that those are genuine. So publish the places and entries first, and then take the numbers from a source that nobody controls, as ids and weights that are chosen after the numbers are known can steer the draw. Likewise, publish each late batch before its numbers are drawn. A record shows everyone's categories and links, so use ids that don't identify people.
 
 An audit checks that a late batch's links were returned, but not the draw's, since records with one-sided links have been published. In a recorded draw, a link from one side binds both, and the lottery that's loaded from it can take any step.
 
 ## What's proved
-The seven steps above are written out a second time, as definitions that call none of the code. Every `Lottery` is proved to have exactly the ranking, the steps and the winners that they give, after the draw and after any mix of later steps. The claims are in lottery.stet, changes.stet and audit.stet, and their terms begin in rules.stet.
+The eight steps above are written out a second time, as definitions that call none of the code. Every `Lottery` is proved to have exactly the ranking, the steps and the winners that they give, after the draw and after any mix of later steps. The claims are in lottery.stet, changes.stet, reinstate.stet and audit.stet, and their terms begin in rules.stet.
 
 **The draw**
 - It's refused exactly if an id or a reserve is repeated, a link or a category is unknown, a link isn't returned, the reserves exceed the total, or the numbers are out of range, can't reach every ticket or run out. They never run out if there's one for each entry that's at most `below` minus the sum of the weights.
@@ -115,12 +130,12 @@ The seven steps above are written out a second time, as definitions that call no
 **The places**
 - No round takes the winners above the numbers that were last set, in all or in its reserve, so only a cut can leave more winners than places. `free_places()` is how far the winners are below the total, and `places_to_close()` how far above it, and neither is ever negative.
 - A reserve's round only seats people in its category. That doesn't promise a category all its places, since any that its round leaves unfilled can go to others.
-- Everyone who entered and hasn't withdrawn is in `winners()` or `waiting()`, and never both. Nobody else is in either, and both are in rank order. Two linked entries that haven't withdrawn both win, or neither does.
+- Everyone who entered and isn't withdrawn is in `winners()` or `waiting()`, and never both. Nobody else is in either, and both are in rank order. Two linked entries that aren't withdrawn both win, or neither does.
 - The reserves' rounds come in the order listed, and before the open one. The open round never gives away a place that a party it leaves waiting could have had from a reserve.
 - A round seats a waiting party exactly if it's eligible and fits in the room that those above it left, and `steps()` records just that. If a party is seated from below one that's left waiting, the higher one is larger or isn't eligible for those places. No place stays empty while a waiting party would fit in the empty ones.
 
 **Withdrawals**
-- One is refused exactly if it names someone who never entered or has already withdrawn, and then it changes nothing.
+- One is refused exactly if it names someone who never entered or is already withdrawn, and then it changes nothing.
 - It removes those it names, and every other winner keeps their place. `waiting()` is then what it was before, in the same order, less those who left and those who were promoted.
 - The list that it returns has each new winner once, and nobody else.
 
@@ -135,17 +150,24 @@ The seven steps above are written out a second time, as definitions that call no
 - Every winner keeps their place, in the same pool. `waiting()` is what it was before, in the same order, less those who were promoted.
 - The list that it returns has each new winner once, and nobody else.
 
+**Reinstating**
+- A call is refused exactly if it names someone who never entered, who isn't withdrawn, or whose party holds places. A refused or empty call changes nothing.
+- Those it names come back, and nobody else. They're waiting in their own parties as the step's rounds begin.
+- Every winner keeps their place, in the same pool, and no party's rank changes.
+- The list that it returns has each new winner once, and nobody else.
+
 **Accounts**
 - Every entry has one, and no other id does. It has the entry's own party, rank and pick, and the step in which it entered.
-- It says "won" exactly for those in `winners()`, with the pool that they won in, and "waiting" exactly for those in `waiting()`, with their position there. For the rest it names the step in which they withdrew.
-- It tells what was decided in each round that the party waited for in the step in which it entered, and in each later one in which places that it was eligible for reached it, until the entry withdrew. Each of those times is counted exactly once, and no other is. Each turn has the right occasion.
+- It says "won" exactly for those in `winners()`, with the pool that they won in, and "waiting" exactly for those in `waiting()`, with their position there. For the rest it names the step in which they last withdrew.
+- Its absences are exactly the times that the entry left and came back, in order.
+- It tells what was decided in each round that the party waited for in the step in which it entered, and in each later one in which places that it was eligible for reached it, apart from those that were held while the entry was withdrawn. Each of those times is counted exactly once, and no other is. Each turn has the right occasion.
 - After the step in which it entered, the times with the same places, need and room share one turn, which has the first, the last, how many there were and whether all were withdrawals. The turns are in the order of their first times.
 
 **Audits**
 - A record passes exactly if its ranking, steps, winners and waiting order are those that the rules give for what it says was supplied, and none of its steps would have been refused. The draw's own links needn't have been returned. So two records with the same inputs at every step can't both pass with different results.
 - What `record()` returns always passes, and the lottery that's loaded from it has the same inputs, ranking, steps, places and seats.
 
-No call has an index out of range or a sum that overflows, and `draw`, `withdraw`, `add_late_entries`, `change_places` and `audit` always end.
+No call has an index out of range or a sum that overflows, and `draw`, `withdraw`, `add_late_entries`, `change_places`, `reinstate` and `audit` always end.
 
 ### Where the proofs stop
 - The odds are only fair if the numbers are drawn evenly, after the entries or the batch close. Nothing here can check that, or that a record's inputs and steps are genuine.
@@ -157,14 +179,14 @@ No rule depends on a check at run time.
 
 ## What's only tested
 - Which reason a refused draw, step or audit gives, and the id, rank or step that it names, apart from the list of unreturned links.
-- The wording of accounts and errors, and that no id or category can forge a part of it.
+- The wording of accounts and errors, where an absence's line stands, and that no id or category can forge a part of it.
 - That a record reads back from its JSON, and that one which was published earlier still passes.
 - That the order of an entry's own links and categories makes no difference.
 
-Random lotteries, with all three kinds of step, are also compared at every step with a slow model that uses paper tickets (tests/model.tests), which would catch a slip that the code and its definitions shared.
+Random lotteries, with all four kinds of step, are also compared at every step with a slow model that uses paper tickets (tests/model.tests), which would catch a slip that the code and its definitions shared.
 
 ## Speed
-With 100,000 entries, bench/main.stet took 0.1 s to draw, 0.1 s for 5,000 withdrawals, 0.1 s for the accounts and 0.2 s to audit. With a million it took 1.5 s to draw, and 1.7 GB in all. 100,000 entries, followed by 1,000 late ones and 1,000 changes of places, took 0.4 s with their accounts and an audit (test/late_time.stet). Three things grow faster than the input:
+With 100,000 entries, bench/main.stet took 0.1 s to draw, 0.1 s for 5,000 withdrawals, 0.1 s for the accounts and 0.2 s to audit. With a million it took 1.5 s to draw, and 1.7 GB in all. 100,000 entries, followed by 1,000 late ones and 1,000 changes of places, took 0.4 s with their accounts and an audit (test/late_time.stet), and with 1,000 who withdrew and came back instead, 0.3 s (test/reinstate_time.stet). Three things grow faster than the input:
 - **Accounts of parties that are passed over again and again.** The accounts stay short, but each time has to be counted for each member. If everyone is in a pair and one place is left over, every withdrawal passes over everyone who's waiting. With 40,000 such entries and 2,000 withdrawals, `accounts()` took 1.3 s, and the whole program 36 MB (test/accounts_size.stet).
 - **Steps, when there are very many places.** Each that has a place to offer goes down the ranking past the winners, and an audit repeats them all. With 500,000 places, 10,000 withdrawals took 10 s.
 - **Parties of many thousands.** Each account lists its whole party, and each member who withdraws is looked for among the rest.
