@@ -2,7 +2,7 @@
 
 part of history
 
-spec fn listed_for(absences: Map<Text, List<Absence>>, id: Text) -> [Absence] {
+pub spec fn listed_for(absences: Map<Text, List<Absence>>, id: Text) -> [Absence] {
   if absences.get(id) is some(ended) { ended } else { [] }
 }
 
@@ -56,12 +56,12 @@ proof fn absences_stay_true(
 }
 
 pub proof fn knows_the_absences(past: History, id: Text) {
-  claim are_true_absences(past.absences_of(id), past.withdrawn_at.get(id), past.steps, id)
+  claim are_true_absences(listed_for(past.absences, id), past.withdrawn_at.get(id), past.steps, id)
   claim if past.withdrawn_at.get(id) is some(at) {
     at < past.steps.size and past.steps[at].withdrawn.has(id)
   }
 
-  claim are_apart(past.absences_of(id), past.withdrawn_at.get(id) else past.steps.size)
+  claim are_apart(listed_for(past.absences, id), past.withdrawn_at.get(id) else past.steps.size)
 }
 
 proof fn is_away_when_absent(past: History, id: Text, end: Int) {
@@ -69,7 +69,9 @@ proof fn is_away_when_absent(past: History, id: Text, end: Int) {
   decreases end
   claim withdrawn_in(past.course[..end]).has(id)
     == ((past.withdrawn_at.get(id) is some(left_at) and left_at < end)
-      or any absence in past.absences_of(id) { absence.left_at < end <= absence.returned_at })
+      or any absence in listed_for(past.absences, id) {
+        absence.left_at < end <= absence.returned_at
+      })
 
   knows_the_absences(past, id)
   if end > 0 { is_away_when_absent(past, id, end - 1) }
@@ -90,7 +92,7 @@ pub proof fn knows_who_is_away(past: History) {
 pub proof fn takes_part_unless_absent(past: History, id: Text, step: Int) {
   claim past.takes_part(id, step)
     == (0 <= step < (past.withdrawn_at.get(id) else past.steps.size)
-      and every absence in past.absences_of(id) {
+      and every absence in listed_for(past.absences, id) {
         step < absence.left_at or step >= absence.returned_at
       })
 

@@ -112,15 +112,36 @@ proof fn rounds_award_their_winners(rounds: [Round], before: [Party], places: Pl
     rounds_award_their_winners(rounds[..index], before, places)
     prove has_each_id_once(between)
     round_awards_its_winners(seating.offer_in(between, places, index), Size(index), last)
-    prove seating.only_promotes(between, after)
-    prove every id: Text {
-      if is_winner(before, id) { is_winner(between, id) }
-    }
 
-    prove every id: Text {
-      if is_winner(between, id) { is_winner(after, id) }
-    }
+    // Without this lemma, an importer's search can reach its limit.
+    new_winners_add_up(rounds[..index], last, before, between, after)
   }
+}
+
+proof fn new_winners_add_up(
+  earlier: [Round],
+  last: Round,
+  before: [Party],
+  between: [Party],
+  after: [Party],
+) {
+  spec first = earlier.flat_map(round => awarded_in(round))
+  spec second = awarded_in(last)
+
+  require seating.only_promotes(before, between), lists_new_winners(first, before, between)
+  require seating.only_promotes(between, after), lists_new_winners(second, between, after)
+
+  claim lists_new_winners(first + second, before, after)
+
+  prove every id: Text {
+    if is_winner(before, id) { is_winner(between, id) }
+  }
+
+  prove every id: Text {
+    if is_winner(between, id) { is_winner(after, id) }
+  }
+
+  prove every id in first { not second.has(id) }
 }
 
 proof fn promotes_the_new_winners(
