@@ -110,7 +110,6 @@ proof fn rounds_award_their_winners(rounds: [Round], before: [Party], places: Pl
     between = seating.after_rounds(before, places, index)
     after = seating.after_rounds(before, places, rounds.size)
     rounds_award_their_winners(rounds[..index], before, places)
-    prove has_each_id_once(between)
     round_awards_its_winners(seating.offer_in(between, places, index), Size(index), last)
 
     // Without this lemma, an importer's search can reach its limit.
@@ -132,14 +131,6 @@ proof fn new_winners_add_up(
   require seating.only_promotes(between, after), lists_new_winners(second, between, after)
 
   claim lists_new_winners(first + second, before, after)
-
-  prove every id: Text {
-    if is_winner(before, id) { is_winner(between, id) }
-  }
-
-  prove every id: Text {
-    if is_winner(between, id) { is_winner(after, id) }
-  }
 
   prove every id in first { not second.has(id) }
 }
