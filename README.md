@@ -121,18 +121,19 @@ An audit checks that a late batch's links were returned, but not the draw's, sin
 The eight steps above are written out a second time, as definitions that call none of the code. Every `Lottery` is proved to have exactly the ranking, the steps and the winners that they give, after the draw and after any mix of later steps. The claims are in lottery.stet, changes.stet, reinstate.stet and audit.stet, and their terms begin in rules.stet.
 
 **The draw**
-- It's refused exactly if an id or a reserve is repeated, a link or a category is unknown, a link isn't returned, the reserves exceed the total, or the numbers are out of range, can't reach every ticket or run out. They never run out if there's one for each entry that's at most `below` minus the sum of the weights.
+- It's refused exactly if an id or a reserve is repeated, a link or a category is unknown, a link isn't returned, the reserves exceed the total, or the numbers are out of range, can't reach every ticket or run out. They never run out if you supply as many low numbers as entries, where low means at most `below` minus the sum of the weights.
 - If a link isn't returned, and nothing else is wrong with the entries or the reserves, the refusal lists exactly the unreturned links, once each and in order, whatever the numbers are.
-- Two entries are in one party exactly if a chain of links joins them. In a new draw, nobody is in a party with others unless they named one of them. If that one withdraws, the rest still stay together.
-- Each rank and pick is the one that the numbers and the parties' lowest weights give. Of all the numbers that could come next, those that pick a party are exactly in proportion to its tickets.
+- Two entries are in one party exactly if a chain of links joins them. `draw` puts nobody in a party with others unless they named one of them. A party stays together when a member withdraws, even the one who joined the rest.
+- Each rank and pick is the one that the numbers and the parties' lowest weights give. If the next number is drawn evenly, each party's chance of being picked by it is exactly in proportion to its tickets.
 - The same entries in any order give the same lottery.
 
 **The places**
 - No round takes the winners above the numbers that were last set, in all or in its reserve, so only a cut can leave more winners than places. `free_places()` is how far the winners are below the total, and `places_to_close()` how far above it, and neither is ever negative.
 - A reserve's round only seats people in its category. That doesn't promise a category all its places, since any that its round leaves unfilled can go to others.
 - Everyone who entered and isn't withdrawn is in `winners()` or `waiting()`, and never both. Nobody else is in either, and both are in rank order. Two linked entries that aren't withdrawn both win, or neither does.
-- The reserves' rounds come in the order listed, and before the open one. The open round never gives away a place that a party it leaves waiting could have had from a reserve.
-- A round seats a waiting party exactly if it's eligible and fits in the room that those above it left, and `steps()` records just that. If a party is seated from below one that's left waiting, the higher one is larger or isn't eligible for those places. No place stays empty while a waiting party would fit in the empty ones.
+- The reserves' rounds come in the order listed, and before the open one. The open round only gives away a reserve's free places if no waiting party in that category fits in them.
+- A round seats a waiting party exactly if it's eligible and fits in the room that those above it left, and `steps()` records just that. So a round only passes over a party for a lower one if the higher one is larger or isn't eligible. Someone who comes back can still wait while a lower party keeps a place that it won earlier.
+- No place stays empty while a waiting party would fit in the empty ones.
 
 **Withdrawals**
 - One is refused exactly if it names someone who never entered or is already withdrawn, and then it changes nothing.
@@ -147,25 +148,27 @@ The eight steps above are written out a second time, as definitions that call no
 
 **Changing the places**
 - A change is refused exactly if the reserves exceed the total, or aren't the draw's categories in the same order. Then it changes nothing, and nor does giving the numbers that were last set.
-- Every winner keeps their place, in the same pool. `waiting()` is what it was before, in the same order, less those who were promoted.
+- Every winner keeps their place, in the same reserve or among the open places. `waiting()` is what it was before, in the same order, less those who were promoted.
 - The list that it returns has each new winner once, and nobody else.
 
 **Reinstating**
 - A call is refused exactly if it names someone who never entered, who isn't withdrawn, or whose party holds places. A refused or empty call changes nothing.
 - Those it names come back, and nobody else. They're waiting in their own parties as the step's rounds begin.
-- Every winner keeps their place, in the same pool, and no party's rank changes.
+- Every winner keeps their place, in the same reserve or among the open places. No party's rank changes.
 - The list that it returns has each new winner once, and nobody else.
 
 **Accounts**
 - Every entry has one, and no other id does. It has the entry's own party, rank and pick, and the step in which it entered.
-- It says "won" exactly for those in `winners()`, with the pool that they won in, and "waiting" exactly for those in `waiting()`, with their position there. For the rest it names the step in which they last withdrew.
+- It says "won" exactly for those in `winners()`, with the kind of place that they hold, and "waiting" exactly for those in `waiting()`, with their position there. For the rest it names the step in which they last withdrew.
 - Its absences are exactly the times that the entry left and came back, in order.
-- It tells what was decided in each round that the party waited for in the step in which it entered, and in each later one in which places that it was eligible for reached it, apart from those that were held while the entry was withdrawn. Each of those times is counted exactly once, and no other is. Each turn has the right occasion.
-- After the step in which it entered, the times with the same places, need and room share one turn, which has the first, the last, how many there were and whether all were withdrawals. The turns are in the order of their first times.
+- For the step in which the party entered, it tells what each round decided, until the party won. After that, it tells of each round that came to the waiting party with places left that it was eligible for. It leaves out the rounds that were held while the entry was withdrawn.
+- Each of those rounds is counted exactly once, and no other is. Each turn names the right kind of step.
+- The later times that the party was passed over for the same places, with the same need and room, share one turn. That has the first, the last, how many there were and whether all were withdrawals. The turns are in the order of their first times.
 
 **Audits**
-- A record passes exactly if its ranking, steps, winners and waiting order are those that the rules give for what it says was supplied, and none of its steps would have been refused. The draw's own links needn't have been returned. So two records with the same inputs at every step can't both pass with different results.
-- What `record()` returns always passes, and the lottery that's loaded from it has the same inputs, ranking, steps, places and seats.
+- A record passes exactly if its ranking, steps, winners and waiting order are those that the rules give for what it says was supplied, and none of its steps would have been refused. So two records with the same inputs at every step can't both pass with different results.
+- The draw's own links needn't have been returned. So a pass doesn't show that `draw` would have accepted the entries, or that nobody was tied to a stranger by a one-sided link.
+- What `record()` returns always passes, and the lottery that's loaded from it has the same inputs, ranking, steps and places, with each winner in the same kind of place.
 
 No call has an index out of range or a sum that overflows, and `draw`, `withdraw`, `add_late_entries`, `change_places`, `reinstate` and `audit` always end.
 
