@@ -1,0 +1,54 @@
+// What an organizer does when the random numbers run out.
+
+import lottery { Entry, Lottery, Places, RandomNumbers }
+import ./helpers { draw_in_id_order, singles }
+
+const advice =
+  "the random numbers ran out before every party was ranked: keep them, and add more at the end"
+
+const a_and_b: List<Entry> = [Entry { id: "a", weight: 49 }, Entry { id: "b", weight: 51 }]
+
+fn below_100(take values: List<Int>) -> RandomNumbers { RandomNumbers { values, below: 100 } }
+
+fn draw_one_of_two(take values: List<Int>) -> Lottery {
+  lottery.draw(Places { total: 1 }, a_and_b, below_100(values))
+}
+
+test "a draw whose numbers run out says to add more, and goes on from them" {
+  expect draw_one_of_two([0, 51]) fails :too_few_numbers
+  _ = draw_one_of_two([0, 51]) catch reason { expect "{reason}" == advice }
+
+  drawn = draw_one_of_two([0, 51, 7])
+  b = drawn.account_of("b") else panic("b was entered")
+  expect drawn.winners() == ["a"]
+  expect b.rank == 2 and b.pick.number == 7 and b.pick.ticket == 7
+  expect draw_one_of_two([0, 51, 7, 99, 3]).accounts() == drawn.accounts()
+}
+
+test "adding a number after each refusal keeps the odds" {
+  var wins = Map<Text, Int>()
+  for first in 0..100 {
+    for second in 0..100 {
+      drawn = draw_one_of_two([first, second]) catch :too_few_numbers {
+        draw_one_of_two([first, second, 0])
+      }
+
+      wins.increment(drawn.winners()[0])
+    }
+  }
+
+  expect wins["a"] == 4900 and wins["b"] == 5100
+}
+
+test "a late batch whose numbers run out says to add more, and changes nothing" {
+  var drawn = draw_in_id_order(Places { total: 2 }, singles("z"))
+  before = drawn.record()
+  expect drawn.add_late_entries(a_and_b, below_100([0, 51])) fails :too_few_numbers
+  _ = drawn.add_late_entries(a_and_b, below_100([0, 51])) catch reason {
+    expect "{reason}" == advice
+  }
+
+  expect drawn.record() == before
+  expect drawn.add_late_entries(a_and_b, below_100([0, 51, 7])) == ["a"]
+  expect drawn.steps().size == 2 and drawn.account_of("a")?.entered_at == 1
+}
