@@ -127,6 +127,11 @@ pub proof fn low_numbers_are_enough(weights: [Int], numbers: RandomNumbers) {
   low_numbers_are_used(weights, numbers, numbers.values.size)
 }
 
+// `numbers` are those that were kept, with any more added at the end.
+pub spec fn goes_on_from(numbers: RandomNumbers, kept: RandomNumbers) -> Bool {
+  numbers.below == kept.below and kept.values.is_prefix_of(numbers.values)
+}
+
 // These are steps 2 and 3 of README.md, with a plain list of how many tickets each party has left.
 // They call none of the code above.
 

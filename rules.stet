@@ -230,3 +230,40 @@ pub proof fn submission_order_is_ignored(
 
   parties.has_one_id_order(a, b)
 }
+
+// Adding numbers at the end never changes a pick that the earlier numbers made. `kept` may be too
+// few for a ranking, so this compares any two that go on from them, of a draw or of a late batch.
+pub proof fn more_numbers_change_no_pick(
+  entries: [Entry],
+  kept: RandomNumbers,
+  numbers: RandomNumbers,
+  ranked: [RankedParty],
+  other_numbers: RandomNumbers,
+  other: [RankedParty],
+) {
+  require ranking.goes_on_from(numbers, kept), is_the_draw(ranked, entries, numbers)
+  require ranking.goes_on_from(other_numbers, kept), is_the_draw(other, entries, other_numbers)
+  claim every at, party in ranked {
+    if party.pick.number_index < kept.values.size { other.get(at) == party }
+  }
+
+  prove every way: Drawing {
+    every other_way: Drawing {
+      if way.gives(ranked, entries, numbers) and other_way.gives(other, entries, other_numbers) {
+        every at, party in ranked {
+          if party.pick.number_index < kept.values.size { other.get(at) == party }
+        }
+      }
+    }
+  } by {
+    parties.has_one_lineup(way.lineup, other_way.lineup, entries)
+    ranking.keeps_its_picks(
+      weights_of(way.lineup),
+      kept,
+      numbers,
+      way.drawn,
+      other_numbers,
+      other_way.drawn,
+    )
+  }
+}

@@ -142,3 +142,55 @@ proof fn was_picked(weights: [Int], numbers: RandomNumbers, count: Int, party: I
     was_picked(weights, numbers, count - 1, party)
   }
 }
+
+pub proof fn keeps_its_picks(
+  weights: [Int],
+  kept: RandomNumbers,
+  numbers: RandomNumbers,
+  ranking: [Drawn],
+  other_numbers: RandomNumbers,
+  other: [Drawn],
+) {
+  require goes_on_from(numbers, kept), is_the_ranking(ranking, weights, numbers)
+  require goes_on_from(other_numbers, kept), is_the_ranking(other, weights, other_numbers)
+  claim every at, drawn in ranking {
+    if drawn.pick.number_index < kept.values.size { other.get(at) == drawn }
+  }
+
+  prove every count in 0..=kept.values.size {
+    tickets_after(weights, numbers, count) == tickets_after(weights, other_numbers, count)
+      and numbers_used(weights, numbers, count) == numbers_used(weights, other_numbers, count)
+  } by {
+    ignores_later_numbers(weights, kept, numbers, count)
+    ignores_later_numbers(weights, kept, other_numbers, count)
+  }
+
+  are_used_in_order(weights, numbers, kept.values.size, numbers.values.size)
+  are_used_in_order(weights, other_numbers, kept.values.size, other_numbers.values.size)
+}
+
+proof fn ignores_later_numbers(
+  weights: [Int],
+  kept: RandomNumbers,
+  numbers: RandomNumbers,
+  count: Int,
+) {
+  require goes_on_from(numbers, kept), 0 <= count <= kept.values.size
+  decreases count
+  claim tickets_after(weights, numbers, count) == tickets_after(weights, kept, count)
+  claim numbers_used(weights, numbers, count) == numbers_used(weights, kept, count)
+
+  if count > 0 { ignores_later_numbers(weights, kept, numbers, count - 1) }
+}
+
+proof fn are_used_in_order(weights: [Int], numbers: RandomNumbers, from: Int, to: Int) {
+  require 0 <= from <= to <= numbers.values.size
+  decreases to
+
+  spec first = numbers_used(weights, numbers, from)
+  spec all = numbers_used(weights, numbers, to)
+
+  claim first.is_prefix_of(all) and every at in first.size..all.size { all[at] >= from }
+
+  if from < to { are_used_in_order(weights, numbers, from, to - 1) }
+}

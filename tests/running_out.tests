@@ -1,7 +1,8 @@
 // What an organizer does when the random numbers run out.
 
-import lottery { Entry, Lottery, Places, RandomNumbers }
+import lottery { DrawError, Entry, Lottery, Places, RandomNumbers }
 import ./helpers { draw_in_id_order, singles }
+import ./scenario { scenarios_from }
 
 const advice =
   "the random numbers ran out before every party was ranked: keep them, and add more at the end"
@@ -51,4 +52,43 @@ test "a late batch whose numbers run out says to add more, and changes nothing" 
   expect drawn.record() == before
   expect drawn.add_late_entries(a_and_b, below_100([0, 51, 7])) == ["a"]
   expect drawn.steps().size == 2 and drawn.account_of("a")?.entered_at == 1
+}
+
+// Supplies the numbers one at a time, for as long as the refusal asks for more.
+fn follow_the_advice(
+  numbers: RandomNumbers,
+  attempt: fn(RandomNumbers) -> Lottery fails DrawError,
+) -> Lottery {
+  for count in 0..numbers.values.size {
+    return attempt(RandomNumbers { ..numbers, values: numbers.values[..count] }) catch reason {
+      expect "{reason}" == advice
+      continue
+    }
+  }
+
+  panic("a scenario has numbers to spare")
+}
+
+fn add_to_empty(places: Places, entries: [Entry], numbers: RandomNumbers) -> Lottery {
+  var drawn = draw_in_id_order(places, [])
+  _ = drawn.add_late_entries(entries, numbers)
+  drawn
+}
+
+test "whoever follows the refusal gets the lottery that enough numbers would have given" (
+  seed: u32,
+) {
+  for given in scenarios_from(seed).first_items(5) {
+    drawn = follow_the_advice(
+      given.numbers,
+      numbers => lottery.draw(given.places, given.entries, numbers),
+    )
+    expect drawn.accounts() == lottery.draw(given.places, given.entries, given.numbers).accounts()
+
+    late = follow_the_advice(
+      given.numbers,
+      numbers => add_to_empty(given.places, given.entries, numbers),
+    )
+    expect late.accounts() == add_to_empty(given.places, given.entries, given.numbers).accounts()
+  }
 }
