@@ -17,6 +17,7 @@
 11. Late entries change no earlier entry's rank, place or waiting position.
 12. A change of places costs no winner their place.
 13. Reinstating someone costs no winner their place, and changes no party's rank.
+14. Adding numbers at the end never changes a pick that the earlier numbers made.
 
 ## Other rules
 - A reserved place that its category doesn't fill is offered to all, in the open round. It goes back to the category first whenever a place comes free.

@@ -19,6 +19,7 @@ fn main() {
   ]
 
   // One number for each entry and some spares, drawn only after the entries have closed.
+  // If they ever run out, keep them and add more at the end.
   below = 1_000_000_000_000
   values = List.filled_by(entries.size + 10, _ => Random.below(below))
   var camp = lottery.draw(places, entries, RandomNumbers { values, below })
@@ -103,6 +104,11 @@ Before you publish the entries or draw any numbers, call `draw` with no numbers:
 
 If any links aren't returned, it fails with `:unreturned_links(links)`. That has each of them once, as a `Link { from, to }`, sorted by `from` and then `to`, byte by byte. It prints as `these links aren't returned: "mal" to "ann", "mal" to "bo"`. Have each one returned or dropped, and call it again. A repeated id, an unknown link or category, or a fault in the reserves is reported first. Once it fails with `:too_few_numbers`, only the numbers are missing. `add_late_entries` checks a batch in the same way.
 
+### If the numbers run out
+A draw or a late batch then fails with `:too_few_numbers`. **Keep the numbers that you have, in their order, add more at the end, and call it again** with the same entries and the same `below`. Take the new ones from the same source. They never change a pick that the earlier ones made.
+
+Don't start again with fresh numbers, as that changes the odds. Whether a number is skipped depends on who was picked before it, so some results run out more often than others, and starting again throws those away. Take 1 place, a with weight 49, b with 51, and two numbers below 100. Of the 10,000 possible pairs, a wins 2,499, b wins 4,998 and 2,503 are refused, nearly all after picking a. So a wins 33% of the time if you start again, and its due 49% if you add numbers. An audit can't tell that numbers were thrown away.
+
 ## How the draw works
 1. **Parties.** Entries that are joined by any chain of links form a party. Every link has to be returned: if ann names bo, then bo has to name ann, or the draw is refused. A partner's own returned links still bring others into your party, though you never named them. A party has its members' lowest weight, and the categories that they all share.
 2. **Tickets.** The parties line up by their lowest id, compared byte by byte. Each holds as many tickets as its weight, and the tickets are numbered from 0.
@@ -125,6 +131,7 @@ The eight steps above are written out a second time, as definitions that call no
 - If a link isn't returned, and nothing else is wrong with the entries or the reserves, the refusal lists exactly the unreturned links, once each and in order, whatever the numbers are.
 - Two entries are in one party exactly if a chain of links joins them. `draw` puts nobody in a party with others unless they named one of them. A party stays together when a member withdraws, even the one who joined the rest.
 - Each rank and pick is the one that the numbers and the parties' lowest weights give. If the next number is drawn evenly, each party's chance of being picked by it is exactly in proportion to its tickets.
+- Adding numbers at the end never changes a rank or a pick that the earlier numbers made, even if those were too few. That goes for a late batch too.
 - The same entries in any order give the same lottery.
 
 **The places**
@@ -173,7 +180,7 @@ The eight steps above are written out a second time, as definitions that call no
 No call has an index out of range or a sum that overflows, and `draw`, `withdraw`, `add_late_entries`, `change_places`, `reinstate` and `audit` always end.
 
 ### Where the proofs stop
-- The odds are only fair if the numbers are drawn evenly, after the entries or the batch close. Nothing here can check that, or that a record's inputs and steps are genuine.
+- The odds are only fair if the numbers are drawn evenly, after the entries or the batch close, and none are thrown away. Nothing here can check that, or that a record's inputs and steps are genuine.
 - An audit can't tell whether a record is the latest, so one from before the last step passes too.
 - They're about a `Record` and an `Account` as values, and not about the JSON or the English that's made of them.
 - They say nothing of time or memory, and take the claims of Stet's own libraries as given.

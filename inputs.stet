@@ -42,6 +42,7 @@ pub type DrawError =
   | reserves_exceed_total
   | number_out_of_range(index: Size)
   | more_tickets_than_range
+  // Starting again with fresh numbers would change the odds, so these have to be kept and added to.
   | too_few_numbers
 
 DrawError is Shown {
@@ -62,7 +63,7 @@ DrawError is Shown {
       :reserves_exceed_total => "more places are reserved than there are in total"
       :number_out_of_range(index) => "the random number at index {index} is outside the given range"
       :more_tickets_than_range => "the random numbers' range is smaller than the number of tickets"
-      :too_few_numbers => "the random numbers ran out before every party was ranked"
+      :too_few_numbers => "the random numbers ran out before every party was ranked: keep them, and add more at the end"
     }
   }
 }

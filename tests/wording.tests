@@ -134,7 +134,7 @@ test draw_message {
   :reserves_exceed_total           => "more places are reserved than there are in total"
   :number_out_of_range(3)          => "the random number at index 3 is outside the given range"
   :more_tickets_than_range         => "the random numbers' range is smaller than the number of tickets"
-  :too_few_numbers                 => "the random numbers ran out before every party was ranked"
+  :too_few_numbers                 => "the random numbers ran out before every party was ranked: keep them, and add more at the end"
 }
 
 test "a refusal's message lists every unreturned link" {
