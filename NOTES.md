@@ -1,7 +1,7 @@
 # Notes
 
 ## Open questions
-- Should someone be able to come back while the rest of their party holds places? The ticket has them come back waiting, in their own party, and lets no winner lose a place, which would break rule 2. So that call is refused. It's refused even if a place is empty, since a party wins all its places in one round and from one pool. The organizer can withdraw the rest and reinstate them all together, but their places may go to others in between.
+None.
 
 ## Rules that must always hold
 1. There are never more winners than places, in all or in any reserve, counting those that are still to close. No round takes the winners above the numbers that were last set.
@@ -18,6 +18,7 @@
 12. A change of places costs no winner their place.
 13. Reinstating someone costs no winner their place, and changes no party's rank.
 14. Adding numbers at the end never changes a pick that the earlier numbers made.
+15. Nobody can come back while others in their party hold places, even if a place is empty, since a party wins all its places in one round and from one pool.
 
 ## Other rules
 - A reserved place that its category doesn't fill is offered to all, in the open round. It goes back to the category first whenever a place comes free.
@@ -47,6 +48,6 @@
 - What a late entry is told on entering is never counted in a repeated turn.
 - A record's ranking has the late parties too. An audit checks their ranks at the step in which they entered.
 - Someone who comes back can move those below them down the waiting order, and can make their own party too large for a place, or ineligible for a reserve.
-- Once all of a winning party have withdrawn, any of them can come back, and the party waits again.
+- Once all of a winning party have withdrawn, any of them can come back, and the party waits again. Their places may have gone to others in between.
 - A refused reinstatement reports the first id in the call that can't come back.
 - A repeated turn counts its times on both sides of an absence, so that absence's line comes after it. Each win has its own turn.

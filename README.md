@@ -117,7 +117,7 @@ Don't start again with fresh numbers, as that changes the odds. Whether a number
 5. **Withdrawals.** Those named leave, and the rest of their parties keep their places or their rank. Then the rounds are held again for the free places, with the same ranking. No place is saved up for a large party, so if several people leave together, name them in one call.
 6. **Late entries.** A batch's parties are formed and ranked among themselves by steps 1 to 3, with fresh numbers, and take the next ranks. Then the rounds are held again, and from then on they're like any other party. A batch is refused for a draw's reasons. An id that was ever entered is a repeated id, even if it has withdrawn, and a link to one is refused with `:link_to_earlier_entry`. An empty batch isn't a step.
 7. **Changing the places.** The new reserves have to fit in the new total, and be for the same categories in the same order. Then the rounds are held again, so added places are offered at once. No winner is moved. A cut closes empty places at once and held ones as they come free, so no round has room until there are fewer winners than the total, nor a reserve's until it holds fewer than its number. A later change replaces an earlier one, and giving the numbers that were last set isn't a step.
-8. **Reinstating.** Those named go back into their own parties, at those parties' ranks, and wait, even if they once had places. Then the rounds are held again. A call is refused if it names someone who never entered or isn't withdrawn. It's also refused, with `:party_has_places`, if others in an entry's party hold places, since one of them waiting would split the party. Naming nobody isn't a step.
+8. **Reinstating.** Those named go back into their own parties, at those parties' ranks, and wait, even if they once had places. Then the rounds are held again. A call is refused if it names someone who never entered or isn't withdrawn. It's also refused, with `:party_has_places`, if others in an entry's party hold places, even if a place is empty, since a party wins all its places in one round and from one pool. Naming nobody isn't a step.
 
 An audit shows that the results follow from the record's own inputs, at the draw and at each step. It can't show that those are genuine. So publish the places and entries first, and then take the numbers from a source that nobody controls, as ids and weights that are chosen after the numbers are known can steer the draw. Likewise, publish each late batch before its numbers are drawn. A record shows everyone's categories and links, so use ids that don't identify people.
 
