@@ -1,0 +1,58 @@
+// Checks that large lotteries with many steps each end in good time, with their accounts and an
+// audit.
+
+import json
+import lottery { Account, Lottery, Record }
+import ./numbered { draw_in_id_order, ids_in, in_parties_of, with_reserves, withdraw_each }
+
+const places = 1_000
+const time_limit = 10s
+
+table Case             | first_winner: Size | waiting: Size | last_turns: Size {
+  partners_leave_apart | 40_000             | 79_500        | 12
+}
+
+fn hold(case: Case) -> Lottery {
+  match case {
+    :partners_leave_apart => {
+      var drawn = draw_in_id_order(with_reserves(places, 10), in_parties_of(2, 200_000))
+      withdraw_each(edit drawn, ids_in(0, 2))
+      for pair in ids_in(2, 40_000).chunks(2) { _ = drawn.withdraw(pair) }
+      drawn
+    }
+  }
+}
+
+// How the last entry's account ends.
+fn ending_of(case: Case) -> Text {
+  match case {
+    :partners_leave_apart => """
+      At the draw, for open places: none were left.
+      After withdrawal 1, for open places: needed 2, with only 1 left.
+      It's number 79500 in the waiting order.
+      """
+  }
+}
+
+fn passes(case: Case) -> Bool {
+  start = Clock.monotonic()
+  drawn = hold(case)
+  accounts = drawn.accounts()
+  loaded = lottery.audit(json.decode_strict<Record>(json.encode(drawn.record())))
+  took = Clock.monotonic() - start
+
+  winners = ids_in(case.first_winner, case.first_winner + places)
+  last = accounts[accounts.size - 1]
+  is_right = drawn.winners() == winners
+    and loaded.winners() == winners
+    and drawn.waiting().size == case.waiting
+    and last.turns.size == case.last_turns
+    and "{last}".ends_with(ending_of(case))
+
+  Console.print("{case.name}: took {took.ms()} ms, right: {is_right}")
+  is_right and took < time_limit
+}
+
+fn main() -> u8 {
+  if Case.all.count(case => not passes(case)) == 0 { 0 } else { 1 }
+}
