@@ -10,6 +10,8 @@ const time_limit = 10s
 
 table Case             | first_winner: Size | waiting: Size | last_turns: Size {
   partners_leave_apart | 40_000             | 79_500        | 12
+  waiting_come_back    | 10_000             | 89_000        | 11
+  all_come_back        | 10_000             | 89_000        | 1
 }
 
 fn hold(case: Case) -> Lottery {
@@ -20,7 +22,17 @@ fn hold(case: Case) -> Lottery {
       for pair in ids_in(2, 40_000).chunks(2) { _ = drawn.withdraw(pair) }
       drawn
     }
+    :waiting_come_back => undo_a_mistake(10, ids_in(places, 100_000))
+    :all_come_back => undo_a_mistake(0, ids_in(0, 100_000))
   }
+}
+
+fn undo_a_mistake(reserves: Size, ids: [Text]) -> Lottery {
+  var drawn = draw_in_id_order(with_reserves(places, reserves), in_parties_of(1, 100_000))
+  _ = drawn.withdraw(ids)
+  _ = drawn.reinstate(ids)
+  withdraw_each(edit drawn, ids_in(0, 10_000))
+  drawn
 }
 
 // How the last entry's account ends.
@@ -30,6 +42,11 @@ fn ending_of(case: Case) -> Text {
       At the draw, for open places: none were left.
       After withdrawal 1, for open places: needed 2, with only 1 left.
       It's number 79500 in the waiting order.
+      """
+    :waiting_come_back | :all_come_back => """
+      At the draw, for open places: none were left.
+      It left in withdrawal 1, and came back in step 2.
+      It's number 89000 in the waiting order.
       """
   }
 }
