@@ -42,12 +42,13 @@ pub fn explain(
   id: Str,
   at: Size,
   waiting_ahead: Size,
-  reach: Reach,
+  edit reach: Reach,
 ) -> Account {
   proved require are_true_steps(past.course, places) and past.party_of.get(id) == at
   proved require reach.holds_for(past, at) and has_distinct_pools(places)
   spec won_in = parties_after(past.course)[at].won_in
 
+  claim reach.holds_for(past, at)
   claim result.id == id and result.rank == at + 1 and result.entered_at == past.entered_at[at]
   claim result.party == ids_of(past.ranking[at].members) and result.pick == past.ranking[at].pick
   claim are_true_turns(result.turns, past, places, id, at)
@@ -61,7 +62,7 @@ pub fn explain(
   }
 
   party = past.ranking[at]
-  (turns, won) = turns_of(past, places, id, at, reach)
+  (turns, won) = turns_of(past, places, id, at, edit reach)
   outcome: Outcome = if past.withdrawn_at.get(id) is some(step) {
     :withdrew(step)
   } else if won is some(pool) {
@@ -89,11 +90,11 @@ fn turns_of(
   places: ProofOnly<Places>,
   id: Str,
   at: Size,
-  reach: Reach,
+  edit reach: Reach,
 ) -> (List<Turn>, Pool?) {
   proved require are_true_steps(past.course, places) and past.party_of.get(id) == at
   proved require reach.holds_for(past, at) and has_distinct_pools(places)
-  claim are_true_turns(result.0, past, places, id, at)
+  claim reach.holds_for(past, at) and are_true_turns(result.0, past, places, id, at)
   claim past.withdrawn_at.has(id)
     or is_pool_of(result.1, parties_after(past.course)[at].won_in, places)
 
@@ -102,7 +103,7 @@ fn turns_of(
   var tally = Tally(), from = past.entered_at[at]
   proof starts_untold(past, places, id, at)
   for done, absence in own.absences {
-    invariant from == start_of_stay(past, at, own.absences, done)
+    invariant from == start_of_stay(past, at, own.absences, done) and reach.holds_for(past, at)
 
     // The earlier stays have been told, and there's nothing to tell of the absences between them.
     invariant is_told_before(tally.times, past, places, id, at, from)
@@ -115,7 +116,7 @@ fn turns_of(
       proof_only(id),
       at,
       roll,
-      reach,
+      edit reach,
       from,
       absence.left_at,
     )
@@ -124,7 +125,17 @@ fn turns_of(
   }
 
   proof finds_a_stay(past, places, id, at, own, own.absences.size)
-  won = tell_of_stay(edit tally, past, places, proof_only(id), at, roll, reach, from, own.until)
+  won = tell_of_stay(
+    edit tally,
+    past,
+    places,
+    proof_only(id),
+    at,
+    roll,
+    edit reach,
+    from,
+    own.until,
+  )
   proof shows_true_turns(tally.turns, Times { all: tally.times }, past, places, id, at, own.until)
   (tally.into_turns(), won)
 }
@@ -138,7 +149,7 @@ fn tell_of_stay(
   id: ProofOnly<Text>,
   at: Size,
   roll: Roll,
-  reach: Reach,
+  edit reach: Reach,
   from: Size,
   end: Size,
 ) -> Pool? {
@@ -146,20 +157,19 @@ fn tell_of_stay(
   proved require roll.members == past.ranking[at].members and roll.holds_for(past)
   proved require reach.holds_for(past, at)
     and is_told_before(tally.times, past, places, id, at, from)
-  claim is_told_before(tally.times, past, places, id, at, end)
+  claim reach.holds_for(past, at) and is_told_before(tally.times, past, places, id, at, end)
   claim is_pool_of(result, won_by(past, at, end, 0), places)
 
-  // Once the party has entered there's nothing to tell, until some places reach it that it could
-  // take.
-  start = past.entered_at[at]
-  first_offer = reach.first_offer(roll.eligible_from, end)
-
   proof has_every_round(past, places)
-  proof is_quiet_until(first_offer, past, places, at, roll, reach)
-  var step = from
+  start = past.entered_at[at]
+
+  // For each round, the next step that may have something to tell.
+  var next_steps = List.filled(past.steps[0].rounds.size, from), step = from
   while step < end {
     decreases end - step
     invariant from <= step <= end and is_told_up_to(tally.times, past, places, id, at, step, 0)
+    invariant reach.holds_for(past, at) and are_quiet_until(next_steps, past, places, at, step)
+    invariant step > start or every next in next_steps { next == start }
 
     occasion = occasion_of(past.steps[step], is_own: step == start)
     prove occasion == occasion_for(past, at, step)
@@ -170,6 +180,11 @@ fn tell_of_stay(
       spec offer = past.offer_at(step, index)
       spec told = tally.times
       proof reads_the_round(past, places, id, at, step, index, told)
+      if next_steps[index] > step {
+        proof tells_of_a_quiet_round(told, past, places, id, at, step, index)
+        continue
+      }
+
       if not roll.is_eligible(proof_only(past), step, index, round.pool) {
         if step == start { tally.add(step, occasion, round.pool, :ineligible) }
         proof tells_of_a_miss(told, tally.times, past, places, id, at, step, index)
@@ -193,19 +208,50 @@ fn tell_of_stay(
     }
 
     proof goes_to_the_next_step(tally.times, past, places, id, at, step)
-    proof passes_quiet_steps(
-      tally.times,
-      past,
-      places,
-      id,
-      at,
-      step + 1,
-      max(step + 1, first_offer),
-    )
-    step = max(step + 1, first_offer)
+    spec done = step + 1
+    step = move_on(edit next_steps, past, places, at, roll, edit reach, step + 1, end)
+    proof passes_quiet_steps(tally.times, past, places, id, at, done, step)
   }
 
   none
+}
+
+// Once a party has entered, there's only something to tell when places reach it that it's eligible
+// for. This moves each round on to the first step from `from` in which some may have, and returns
+// the soonest of those, or else `end`.
+fn move_on(
+  edit next_steps: List<Size>,
+  past: History,
+  places: ProofOnly<Places>,
+  at: Size,
+  roll: Roll,
+  edit reach: Reach,
+  from: Size,
+  end: Size,
+) -> Size {
+  proved require are_true_steps(past.course, places) and at < past.ranking.size
+  proved require roll.members == past.ranking[at].members and roll.holds_for(past)
+  proved require reach.holds_for(past, at) and from <= end <= past.steps.size
+  proved require are_quiet_until(next_steps, past, places, at, from)
+  claim reach.holds_for(past, at) and are_quiet_until(next_steps, past, places, at, from)
+  claim from <= result <= end and every next in next_steps { result <= next }
+  claim every step in from..result { is_quiet(past, at, step) }
+
+  proof has_every_round(past, places)
+  var soonest = end
+  for index in 0..next_steps.size {
+    invariant reach.holds_for(past, at) and are_quiet_until(next_steps, past, places, at, from)
+    invariant from <= soonest <= end and every next in next_steps[..index] { soonest <= next }
+
+    if next_steps[index] < from {
+      eligible = min(max(from, roll.eligible_from[index]), end)
+      next_steps[index] = reach.first_step(past, at, index, eligible, end)
+    }
+
+    soonest = min(soonest, next_steps[index])
+  }
+
+  soonest
 }
 
 // `is_own` says that the party entered in this step.

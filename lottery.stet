@@ -400,7 +400,8 @@ pub fn Lottery.account_of(self, id: Str) -> Account? {
   proof knows_every_entry(self, id)
   at = try @history.party_of.get(id)
   waiting_ahead = @seating.parties[..at].count(party => party.is_waiting())
-  told = account.explain(@history, proof_only(@places), id, at, waiting_ahead, Reach(@history))
+  var reach = Reach(@history)
+  told = account.explain(@history, proof_only(@places), id, at, waiting_ahead, edit reach)
   proof outcome_is_true(self, told, at)
   told
 }
@@ -416,13 +417,15 @@ pub fn Lottery.accounts(self) -> List<Account> {
 
     invariant waiting_ahead == @seating.parties[..at].count(each => each.waits())
     invariant all.map(told => told.id) == above and every told in all { @bears_out(told) }
-    invariant every lower in at..@history.ranking.size { reach.holds_for(@history, lower) }
+    invariant reach.holds_for(@history, at)
 
-    reach.move_down_to(@history, at)
     for done, member in party.members {
       invariant all.map(told => told.id) == above + ids_of(party.members[..done])
+      invariant reach.holds_for(@history, at)
 
-      all.push(account.explain(@history, proof_only(@places), member.id, at, waiting_ahead, reach))
+      all.push(
+        account.explain(@history, proof_only(@places), member.id, at, waiting_ahead, edit reach)
+      )
       proof outcome_is_true(self, all[all.size - 1], at)
     }
 

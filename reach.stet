@@ -1,50 +1,59 @@
-// How far down the ranking the later steps' places went. Most never get near a given party, so its
-// account can begin with the first that did.
+// How far down the ranking each step's places went. Most never get near a given party, so its
+// account only has to read those that did.
 
 import ./history { History }
 import ./seating { Round }
 
-// For each round, the first later step whose places may have reached the party that's being
-// explained. That's the number of steps if none did.
-pub type Reach { pub readonly first_steps: List<Size> }
+// Places that didn't reach one party didn't reach those below it. So on a walk down the ranking,
+// the steps that one search has passed are skipped by all later ones.
+pub type Reach {
+  // For each round, and each step that has been passed, the step at which a search can go on.
+  skips: List<List<Size>>,
+}
 
 // This holds for any party, as it rules out no step.
 pub fn Reach.new(past: History) -> Reach {
   claim every at: Size { result.holds_for(past, at) }
 
-  Reach { first_steps: List.filled(past.steps[0].rounds.size, 1) }
+  Reach { skips: List.filled(past.steps[0].rounds.size, List<Size>()) }
 }
 
-// Places that didn't reach one party didn't reach those below it, and nobody below it entered
-// sooner. So a walk down the whole ranking passes each step just once.
-pub fn Reach.move_down_to(edit self, past: History, at: Size) {
-  proved require at < past.ranking.size and @holds_for(past, at)
-  proved require every step in past.steps { step.rounds.size == @first_steps.size }
-  claim every lower in at..past.ranking.size { @holds_for(past, lower) }
+// The first step from `from` on in which the round at `index` reached the party at `at`, or `end`
+// if that's sooner.
+pub fn Reach.first_step(
+  edit self,
+  past: History,
+  at: Size,
+  index: Size,
+  from: Size,
+  end: Size,
+) -> Size {
+  proved require @holds_for(past, at) and from <= end <= past.steps.size
+  proved require every step in past.steps { index < step.rounds.size }
+  claim @holds_for(past, at)
+  claim from <= result <= end and misses(past, at, index, from, result)
 
-  // A step that's passed over for being too early is too early for lower parties too.
-  proof history.lower_parties_enter_no_sooner(past, at)
-  entered_at = past.entered_at[at]
-  for index, edit step in @first_steps {
-    while step < past.steps.size
-        and (step <= entered_at or not reaches(past.steps[step].rounds[index], at)) {
-      decreases past.steps.size - step
+  edit skips = @skips[index]
+  var found = from
+  while found < end and not reaches(past.steps[found].rounds[index], at) {
+    decreases end - found
+    invariant from <= found <= past.steps.size and misses(past, at, index, from, found)
 
-      step += 1
-    }
+    found = max(found + 1, skips.get(found) else 0)
   }
-}
 
-// The first step at which some round had both reached the party and become one that it was eligible
-// for, or `end` if that's sooner.
-pub fn Reach.first_offer(self, eligible_from: [Size], end: Size) -> Size {
-  proved require eligible_from.size == @first_steps.size
-  claim result <= end
-  claim every index, step in @first_steps { result <= max(step, eligible_from[index]) }
+  if found > from { skips.grow_to(found, 0) }
+  var passed = from
+  while passed < found {
+    decreases found - passed
+    invariant from <= passed and are_true_skips(skips, past, at, index)
 
-  var first = end
-  for index, step in @first_steps { first = min(first, max(step, eligible_from[index])) }
-  first
+    next = max(passed + 1, skips[passed])
+    skips[passed] = found
+    passed = next
+  }
+
+  min(found, end)
 }
 
 // Whether a round still had places when it came to the party at this index of the ranking.
@@ -52,12 +61,21 @@ pub fn reaches(round: Round, at: Int) -> Bool {
   round.room_left > 0 or (round.awards.last() is some(award) and award.rank > at)
 }
 
-// From when this party entered until a round's first step, that round brought it no places.
+// The rest of this file is only for proofs.
+
+// No step that's skipped brought this party any places.
 pub spec fn Reach.holds_for(self, past: History, at: Int) -> Bool {
-  @first_steps.size == past.steps[0].rounds.size and every index, first in @first_steps {
-    every step in 1..first {
-      (past.entered_at.get(at) is some(entered) and step <= entered)
-        or (past.steps.get(step)?.rounds.get(index) is some(round) and not reaches(round, at))
-    }
+  @skips.size == past.steps[0].rounds.size
+    and every index, skips in @skips { are_true_skips(skips, past, at, index) }
+}
+
+spec fn are_true_skips(skips: [Size], past: History, at: Int, index: Int) -> Bool {
+  every from, to in skips { to <= past.steps.size and misses(past, at, index, from, to) }
+}
+
+// In none of these steps did the round at `index` reach the party.
+pub spec fn misses(past: History, at: Int, index: Int, from: Int, to: Int) -> Bool {
+  every step in from..to {
+    past.steps.get(step)?.rounds.get(index) is some(round) and not reaches(round, at)
   }
 }

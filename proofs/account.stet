@@ -351,45 +351,56 @@ proof fn passes_quiet_rounds(
   claim is_told_up_to(turns, past, places, id, at, step, count)
 
   if count > 0 {
-    index = count - 1
-    passes_quiet_rounds(turns, past, places, id, at, step, index)
-    reads_the_round(past, places, id, at, step, index, turns)
-    round = past.steps[step].rounds[index]
-    offer = past.offer_at(step, index)
-    if not reaches(round, at) { has_no_room(round, offer, at) }
+    passes_quiet_rounds(turns, past, places, id, at, step, count - 1)
+    has_its_rounds(past, places, step)
+    tells_of_a_quiet_round(turns, past, places, id, at, step, count - 1)
   }
 }
 
-// Each of a step's rounds ran out above the party, or was for places that it wasn't eligible for.
+proof fn tells_of_a_quiet_round(
+  turns: [Turn],
+  past: History,
+  places: Places,
+  id: Str,
+  at: Int,
+  step: Int,
+  index: Int,
+) {
+  require is_entry_of(past, places, id, at), past.entered_at[at] < step < past.steps.size
+  require 0 <= index < round_count(places), is_told_up_to(turns, past, places, id, at, step, index)
+  require past.takes_part(id, step), offers_nothing(past, at, step, index)
+  claim is_told_up_to(turns, past, places, id, at, step, index + 1)
+
+  reads_the_round(past, places, id, at, step, index, turns)
+  round = past.steps[step].rounds[index]
+  if not reaches(round, at) { has_no_room(round, past.offer_at(step, index), at) }
+  tells_of_a_miss(turns, turns, past, places, id, at, step, index)
+}
+
 spec fn is_quiet(past: History, at: Int, step: Int) -> Bool {
-  require 0 <= at < past.ranking.size, 0 <= step < past.steps.size
+  require 0 <= step < past.steps.size
 
-  every round in past.steps[step].rounds {
-    not reaches(round, at) or not all_there_belong(past.ranking[at].members, past, step, round.pool)
-  }
+  every index in 0..past.steps[step].rounds.size { offers_nothing(past, at, step, index) }
 }
 
-proof fn is_quiet_until(
-  first: Int,
+// Each round has nothing for the party from the step `from` until its own next step.
+spec fn are_quiet_until(
+  next_steps: [Size],
   past: History,
   places: Places,
   at: Int,
-  roll: Roll,
-  reach: Reach,
-) {
-  require are_true_steps(past.course, places), 0 <= at < past.ranking.size, first <= past.steps.size
-  require roll.members == past.ranking[at].members, roll.holds_for(past), reach.holds_for(past, at)
-  require every index, step in reach.first_steps { first <= max(step, roll.eligible_from[index]) }
-  claim every step in past.entered_at[at] + 1..first { is_quiet(past, at, step) }
-
-  has_every_round(past, places)
-  prove every step in past.entered_at[at] + 1..first {
-    every index, round in past.steps[step].rounds {
-      not reaches(round, at) or not all_there_belong(roll.members, past, step, round.pool)
-    }
-  } by {
-    attendance.eligible_from_is_true(roll, past, step, index)
+  from: Int,
+) -> Bool {
+  next_steps.size == round_count(places) and every index, next in next_steps {
+    every step in from..next { offers_nothing(past, at, step, index) }
   }
+}
+
+// The round ran out above the party, or was for places that it wasn't eligible for.
+spec fn offers_nothing(past: History, at: Int, step: Int, index: Int) -> Bool {
+  past.ranking.get(at) is some(party)
+    and past.steps.get(step)?.rounds.get(index) is some(round)
+    and (not reaches(round, at) or not all_there_belong(party.members, past, step, round.pool))
 }
 
 proof fn has_no_room(round: Round, offer: Offer, at: Int) {

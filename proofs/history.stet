@@ -34,15 +34,6 @@ proof fn draw_is_at_the_top(past: History) {
   ranking_only_grows(past.course, 1)
 }
 
-pub proof fn lower_parties_enter_no_sooner(past: History, at: Int) {
-  require 0 <= at < past.ranking.size
-  claim every lower in at..past.ranking.size { past.entered_at[at] <= past.entered_at[lower] }
-
-  prove every lower in at..past.ranking.size { past.entered_at[at] <= past.entered_at[lower] } by {
-    prove lower < ranking_in(past.course[..past.entered_at[lower] + 1]).size
-  }
-}
-
 // `start` is the parties as the new step's rounds began.
 pub proof fn goes_on_truly(earlier: [Stage], stage: Stage, start: [Party], places: Places) {
   require are_true_steps(earlier, places),
