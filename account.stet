@@ -185,7 +185,7 @@ fn tell_of_stay(
         continue
       }
 
-      if not roll.is_eligible(proof_only(past), step, index, round.pool) {
+      if roll.eligible_from(proof_only(past), index, step) != step {
         if step == start { tally.add(step, occasion, round.pool, :ineligible) }
         proof tells_of_a_miss(told, tally.times, past, places, id, at, step, index)
         continue
@@ -244,7 +244,7 @@ fn move_on(
     invariant from <= soonest <= end and every next in next_steps[..index] { soonest <= next }
 
     if next_steps[index] < from {
-      eligible = min(max(from, roll.eligible_from[index]), end)
+      eligible = min(roll.eligible_from(proof_only(past), index, from) else end, end)
       next_steps[index] = reach.first_step(past, at, index, eligible, end)
     }
 

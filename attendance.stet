@@ -1,5 +1,6 @@
 // The steps in which an entry took part, and who was in its party at each.
 
+import ./headcount { Headcount }
 import ./history { Absence, History }
 import ./inputs { Entry }
 import ./seating { Pool, belongs, qualifies }
@@ -45,10 +46,8 @@ pub type Roll {
   attendance: List<Attendance>,
   // The first step in which a member withdrew, or the number of steps if none has.
   whole_until: Size,
-  has_returns: Bool,
-  // For each round, the step by which each member who doesn't qualify had withdrawn at least once.
-  // The party isn't eligible before that, and stays eligible after it unless someone comes back.
-  pub readonly eligible_from: List<Size>,
+  // For each round, the members who don't qualify for it.
+  unqualified: List<Headcount>,
 }
 
 // `at` is the party's index in the ranking.
@@ -60,24 +59,20 @@ pub fn Roll.new(past: History, at: Size) -> Roll {
   attendance = members.map(member => Attendance(past, member.id))
   whole_until =
     attendance.min_by(each => each.first_left_at())?.first_left_at() else past.steps.size
-  has_returns = attendance.any(each => not each.absences.is_empty())
 
   // Every step has the same pools in the same order.
-  eligible_from =
-    past.steps[0].rounds.map(round => first_eligible_step(members, attendance, round.pool))
-  Roll { members, attendance, whole_until, has_returns, eligible_from }
-}
+  rounds = past.steps[0].rounds[..]
+  var unqualified = List.filled(rounds.size, Headcount())
+  for done, member in members {
+    invariant counts_the_unqualified(unqualified, members[..done], past)
 
-fn first_eligible_step(members: [Entry], attendance: [Attendance], pool: Pool) -> Size {
-  proved require attendance.size == members.size
-  claim is_first_eligible_step(result, members, attendance, pool)
-
-  var step: Size = 0
-  for at, member in members {
-    if not qualifies(member, pool) { step = max(step, attendance[at].first_left_at()) }
+    for index, edit count in unqualified {
+      if not qualifies(member, rounds[index].pool) { count.add(attendance[done], past.steps.size) }
+    }
   }
 
-  step
+  for edit count in unqualified { count.sort() }
+  Roll { members, attendance, whole_until, unqualified }
 }
 
 pub fn Roll.size_at(self, past: ProofOnly<History>, step: Size) -> Int {
@@ -87,21 +82,22 @@ pub fn Roll.size_at(self, past: ProofOnly<History>, step: Size) -> Int {
   if step < @whole_until { @members.size } else { @attendance.count(each => each.covers(step)) }
 }
 
-// Whether everyone who was there in a step qualified for the round at `index`, which is for `pool`.
-pub fn Roll.is_eligible(
-  self,
-  past: ProofOnly<History>,
-  step: Size,
-  index: Size,
-  pool: Pool,
-) -> Bool {
-  proved require @holds_for(past) and step < past.steps.size
-  proved require past.steps[0].rounds.get(index)?.pool == pool
-  claim result == all_there_belong(@members, past, step, pool)
+// The first step from `from` on in which the party may have been eligible for the round at `index`.
+// It's `from` itself exactly if the party was eligible then.
+pub fn Roll.eligible_from(self, past: ProofOnly<History>, index: Size, from: Size) -> Size? {
+  proved require @holds_for(past) and index < past.steps[0].rounds.size
+  spec pool = past.steps[0].rounds[index].pool
 
-  if step < @eligible_from[index] { return false }
-  not @has_returns
-    or every at, member in @members { qualifies(member, pool) or not @attendance[at].covers(step) }
+  claim if result is some(first) { first >= from }
+  claim if from < past.steps.size {
+    (result == from) == all_there_belong(@members, past, from, pool)
+  }
+
+  claim every step in from..min(result else past.steps.size, past.steps.size) {
+    not all_there_belong(@members, past, step, pool)
+  }
+
+  @unqualified[index].all_gone_at(from)
 }
 
 // The rest of this file is only for proofs.
@@ -119,49 +115,27 @@ pub spec fn Attendance.is_of(self, past: History, id: Str) -> Bool {
 
 pub spec fn Roll.holds_for(self, past: History) -> Bool {
   opaque
-
-  claim if result { @eligible_from.size == past.steps[0].rounds.size }
-
   @attendance.size == @members.size
     and (every at, member in @members { @attendance[at].is_of(past, member.id) })
-    and (every each in @attendance {
-      @whole_until <= each.first_left_at() and (@has_returns or each.absences.size == 0)
-    })
-    and @eligible_from.size == past.steps[0].rounds.size
-    and every index, round in past.steps[0].rounds {
-      is_first_eligible_step(@eligible_from[index], @members, @attendance, round.pool)
-    }
+    and (every each in @attendance { @whole_until <= each.first_left_at() })
+    and counts_the_unqualified(@unqualified, @members, past)
+    and every count in @unqualified { count.is_sorted() }
 }
 
-spec fn is_first_eligible_step(
-  step: Int,
-  members: [Entry],
-  attendance: [Attendance],
-  pool: Pool,
-) -> Bool {
-  members.size <= attendance.size
-    and (every at, member in members {
-      belongs(member, pool) or attendance[at].first_left_at() <= step
-    })
-    and (step == 0 or any at, member in members {
-      not belongs(member, pool) and attendance[at].first_left_at() == step
-    })
+spec fn counts_the_unqualified(counts: [Headcount], members: [Entry], past: History) -> Bool {
+  counts.size == past.steps[0].rounds.size and every index, round in past.steps[0].rounds {
+    counts_those_there(counts[index], members.filter(each => not belongs(each, round.pool)), past)
+  }
+}
+
+spec fn counts_those_there(count: Headcount, entries: [Entry], past: History) -> Bool {
+  count.size == entries.size and every step in 0..past.steps.size {
+    count.there_at(step) == entries.count(entry => past.takes_part(entry.id, step))
+  }
 }
 
 pub spec fn all_there_belong(members: [Entry], past: History, step: Int, pool: Pool) -> Bool {
   every member in members {
     belongs(member, pool) or not past.takes_part(member.id, step)
-  }
-}
-
-pub proof fn eligible_from_is_true(roll: Roll, past: History, step: Int, index: Int) {
-  require roll.holds_for(past), 0 <= step < past.steps.size, 0 <= index < past.steps[0].rounds.size
-
-  spec is_eligible = all_there_belong(roll.members, past, step, past.steps[0].rounds[index].pool)
-
-  claim if step < roll.eligible_from[index] {
-    not is_eligible
-  } else {
-    is_eligible or roll.has_returns
   }
 }
