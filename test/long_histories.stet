@@ -12,6 +12,8 @@ table Case             | first_winner: Size | waiting: Size | last_turns: Size {
   partners_leave_apart | 40_000             | 79_500        | 12
   waiting_come_back    | 10_000             | 89_000        | 11
   all_come_back        | 10_000             | 89_000        | 1
+  nearly_all_leave     | 299_000            | 0             | 2
+  most_leave_at_once   | 299_000            | 0             | 2
 }
 
 fn hold(case: Case) -> Lottery {
@@ -24,6 +26,9 @@ fn hold(case: Case) -> Lottery {
     }
     :waiting_come_back => undo_a_mistake(10, ids_in(places, 100_000))
     :all_come_back => undo_a_mistake(0, ids_in(0, 100_000))
+    :nearly_all_leave => leave_until_none_wait([], ids_in(0, 299_000))
+    :most_leave_at_once =>
+      leave_until_none_wait(ids_in(places, 281_000), ids_in(0, places) + ids_in(281_000, 299_000))
   }
 }
 
@@ -32,6 +37,13 @@ fn undo_a_mistake(reserves: Size, ids: [Text]) -> Lottery {
   _ = drawn.withdraw(ids)
   _ = drawn.reinstate(ids)
   withdraw_each(edit drawn, ids_in(0, 10_000))
+  drawn
+}
+
+fn leave_until_none_wait(at_once: [Text], one_by_one: [Text]) -> Lottery {
+  var drawn = draw_in_id_order(with_reserves(places, 0), in_parties_of(1, 300_000))
+  _ = drawn.withdraw(at_once)
+  withdraw_each(edit drawn, one_by_one)
   drawn
 }
 
@@ -48,6 +60,8 @@ fn ending_of(case: Case) -> Text {
       It left in withdrawal 1, and came back in step 2.
       It's number 89000 in the waiting order.
       """
+    :nearly_all_leave => "After withdrawal 299000, for open places: won.\nIt has an open place."
+    :most_leave_at_once => "After withdrawal 19001, for open places: won.\nIt has an open place."
   }
 }
 
