@@ -1,5 +1,6 @@
-// Checks that, whatever has happened in a large lottery, its accounts take time in proportion to
-// what they tell. It compares times from the same run, so it doesn't depend on the machine.
+// Checks that, whatever has happened in a large lottery, a withdrawal takes about as long as in a
+// new one, and the accounts take time in proportion to what they tell. It compares times from the
+// same run, so it doesn't depend on the machine.
 
 import lottery { Entry, Lottery }
 import random
@@ -61,8 +62,8 @@ fn leave_and_come_back(edit drawn: Lottery, ids: [Text]) {
   _ = drawn.reinstate(ids)
 }
 
-// Winning parties leave whole, one in each call, in the order that they won.
-fn withdraw_winners(edit drawn: Lottery) {
+// Winning parties leave whole, one in each call, in the order that they won. Returns those calls.
+fn withdraw_winners(edit drawn: Lottery) -> List<List<Text>> {
   var leaving = List<List<Text>>(), step = 0
   winners = Set.of(drawn.winners())
   for party in drawn.ranked() {
@@ -78,6 +79,16 @@ fn withdraw_winners(edit drawn: Lottery) {
 
     step += 1
   }
+
+  leaving.truncate(step)
+  leaving
+}
+
+fn seconds_per_round(before: Lottery, calls: [List<Text>]) -> F64 {
+  var drawn = copy before
+  start = Clock.monotonic()
+  for ids in calls { _ = drawn.withdraw(ids) }
+  (Clock.monotonic() - start).float_seconds() / F64(calls.size * drawn.steps()[0].rounds.size)
 }
 
 // A repeated turn counts once for each of its times.
@@ -88,25 +99,31 @@ fn seconds_per_turn(drawn: Lottery) -> F64 {
 }
 
 // Other work on the machine can only add time, so this has a few tries.
-fn slowdown_of(drawn: Lottery, plain: Lottery) -> F64 {
-  var best = F64.infinity()
+fn least_of<E>(slowdown: fn() -> F64 fails E) -> F64 fails E {
+  var least = F64.infinity()
   for _ in 0..5 {
-    best = min(best, seconds_per_turn(drawn) / seconds_per_turn(plain))
-    if best <= most_slowdown { break }
+    least = min(least, slowdown())
+    if least <= most_slowdown { break }
   }
 
-  best
+  least
 }
 
 fn main() -> u8 {
   plain = draw_in_id_order(with_reserves(places, 0), in_parties_of(1, count))
+  first_calls: List<List<Text>> = plain.winners().map(id => [id])
   var code: u8 = 0
   for seed in 0..lotteries {
     var rng = random.new(seed), drawn = random_lottery(edit rng)
-    withdraw_winners(edit drawn)
-    slowdown = slowdown_of(drawn, plain)
-    Console.print("lottery {seed}: each turn took {slowdown.to_fixed(1)} times as long")
-    if slowdown > most_slowdown { code = 1 }
+    before = copy drawn
+    calls = withdraw_winners(edit drawn)
+    rounds =
+      least_of(() => seconds_per_round(before, calls) / seconds_per_round(plain, first_calls))
+    turns = least_of(() => seconds_per_turn(drawn) / seconds_per_turn(plain))
+    Console.print(
+      "lottery {seed}: rounds took {rounds.to_fixed(1)} times as long, and turns {turns.to_fixed(1)}"
+    )
+    if max(rounds, turns) > most_slowdown { code = 1 }
   }
 
   code
