@@ -95,11 +95,11 @@ spec fn adds_up(totals: [Int], node: Int) -> Bool {
     and totals[node] == totals[2 * node] + totals[2 * node + 1]
 }
 
-spec fn is_power_of_two(n: Int) -> Bool {
+pub spec fn is_power_of_two(n: Int) -> Bool {
   n == 1 or (n > 1 and n % 2 == 0 and is_power_of_two(n / 2))
 }
 
-proof fn doubles_up_to(low: Int, high: Int) {
+pub proof fn doubles_up_to(low: Int, high: Int) {
   require is_power_of_two(low), is_power_of_two(high), low <= high
   claim low == high or 2 * low <= high
 

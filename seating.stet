@@ -3,6 +3,7 @@
 part rounds, proofs/seating
 
 import ./inputs { Entry, Places }
+import ./needs { Needs, struck_off }
 import ./parties { are_strangers, ids_of }
 
 // The places that a round gives out: one category's reserve, or any that are still free.
@@ -24,6 +25,9 @@ pub data Quota {
   // The indexes of the parties that entered with a member who qualifies, in rank order. No other
   // party can ever be eligible, so a round for a small category needn't look at the whole ranking.
   candidates: List<Size>,
+  // Each candidate's size. A round strikes off those that it comes to, since it either seats them
+  // or finds that they aren't waiting or eligible. They're put back if their members change.
+  needs: Needs,
 }
 
 // Places are held by a party and not by its members, so it can't be split. `members` are those who
@@ -56,6 +60,7 @@ pub type Seating {
     and @quotas[@quotas.size - 1].pool == :open
     and @quotas[@quotas.size - 1].places == @places.total
   claim every quota in @quotas { lists_candidates(quota.candidates, quota.pool, @parties) }
+  claim every quota in @quotas { quota.knows_the_needs(@parties) }
 
   // A party stays a candidate when its members withdraw, since they may come back.
   claim @entered.size == @parties.size
@@ -91,13 +96,30 @@ fn Party.is_eligible(self, pool: Pool) -> Bool {
 fn Quota.new(take pool: Pool, places: Size, parties: [Party]) -> Quota {
   claim result.pool == old pool and result.places == places and result.taken == 0
   claim lists_candidates(result.candidates, result.pool, parties)
+  claim result.knows_the_needs(parties)
 
   var candidates = List<Size>()
   for at, party in parties {
     if party.members.any(member => qualifies(member, pool)) { candidates.push(at) }
   }
 
-  Quota { pool, places, candidates }
+  needs = Needs(candidates.map(at => Int(parties[at].members.size)))
+  Quota { pool, places, candidates, needs }
+}
+
+// Has each round that the party at `at` is a candidate for look at it again, with its new size.
+fn note_size(edit quotas: List<Quota>, at: Size, size: Size) {
+  proved require every quota in quotas {
+    quota.needs.size == quota.candidates.size and are_rising(quota.candidates)
+  }
+
+  claim quotas.size == (old quotas).size
+  claim every index, quota in quotas { quota.has_noted((old quotas)[index], at, size) }
+
+  for edit quota in quotas {
+    turn = quota.candidates.partition_point(each => each < at)
+    if quota.candidates.get(turn) == at { quota.needs.set(turn, size) }
+  }
 }
 
 // Everyone starts out waiting.
@@ -122,7 +144,10 @@ pub fn Seating.add(edit self, take members: List<Entry>) {
   claim @entered == old @entered + [old members]
 
   for edit quota in @quotas {
-    if members.any(member => qualifies(member, quota.pool)) { quota.candidates.push(@parties.size) }
+    if members.any(member => qualifies(member, quota.pool)) {
+      quota.candidates.push(@parties.size)
+      quota.needs.push(members.size)
+    }
   }
 
   @entered = proof_only(@entered + [members])
@@ -194,23 +219,28 @@ fn Seating.hold_round(edit self, quota: Size) -> Round {
   var awards = List<Award>(), room = @room_in(quota)
   spec start = self
   spec var done = 0
-  for turn in 0..@quotas[quota].candidates.size {
-    invariant @has_same_quotas(old self) and room == @room_in(quota)
-    invariant done == if turn == 0 { 0 } else { @quotas[quota].candidates[turn - 1] + 1 }
+
+  // The room only shrinks, so the first that fits is always below the last.
+  while @quotas[quota].needs.first_within(room) is some(turn) {
+    decreases @parties.size - done
+    invariant @has_same_quotas(old self) and room == @room_in(quota) and 0 <= done <= @parties.size
     invariant room == offer.room_at(done) and offer.gives(awards, done)
     invariant offer.has_reached(@parties, quota, done)
+    invariant every earlier, at in @quotas[quota].candidates {
+      at >= done or @quotas[quota].needs.of(earlier) > room
+    }
 
-    if room == 0 { break }
     at = @quotas[quota].candidates[turn]
     proof passes_by(offer, done, at)
     party = @parties[at]
     size = party.members.size
-    if party.is_waiting() and size <= room and party.is_eligible(pool) {
+    if party.is_waiting() and party.is_eligible(pool) {
       awards.push(Award { rank: at + 1, ids: party.ids(), room })
       @seat(at, quota)
       room -= size
     }
 
+    @quotas[quota].needs.set(turn, struck_off)
     spec done = at + 1
   }
 
@@ -259,6 +289,8 @@ pub fn Seating.remove(edit self, at: Size, id: Str) {
     freed = size_before - party.members.size
     @quotas[quota].taken -= freed
     @held -= freed
+  } else if not party.members.is_empty() {
+    note_size(edit @quotas, at, party.members.size)
   }
 }
 
@@ -271,6 +303,7 @@ pub fn Seating.restore(edit self, at: Size, take members: List<Entry>) {
   claim @has_same_quotas(old self)
   claim @parties == (old @parties).with_item_at(at, Party { members: old members })
 
+  note_size(edit @quotas, at, members.size)
   @parties[at] = Party { members }
 }
 
@@ -455,11 +488,32 @@ spec fn Seating.room_on_reaching(self, before: Seating, quota: Size, at: Int) ->
 
 spec fn lists_candidates(candidates: [Size], pool: Pool, parties: [Party]) -> Bool {
   (every at in candidates { at < parties.size })
-    and (every j in 0..candidates.size {
-      every i in 0..j { candidates[i] < candidates[j] }
-    })
+    and are_rising(candidates)
     and every at, party in parties {
       if party.members.any(member => qualifies(member, pool)) { candidates.has(at) }
+    }
+}
+
+spec fn are_rising(candidates: [Size]) -> Bool {
+  every j in 0..candidates.size {
+    every i in 0..j { candidates[i] < candidates[j] }
+  }
+}
+
+// It has the true size of each party that its round could seat.
+spec fn Quota.knows_the_needs(self, parties: [Party]) -> Bool {
+  @needs.size == @candidates.size and every turn, at in @candidates {
+    if parties.get(at) is some(party) and party.waits() and all_qualify(party.members, @pool) {
+      @needs.of(turn) == party.members.size
+    }
+  }
+}
+
+spec fn Quota.has_noted(self, before: Quota, at: Int, size: Int) -> Bool {
+  identical(self, Quota { ..before, needs: @needs })
+    and @needs.size == before.needs.size
+    and every turn, each in @candidates {
+      @needs.of(turn) == if each == at { size } else { before.needs.of(turn) }
     }
 }
 

@@ -1,0 +1,113 @@
+// How many places each of a round's candidates needs. It finds the first that fits without going
+// past all those above it.
+
+import ./drum { doubles_up_to, is_power_of_two }
+
+// What a candidate needs once it's struck off. No round has that much room.
+pub const struck_off = Int.max_value()
+
+// A binary tree that's laid out like a Drum's. Each node has the least need below it.
+pub type Needs { pub readonly size: Size, leaves: Size, least: List<Int> }
+  claim @leaves >= 1 and @least.size == 2 * @leaves and @size <= @leaves
+  claim is_power_of_two(@leaves) and every node in 1..@leaves { has_least(@least, node) }
+  claim every turn in @size..@leaves { @least[@leaves + turn] == struck_off }
+
+pub fn Needs.new(needs: [Int]) -> Needs {
+  claim result.size == needs.size and every turn, need in needs { result.of(turn) == need }
+
+  var leaves = 1
+  while leaves < needs.size { leaves *= 2 }
+
+  var least = List.filled(2 * leaves, struck_off)
+  for turn, need in needs { least[leaves + turn] = need }
+  for node in reverse 1..leaves { least[node] = min(least[2 * node], least[2 * node + 1]) }
+  Needs { size: needs.size, leaves, least }
+}
+
+pub fn Needs.push(edit self, need: Int) {
+  claim @size == old @size + 1 and @of(old @size) == need
+  claim every turn in 0..old @size { @of(turn) == (old self).of(turn) }
+
+  if @size == @leaves {
+    self = Needs(@least[@leaves..] + [need])
+  } else {
+    @size += 1
+    @set(@size - 1, need)
+  }
+}
+
+pub fn Needs.set(edit self, turn: Size, need: Int) {
+  proved require turn < @size
+  claim @size == old @size
+  claim every each in 0..@size {
+    @of(each) == if each == turn { need } else { (old self).of(each) }
+  }
+
+  var node = @leaves + turn
+  @least[node] = need
+  while node > 1 {
+    invariant every other in 1..@leaves { other == node / 2 or has_least(@least, other) }
+
+    node /= 2
+    least = min(@least[2 * node], @least[2 * node + 1])
+    if @least[node] == least { break }
+    @least[node] = least
+  }
+}
+
+// The first candidate that needs no more than `room`, if any does.
+pub fn Needs.first_within(self, room: Int) -> Size? {
+  proved require room < struck_off
+  claim if result is some(first) { first < @size and @of(first) <= room }
+  claim every turn in 0..(result else @size) { @of(turn) > room }
+
+  if @least[1] > room {
+    proof root_is_least(self, @leaves)
+    return none
+  }
+
+  var node = 1
+  spec var level = 1
+  while node < @leaves {
+    decreases 2 * @leaves - node
+    invariant 1 <= node < 2 * @leaves and @least[node] <= room
+    invariant is_power_of_two(level) and level <= @leaves and level <= node < 2 * level
+    invariant every earlier in level..node { @least[earlier] > room }
+
+    proof doubles_up_to(level, @leaves)
+    proof children_need_no_less(self, level, node)
+    spec level *= 2
+    node *= 2
+    if @least[node] > room { node += 1 }
+  }
+
+  proof doubles_up_to(level, @leaves)
+  node - @leaves
+}
+
+// The rest of this file is only for proofs.
+
+pub spec fn Needs.of(self, turn: Int) -> Int { @least.get(@leaves + turn) else struck_off }
+
+spec fn has_least(least: [Int], node: Int) -> Bool {
+  0 <= node
+    and 2 * node + 1 < least.size
+    and least[node] == min(least[2 * node], least[2 * node + 1])
+}
+
+proof fn children_need_no_less(needs: Needs, from: Int, to: Int) {
+  require 1 <= from <= to <= needs.leaves
+  claim every child in 2 * from..2 * to { needs.least[child] >= needs.least[child / 2] }
+}
+
+// A level's nodes begin at a power of two.
+proof fn root_is_least(needs: Needs, level: Int) {
+  require is_power_of_two(level), level <= needs.leaves
+  decreases level
+  claim every node in level..2 * level { needs.least[node] >= needs.least[1] }
+
+  if level > 1 {
+    root_is_least(needs, level / 2)
+    children_need_no_less(needs, level / 2, level)
+  }
+}
