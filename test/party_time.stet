@@ -1,0 +1,45 @@
+// Checks that the accounts of large parties are about as fast when members have left as when none
+// has. It compares times from the same run, so it doesn't depend on the machine.
+
+import lottery { Lottery }
+import ./numbered { draw_in_id_order, id_of, ids_in, in_parties_of, with_reserves, withdraw_each }
+
+const most_slowdown = 2.0
+
+fn seconds_for_accounts(drawn: Lottery) -> F64 {
+  start = Clock.monotonic()
+  _ = drawn.accounts()
+  (Clock.monotonic() - start).float_seconds()
+}
+
+// Other work on the machine can only add time, so this has a few tries.
+fn slowdown_of(drawn: Lottery, whole: Lottery) -> F64 {
+  var least = F64.infinity()
+  for _ in 0..5 {
+    least = min(least, seconds_for_accounts(drawn) / seconds_for_accounts(whole))
+    if least <= most_slowdown { break }
+  }
+
+  least
+}
+
+fn passes_when_each_loses_one() -> Bool {
+  var whole = draw_in_id_order(with_reserves(1_001, 0), in_parties_of(200, 20_000))
+  var drawn = copy whole
+  _ = drawn.withdraw(drawn.waiting().map(party => party[0]))
+  withdraw_each(edit drawn, ids_in(0, 1_000))
+  withdraw_each(edit whole, ids_in(0, 1_000))
+
+  firsts = List.filled_by(5, party => id_of(1_000 + 200 * party))
+  is_right = drawn.winners() == ids_in(1_000, 2_000).filter(id => not firsts.has(id))
+    and drawn.waiting().size == 90
+    and drawn.accounts().sum(account => account.turns.size) == 3_764_185
+
+  slowdown = slowdown_of(drawn, whole)
+  Console.print("each loses one: took {slowdown.to_fixed(1)} times as long, right: {is_right}")
+  is_right and slowdown <= most_slowdown
+}
+
+fn main() -> u8 {
+  if passes_when_each_loses_one() { 0 } else { 1 }
+}
