@@ -29,23 +29,10 @@ pub fn Attendance.new(past: History, id: Str) -> Attendance {
   }
 }
 
-// Whether the entry wasn't withdrawn when a step's rounds were held.
-fn Attendance.covers(self, step: Size) -> Bool {
-  claim result == is_there(@absences, @until, step)
-
-  if @absences.is_empty() { return step < @until }
-  next = @absences.get(@absences.partition_point(absence => absence.returned_at <= step))
-  step < (next?.left_at else @until)
-}
-
-fn Attendance.first_left_at(self) -> Size { @absences.first()?.left_at else @until }
-
-// The attendance of each member of one party.
+// Who was in one party at each step.
 pub type Roll {
   pub readonly members: [Entry],
-  attendance: List<Attendance>,
-  // The first step in which a member withdrew, or the number of steps if none has.
-  whole_until: Size,
+  everyone: Headcount,
   // For each round, the members who don't qualify for it.
   unqualified: List<Headcount>,
 }
@@ -55,31 +42,31 @@ pub fn Roll.new(past: History, at: Size) -> Roll {
   require at < past.ranking.size
   claim result.members == past.ranking[at].members and result.holds_for(past)
 
-  members = past.ranking[at].members[..]
-  attendance = members.map(member => Attendance(past, member.id))
-  whole_until =
-    attendance.min_by(each => each.first_left_at())?.first_left_at() else past.steps.size
-
   // Every step has the same pools in the same order.
   rounds = past.steps[0].rounds[..]
-  var unqualified = List.filled(rounds.size, Headcount())
+  members = past.ranking[at].members[..]
+  var everyone = Headcount(), unqualified = List.filled(rounds.size, Headcount())
   for done, member in members {
+    invariant counts_those_there(everyone, members[..done], past)
     invariant counts_the_unqualified(unqualified, members[..done], past)
 
+    attendance = Attendance(past, member.id)
+    everyone.add(attendance, past.steps.size)
     for index, edit count in unqualified {
-      if not qualifies(member, rounds[index].pool) { count.add(attendance[done], past.steps.size) }
+      if not qualifies(member, rounds[index].pool) { count.add(attendance, past.steps.size) }
     }
   }
 
+  everyone.sort()
   for edit count in unqualified { count.sort() }
-  Roll { members, attendance, whole_until, unqualified }
+  Roll { members, everyone, unqualified }
 }
 
 pub fn Roll.size_at(self, past: ProofOnly<History>, step: Size) -> Int {
   proved require @holds_for(past) and step < past.steps.size
   claim result == @members.count(member => past.takes_part(member.id, step))
 
-  if step < @whole_until { @members.size } else { @attendance.count(each => each.covers(step)) }
+  @everyone.count_at(step)
 }
 
 // The first step from `from` on in which the party may have been eligible for the round at `index`.
@@ -115,9 +102,8 @@ pub spec fn Attendance.is_of(self, past: History, id: Str) -> Bool {
 
 pub spec fn Roll.holds_for(self, past: History) -> Bool {
   opaque
-  @attendance.size == @members.size
-    and (every at, member in @members { @attendance[at].is_of(past, member.id) })
-    and (every each in @attendance { @whole_until <= each.first_left_at() })
+  counts_those_there(@everyone, @members, past)
+    and @everyone.is_sorted()
     and counts_the_unqualified(@unqualified, @members, past)
     and every count in @unqualified { count.is_sorted() }
 }

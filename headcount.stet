@@ -43,6 +43,13 @@ pub fn Headcount.sort(edit self) {
   @returned_at.sort()
 }
 
+pub fn Headcount.count_at(self, step: Size) -> Int {
+  proved require @is_sorted()
+  claim result == @there_at(step)
+
+  @size - times_by(@left_at, step) + times_by(@returned_at, step)
+}
+
 // They can't all be away until they've left as often as they had arrived by `from`. This is the
 // first step from `from` on at which they had, so it's `from` itself exactly if none is there.
 pub fn Headcount.all_gone_at(self, from: Size) -> Size? {
