@@ -34,18 +34,20 @@ pub data Account {
 // A position counts parties, and the first in the waiting order has 1.
 pub type Outcome = won(Pool) | waiting(position: Int) | withdrew(step: Size)
 
-// `at` is the index of the entry's party in the ranking, and `waiting_ahead` is how many parties
-// are waiting above it.
+// `at` is the index of the entry's party in the ranking, `roll` is that party's, and
+// `waiting_ahead` is how many parties are waiting above it.
 pub fn explain(
   past: History,
   places: ProofOnly<Places>,
   id: Str,
   at: Size,
+  roll: Roll,
   waiting_ahead: Size,
   edit reach: Reach,
 ) -> Account {
   proved require are_true_steps(past.course, places) and past.party_of.get(id) == at
   proved require reach.holds_for(past, at) and has_distinct_pools(places)
+  proved require roll.members == past.ranking[at].members and roll.holds_for(past)
   spec won_in = parties_after(past.course)[at].won_in
 
   claim reach.holds_for(past, at)
@@ -62,9 +64,11 @@ pub fn explain(
   }
 
   party = past.ranking[at]
-  (turns, won) = turns_of(past, places, id, at, edit reach)
-  outcome: Outcome = if past.withdrawn_at.get(id) is some(step) {
-    :withdrew(step)
+  own = Attendance(past, id)
+  proof history.knows_the_absences(past, id)
+  (turns, won) = turns_of(past, places, proof_only(id), at, roll, own, edit reach)
+  outcome: Outcome = if own.until < past.steps.size {
+    :withdrew(own.until)
   } else if won is some(pool) {
     :won(pool)
   } else {
@@ -79,7 +83,7 @@ pub fn explain(
     rank: at + 1,
     pick: party.pick,
     turns,
-    absences: past.absences_of(id),
+    absences: own.absences,
     outcome,
   }
 }
@@ -88,19 +92,22 @@ pub fn explain(
 fn turns_of(
   past: History,
   places: ProofOnly<Places>,
-  id: Str,
+  id: ProofOnly<Text>,
   at: Size,
+  roll: Roll,
+  own: Attendance,
   edit reach: Reach,
 ) -> (List<Turn>, Pool?) {
   proved require are_true_steps(past.course, places) and past.party_of.get(id) == at
   proved require reach.holds_for(past, at) and has_distinct_pools(places)
+  proved require roll.members == past.ranking[at].members and roll.holds_for(past)
+  proved require own.absences == history.listed_for(past.absences, id) and own.is_of(past, id)
+  proved require own.until == (past.withdrawn_at.get(id) else past.steps.size)
   claim reach.holds_for(past, at) and are_true_turns(result.0, past, places, id, at)
   claim past.withdrawn_at.has(id)
     or is_pool_of(result.1, parties_after(past.course)[at].won_in, places)
 
-  roll = Roll(past, at)
-  own = Attendance(past, id)
-  var tally = Tally(), from = past.entered_at[at]
+  var tally = Tally(past.steps[0].rounds.size), from = past.entered_at[at]
   proof starts_untold(past, places, id, at)
   for done, absence in own.absences {
     invariant from == start_of_stay(past, at, own.absences, done) and reach.holds_for(past, at)
@@ -109,33 +116,13 @@ fn turns_of(
     invariant is_told_before(tally.times, past, places, id, at, from)
 
     proof finds_a_stay(past, places, id, at, own, done)
-    _ = tell_of_stay(
-      edit tally,
-      past,
-      places,
-      proof_only(id),
-      at,
-      roll,
-      edit reach,
-      from,
-      absence.left_at,
-    )
+    _ = tell_of_stay(edit tally, past, places, id, at, roll, edit reach, from, absence.left_at)
     proof passes_an_absence(tally.times, past, places, id, at, absence)
     from = absence.returned_at
   }
 
   proof finds_a_stay(past, places, id, at, own, own.absences.size)
-  won = tell_of_stay(
-    edit tally,
-    past,
-    places,
-    proof_only(id),
-    at,
-    roll,
-    edit reach,
-    from,
-    own.until,
-  )
+  won = tell_of_stay(edit tally, past, places, id, at, roll, edit reach, from, own.until)
   proof shows_true_turns(tally.turns, Times { all: tally.times }, past, places, id, at, own.until)
   (tally.into_turns(), won)
 }
@@ -244,8 +231,12 @@ fn move_on(
     invariant from <= soonest <= end and every next in next_steps[..index] { soonest <= next }
 
     if next_steps[index] < from {
-      eligible = min(roll.eligible_from(proof_only(past), index, from) else end, end)
-      next_steps[index] = reach.first_step(past, at, index, eligible, end)
+      eligible = roll.eligible_from(proof_only(past), index, from) else end
+      next_steps[index] = if eligible < end {
+        reach.first_step(past, at, index, eligible, end)
+      } else {
+        end
+      }
     }
 
     soonest = min(soonest, next_steps[index])

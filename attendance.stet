@@ -33,8 +33,8 @@ pub fn Attendance.new(past: History, id: Str) -> Attendance {
 pub type Roll {
   pub readonly members: [Entry],
   everyone: Headcount,
-  // For each round, the members who don't qualify for it.
-  unqualified: List<Headcount>,
+  // For each round, the members who don't qualify for it. It's none if that's everyone.
+  unqualified: List<Headcount?>,
 }
 
 // `at` is the party's index in the ranking.
@@ -42,24 +42,18 @@ pub fn Roll.new(past: History, at: Size) -> Roll {
   require at < past.ranking.size
   claim result.members == past.ranking[at].members and result.holds_for(past)
 
-  // Every step has the same pools in the same order.
-  rounds = past.steps[0].rounds[..]
   members = past.ranking[at].members[..]
-  var everyone = Headcount(), unqualified = List.filled(rounds.size, Headcount())
-  for done, member in members {
-    invariant counts_those_there(everyone, members[..done], past)
-    invariant counts_the_unqualified(unqualified, members[..done], past)
 
-    attendance = Attendance(past, member.id)
-    everyone.add(attendance, past.steps.size)
-    for index, edit count in unqualified {
-      if not qualifies(member, rounds[index].pool) { count.add(attendance, past.steps.size) }
-    }
-  }
+  // Every step has the same pools in the same order.
+  unqualified = past.steps[0].rounds.map(round => count_unqualified(past, members, round.pool))
+  Roll { members, everyone: Headcount(past, members, _ => true), unqualified }
+}
 
-  everyone.sort()
-  for edit count in unqualified { count.sort() }
-  Roll { members, everyone, unqualified }
+fn count_unqualified(past: History, members: [Entry], pool: Pool) -> Headcount? {
+  claim counts_the_unqualified(result, members, past, pool)
+
+  if not members.any(member => qualifies(member, pool)) { return none }
+  Headcount(past, members, member => not qualifies(member, pool))
 }
 
 pub fn Roll.size_at(self, past: ProofOnly<History>, step: Size) -> Int {
@@ -84,7 +78,10 @@ pub fn Roll.eligible_from(self, past: ProofOnly<History>, index: Size, from: Siz
     not all_there_belong(@members, past, step, pool)
   }
 
-  @unqualified[index].all_gone_at(from)
+  match @unqualified[index] {
+    some(count) => count.all_gone_at(from)
+    none => @everyone.all_gone_at(from)
+  }
 }
 
 // The rest of this file is only for proofs.
@@ -102,21 +99,24 @@ pub spec fn Attendance.is_of(self, past: History, id: Str) -> Bool {
 
 pub spec fn Roll.holds_for(self, past: History) -> Bool {
   opaque
-  counts_those_there(@everyone, @members, past)
-    and @everyone.is_sorted()
-    and counts_the_unqualified(@unqualified, @members, past)
-    and every count in @unqualified { count.is_sorted() }
+  (every step in 0..past.steps.size {
+    @everyone.there_at(step) == @members.count(member => past.takes_part(member.id, step))
+  })
+    and @unqualified.size == past.steps[0].rounds.size
+    and every index, round in past.steps[0].rounds {
+      counts_the_unqualified(@unqualified[index], @members, past, round.pool)
+    }
 }
 
-spec fn counts_the_unqualified(counts: [Headcount], members: [Entry], past: History) -> Bool {
-  counts.size == past.steps[0].rounds.size and every index, round in past.steps[0].rounds {
-    counts_those_there(counts[index], members.filter(each => not belongs(each, round.pool)), past)
-  }
-}
-
-spec fn counts_those_there(count: Headcount, entries: [Entry], past: History) -> Bool {
-  count.size == entries.size and every step in 0..past.steps.size {
-    count.there_at(step) == entries.count(entry => past.takes_part(entry.id, step))
+spec fn counts_the_unqualified(
+  count: Headcount?,
+  members: [Entry],
+  past: History,
+  pool: Pool,
+) -> Bool {
+  those = count else return every member in members { not belongs(member, pool) }
+  every step in 0..past.steps.size {
+    (those.there_at(step) <= 0) == all_there_belong(members, past, step, pool)
   }
 }
 

@@ -1,50 +1,68 @@
 // How many of some entries were there at any step, found without going through them all.
 
 import ./attendance { Attendance, is_there }
+import ./history { History }
+import ./inputs { Entry }
 
 // At any step, that's all of them, less the times that one had left, plus the times that one had
-// come back. Add each entry, and then sort it.
-pub type Headcount {
-  pub readonly size: Size = 0,
-  left_at: List<Size> = [],
-  returned_at: List<Size> = [],
-}
+// come back.
+pub type Headcount { size: Size, left_at: List<Size>, returned_at: List<Size> }
+  claim @left_at.is_sorted() and @returned_at.is_sorted()
+  claim @size > 0 or (@left_at.is_empty() and @returned_at.is_empty())
 
-pub fn Headcount.new() -> Headcount {
-  claim result.size == 0 and every step: Int { result.there_at(step) == 0 }
-
-  Headcount {}
-}
-
-// `steps` is how many there have been.
-pub fn Headcount.add(edit self, entry: Attendance, steps: Size) {
-  claim @size == old @size + 1
-  claim every step in 0..steps {
-    @there_at(step) == (old self).there_at(step) + Int(is_there(entry.absences, entry.until, step))
+pub fn Headcount.new(
+  past: History,
+  entries: [Entry],
+  is_counted: pure fn(Entry) -> Bool,
+) -> Headcount {
+  claim every step in 0..past.steps.size {
+    result.there_at(step)
+      == entries.count(entry => is_counted(entry) and past.takes_part(entry.id, step))
   }
 
-  @size += 1
-  for done, absence in entry.absences {
-    invariant @left_at == old @left_at + entry.absences[..done].map(each => each.left_at)
-    invariant @returned_at
-      == old @returned_at + entry.absences[..done].map(each => each.returned_at)
+  var size: Size = 0, left_at = List<Size>(), returned_at = List<Size>()
+  for done, entry in entries {
+    invariant size <= done and every step in 0..past.steps.size {
+      size - count_by(left_at, step) + count_by(returned_at, step)
+        == entries[..done].count(each => is_counted(each) and past.takes_part(each.id, step))
+    }
 
-    @left_at.push(absence.left_at)
-    @returned_at.push(absence.returned_at)
+    if is_counted(entry) {
+      size += 1
+      note_absences(edit left_at, edit returned_at, past, entry.id)
+    }
   }
 
-  if entry.until < steps { @left_at.push(entry.until) }
+  left_at.sort()
+  returned_at.sort()
+  Headcount { size, left_at, returned_at }
 }
 
-pub fn Headcount.sort(edit self) {
-  claim @is_sorted() and every step: Int { @there_at(step) == (old self).there_at(step) }
+fn note_absences(edit left_at: List<Size>, edit returned_at: List<Size>, past: History, id: Str) {
+  claim every step in 0..past.steps.size {
+    count_by(left_at, step) - count_by(returned_at, step)
+      == count_by(old left_at, step)
+        - count_by(old returned_at, step)
+        + Int(not past.takes_part(id, step))
+  }
 
-  @left_at.sort()
-  @returned_at.sort()
+  attendance = Attendance(past, id)
+  for done, absence in attendance.absences {
+    invariant every step in 0..past.steps.size {
+      count_by(left_at, step) - count_by(returned_at, step)
+        == count_by(old left_at, step)
+          - count_by(old returned_at, step)
+          + Int(not is_there(attendance.absences[..done], past.steps.size, step))
+    }
+
+    left_at.push(absence.left_at)
+    returned_at.push(absence.returned_at)
+  }
+
+  if attendance.until < past.steps.size { left_at.push(attendance.until) }
 }
 
 pub fn Headcount.count_at(self, step: Size) -> Int {
-  proved require @is_sorted()
   claim result == @there_at(step)
 
   @size - times_by(@left_at, step) + times_by(@returned_at, step)
@@ -53,8 +71,7 @@ pub fn Headcount.count_at(self, step: Size) -> Int {
 // They can't all be away until they've left as often as they had arrived by `from`. This is the
 // first step from `from` on at which they had, so it's `from` itself exactly if none is there.
 pub fn Headcount.all_gone_at(self, from: Size) -> Size? {
-  proved require @is_sorted()
-  claim (result == from) == (@there_at(from) <= 0 or @size == 0)
+  claim (result == from) == (@there_at(from) <= 0)
   claim if result is some(first) { first >= from }
   claim every step: Size {
     if step >= from and (result is none or result is some(first) and step < first) {
@@ -69,7 +86,7 @@ pub fn Headcount.all_gone_at(self, from: Size) -> Size? {
 
 fn times_by(steps: [Size], last: Size) -> Int {
   proved require steps.is_sorted()
-  claim result == steps.count(step => step <= last)
+  claim result == count_by(steps, last)
 
   steps.partition_point(step => step <= last)
 }
@@ -77,7 +94,7 @@ fn times_by(steps: [Size], last: Size) -> Int {
 // The rest of this file is only for proofs.
 
 pub spec fn Headcount.there_at(self, step: Int) -> Int {
-  @size - @left_at.count(each => each <= step) + @returned_at.count(each => each <= step)
+  @size - count_by(@left_at, step) + count_by(@returned_at, step)
 }
 
-pub spec fn Headcount.is_sorted(self) -> Bool { @left_at.is_sorted() and @returned_at.is_sorted() }
+spec fn count_by(steps: [Size], last: Int) -> Int { steps.count(step => step <= last) }

@@ -22,6 +22,7 @@ part proofs/reinstate
 part proofs/waiting
 
 import ./account
+import ./attendance { Roll }
 import ./history { History, Stage, after_returning, are_true_steps, parties_after, ranking_in }
 import ./inputs
 import ./names { quoted }
@@ -400,8 +401,9 @@ pub fn Lottery.account_of(self, id: Str) -> Account? {
   proof knows_every_entry(self, id)
   at = try @history.party_of.get(id)
   waiting_ahead = @seating.parties[..at].count(party => party.is_waiting())
+  roll = Roll(@history, at)
   var reach = Reach(@history)
-  told = account.explain(@history, proof_only(@places), id, at, waiting_ahead, edit reach)
+  told = account.explain(@history, proof_only(@places), id, at, roll, waiting_ahead, edit reach)
   proof outcome_is_true(self, told, at)
   told
 }
@@ -419,12 +421,21 @@ pub fn Lottery.accounts(self) -> List<Account> {
     invariant all.map(told => told.id) == above and every told in all { @bears_out(told) }
     invariant reach.holds_for(@history, at)
 
+    roll = Roll(@history, at)
     for done, member in party.members {
       invariant all.map(told => told.id) == above + ids_of(party.members[..done])
       invariant reach.holds_for(@history, at)
 
       all.push(
-        account.explain(@history, proof_only(@places), member.id, at, waiting_ahead, edit reach)
+        account.explain(
+          @history,
+          proof_only(@places),
+          member.id,
+          at,
+          roll,
+          waiting_ahead,
+          edit reach,
+        )
       )
       proof outcome_is_true(self, all[all.size - 1], at)
     }

@@ -28,7 +28,7 @@ pub fn Reach.first_step(
   from: Size,
   end: Size,
 ) -> Size {
-  proved require @holds_for(past, at) and from <= end <= past.steps.size
+  proved require @holds_for(past, at) and from < end <= past.steps.size
   proved require every step in past.steps { index < step.rounds.size }
   claim @holds_for(past, at)
   claim from <= result <= end and misses(past, at, index, from, result)
@@ -38,19 +38,13 @@ pub fn Reach.first_step(
   while found < end and not reaches(past.steps[found].rounds[index], at) {
     decreases end - found
     invariant from <= found <= past.steps.size and misses(past, at, index, from, found)
+    invariant are_true_skips(skips, past, at, index)
 
-    found = max(found + 1, skips.get(found) else 0)
-  }
-
-  if found > from { skips.grow_to(found, 0) }
-  var passed = from
-  while passed < found {
-    decreases found - passed
-    invariant from <= passed and are_true_skips(skips, past, at, index)
-
-    next = max(passed + 1, skips[passed])
-    skips[passed] = found
-    passed = next
+    // Each skip that's taken is joined to the one after it, which halves the next search.
+    skips.grow_to(found + 1, 0)
+    next = max(found + 1, skips[found])
+    skips[found] = max(next, skips.get(next) else 0)
+    found = next
   }
 
   min(found, end)

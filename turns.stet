@@ -54,10 +54,13 @@ pub type Tally {
       and any time in @times { time.step == turn.last_step() and time.pool == turn.pool }
   }
 
-pub fn Tally.new() -> Tally {
+// Most accounts have just one turn for each round.
+pub fn Tally.new(rounds: Size) -> Tally {
   claim result.times.size == 0
 
-  Tally {}
+  var tally = Tally {}
+  tally.turns.reserve(rounds)
+  tally
 }
 
 pub fn Tally.add(edit self, step: Size, occasion: Occasion, pool: Pool, decision: Decision) {
