@@ -34,8 +34,41 @@ pub data Account {
 // A position counts parties, and the first in the waiting order has 1.
 pub type Outcome = won(Pool) | waiting(position: Int) | withdrew(step: Size)
 
-// `at` is the index of the entry's party in the ranking, `roll` is that party's, and
-// `waiting_ahead` is how many parties are waiting above it.
+// Adds the account of each member of the party at `at` in the ranking. `waiting_ahead` is how many
+// parties are waiting above it.
+pub fn explain_party(
+  edit all: List<Account>,
+  past: History,
+  places: ProofOnly<Places>,
+  at: Size,
+  waiting_ahead: Size,
+  edit reach: Reach,
+) {
+  proved require are_true_steps(past.course, places) and at < past.ranking.size
+  proved require reach.holds_for(past, at) and has_distinct_pools(places)
+  spec from = (old all).size
+
+  claim reach.holds_for(past, at) and (old all).is_prefix_of(all)
+  claim all[from..].map(told => told.id) == ids_of(past.ranking[at].members)
+  claim every told in all[from..] { is_true_account(told, past, places, at, waiting_ahead) }
+
+  roll = Roll(past, at)
+  for done, member in roll.members {
+    invariant reach.holds_for(past, at) and (old all).is_prefix_of(all) and all.size == from + done
+    invariant all[from..].map(told => told.id) == ids_of(roll.members[..done])
+    invariant every told in all[from..] { is_true_account(told, past, places, at, waiting_ahead) }
+
+    // Members who were there for the same steps are told the same.
+    if done > 0 and past.has_same_absences(member.id, roll.members[done - 1].id) {
+      proof holds_for_a_partner(all[all.size - 1], past, places, member.id, at, waiting_ahead)
+      all.push(Account { ..all[all.size - 1], id: member.id })
+    } else {
+      all.push(explain(past, places, member.id, at, roll, waiting_ahead, edit reach))
+    }
+  }
+}
+
+// The same for one entry. `roll` is its party's.
 pub fn explain(
   past: History,
   places: ProofOnly<Places>,
@@ -48,20 +81,8 @@ pub fn explain(
   proved require are_true_steps(past.course, places) and past.party_of.get(id) == at
   proved require reach.holds_for(past, at) and has_distinct_pools(places)
   proved require roll.members == past.ranking[at].members and roll.holds_for(past)
-  spec won_in = parties_after(past.course)[at].won_in
-
   claim reach.holds_for(past, at)
-  claim result.id == id and result.rank == at + 1 and result.entered_at == past.entered_at[at]
-  claim result.party == ids_of(past.ranking[at].members) and result.pick == past.ranking[at].pick
-  claim are_true_turns(result.turns, past, places, id, at)
-  claim result.absences == past.absences_of(id)
-  claim match result.outcome {
-    :won(pool) =>
-      not past.withdrawn_at.has(id) and won_in is some(index) and pool == pool_in(places, index)
-    :waiting(position) =>
-      not past.withdrawn_at.has(id) and won_in is none and position == waiting_ahead + 1
-    :withdrew(step) => past.withdrawn_at.get(id) == step
-  }
+  claim result.id == id and is_true_account(result, past, places, at, waiting_ahead)
 
   party = past.ranking[at]
   own = Attendance(past, id)
@@ -353,6 +374,33 @@ fn describe_outcome(outcome: Outcome) -> Text {
 }
 
 // The rest of this file is only for proofs.
+
+// It's the true account of a member of the party at `at`.
+pub spec fn is_true_account(
+  told: Account,
+  past: History,
+  places: Places,
+  at: Int,
+  waiting_ahead: Int,
+) -> Bool {
+  opaque
+  if not (past.party_of.get(told.id) is some(own) and own == at) { return false }
+  won_in = parties_after(past.course)[at].won_in
+  told.rank == at + 1
+    and told.entered_at == past.entered_at[at]
+    and told.party == ids_of(past.ranking[at].members)
+    and told.pick == past.ranking[at].pick
+    and are_true_turns(told.turns, past, places, told.id, at)
+    and told.absences == history.listed_for(past.absences, told.id)
+    and match told.outcome {
+      :won(pool) => not past.withdrawn_at.has(told.id)
+        and won_in is some(index)
+        and pool == pool_in(places, index)
+      :waiting(position) =>
+        not past.withdrawn_at.has(told.id) and won_in is none and position == waiting_ahead + 1
+      :withdrew(step) => past.withdrawn_at.get(told.id) == step
+    }
+}
 
 // The turns count each time that the entry should be told of exactly once, and no other.
 pub spec fn are_true_turns(turns: [Turn], past: History, places: Places, id: Str, at: Int) -> Bool {

@@ -182,6 +182,11 @@ pub fn History.absences_of(self, id: Str) -> [Absence] {
   ended
 }
 
+// Whether two entries left and came back in the same steps.
+pub fn History.has_same_absences(self, one: Str, other: Str) -> Bool {
+  @withdrawn_at.get(one) == @withdrawn_at.get(other) and @absences_of(one) == @absences_of(other)
+}
+
 // The rest of this file is only for proofs. It's steps 5 to 8 of README.md.
 
 // A step, the parties that entered in it, and the numbers that its rounds kept to. A lottery's

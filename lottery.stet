@@ -414,32 +414,17 @@ pub fn Lottery.accounts(self) -> List<Account> {
   claim every told in result { @bears_out(told) }
 
   var all = List<Account>(), waiting_ahead: Size = 0, reach = Reach(@history)
-  for at, party in @history.ranking {
+  all.reserve(@history.party_of.size)
+  for at in 0..@history.ranking.size {
     spec above = @history.ranking[..at].flat_map(each => ids_of(each.members))
 
     invariant waiting_ahead == @seating.parties[..at].count(each => each.waits())
     invariant all.map(told => told.id) == above and every told in all { @bears_out(told) }
     invariant reach.holds_for(@history, at)
 
-    roll = Roll(@history, at)
-    for done, member in party.members {
-      invariant all.map(told => told.id) == above + ids_of(party.members[..done])
-      invariant reach.holds_for(@history, at)
-
-      all.push(
-        account.explain(
-          @history,
-          proof_only(@places),
-          member.id,
-          at,
-          roll,
-          waiting_ahead,
-          edit reach,
-        )
-      )
-      proof outcome_is_true(self, all[all.size - 1], at)
-    }
-
+    spec from = all.size
+    account.explain_party(edit all, @history, proof_only(@places), at, waiting_ahead, edit reach)
+    prove every told in all[from..] { @bears_out(told) } by { outcome_is_true(self, told, at) }
     if @seating.parties[at].is_waiting() { waiting_ahead += 1 }
   }
 

@@ -33,15 +33,17 @@ pub fn Reach.first_step(
   claim @holds_for(past, at)
   claim from <= result <= end and misses(past, at, index, from, result)
 
+  if reaches(past.steps[from].rounds[index], at) { return from }
+
   edit skips = @skips[index]
+  skips.grow_to(end, 0)
   var found = from
   while found < end and not reaches(past.steps[found].rounds[index], at) {
     decreases end - found
     invariant from <= found <= past.steps.size and misses(past, at, index, from, found)
-    invariant are_true_skips(skips, past, at, index)
+    invariant skips.size >= end and are_true_skips(skips, past, at, index)
 
     // Each skip that's taken is joined to the one after it, which halves the next search.
-    skips.grow_to(found + 1, 0)
     next = max(found + 1, skips[found])
     skips[found] = max(next, skips.get(next) else 0)
     found = next

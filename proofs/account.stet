@@ -485,3 +485,28 @@ proof fn nobody_rejoins_a_winner(past: History, places: Places, id: Str, at: Int
     history.winners_keep_their_pool(past.course[step + 1], so_far, places, at)
   }
 }
+
+proof fn holds_for_a_partner(
+  told: Account,
+  past: History,
+  places: Places,
+  id: Text,
+  at: Int,
+  waiting_ahead: Int,
+) {
+  require is_true_account(told, past, places, at, waiting_ahead), past.party_of.get(id) == at
+  require past.withdrawn_at.get(id) == past.withdrawn_at.get(told.id)
+  require history.listed_for(past.absences, id) == history.listed_for(past.absences, told.id)
+  claim is_true_account(Account { ..told, id }, past, places, at, waiting_ahead)
+
+  prove every step: Int { past.takes_part(id, step) == past.takes_part(told.id, step) } by {
+    history.takes_part_unless_absent(past, id, step)
+    history.takes_part_unless_absent(past, told.id, step)
+  }
+
+  prove every times: Times {
+    if are_the_times(times.all, past, places, told.id, at) {
+      are_the_times(times.all, past, places, id, at)
+    }
+  }
+}

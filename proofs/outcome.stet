@@ -15,23 +15,16 @@ proof fn ranks_each_id(ranked: [RankedParty], entries: [Entry], id: Text) {
 }
 
 proof fn outcome_is_true(drawn: Lottery, told: Account, at: Int) {
-  require drawn.history.party_of.get(told.id) == at, told.rank == at + 1
-
   spec past = drawn.history
-  spec won_in = drawn.seating.parties[at].won_in
 
-  require told.party == ids_of(past.ranking[at].members), told.pick == past.ranking[at].pick
-  require told.entered_at == past.entered_at[at], told.absences == past.absences_of(told.id)
-  require account.are_true_turns(told.turns, past, drawn.places, told.id, at)
-  require match told.outcome {
-    :won(pool) => not past.withdrawn_at.has(told.id)
-      and won_in is some(index)
-      and pool == seating.pool_in(drawn.places, index)
-    :waiting(position) => not past.withdrawn_at.has(told.id)
-      and won_in is none
-      and position == drawn.seating.parties[..at].count(party => party.waits()) + 1
-    :withdrew(step) => past.withdrawn_at.get(told.id) == step
-  }
+  require 0 <= at < past.ranking.size
+  require account.is_true_account(
+    told,
+    past,
+    drawn.places,
+    at,
+    drawn.seating.parties[..at].count(party => party.waits()),
+  )
 
   claim drawn.bears_out(told)
 
