@@ -81,6 +81,7 @@ pub fn Headcount.all_gone_at(self, from: Size) -> Size? {
 
   if @size == 0 { return from }
   arrivals = @size + times_by(@returned_at, from)
+  proof counts_up_to(@left_at, arrivals - 1)
   max(from, try @left_at.get(arrivals - 1))
 }
 
@@ -98,3 +99,12 @@ pub spec fn Headcount.there_at(self, step: Int) -> Int {
 }
 
 spec fn count_by(steps: [Size], last: Int) -> Int { steps.count(step => step <= last) }
+
+proof fn counts_up_to(steps: [Size], at: Int) {
+  require steps.is_sorted(), at >= 0
+  claim every last: Int {
+    (count_by(steps, last) > at) == (at < steps.size and steps[at] <= last)
+  }
+
+  if steps.size > 0 { counts_up_to(steps[..steps.size - 1], at) }
+}
