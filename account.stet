@@ -248,9 +248,6 @@ fn move_on(
   proof has_every_round(past, places)
   var soonest = end
   for index in 0..next_steps.size {
-    invariant reach.holds_for(past, at) and are_quiet_until(next_steps, past, places, at, from)
-    invariant from <= soonest <= end and every next in next_steps[..index] { soonest <= next }
-
     if next_steps[index] < from {
       eligible = roll.eligible_from(proof_only(past), index, from) else end
       next_steps[index] = if eligible < end {

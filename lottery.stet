@@ -418,8 +418,9 @@ pub fn Lottery.accounts(self) -> List<Account> {
   for at in 0..@history.ranking.size {
     spec above = @history.ranking[..at].flat_map(each => ids_of(each.members))
 
-    invariant waiting_ahead == @seating.parties[..at].count(each => each.waits())
     invariant all.map(told => told.id) == above and every told in all { @bears_out(told) }
+
+    // What was skipped for the parties above can be skipped for this one.
     invariant reach.holds_for(@history, at)
 
     spec from = all.size

@@ -106,8 +106,5 @@ proof fn root_is_least(needs: Needs, level: Int) {
   decreases level
   claim every node in level..2 * level { needs.least[node] >= needs.least[1] }
 
-  if level > 1 {
-    root_is_least(needs, level / 2)
-    children_need_no_less(needs, level / 2, level)
-  }
+  if level > 1 { root_is_least(needs, level / 2) }
 }

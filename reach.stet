@@ -40,6 +40,8 @@ pub fn Reach.first_step(
   var found = from
   while found < end and not reaches(past.steps[found].rounds[index], at) {
     decreases end - found
+
+    // Neither this search nor a later one skips a step that reached the party.
     invariant from <= found <= past.steps.size and misses(past, at, index, from, found)
     invariant skips.size >= end and are_true_skips(skips, past, at, index)
 

@@ -352,7 +352,6 @@ proof fn passes_quiet_rounds(
 
   if count > 0 {
     passes_quiet_rounds(turns, past, places, id, at, step, count - 1)
-    has_its_rounds(past, places, step)
     tells_of_a_quiet_round(turns, past, places, id, at, step, count - 1)
   }
 }
@@ -501,7 +500,6 @@ proof fn holds_for_a_partner(
 
   prove every step: Int { past.takes_part(id, step) == past.takes_part(told.id, step) } by {
     history.takes_part_unless_absent(past, id, step)
-    history.takes_part_unless_absent(past, told.id, step)
   }
 
   prove every times: Times {

@@ -160,27 +160,10 @@ pub proof fn keeps_its_picks(
   prove every count in 0..=kept.values.size {
     tickets_after(weights, numbers, count) == tickets_after(weights, other_numbers, count)
       and numbers_used(weights, numbers, count) == numbers_used(weights, other_numbers, count)
-  } by {
-    ignores_later_numbers(weights, kept, numbers, count)
-    ignores_later_numbers(weights, kept, other_numbers, count)
   }
 
   are_used_in_order(weights, numbers, kept.values.size, numbers.values.size)
   are_used_in_order(weights, other_numbers, kept.values.size, other_numbers.values.size)
-}
-
-proof fn ignores_later_numbers(
-  weights: [Int],
-  kept: RandomNumbers,
-  numbers: RandomNumbers,
-  count: Int,
-) {
-  require goes_on_from(numbers, kept), 0 <= count <= kept.values.size
-  decreases count
-  claim tickets_after(weights, numbers, count) == tickets_after(weights, kept, count)
-  claim numbers_used(weights, numbers, count) == numbers_used(weights, kept, count)
-
-  if count > 0 { ignores_later_numbers(weights, kept, numbers, count - 1) }
 }
 
 proof fn are_used_in_order(weights: [Int], numbers: RandomNumbers, from: Int, to: Int) {
