@@ -46,14 +46,14 @@ pub fn Roll.new(past: History, at: Size) -> Roll {
 
   // Every step has the same pools in the same order.
   unqualified = past.steps[0].rounds.map(round => count_unqualified(past, members, round.pool))
-  Roll { members, everyone: Headcount(past, members, _ => true), unqualified }
+  Roll { members, everyone: Headcount(past, members), unqualified }
 }
 
 fn count_unqualified(past: History, members: [Entry], pool: Pool) -> Headcount? {
   claim counts_the_unqualified(result, members, past, pool)
 
   if not members.any(member => qualifies(member, pool)) { return none }
-  Headcount(past, members, member => not qualifies(member, pool))
+  Headcount(past, members, except: pool)
 }
 
 pub fn Roll.size_at(self, past: ProofOnly<History>, step: Size) -> Int {

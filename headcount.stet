@@ -3,6 +3,7 @@
 import ./attendance { Attendance, is_there }
 import ./history { History }
 import ./inputs { Entry }
+import ./seating { Pool, belongs, qualifies }
 
 // At any step, that's all of them, less the times that one had left, plus the times that one had
 // come back.
@@ -10,27 +11,24 @@ pub type Headcount { size: Size, left_at: List<Size>, returned_at: List<Size> }
   claim @left_at.is_sorted() and @returned_at.is_sorted()
   claim @size > 0 or (@left_at.is_empty() and @returned_at.is_empty())
 
-pub fn Headcount.new(
-  past: History,
-  entries: [Entry],
-  is_counted: pure fn(Entry) -> Bool,
-) -> Headcount {
+// This leaves out those who qualify for the pool `except`, if there is one.
+pub fn Headcount.new(past: History, entries: [Entry], except: read Pool? = none) -> Headcount {
   claim every step in 0..past.steps.size {
     result.there_at(step)
-      == entries.count(entry => is_counted(entry) and past.takes_part(entry.id, step))
+      == entries.count(entry => is_counted(entry, except) and past.takes_part(entry.id, step))
   }
 
   var size: Size = 0, left_at = List<Size>(), returned_at = List<Size>()
   for done, entry in entries {
     invariant size <= done and every step in 0..past.steps.size {
-      size - count_by(left_at, step) + count_by(returned_at, step)
-        == entries[..done].count(each => is_counted(each) and past.takes_part(each.id, step))
+      size - count_by(left_at, step) + count_by(returned_at, step) == entries[..done].count(
+        each => is_counted(each, except) and past.takes_part(each.id, step)
+      )
     }
 
-    if is_counted(entry) {
-      size += 1
-      note_absences(edit left_at, edit returned_at, past, entry.id)
-    }
+    if except is some(pool) and qualifies(entry, pool) { continue }
+    size += 1
+    note_absences(edit left_at, edit returned_at, past, entry.id)
   }
 
   left_at.sort()
@@ -96,6 +94,10 @@ fn times_by(steps: [Size], last: Size) -> Int {
 
 pub spec fn Headcount.there_at(self, step: Int) -> Int {
   @size - count_by(@left_at, step) + count_by(@returned_at, step)
+}
+
+pub spec fn is_counted(entry: Entry, except: Pool?) -> Bool {
+  if except is some(pool) { not belongs(entry, pool) }
 }
 
 spec fn count_by(steps: [Size], last: Int) -> Int { steps.count(step => step <= last) }
