@@ -37,6 +37,7 @@ None.
 - A winner stays in the pool where they won. An open winner isn't moved into a reserved place that comes free.
 - Withdrawing someone who is unknown or has already withdrawn is refused, along with everyone else in that call. Naming someone twice in one call counts once.
 - A withdrawal that names nobody changes nothing, and isn't a step.
+- An audit of a record with too few numbers gives the draw's or the batch's own refusal, with its advice to add more.
 - An audit accepts a record's entries in any order, and a late batch's too.
 - A late local can take a reserved place while an earlier outsider waits. A late entry can also take an empty place that an earlier party is too large for.
 - If a late batch repeats several ids, its own or earlier ones, the lowest is reported.

@@ -196,9 +196,13 @@ No rule depends on a check at run time.
 Random lotteries, with all four kinds of step, are also compared at every step with a slow model that uses paper tickets (tests/model.tests), which would catch a slip that the code and its definitions shared.
 
 ## Speed
-With 100,000 entries, bench/main.stet took 0.1 s to draw, 0.1 s for 5,000 withdrawals, 0.1 s for the accounts and 0.2 s to audit. With a million it took 1.5 s to draw, and 1.7 GB in all. 100,000 entries, followed by 1,000 late ones and 1,000 changes of places, took 0.4 s with their accounts and an audit (test/late_time.stet), and with 1,000 who withdrew and came back instead, 0.3 s (test/reinstate_time.stet). Three things grow faster than the input:
-- **Accounts of parties that are passed over again and again.** The accounts stay short, but each time has to be counted for each member. If everyone is in a pair and one place is left over, every withdrawal passes over everyone who's waiting. With 40,000 such entries and 2,000 withdrawals, `accounts()` took 1.3 s, and the whole program 36 MB (test/accounts_size.stet).
-- **Steps, when there are very many places.** Each that has a place to offer goes down the ranking past the winners, and an audit repeats them all. With 500,000 places, 10,000 withdrawals took 10 s.
-- **Parties of many thousands.** Each account lists its whole party, and each member who withdraws is looked for among the rest.
+With 100,000 entries, bench/main.stet took 0.1 s to draw, 0.01 s for 5,000 withdrawals, 0.1 s for the accounts and 0.2 s to audit. With a million it took 2 s to draw, and 1.6 GB in all. 100,000 entries, followed by 1,000 late ones and 1,000 changes of places, took 0.3 s with their accounts and an audit (test/late_time.stet), and so did 1,000 who withdrew and came back instead (test/reinstate_time.stet).
+
+A round goes straight to the parties that it can seat, however many have won or withdrawn, and an account skips the rounds that had nothing for it. With a million entries, 999,000 withdrawals took 0.8 s, the accounts 0.7 s and an audit 2.3 s. test/any_history_time.stet and test/party_time.stet check both on random histories.
+
+Three things grow faster than the input:
+- **Accounts of parties that are passed over again and again.** Each time has to be counted, once for the party and again for members who left or came back at other steps. If everyone is in a pair and one place is left over, every withdrawal passes over everyone who's waiting. With 40,000 such entries and 2,000 withdrawals, `accounts()` took 0.8 s, and the whole program 36 MB (test/accounts_size.stet). It also happens whenever everyone is in a group and people leave one at a time. With 100,000 entries in groups of 4 or of 30, 10,000 places and 10,000 random withdrawals, it took 8 to 9 s.
+- **Asking for every account with `account_of`.** Each call goes down the ranking to its party, and through the steps that it waited for. With 300,000 entries and 1,000 withdrawals, a call took 0.4 ms on average, which is two minutes for everyone, where `accounts()` took 0.1 s.
+- **Parties of many thousands.** Each account lists its whole party, and each member who withdraws or comes back is looked for among the rest. For a party of 5,000 who left one at a time, `accounts()` took 3 s.
 
 A project that imports the package proves some of its claims again, which added about a minute to its first `stet prove`.
