@@ -216,9 +216,10 @@ fn tell_of_stay(
     }
 
     proof goes_to_the_next_step(tally.times, past, places, id, at, step)
-    spec done = step + 1
-    step = move_on(edit next_steps, past, places, at, roll, edit reach, step + 1, end)
-    proof passes_quiet_steps(tally.times, past, places, id, at, done, step)
+    step += 1
+    quiet = move_on(edit next_steps, past, places, at, roll, edit reach, step, end)
+    proof passes_quiet_steps(tally.times, past, places, id, at, step, step + quiet)
+    step += quiet
   }
 
   none
@@ -226,7 +227,7 @@ fn tell_of_stay(
 
 // Once a party has entered, there's only something to tell when places reach it that it's eligible
 // for. This moves each round on to the first step from `from` in which some may have, and returns
-// the soonest of those, or else `end`.
+// how many steps there are before the soonest of those, or else before `end`.
 fn move_on(
   edit next_steps: List<Size>,
   past: History,
@@ -242,8 +243,8 @@ fn move_on(
   proved require reach.holds_for(past, at) and from <= end <= past.steps.size
   proved require are_quiet_until(next_steps, past, places, at, from)
   claim reach.holds_for(past, at) and are_quiet_until(next_steps, past, places, at, from)
-  claim from <= result <= end and every next in next_steps { result <= next }
-  claim every step in from..result { is_quiet(past, at, step) }
+  claim from + result <= end and every next in next_steps { from + result <= next }
+  claim every step in from..from + result { is_quiet(past, at, step) }
 
   proof has_every_round(past, places)
   var soonest = end
@@ -260,7 +261,7 @@ fn move_on(
     soonest = min(soonest, next_steps[index])
   }
 
-  soonest
+  soonest - from
 }
 
 // `is_own` says that the party entered in this step.

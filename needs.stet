@@ -28,11 +28,11 @@ pub fn Needs.push(edit self, need: Int) {
   claim @size == old @size + 1 and @of(old @size) == need
   claim every turn in 0..old @size { @of(turn) == (old self).of(turn) }
 
-  if @size == @leaves {
-    self = Needs(@least[@leaves..] + [need])
-  } else {
+  if @size < @leaves {
     @size += 1
     @set(@size - 1, need)
+  } else {
+    self = Needs(@least[@leaves..] + [need])
   }
 }
 

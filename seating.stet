@@ -219,9 +219,9 @@ fn Seating.hold_round(edit self, quota: Size) -> Round {
   spec start = self
   spec var done = 0
 
-  // The room only shrinks, so the first that fits is always below the last.
-  while @quotas[quota].needs.first_within(room) is some(turn) {
-    decreases @parties.size - done
+  // The room only shrinks, so each that fits is below the one before.
+  for found in 0..@quotas[quota].candidates.size {
+    invariant every earlier in 0..found { @quotas[quota].needs.of(earlier) > room }
     invariant @has_same_quotas(old self) and room == @room_in(quota) and 0 <= done <= @parties.size
     invariant room == offer.room_at(done) and offer.gives(awards, done)
     invariant offer.has_reached(@parties, quota, done)
@@ -229,6 +229,7 @@ fn Seating.hold_round(edit self, quota: Size) -> Round {
       at >= done or @quotas[quota].needs.of(earlier) > room
     }
 
+    turn = @quotas[quota].needs.first_within(room) else break
     at = @quotas[quota].candidates[turn]
     proof passes_by(offer, done, at)
     party = @parties[at]
