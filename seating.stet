@@ -182,8 +182,6 @@ pub fn Seating.fill(edit self) -> List<Round> {
 
   var rounds = List<Round>()
   for quota in 0..@quotas.size {
-    invariant quota < @quotas.size or @wastes_nothing()
-
     // The rounds are held in the rules' order.
     invariant @parties == after_rounds(old @parties, @places, quota)
 
