@@ -1,6 +1,6 @@
 // The accounts of entries that withdrew and came back, and of their parties.
 
-import lottery { Absence, Places }
+import lottery { Absence, Places, Reserve }
 import ./helpers { draw_in_id_order, linked, single, singles, turns_told, with_local }
 
 test "an account has a line for each absence that has ended" {
@@ -114,6 +114,48 @@ test "a reserve no longer reaches a party once an outsider is back in it" {
     At the draw, for places reserved for local: not eligible.
     At the draw, for open places: none were left.
     After withdrawal 3, for open places: needed 2, with only 1 left.
+    It's number 1 in the waiting order.
+    """
+}
+
+test "a reserve reaches a party again once its outsider has left a second time" {
+  entries = singles("b e") + [single("a", ["x"]), linked("c", ["d"], ["x"]), linked("d", ["c"])]
+  places = Places { total: 1, reserves: [Reserve { category: "x", places: 1 }] }
+  var drawn = draw_in_id_order(places, entries)
+  _ = drawn.withdraw(["d"])
+  _ = drawn.reinstate(["d"])
+  expect drawn.withdraw(["a"]) == ["b"] and drawn.withdraw(["d"]) == []
+  expect drawn.withdraw(["b"]) == ["c"]
+  expect turns_told(drawn, "c") == """
+    At the draw, for places reserved for x: not eligible.
+    At the draw, for open places: none were left.
+    After withdrawal 5, for places reserved for x: won.
+    It has a place that's reserved for x.
+    """
+}
+
+test "partners who were away at different steps are each told of their own" {
+  entries = singles("a") + [linked("p", ["q"]), linked("q", ["p", "r"]), linked("r", ["q"])]
+  var drawn = draw_in_id_order(Places { total: 1 }, entries)
+  _ = drawn.withdraw(["p", "r"])
+  _ = drawn.reinstate(["p", "r"])
+  _ = drawn.withdraw(["a"])
+  _ = drawn.withdraw(["q"])
+  _ = drawn.reinstate(["q"])
+  expect drawn.accounts() == ["a", "p", "q", "r"].filter_map(id => drawn.account_of(id))
+
+  expect turns_told(drawn, each("p", "r")) == """
+    At the draw, for open places: none were left.
+    It left in withdrawal 1, and came back in step 2.
+    After steps 3 to 5 (2 times), for open places: needed 3, with only 1 left.
+    After withdrawal 4, for open places: needed 2, with only 1 left.
+    It's number 1 in the waiting order.
+    """
+
+  expect turns_told(drawn, "q") == """
+    At the draw, for open places: none were left.
+    After steps 3 to 5 (2 times), for open places: needed 3, with only 1 left.
+    It left in withdrawal 4, and came back in step 5.
     It's number 1 in the waiting order.
     """
 }

@@ -1,4 +1,4 @@
-import lottery { Batch, Entry, Link, Lottery, Places, RandomNumbers, Turn }
+import lottery { Batch, Entry, Link, Lottery, Places, RandomNumbers, Reserve, Turn }
 import ./helpers {
   add_in_id_order, draw_in_id_order, linked, single, singles, turns_told, with_local, zeros,
 }
@@ -54,6 +54,19 @@ test "a late local takes a reserved place while an earlier outsider waits" {
     On entering, for open places: none were left.
     It's number 2 in the waiting order.
     """
+}
+
+test "a freed place goes to the first reserve that's listed, whichever gave it up" {
+  reserves = ["x", "y"].map(category => Reserve { category, places: 1 })
+  entries = [single("a"), single("b", ["y"]), single("c", ["y"])]
+  var drawn = draw_in_id_order(Places { total: 2, reserves }, entries)
+  expect drawn.winners() == ["a", "b"]
+  expect add_in_id_order(edit drawn, [single("z", ["x"])]) == []
+  expect drawn.waiting() == [["c"], ["z"]]
+
+  expect drawn.withdraw(["b"]) == ["z"]
+  expect turns_told(drawn, "z").ends_with("It has a place that's reserved for x.")
+  expect drawn.account_of("c")?.outcome == :waiting(1)
 }
 
 test "a late party wins together, and its members can withdraw" {

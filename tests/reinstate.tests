@@ -71,6 +71,17 @@ test "nobody comes back to wait while others in their party have places" {
   expect drawn.record() == before
 }
 
+test "a refusal names the first id in the call that's at fault" {
+  entries = singles("c d") + [linked("a", ["b"]), linked("b", ["a"])]
+  var drawn = draw_in_id_order(Places { total: 3 }, entries)
+  _ = drawn.withdraw(["b"])
+  expect drawn.reinstate(["b", "c", "z"]) fails :party_has_places("b")
+  expect drawn.reinstate(["c", "z", "b"]) fails :not_withdrawn("c")
+  expect drawn.reinstate(["z", "b", "c"]) fails :unknown_entry("z")
+  expect drawn.withdraw(["b", "z"]) fails :already_withdrawn("b")
+  expect drawn.withdraw(["z", "b"]) fails :unknown_entry("z")
+}
+
 test "once all of a winning party have left, they can come back one at a time" {
   var drawn = with_b_and_c_linked(3)
   _ = add_in_id_order(edit drawn, singles("e"))

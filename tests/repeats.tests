@@ -1,6 +1,6 @@
 // A party can be passed over in the same way at every withdrawal, and is told so once.
 
-import lottery { Entry, Places, RandomNumbers, Repeated, Turn }
+import lottery { Entry, Places, RandomNumbers, Repeated, Reserve, Turn }
 import ./helpers { draw_in_id_order, linked, single, singles, turns_told, with_local }
 import ./scenario { scenarios_from }
 
@@ -63,6 +63,21 @@ test "other places, another need or other room get another line, in the order of
     {before_r_left}
     After withdrawal 5, for places reserved for local: needed 2, with only 1 left.
     After withdrawal 5, for open places: needed 2, with only 1 left.
+    It's number 1 in the waiting order.
+    """
+}
+
+test "a pair that's too large for each freed place is told so for its reserve and the open round" {
+  pair = [linked("c", ["d"], ["x"]), linked("d", ["c"], ["x"])]
+  entries = singles("e f") + [single("a", ["x"]), single("b", ["x"])] + pair
+  places = Places { total: 2, reserves: [Reserve { category: "x", places: 2 }] }
+  var drawn = draw_in_id_order(places, entries)
+  expect drawn.withdraw(["a"]) == ["e"] and drawn.withdraw(["b"]) == ["f"]
+  expect turns_told(drawn, "c") == """
+    At the draw, for places reserved for x: none were left.
+    At the draw, for open places: none were left.
+    After withdrawals 1 to 2 (2 times), for places reserved for x: needed 2, with only 1 left.
+    After withdrawals 1 to 2 (2 times), for open places: needed 2, with only 1 left.
     It's number 1 in the waiting order.
     """
 }

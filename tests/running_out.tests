@@ -1,7 +1,7 @@
 // What an organizer does when the random numbers run out.
 
-import lottery { DrawError, Entry, Lottery, Places, RandomNumbers }
-import ./helpers { draw_in_id_order, singles }
+import lottery { DrawError, Entry, Lottery, Places, RandomNumbers, Record }
+import ./helpers { add_in_id_order, draw_in_id_order, singles }
 import ./scenario { scenarios_from }
 
 const advice =
@@ -52,6 +52,24 @@ test "a late batch whose numbers run out says to add more, and changes nothing" 
   expect drawn.record() == before
   expect drawn.add_late_entries(a_and_b, below_100([0, 51, 7])) == ["a"]
   expect drawn.steps().size == 2 and drawn.account_of("a")?.entered_at == 1
+}
+
+// The record of a and b's draw and of y and z's late batch, with these numbers in place of theirs.
+fn with_numbers(take at_draw: List<Int>, take late: List<Int>) -> Record {
+  var drawn = lottery.draw(Places { total: 1 }, singles("a b"), below_100([0, 0]))
+  _ = add_in_id_order(edit drawn, singles("y z"))
+  var record = drawn.record()
+  record.numbers.values = at_draw
+  if edit record.steps[1].late is some(batch) { batch.numbers.values = late }
+  record
+}
+
+test "an audit refuses a record whose numbers run out, and passes one with spares" {
+  expect lottery.audit(with_numbers([0], [0, 0])) fails :draw_refused(:too_few_numbers)
+  expect lottery.audit(with_numbers([0, 0], [0])) fails :batch_refused(1, :too_few_numbers)
+
+  loaded = lottery.audit(with_numbers([0, 0, 7], [0, 0, 7]))
+  expect loaded.winners() == ["a"] and loaded.waiting() == [["b"], ["y"], ["z"]]
 }
 
 // Supplies the numbers one at a time, for as long as the refusal asks for more.

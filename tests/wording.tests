@@ -149,6 +149,8 @@ fn audit_message(error: AuditError) -> Text { "{error}" }
 
 test audit_message {
   :draw_refused(:duplicate_id("a"))           => `the draw can't be held: two entries have the id "a"`
+  :draw_refused(:too_few_numbers)             => "the draw can't be held: the random numbers ran out before every party was ranked: keep them, and add more at the end"
+  :batch_refused(1, :too_few_numbers)         => "the late entries can't be added in step 1: the random numbers ran out before every party was ranked: keep them, and add more at the end"
   :withdrawal_refused(2, :unknown_entry("z")) => `withdrawal 2 can't be made: no entry has the id "z"`
   :wrong_ranking(4)                           => "the ranking isn't what the numbers give, from rank 4"
   :wrong_step(0)                              => "the draw's places weren't given out by the rules"
