@@ -1,32 +1,32 @@
-// How many places each of a round's candidates needs. It finds the first that fits without going
-// past all those above it.
+// A row of slots, each with a number of places that's needed. It finds the first need that fits
+// without going past all those before it.
 
 import ./drum { doubles_up_to, is_power_of_two }
 
-// What a candidate needs once it's struck off. No round has that much room.
+// The need in a slot that's struck off. No round has that much room.
 pub const struck_off = Int.max_value()
 
 // A binary tree that's laid out like a Drum's. Each node has the least need below it.
 pub type Needs { pub readonly size: Size, leaves: Size, least: List<Int> }
   claim @leaves >= 1 and @least.size == 2 * @leaves and @size <= @leaves
   claim is_power_of_two(@leaves) and every node in 1..@leaves { has_least(@least, node) }
-  claim every turn in @size..@leaves { @least[@leaves + turn] == struck_off }
+  claim every slot in @size..@leaves { @least[@leaves + slot] == struck_off }
 
 pub fn Needs.new(needs: [Int]) -> Needs {
-  claim result.size == needs.size and every turn, need in needs { result.of(turn) == need }
+  claim result.size == needs.size and every slot, need in needs { result.of(slot) == need }
 
   var leaves = 1
   while leaves < needs.size { leaves *= 2 }
 
   var least = List.filled(2 * leaves, struck_off)
-  for turn, need in needs { least[leaves + turn] = need }
+  for slot, need in needs { least[leaves + slot] = need }
   for node in reverse 1..leaves { least[node] = min(least[2 * node], least[2 * node + 1]) }
   Needs { size: needs.size, leaves, least }
 }
 
 pub fn Needs.push(edit self, need: Int) {
   claim @size == old @size + 1 and @of(old @size) == need
-  claim every turn in 0..old @size { @of(turn) == (old self).of(turn) }
+  claim every slot in 0..old @size { @of(slot) == (old self).of(slot) }
 
   if @size < @leaves {
     @size += 1
@@ -36,14 +36,14 @@ pub fn Needs.push(edit self, need: Int) {
   }
 }
 
-pub fn Needs.set(edit self, turn: Size, need: Int) {
-  proved require turn < @size
+pub fn Needs.set(edit self, slot: Size, need: Int) {
+  proved require slot < @size
   claim @size == old @size
   claim every each in 0..@size {
-    @of(each) == if each == turn { need } else { (old self).of(each) }
+    @of(each) == if each == slot { need } else { (old self).of(each) }
   }
 
-  var node = @leaves + turn
+  var node = @leaves + slot
   @least[node] = need
   while node > 1 {
     invariant every other in 1..@leaves { other == node / 2 or has_least(@least, other) }
@@ -55,11 +55,11 @@ pub fn Needs.set(edit self, turn: Size, need: Int) {
   }
 }
 
-// The first candidate that needs no more than `room`, if any does.
+// The first slot whose need is no more than `room`, if there is one.
 pub fn Needs.first_within(self, room: Int) -> Size? {
   proved require room < struck_off
   claim if result is some(first) { first < @size and @of(first) <= room }
-  claim every turn in 0..(result else @size) { @of(turn) > room }
+  claim every slot in 0..(result else @size) { @of(slot) > room }
 
   if @least[1] > room {
     proof root_is_least(self, @leaves)
@@ -87,7 +87,7 @@ pub fn Needs.first_within(self, room: Int) -> Size? {
 
 // The rest of this file is only for proofs.
 
-pub spec fn Needs.of(self, turn: Int) -> Int { @least.get(@leaves + turn) else struck_off }
+pub spec fn Needs.of(self, slot: Int) -> Int { @least.get(@leaves + slot) else struck_off }
 
 spec fn has_least(least: [Int], node: Int) -> Bool {
   0 <= node

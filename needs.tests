@@ -12,8 +12,8 @@ test "the first that fits is the one that a plain list gives" (
         needs.push(need)
         plain.push(need)
       }
-      :set(turn, need) => set_in_both(edit needs, edit plain, turn, need)
-      :strike_off(turn) => set_in_both(edit needs, edit plain, turn, struck_off)
+      :set(slot, need) => set_in_both(edit needs, edit plain, slot, need)
+      :strike_off(slot) => set_in_both(edit needs, edit plain, slot, struck_off)
     }
 
     for room in 0..=5 {
@@ -22,8 +22,8 @@ test "the first that fits is the one that a plain list gives" (
   }
 }
 
-fn set_in_both(edit needs: Needs, edit plain: List<Int>, turn: u8, need: Int) {
+fn set_in_both(edit needs: Needs, edit plain: List<Int>, slot: u8, need: Int) {
   if plain.is_empty() { return }
-  needs.set(turn % plain.size, need)
-  plain[turn % plain.size] = need
+  needs.set(slot % plain.size, need)
+  plain[slot % plain.size] = need
 }

@@ -1,15 +1,17 @@
 // Who holds the places. This is the only module that can give a place or take one back.
+//
+// Throughout, `at` is a party's index in the ranking, and `index` is a round's, and so its quota's.
 
 part rounds, proofs/seating
 
+import ./candidates { Candidates }
 import ./inputs { Entry, Places }
-import ./needs { Needs, struck_off }
 import ./parties { are_strangers, ids_of }
 
 // The places that a round gives out: one category's reserve, or any that are still free.
 pub type Pool = reserved(Text) | open
 
-// A party's places. `room` is how many the round could still give out when its turn came.
+// A party's places. `room` is how many the round could still give out when it came to them.
 pub data Award { rank: Int, ids: List<Text>, room: Int }
 
 // One pass down the ranking. `room_left` is how many more places it could have given out.
@@ -22,12 +24,11 @@ pub data Quota {
   pool: Pool,
   places: Size,
   taken: Size = 0,
-  // The indexes of the parties that entered with a member who qualifies, in rank order. No other
-  // party can ever be eligible, so a round for a small category needn't look at the whole ranking.
-  candidates: List<Size>,
-  // Each candidate's size. A round strikes off those that it comes to, since it either seats them
-  // or finds that they aren't waiting or eligible. They're put back if their members change.
-  needs: Needs,
+  // The parties that entered with a member who qualifies. No other party can ever be eligible, so a
+  // round for a small category needn't look at the whole ranking. A round strikes off those that it
+  // comes to, since it either seats them or finds that they aren't waiting or eligible. They're put
+  // back if their members change.
+  candidates: Candidates,
 }
 
 // Places are held by a party and not by its members, so it can't be split. `members` are those who
@@ -59,13 +60,15 @@ pub type Seating {
   claim @quotas.size > 0
     and @quotas[@quotas.size - 1].pool == :open
     and @quotas[@quotas.size - 1].places == @places.total
-  claim every quota in @quotas { lists_candidates(quota.candidates, quota.pool, @parties) }
+  claim every quota in @quotas {
+    lists_candidates(quota.candidates.parties, quota.pool, @parties)
+  }
   claim every quota in @quotas { quota.knows_the_needs(@parties) }
 
   // A party stays a candidate when its members withdraw, since they may come back.
   claim @entered.size == @parties.size
   claim every quota in @quotas {
-    lists_all_who_entered(quota.candidates, quota.pool, @entered)
+    lists_all_who_entered(quota.candidates.parties, quota.pool, @entered)
   }
 
 pub fn Party.ids(self) -> List<Text> { @members.map(member => member.id) }
@@ -95,31 +98,23 @@ fn Party.is_eligible(self, pool: Pool) -> Bool {
 
 fn Quota.new(take pool: Pool, places: Size, parties: [Party]) -> Quota {
   claim result.pool == old pool and result.places == places and result.taken == 0
-  claim lists_candidates(result.candidates, result.pool, parties)
+  claim lists_candidates(result.candidates.parties, result.pool, parties)
   claim result.knows_the_needs(parties)
 
-  var candidates = List<Size>()
+  var listed = List<Size>()
   for at, party in parties {
-    if party.members.any(member => qualifies(member, pool)) { candidates.push(at) }
+    if party.members.any(member => qualifies(member, pool)) { listed.push(at) }
   }
 
-  needs = Needs(candidates.map(at => Int(parties[at].members.size)))
-  Quota { pool, places, candidates, needs }
+  Quota { pool, places, candidates: Candidates(listed, at => parties[at].members.size) }
 }
 
 // Has each round that the party at `at` is a candidate for look at it again, with its new size.
 fn note_size(edit quotas: List<Quota>, at: Size, size: Size) {
-  proved require every quota in quotas {
-    quota.needs.size == quota.candidates.size and are_rising(quota.candidates)
-  }
-
   claim quotas.size == (old quotas).size
   claim every index, quota in quotas { quota.has_noted((old quotas)[index], at, size) }
 
-  for edit quota in quotas {
-    turn = quota.candidates.partition_point(each => each < at)
-    if quota.candidates.get(turn) == at { quota.needs.set(turn, size) }
-  }
+  for edit quota in quotas { quota.candidates.set_need(at, size) }
 }
 
 // Everyone starts out waiting.
@@ -145,8 +140,7 @@ pub fn Seating.add(edit self, take members: List<Entry>) {
 
   for edit quota in @quotas {
     if members.any(member => qualifies(member, quota.pool)) {
-      quota.candidates.push(@parties.size)
-      quota.needs.push(members.size)
+      quota.candidates.push(@parties.size, members.size)
     }
   }
 
@@ -181,14 +175,14 @@ pub fn Seating.fill(edit self) -> List<Round> {
   claim result.size == round_count(@places) and are_true_rounds(result, old @parties, @places)
 
   var rounds = List<Round>()
-  for quota in 0..@quotas.size {
+  for index in 0..@quotas.size {
     // The rounds are held in the rules' order.
-    invariant @parties == after_rounds(old @parties, @places, quota)
+    invariant @parties == after_rounds(old @parties, @places, index)
 
     // Each one is recorded as it went.
-    invariant rounds.size == quota and are_true_rounds(rounds, old @parties, @places)
+    invariant rounds.size == index and are_true_rounds(rounds, old @parties, @places)
 
-    rounds.push(@hold_round(quota))
+    rounds.push(@hold_round(index))
   }
 
   proof open_round_comes_last(self, old @parties)
@@ -197,77 +191,80 @@ pub fn Seating.fill(edit self) -> List<Round> {
 }
 
 // Goes down the ranking, and seats each waiting party that is eligible and fits.
-fn Seating.hold_round(edit self, quota: Size) -> Round {
-  require quota < @quotas.size
-  spec offer = offer_in(old @parties, old @places, quota)
+fn Seating.hold_round(edit self, index: Size) -> Round {
+  require index < @quotas.size
+  spec offer = offer_in(old @parties, old @places, index)
 
-  claim @parties == offer.taken_up(quota) and offer.is_recorded_in(result)
+  claim @parties == offer.taken_up(index) and offer.is_recorded_in(result)
   claim @has_same_quotas(old self) and only_promotes(old @parties, @parties)
-  claim every at in 0..@parties.size { @had_its_turn(old self, quota, at) }
+  claim every at in 0..@parties.size { @won_if_it_fitted(old self, index, at) }
   claim @passes_over_fairly(old @parties)
-  claim if quota == @quotas.size - 1 { @wastes_nothing() }
+  claim if index == @quotas.size - 1 { @wastes_nothing() }
   claim every party in @parties {
-    if party.is_waiting() and party.is_eligible(@quotas[quota].pool) {
-      party.members.size > @room_in(quota)
+    if party.is_waiting() and party.is_eligible(@quotas[index].pool) {
+      party.members.size > @room_in(index)
     }
   }
 
-  pool = @quotas[quota].pool
-  var awards = List<Award>(), room = @room_in(quota)
+  pool = @quotas[index].pool
+  var awards = List<Award>(), room = @room_in(index)
   spec start = self
   spec var done = 0
 
-  // The room only shrinks, so each that fits is below the one before.
-  for found in 0..@quotas[quota].candidates.size {
-    invariant every earlier in 0..found { @quotas[quota].needs.of(earlier) > room }
-    invariant @has_same_quotas(old self) and room == @room_in(quota) and 0 <= done <= @parties.size
-    invariant room == offer.room_at(done) and offer.gives(awards, done)
-    invariant offer.has_reached(@parties, quota, done)
-    invariant every earlier, at in @quotas[quota].candidates {
-      at >= done or @quotas[quota].needs.of(earlier) > room
-    }
+  // Each pass strikes off a candidate, so there can't be more passes than candidates. A `while`
+  // would end too, but only the claims would show it, and `stet add` would warn importers of the
+  // loop.
+  for passes in 0..@quotas[index].candidates.parties.size {
+    spec listed = @quotas[index].candidates
 
-    turn = @quotas[quota].needs.first_within(room) else break
-    at = @quotas[quota].candidates[turn]
+    // The room only shrinks, so each that fits is below the one before.
+    invariant every slot in 0..passes { listed.need_in(slot) > room }
+    invariant @has_same_quotas(old self) and room == @room_in(index) and 0 <= done <= @parties.size
+    invariant room == offer.room_at(done) and offer.gives(awards, done)
+    invariant offer.has_reached(@parties, index, done)
+    invariant every slot, at in listed.parties { at >= done or listed.need_in(slot) > room }
+
+    candidate = @quotas[index].candidates.first_within(room) else break
+    at = candidate.at
     proof passes_by(offer, done, at)
     party = @parties[at]
     size = party.members.size
     if party.is_waiting() and party.is_eligible(pool) {
       awards.push(Award { rank: at + 1, ids: party.ids(), room })
-      @seat(at, quota)
+      @seat(at, index)
       room -= size
     }
 
-    @quotas[quota].needs.set(turn, struck_off)
+    @quotas[index].candidates.strike_off(candidate)
     spec done = at + 1
   }
 
   proof passes_by(offer, done, @parties.size)
-  proof round_is_fair(start, self, quota)
-  proof leaves_nobody_who_fits(offer, quota)
+  proof round_is_fair(start, self, index)
+  proof leaves_nobody_who_fits(offer, index)
   Round { pool, awards, room_left: room }
 }
 
 // A reserve can have less room than it has unfilled places, if open winners were given those. One
 // that's been cut has none until it holds fewer than its new number.
-fn Seating.room_in(self, quota: Size) -> Int {
-  require quota < @quotas.size
+fn Seating.room_in(self, index: Size) -> Int {
+  require index < @quotas.size
 
-  min(max(@quotas[quota].places - @quotas[quota].taken, 0), @free())
+  min(max(@quotas[index].places - @quotas[index].taken, 0), @free())
 }
 
-fn Seating.seat(edit self, at: Size, quota: Size) {
-  proved require at < @parties.size and quota < @quotas.size
-  proved require @parties[at].is_waiting() and @parties[at].is_eligible(@quotas[quota].pool)
-  proved require @parties[at].members.size <= @room_in(quota)
+fn Seating.seat(edit self, at: Size, index: Size) {
+  proved require at < @parties.size and index < @quotas.size
+  proved require @parties[at].is_waiting() and @parties[at].is_eligible(@quotas[index].pool)
+  proved require @parties[at].members.size <= @room_in(index)
   claim every end in 0..=@parties.size {
     places_held(@parties[..end])
       == places_held(old @parties[..end]) + if end > at { @parties[at].members.size } else { 0 }
   }
 
   size = @parties[at].members.size
-  @parties[at].won_in = quota
-  @quotas[quota].taken += size
+  @parties[at].won_in = index
+  @quotas[index].taken += size
   @held += size
 }
 
@@ -283,9 +280,9 @@ pub fn Seating.remove(edit self, at: Size, id: Str) {
   edit party = @parties[at]
   size_before = party.members.size
   party.members.retain(member => member.id != id)
-  if party.won_in is some(quota) {
+  if party.won_in is some(index) {
     freed = size_before - party.members.size
-    @quotas[quota].taken -= freed
+    @quotas[index].taken -= freed
     @held -= freed
   } else if not party.members.is_empty() {
     note_size(edit @quotas, at, party.members.size)
@@ -333,8 +330,8 @@ pub spec fn places_held(parties: [Party]) -> Int {
   parties.sum(party => if party.won_in is none { 0 } else { party.members.size })
 }
 
-pub spec fn places_won_in(parties: [Party], quota: Int) -> Int {
-  parties.sum(party => if party.won_in is some(index) and index == quota {
+pub spec fn places_won_in(parties: [Party], index: Int) -> Int {
+  parties.sum(party => if party.won_in is some(won) and won == index {
     party.members.size
   } else {
     0
@@ -403,7 +400,7 @@ pub spec fn Seating.has_same_quotas(self, before: Seating) -> Bool {
     and every index, quota in @quotas {
       quota.pool == before.quotas[index].pool
         and quota.places == before.quotas[index].places
-        and quota.candidates == before.quotas[index].candidates
+        and quota.candidates.parties == before.quotas[index].candidates.parties
     }
 }
 
@@ -436,9 +433,9 @@ pub spec fn Seating.wastes_nothing(self) -> Bool {
 pub spec fn Seating.passes_over_fairly(self, before: [Party]) -> Bool {
   opaque
   every low, lower in @parties {
-    if lower.won_in is some(quota) and (low >= before.size or before[low].won_in is none) {
-      quota < @quotas.size and every high in 0..low {
-        if @parties[high].is_waiting() and @parties[high].is_eligible(@quotas[quota].pool) {
+    if lower.won_in is some(index) and (low >= before.size or before[low].won_in is none) {
+      index < @quotas.size and every high in 0..low {
+        if @parties[high].is_waiting() and @parties[high].is_eligible(@quotas[index].pool) {
           @parties[high].members.size > lower.members.size
         }
       }
@@ -466,60 +463,51 @@ pub spec fn Seating.has_filled_fairly(self, before: [Party]) -> Bool {
 }
 
 // A party that was waiting has won in this round exactly if it was eligible and fitted.
-spec fn Seating.had_its_turn(self, before: Seating, quota: Size, at: Int) -> Bool {
+spec fn Seating.won_if_it_fitted(self, before: Seating, index: Size, at: Int) -> Bool {
   party = before.parties[at]
   if not party.is_waiting() { return true }
-  fits = party.members.size <= @room_on_reaching(before, quota, at)
-  if fits and party.is_eligible(@quotas[quota].pool) {
-    @parties[at].won_in == quota
+  fits = party.members.size <= @room_on_reaching(before, index, at)
+  if fits and party.is_eligible(@quotas[index].pool) {
+    @parties[at].won_in == index
   } else {
     @parties[at].won_in is none
   }
 }
 
 // The room that a round began with, less what it gave to the parties above this one.
-spec fn Seating.room_on_reaching(self, before: Seating, quota: Size, at: Int) -> Int {
-  unfilled = before.quotas[quota].places - places_won_in(before.parties, quota)
+spec fn Seating.room_on_reaching(self, before: Seating, index: Size, at: Int) -> Int {
+  unfilled = before.quotas[index].places - places_won_in(before.parties, index)
   free = before.places.total - places_held(before.parties)
   max(min(unfilled, free), 0) - (places_held(@parties[..at]) - places_held(before.parties[..at]))
 }
 
-spec fn lists_candidates(candidates: [Size], pool: Pool, parties: [Party]) -> Bool {
-  (every at in candidates { at < parties.size })
-    and are_rising(candidates)
+spec fn lists_candidates(listed: [Size], pool: Pool, parties: [Party]) -> Bool {
+  (every at in listed { at < parties.size })
+    and candidates.are_rising(listed)
     and every at, party in parties {
-      if party.members.any(member => qualifies(member, pool)) { candidates.has(at) }
+      if party.members.any(member => qualifies(member, pool)) { listed.has(at) }
     }
-}
-
-spec fn are_rising(candidates: [Size]) -> Bool {
-  every j in 0..candidates.size {
-    every i in 0..j { candidates[i] < candidates[j] }
-  }
 }
 
 // It has the true size of each party that its round could seat.
 spec fn Quota.knows_the_needs(self, parties: [Party]) -> Bool {
-  @needs.size == @candidates.size and every turn, at in @candidates {
+  every slot, at in @candidates.parties {
     if parties.get(at) is some(party) and party.waits() and all_qualify(party.members, @pool) {
-      @needs.of(turn) == party.members.size
+      @candidates.need_in(slot) == party.members.size
     }
   }
 }
 
 spec fn Quota.has_noted(self, before: Quota, at: Int, size: Int) -> Bool {
-  identical(self, Quota { ..before, needs: @needs })
-    and @needs.size == before.needs.size
-    and every turn, each in @candidates {
-      @needs.of(turn) == if each == at { size } else { before.needs.of(turn) }
-    }
+  identical(self, Quota { ..before, candidates: @candidates })
+    and @candidates.has_set_need(before.candidates, at, size)
 }
 
-spec fn lists_all_who_entered(candidates: [Size], pool: Pool, entered: [List<Entry>]) -> Bool {
+spec fn lists_all_who_entered(listed: [Size], pool: Pool, entered: [List<Entry>]) -> Bool {
   opaque
   every at, members in entered {
     if members.any(member => qualifies(member, pool)) {
-      any each in candidates { each == at }
+      any each in listed { each == at }
     }
   }
 }

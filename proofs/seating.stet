@@ -2,7 +2,7 @@
 
 part of seating
 
-// The parties above `end` have had their turn.
+// The round has come to the parties above `end`, and to no others.
 spec fn Offer.has_reached(self, now: [Party], index: Size, end: Int) -> Bool {
   now.size == @parties.size and every at, party in @parties {
     now[at].members == party.members
@@ -39,17 +39,17 @@ pub proof fn room_goes_to_winners(offer: Offer, index: Size, end: Int) {
   if end > 0 { room_goes_to_winners(offer, index, end - 1) }
 }
 
-proof fn round_is_fair(before: Seating, after: Seating, quota: Size) {
-  spec offer = offer_in(before.parties, before.places, quota)
+proof fn round_is_fair(before: Seating, after: Seating, index: Size) {
+  spec offer = offer_in(before.parties, before.places, index)
 
-  require quota < before.quotas.size, after.has_same_quotas(before)
-  require after.parties == offer.taken_up(quota)
+  require index < before.quotas.size, after.has_same_quotas(before)
+  require after.parties == offer.taken_up(index)
 
-  claim every at in 0..after.parties.size { after.had_its_turn(before, quota, at) }
+  claim every at in 0..after.parties.size { after.won_if_it_fitted(before, index, at) }
   claim after.passes_over_fairly(before.parties)
 
   prove every at in 0..after.parties.size {
-    after.room_on_reaching(before, quota, at) == offer.room_at(at)
+    after.room_on_reaching(before, index, at) == offer.room_at(at)
   }
 
   prove every low in 0..=after.parties.size {
