@@ -10,15 +10,14 @@ pub module
 must only panic explicitly
 
 part audit
-part changes
-part reinstate
 part rules
+part steps
 part proofs/audit
-part proofs/changes
 part proofs/draw
 part proofs/outcome
 part proofs/promoted
 part proofs/reinstate
+part proofs/steps
 part proofs/waiting
 
 import ./account
@@ -56,17 +55,6 @@ pub type Step = history.Step
 pub type Round = seating.Round
 pub type Pool = seating.Pool
 pub type Award = seating.Award
-
-pub type WithdrawError = unknown_entry(Text) | already_withdrawn(Text)
-
-WithdrawError is Shown {
-  fn text(self) -> Text {
-    match self {
-      :unknown_entry(id) => "no entry has the id {quoted(id)}"
-      :already_withdrawn(id) => "entry {quoted(id)} has already withdrawn"
-    }
-  }
-}
 
 pub type Lottery {
   // The draw's own places. `seating` has those that were last set.
@@ -249,105 +237,6 @@ fn rank_parties(
   ranked = drawn.map(each => RankedParty { members: groups[each.party], pick: each.pick })
   proof shows_the_draw(ranked, Drawing { lineup: groups, drawn }, sorted, numbers)
   ranked
-}
-
-// Withdraws some winning or waiting entries at once, offers the free places again as the draw did,
-// and returns the ids that were promoted. The rest of a party keeps its places or its rank. If an
-// id is refused, nothing changes.
-pub fn Lottery.withdraw(edit self, ids: [Text]) -> List<Text> fails WithdrawError {
-  claim terminates
-  claim @places == old @places and @entries == old @entries and @numbers == old @numbers
-  claim @ranked() == (old self).ranked() and @seating.places == old @seating.places
-  claim if fails { identical(self, old self) }
-  claim fails
-    == ids.any(id => not (old @history).party_of.has(id) or (old @history).withdrawn_at.has(id))
-  claim fails == any id in ids { not (old self).has_id(id) }
-  claim if succeeds and ids.is_empty() { identical(self, old self) }
-  claim if succeeds and not ids.is_empty() {
-    @steps().last() is some(step)
-      and @steps() == (old self).steps() + [step]
-      and history.lists_in_order(step.withdrawn, ids)
-      and step.late is none
-      and step.places is none
-      and step.reinstated is none
-  }
-
-  claim if succeeds {
-    every party in @seating.parties {
-      every member in party.members { not ids.has(member.id) }
-    }
-  }
-
-  // Nobody else loses their place or their rank, and whoever is promoted didn't jump the line.
-  claim every id in (old self).winners() { ids.has(id) or @winners().has(id) }
-  claim seating.keeps_all_but(old @seating.parties, @seating.parties, ids)
-  claim @seating.passes_over_fairly(old @seating.parties)
-  claim if succeeds and not ids.is_empty() {
-    @seating.puts_reserves_first(after_leaving(old @seating.parties, ids))
-      and seating.keeps_within(
-        after_leaving(old @seating.parties, ids),
-        @seating.parties,
-        @seating.places,
-      )
-  }
-
-  // The result has each new winner once, and nobody else.
-  claim if succeeds { result.all_distinct(id => id) }
-  claim if succeeds {
-    every id: Text {
-      result.has(id) == (@winners().has(id) and not (old self).winners().has(id))
-    }
-  }
-
-  // The waiting order is the old one, less those who left and those who now have places.
-  claim if succeeds {
-    @waiting() == line_without((old self).waiting(), ids, @winners())
-  }
-
-  if ids.is_empty() {
-    proof line_is_kept(@seating.parties, @seating.parties, ids, @winners())
-    return []
-  }
-
-  proof knows_who_can_withdraw(self, ids)
-  for id in ids {
-    if not @history.party_of.has(id) { fail :unknown_entry(id) }
-    if @history.withdrawn_at.has(id) { fail :already_withdrawn(id) }
-  }
-
-  remove_all(edit @seating, @history.party_of, ids)
-
-  // This is needed even if no place was freed, since a smaller party may now fit or be eligible.
-  rounds = @seating.fill()
-  promoted = winners_in(rounds)
-  proof promotes_the_new_winners(old self, ids, @seating.parties, rounds, promoted)
-  step = Step { withdrawn: history.in_order(ids), rounds }
-  proof takes_a_withdrawal(old self, ids, step)
-  @history.add(step)
-
-  proof parties_follow_the_ranking(@history, @places, everyone_in(@history.course, @entries))
-  proof only_they_leave(old @seating.parties, @seating.parties, ids)
-  proof line_is_kept(old @seating.parties, @seating.parties, ids, @winners())
-  promoted
-}
-
-fn winners_in(rounds: [Round]) -> List<Text> {
-  rounds.flat_map(round => round.awards.flat_map(award => award.ids))
-}
-
-fn remove_all(edit seats: Seating, party_of: Map<Text, Size>, ids: [Text]) {
-  proved require leads_to(party_of, seats.parties)
-  proved require every id in ids { party_of.get(id) is some(at) and at < seats.parties.size }
-  claim seats.has_same_quotas(old seats) and seats.parties == after_leaving(old seats.parties, ids)
-
-  for done, id in ids {
-    // Taking them out one at a time comes to the same as all of them leaving at once.
-    invariant seats.parties == after_leaving(old seats.parties, ids[..done])
-
-    spec before = seats.parties
-    seats.remove(party_of[id], id)
-    proof one_more_leaves(old seats.parties, before, seats.parties, ids[..done], id, party_of[id])
-  }
 }
 
 // The id of each entry that holds a place, in rank order.
