@@ -266,12 +266,12 @@ fn move_on(
 
 // `is_own` says that the party entered in this step.
 fn occasion_of(step: Step, is_own: Bool) -> Occasion {
-  if step.late is not none {
-    return if is_own { :entering } else { :late_entries }
+  match history.supplied_for(step) {
+    :withdrawal(_) => :draw_or_withdrawal
+    :late_entries(_) => if is_own { :entering } else { :late_entries }
+    :new_places(_) => :places_changed
+    :reinstatement(_) => :reinstatement
   }
-
-  if step.places is not none { return :places_changed }
-  if step.reinstated is not none { :reinstatement } else { :draw_or_withdrawal }
 }
 
 // Whether a round seated the party with this rank, and how much room it had when it reached it.

@@ -153,16 +153,17 @@ fn Lottery.repeat(edit self, step: Size, recorded: Step) fails AuditError {
 
   claim if (old self).can_repeat(recorded) { succeeds and @has_repeated(old self, recorded) }
 
-  if recorded.late is some(batch) {
-    _ = @add_late_entries(batch.entries, batch.numbers) catch reason {
+  _ = match supplied_for(recorded) {
+    :withdrawal(ids) => @withdraw(ids) catch reason { fail :withdrawal_refused(step, reason) }
+    :late_entries(batch) => @add_late_entries(batch.entries, batch.numbers) catch reason {
       fail :batch_refused(step, reason)
     }
-  } else if recorded.places is some(places) {
-    _ = @change_places(places) catch reason { fail :change_refused(step, reason) }
-  } else if recorded.reinstated is some(ids) {
-    _ = @reinstate(ids) catch reason { fail :reinstatement_refused(step, reason) }
-  } else {
-    _ = @withdraw(recorded.withdrawn) catch reason { fail :withdrawal_refused(step, reason) }
+    :new_places(places) => @change_places(places) catch reason {
+      fail :change_refused(step, reason)
+    }
+    :reinstatement(ids) => @reinstate(ids) catch reason {
+      fail :reinstatement_refused(step, reason)
+    }
   }
 }
 
@@ -177,10 +178,13 @@ fn came_out_as(made: Step, recorded: Step) -> Bool {
 }
 
 fn wrong_results(step: Size, recorded: Step) -> AuditError {
-  if step > 0 and recorded.late is not none { return :wrong_batch(step) }
-  if step > 0 and recorded.places is not none { return :wrong_change(step) }
-  if step > 0 and recorded.reinstated is not none { return :wrong_reinstatement(step) }
-  :wrong_step(step)
+  if step == 0 { return :wrong_step(0) }
+  match supplied_for(recorded) {
+    :withdrawal(_) => :wrong_step(step)
+    :late_entries(_) => :wrong_batch(step)
+    :new_places(_) => :wrong_change(step)
+    :reinstatement(_) => :wrong_reinstatement(step)
+  }
 }
 
 // Checks the ranks from this index down. Until the ranking is whole, the record may have more.

@@ -23,6 +23,22 @@ pub data Step {
   rounds: List<Round>,
 }
 
+// A step's kind, with what was supplied for it. The draw is like a withdrawal of nobody.
+pub type Supplied =
+  | withdrawal([Text])
+  | late_entries(read Batch)
+  | new_places(read Places)
+  | reinstatement([Text])
+
+// A record can be forged with a step of several kinds. It's taken for the first of those here, and
+// an audit then finds that it doesn't come out as recorded.
+pub fn supplied_for(step: Step) -> Supplied {
+  if step.late is some(batch) { return :late_entries(batch) }
+  if step.places is some(places) { return :new_places(places) }
+  if step.reinstated is some(ids) { return :reinstatement(ids) }
+  :withdrawal(step.withdrawn)
+}
+
 // The step in which an entry withdrew, and the one in which it then came back.
 pub data Absence { left_at: Size, returned_at: Size }
 

@@ -22,7 +22,9 @@ part proofs/waiting
 
 import ./account
 import ./attendance { Roll }
-import ./history { History, Stage, after_returning, are_true_steps, parties_after, ranking_in }
+import ./history {
+  History, Stage, after_returning, are_true_steps, parties_after, ranking_in, supplied_for,
+}
 import ./inputs
 import ./names { quoted }
 import ./parties { are_the_parties, has_returned_links, ids_of, weights_of }
