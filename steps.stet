@@ -1,5 +1,6 @@
 // The four kinds of step that can follow the draw: a withdrawal, a late batch, a change of places
-// and a reinstatement.
+// and a reinstatement. Each checks what was supplied, makes its own change to the seating, and ends
+// in `finish_step`.
 
 part of lottery
 
@@ -39,8 +40,6 @@ pub fn Lottery.withdraw(edit self, ids: [Text]) -> List<Text> fails WithdrawErro
   claim @places == old @places and @entries == old @entries and @numbers == old @numbers
   claim @ranked() == (old self).ranked() and @seating.places == old @seating.places
   claim if fails { identical(self, old self) }
-  claim fails
-    == ids.any(id => not (old @history).party_of.has(id) or (old @history).withdrawn_at.has(id))
   claim fails == any id in ids { not (old self).has_id(id) }
   claim if succeeds and ids.is_empty() { identical(self, old self) }
   claim if succeeds and not ids.is_empty() {
@@ -71,12 +70,8 @@ pub fn Lottery.withdraw(edit self, ids: [Text]) -> List<Text> fails WithdrawErro
       )
   }
 
-  // The result has each new winner once, and nobody else.
-  claim if succeeds { result.all_distinct(id => id) }
   claim if succeeds {
-    every id: Text {
-      result.has(id) == (@winners().has(id) and not (old self).winners().has(id))
-    }
+    lists_new_winners(result, old @seating.parties, @seating.parties)
   }
 
   // The waiting order is the old one, less those who left and those who now have places.
@@ -95,17 +90,14 @@ pub fn Lottery.withdraw(edit self, ids: [Text]) -> List<Text> fails WithdrawErro
     if @history.withdrawn_at.has(id) { fail :already_withdrawn(id) }
   }
 
+  // The rounds are needed even if this frees no place, since a smaller party may fit or be
+  // eligible.
   remove_all(edit @seating, @history.party_of, ids)
+  step = Step { withdrawn: history.in_order(ids), rounds: [] }
+  proof begins_a_withdrawal(old self, ids, step, @seating)
+  promoted = finish_step(proof_only(old self), edit @seating, edit @history, step)
 
-  // This is needed even if no place was freed, since a smaller party may now fit or be eligible.
-  rounds = @seating.fill()
-  promoted = winners_in(rounds)
-  proof promotes_the_new_winners(old self, ids, @seating.parties, rounds, promoted)
-  step = Step { withdrawn: history.in_order(ids), rounds }
-  proof takes_a_withdrawal(old self, ids, step)
-  @history.add(step)
-
-  proof parties_follow_the_ranking(@history, @places, everyone_in(@history.course, @entries))
+  proof promotes_the_new_winners(old @seating.parties, @seating.parties, ids, promoted)
   proof only_they_leave(old @seating.parties, @seating.parties, ids)
   proof line_is_kept(old @seating.parties, @seating.parties, ids, @winners())
   promoted
@@ -176,14 +168,12 @@ pub fn Lottery.add_late_entries(edit self, entries: [Entry], numbers: RandomNumb
     @seating.add(party.members)
   }
 
-  spec start = @seating.parties
-  rounds = @seating.fill()
-  won = winners_in(rounds)
-  step = Step { withdrawn: [], late: Batch { entries: sorted, numbers }, rounds }
-  proof takes_a_batch(old self, step, ranked, start, @seating)
-  @history.add(step, ranked)
+  spec late = history.all_waiting(ranked)
+  step = Step { withdrawn: [], late: Batch { entries: sorted, numbers }, rounds: [] }
+  proof begins_a_batch(old self, step, ranked, @seating)
+  won = finish_step(proof_only(old self), edit @seating, edit @history, step, ranked)
 
-  proof parties_follow_the_ranking(@history, @places, everyone_in(@history.course, @entries))
+  proof harms_nobody_earlier(old @seating, late, @seating)
   won
 }
 
@@ -259,13 +249,10 @@ pub fn Lottery.change_places(edit self, places: Places) -> List<Text> fails Plac
   }
 
   @seating.set_places(places)
-  rounds = @seating.fill()
-  promoted = winners_in(rounds)
-  step = Step { withdrawn: [], places, rounds }
-  proof takes_a_change(old self, step, places)
-  @history.add(step)
+  step = Step { withdrawn: [], places, rounds: [] }
+  proof begins_a_change(old self, step, @seating)
+  promoted = finish_step(proof_only(old self), edit @seating, edit @history, step)
 
-  proof parties_follow_the_ranking(@history, @places, everyone_in(@history.course, @entries))
   proof only_they_leave(old @seating.parties, @seating.parties, [])
   proof line_is_kept(old @seating.parties, @seating.parties, [], @winners())
   promoted
@@ -313,13 +300,11 @@ pub fn Lottery.reinstate(edit self, ids: [Text]) -> List<Text> fails ReinstateEr
   rejoined = @parties_to_rejoin(ids)
   proof history.knows_who_is_left(@history, @places)
   restore_all(edit @seating, @history, rejoined, ids)
-  rounds = @seating.fill()
-  won = winners_in(rounds)
-  step = Step { withdrawn: [], reinstated: history.in_order(ids), rounds }
-  proof takes_a_reinstatement(old self, ids, step)
-  @history.add(step)
+  step = Step { withdrawn: [], reinstated: history.in_order(ids), rounds: [] }
+  proof begins_a_reinstatement(old self, ids, step, @seating)
+  won = finish_step(proof_only(old self), edit @seating, edit @history, step)
 
-  proof parties_follow_the_ranking(@history, @places, everyone_in(@history.course, @entries))
+  proof returning_keeps_the_winners(before, @history.ranking, ids)
   proof only_they_return(old self, @seating.parties, ids)
   won
 }
@@ -367,6 +352,33 @@ fn restore_all(edit seats: Seating, past: History, rejoined: Set<Size>, ids: [Te
   }
 }
 
-fn winners_in(rounds: [Round]) -> List<Text> {
-  rounds.flat_map(round => round.awards.flat_map(award => award.ids))
+// Holds the rounds again, adds the step to the history with them, and returns the ids that won.
+// `arrivals` are the parties that entered in it. A Lottery's claims don't hold partway through a
+// step, so this takes its fields, and `before` is the lottery as the step found it.
+fn finish_step(
+  before: ProofOnly<Lottery>,
+  edit seats: Seating,
+  edit past: History,
+  take step: Step,
+  take arrivals: List<RankedParty> = [],
+) -> List<Text> {
+  proved require identical(past, before.history) and before.has_begun(step, arrivals, seats)
+  spec start = old seats.parties
+
+  claim before.goes_on_with(seats, past) and past.ranking == old past.ranking + old arrivals
+  claim past.steps.last() is some(made)
+    and past.steps == old past.steps + [made]
+    and made == Step { ..old step, rounds: made.rounds }
+
+  claim seats.places == old seats.places and seats.parties == when_filled(start, seats.places)
+  claim seating.only_promotes(start, seats.parties) and seats.has_filled_fairly(start)
+  claim lists_new_winners(result, start, seats.parties)
+
+  step.rounds = seats.fill()
+  won = step.rounds.flat_map(round => round.awards.flat_map(award => award.ids))
+  proof takes_a_step(before, step, arrivals, start)
+  past.add(step, arrivals)
+
+  proof parties_follow_the_ranking(past, before.places, everyone_in(past.course, before.entries))
+  won
 }

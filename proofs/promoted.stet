@@ -11,22 +11,9 @@ spec fn has_each_id_once(ranked: [Party]) -> Bool {
     }
 }
 
-proof fn nobody_is_there_twice(drawn: Lottery, ids: [Text]) {
-  claim has_each_id_once(drawn.seating.parties)
-    and has_each_id_once(after_leaving(drawn.seating.parties, ids))
-
-  course_has_each_id_once(
-    drawn.history.course,
-    drawn.places,
-    everyone_in(drawn.history.course, drawn.entries),
-  )
-  leaving_repeats_nobody(drawn.seating.parties, ids)
-}
-
 proof fn course_has_each_id_once(course: [Stage], places: Places, everyone: [Entry]) {
   require are_true_steps(course, places), ranks_everyone(ranking_in(course), everyone)
   claim has_each_id_once(parties_after(course))
-  claim every party in parties_after(course) { parties.has_rising_ids(party.members) }
 
   history.members_are_those_left(course, places)
   unfold ranks_everyone(ranking_in(course), everyone)
@@ -39,11 +26,9 @@ proof fn course_has_each_id_once(course: [Stage], places: Places, everyone: [Ent
   }
 }
 
-proof fn leaving_repeats_nobody(ranked: [Party], ids: [Text]) {
-  require has_each_id_once(ranked), every party in ranked { parties.has_rising_ids(party.members) }
-  claim has_each_id_once(after_leaving(ranked, ids))
-
-  prove every party in ranked { parties.has_rising_ids(staying(party.members, ids)) }
+proof fn promoting_hides_no_repeat(before: [Party], after: [Party]) {
+  require seating.only_promotes(before, after), has_each_id_once(after)
+  claim has_each_id_once(before)
 }
 
 proof fn stays_in_order(members: [Entry], ids: [Text]) {
@@ -54,7 +39,8 @@ proof fn stays_in_order(members: [Entry], ids: [Text]) {
 proof fn nobody_wins_twice(drawn: Lottery) {
   claim seating.winning_ids(drawn.seating.parties).all_distinct(id => id)
 
-  nobody_is_there_twice(drawn, [])
+  course = drawn.history.course
+  course_has_each_id_once(course, drawn.places, everyone_in(course, drawn.entries))
   lists_no_winner_twice(drawn.seating.parties)
 }
 
@@ -135,25 +121,14 @@ proof fn new_winners_add_up(
   prove every id in first { not second.has(id) }
 }
 
-proof fn promotes_the_new_winners(
-  drawn: Lottery,
-  ids: [Text],
-  after: [Party],
-  rounds: [Round],
-  promoted: [Text],
-) {
-  spec left = after_leaving(drawn.seating.parties, ids)
+proof fn promotes_the_new_winners(before: [Party], after: [Party], ids: [Text], promoted: [Text]) {
+  spec left = after_leaving(before, ids)
 
-  require rounds.size == seating.round_count(drawn.seating.places),
-    seating.are_true_rounds(rounds, left, drawn.seating.places)
-  require after == seating.after_rounds(left, drawn.seating.places, rounds.size)
-  require promoted == rounds.flat_map(round => round.awards.flat_map(award => award.ids))
+  require seating.only_promotes(left, after), lists_new_winners(promoted, left, after)
 
-  claim lists_new_winners(promoted, drawn.seating.parties, after)
+  claim lists_new_winners(promoted, before, after)
 
-  nobody_is_there_twice(drawn, ids)
-  rounds_award_their_winners(rounds, left, drawn.seating.places)
   prove every id: Text {
-    if is_winner(after, id) { is_winner(left, id) == is_winner(drawn.seating.parties, id) }
+    if is_winner(after, id) { is_winner(left, id) == is_winner(before, id) }
   }
 }

@@ -57,44 +57,20 @@ proof fn rejoins_its_party(
   }
 }
 
-proof fn takes_a_reinstatement(drawn: Lottery, ids: [Text], step: Step) {
+proof fn begins_a_reinstatement(drawn: Lottery, ids: [Text], step: Step, seats: Seating) {
   spec before = drawn.seating.parties
-  spec start = after_returning(before, drawn.history.ranking, ids)
-  spec after = when_filled(start, drawn.seating.places)
-  spec stage = history.next_stage(drawn.history.course, step, [])
 
   require ids.size > 0, every id in ids { drawn.can_reinstate(id) }
   require step.withdrawn == [], step.late is none, step.places is none
   require step.reinstated is some(listed) and history.lists_in_order(listed, ids)
-  require holds_rounds(step, start, drawn.seating.places)
+  require seats.has_same_quotas(drawn.seating),
+    seats.parties == after_returning(before, drawn.history.ranking, ids)
 
-  claim drawn.goes_on_to(stage, after)
-  claim parties.are_separate(drawn.history.ranking.map(party => party.members))
-  claim every id in step.returning() { drawn.history.withdrawn_at.has(id) }
-  claim lists_new_winners(step.rounds.flat_map(round => awarded_in(round)), before, after)
+  claim drawn.has_begun(step, [], seats)
 
   history.return_in_any_order(before, drawn.history.ranking, ids, step.returning())
-  prove every id in step.returning() {
-    drawn.can_reinstate(id) and drawn.history.withdrawn_at.has(id)
-  } by {
-    knows_who_can_return(drawn, id)
-  }
-
+  prove every id in step.returning() { drawn.can_reinstate(id) }
   prove step.returning().has(ids[0])
-
-  // From here it's like any other step.
-  takes_a_step(drawn, stage, start)
-
-  course = drawn.history.course + [stage]
-  course_has_each_id_once(course, drawn.places, everyone_in(drawn.history.course, drawn.entries))
-  promoting_hides_no_repeat(start, after)
-  rounds_award_their_winners(step.rounds, start, drawn.seating.places)
-  returning_keeps_the_winners(before, drawn.history.ranking, ids)
-}
-
-proof fn promoting_hides_no_repeat(before: [Party], after: [Party]) {
-  require seating.only_promotes(before, after), has_each_id_once(after)
-  claim has_each_id_once(before)
 }
 
 proof fn returning_keeps_the_winners(before: [Party], ranked: [RankedParty], ids: [Text]) {

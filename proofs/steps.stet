@@ -12,25 +12,69 @@ spec fn when_filled(start: [Party], places: Places) -> [Party] {
   seating.after_rounds(start, places, seating.round_count(places))
 }
 
-// The lottery's course is still true with this stage at its end, and leads to these parties.
-spec fn Lottery.goes_on_to(self, stage: Stage, after: [Party]) -> Bool {
-  course = @history.course + [stage]
-  is_the_course(course, @places, @entries, @numbers)
-    and parties_after(course) == after
-    and everyone_in(course, @entries)
-      == everyone_in(@history.course, @entries) + late_entries_of(stage.step)
+// The rules allow this as the next step, whatever its rounds are, and those start from these
+// parties.
+spec fn Lottery.allows(self, step: Step, arrivals: [RankedParty], start: [Party]) -> Bool {
+  stage = history.next_stage(@history.course, step, arrivals)
+  everyone = everyone_in(@history.course, @entries) + late_entries_of(step)
+  history.is_allowed(stage, @history.course, @places)
+    and ranks_its_batch(stage, @places)
+    and inputs.can_replace(stage.places, @places)
+    and start == stage.lines_up(@seating.parties, @history.ranking)
+    and ranks_everyone(@history.ranking + arrivals, everyone)
+    and parties.has_known_links(everyone)
 }
 
-proof fn takes_a_step(drawn: Lottery, stage: Stage, start: [Party]) {
-  require history.is_allowed(stage, drawn.history.course, drawn.places),
-    ranks_its_batch(stage, drawn.places)
-  require inputs.can_replace(stage.places, drawn.places)
-  require start == stage.lines_up(drawn.seating.parties, drawn.history.ranking),
-    holds_rounds(stage.step, start, stage.places)
-  claim drawn.goes_on_to(stage, when_filled(start, stage.places))
+// The step is allowed, and `seats` has its change but not yet its rounds.
+spec fn Lottery.has_begun(self, step: Step, arrivals: [RankedParty], seats: Seating) -> Bool {
+  @allows(step, arrivals, seats.parties)
+    and seats.places == (step.places else @seating.places)
+    and seats.entered == (@history.ranking + arrivals).map(party => party.members)
+}
+
+// A lottery's claims still hold with these in place of its own seating and history.
+spec fn Lottery.goes_on_with(self, seats: Seating, past: History) -> Bool {
+  everyone = everyone_in(past.course, @entries)
+  is_the_course(past.course, @places, @entries, @numbers)
+    and seats.parties == parties_after(past.course)
+    and seats.places == past.course[past.course.size - 1].places
+    and seats.wastes_nothing()
+    and seats.entered == past.ranking.map(party => party.members)
+    and ranks_everyone(past.course[0].arrivals, @entries)
+    and ranks_everyone(past.ranking, everyone)
+    and parties.has_known_links(everyone)
+    and seating.keeps_links(seats.parties)
+    and leads_to(past.party_of, seats.parties)
+}
+
+proof fn takes_a_step(drawn: Lottery, step: Step, arrivals: [RankedParty], start: [Party]) {
+  spec past = drawn.history
+  spec stage = history.next_stage(past.course, step, arrivals)
+  spec course = past.course + [stage]
+  spec after = when_filled(start, stage.places)
+  spec everyone = everyone_in(past.course, drawn.entries) + late_entries_of(step)
+
+  require drawn.allows(step, arrivals, start), holds_rounds(step, start, stage.places)
+
+  claim is_the_course(course, drawn.places, drawn.entries, drawn.numbers)
+  claim parties_after(course) == after and everyone_in(course, drawn.entries) == everyone
+  claim parties.are_separate((past.ranking + arrivals).map(party => party.members))
+  claim every id in step.withdrawn { not past.withdrawn_at.has(id) }
+  claim every id in step.returning() { past.withdrawn_at.has(id) }
+  claim lists_new_winners(step.rounds.flat_map(round => awarded_in(round)), start, after)
+
+  knows_who_can_withdraw(drawn, step.withdrawn)
+  prove every id in step.returning() { past.withdrawn_at.has(id) } by {
+    knows_who_can_return(drawn, id)
+  }
 
   // The earlier stages don't depend on the new one.
-  history.goes_on_truly(drawn.history.course, stage, start, drawn.places)
+  history.goes_on_truly(past.course, stage, start, drawn.places)
+
+  prove ranking_in(course) == past.ranking + arrivals
+  course_has_each_id_once(course, drawn.places, everyone)
+  promoting_hides_no_repeat(start, after)
+  rounds_award_their_winners(step.rounds, start, stage.places)
 }
 
 proof fn knows_who_can_withdraw(drawn: Lottery, ids: [Text]) {
@@ -50,45 +94,26 @@ proof fn knows_who_can_withdraw(drawn: Lottery, ids: [Text]) {
   }
 }
 
-proof fn takes_a_withdrawal(drawn: Lottery, ids: [Text], step: Step) {
-  spec start = after_leaving(drawn.seating.parties, ids)
-  spec stage = history.next_stage(drawn.history.course, step, [])
-
+proof fn begins_a_withdrawal(drawn: Lottery, ids: [Text], step: Step, seats: Seating) {
   require ids.size > 0, every id in ids { drawn.has_id(id) }
   require history.lists_in_order(step.withdrawn, ids), step.late is none, step.places is none
   require step.reinstated is none
-  require holds_rounds(step, start, drawn.seating.places)
-
-  claim drawn.goes_on_to(stage, when_filled(start, drawn.seating.places))
-  claim parties.are_separate(drawn.history.ranking.map(party => party.members))
+  require seats.has_same_quotas(drawn.seating),
+    seats.parties == after_leaving(drawn.seating.parties, ids)
+  claim drawn.has_begun(step, [], seats)
 
   history.leave_in_any_order(drawn.seating.parties, ids, step.withdrawn)
   prove every id in step.withdrawn { drawn.has_id(id) }
-  prove history.is_allowed(stage, drawn.history.course, drawn.places)
-
-  // From here it's like any other step.
-  takes_a_step(drawn, stage, start)
 }
 
-proof fn takes_a_change(drawn: Lottery, step: Step, places: Places) {
-  spec start = drawn.seating.parties
-  spec stage = history.next_stage(drawn.history.course, step, [])
+proof fn begins_a_change(drawn: Lottery, step: Step, seats: Seating) {
+  require step.withdrawn == [], step.late is none, step.reinstated is none
+  require step.places == seats.places, seats.places != drawn.seating.places
+  require inputs.can_replace(seats.places, drawn.places)
+  require seats.parties == drawn.seating.parties, seats.entered == drawn.seating.entered
+  claim drawn.has_begun(step, [], seats)
 
-  require step.withdrawn == [], step.late is none, step.places == places, step.reinstated is none
-  require inputs.can_replace(places, drawn.places), places != drawn.seating.places
-  require holds_rounds(step, start, places)
-
-  claim drawn.goes_on_to(stage, when_filled(start, places))
-  claim parties.are_separate(drawn.history.ranking.map(party => party.members))
-  claim lists_new_winners(
-    step.rounds.flat_map(round => awarded_in(round)),
-    start,
-    when_filled(start, places),
-  )
-
-  history.nobody_leaves(start)
-  nobody_is_there_twice(drawn, [])
-  rounds_award_their_winners(step.rounds, start, places)
+  history.nobody_leaves(seats.parties)
 }
 
 proof fn repeats_are_found(drawn: Lottery, entries: [Entry], repeats: [Entry]) {
@@ -115,51 +140,34 @@ spec fn Lottery.can_take(self, batch: Batch, ranked: [RankedParty]) -> Bool {
     and every entry in batch.entries { not @was_entered(entry.id) }
 }
 
-proof fn takes_a_batch(
-  drawn: Lottery,
-  step: Step,
-  ranked: List<RankedParty>,
-  start: [Party],
-  seats: Seating,
-) {
-  spec earlier = drawn.seating.parties
-  spec stage = history.next_stage(drawn.history.course, step, ranked)
-  spec everyone = everyone_in(drawn.history.course, drawn.entries) + late_entries_of(step)
-
+proof fn begins_a_batch(drawn: Lottery, step: Step, ranked: [RankedParty], seats: Seating) {
   require step.withdrawn == [], step.places is none, step.reinstated is none
   require step.late is some(batch) and batch.entries.size > 0 and drawn.can_take(batch, ranked)
-  require start == earlier + history.all_waiting(ranked), holds_rounds(step, start, seats.places)
-  require seats.places == drawn.seating.places, seats.parties == when_filled(start, seats.places)
-  require seats.has_filled_fairly(start)
-
-  claim drawn.goes_on_to(stage, seats.parties)
-  claim ranks_everyone(drawn.history.ranking + ranked, everyone)
-    and parties.has_known_links(everyone)
-  claim parties.are_separate((drawn.history.ranking + ranked).map(party => party.members))
-  claim earlier.is_prefix_of(seats.parties) and seats.has_filled_fairly(earlier)
-  claim seating.winning_ids(earlier).is_prefix_of(seating.winning_ids(seats.parties))
-  claim waiting_line(earlier).is_prefix_of(waiting_line(seats.parties))
-  claim lists_new_winners(step.rounds.flat_map(round => awarded_in(round)), earlier, seats.parties)
+  require seats.places == drawn.seating.places
+  require seats.parties == drawn.seating.parties + history.all_waiting(ranked)
+  require seats.entered == drawn.seating.entered + ranked.map(party => party.members)
+  claim drawn.has_begun(step, ranked, seats)
 
   before = everyone_in(drawn.history.course, drawn.entries)
   batches_join(drawn.history.ranking, before, ranked, late_entries_of(step))
-  history.nobody_leaves(earlier)
-  takes_a_step(drawn, stage, start)
+  history.nobody_leaves(drawn.seating.parties)
+}
 
-  waiting_parties_hold_nothing(seats, earlier, history.all_waiting(ranked))
-  earlier_parties_stay(
-    earlier,
-    history.all_waiting(ranked),
-    seats.places,
-    seating.round_count(seats.places),
-  )
+proof fn harms_nobody_earlier(before: Seating, late: [Party], seats: Seating) {
+  spec earlier = before.parties
+
+  require before.wastes_nothing(), every party in late { party.won_in is none }
+  require seats.places == before.places, seats.parties == when_filled(earlier + late, seats.places)
+  require seats.has_filled_fairly(earlier + late)
+
+  claim earlier.is_prefix_of(seats.parties) and seats.has_filled_fairly(earlier)
+  claim seating.winning_ids(earlier).is_prefix_of(seating.winning_ids(seats.parties))
+  claim waiting_line(earlier).is_prefix_of(waiting_line(seats.parties))
+  claim every id: Text { is_winner(earlier + late, id) == is_winner(earlier, id) }
+
+  waiting_parties_hold_nothing(seats, earlier, late)
+  earlier_parties_stay(earlier, late, seats.places, seating.round_count(seats.places))
   lists_only_grow(earlier, seats.parties)
-
-  prove ranking_in(drawn.history.course + [stage]) == drawn.history.ranking + ranked
-  course_has_each_id_once(drawn.history.course + [stage], drawn.places, everyone)
-  prove seating.only_promotes(start, seats.parties)
-  prove has_each_id_once(start)
-  rounds_award_their_winners(step.rounds, start, seats.places)
 }
 
 // Neither batch has an id of the other's, or a link to one.
