@@ -47,11 +47,6 @@ pub proof fn goes_on_truly(earlier: [Stage], stage: Stage, start: [Party], place
     == after_rounds(start, stage.places, round_count(stage.places))
 }
 
-pub proof fn first_steps_are_true(course: [Stage], end: Int, places: Places) {
-  require are_true_steps(course, places), 0 <= end <= course.size
-  claim are_true_steps(course[..end], places)
-}
-
 pub proof fn leave_in_any_order(before: [Party], ids: [Text], listed: [Text]) {
   require lists_in_order(listed, ids)
   claim after_leaving(before, ids) == after_leaving(before, listed)

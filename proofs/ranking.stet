@@ -107,11 +107,6 @@ proof fn low_numbers_are_used(weights: [Int], numbers: RandomNumbers, count: Int
   }
 }
 
-pub proof fn has_one_ranking(one: [Drawn], other: [Drawn], weights: [Int], numbers: RandomNumbers) {
-  require is_the_ranking(one, weights, numbers), is_the_ranking(other, weights, numbers)
-  claim one == other
-}
-
 pub proof fn draws_every_party(ranking: [Drawn], weights: [Int], numbers: RandomNumbers) {
   require every weight in weights { weight >= 1 }
   require can_rank(weights, numbers), is_the_ranking(ranking, weights, numbers)
