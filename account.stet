@@ -2,13 +2,14 @@
 
 part proofs/account
 
-import ./attendance { Attendance, Roll, all_there_belong }
+import ./attendance { Attendance }
 import ./history { Absence, History, Step, are_true_steps, parties_after }
 import ./inputs { Entry, Places }
 import ./names { word_or_quoted }
 import ./parties { has_id, ids_of }
 import ./ranking { Pick }
 import ./reach { Reach, reaches }
+import ./roll { Roll, all_there_belong }
 import ./seating { Offer, Pool, Round, all_qualify, belongs, pool_in, qualifies, round_count }
 import ./turns { Decision, Occasion, Tally, Turn, sums_up }
 
@@ -122,8 +123,7 @@ fn turns_of(
   proved require are_true_steps(past.course, places) and past.party_of.get(id) == at
   proved require reach.holds_for(past, at) and has_distinct_pools(places)
   proved require roll.members == past.ranking[at].members and roll.holds_for(past)
-  proved require own.absences == history.listed_for(past.absences, id) and own.is_of(past, id)
-  proved require own.until == (past.withdrawn_at.get(id) else past.steps.size)
+  proved require own.is_of(past, id)
   claim reach.holds_for(past, at) and are_true_turns(result.0, past, places, id, at)
   claim past.withdrawn_at.has(id)
     or is_pool_of(result.1, parties_after(past.course)[at].won_in, places)
@@ -193,7 +193,7 @@ fn tell_of_stay(
         continue
       }
 
-      if roll.eligible_from(proof_only(past), index, step) != step {
+      if not roll.is_eligible(proof_only(past), index, step) {
         if step == start { tally.add(step, occasion, round.pool, :ineligible) }
         proof tells_of_a_miss(told, tally.times, past, places, id, at, step, index)
         continue
@@ -250,9 +250,9 @@ fn move_on(
   var soonest = end
   for index in 0..next_steps.size {
     if next_steps[index] < from {
-      eligible = roll.eligible_from(proof_only(past), index, from) else end
-      next_steps[index] = if eligible < end {
-        reach.first_step(past, at, index, eligible, end)
+      first = roll.surely_ineligible_until(proof_only(past), index, from, end)
+      next_steps[index] = if first < end {
+        reach.first_step(past, at, index, first, end)
       } else {
         end
       }

@@ -66,21 +66,24 @@ pub fn Headcount.count_at(self, step: Size) -> Int {
   @size - times_by(@left_at, step) + times_by(@returned_at, step)
 }
 
-// They can't all be away until they've left as often as they had arrived by `from`. This is the
-// first step from `from` on at which they had, so it's `from` itself exactly if none is there.
-pub fn Headcount.all_gone_at(self, from: Size) -> Size? {
-  claim (result == from) == (@there_at(from) <= 0)
-  claim if result is some(first) { first >= from }
-  claim every step: Size {
-    if step >= from and (result is none or result is some(first) and step < first) {
-      @there_at(step) > 0
-    }
-  }
+pub fn Headcount.is_empty_at(self, step: Size) -> Bool {
+  claim result == (@there_at(step) <= 0)
+
+  @size == 0 or @count_at(step) <= 0
+}
+
+// Some of them are there from the step `from` up to this one, which is at most `end`. They can't
+// all be away until they've left as often as they had arrived by `from`. If any came back after
+// `from`, some may be there for longer.
+pub fn Headcount.surely_occupied_until(self, from: Size, end: Size) -> Size {
+  proved require from <= end
+  claim from <= result <= end and every step in from..result { @there_at(step) > 0 }
 
   if @size == 0 { return from }
   arrivals = @size + times_by(@returned_at, from)
   proof counts_up_to(@left_at, arrivals - 1)
-  max(from, try @left_at.get(arrivals - 1))
+  last_leaves = @left_at.get(arrivals - 1) else return end
+  last_leaves.clamp(from, end)
 }
 
 fn times_by(steps: [Size], last: Size) -> Int {

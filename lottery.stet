@@ -21,7 +21,6 @@ part proofs/steps
 part proofs/waiting
 
 import ./account
-import ./attendance { Roll }
 import ./history {
   History, Stage, after_returning, are_true_steps, parties_after, ranking_in, supplied_for,
 }
@@ -30,6 +29,7 @@ import ./names { quoted }
 import ./parties { are_the_parties, has_returned_links, ids_of, weights_of }
 import ./ranking { Drawn }
 import ./reach { Reach }
+import ./roll { Roll }
 import ./seating { Party, Seating, after_leaving, is_winner, staying, waiting_line }
 import ./turns
 

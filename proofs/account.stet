@@ -145,10 +145,7 @@ proof fn finds_a_stay(
   count: Int,
 ) {
   require are_true_steps(past.course, places), past.party_of.get(id) == at
-  require own.absences == history.listed_for(past.absences, id),
-    own.is_of(past, id),
-    0 <= count <= own.absences.size
-  require own.until == (past.withdrawn_at.get(id) else past.steps.size)
+  require own.is_of(past, id), 0 <= count <= own.absences.size
 
   spec from = start_of_stay(past, at, own.absences, count)
 
