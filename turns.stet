@@ -63,14 +63,18 @@ pub fn Tally.new(rounds: Size) -> Tally {
   tally
 }
 
+// This takes a turn's fields, since building one copies its category, and most times only add to a
+// count.
 pub fn Tally.add(edit self, step: Size, occasion: Occasion, pool: Pool, decision: Decision) {
-  proved require every time in @times { time.step < step or time.pool != pool }
-  claim @times == old @times + [Turn { step, occasion, pool, decision }]
-  claim if decision is :seated { @turns.last() == Turn { step, occasion, pool, decision } }
+  proved require every earlier in @times { earlier.step < step or earlier.pool != pool }
+  spec time = Turn { step, occasion, pool, decision }
 
-  if step > 0 and occasion is not :entering and decision is :no_room(_, _) {
+  claim @times == old @times + [time]
+  claim if decision is :seated { @turns.last() == time }
+
+  if is_passed_over_after_entering(step, occasion, decision) {
     if @position_of(pool, decision) is some(at) {
-      @times = proof_only(@times + [Turn { step, occasion, pool, decision }])
+      @times = proof_only(@times + [time])
       @turns[at].repeated = Repeated {
         last_step: step,
         times: @turns[at].times() + 1,
@@ -78,22 +82,21 @@ pub fn Tally.add(edit self, step: Size, occasion: Occasion, pool: Pool, decision
           and @turns[at].is_only_of_withdrawals(),
       }
 
-      proof counts_one_more(
-        old @turns,
-        old @times,
-        @turns,
-        Turn { step, occasion, pool, decision },
-        at,
-      )
+      proof counts_one_more(old @turns, old @times, @turns, time, at)
       return
     }
 
     @positions[(pool, decision)] = @turns.size
   }
 
-  @times = proof_only(@times + [Turn { step, occasion, pool, decision }])
+  @times = proof_only(@times + [time])
   @turns.push(Turn { step, occasion, pool, decision })
-  proof starts_a_turn(old @turns, old @times, Turn { step, occasion, pool, decision })
+  proof starts_a_turn(old @turns, old @times, time)
+}
+
+// Only these times can share a turn. The claims say so for themselves, in `can_repeat`.
+fn is_passed_over_after_entering(step: Size, occasion: Occasion, decision: Decision) -> Bool {
+  step > 0 and occasion is not :entering and decision is :no_room(_, _)
 }
 
 // It's usually the latest turn that's repeated, which is quicker to test than to look up.
