@@ -21,6 +21,7 @@ part proofs/steps
 part proofs/waiting
 
 import ./account
+import ./explain
 import ./history {
   History, Stage, after_returning, are_true_steps, parties_after, ranking_in, supplied_for,
 }
@@ -294,7 +295,7 @@ pub fn Lottery.account_of(self, id: Str) -> Account? {
   waiting_ahead = @seating.parties[..at].count(party => party.is_waiting())
   roll = Roll(@history, at)
   var reach = Reach(@history)
-  told = account.explain(@history, proof_only(@places), id, at, roll, waiting_ahead, edit reach)
+  told = explain.explain(@history, proof_only(@places), id, at, roll, waiting_ahead, edit reach)
   proof outcome_is_true(self, told, at)
   told
 }
@@ -315,7 +316,7 @@ pub fn Lottery.accounts(self) -> List<Account> {
     invariant reach.holds_for(@history, at)
 
     spec from = all.size
-    account.explain_party(edit all, @history, proof_only(@places), at, waiting_ahead, edit reach)
+    explain.explain_party(edit all, @history, proof_only(@places), at, waiting_ahead, edit reach)
     prove every told in all[from..] { @bears_out(told) } by { outcome_is_true(self, told, at) }
     if @seating.parties[at].is_waiting() { waiting_ahead += 1 }
   }

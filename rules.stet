@@ -129,7 +129,7 @@ pub spec fn Lottery.bears_out(self, told: Account) -> Bool {
     and told.party.has(told.id)
     and told.pick == party.pick
     and told.entered_at == @history.entered_at[told.rank - 1]
-    and account.are_true_turns(told.turns, @history, @places, told.id, told.rank - 1)
+    and explain.are_true_turns(told.turns, @history, @places, told.id, told.rank - 1)
     and history.are_true_absences(told.absences, away_since(told.outcome), @history.steps, told.id)
     and @has_outcome(told.id, told.outcome)
 }

@@ -18,7 +18,7 @@ proof fn outcome_is_true(drawn: Lottery, told: Account, at: Int) {
   spec past = drawn.history
 
   require 0 <= at < past.ranking.size
-  require account.is_true_account(
+  require explain.is_true_account(
     told,
     past,
     drawn.places,

@@ -1,6 +1,6 @@
 // Why the turns that are read from the history are those that the rules gave.
 
-part of account
+part of explain
 
 spec fn is_entry_of(past: History, places: Places, id: Str, at: Int) -> Bool {
   are_true_steps(past.course, places)
