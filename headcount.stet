@@ -31,8 +31,10 @@ pub fn Headcount.new(past: History, entries: [Entry], except: read Pool? = none)
     note_absences(edit left_at, edit returned_at, past, entry.id)
   }
 
-  left_at.sort()
-  returned_at.sort()
+  // In most parties nobody has left, and even an empty sort would add to the time of their
+  // accounts.
+  if not left_at.is_empty() { left_at.sort() }
+  if not returned_at.is_empty() { returned_at.sort() }
   Headcount { size, left_at, returned_at }
 }
 

@@ -29,8 +29,6 @@ import ./inputs
 import ./names { quoted }
 import ./parties { are_the_parties, has_returned_links, ids_of, weights_of }
 import ./ranking { Drawn }
-import ./reach { Reach }
-import ./roll { Roll }
 import ./seating { Party, Seating, after_leaving, is_winner, staying, waiting_line }
 import ./turns
 
@@ -291,12 +289,8 @@ pub fn Lottery.account_of(self, id: Str) -> Account? {
   claim if result is some(told) { told.id == id and @bears_out(told) }
 
   proof knows_every_entry(self, id)
-  at = try @history.party_of.get(id)
-  waiting_ahead = @seating.parties[..at].count(party => party.is_waiting())
-  roll = Roll(@history, at)
-  var reach = Reach(@history)
-  told = explain.explain(@history, proof_only(@places), id, at, roll, waiting_ahead, edit reach)
-  proof outcome_is_true(self, told, at)
+  told = try explain.one_account(@history, proof_only(@places), @seating.parties, id)
+  proof outcome_is_true(self, told)
   told
 }
 
@@ -305,22 +299,8 @@ pub fn Lottery.accounts(self) -> List<Account> {
   claim result.map(told => told.id) == @ranked().flat_map(party => ids_of(party.members))
   claim every told in result { @bears_out(told) }
 
-  var all = List<Account>(), waiting_ahead: Size = 0, reach = Reach(@history)
-  all.reserve(@history.party_of.size)
-  for at in 0..@history.ranking.size {
-    spec above = @history.ranking[..at].flat_map(each => ids_of(each.members))
-
-    invariant all.map(told => told.id) == above and every told in all { @bears_out(told) }
-
-    // What was skipped for the parties above can be skipped for this one.
-    invariant reach.holds_for(@history, at)
-
-    spec from = all.size
-    explain.explain_party(edit all, @history, proof_only(@places), at, waiting_ahead, edit reach)
-    prove every told in all[from..] { @bears_out(told) } by { outcome_is_true(self, told, at) }
-    if @seating.parties[at].is_waiting() { waiting_ahead += 1 }
-  }
-
+  all = explain.all_accounts(@history, proof_only(@places), @seating.parties)
+  prove every told in all { @bears_out(told) } by { outcome_is_true(self, told) }
   all
 }
 

@@ -3,16 +3,16 @@
 
 part of explain
 
-// It's the true account of a member of the party at `at`.
-pub spec fn is_true_account(
-  told: Account,
-  past: History,
-  places: Places,
-  at: Int,
-  waiting_ahead: Int,
-) -> Bool {
+// The history's steps are those that the rules give, and lead to the parties in `now`.
+pub spec fn is_true_history(past: History, places: Places, now: [Party]) -> Bool {
+  are_true_steps(past.course, places)
+    and has_distinct_pools(places)
+    and now == parties_after(past.course)
+}
+
+pub spec fn is_true_account(told: Account, past: History, places: Places) -> Bool {
   opaque
-  if not (past.party_of.get(told.id) is some(own) and own == at) { return false }
+  at = past.party_of.get(told.id) else return false
   won_in = parties_after(past.course)[at].won_in
   told.rank == at + 1
     and told.entered_at == past.entered_at[at]
@@ -24,10 +24,17 @@ pub spec fn is_true_account(
       :won(pool) => not past.withdrawn_at.has(told.id)
         and won_in is some(index)
         and pool == pool_in(places, index)
-      :waiting(position) =>
-        not past.withdrawn_at.has(told.id) and won_in is none and position == waiting_ahead + 1
+      :waiting(position) => not past.withdrawn_at.has(told.id)
+        and won_in is none
+        and position == waiting_above(past, at) + 1
       :withdrew(step) => past.withdrawn_at.get(told.id) == step
     }
+}
+
+spec fn waiting_above(past: History, at: Int) -> Int {
+  require 0 <= at <= past.ranking.size
+
+  parties_after(past.course)[..at].count(party => party.waits())
 }
 
 // The turns count each time that the entry should be told of exactly once, and no other.
@@ -102,7 +109,7 @@ spec fn round_of(pool: Pool, places: Places) -> Int {
     else places.reserves.size
 }
 
-pub spec fn has_distinct_pools(places: Places) -> Bool {
+spec fn has_distinct_pools(places: Places) -> Bool {
   places.reserves.all_distinct(reserve => reserve.category)
 }
 

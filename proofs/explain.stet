@@ -2,6 +2,15 @@
 
 part of explain
 
+spec fn Explainer.reads(self, past: History, places: Places) -> Bool {
+  identical(@past, past) and @places == places
+}
+
+// It's at the same party of the same history, though its Reach may have learned more.
+spec fn Explainer.has_stayed(self, before: Explainer) -> Bool {
+  @reads(before.past, before.places) and @at == before.at
+}
+
 spec fn is_entry_of(past: History, places: Places, id: Str, at: Int) -> Bool {
   are_true_steps(past.course, places)
     and 0 <= at < past.ranking.size
@@ -482,19 +491,13 @@ proof fn nobody_rejoins_a_winner(past: History, places: Places, id: Str, at: Int
   }
 }
 
-proof fn holds_for_a_partner(
-  told: Account,
-  past: History,
-  places: Places,
-  id: Text,
-  at: Int,
-  waiting_ahead: Int,
-) {
-  require is_true_account(told, past, places, at, waiting_ahead), past.party_of.get(id) == at
+proof fn holds_for_a_partner(told: Account, past: History, places: Places, id: Text) {
+  require is_true_account(told, past, places), past.party_of.get(id) == past.party_of.get(told.id)
   require past.withdrawn_at.get(id) == past.withdrawn_at.get(told.id)
   require history.listed_for(past.absences, id) == history.listed_for(past.absences, told.id)
-  claim is_true_account(Account { ..told, id }, past, places, at, waiting_ahead)
+  claim is_true_account(Account { ..told, id }, past, places)
 
+  at = told.rank - 1
   prove every step: Int { past.takes_part(id, step) == past.takes_part(told.id, step) } by {
     history.takes_part_unless_absent(past, id, step)
   }

@@ -14,21 +14,13 @@ proof fn ranks_each_id(ranked: [RankedParty], entries: [Entry], id: Text) {
   claim history.is_ranked(ranked, id) == parties.has_id(entries, id)
 }
 
-proof fn outcome_is_true(drawn: Lottery, told: Account, at: Int) {
-  spec past = drawn.history
-
-  require 0 <= at < past.ranking.size
-  require explain.is_true_account(
-    told,
-    past,
-    drawn.places,
-    at,
-    drawn.seating.parties[..at].count(party => party.waits()),
-  )
-
+proof fn outcome_is_true(drawn: Lottery, told: Account) {
+  require explain.is_true_account(told, drawn.history, drawn.places)
   claim drawn.bears_out(told)
 
+  past = drawn.history
   ranked = drawn.seating.parties
+  at = told.rank - 1
   history.knows_the_absences(past, told.id)
   history.knows_who_is_left(past, drawn.places)
   prove every other, party in ranked {
