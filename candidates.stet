@@ -9,17 +9,18 @@ pub type Candidates {
 }
   claim @needs.size == @parties.size and are_rising(@parties)
 
+// The party at this index of the ranking, and how many places it needs.
+pub data Need { at: Size, places: Int }
+
 // `at` is the party's index in the ranking, and `slot` is where it is among the candidates.
 pub data Candidate { at: Size, slot: Size }
 
-// `parties` are indexes into the ranking, and `need_at` says how many places one of them needs.
-pub fn Candidates.new(take parties: List<Size>, need_at: pure fn(Size) -> Int) -> Candidates {
-  proved require are_rising(parties)
-  claim result.parties == old parties
-  claim every slot, at in result.parties { result.need_in(slot) == need_at(at) }
+pub fn Candidates.new(listed: [Need]) -> Candidates {
+  proved require are_rising(listed.map(need => need.at))
+  claim result.parties == listed.map(need => need.at)
+  claim every slot, need in listed { result.need_in(slot) == need.places }
 
-  needs = Needs(parties.map(at => need_at(at)))
-  Candidates { parties, needs }
+  Candidates { parties: listed.map(need => need.at), needs: Needs(listed.map(need => need.places)) }
 }
 
 // Adds a party that's ranked below all the others.

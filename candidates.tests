@@ -1,6 +1,6 @@
 // The parties at 2, 5 and 7 in the ranking, which need 3, 2 and 1 places.
 fn three() -> Candidates {
-  var listed = Candidates([2, 5], at => if at == 2 { 3 } else { 2 })
+  var listed = Candidates([Need { at: 2, places: 3 }, Need { at: 5, places: 2 }])
   listed.push(7, 1)
   listed
 }

@@ -4,7 +4,7 @@
 
 part rounds, proofs/seating
 
-import ./candidates { Candidates }
+import ./candidates { Candidates, Need }
 import ./inputs { Entry, Places }
 import ./parties { are_strangers, ids_of }
 
@@ -101,12 +101,19 @@ fn Quota.new(take pool: Pool, places: Size, parties: [Party]) -> Quota {
   claim lists_candidates(result.candidates.parties, result.pool, parties)
   claim result.knows_the_needs(parties)
 
-  var listed = List<Size>()
+  var listed = List<Need>()
   for at, party in parties {
-    if party.members.any(member => qualifies(member, pool)) { listed.push(at) }
+    invariant lists_candidates(listed.map(need => need.at), pool, parties[..at])
+    invariant every need in listed {
+      need.at < at and need.places == parties[need.at].members.size
+    }
+
+    if party.members.any(member => qualifies(member, pool)) {
+      listed.push(Need { at, places: party.members.size })
+    }
   }
 
-  Quota { pool, places, candidates: Candidates(listed, at => parties[at].members.size) }
+  Quota { pool, places, candidates: Candidates(listed) }
 }
 
 // Has each round that the party at `at` is a candidate for look at it again, with its new size.
