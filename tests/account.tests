@@ -1,5 +1,5 @@
 import lottery { Lottery, Places, Turn }
-import ./helpers { draw_in_id_order, linked, single, with_local }
+import ./helpers { account_for, draw_in_id_order, linked, single, with_local }
 import ./model { Model }
 import ./scenario { Scenario, scenarios_from }
 
@@ -16,7 +16,7 @@ test "an account says why a party was passed over, and when it won" {
 
   _ = drawn.withdraw(["d"])
   _ = drawn.withdraw(["a"])
-  account = drawn.account_of("c") else panic("c was entered")
+  account = account_for(drawn, "c")
   expect account.party == ["b", "c"] and account.rank == 2 and account.outcome == :won(:open)
   expect account.turns == [
     Turn { step: 0, pool: :reserved("local"), decision: :ineligible },

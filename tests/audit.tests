@@ -1,6 +1,6 @@
 import json
 import lottery { Batch, Entry, Link, Lottery, RandomNumbers, Record, Step }
-import ./helpers { add_in_id_order, linked, single, singles, with_local, zeros }
+import ./helpers { add_in_id_order, audit_altered, linked, single, singles, with_local, zeros }
 import ./model { Model }
 import ./scenario { scenarios_from }
 
@@ -71,41 +71,37 @@ test "a lottery that's saved and loaded at every step is the same as one that is
   }
 }
 
-fn audit_altered(alter: fn(edit Record)) {
-  var record = sample()
-  alter(edit record)
-  _ = lottery.audit(record)
-}
-
 test "an altered result is found" {
-  expect audit_altered(record => record.ranking.swap(1, 2)) fails :wrong_ranking(2)
-  expect audit_altered(record => record.ranking.truncate(2)) fails :wrong_ranking(3)
-  expect audit_altered(record => record.ranking.push(["z"])) fails :wrong_ranking(4)
-  expect audit_altered(record => record.steps[0].rounds[1].awards[0].ids = ["b"]) fails :wrong_step(
-    0
-  )
-  expect audit_altered(record => record.steps[1].rounds[1].room_left = 0) fails :wrong_step(1)
-  expect audit_altered(record => record.winners.push("b")) fails :wrong_winners
-  expect audit_altered(record => record.waiting[0].truncate(1)) fails :wrong_waiting
+  expect audit_altered(sample(), each => each.ranking.swap(1, 2)) fails :wrong_ranking(2)
+  expect audit_altered(sample(), each => each.ranking.truncate(2)) fails :wrong_ranking(3)
+  expect audit_altered(sample(), each => each.ranking.push(["z"])) fails :wrong_ranking(4)
+  expect audit_altered(sample(), each => each.steps[0].rounds[1].awards[0].ids = [
+    "b",
+  ]) fails :wrong_step(0)
+  expect audit_altered(sample(), each => each.steps[1].rounds[1].room_left = 0) fails :wrong_step(1)
+  expect audit_altered(sample(), each => each.winners.push("b")) fails :wrong_winners
+  expect audit_altered(sample(), each => each.waiting[0].truncate(1)) fails :wrong_waiting
 }
 
 test "altered inputs that would give another result are found" {
-  expect audit_altered(record => record.numbers.values[1] = 32) fails :wrong_ranking(2)
-  expect audit_altered(record => record.entries[0].weight = 5) fails :wrong_ranking(1)
-  expect audit_altered(record => record.places.total = 3) fails :wrong_step(0)
-  expect audit_altered(record => record.entries[3].id = "a") fails :draw_refused(:duplicate_id("a"))
+  expect audit_altered(sample(), each => each.numbers.values[1] = 32) fails :wrong_ranking(2)
+  expect audit_altered(sample(), each => each.entries[0].weight = 5) fails :wrong_ranking(1)
+  expect audit_altered(sample(), each => each.places.total = 3) fails :wrong_step(0)
+  expect audit_altered(sample(), each => each.entries[3].id = "a") fails :draw_refused(
+    :duplicate_id("a")
+  )
 }
 
 test "missing and invented steps are found" {
-  expect audit_altered(record => record.steps.clear()) fails :wrong_step(0)
-  expect audit_altered(record => record.steps.truncate(1)) fails :wrong_winners
-  expect audit_altered(record => record.steps[0].withdrawn = ["b"]) fails :wrong_step(0)
-  expect audit_altered(record => record.steps.push(Step {
+  expect audit_altered(sample(), each => each.steps.clear()) fails :wrong_step(0)
+  expect audit_altered(sample(), each => each.steps.truncate(1)) fails :wrong_winners
+  expect audit_altered(sample(), each => each.steps[0].withdrawn = ["b"]) fails :wrong_step(0)
+  expect audit_altered(sample(), each => each.steps.push(Step {
     withdrawn: [],
     rounds: [],
   })) fails :wrong_step(2)
 
-  expect audit_altered(record => record.steps.push(record.steps[1])) fails :withdrawal_refused(
+  expect audit_altered(sample(), each => each.steps.push(each.steps[1])) fails :withdrawal_refused(
     2,
     :already_withdrawn("a"),
   )
@@ -142,17 +138,15 @@ test "a record with only withdrawals is written as it always was" {
   expect written == published.words().list().join("")
 }
 
-// Alters the record of that lottery, once x and y have entered late too, in step 4.
-fn audit_changed(alter: fn(edit Record)) -> Record {
+// The record of that lottery, once x and y have entered late too, in step 4.
+fn changed() -> Record {
   var drawn = published_and_changed()
   _ = add_in_id_order(edit drawn, singles("x y"))
-  var record = drawn.record()
-  alter(edit record)
-  lottery.audit(record).record()
+  drawn.record()
 }
 
-fn audit_with_batch(step: Size, take entries: List<Entry>) -> Record {
-  audit_changed(record => record.steps[step].late = Batch { entries, numbers: zeros(2) })
+fn audit_with_batch(step: Size, take entries: List<Entry>) -> Lottery {
+  audit_altered(changed(), each => each.steps[step].late = Batch { entries, numbers: zeros(2) })
 }
 
 test "an audit fails at a batch that would have been refused" {
@@ -168,21 +162,30 @@ test "an audit fails at a batch that would have been refused" {
 }
 
 test "an audit fails at a later step whose results differ" {
-  expect audit_changed(record => record.steps[3].places = with_local(3, 1)) fails :wrong_change(3)
-  expect audit_changed(record => record.steps[2].rounds[1].awards.clear()) fails :wrong_batch(2)
-  expect audit_changed(record => record.ranking.swap(4, 5)) fails :wrong_ranking(5)
-  expect audit_changed(record => record.ranking.truncate(3)) fails :wrong_ranking(4)
-  expect audit_changed(record => record.ranking.push(["z"])) fails :wrong_ranking(7)
-  expect audit_changed(record => record.steps.truncate(4)) fails :wrong_ranking(5)
+  expect audit_altered(
+    changed(),
+    each => each.steps[3].places = with_local(3, 1),
+  ) fails :wrong_change(3)
+  expect audit_altered(
+    changed(),
+    each => each.steps[2].rounds[1].awards.clear(),
+  ) fails :wrong_batch(2)
+  expect audit_altered(changed(), each => each.ranking.swap(4, 5)) fails :wrong_ranking(5)
+  expect audit_altered(changed(), each => each.ranking.truncate(3)) fails :wrong_ranking(4)
+  expect audit_altered(changed(), each => each.ranking.push(["z"])) fails :wrong_ranking(7)
+  expect audit_altered(changed(), each => each.steps.truncate(4)) fails :wrong_ranking(5)
 }
 
 test "a step can't be empty, or of two kinds at once" {
   expect audit_with_batch(2, []) fails :wrong_batch(2)
   expect audit_with_batch(0, singles("z")) fails :wrong_step(0)
-  expect audit_changed(record => record.steps[2].withdrawn = ["d"]) fails :wrong_batch(2)
-  expect audit_changed(record => record.steps[2].places = with_local(2, 1)) fails :wrong_batch(2)
+  expect audit_altered(changed(), each => each.steps[2].withdrawn = ["d"]) fails :wrong_batch(2)
+  expect audit_altered(
+    changed(),
+    each => each.steps[2].places = with_local(2, 1),
+  ) fails :wrong_batch(2)
 }
 
 test "a batch's entries may be recorded in any order" {
-  expect audit_with_batch(4, singles("y x")) == audit_changed(_ => {})
+  expect audit_with_batch(4, singles("y x")).record() == changed()
 }

@@ -1,4 +1,4 @@
-import lottery { Entry, Lottery, Places, RandomNumbers, Reserve }
+import lottery { Account, Entry, Lottery, Places, RandomNumbers, Record, Reserve }
 
 // Ticket 0 is drawn every time, so the parties are ranked by their first ids.
 pub fn draw_in_id_order(places: Places, entries: [Entry]) -> Lottery {
@@ -28,7 +28,18 @@ pub fn with_local(total: Size, reserved: Size) -> Places {
   Places { total, reserves: [Reserve { category: "local", places: reserved }] }
 }
 
+// The account of an entry that's known to have one.
+pub fn account_for(drawn: Lottery, id: Str) -> Account {
+  drawn.account_of(id) else panic("the test entered {id}")
+}
+
 // An account's lines, after its rank and its ticket.
 pub fn turns_told(drawn: Lottery, id: Str) -> Text {
-  "{drawn.account_of(id) else panic("the test entered {id}")}".lines()[2..].join("\n")
+  "{account_for(drawn, id)}".lines()[2..].join("\n")
+}
+
+// Audits a copy of the record that has been altered.
+pub fn audit_altered(take record: Record, alter: fn(edit Record)) -> Lottery {
+  alter(edit record)
+  lottery.audit(record)
 }

@@ -1,6 +1,7 @@
 import lottery { Batch, Entry, Link, Lottery, Places, RandomNumbers, Reserve, Turn }
 import ./helpers {
-  add_in_id_order, draw_in_id_order, linked, single, singles, turns_told, with_local, zeros,
+  account_for, add_in_id_order, draw_in_id_order, linked, single, singles, turns_told, with_local,
+  zeros,
 }
 
 const zed = Entry { id: "zed" }
@@ -15,7 +16,7 @@ test "a batch is ranked among itself, below everyone else, whatever its order" {
   expect drawn.steps()[1].late == Batch { entries: [amy, zed], numbers: picks_zed }
   expect drawn.withdraw(["b", "c"]) == ["d", "zed"]
 
-  account = drawn.account_of("zed") else panic("zed was entered")
+  account = account_for(drawn, "zed")
   expect account.entered_at == 1
   expect "{account}" == """
     zed entered late, in step 1, and was ranked 4.
@@ -80,7 +81,7 @@ test "a late party is told nothing earlier, and its entering isn't counted with 
   _ = drawn.withdraw(["a"])
   _ = add_in_id_order(edit drawn, [linked("x", ["y"]), linked("y", ["x"])])
   _ = add_in_id_order(edit drawn, singles("z"))
-  expect "{drawn.account_of("x") else panic("x was entered")}" == """
+  expect "{account_for(drawn, "x")}" == """
     x entered late, in step 2, and was ranked 2, in a party with y.
     It held ticket 0 of the 1 left, and the number 0 picked ticket 0.
     On entering, for open places: needed 2, with only 1 left.

@@ -2,12 +2,12 @@
 
 import json
 import lottery { Account, AuditError, DrawError, Link, Places, Turn, WithdrawError }
-import ./helpers { draw_in_id_order, single }
+import ./helpers { account_for, draw_in_id_order, single }
 
 // Each way that a name is printed.
 fn texts_naming(name: Text) -> List<Text> {
   drawn = draw_in_id_order(Places { total: 1 }, [single("ann")])
-  account = drawn.account_of("ann") else panic("ann was entered")
+  account = account_for(drawn, "ann")
   turn = Turn { step: 0, pool: :reserved(name), decision: :seated }
   [
     "{Account { ..account, id: name, party: [name] }}",

@@ -1,6 +1,8 @@
 import json
 import lottery { AuditError, Lottery, Places, PlacesError, Record, Reserve }
-import ./helpers { draw_in_id_order, linked, single, singles, turns_told, with_local }
+import ./helpers {
+  audit_altered, draw_in_id_order, linked, single, singles, turns_told, with_local,
+}
 
 test "added places are offered at once" {
   entries = singles("a d e") + [linked("b", ["c"]), linked("c", ["b"])]
@@ -109,21 +111,24 @@ test "a record keeps the draw's own places, and loads with places still to close
   expect loaded.withdraw(["a"]) == []
 }
 
-fn audit_altered(alter: fn(edit Record)) {
-  var record = cut_from_4_to_2().record()
-  alter(edit record)
-  _ = lottery.audit(record)
-}
-
 test "an audit fails at a change that would be refused, isn't a step or has other results" {
-  expect audit_altered(each => each.steps[1].places = with_local(2, 1)) fails :change_refused(
-    1,
-    :different_categories,
-  )
-  expect audit_altered(each => each.steps[1].places = Places { total: 4 }) fails :wrong_change(1)
-  expect audit_altered(each => each.steps[1].places = Places { total: 5 }) fails :wrong_change(1)
-  expect audit_altered(each => each.steps[1].withdrawn = ["g"]) fails :wrong_change(1)
-  expect audit_altered(each => each.steps[0].places = Places { total: 4 }) fails :wrong_step(0)
+  record = cut_from_4_to_2().record()
+  expect audit_altered(
+    record,
+    each => each.steps[1].places = with_local(2, 1),
+  ) fails :change_refused(1, :different_categories)
+  expect audit_altered(record, each => each.steps[1].places = Places {
+    total: 4,
+  }) fails :wrong_change(1)
+
+  expect audit_altered(record, each => each.steps[1].places = Places {
+    total: 5,
+  }) fails :wrong_change(1)
+
+  expect audit_altered(record, each => each.steps[1].withdrawn = ["g"]) fails :wrong_change(1)
+  expect audit_altered(record, each => each.steps[0].places = Places {
+    total: 4,
+  }) fails :wrong_step(0)
 }
 
 expect "{PlacesError.different_categories}"

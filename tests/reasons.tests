@@ -2,6 +2,7 @@
 
 import lottery { Entry, Record, Reserve }
 import random
+import ./helpers { audit_altered }
 import ./scenario { Scenario, scenarios_from }
 
 fn crowded_scenarios(seed: u32) -> List<Scenario> {
@@ -74,11 +75,6 @@ test "a refused withdrawal names the id that's at fault" (seed: u32) {
       gone.extend(ids)
     }
   }
-}
-
-fn audit_altered(take record: Record, alter: fn(edit Record)) {
-  alter(edit record)
-  _ = lottery.audit(record)
 }
 
 test "a failed audit names the rank or the step that was altered" (seed: u32) {

@@ -1,6 +1,8 @@
 import json
 import lottery { AuditError, Lottery, Places, Record, ReinstateError }
-import ./helpers { add_in_id_order, draw_in_id_order, linked, single, singles, with_local }
+import ./helpers {
+  add_in_id_order, audit_altered, draw_in_id_order, linked, single, singles, with_local,
+}
 
 test "a winner comes back waiting, at its own rank" {
   var drawn = draw_in_id_order(Places { total: 2 }, singles("a b c d"))
@@ -115,30 +117,31 @@ test "a record keeps a late entry's return, and an audit repeats it" {
   expect loaded.record() == drawn.record() and loaded.accounts() == drawn.accounts()
 }
 
-fn audit_altered(alter: fn(edit Record)) {
-  var record = back_after_a_cut().record()
-  alter(edit record)
-  _ = lottery.audit(record)
-}
-
-fn audit_reinstating(step: Size, ids: List<Text>) {
-  audit_altered(record => record.steps[step].reinstated = ids)
+fn audit_reinstating(step: Size, ids: List<Text>) -> Lottery {
+  audit_altered(back_after_a_cut().record(), each => each.steps[step].reinstated = ids)
 }
 
 test "an audit fails at a reinstatement that would be refused, isn't a step or has other results" {
+  record = back_after_a_cut().record()
   expect audit_reinstating(4, ["z"]) fails :reinstatement_refused(4, :not_withdrawn("z"))
   expect audit_reinstating(4, []) fails :wrong_reinstatement(4)
   expect audit_reinstating(4, ["y", "y"]) fails :wrong_reinstatement(4)
-  expect audit_altered(each => each.steps[4].rounds[0].room_left = 1) fails :wrong_reinstatement(4)
-  expect audit_altered(each => each.steps.truncate(4)) fails :wrong_waiting
+  expect audit_altered(
+    record,
+    each => each.steps[4].rounds[0].room_left = 1,
+  ) fails :wrong_reinstatement(4)
+  expect audit_altered(record, each => each.steps.truncate(4)) fails :wrong_waiting
 }
 
 test "no other kind of step can reinstate anyone" {
+  record = back_after_a_cut().record()
   ids: List<Text> = each(["y"], [])
   expect audit_reinstating(0, ids) fails :wrong_step(0)
   expect audit_reinstating(1, ids) fails :wrong_batch(1)
   expect audit_reinstating(3, ids) fails :wrong_change(3)
-  expect audit_altered(each => each.steps[4].withdrawn = ["z"]) fails :wrong_reinstatement(4)
+  expect audit_altered(record, each => each.steps[4].withdrawn = ["z"]) fails :wrong_reinstatement(
+    4
+  )
 }
 
 expect "{AuditError.reinstatement_refused(4, :not_withdrawn("z"))}"

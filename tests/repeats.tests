@@ -1,7 +1,7 @@
 // A party can be passed over in the same way at every withdrawal, and is told so once.
 
 import lottery { Entry, Places, RandomNumbers, Repeated, Reserve, Turn }
-import ./helpers { draw_in_id_order, linked, single, singles, turns_told, with_local }
+import ./helpers { account_for, draw_in_id_order, linked, single, singles, turns_told, with_local }
 import ./scenario { scenarios_from }
 
 fn numbered(n: Int) -> Text { "c{n.zero_pad(6)}" }
@@ -33,7 +33,7 @@ test "the times needn't be consecutive, and a win has its own line" {
     It has an open place.
     """
 
-  turns = copy drawn.account_of("d")?.turns else panic("d was entered")
+  turns = account_for(drawn, "d").turns
   repeated = Repeated { last_step: 4, times: 3 }
   expect turns[1] == Turn { step: 1, pool: :open, decision: :no_room(needed: 2, room: 1), repeated }
   expect turns.map(turn => (turn.step, turn.last_step(), turn.times()))
@@ -114,7 +114,7 @@ test "a turn says steps, wherever among its times the places changed" {
     }
   }
 
-  turns = copy drawn.account_of("b")?.turns else panic("b was entered")
+  turns = account_for(drawn, "b").turns
   expect turns.last()?.repeated == Repeated { last_step: 3, times: 3, are_all_withdrawals: false }
   expect turns_told(drawn, "b").contains("After steps 1 to 3 (3 times)")
 }

@@ -1,7 +1,7 @@
 // What an organizer does when the random numbers run out.
 
 import lottery { DrawError, Entry, Lottery, Places, RandomNumbers, Record }
-import ./helpers { add_in_id_order, draw_in_id_order, singles }
+import ./helpers { account_for, add_in_id_order, draw_in_id_order, singles }
 import ./scenario { scenarios_from }
 
 const advice =
@@ -20,7 +20,7 @@ test "a draw whose numbers run out says to add more, and goes on from them" {
   _ = draw_one_of_two([0, 51]) catch reason { expect "{reason}" == advice }
 
   drawn = draw_one_of_two([0, 51, 7])
-  b = drawn.account_of("b") else panic("b was entered")
+  b = account_for(drawn, "b")
   expect drawn.winners() == ["a"]
   expect b.rank == 2 and b.pick.number == 7 and b.pick.ticket == 7
   expect draw_one_of_two([0, 51, 7, 99, 3]).accounts() == drawn.accounts()

@@ -2,11 +2,7 @@ import lottery {
   Account, AuditError, DrawError, Entry, Link, Lottery, Places, Pool, RandomNumbers, Reserve, Turn,
   WithdrawError,
 }
-import ./helpers { draw_in_id_order, linked, single, with_local }
-
-fn told(drawn: Lottery, id: Str) -> Text {
-  "{drawn.account_of(id) else panic("the test entered {id}")}"
-}
+import ./helpers { account_for, draw_in_id_order, linked, single, with_local }
 
 test "an account reads as a few lines of English" {
   entries = [
@@ -19,7 +15,7 @@ test "an account reads as a few lines of English" {
 
   numbers = RandomNumbers { values: [14, 33, 8, 5], below: 100 }
   var drawn = lottery.draw(with_local(2, 1), entries, numbers)
-  expect told(drawn, "ann") == """
+  expect "{account_for(drawn, "ann")}" == """
     ann was ranked 1.
     It held tickets 0 to 2 of the 6 left, and the number 14 picked ticket 2.
     At the draw, for places reserved for local: won.
@@ -27,8 +23,8 @@ test "an account reads as a few lines of English" {
     """
 
   _ = drawn.withdraw(["ann"])
-  expect told(drawn, "ann").ends_with("won.\nIt left in withdrawal 1.")
-  expect told(drawn, "cy") == """
+  expect "{account_for(drawn, "ann")}".ends_with("won.\nIt left in withdrawal 1.")
+  expect "{account_for(drawn, "cy")}" == """
     cy was ranked 2, in a party with bo.
     It held ticket 0 of the 3 left, and the number 33 picked ticket 0.
     At the draw, for places reserved for local: not eligible.
@@ -37,7 +33,7 @@ test "an account reads as a few lines of English" {
     It's number 1 in the waiting order.
     """
 
-  expect told(drawn, "eve") == """
+  expect "{account_for(drawn, "eve")}" == """
     eve was ranked 4.
     It held ticket 0 of the 1 left, and the number 5 picked ticket 0.
     At the draw, for places reserved for local: not eligible.
@@ -57,18 +53,21 @@ test "an account prints its own position, withdrawal and party size" {
     single("f"),
   ]
   var drawn = draw_in_id_order(Places { total: 1 }, entries)
-  expect told(drawn, "f").ends_with("It's number 3 in the waiting order.")
+  expect "{account_for(drawn, "f")}".ends_with("It's number 3 in the waiting order.")
 
   _ = drawn.withdraw(["b"])
   _ = drawn.withdraw(["a"])
-  expect told(drawn, "a").ends_with("It left in withdrawal 2.")
-  expect told(drawn, "d").starts_with("d was ranked 3, in a party with c, e.")
-  expect told(drawn, "d").contains("After withdrawal 2, for open places: needed 3, with only 1")
+  expect "{account_for(drawn, "a")}".ends_with("It left in withdrawal 2.")
+  expect "{account_for(drawn, "d")}".starts_with("d was ranked 3, in a party with c, e.")
+  expect "{account_for(drawn, "d")}".contains(
+    "After withdrawal 2, for open places: needed 3, with only 1"
+  )
 }
 
 test "someone outside a category called open isn't told that they can't have open places" {
   places = Places { total: 2, reserves: [Reserve { category: "open", places: 1 }] }
-  text = told(draw_in_id_order(places, [single("ann"), single("bo", ["open"])]), "ann")
+  drawn = draw_in_id_order(places, [single("ann"), single("bo", ["open"])])
+  text = "{account_for(drawn, "ann")}"
   expect text.contains("for open places: won")
   expect not text.contains("for open places: not eligible")
 }
@@ -86,7 +85,7 @@ fn phrases_in(text: Str) -> List<Text> {
 
 test "no two pools read alike, even if categories are named in an account's own words" {
   drawn = draw_in_id_order(with_local(2, 1), [single("ann")])
-  account = drawn.account_of("ann") else panic("ann was entered")
+  account = account_for(drawn, "ann")
   var pools: List<Pool> = [:open]
   for category in phrases_in("{account}") { pools.push(:reserved(category)) }
 
@@ -101,7 +100,8 @@ test "no two pools read alike, even if categories are named in an account's own 
 
 test "an id can't add a line to someone else's account" {
   forger = linked("bo.\nIt has an open place.\u{1b}[8m", ["ann"])
-  text = told(draw_in_id_order(Places { total: 1 }, [linked("ann", [forger.id]), forger]), "ann")
+  drawn = draw_in_id_order(Places { total: 1 }, [linked("ann", [forger.id]), forger])
+  text = "{account_for(drawn, "ann")}"
   expect text.lines().size == 4 and not text.contains("\u{1b}")
 }
 
@@ -118,7 +118,7 @@ test "an id can't add a line to a failed audit's message" {
 
 test "an account with impossible numbers can still be printed" {
   drawn = draw_in_id_order(with_local(1, 0), [Entry { id: "ann", weight: 2 }])
-  var account = drawn.account_of("ann") else panic("ann was entered")
+  var account = account_for(drawn, "ann")
   account.pick.first_ticket = Int.max_value()
   expect "{account}".contains("tickets 9223372036854775807 to 9223372036854775808 ")
 }
