@@ -130,12 +130,3 @@ test "an audit fails at a change that would be refused, isn't a step or has othe
     total: 4,
   }) fails :wrong_step(0)
 }
-
-expect "{PlacesError.different_categories}"
-  == "the reserves aren't for the draw's categories, in the same order"
-
-expect "{AuditError.change_refused(2, :reserves_exceed_total)}"
-  == "the places can't be changed in step 2: more places are reserved than there are in total"
-
-expect "{AuditError.wrong_change(2)}"
-  == "what followed step 2 (places changed) isn't what the rules give"

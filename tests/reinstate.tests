@@ -143,17 +143,3 @@ test "no other kind of step can reinstate anyone" {
     4
   )
 }
-
-expect "{AuditError.reinstatement_refused(4, :not_withdrawn("z"))}"
-  == `the entries can't be reinstated in step 4: entry "z" isn't withdrawn`
-
-expect "{AuditError.wrong_reinstatement(4)}"
-  == "what followed step 4 (reinstatement) isn't what the rules give"
-
-fn message(error: ReinstateError) -> Text { "{error}" }
-
-test message {
-  :unknown_entry("x")    => `no entry has the id "x"`
-  :not_withdrawn("a")    => `entry "a" isn't withdrawn`
-  :party_has_places("c") => `entry "c" can't come back to wait while others in its party have places`
-}

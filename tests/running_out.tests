@@ -4,9 +4,6 @@ import lottery { DrawError, Entry, Lottery, Places, RandomNumbers, Record }
 import ./helpers { account_for, add_in_id_order, draw_in_id_order, singles }
 import ./scenario { scenarios_from }
 
-const advice =
-  "the random numbers ran out before every party was ranked: keep them, and add more at the end"
-
 const a_and_b: List<Entry> = [Entry { id: "a", weight: 49 }, Entry { id: "b", weight: 51 }]
 
 fn below_100(take values: List<Int>) -> RandomNumbers { RandomNumbers { values, below: 100 } }
@@ -15,9 +12,8 @@ fn draw_one_of_two(take values: List<Int>) -> Lottery {
   lottery.draw(Places { total: 1 }, a_and_b, below_100(values))
 }
 
-test "a draw whose numbers run out says to add more, and goes on from them" {
+test "a draw whose numbers run out is refused, and goes on from them once more are added" {
   expect draw_one_of_two([0, 51]) fails :too_few_numbers
-  _ = draw_one_of_two([0, 51]) catch reason { expect "{reason}" == advice }
 
   drawn = draw_one_of_two([0, 51, 7])
   b = account_for(drawn, "b")
@@ -41,14 +37,10 @@ test "adding a number after each refusal keeps the odds" {
   expect wins["a"] == 4900 and wins["b"] == 5100
 }
 
-test "a late batch whose numbers run out says to add more, and changes nothing" {
+test "a late batch whose numbers run out is refused, and changes nothing" {
   var drawn = draw_in_id_order(Places { total: 2 }, singles("z"))
   before = drawn.record()
   expect drawn.add_late_entries(a_and_b, below_100([0, 51])) fails :too_few_numbers
-  _ = drawn.add_late_entries(a_and_b, below_100([0, 51])) catch reason {
-    expect "{reason}" == advice
-  }
-
   expect drawn.record() == before
   expect drawn.add_late_entries(a_and_b, below_100([0, 51, 7])) == ["a"]
   expect drawn.steps().size == 2 and drawn.account_of("a")?.entered_at == 1
@@ -78,8 +70,9 @@ fn follow_the_advice(
   attempt: fn(RandomNumbers) -> Lottery fails DrawError,
 ) -> Lottery {
   for count in 0..numbers.values.size {
-    return attempt(RandomNumbers { ..numbers, values: numbers.values[..count] }) catch reason {
-      expect "{reason}" == advice
+    so_far = RandomNumbers { ..numbers, values: numbers.values[..count] }
+    return attempt(so_far) catch reason {
+      expect reason is :too_few_numbers
       continue
     }
   }

@@ -1,6 +1,8 @@
+// The English of every account and every error.
+
 import lottery {
-  Account, AuditError, DrawError, Entry, Link, Lottery, Places, Pool, RandomNumbers, Reserve, Turn,
-  WithdrawError,
+  Account, AuditError, DrawError, Entry, Link, Lottery, Places, PlacesError, Pool, RandomNumbers,
+  ReinstateError, Reserve, Turn, WithdrawError,
 }
 import ./helpers { account_for, draw_in_id_order, linked, single, with_local }
 
@@ -145,18 +147,33 @@ test "a refusal's message lists every unreturned link" {
 
 expect "{WithdrawError.already_withdrawn("ann")}" == `entry "ann" has already withdrawn`
 
+expect "{PlacesError.different_categories}"
+  == "the reserves aren't for the draw's categories, in the same order"
+
+fn reinstate_message(error: ReinstateError) -> Text { "{error}" }
+
+test reinstate_message {
+  :unknown_entry("x")    => `no entry has the id "x"`
+  :not_withdrawn("a")    => `entry "a" isn't withdrawn`
+  :party_has_places("c") => `entry "c" can't come back to wait while others in its party have places`
+}
+
 fn audit_message(error: AuditError) -> Text { "{error}" }
 
 test audit_message {
-  :draw_refused(:duplicate_id("a"))           => `the draw can't be held: two entries have the id "a"`
-  :draw_refused(:too_few_numbers)             => "the draw can't be held: the random numbers ran out before every party was ranked: keep them, and add more at the end"
-  :batch_refused(1, :too_few_numbers)         => "the late entries can't be added in step 1: the random numbers ran out before every party was ranked: keep them, and add more at the end"
-  :withdrawal_refused(2, :unknown_entry("z")) => `withdrawal 2 can't be made: no entry has the id "z"`
-  :wrong_ranking(4)                           => "the ranking isn't what the numbers give, from rank 4"
-  :wrong_step(0)                              => "the draw's places weren't given out by the rules"
-  :wrong_step(2)                              => "what followed withdrawal 2 isn't what the rules give"
-  :batch_refused(2, :duplicate_id("a"))       => `the late entries can't be added in step 2: two entries have the id "a"`
-  :wrong_batch(2)                             => "what followed step 2 (late entries) isn't what the rules give"
-  :wrong_winners                              => "the winners aren't those who hold the places"
-  :wrong_waiting                              => "the waiting order isn't what the ranking gives"
+  :draw_refused(:duplicate_id("a"))              => `the draw can't be held: two entries have the id "a"`
+  :draw_refused(:too_few_numbers)                => "the draw can't be held: the random numbers ran out before every party was ranked: keep them, and add more at the end"
+  :batch_refused(1, :too_few_numbers)            => "the late entries can't be added in step 1: the random numbers ran out before every party was ranked: keep them, and add more at the end"
+  :withdrawal_refused(2, :unknown_entry("z"))    => `withdrawal 2 can't be made: no entry has the id "z"`
+  :wrong_ranking(4)                              => "the ranking isn't what the numbers give, from rank 4"
+  :wrong_step(0)                                 => "the draw's places weren't given out by the rules"
+  :wrong_step(2)                                 => "what followed withdrawal 2 isn't what the rules give"
+  :batch_refused(2, :duplicate_id("a"))          => `the late entries can't be added in step 2: two entries have the id "a"`
+  :wrong_batch(2)                                => "what followed step 2 (late entries) isn't what the rules give"
+  :change_refused(2, :reserves_exceed_total)     => "the places can't be changed in step 2: more places are reserved than there are in total"
+  :wrong_change(2)                               => "what followed step 2 (places changed) isn't what the rules give"
+  :reinstatement_refused(4, :not_withdrawn("z")) => `the entries can't be reinstated in step 4: entry "z" isn't withdrawn`
+  :wrong_reinstatement(4)                        => "what followed step 4 (reinstatement) isn't what the rules give"
+  :wrong_winners                                 => "the winners aren't those who hold the places"
+  :wrong_waiting                                 => "the waiting order isn't what the ranking gives"
 }
