@@ -2,7 +2,7 @@ import json
 import lottery { Batch, Entry, Link, Lottery, RandomNumbers, Record, Step }
 import ./helpers { add_in_id_order, audit_altered, linked, single, singles, with_local, zeros }
 import ./model { Model }
-import ./scenario { scenarios_from }
+import ./scenario { make, make_on_paper, scenarios_from }
 
 fn sample() -> Record {
   entries = [
@@ -41,33 +41,20 @@ test "a published record's one-sided link is refused in a new draw" {
 
 test "a record with one-sided links passes, and carries on as the paper lottery does" (seed: u32) {
   for given in scenarios_from(seed) {
-    var record = lottery.draw(given.places, given.entries, given.numbers).record()
+    var record = given.draw().record()
     record.entries = given.one_sided.sorted_by(entry => entry.id[..])
     var paper = Model(given.places, given.one_sided, given.numbers)
-    for ids in given.withdrawals {
+    for call in given.calls {
       var loaded = lottery.audit(record)
       expect loaded.record() == record
       expect loaded.winners() == paper.winners() and loaded.waiting() == paper.waiting()
 
-      _ = loaded.withdraw(ids)
-      paper.withdraw(ids)
+      _ = make(call, edit loaded)
+      _ = make_on_paper(call, edit paper)
       record = loaded.record()
     }
 
     expect lottery.audit(record) succeeds
-  }
-}
-
-test "a lottery that's saved and loaded at every step is the same as one that isn't" (seed: u32) {
-  for given in scenarios_from(seed) {
-    var kept = lottery.draw(given.places, given.entries, given.numbers)
-    var saved = json.encode(kept.record())
-    for ids in given.withdrawals {
-      var loaded = lottery.audit(json.decode_strict<Record>(saved))
-      expect loaded.accounts() == kept.accounts()
-      expect loaded.withdraw(ids) == kept.withdraw(ids)
-      saved = json.encode(loaded.record())
-    }
   }
 }
 

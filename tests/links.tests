@@ -1,7 +1,7 @@
 import lottery { Entry, Link, Places, RandomNumbers }
 import ./helpers { draw_in_id_order, linked, single, with_local }
 import ./model
-import ./scenario { scenarios_from }
+import ./scenario { draws_from }
 
 const no_numbers = RandomNumbers { values: [], below: 1_000_000_000_000 }
 
@@ -77,7 +77,7 @@ test "unreturned links are sorted by the first id and then the second, byte by b
 }
 
 test "a draw with no numbers finds the unreturned links, or else asks for numbers" (seed: u32) {
-  for given in scenarios_from(seed).filter(given => not given.entries.is_empty()) {
+  for given in draws_from(seed).filter(given => not given.entries.is_empty()) {
     links = model.unreturned_links(given.one_sided)
     if links.is_empty() {
       expect lottery.draw(given.places, given.one_sided, no_numbers) fails :too_few_numbers

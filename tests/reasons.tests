@@ -3,20 +3,20 @@
 import lottery { Entry, Record, Reserve }
 import random
 import ./helpers { audit_altered }
-import ./scenario { Scenario, scenarios_from }
+import ./scenario { Scenario, draws_from, make, scenarios_from }
 
-fn crowded_scenarios(seed: u32) -> List<Scenario> {
-  scenarios_from(seed).filter(given => given.entries.size >= 2)
+fn crowded(scenarios: [Scenario]) -> List<Scenario> {
+  scenarios.filter(given => given.entries.size >= 2)
 }
 
 fn draw_altered(take given: Scenario, alter: fn(edit Scenario)) {
   alter(edit given)
-  _ = lottery.draw(given.places, given.entries, given.numbers)
+  _ = given.draw()
 }
 
 test "a refused draw names the one thing that's wrong" (seed: u32) {
   var rng = random.new(seed)
-  for given in crowded_scenarios(seed) {
+  for given in crowded(draws_from(seed)) {
     at = rng.below(given.entries.size)
     id = given.entries[at].id
     expect draw_altered(given, each => each.entries.push(Entry { id })) fails :duplicate_id(id)
@@ -54,8 +54,8 @@ test "a refused draw names the one thing that's wrong" (seed: u32) {
 }
 
 test "a draw needs the numbers up to its last pick, and no more" (seed: u32) {
-  for given in crowded_scenarios(seed) {
-    ranked = copy lottery.draw(given.places, given.entries, given.numbers).ranked()
+  for given in crowded(draws_from(seed)) {
+    ranked = copy given.draw().ranked()
     last = ranked[ranked.size - 1].pick.number_index
     expect draw_altered(given, each => each.numbers.values.truncate(last + 1)) succeeds
     expect draw_altered(given, each => each.numbers.values.truncate(last)) fails :too_few_numbers
@@ -63,25 +63,31 @@ test "a draw needs the numbers up to its last pick, and no more" (seed: u32) {
 }
 
 test "a refused withdrawal names the id that's at fault" (seed: u32) {
-  for given in crowded_scenarios(seed) {
-    var drawn = lottery.draw(given.places, given.entries, given.numbers), gone = List<Text>()
-    for ids in given.withdrawals {
-      expect drawn.withdraw(ids + ["z"]) fails :unknown_entry("z")
-      for id in gone {
-        expect drawn.withdraw(ids + [id]) fails :already_withdrawn(id)
+  for given in crowded(scenarios_from(seed)) {
+    var drawn = given.draw(), gone = List<Text>()
+    for call in given.calls {
+      if call is :withdraw(ids) {
+        expect drawn.withdraw(ids + ["z"]) fails :unknown_entry("z")
+        for id in gone {
+          expect drawn.withdraw(ids + [id]) fails :already_withdrawn(id)
+        }
+
+        gone.extend(ids)
       }
 
-      _ = drawn.withdraw(ids)
-      gone.extend(ids)
+      if call is :reinstate(ids) { gone.retain(id => not ids.has(id)) }
+      _ = make(call, edit drawn)
     }
   }
 }
 
 test "a failed audit names the rank or the step that was altered" (seed: u32) {
   var rng = random.new(seed)
-  for given in crowded_scenarios(seed) {
-    var drawn = lottery.draw(given.places, given.entries, given.numbers)
-    for ids in given.withdrawals.first_items(3) { _ = drawn.withdraw(ids) }
+
+  // Each kind of step has its own reasons, and these are a withdrawal's.
+  for given in crowded(scenarios_from(seed, mixed: 0)) {
+    var drawn = given.draw()
+    for call in given.calls.first_items(3) { _ = make(call, edit drawn) }
     record = drawn.record()
     expect audit_altered(record, each => rng.shuffle(edit each.entries)) succeeds
 

@@ -2,7 +2,7 @@
 
 import lottery { Entry, Places, RandomNumbers, Repeated, Reserve, Turn }
 import ./helpers { account_for, draw_in_id_order, linked, single, singles, turns_told, with_local }
-import ./scenario { scenarios_from }
+import ./scenario { make, scenarios_from }
 
 fn numbered(n: Int) -> Text { "c{n.zero_pad(6)}" }
 
@@ -119,13 +119,14 @@ test "a turn says steps, wherever among its times the places changed" {
   expect turns_told(drawn, "b").contains("After steps 1 to 3 (3 times)")
 }
 
-test "after the draw, no account says the same thing twice" (seed: u32) {
+test "after entering, no account says the same thing twice, unless it won again" (seed: u32) {
   for given in scenarios_from(seed) {
-    var drawn = lottery.draw(given.places, given.entries, given.numbers)
-    for ids in given.withdrawals { _ = drawn.withdraw(ids) }
+    var drawn = given.draw()
+    for call in given.calls { _ = make(call, edit drawn) }
     for account in drawn.accounts() {
-      said = account.turns.filter(turn => turn.step > 0).map(turn => (turn.pool, turn.decision))
-      expect Set.of(said).size == said.size
+      var later = account.turns.filter(turn => turn.step > account.entered_at)
+      if not account.absences.is_empty() { later.retain(turn => turn.decision is not :seated) }
+      expect Set.of(later.map(turn => (turn.pool, turn.decision))).size == later.size
     }
   }
 }

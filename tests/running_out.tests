@@ -2,7 +2,7 @@
 
 import lottery { DrawError, Entry, Lottery, Places, RandomNumbers, Record }
 import ./helpers { account_for, add_in_id_order, draw_in_id_order, singles }
-import ./scenario { scenarios_from }
+import ./scenario { draws_from }
 
 const a_and_b: List<Entry> = [Entry { id: "a", weight: 49 }, Entry { id: "b", weight: 51 }]
 
@@ -89,12 +89,12 @@ fn add_to_empty(places: Places, entries: [Entry], numbers: RandomNumbers) -> Lot
 test "whoever follows the refusal gets the lottery that enough numbers would have given" (
   seed: u32,
 ) {
-  for given in scenarios_from(seed).first_items(5) {
+  for given in draws_from(seed).first_items(5) {
     drawn = follow_the_advice(
       given.numbers,
       numbers => lottery.draw(given.places, given.entries, numbers),
     )
-    expect drawn.accounts() == lottery.draw(given.places, given.entries, given.numbers).accounts()
+    expect drawn.accounts() == given.draw().accounts()
 
     late = follow_the_advice(
       given.numbers,

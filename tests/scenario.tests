@@ -1,6 +1,6 @@
 // Small random lotteries, crowded enough that links, reserves and withdrawals often meet.
 
-import lottery { Batch, Entry, Places, RandomNumbers, Reserve, Weight }
+import lottery { Batch, Entry, Lottery, Places, RandomNumbers, Reserve, Weight }
 import random
 import ./model { Model }
 
@@ -10,8 +10,8 @@ pub data Scenario {
   one_sided: List<Entry>,
   entries: List<Entry>,
   numbers: RandomNumbers,
-  // Each of these is one call of withdraw. In the end, everyone has left.
-  withdrawals: List<List<Text>>,
+  // What follows the draw. None of these should be refused.
+  calls: List<Call> = [],
 }
 
 pub type Call =
@@ -19,6 +19,35 @@ pub type Call =
   | add_late_entries(Batch)
   | change_places(Places)
   | reinstate(List<Text>)
+
+// Ten draws with no calls. Each generated seed is stretched into many, since one is cheap.
+pub fn draws_from(seed: u32) -> List<Scenario> {
+  List.filled_by(10, n => random_draw(Int(seed) * 10 + n))
+}
+
+// Each of those draws, followed by withdrawals until everyone has left. Then the first `mixed` of
+// them again, followed by steps of every kind in any order, which take longer to check.
+pub fn scenarios_from(seed: u32, mixed: Size = 5) -> List<Scenario> {
+  var rng = random.new(seed)
+  draws = draws_from(seed)
+  draws.map(given => Scenario { ..given, calls: given.withdrawals(edit rng) })
+    + draws.first_items(mixed)
+      .map(given => Scenario { ..given, calls: given.mixed_calls(edit rng) })
+}
+
+pub fn Scenario.draw(self) -> Lottery { lottery.draw(@places, @entries, @numbers) }
+
+pub fn Scenario.draw_on_paper(self) -> Model { Model(@places, @entries, @numbers) }
+
+// Returns the ids that won places.
+pub fn make(call: Call, edit drawn: Lottery) -> List<Text> {
+  match call {
+    :withdraw(ids) => drawn.withdraw(ids)
+    :add_late_entries(batch) => drawn.add_late_entries(batch.entries, batch.numbers)
+    :change_places(places) => drawn.change_places(places)
+    :reinstate(ids) => drawn.reinstate(ids)
+  }
+}
 
 // Returns the ids that won places.
 pub fn make_on_paper(call: Call, edit paper: Model) -> List<Text> {
@@ -33,7 +62,7 @@ pub fn make_on_paper(call: Call, edit paper: Model) -> List<Text> {
   paper.winners().filter(id => not before.has(id))
 }
 
-pub fn Scenario.new(seed: Int) -> Scenario {
+fn random_draw(seed: Int) -> Scenario {
   var rng = random.new(seed)
   var categories: List<Text> = ["local", "youth", "staff"]
   rng.shuffle(edit categories)
@@ -60,26 +89,24 @@ pub fn Scenario.new(seed: Int) -> Scenario {
   // The range is small, so that numbers are often skipped.
   numbers = RandomNumbers { values: List.filled_by(100, _ => rng.below(100)), below: 100 }
 
+  Scenario { places: Places { total, reserves }, one_sided, entries, numbers }
+}
+
+fn Scenario.withdrawals(self, edit rng: random.Rng) -> List<Call> {
+  var ids = @entries.map(entry => entry.id), groups = List<List<Text>>()
   rng.shuffle(edit ids)
-  var withdrawals = List<List<Text>>()
   for id in ids {
-    if withdrawals.is_empty() or rng.chance(0.7) { withdrawals.push([]) }
-    withdrawals[withdrawals.size - 1].push(id)
+    if groups.is_empty() or rng.chance(0.7) { groups.push([]) }
+    groups[groups.size - 1].push(id)
   }
 
-  Scenario { places: Places { total, reserves }, one_sided, entries, numbers, withdrawals }
+  groups.map(leaving => Call.withdraw(leaving))
 }
 
-// Each generated seed is stretched into many scenarios, since one is cheap.
-pub fn scenarios_from(seed: u32) -> List<Scenario> {
-  List.filled_by(10, n => Scenario(Int(seed) * 10 + n))
-}
-
-// Calls of every kind to follow the scenario's draw, none of which should be refused.
-pub fn Scenario.mixed_calls(self, edit rng: random.Rng) -> List<Call> {
+fn Scenario.mixed_calls(self, edit rng: random.Rng) -> List<Call> {
   categories = @places.reserves.map(reserve => reserve.category)
   var present = @entries.map(entry => entry.id), calls = List<Call>()
-  var paper = Model(@places, @entries, @numbers)
+  var paper = @draw_on_paper()
   for call in 0..22 {
     away = paper.came_at.keys().filter(id => paper.can_come_back(id))
     if not away.is_empty() and rng.chance(0.35) {
