@@ -1,20 +1,15 @@
 // Checks that the accounts stay short when every withdrawal passes over everyone who is waiting.
 
-import lottery { Entry, Places, RandomNumbers }
+import lottery { Places }
+import ./numbered { draw_in_id_order, ids_in, in_parties_of }
 
 const count = 40_000
 const withdrawals = 2_000
 
-fn numbered(n: Int) -> Text { "c{n.zero_pad(6)}" }
-
 fn main() -> u8 {
   // Everyone is in a pair, so the odd place is never taken.
-  entries = List.filled_by(count, n => Entry { id: numbered(n), links: [numbered(n ^ 1)] })
-  numbers = RandomNumbers { values: List.filled(count, 0), below: 1_000_000 }
-  var drawn = lottery.draw(Places { total: 1001 }, entries, numbers)
-  for pair in 0..withdrawals {
-    _ = drawn.withdraw([numbered(2 * pair), numbered(2 * pair + 1)])
-  }
+  var drawn = draw_in_id_order(Places { total: 1001 }, in_parties_of(2, count))
+  for pair in ids_in(0, 2 * withdrawals).chunks(2) { _ = drawn.withdraw(pair) }
 
   start = Clock.monotonic()
   accounts = drawn.accounts()

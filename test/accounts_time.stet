@@ -3,6 +3,7 @@
 
 import lottery { Entry, Lottery, Places, RandomNumbers, Reserve }
 import random
+import ./timing { least_of, seconds_per_turn }
 
 const count = 20_000
 const withdrawals = 2_000
@@ -23,19 +24,6 @@ fn entry_for(kind: Kind, n: Int) -> Entry {
   entry
 }
 
-// The best of ten runs, since other work on the machine can only add time. A repeated turn counts
-// once for each of its times.
-fn seconds_per_turn(drawn: Lottery) -> F64 {
-  var best = F64.infinity()
-  for _ in 0..10 {
-    start = Clock.monotonic()
-    turns = drawn.accounts().sum(account => account.turns.sum(turn => turn.times()))
-    best = min(best, (Clock.monotonic() - start).float_seconds() / F64(turns))
-  }
-
-  best
-}
-
 fn slowdown_of(kind: Kind) -> F64 {
   var rng = random.new(1)
   entries = List.filled_by(count, n => entry_for(kind, n))
@@ -47,7 +35,7 @@ fn slowdown_of(kind: Kind) -> F64 {
   }
 
   var drawn = lottery.draw(places, entries, numbers)
-  before = seconds_per_turn(drawn)
+  before = least_of(10, () => seconds_per_turn(drawn))
   var leaving = if kind is :waiting_leave {
     drawn.waiting().map(ids => ids[0])
   } else {
@@ -56,7 +44,7 @@ fn slowdown_of(kind: Kind) -> F64 {
 
   rng.shuffle(edit leaving)
   for id in leaving.first_items(withdrawals) { _ = drawn.withdraw([id]) }
-  seconds_per_turn(drawn) / before
+  least_of(10, () => seconds_per_turn(drawn)) / before
 }
 
 fn main() -> u8 {

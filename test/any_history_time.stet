@@ -5,6 +5,7 @@
 import lottery { Entry, Lottery }
 import random
 import ./numbered { draw_in_id_order, in_parties_of, with_reserves, zeros }
+import ./timing { least_of, seconds_per_turn }
 
 const count = 24_000
 const places = 120
@@ -36,7 +37,7 @@ fn random_entries(edit rng: random.Rng, reserves: Size) -> List<Entry> {
 fn random_lottery(edit rng: random.Rng) -> Lottery {
   reserves = Size(rng.below(4))
   var drawn = draw_in_id_order(with_reserves(places, reserves), random_entries(edit rng, reserves))
-  for turn in 0..3 {
+  for event in 0..3 {
     waiting = drawn.waiting()
     many = waiting[..rng.below(waiting.size / 2)].flat_map(party => party)
     match Event.all[rng.below(Event.all.size)] {
@@ -48,7 +49,7 @@ fn random_lottery(edit rng: random.Rng) -> Lottery {
         _ = drawn.change_places(with_reserves(total, reserves))
       }
       :late_batch => {
-        late = List.filled_by(1_000, n => Entry { id: "late-{turn}-{n}" })
+        late = List.filled_by(1_000, n => Entry { id: "late-{event}-{n}" })
         _ = drawn.add_late_entries(late, zeros(late.size))
       }
     }
@@ -91,24 +92,6 @@ fn seconds_per_round(before: Lottery, calls: [List<Text>]) -> F64 {
   (Clock.monotonic() - start).float_seconds() / F64(calls.size * drawn.steps()[0].rounds.size)
 }
 
-// A repeated turn counts once for each of its times.
-fn seconds_per_turn(drawn: Lottery) -> F64 {
-  start = Clock.monotonic()
-  turns = drawn.accounts().sum(account => account.turns.sum(turn => turn.times()))
-  (Clock.monotonic() - start).float_seconds() / F64(turns)
-}
-
-// Other work on the machine can only add time, so this has a few tries.
-fn least_of<E>(slowdown: fn() -> F64 fails E) -> F64 fails E {
-  var least = F64.infinity()
-  for _ in 0..5 {
-    least = min(least, slowdown())
-    if least <= most_slowdown { break }
-  }
-
-  least
-}
-
 fn main() -> u8 {
   plain = draw_in_id_order(with_reserves(places, 0), in_parties_of(1, count))
   first_calls: List<List<Text>> = plain.winners().map(id => [id])
@@ -117,9 +100,13 @@ fn main() -> u8 {
     var rng = random.new(seed), drawn = random_lottery(edit rng)
     before = copy drawn
     calls = withdraw_winners(edit drawn)
-    rounds =
-      least_of(() => seconds_per_round(before, calls) / seconds_per_round(plain, first_calls))
-    turns = least_of(() => seconds_per_turn(drawn) / seconds_per_turn(plain))
+    rounds = least_of(
+      5,
+      () => seconds_per_round(before, calls) / seconds_per_round(plain, first_calls),
+      enough: most_slowdown,
+    )
+    turns =
+      least_of(5, () => seconds_per_turn(drawn) / seconds_per_turn(plain), enough: most_slowdown)
     Console.print(
       "lottery {seed}: rounds took {rounds.to_fixed(1)} times as long, and turns {turns.to_fixed(1)}"
     )

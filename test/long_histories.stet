@@ -1,12 +1,11 @@
 // Checks that large lotteries with many steps each end in good time, with their accounts and an
 // audit.
 
-import json
-import lottery { Account, Lottery, Record }
+import lottery { Lottery }
 import ./numbered { draw_in_id_order, ids_in, in_parties_of, with_reserves, withdraw_each }
+import ./timing { run_to_the_audit }
 
 const places = 1_000
-const time_limit = 10s
 
 table Case             | first_winner: Size | waiting: Size | last_turns: Size {
   partners_leave_apart | 40_000             | 79_500        | 12
@@ -66,22 +65,13 @@ fn ending_of(case: Case) -> Text {
 }
 
 fn passes(case: Case) -> Bool {
-  start = Clock.monotonic()
-  drawn = hold(case)
-  accounts = drawn.accounts()
-  loaded = lottery.audit(json.decode_strict<Record>(json.encode(drawn.record())))
-  took = Clock.monotonic() - start
-
-  winners = ids_in(case.first_winner, case.first_winner + places)
-  last = accounts[accounts.size - 1]
-  is_right = drawn.winners() == winners
-    and loaded.winners() == winners
-    and drawn.waiting().size == case.waiting
+  run = run_to_the_audit(() => hold(case))
+  last = run.accounts[run.accounts.size - 1]
+  is_right = run.drawn.waiting().size == case.waiting
     and last.turns.size == case.last_turns
     and "{last}".ends_with(ending_of(case))
 
-  Console.print("{case.name}: took {took.ms()} ms, right: {is_right}")
-  is_right and took < time_limit
+  run.passes(case.name, ids_in(case.first_winner, case.first_winner + places), is_right)
 }
 
 fn main() -> u8 {

@@ -4,6 +4,7 @@
 import lottery { Lottery }
 import random
 import ./numbered { draw_in_id_order, id_of, ids_in, in_parties_of, with_reserves, withdraw_each }
+import ./timing { least_of }
 
 const most_slowdown = 2.0
 
@@ -13,15 +14,12 @@ fn seconds_for_accounts(drawn: Lottery) -> F64 {
   (Clock.monotonic() - start).float_seconds()
 }
 
-// Other work on the machine can only add time, so this has a few tries.
 fn slowdown_of(drawn: Lottery, whole: Lottery) -> F64 {
-  var least = F64.infinity()
-  for _ in 0..5 {
-    least = min(least, seconds_for_accounts(drawn) / seconds_for_accounts(whole))
-    if least <= most_slowdown { break }
-  }
-
-  least
+  least_of(
+    5,
+    () => seconds_for_accounts(drawn) / seconds_for_accounts(whole),
+    enough: most_slowdown,
+  )
 }
 
 fn passes_when_each_loses_one() -> Bool {

@@ -1,34 +1,30 @@
 // Checks that a large lottery takes many reinstatements in good time.
 
-import json
-import lottery { Entry, Places, RandomNumbers, Record }
+import lottery { Lottery, Places }
+import ./numbered { draw_in_id_order, id_of, ids_in, in_parties_of }
+import ./timing { run_to_the_audit }
 
 const count = 100_000
 const places = 1_000
-const time_limit = 10s
 
-fn main() -> u8 {
-  start = Clock.monotonic()
-  ids = List.filled_by(count, n => "c{n.zero_pad(6)}")
-  numbers = RandomNumbers { values: List.filled(count, 0), below: 1_000_000 }
-  var drawn = lottery.draw(Places { total: places }, ids.map(id => Entry { id }), numbers)
-  for id in ids[..places] {
+fn hold() -> Lottery {
+  var drawn = draw_in_id_order(Places { total: places }, in_parties_of(1, count))
+  for id in ids_in(0, places) {
     _ = drawn.withdraw([id])
     _ = drawn.reinstate([id])
   }
 
-  accounts = drawn.accounts()
-  loaded = lottery.audit(json.decode_strict<Record>(json.encode(drawn.record())))
-  took = Clock.monotonic() - start
+  drawn
+}
+
+fn main() -> u8 {
+  run = run_to_the_audit(hold)
 
   // Each gets the place that the next one frees, which leaves the last of them waiting.
-  winners = ids[..places - 1] + [ids[places]]
-  is_right = drawn.winners() == winners
-    and loaded.winners() == winners
-    and drawn.waiting().first() == [ids[places - 1]]
-    and accounts.size == count
-    and accounts.count(account => account.absences.size == 1) == places
+  winners = ids_in(0, places - 1) + [id_of(places)]
+  is_right = run.drawn.waiting().first() == [id_of(places - 1)]
+    and run.accounts.size == count
+    and run.accounts.count(account => account.absences.size == 1) == places
 
-  Console.print("{accounts.size} accounts and an audit took {took.ms()} ms, right: {is_right}")
-  if is_right and took < time_limit { 0 } else { 1 }
+  if run.passes("reinstatements", winners, is_right) { 0 } else { 1 }
 }
