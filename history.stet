@@ -203,7 +203,7 @@ pub fn History.has_same_absences(self, one: Str, other: Str) -> Bool {
   @withdrawn_at.get(one) == @withdrawn_at.get(other) and @absences_of(one) == @absences_of(other)
 }
 
-// The rest of this file is only for proofs. It's steps 5 to 8 of README.md.
+// The rest of this file is only for proofs. It's rules 5 to 8 of README.md.
 
 // A step, the parties that entered in it, and the numbers that its rounds kept to. A lottery's
 // course has one for each step.

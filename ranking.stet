@@ -132,7 +132,7 @@ pub spec fn goes_on_from(numbers: RandomNumbers, kept: RandomNumbers) -> Bool {
   numbers.below == kept.below and kept.values.is_prefix_of(numbers.values)
 }
 
-// These are steps 2 and 3 of README.md, with a plain list of how many tickets each party has left.
+// These are rules 2 and 3 of README.md, with a plain list of how many tickets each party has left.
 // They call none of the code above.
 
 // The numbers are in range, can reach every ticket, and last until every party is drawn.

@@ -1,4 +1,4 @@
-// Step 4 of README.md, as the claims of seating.stet state it. Nothing here is compiled, and it
+// Rule 4 of README.md, as the claims of seating.stet state it. Nothing here is compiled, and it
 // calls none of the code that it judges.
 
 part of seating

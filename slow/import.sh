@@ -10,9 +10,44 @@ trap 'rm -rf "$work"' EXIT
 stet new "$work/user" tool empty
 cd "$work/user"
 rm -f src/main.tests
-sed -n '/^```stet$/,/^```$/p' "$package/README.md" | sed '/^```/d' >src/main.stet
+
+# Prints README.md's block of this kind.
+block() { sed -n "/^\`\`\`$1\$/,/^\`\`\`\$/p" "$package/README.md" | sed '/^```/d'; }
+
+block stet >src/main.stet
 stet add "$package" community/lottery
 stet run src/main.stet >"$work/output.txt"
-grep '^audited: ' "$work/output.txt"
+block text | diff - "$work/output.txt"
+
+# The example only withdraws. These make the other calls, and rest claims of their own on the
+# package's.
+cat >>src/main.stet <<'END'
+
+pub fn withdraw(edit camp: lottery.Lottery, ids: [Text]) -> List<Text> {
+  claim fails == any id in ids { not (old camp).has_id(id) }
+  claim if succeeds { result.all_distinct(id => id) }
+  claim if succeeds {
+    every id: Text {
+      result.has(id) == (camp.winners().has(id) and not (old camp).winners().has(id))
+    }
+  }
+
+  camp.withdraw(ids)
+}
+
+pub fn grow(edit camp: lottery.Lottery, ids: [Text], late: lottery.Batch, places: Places) {
+  claim every id in (old camp).winners() { camp.winners().has(id) }
+
+  _ = camp.reinstate(ids)
+  _ = camp.add_late_entries(late.entries, late.numbers)
+  _ = camp.change_places(places)
+}
+
+pub fn accounts(camp: lottery.Lottery) -> List<lottery.Account> {
+  claim every told in result { camp.bears_out(told) }
+
+  camp.accounts()
+}
+END
 stet prove --fresh
 stet prove deps

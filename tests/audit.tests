@@ -39,6 +39,15 @@ test "a published record's one-sided link is refused in a new draw" {
   ])
 }
 
+test "an auditor finds a record's one-sided links by a draw with no numbers" {
+  record = json.decode_strict<Record>(published)
+  no_numbers = RandomNumbers { ..record.numbers, values: [] }
+  expect lottery.draw(record.places, record.entries, no_numbers) fails :unreturned_links([
+    Link { from: "c", to: "b" },
+  ])
+  expect lottery.draw(record.places, sample().entries, no_numbers) fails :too_few_numbers
+}
+
 test "a record with one-sided links passes, and carries on as the paper lottery does" (seed: u32) {
   for given in scenarios_from(seed) {
     var record = given.draw().record()
