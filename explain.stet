@@ -65,11 +65,11 @@ type Explainer {
   now: [Party],
   // The party's index in the ranking.
   at: Size,
-  // How many parties are waiting above it.
+  // How many parties are waiting above it. The `where` shows an importer that it can't overflow.
   waiting_ahead: Size,
   roll: Roll,
   reach: Reach,
-}
+} where waiting_ahead <= at
   claim is_true_history(@past, @places, @now) and @at < @past.ranking.size
   claim @waiting_ahead == waiting_above(@past, @at)
   claim @roll.members == @past.ranking[@at].members and @roll.holds_for(@past)
@@ -87,8 +87,9 @@ fn Explainer.move_down(edit self) {
   proved require @at + 1 < @past.ranking.size
   claim @reads(old @past, old @places) and @at == old @at + 1
 
-  if @now[@at].is_waiting() { @waiting_ahead += 1 }
+  was_waiting = @now[@at].is_waiting()
   @at += 1
+  if was_waiting { @waiting_ahead += 1 }
   @roll = Roll(@past, @at)
 }
 

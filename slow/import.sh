@@ -15,7 +15,11 @@ rm -f src/main.tests
 block() { sed -n "/^\`\`\`$1\$/,/^\`\`\`\$/p" "$package/README.md" | sed '/^```/d'; }
 
 block stet >src/main.stet
-stet add "$package" community/lottery
+stet add "$package" community/lottery >"$work/added.txt" 2>&1
+
+# An importer shouldn't be warned of a guard that could panic, or a loop that may not end.
+if grep -E 'guard|loop' "$work/added.txt"; then exit 1; fi
+
 stet run src/main.stet >"$work/output.txt"
 block text | diff - "$work/output.txt"
 
