@@ -48,8 +48,10 @@ pub fn all_accounts(past: History, places: ProofOnly<Places>, now: [Party]) -> L
     spec above = past.ranking[..at].flat_map(each => ids_of(each.members))
 
     invariant explainer.reads(past, places) and explainer.at == max(at - 1, 0)
+
+    // Everyone above has a true account.
     invariant all.map(told => told.id) == above
-    invariant every told in all { is_true_account(told, past, places) }
+      and every told in all { is_true_account(told, past, places) }
 
     if at > 0 { explainer.move_down() }
     explainer.add_accounts(edit all)

@@ -71,16 +71,21 @@ pub fn Needs.first_within(self, room: Int) -> Size? {
   while node < @leaves {
     decreases 2 * @leaves - node
     invariant 1 <= node < 2 * @leaves and @least[node] <= room
+
+    // `level` is the first node on this one's level, and nothing to its left fits.
     invariant is_power_of_two(level) and level <= @leaves and level <= node < 2 * level
     invariant every earlier in level..node { @least[earlier] > room }
 
     proof doubles_up_to(level, @leaves)
+
+    // So nothing fits in those nodes' children either.
     proof children_need_no_less(self, level, node)
     spec level *= 2
     node *= 2
     if @least[node] > room { node += 1 }
   }
 
+  // The last level is the leaves.
   proof doubles_up_to(level, @leaves)
   node - @leaves
 }

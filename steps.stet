@@ -161,7 +161,6 @@ pub fn Lottery.add_late_entries(edit self, entries: [Entry], numbers: RandomNumb
   if entries.is_empty() { return [] }
 
   for done, party in ranked {
-    invariant @seating.places == old @seating.places
     invariant @seating.entered == old @seating.entered + ranked[..done].map(each => each.members)
     invariant @seating.parties == earlier + history.all_waiting(ranked[..done])
 
@@ -250,7 +249,6 @@ pub fn Lottery.change_places(edit self, places: Places) -> List<Text> fails Plac
 
   @seating.set_places(places)
   step = Step { withdrawn: [], places, rounds: [] }
-  proof begins_a_change(old self, step, @seating)
   promoted = finish_step(proof_only(old self), edit @seating, edit @history, step)
 
   proof only_they_leave(old @seating.parties, @seating.parties, [])

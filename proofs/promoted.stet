@@ -127,8 +127,4 @@ proof fn promotes_the_new_winners(before: [Party], after: [Party], ids: [Text], 
   require seating.only_promotes(left, after), lists_new_winners(promoted, left, after)
 
   claim lists_new_winners(promoted, before, after)
-
-  prove every id: Text {
-    if is_winner(after, id) { is_winner(left, id) == is_winner(before, id) }
-  }
 }

@@ -69,7 +69,6 @@ proof fn begins_a_reinstatement(drawn: Lottery, ids: [Text], step: Step, seats: 
   claim drawn.has_begun(step, [], seats)
 
   history.return_in_any_order(before, drawn.history.ranking, ids, step.returning())
-  prove every id in step.returning() { drawn.can_reinstate(id) }
   prove step.returning().has(ids[0])
 }
 

@@ -71,7 +71,6 @@ proof fn takes_a_step(drawn: Lottery, step: Step, arrivals: [RankedParty], start
   // The earlier stages don't depend on the new one.
   history.goes_on_truly(past.course, stage, start, drawn.places)
 
-  prove ranking_in(course) == past.ranking + arrivals
   course_has_each_id_once(course, drawn.places, everyone)
   promoting_hides_no_repeat(start, after)
   rounds_award_their_winners(step.rounds, start, stage.places)
@@ -104,16 +103,6 @@ proof fn begins_a_withdrawal(drawn: Lottery, ids: [Text], step: Step, seats: Sea
 
   history.leave_in_any_order(drawn.seating.parties, ids, step.withdrawn)
   prove every id in step.withdrawn { drawn.has_id(id) }
-}
-
-proof fn begins_a_change(drawn: Lottery, step: Step, seats: Seating) {
-  require step.withdrawn == [], step.late is none, step.reinstated is none
-  require step.places == seats.places, seats.places != drawn.seating.places
-  require inputs.can_replace(seats.places, drawn.places)
-  require seats.parties == drawn.seating.parties, seats.entered == drawn.seating.entered
-  claim drawn.has_begun(step, [], seats)
-
-  history.nobody_leaves(seats.parties)
 }
 
 proof fn repeats_are_found(drawn: Lottery, entries: [Entry], repeats: [Entry]) {
@@ -167,7 +156,6 @@ proof fn harms_nobody_earlier(before: Seating, late: [Party], seats: Seating) {
 
   waiting_parties_hold_nothing(seats, earlier, late)
   earlier_parties_stay(earlier, late, seats.places, seating.round_count(seats.places))
-  lists_only_grow(earlier, seats.parties)
 }
 
 // Neither batch has an id of the other's, or a link to one.
@@ -224,13 +212,6 @@ proof fn earlier_parties_stay(earlier: [Party], late: [Party], places: Places, c
     // Each round can only leave less room than there was before the batch.
     seating.room_goes_to_winners(offer, Size(count - 1), offer.parties.size)
   }
-}
-
-proof fn lists_only_grow(earlier: [Party], after: [Party]) {
-  require earlier.size <= after.size, every at, party in earlier { after[at] == party }
-  claim earlier.is_prefix_of(after)
-  claim seating.winning_ids(earlier).is_prefix_of(seating.winning_ids(after))
-  claim waiting_line(earlier).is_prefix_of(waiting_line(after))
 }
 
 proof fn parties_follow_the_ranking(past: History, places: Places, everyone: [Entry]) {
