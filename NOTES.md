@@ -5,7 +5,7 @@
 2. People who are linked win together or wait together. A party wins all its places in one round and from one pool, so nobody can come back while others in their party hold places, even if a place is empty.
 3. In a new draw or any late batch, nobody is in a party with others unless they named one of them.
 4. A party is passed over only when it's ineligible or doesn't fit, and no place stays empty while a waiting party fits.
-5. A winner only loses their place by withdrawing, and no step changes a party's rank. Nobody falls back in the waiting order because others withdrew or entered late, and late entries change no earlier entry's outcome at all.
+5. A winner only loses their place by withdrawing, and no step changes a party's rank. Nobody falls back in the waiting order because someone else withdrew, and a late batch changes no earlier entry's place or waiting position.
 6. The order in which entries were submitted makes no difference, in the draw or in a late batch.
 7. Every ticket in a draw or a late batch has the same chance, so twice the weight is twice the chance of being drawn next. Adding numbers at the end never changes a pick that the earlier numbers made.
 8. Every entry gets a true and complete account of its outcome. It counts each round that its party waited for in the step in which it entered, and each later one in which places that it was eligible for reached it, exactly once, and no other. The rounds that were held while the entry was withdrawn aren't among them.

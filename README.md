@@ -55,7 +55,8 @@ Winners after the audit: ["ann", "eve"]
 The reserved place goes to ann, and the open one to bo. When bo withdraws, cy and dee are first in line, but they need two places, so eve gets the one that's free.
 
 ## The words on this page
-- A **party** is the entries that are joined by links. An entry with no links is a party of one.
+- A **party** is the entries that are joined by links. An entry with no links is a party of one. Every link has to be **returned**, which means that both entries name each other.
+- A party holds as many **tickets** as its weight, and its **pick** says which random number drew which of them.
 - The **ranking** is the order in which the parties were drawn, and a party's **rank** never changes.
 - A **reserve** is some places that are kept for one category. A party is **eligible** for them if all its members are in that category. The other places are **open** to everyone. Each reserve is a **pool** of places, and so are the open ones.
 - A **round** goes down the ranking once, and gives out one pool's free places. Its **room** is how many it has left.
